@@ -1,0 +1,3 @@
+# marker
+
+A parallel mark-and-sweep collector for a simulated heap. SPEC.md says what it has to do.
