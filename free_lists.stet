@@ -1,0 +1,75 @@
+// The heap's unused memory, as one list of runs for each class of sizes.
+
+// The position of a word in the heap.
+pub type Address = u32
+
+// Words that lie side by side and belong to no object.
+pub data Run { start: Address, size: u32 }
+
+// Each size below 32 words has a class of its own, and then each power of two begins one.
+pub const class_count = 58
+pub type SizeClass = Int where 0 <= it < class_count
+
+pub fn size_class(size: u32) -> SizeClass {
+  require size > 0
+  claim smallest_size(result) <= size
+  claim result == class_count - 1 or size < smallest_size(result + 1)
+
+  if size < 32 { Int(size) - 1 } else { size.bit_width() + 25 }
+}
+
+pub fn smallest_size(class: SizeClass) -> Int {
+  if class < 31 { class + 1 } else { 1 << (class - 26) }
+}
+
+pub type FreeLists {
+  pub readonly by_class: List<List<Run>>,
+  occupied: u64 = 0,     // Bit k is set if class k has a run.
+  last_found: Size = 0,  // The next search of a list starts here.
+} where by_class.size == class_count
+
+pub fn FreeLists.new() -> FreeLists { FreeLists { by_class: List.filled(class_count, []) } }
+
+pub fn FreeLists.add(edit self, run: Run) {
+  class = size_class(run.size)
+  @by_class[class].push(run)
+  @occupied |= u64(1) << class
+}
+
+// Removes `size` words from the front of a run, and returns where they start. Returns none only if
+// no run is long enough.
+pub fn FreeLists.reserve(edit self, size: u32) -> Address? {
+  require size > 0
+
+  (class, position) = try @find_fit(size)
+  run = @by_class[class].swap_remove(position)
+  if @by_class[class].is_empty() { @occupied &= ~(u64(1) << class) }
+  if run.size > size { @add(Run { start: run.start + size, size: run.size - size }) }
+  run.start
+}
+
+// Returns the class of a run of at least `size` words, and its position in that class's list.
+fn FreeLists.find_fit(edit self, size: u32) -> (Int, Int)? {
+  require size > 0
+
+  own = size_class(size)
+  first_sure_fit = own + Int(size > smallest_size(own))
+  sure_fits = @occupied >> first_sure_fit
+  if sure_fits != 0 {
+    class = first_sure_fit + sure_fits.trailing_zeros()
+    return (class, @by_class[class].size - 1)
+  }
+
+  // Only some runs of the size's own class are long enough. Carrying on from the last one that was
+  // found keeps a series of requests from passing the same short runs again and again.
+  runs = @by_class[own]
+  for step in 0..runs.size {
+    position = (@last_found + step) % runs.size
+    if runs[position].size >= size {
+      @last_found = position
+      return (own, position)
+    }
+  }
+
+  none
+}
