@@ -1,0 +1,141 @@
+// A simulated heap: an array of 32-bit words, divided into objects and free runs.
+//
+// An object is a header, then its fields, and then its data. The header has the number of fields
+// and the number of data words. A field holds an object's address or null, which the methods here
+// check as it's stored, so the collector can follow it without a check.
+import ./bitmap { Bitmap }
+import ./free_lists { Address, FreeLists, Run }
+
+pub const header_size = 2
+
+// A heap has fewer than 2^32 words, so this is never the address of one.
+pub const null: Address = 0xffff_ffff
+
+pub type Heap {
+  internal words: List<u32>,
+  internal starts: Bitmap,  // This has the address of each object.
+  internal free: FreeLists,
+  internal population: Population,
+}
+
+// A number of objects, and the words that they take up, counting their headers.
+pub data Population { objects: Int = 0, words: Int = 0 }
+
+// No free run is long enough for an object of this many words.
+pub data OutOfRoom { words: Int }
+
+OutOfRoom is Shown {
+  fn text(self) -> Text { "the heap has no free run of {@words} words" }
+}
+
+pub type BadAccess = not_an_object(Address) | index_out_of_range(Int)
+
+BadAccess is Shown {
+  fn text(self) -> Text {
+    match self {
+      :not_an_object(address) => "no object starts at address {address}"
+      :index_out_of_range(index) => "the object has nothing at index {index}"
+    }
+  }
+}
+
+// The positions in the heap from `start` up to `end`.
+pub data Span { start: Size, end: Size }
+
+pub inline fn fields_of(words: [u32], object: Address) -> Span {
+  start = Int(object) + header_size
+  Span { start, end: start + words[object] }
+}
+
+// An object ends where its data does.
+pub inline fn data_of(words: [u32], object: Address) -> Span {
+  start = fields_of(words, object).end
+  Span { start, end: start + words[Int(object) + 1] }
+}
+
+pub inline fn Span.size(self) -> Int { @end - @start }
+
+fn Span.position(self, index: Int) -> Int fails BadAccess {
+  if not 0 <= index < @size() { fail :index_out_of_range(index) }
+  @start + index
+}
+
+// Returns an empty heap of that many 32-bit words.
+pub fn Heap.new(words: u32) -> Heap {
+  var free = FreeLists.new()
+  if words > 0 { free.add(Run { start: 0, size: words }) }
+  Heap { words: List.filled(words, 0), starts: Bitmap.new(words), free, population: Population {} }
+}
+
+// Makes an object whose fields are null and whose data is zero. It takes two more words for its
+// header. This never collects, since only the caller knows the roots.
+pub fn Heap.allocate(edit self, fields: u32, data_words: u32 = 0) -> Address fails OutOfRoom {
+  size = header_size + Int(fields) + Int(data_words)
+  if size > @words.size { fail OutOfRoom { words: size } }
+  object = @free.reserve(u32(size)) else fail OutOfRoom { words: size }
+  edit body = @words[object..Int(object) + size]
+  body[0] = fields
+  body[1] = data_words
+  body[header_size..header_size + Int(fields)].fill(null)
+  body[header_size + Int(fields)..].fill(0)
+  _ = @starts.add(object)
+  @population.objects += 1
+  @population.words += size
+  object
+}
+
+// Whether an object starts at this address.
+pub fn Heap.has(self, address: Address) -> Bool { @starts.has(address) }
+
+// Returns the address of every object, in rising order.
+pub fn Heap.objects(self) -> List<Address> {
+  var objects = List<Address>()
+  bitmap.each_set_bit(@starts.blocks, address => objects.push(Address(address)))
+  objects
+}
+
+pub fn Heap.in_use(self) -> Population { @population }
+
+// Returns the free runs, as one list for each class of sizes, from the smallest class to the
+// largest.
+pub fn Heap.free_lists(self) -> [List<Run>] { @free.by_class }
+
+pub fn Heap.field_count(self, object: Address) -> Int fails BadAccess { @fields(object).size() }
+
+pub fn Heap.data_size(self, object: Address) -> Int fails BadAccess { @data(object).size() }
+
+// Returns the object that a field refers to, or none if it's null.
+pub fn Heap.field(self, object: Address, index: Int) -> Address? fails BadAccess {
+  target = @words[@fields(object).position(index)]
+  if target == null { none } else { target }
+}
+
+pub fn Heap.set_field(edit self, object: Address, index: Int, target: Address?) fails BadAccess {
+  position = @fields(object).position(index)
+  if target is some(address) { @check_object(address) }
+  @words[position] = target else null
+}
+
+pub fn Heap.data_word(self, object: Address, index: Int) -> u32 fails BadAccess {
+  @words[@data(object).position(index)]
+}
+
+// Data keeps nothing alive, even if it looks like an address.
+pub fn Heap.set_data_word(edit self, object: Address, index: Int, value: u32) fails BadAccess {
+  position = @data(object).position(index)
+  @words[position] = value
+}
+
+internal fn Heap.check_object(self, address: Address) fails BadAccess {
+  if not @has(address) { fail :not_an_object(address) }
+}
+
+fn Heap.fields(self, object: Address) -> Span fails BadAccess {
+  @check_object(object)
+  fields_of(@words, object)
+}
+
+fn Heap.data(self, object: Address) -> Span fails BadAccess {
+  @check_object(object)
+  data_of(@words, object)
+}
