@@ -1,0 +1,37 @@
+// The heap is cut into stripes of equal size, which are dealt out to the workers in rotation. Each
+// worker's bitmap has the bits for its own stripes, one stripe after another.
+import ./free_lists { Address }
+
+// A program can't run on more cores than this.
+pub type WorkerCount = Int where 1 <= it <= 256
+
+// A stripe has 2^n words. The smallest fills one block of a bitmap, and the largest holds any heap.
+pub type StripeBits = Int where 6 <= it <= 32
+
+pub data Stripes { heap_size: u32, bits: StripeBits, workers: WorkerCount }
+
+pub inline fn Stripes.size(self) -> Int { 1 << @bits }
+
+// The last stripe may be short.
+pub fn Stripes.count(self) -> Int { Int(@heap_size).ceil_div(@size()) }
+
+pub inline fn Stripes.stripe_of(self, address: Address) -> Int { Int(address) >> @bits }
+
+pub inline fn Stripes.owner(self, stripe: Size) -> Int { stripe % @workers }
+
+// Returns how many of its owner's stripes come before this one.
+pub inline fn Stripes.rank(self, stripe: Size) -> Int { stripe / @workers }
+
+pub inline fn Stripes.owner_of(self, address: Address) -> Int { @owner(@stripe_of(address)) }
+
+// Returns the position of an address's bit in its owner's bitmap.
+pub inline fn Stripes.mark_bit(self, address: Address) -> u32 {
+  u32((@rank(@stripe_of(address)) << @bits) + (Int(address) & (@size() - 1)))
+}
+
+// Returns how many of the heap's words are in a worker's stripes.
+pub fn Stripes.words_owned(self, worker: Size) -> Int {
+  round = @size() * @workers
+  in_last_round = Int(@heap_size) % round - worker * @size()
+  Int(@heap_size) / round * @size() + in_last_round.clamp(0, @size())
+}

@@ -1,0 +1,30 @@
+test "stripes are dealt out in rotation" {
+  stripes = Stripes { heap_size: 300, bits: 6, workers: 3 }
+  expect stripes.count() == 5
+  expect [u32(0), 63, 64, 128, 192, 299].map(address => stripes.owner_of(address))
+    == [0, 0, 1, 2, 0, 1]
+  expect [0, 1, 2].map(worker => stripes.words_owned(worker)) == [128, 108, 64]
+}
+
+test "a worker's addresses fill its bitmap, in order and with no gaps" {
+  stripes = Stripes {
+    heap_size: each(0, 1, 64, 1000),
+    bits: each(6, 7, 32),
+    workers: each(1, 3, 256),
+  }
+
+  var seen = List.filled(stripes.workers, 0)
+  for address in 0..stripes.heap_size {
+    owner = stripes.owner_of(Address(address))
+    expect stripes.mark_bit(Address(address)) == seen[owner]
+    seen[owner] += 1
+  }
+
+  expect seen == List.filled_by(stripes.workers, worker => stripes.words_owned(worker))
+}
+
+test "a heap's last address has its owner's last bit" (stripes: Stripes) {
+  if stripes.heap_size == 0 { return }
+  last = stripes.heap_size - 1
+  expect stripes.mark_bit(last) == stripes.words_owned(stripes.owner_of(last)) - 1
+}
