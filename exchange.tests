@@ -1,0 +1,50 @@
+import ./heap { Heap }
+
+const two_workers = Stripes { heap_size: 128, bits: 6, workers: 2 }
+
+fn Exchange.must_check_out(edit self) -> Worker { @check_out() else panic("nobody is ready") }
+
+test "marking isn't finished while a batch is waiting or being filled" {
+  var pair = Heap.new(128)
+  pair.set_field(pair.allocate(1, 61), 0, pair.allocate(0))
+
+  // The root is waiting.
+  var exchange = Exchange.new(two_workers, [0])
+  expect not exchange.is_finished()
+
+  // Every mailbox is empty, and worker 0 has scanned all that it had. But it holds a batch.
+  var first = exchange.must_check_out()
+  first.run_turn(pair.words, two_workers, 100)
+  expect first.outboxes == [[], [64]]
+  expect exchange.check_out() is none and not exchange.is_finished()
+
+  // Both workers are resting, but the batch is waiting.
+  exchange.check_in(first)
+  expect not exchange.is_finished()
+
+  var second = exchange.must_check_out()
+  expect second.number == 1 and second.inbox == [[64]]
+  second.run_turn(pair.words, two_workers, 100)
+  exchange.check_in(second)
+  expect exchange.check_out() is none and exchange.is_finished()
+}
+
+test "with no roots, marking is finished at once" {
+  exchange = Exchange.new(two_workers, [])
+  expect exchange.is_finished()
+  expect exchange.finish().map(each => each.number) == [0, 1]
+}
+
+test "a worker that always has more to do doesn't keep another waiting" {
+  var pair = Heap.new(128)
+  roots = [pair.allocate(0), pair.allocate(0, 60), pair.allocate(0)]
+  var exchange = Exchange.new(two_workers, roots), order = List<Int>()
+  while exchange.check_out() is some(ready) {
+    var busy = ready
+    busy.run_turn(pair.words, two_workers, 1)
+    order.push(busy.number)
+    exchange.check_in(busy)
+  }
+
+  expect order == [0, 1, 0]
+}

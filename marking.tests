@@ -1,0 +1,67 @@
+import random { Rng }
+import ./plain
+import ./samples { Sample }
+
+// In a test, `work_through` ends each turn before it starts the next. This overlaps them as threads
+// would: any number of workers may be out at once, and they come back in any order.
+fn mark_interleaved(
+  sample: Sample,
+  stripes: Stripes,
+  turn_size: Int,
+  edit rng: Rng,
+) -> List<Worker> {
+  var shared = Exchange.new(stripes, sample.roots), out = List<Worker>()
+  while not shared.is_finished() {
+    if out.is_empty() or rng.chance(0.6) {
+      ready = shared.check_out()
+      if ready is some(busy) { out.push(busy) } else { expect not out.is_empty() }
+    } else {
+      var busy = out.swap_remove(rng.below(out.size))
+      expect busy.inbox.flatten().all(object => stripes.owner_of(object) == busy.number)
+      busy.run_turn(sample.heap.words, stripes, turn_size)
+      shared.check_in(busy)
+    }
+  }
+
+  expect out.is_empty()
+  shared.finish()
+}
+
+fn expect_marked_once(sample: Sample, stripes: Stripes, workers: [Worker]) {
+  live = plain.reachable(sample.heap, sample.roots)
+  for each_worker in workers {
+    own = live.filter(object => stripes.owner_of(object) == each_worker.number)
+    expect own.all(object => each_worker.marks.has(stripes.mark_bit(object)))
+    expect each_worker.marks.blocks.sum(block => block.count_ones()) == own.size
+    expect each_worker.effort.objects_scanned == own.size
+  }
+
+  expect workers.sum(each_worker => each_worker.effort.fields_scanned)
+    == live.sum(object => sample.heap.field_count(object))
+}
+
+fn random_stripes(sample: Sample, edit rng: Rng) -> Stripes {
+  Stripes {
+    heap_size: u32(sample.heap.words.size),
+    bits: 6 + rng.below(3),
+    workers: 1 + rng.below(7),
+  }
+}
+
+test "marking finds what the plain collector finds, and scans it once" (seed: u64) {
+  var rng = random.new(seed)
+  sample = samples.random_sample(edit rng)
+  stripes = random_stripes(sample, edit rng)
+  workers = mark(sample.heap.words, sample.roots, stripes, 1 + rng.below(100))
+  expect_marked_once(sample, stripes, workers)
+}
+
+test "it does so however the workers' turns overlap" (seed: u64) {
+  var rng = random.new(seed)
+  sample = samples.random_sample(edit rng)
+  for _ in 0..5 {
+    stripes = random_stripes(sample, edit rng)
+    workers = mark_interleaved(sample, stripes, 1 + rng.below(20), edit rng)
+    expect_marked_once(sample, stripes, workers)
+  }
+}

@@ -1,0 +1,42 @@
+// Heaps for the tests to collect.
+import random { Rng }
+import ./free_lists { Address }
+import ./heap { Heap }
+
+pub data Sample { heap: Heap, roots: List<Address> }
+
+// Returns a heap of up to 120 objects, which covers many of the smallest stripes.
+pub fn random_sample(edit rng: Rng) -> Sample {
+  var made = Heap.new(u32(rng.below(2000)))
+  add_objects(edit made, edit rng, rng.below(120))
+  Sample { roots: random_roots(made, edit rng), heap: made }
+}
+
+// Adds objects that fit, and then sets some fields of the old and new ones. Most objects are small,
+// but some have more fields or more data than a stripe holds.
+pub fn add_objects(edit made: Heap, edit rng: Rng, count: Int) {
+  for _ in 0..count {
+    fields = rng.below(if rng.chance(0.05) { 150 } else { 4 })
+    data_words = rng.below(if rng.chance(0.05) { 200 } else { 3 })
+    _ = made.allocate(u32(fields), u32(data_words)) catch heap.OutOfRoom(_) { continue }
+  }
+
+  objects = made.objects()
+  density = rng.float()
+  for object in objects {
+    for index in 0..made.field_count(object) {
+      if rng.chance(density) { made.set_field(object, index, rng.choice(objects)) }
+    }
+
+    // Each data word looks like a reference.
+    for index in 0..made.data_size(object) {
+      made.set_data_word(object, index, objects[rng.below(objects.size)])
+    }
+  }
+}
+
+// The roots are in no order, and may repeat.
+pub fn random_roots(made: Heap, edit rng: Rng) -> List<Address> {
+  objects = made.objects()
+  List.filled_by(rng.below(8), _ => rng.choice(objects)).filter_map(root => root)
+}
