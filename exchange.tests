@@ -9,7 +9,7 @@ test "marking isn't finished while a batch is waiting or being filled" {
   pair.set_field(pair.allocate(1, 61), 0, pair.allocate(0))
 
   // The root is waiting.
-  var exchange = Exchange.new(two_workers, [0])
+  var exchange = Exchange.new(two_workers, [0], 100)
   expect not exchange.is_finished()
 
   // Every mailbox is empty, and worker 0 has scanned all that it had. But it holds a batch.
@@ -30,7 +30,7 @@ test "marking isn't finished while a batch is waiting or being filled" {
 }
 
 test "with no roots, marking is finished at once" {
-  exchange = Exchange.new(two_workers, [])
+  exchange = Exchange.new(two_workers, [], 100)
   expect exchange.is_finished()
   expect exchange.finish().map(each => each.number) == [0, 1]
 }
@@ -38,7 +38,7 @@ test "with no roots, marking is finished at once" {
 test "a worker that always has more to do doesn't keep another waiting" {
   var pair = Heap.new(128)
   roots = [pair.allocate(0), pair.allocate(0, 60), pair.allocate(0)]
-  var exchange = Exchange.new(two_workers, roots), order = List<Int>()
+  var exchange = Exchange.new(two_workers, roots, 1), order = List<Int>()
   while exchange.check_out() is some(ready) {
     var busy = ready
     busy.run_turn(pair.words, two_workers, 1)
@@ -47,4 +47,24 @@ test "a worker that always has more to do doesn't keep another waiting" {
   }
 
   expect order == [0, 1, 0]
+}
+
+test "a long array is cut into slices, for workers that own none of it too" {
+  var single = Heap.new(128)
+  array = single.allocate(25)
+  var exchange = Exchange.new(two_workers, [array], 10), slices = List<(Int, Span?)>()
+  while exchange.check_out() is some(ready) {
+    var busy = ready
+    slices.push((busy.number, busy.slice))
+    busy.run_turn(single.words, two_workers, 10)
+    exchange.check_in(busy)
+    expect exchange.is_finished() == (slices.size == 4)
+  }
+
+  expect slices == [
+    (0, none),
+    (1, Span { start: 2, end: 12 }),
+    (0, Span { start: 12, end: 22 }),
+    (1, Span { start: 22, end: 27 }),
+  ]
 }

@@ -6,12 +6,12 @@ import ./stripes { Stripes }
 import ./worker { Worker }
 
 // Returns the workers, whose bitmaps then have each object that a root leads to.
-pub fn mark(words: [u32], roots: [Address], stripes: Stripes, turn_size: Int) -> List<Worker> {
+pub fn mark(words: [u32], roots: [Address], stripes: Stripes, turn_size: Size) -> List<Worker> {
   require turn_size > 0
 
   // Calls of `next` and `finish` hold the exchange's lock, and only those of `run` overlap.
   drained = parallel.work_through(
-    Exchange.new(stripes, roots),
+    Exchange.new(stripes, roots, turn_size),
     at_once: stripes.workers,
     next: (edit shared) => shared.check_out(),
     run: (take ready) => {

@@ -1,4 +1,5 @@
 import random { Rng }
+import ./heap { Heap }
 import ./plain
 import ./samples { Sample }
 
@@ -10,7 +11,7 @@ fn mark_interleaved(
   turn_size: Int,
   edit rng: Rng,
 ) -> List<Worker> {
-  var shared = Exchange.new(stripes, sample.roots), out = List<Worker>()
+  var shared = Exchange.new(stripes, sample.roots, turn_size), out = List<Worker>()
   while not shared.is_finished() {
     if out.is_empty() or rng.chance(0.6) {
       ready = shared.check_out()
@@ -64,4 +65,19 @@ test "it does so however the workers' turns overlap" (seed: u64) {
     workers = mark_interleaved(sample, stripes, 1 + rng.below(20), edit rng)
     expect_marked_once(sample, stripes, workers)
   }
+}
+
+// Each field is the only way to its leaf, so every one has to be scanned. The total then leaves no
+// room for one to be scanned twice.
+test "each field of an array is scanned once, wherever the slices end" {
+  field_count = each(7, 8, 9, 15, 16, 17, 100)
+  var made = Heap.new(500), rng = random.new(field_count)
+  array = made.allocate(u32(field_count))
+  for index in 0..field_count { made.set_field(array, index, made.allocate(0)) }
+  sample = Sample { heap: made, roots: [array, array] }
+  stripes = Stripes { heap_size: 500, bits: 6, workers: each(1, 2, 5, 20) }
+  workers = mark_interleaved(sample, stripes, 8, edit rng)
+  expect_marked_once(sample, stripes, workers)
+  expect workers.sum(each_worker => each_worker.effort.array_slices)
+    == if field_count > 8 { field_count.ceil_div(8) } else { 0 }
 }

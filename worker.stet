@@ -4,7 +4,7 @@
 // It works in turns. During one it touches only its own state, and reads the heap.
 import ./bitmap { Bitmap }
 import ./free_lists { Address }
-import ./heap { null }
+import ./heap { Span, null }
 import ./stripes { Stripes }
 
 // Objects are scanned this many at a time, so that their cache misses overlap.
@@ -17,6 +17,7 @@ pub type Batch = List<Address>
 pub data Effort {
   objects_scanned: Int = 0,
   fields_scanned: Int = 0,
+  array_slices: Int = 0,  // Slices of long arrays, whose fields count in fields_scanned.
   batches_sent: Int = 0,
   references_sent: Int = 0,
   turns: Int = 0,
@@ -29,6 +30,8 @@ pub type Worker {
   pub readonly unscanned: List<Address> = [],
   pub inbox: List<Batch> = [],
   pub outboxes: List<Batch>,  // The batch that's being filled for each worker, this one included.
+  pub slice: Span? = none,  // Fields of a long array, to scan in this turn.
+  pub long_arrays: List<Span> = [],  // Those that it found in this turn, for all workers to share.
   pub effort: Effort = Effort {},
 }
 
@@ -40,18 +43,25 @@ pub fn Worker.new(number: Size, stripes: Stripes) -> Worker {
   }
 }
 
-// Marks what's in the inbox, and then scans until it has done about `turn_size` objects and fields,
-// or has none left. The references that it finds for other workers are left in the outboxes.
+// Scans the slice and marks what's in the inbox. Then scans until it has done about `turn_size`
+// objects and fields, or has none left. The references that it finds for other workers are left in
+// the outboxes, and the fields of any object that has more than `turn_size` in `long_arrays`.
 pub fn Worker.run_turn(edit self, words: [u32], stripes: Stripes, turn_size: Int) {
   @effort.turns += 1
+  if @slice.take() is some(slice) {
+    route(words[slice.start..slice.end], stripes, edit @outboxes)
+    @mark_own_batch(stripes)
+    @effort.array_slices += 1
+    @effort.fields_scanned += slice.size()
+  }
+
   for batch in @inbox { mark(batch, stripes, edit @marks, edit @unscanned) }
   @inbox.clear()
 
   var work_done = 0
   while work_done < turn_size and not @unscanned.is_empty() {
-    work_done += @scan_group(words, stripes, min(group_size, turn_size - work_done))
-    mark(@outboxes[@number], stripes, edit @marks, edit @unscanned)
-    @outboxes[@number].clear()
+    work_done += @scan_group(words, stripes, min(group_size, turn_size - work_done), turn_size)
+    @mark_own_batch(stripes)
   }
 
   for batch in @outboxes {
@@ -61,15 +71,25 @@ pub fn Worker.run_turn(edit self, words: [u32], stripes: Stripes, turn_size: Int
 }
 
 // Scans the objects that were marked last, and returns the number of objects and fields.
-fn Worker.scan_group(edit self, words: [u32], stripes: Stripes, max_objects: Size) -> Int {
+fn Worker.scan_group(
+  edit self,
+  words: [u32],
+  stripes: Stripes,
+  max_objects: Size,
+  max_fields: Int,
+) -> Int {
   group = @unscanned.last_items(max_objects)
   for object in group { words.prefetch(object) }
 
   var field_count = 0
   for object in group {
     fields = heap.fields_of(words, object)
-    route(words[fields.start..fields.end], stripes, edit @outboxes)
-    field_count += fields.size()
+    if fields.size() > max_fields {
+      @long_arrays.push(fields)
+    } else {
+      route(words[fields.start..fields.end], stripes, edit @outboxes)
+      field_count += fields.size()
+    }
   }
 
   object_count = group.size
@@ -77,6 +97,11 @@ fn Worker.scan_group(edit self, words: [u32], stripes: Stripes, max_objects: Siz
   @effort.objects_scanned += object_count
   @effort.fields_scanned += field_count
   object_count + field_count
+}
+
+fn Worker.mark_own_batch(edit self, stripes: Stripes) {
+  mark(@outboxes[@number], stripes, edit @marks, edit @unscanned)
+  @outboxes[@number].clear()
 }
 
 // Adds each reference that isn't null to the batch for its owner.

@@ -44,8 +44,8 @@ test "an object that arrives again isn't scanned again" {
 test "what doesn't fit in a turn is kept for the next" {
   var worker = Worker.new(0, two_workers)
   worker.inbox = [[0]]
-  worker.run_turn(small_heap().words, two_workers, 1)
+  worker.run_turn(small_heap().words, two_workers, 2)
   expect worker.unscanned == [4]
-  worker.run_turn(small_heap().words, two_workers, 1)
+  worker.run_turn(small_heap().words, two_workers, 2)
   expect worker.unscanned.is_empty() and worker.effort.objects_scanned == 2
 }
