@@ -30,6 +30,18 @@ pub type FreeLists {
 
 pub fn FreeLists.new() -> FreeLists { FreeLists { by_class: List.filled(class_count, []) } }
 
+// Takes over lists whose runs are already divided by class.
+pub fn FreeLists.of(take by_class: List<List<Run>>) -> FreeLists {
+  require by_class.size == class_count
+
+  var occupied: u64 = 0
+  for class, runs in by_class {
+    if not runs.is_empty() { occupied |= u64(1) << class }
+  }
+
+  FreeLists { by_class, occupied }
+}
+
 pub fn FreeLists.add(edit self, run: Run) {
   class = size_class(run.size)
   @by_class[class].push(run)

@@ -21,6 +21,10 @@ pub type Heap {
 // A number of objects, and the words that they take up, counting their headers.
 pub data Population { objects: Int = 0, words: Int = 0 }
 
+internal fn Population.total(parts: [Population]) -> Population {
+  Population { objects: parts.sum(part => part.objects), words: parts.sum(part => part.words) }
+}
+
 // No free run is long enough for an object of this many words.
 pub data OutOfRoom { words: Int }
 

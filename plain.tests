@@ -1,6 +1,6 @@
 // A plain collector, to compare the real one with. It has one thread and no bitmaps, and reads the
 // heap only as a user of the package could.
-import ./free_lists { Address }
+import ./free_lists { Address, Run }
 import ./heap { Heap }
 
 // Returns the objects that the roots lead to, in rising order.
@@ -16,4 +16,38 @@ pub fn reachable(subject: Heap, roots: [Address]) -> List<Address> {
   }
 
   seen.keys().sorted()
+}
+
+// Returns the free lists of a heap of that size in which only these objects are left.
+pub fn free_lists_around(subject: Heap, size: Size, objects: [Address]) -> List<List<Run>> {
+  var is_used = List.filled(size, false)
+  for object in objects {
+    is_used[object..Int(object) + object_size(subject, object)].fill(true)
+  }
+
+  var lists = List<List<Run>>.filled(58, []), start = 0
+  for stretch in is_used.chunks_by(used => used) {
+    if not stretch[0] {
+      lists[class_of(stretch.size)].push(Run { start: u32(start), size: u32(stretch.size) })
+    }
+
+    start += stretch.size
+  }
+
+  lists
+}
+
+pub fn object_size(subject: Heap, object: Address) -> Int {
+  2 + subject.field_count(object) + subject.data_size(object)
+}
+
+// The classes begin at 1, 2, 3 and so on up to 32, and then at 64, 128 and so on.
+fn class_of(size: Int) -> Int {
+  var class = 0, next_class_at = 2
+  while next_class_at <= size {
+    class += 1
+    next_class_at = if next_class_at < 32 { next_class_at + 1 } else { 2 * next_class_at }
+  }
+
+  class
 }

@@ -70,6 +70,13 @@ pub fn Worker.run_turn(edit self, words: [u32], stripes: Stripes, turn_size: Int
   }
 }
 
+// Returns the blocks of the bitmap that are for one of this worker's stripes.
+pub fn Worker.marks_in(self, stripe: Size, stripes: Stripes) -> [u64] {
+  require stripes.owner(stripe) == @number
+
+  @marks.blocks.chunk_up_to(stripes.rank(stripe), stripes.size() / 64)
+}
+
 // Scans the objects that were marked last, and returns the number of objects and fields.
 fn Worker.scan_group(
   edit self,
