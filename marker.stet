@@ -1,13 +1,72 @@
 // A stop-the-world, mark-and-sweep collector for a simulated heap, which runs on several threads.
+//
+//     var heap = marker.Heap.new(1000)
+//     root = heap.allocate(fields: 1)
+//     heap.set_field(root, 0, heap.allocate(fields: 0, data_words: 8))
+//     report = marker.collect(edit heap, [root], workers: 4)
 
 pub module
 
+import parallel
 import ./free_lists
-import ./heap
+import ./heap as heaps
+import ./marking
+import ./stripes { Stripes }
+import ./sweep
+import ./worker
 
 pub type Address = free_lists.Address
 pub type Run = free_lists.Run
-pub type Heap = heap.Heap
-pub type Population = heap.Population
-pub type OutOfRoom = heap.OutOfRoom
-pub type BadAccess = heap.BadAccess
+pub type Heap = heaps.Heap
+pub type Population = heaps.Population
+pub type OutOfRoom = heaps.OutOfRoom
+pub type BadAccess = heaps.BadAccess
+pub type WorkerCount = stripes.WorkerCount
+pub type StripeBits = stripes.StripeBits
+pub type Effort = worker.Effort
+
+// These change how the work is divided, and never what survives or what the free lists hold.
+pub data Tuning {
+  // A stripe has 2^stripe_bits words. Smaller ones spread the work more evenly, and larger ones
+  // keep more references with the worker that found them.
+  stripe_bits: StripeBits = 16,
+
+  // About how many objects and fields a worker scans before it posts its batches. An object with
+  // more fields than this is shared out, in slices of this size.
+  turn_size: Size where it > 0 = 8192,
+}
+
+// There's an effort for each worker, in order.
+pub data Report { survivors: Population, freed: Population, efforts: List<Effort> }
+
+// Frees every object that the roots don't lead to, and rebuilds the heap's free lists. Objects
+// never move. The workers run on as many threads as the program has cores for.
+//
+// It fails, and changes nothing, if a root isn't the address of an object.
+pub fn collect(
+  edit heap: Heap,
+  roots: [Address],
+  workers: WorkerCount,
+  tuning: Tuning = Tuning {},
+) -> Report fails BadAccess uses parallel.AgendaSlots {
+  for root in roots { heap.check_object(root) }
+
+  before = heap.in_use()
+  layout = Stripes { heap_size: u32(heap.words.size), bits: tuning.stripe_bits, workers }
+  marked = marking.mark(heap.words, roots, layout, tuning.turn_size)
+  shares = sweep.sweep(edit heap, layout, marked)
+
+  efforts = List.filled_by(workers, number => {
+    effort = marked[number].effort
+    if effort.objects_scanned != shares[number].objects { panic("each survivor is scanned once") }
+    Effort { ..effort, words_swept: layout.words_owned(number), words_kept: shares[number].words }
+  })
+
+  survivors = heap.in_use()
+  freed = Population {
+    objects: before.objects - survivors.objects,
+    words: before.words - survivors.words,
+  }
+
+  Report { survivors, freed, efforts }
+}

@@ -21,6 +21,8 @@ pub data Effort {
   batches_sent: Int = 0,
   references_sent: Int = 0,
   turns: Int = 0,
+  words_swept: Int = 0,  // The size of its stripes.
+  words_kept: Int = 0,   // The size of the survivors that start in them.
 }
 
 pub type Worker {

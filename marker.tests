@@ -1,0 +1,110 @@
+import random { Rng }
+import ./plain
+import ./samples
+
+test "a cycle survives only if a root leads to it" {
+  var heap = Heap.new(20)
+  cycles = List.filled_by(2, _ => {
+    first = heap.allocate(1)
+    second = heap.allocate(1, 1)
+    heap.set_field(first, 0, second)
+    heap.set_field(second, 0, first)
+    first
+  })
+
+  report = collect(edit heap, [cycles[1]], workers: each(1, 2, 256))
+  expect heap.objects() == [7, 10]
+  expect heap.free_lists().flatten() == [Run { start: 14, size: 6 }, Run { start: 0, size: 7 }]
+  expect report.survivors == Population { objects: 2, words: 7 }
+  expect report.freed == Population { objects: 2, words: 7 }
+  expect report.efforts[0]
+    == Effort { objects_scanned: 2, fields_scanned: 2, turns: 1, words_swept: 20, words_kept: 7 }
+}
+
+test "a root that isn't an object is refused, and nothing is freed" {
+  var heap = Heap.new(20)
+  objects = [heap.allocate(1), heap.allocate(1)]
+  bad: Address = each(1, 6, 20, 0xffff_ffff)
+  expect collect(edit heap, [objects[0], bad], workers: 2) fails :not_an_object(bad)
+  expect heap.objects() == objects
+}
+
+test "a freed object can't be reached again, and its memory comes back clean" {
+  var heap = Heap.new(8)
+  root = heap.allocate(1)
+  dead = heap.allocate(1, 2)
+  heap.set_field(dead, 0, root)
+  heap.set_data_word(dead, 1, 9)
+  _ = collect(edit heap, [root], workers: 2)
+  expect heap.set_field(root, 0, dead) fails :not_an_object(dead)
+  expect collect(edit heap, [dead], workers: 2) fails :not_an_object(dead)
+
+  fresh = heap.allocate(2, 1)
+  expect contents(heap, fresh) == ([none, none], [0])
+}
+
+test "the largest stripes and turns work too" {
+  var heap = Heap.new(each(0, 100))
+  report =
+    collect(edit heap, [], workers: 256, Tuning { stripe_bits: 32, turn_size: Size.largest() })
+  expect report.efforts.size == 256 and report.survivors.objects == 0
+}
+
+fn contents(heap: Heap, object: Address) -> (List<Address?>, List<u32>) {
+  (
+    List.filled_by(heap.field_count(object), index => heap.field(object, index)),
+    List.filled_by(heap.data_size(object), index => heap.data_word(object, index)),
+  )
+}
+
+fn random_tuning(edit rng: Rng) -> Tuning {
+  Tuning { stripe_bits: 6 + rng.below(4), turn_size: 1 + rng.below(60) }
+}
+
+test "the survivors and the free lists are the same for any number of workers" (
+  seed: u64,
+  workers: WorkerCount,
+  tuning: Tuning,
+) {
+  var rng = random.new(seed)
+  sample = samples.random_sample(edit rng)
+  var alone = copy sample.heap
+  expected = collect(edit alone, sample.roots, workers: 1)
+  for (count, chosen) in [(workers, tuning), (2 + rng.below(7), random_tuning(edit rng))] {
+    var together = copy sample.heap
+    report = collect(edit together, sample.roots, count, chosen)
+    expect together.objects() == alone.objects() and together.free_lists() == alone.free_lists()
+    expect report.survivors == expected.survivors and report.freed == expected.freed
+    expect report.efforts.sum(effort => effort.words_swept) == sample.heap.words.size
+  }
+}
+
+test "over many collections, no survivor changes and no word is lost or used twice" (seed: u64) {
+  var rng = random.new(seed), heap = Heap.new(1500)
+  for _ in 0..4 {
+    samples.add_objects(edit heap, edit rng, 50)
+    expect_each_word_once(heap)
+
+    roots = samples.random_roots(heap, edit rng)
+    live = plain.reachable(heap, roots)
+    before = live.map(object => contents(heap, object))
+    object_count = heap.objects().size
+    report = collect(edit heap, roots, 1 + rng.below(7), random_tuning(edit rng))
+    expect heap.objects() == live and live.map(object => contents(heap, object)) == before
+    expect heap.free_lists() == plain.free_lists_around(heap, 1500, live)
+    expect report.freed.objects == object_count - live.size
+    expect_each_word_once(heap)
+  }
+}
+
+fn expect_each_word_once(heap: Heap) {
+  used = heap.objects().map(start => Run { start, size: u32(plain.object_size(heap, start)) })
+  expect heap.in_use() == Population { objects: used.size, words: used.sum(run => Int(run.size)) }
+  var end = 0
+  for run in (used + heap.free_lists().flatten()).sorted_by(run => run.start) {
+    expect run.start == end
+    end += run.size
+  }
+
+  expect end == heap.words.size
+}
