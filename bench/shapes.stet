@@ -1,0 +1,65 @@
+// Large heaps of several shapes, each of which is hard for a parallel marker in its own way.
+import marker { Address, Heap }
+import random { Rng }
+
+pub type Shape =
+  | graph  // Objects refer to others at random, so most references change owner.
+  | tree  // A binary tree in the order that it was built, so most references stay in a stripe.
+  | array  // One array refers to all the others, in random order.
+  | list  // A linked list in order of address, which only one worker can follow at a time.
+  | scattered_list  // The same in random order, so nearly every step is a batch of one.
+
+pub data Workload { heap: Heap, roots: List<Address> }
+
+// Returns a heap of about that many objects, of which about a fifth are garbage. The same arguments
+// always give the same heap.
+pub fn build(shape: Shape, object_count: Size) -> Workload {
+  require object_count > 0
+
+  var heap = Heap.new(u32(7 * object_count + 64)), rng = random.new(1)
+  live_count = object_count - object_count / 5
+  roots: List<Address> = match shape {
+    :graph => build_graph(edit heap, edit rng, object_count)
+    :tree => [build_tree(edit heap, edit rng, live_count)]
+    :array => {
+      var leaves = List.filled_by(live_count, _ => allocate_among_garbage(edit heap, edit rng, 0))
+      rng.shuffle(edit leaves)
+      array = heap.allocate(u32(live_count))
+      for index, leaf in leaves { heap.set_field(array, index, leaf) }
+      [array]
+    }
+    :list | :scattered_list => {
+      var nodes = List.filled_by(live_count, _ => allocate_among_garbage(edit heap, edit rng, 1))
+      if shape is :scattered_list { rng.shuffle(edit nodes) }
+      for i in 1..live_count { heap.set_field(nodes[i - 1], 0, nodes[i]) }
+      [nodes[0]]
+    }
+  }
+
+  Workload { heap, roots }
+}
+
+// With two fields to an object on average, chance leaves about a fifth of them out of reach.
+fn build_graph(edit heap: Heap, edit rng: Rng, object_count: Size) -> List<Address> {
+  objects = List.filled_by(object_count, _ => heap.allocate(u32(rng.below(5)), u32(rng.below(3))))
+  for object in objects {
+    for index in 0..heap.field_count(object) { heap.set_field(object, index, rng.choice(objects)) }
+  }
+
+  copy objects.first_items(100)
+}
+
+fn build_tree(edit heap: Heap, edit rng: Rng, size: Size) -> Address {
+  node = allocate_among_garbage(edit heap, edit rng, 2)
+  left_size = size / 2
+  for index, subtree_size in [left_size, size - 1 - left_size] {
+    if subtree_size > 0 { heap.set_field(node, index, build_tree(edit heap, edit rng, subtree_size)) }
+  }
+
+  node
+}
+
+fn allocate_among_garbage(edit heap: Heap, edit rng: Rng, fields: u32) -> Address {
+  if rng.below(4) == 0 { _ = heap.allocate(0, u32(rng.below(4))) }
+  heap.allocate(fields, u32(rng.below(3)))
+}
