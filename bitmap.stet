@@ -18,6 +18,8 @@ pub inline fn Bitmap.add(edit self, bit: u32) -> Bool {
   (block >> (bit & 63)) & 1 == 0
 }
 
+pub inline fn Bitmap.prefetch(self, bit: u32) { @blocks.prefetch(bit >> 6) }
+
 // Calls `visit` with the number of each bit that's set, in rising order.
 pub inline fn each_set_bit(blocks: [u64], visit: fn(Int)) {
   for i, block in blocks {

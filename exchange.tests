@@ -1,6 +1,6 @@
 import ./heap { Heap }
 
-const two_workers = Stripes { heap_size: 128, bits: 6, workers: 2 }
+const two_workers = Stripes.new(heap_size: 128, bits: 6, workers: 2)
 
 fn Exchange.must_check_out(edit self) -> Worker { @check_out() else panic("nobody is ready") }
 

@@ -52,7 +52,7 @@ pub fn collect(
   for root in roots { heap.check_object(root) }
 
   before = heap.in_use()
-  layout = Stripes { heap_size: u32(heap.words.size), bits: tuning.stripe_bits, workers }
+  layout = Stripes.new(heap_size: u32(heap.words.size), bits: tuning.stripe_bits, workers)
   marked = marking.mark(heap.words, roots, layout, tuning.turn_size)
   shares = sweep.sweep(edit heap, layout, marked)
 

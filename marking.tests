@@ -42,11 +42,11 @@ fn expect_marked_once(sample: Sample, stripes: Stripes, workers: [Worker]) {
 }
 
 fn random_stripes(sample: Sample, edit rng: Rng) -> Stripes {
-  Stripes {
+  Stripes.new(
     heap_size: u32(sample.heap.words.size),
     bits: 6 + rng.below(3),
     workers: 1 + rng.below(7),
-  }
+  )
 }
 
 test "marking finds what the plain collector finds, and scans it once" (seed: u64) {
@@ -75,7 +75,7 @@ test "each field of an array is scanned once, wherever the slices end" {
   array = made.allocate(u32(field_count))
   for index in 0..field_count { made.set_field(array, index, made.allocate(0)) }
   sample = Sample { heap: made, roots: [array, array] }
-  stripes = Stripes { heap_size: 500, bits: 6, workers: each(1, 2, 5, 20) }
+  stripes = Stripes.new(heap_size: 500, bits: 6, workers: each(1, 2, 5, 20))
   workers = mark_interleaved(sample, stripes, 8, edit rng)
   expect_marked_once(sample, stripes, workers)
   expect workers.sum(each_worker => each_worker.effort.array_slices)

@@ -8,19 +8,38 @@ pub type WorkerCount = Int where 1 <= it <= 256
 // A stripe has 2^n words. The smallest fills one block of a bitmap, and the largest holds any heap.
 pub type StripeBits = Int where 6 <= it <= 32
 
-pub data Stripes { heap_size: u32, bits: StripeBits, workers: WorkerCount }
+// Marking divides by the number of workers twice for each reference, so it multiplies by this
+// fixed-point reciprocal instead. With 34 bits, that's exact for any stripe and any number of
+// workers.
+const reciprocal_bits = 34
+
+pub type Stripes {
+  pub readonly heap_size: u32,
+  pub readonly bits: StripeBits,
+  pub readonly workers: WorkerCount,
+  reciprocal: Int where 0 < it <= 1 << reciprocal_bits,
+}
+
+// There are at most 2^32 words, in stripes of at least 2^6.
+pub type StripeNumber = Int where 0 <= it < 1 << 26
+
+pub fn Stripes.new(heap_size: u32, bits: StripeBits, workers: WorkerCount) -> Stripes {
+  Stripes { heap_size, bits, workers, reciprocal: (1 << reciprocal_bits).ceil_div(workers) }
+}
 
 pub inline fn Stripes.size(self) -> Int { 1 << @bits }
 
 // The last stripe may be short.
 pub fn Stripes.count(self) -> Int { Int(@heap_size).ceil_div(@size()) }
 
-pub inline fn Stripes.stripe_of(self, address: Address) -> Int { Int(address) >> @bits }
+pub inline fn Stripes.stripe_of(self, address: Address) -> StripeNumber { Int(address) >> @bits }
 
-pub inline fn Stripes.owner(self, stripe: Size) -> Int { stripe % @workers }
+pub inline fn Stripes.owner(self, stripe: StripeNumber) -> Int { stripe - @rank(stripe) * @workers }
 
 // Returns how many of its owner's stripes come before this one.
-pub inline fn Stripes.rank(self, stripe: Size) -> Int { stripe / @workers }
+pub inline fn Stripes.rank(self, stripe: StripeNumber) -> Int {
+  (stripe * @reciprocal) >> reciprocal_bits
+}
 
 pub inline fn Stripes.owner_of(self, address: Address) -> Int { @owner(@stripe_of(address)) }
 

@@ -5,7 +5,7 @@ import ./samples
 
 // Fills a heap with objects of these sizes, keeps some, and returns the free runs.
 fn runs_after(sizes: [Int], kept: [Address], workers: Int) -> List<Run> {
-  stripes = Stripes { heap_size: u32(sizes.sum()), bits: 6, workers }
+  stripes = Stripes.new(heap_size: u32(sizes.sum()), bits: 6, workers)
   var filled = Heap.new(stripes.heap_size)
   for size in sizes { _ = filled.allocate(0, u32(size - 2)) }
   marked = marking.mark(filled.words, kept, stripes, 100)
@@ -36,7 +36,7 @@ test "the free lists are the plain collector's" (seed: u64) {
   live = plain.reachable(sample.heap, sample.roots)
   expected = plain.free_lists_around(sample.heap, size, live)
 
-  stripes = Stripes { heap_size: u32(size), bits: 6 + rng.below(3), workers: 1 + rng.below(7) }
+  stripes = Stripes.new(heap_size: u32(size), bits: 6 + rng.below(3), workers: 1 + rng.below(7))
   marked = marking.mark(sample.heap.words, sample.roots, stripes, 100)
   shares = sweep(edit sample.heap, stripes, marked)
   expect sample.heap.objects() == live

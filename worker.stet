@@ -8,7 +8,10 @@ import ./heap { Span, null }
 import ./stripes { Stripes }
 
 // Objects are scanned this many at a time, so that their cache misses overlap.
-const group_size = 64
+const group_size = 512
+
+// A loop asks for memory this many items before it needs it.
+const prefetch_distance = 24
 
 // References to objects in one worker's stripes. Some of the objects may be marked already.
 pub type Batch = List<Address>
@@ -57,13 +60,16 @@ pub fn Worker.run_turn(edit self, words: [u32], stripes: Stripes, turn_size: Int
     @effort.fields_scanned += slice.size()
   }
 
-  for batch in @inbox { mark(batch, stripes, edit @marks, edit @unscanned) }
+  for edit batch in @inbox { mark(edit batch, stripes, edit @marks, edit @unscanned) }
   @inbox.clear()
 
-  var work_done = 0
-  while work_done < turn_size and not @unscanned.is_empty() {
-    work_done += @scan_group(words, stripes, min(group_size, turn_size - work_done), turn_size)
-    @mark_own_batch(stripes)
+  var work_left = turn_size
+  while work_left > 0 and not @unscanned.is_empty() {
+    work_left -= if @unscanned.size == 1 {
+      @follow_chain(words, stripes, work_left, turn_size)
+    } else {
+      @scan_group(words, stripes, work_left, turn_size)
+    }
   }
 
   for batch in @outboxes {
@@ -79,38 +85,91 @@ pub fn Worker.marks_in(self, stripe: Size, stripes: Stripes) -> [u64] {
   @marks.blocks.chunk_up_to(stripes.rank(stripe), stripes.size() / 64)
 }
 
-// Scans the objects that were marked last, and returns the number of objects and fields.
+// Scans the objects that were marked last, and then marks what they refer to. Returns the number of
+// objects and fields, and stops early if that reaches `budget`.
 fn Worker.scan_group(
   edit self,
   words: [u32],
   stripes: Stripes,
-  max_objects: Size,
+  budget: Int,
   max_fields: Int,
 ) -> Int {
-  group = @unscanned.last_items(max_objects)
-  for object in group { words.prefetch(object) }
+  group = @unscanned.last_items(group_size)
+  for object in group.last_items(prefetch_distance) { prefetch_object(words, object) }
 
-  var field_count = 0
-  for object in group {
-    fields = heap.fields_of(words, object)
-    if fields.size() > max_fields {
-      @long_arrays.push(fields)
-    } else {
-      route(words[fields.start..fields.end], stripes, edit @outboxes)
-      field_count += fields.size()
-    }
+  var object_count = 0, field_count = 0
+  for i, object in reverse group {
+    if group.get(i - prefetch_distance) is some(later) { prefetch_object(words, later) }
+    fields = fields_to_scan(words, object, max_fields, edit @long_arrays)
+    route(fields, stripes, edit @outboxes)
+    object_count += 1
+    field_count += fields.size
+    if object_count + field_count >= budget { break }
   }
 
-  object_count = group.size
   @unscanned.truncate(@unscanned.size - object_count)
-  @effort.objects_scanned += object_count
-  @effort.fields_scanned += field_count
-  object_count + field_count
+  @mark_own_batch(stripes)
+  @effort.count_scan(object_count, field_count)
+}
+
+// Does the same while there's just one object to scan, as in a linked list. There's nothing to
+// overlap then, so it's twice as fast to mark each reference as it's found.
+fn Worker.follow_chain(
+  edit self,
+  words: [u32],
+  stripes: Stripes,
+  budget: Int,
+  max_fields: Int,
+) -> Int {
+  var object_count = 0, field_count = 0
+  while @unscanned.size == 1 and object_count + field_count < budget {
+    fields = fields_to_scan(words, @unscanned.remove(0), max_fields, edit @long_arrays)
+    for target in fields {
+      if target == null { continue }
+      words.prefetch(target)
+      owner = stripes.owner_of(target)
+      if owner != @number {
+        @outboxes[owner].push(target)
+      } else if @marks.add(stripes.mark_bit(target)) {
+        @unscanned.push(target)
+      }
+    }
+
+    object_count += 1
+    field_count += fields.size
+  }
+
+  @effort.count_scan(object_count, field_count)
+}
+
+// Adds to the counts, and returns the amount of work.
+fn Effort.count_scan(edit self, objects: Int, fields: Int) -> Int {
+  @objects_scanned += objects
+  @fields_scanned += fields
+  objects + fields
+}
+
+// Returns an object's fields. If it has too many, they go in `long_arrays` instead.
+inline fn fields_to_scan(
+  words: [u32],
+  object: Address,
+  max_fields: Int,
+  edit long_arrays: List<Span>,
+) -> [Address] {
+  fields = heap.fields_of(words, object)
+  if fields.size() <= max_fields { return words[fields.start..fields.end] }
+  long_arrays.push(fields)
+  words[..0]
+}
+
+// An object's first fields may be in the cache line after its header's.
+inline fn prefetch_object(words: [u32], object: Address) {
+  words.prefetch(object)
+  words.prefetch(Int(object) + heap.header_size + 3)
 }
 
 fn Worker.mark_own_batch(edit self, stripes: Stripes) {
-  mark(@outboxes[@number], stripes, edit @marks, edit @unscanned)
-  @outboxes[@number].clear()
+  mark(edit @outboxes[@number], stripes, edit @marks, edit @unscanned)
 }
 
 // Adds each reference that isn't null to the batch for its owner.
@@ -120,9 +179,25 @@ pub inline fn route(references: [Address], stripes: Stripes, edit batches: [Batc
   }
 }
 
-// An object is queued for scanning only as its bit is first set, and so only once.
-fn mark(batch: [Address], stripes: Stripes, edit marks: Bitmap, edit unscanned: List<Address>) {
-  for object in batch {
-    if marks.add(stripes.mark_bit(object)) { unscanned.push(object) }
+// Marks a batch's objects, and empties it. An object is queued for scanning only as its bit is
+// first set, and so only once.
+inline fn mark(
+  edit batch: Batch,
+  stripes: Stripes,
+  edit marks: Bitmap,
+  edit unscanned: List<Address>,
+) {
+  var new_count = 0
+  for i in 0..batch.size {
+    if batch.get(i + prefetch_distance) is some(later) { marks.prefetch(stripes.mark_bit(later)) }
+
+    // Nothing predicts whether an object is new, so the new ones are packed together with no
+    // branch.
+    object = batch[i]
+    batch[new_count] = object
+    new_count += Int(marks.add(stripes.mark_bit(object)))
   }
+
+  unscanned.extend(batch[..new_count])
+  batch.clear()
 }

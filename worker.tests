@@ -1,6 +1,6 @@
 import ./heap { Heap }
 
-const two_workers = Stripes { heap_size: 128, bits: 6, workers: 2 }
+const two_workers = Stripes.new(heap_size: 128, bits: 6, workers: 2)
 
 // The objects at 0 and 4 refer to each other. The one at 0 also refers to the one at 64, which is
 // in worker 1's stripe.

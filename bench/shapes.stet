@@ -53,7 +53,9 @@ fn build_tree(edit heap: Heap, edit rng: Rng, size: Size) -> Address {
   node = allocate_among_garbage(edit heap, edit rng, 2)
   left_size = size / 2
   for index, subtree_size in [left_size, size - 1 - left_size] {
-    if subtree_size > 0 { heap.set_field(node, index, build_tree(edit heap, edit rng, subtree_size)) }
+    if subtree_size > 0 {
+      heap.set_field(node, index, build_tree(edit heap, edit rng, subtree_size))
+    }
   }
 
   node
