@@ -16,6 +16,24 @@ pub type Exchange {
   slice_size: Size where it > 0,
   next_to_ask: Size = 0,
 }
+  claim @resting.size == @mailboxes.size and @resting.size > 0
+
+  // A resting worker is in its own place, and holds nothing that's meant for another.
+  claim every number, place in @resting {
+    if place is some(resting) { resting.number == number and holds_no_mail(resting) }
+  }
+
+// Whether a worker has no batch, whole or half filled, and no part of a long array.
+spec fn holds_no_mail(holder: Worker) -> Bool {
+  holder.inbox.size == 0
+    and holder.slice is none
+    and holder.long_arrays.size == 0
+    and every batch in holder.outboxes { batch.size == 0 }
+}
+
+spec fn has_same_progress(a: Worker, b: Worker) -> Bool {
+  a.marks == b.marks and a.unscanned == b.unscanned
+}
 
 // The roots are the first batches.
 pub fn Exchange.new(stripes: Stripes, roots: [Address], slice_size: Size) -> Exchange {
@@ -37,6 +55,30 @@ pub fn Exchange.new(stripes: Stripes, roots: [Address], slice_size: Size) -> Exc
 // Sends out a resting worker that has something to do, with its mail. They're asked in rotation, so
 // that no mailbox grows for long when there are more workers than threads.
 pub fn Exchange.check_out(edit self) -> Worker? {
+  // Work is never left waiting while the worker that could do it rests.
+  claim (result is none) == every number in 0..@resting.size { not (old self).is_ready(number) }
+  claim if result is none { identical(self, old self) }
+
+  // `work_through` stops when nobody is out and this returns none, and that's never too soon.
+  claim if result is none and @resting.all(place => place is not none) { @is_finished() }
+
+  // The worker leaves its place, and takes all of its own mail and nobody else's.
+  claim if result is some(out) {
+    out.inbox == (old @mailboxes)[out.number]
+      and (old @resting)[out.number] is some(before)
+      and has_same_progress(out, before)
+      and @resting[out.number] is none
+      and every number, mailbox in @mailboxes {
+        if number == out.number { mailbox.size == 0 } else { mailbox == (old @mailboxes)[number] }
+      }
+  }
+
+  claim every number, place in @resting {
+    result?.number == number or identical(place, (old @resting)[number])
+  }
+
+  claim is_cut_from(old @long_arrays, result?.slice, @long_arrays)
+
   number = try (@find_ready(@next_to_ask, @resting.size) else @find_ready(0, @next_to_ask))
   @next_to_ask = number + 1
   var ready = @resting[number].take() else panic("a ready worker is resting")
@@ -50,6 +92,19 @@ pub fn Exchange.check_out(edit self) -> Worker? {
 // Takes a worker back after its turn, and posts its batches and the long arrays that it found.
 pub fn Exchange.check_in(edit self, take returning: Worker) {
   require returning.inbox.is_empty(), returning.slice is none
+  require returning.outboxes.size == @mailboxes.size
+  require @resting[returning.number] is none
+
+  // Nothing is lost or delivered twice.
+  claim is_posted((old returning).outboxes, old @mailboxes, @mailboxes)
+  claim @long_arrays == old @long_arrays + (old returning).long_arrays
+  claim every number, place in @resting {
+    if number == (old returning).number {
+      place is some(back) and has_same_progress(back, old returning)
+    } else {
+      identical(place, (old @resting)[number])
+    }
+  }
 
   post(edit returning.outboxes, edit @mailboxes)
   @long_arrays.append(returning.long_arrays.take())
@@ -59,6 +114,14 @@ pub fn Exchange.check_in(edit self, take returning: Worker) {
 
 // Whether every worker is resting, with nothing to scan, no mail and no array to help with.
 pub fn Exchange.is_finished(self) -> Bool {
+  // No batch is waiting or being filled, and nothing is left to scan.
+  claim result
+    == (@long_arrays.size == 0
+      and (every mailbox in @mailboxes { mailbox.size == 0 })
+      and every place in @resting {
+        place is some(resting) and resting.unscanned.size == 0 and holds_no_mail(resting)
+      })
+
   @resting.all(place => place is not none) and @find_ready(0, @resting.size) is none
 }
 
@@ -71,14 +134,21 @@ pub fn Exchange.finish(take self) -> List<Worker> {
   workers
 }
 
+fn Exchange.is_ready(self, number: Size) -> Bool {
+  resting = @resting[number] else return false
+  not resting.unscanned.is_empty()
+    or not @mailboxes[number].is_empty()
+    or not @long_arrays.is_empty()
+}
+
 fn Exchange.find_ready(self, from: Size, to: Size) -> Size? {
+  claim match result {
+    some(number) => from <= number < to and @is_ready(number)
+    none => every number in from..to { not @is_ready(number) }
+  }
+
   for number in from..to {
-    if @resting[number] is some(resting)
-        and not (resting.unscanned.is_empty()
-          and @mailboxes[number].is_empty()
-          and @long_arrays.is_empty()) {
-      return number
-    }
+    if @is_ready(number) { return number }
   }
 
   none
@@ -86,16 +156,42 @@ fn Exchange.find_ready(self, from: Size, to: Size) -> Size? {
 
 // A batch is moved and not copied, so the lock is held only briefly.
 fn post(edit batches: [Batch], edit mailboxes: [List<Batch>]) {
+  require batches.size == mailboxes.size
+  claim is_posted(old batches, old mailboxes, mailboxes)
+  claim every batch in batches { batch.size == 0 }
+
   for owner in 0..batches.size {
     if not batches[owner].is_empty() { mailboxes[owner].push(batches[owner].take()) }
   }
 }
 
+// Whether each mailbox has gained the batch that's meant for it, unless that was empty.
+spec fn is_posted(batches: [Batch], before: [List<Batch>], after: [List<Batch>]) -> Bool {
+  before.size == batches.size and after.size == batches.size and every owner, batch in batches {
+    after[owner] == if batch.size == 0 { before[owner] } else { before[owner] + [batch] }
+  }
+}
+
 // Removes up to `slice_size` fields from the front of the last array.
 fn cut_slice(edit arrays: List<Span>, slice_size: Size) -> Span? {
+  claim (result is none) == ((old arrays).size == 0)
+  claim is_cut_from(old arrays, result, arrays)
+
   array = try arrays.pop()
   if array.size() <= slice_size { return array }
   cut = array.start + slice_size
   arrays.push(Span { start: cut, end: array.end })
   Span { start: array.start, end: cut }
 }
+
+// Whether each field is in just as many places as before, so that none is skipped or handed out
+// twice.
+spec fn is_cut_from(before: [Span], slice: Span?, after: [Span]) -> Bool {
+  every field: Int {
+    before.count(array => has_field(array, field))
+      == after.count(array => has_field(array, field))
+        + Int(slice is some(cut) and has_field(cut, field))
+  }
+}
+
+spec fn has_field(span: Span, field: Int) -> Bool { span.start <= field < span.end }
