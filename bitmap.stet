@@ -13,6 +13,9 @@ pub inline fn Bitmap.has(self, bit: u32) -> Bool {
 
 // Sets a bit, and returns true if it wasn't set before.
 pub inline fn Bitmap.add(edit self, bit: u32) -> Bool {
+  claim result == not (old self).has(bit)
+  claim every other: u32 { @has(other) == (other == bit or (old self).has(other)) }
+
   block = @blocks[bit >> 6]
   @blocks[bit >> 6] = block | (u64(1) << (bit & 63))
   (block >> (bit & 63)) & 1 == 0

@@ -19,6 +19,7 @@ pub type Stripes {
   pub readonly workers: WorkerCount,
   reciprocal: Int where 0 < it <= 1 << reciprocal_bits,
 }
+  claim 0 <= @reciprocal * @workers - (1 << reciprocal_bits) < @workers
 
 // There are at most 2^32 words, in stripes of at least 2^6.
 pub type StripeNumber = Int where 0 <= it < 1 << 26
@@ -34,10 +35,16 @@ pub fn Stripes.count(self) -> Int { Int(@heap_size).ceil_div(@size()) }
 
 pub inline fn Stripes.stripe_of(self, address: Address) -> StripeNumber { Int(address) >> @bits }
 
-pub inline fn Stripes.owner(self, stripe: StripeNumber) -> Int { stripe - @rank(stripe) * @workers }
+pub inline fn Stripes.owner(self, stripe: StripeNumber) -> Int {
+  claim result == stripe % @workers
+
+  stripe - @rank(stripe) * @workers
+}
 
 // Returns how many of its owner's stripes come before this one.
 pub inline fn Stripes.rank(self, stripe: StripeNumber) -> Int {
+  claim result == stripe / @workers
+
   (stripe * @reciprocal) >> reciprocal_bits
 }
 
@@ -53,4 +60,11 @@ pub fn Stripes.words_owned(self, worker: Size) -> Int {
   round = @size() * @workers
   in_last_round = Int(@heap_size) % round - worker * @size()
   Int(@heap_size) / round * @size() + in_last_round.clamp(0, @size())
+}
+
+// Marking one object can never make another look marked.
+pub proof fn no_bit_is_shared(stripes: Stripes, a: Address, b: Address) {
+  claim a == b
+    or stripes.owner_of(a) != stripes.owner_of(b)
+    or stripes.mark_bit(a) != stripes.mark_bit(b)
 }

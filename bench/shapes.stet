@@ -50,6 +50,8 @@ fn build_graph(edit heap: Heap, edit rng: Rng, object_count: Size) -> List<Addre
 }
 
 fn build_tree(edit heap: Heap, edit rng: Rng, size: Size) -> Address {
+  decreases size
+
   node = allocate_among_garbage(edit heap, edit rng, 2)
   left_size = size / 2
   for index, subtree_size in [left_size, size - 1 - left_size] {
