@@ -13,6 +13,7 @@ pub inline fn Bitmap.has(self, bit: u32) -> Bool {
 
 // Sets a bit, and returns true if it wasn't set before.
 pub inline fn Bitmap.add(edit self, bit: u32) -> Bool {
+  require (bit >> 6) < @blocks.size
   claim result == not (old self).has(bit)
   claim every other: u32 { @has(other) == (other == bit or (old self).has(other)) }
 

@@ -17,6 +17,7 @@ pub type Exchange {
   next_to_ask: Size = 0,
 }
   claim @resting.size == @mailboxes.size and @resting.size > 0
+  claim @next_to_ask <= @resting.size
 
   // A resting worker is in its own place, and holds nothing that's meant for another.
   claim every number, place in @resting {
