@@ -2,9 +2,11 @@
 
 ## Open questions
 - **Is a worker a thread?** SPEC.md uses both words. Here a worker owns stripes and their mark bits,
-  and runs on one thread at a time, in turns, but not always on the same thread. A package can only
-  start threads of its own if its users trust it with all of their rights, and this way it needs no
-  grant. It also lets a caller ask for more workers than the machine has cores.
+  and runs on one thread at a time, in turns, but not always on the same thread. So a caller can ask
+  for more workers than the machine has cores.
+- **Who starts the threads?** A package can only run threads that share locked state if its users
+  trust it with all of their rights. So the caller passes `collect` a short scheduler, which supplies
+  the marking threads and the lock, and the package needs no grant.
 - **What does the heap look like?** SPEC.md doesn't say. It's an array of 32-bit words, which callers
   fill through the package's methods. There's no way to load a heap that was laid out elsewhere.
 

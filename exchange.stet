@@ -9,7 +9,7 @@ import ./heap { Span }
 import ./stripes { Stripes }
 import ./worker { Batch, Worker }
 
-pub type Exchange {
+pub unique type Exchange {
   resting: List<Worker?>,  // A worker's place is empty while it's out on a turn.
   mailboxes: List<List<Batch>>,
   long_arrays: List<Span> = [],  // The fields of each that haven't been handed out yet.
@@ -37,7 +37,7 @@ spec fn has_same_progress(a: Worker, b: Worker) -> Bool {
 }
 
 // The roots are the first batches.
-pub fn Exchange.new(stripes: Stripes, roots: [Address], slice_size: Size) -> Exchange {
+internal fn Exchange.new(stripes: Stripes, roots: [Address], slice_size: Size) -> Exchange {
   require slice_size > 0
 
   var batches = List<Batch>.filled(stripes.workers, [])
@@ -127,7 +127,7 @@ pub fn Exchange.is_finished(self) -> Bool {
 }
 
 // Declares marking finished, and returns the workers in order.
-pub fn Exchange.finish(take self) -> List<Worker> {
+internal fn Exchange.finish(take self) -> List<Worker> {
   require @is_finished()
 
   var workers = List<Worker>()

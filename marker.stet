@@ -3,11 +3,12 @@
 //     var heap = marker.Heap.new(1000)
 //     root = heap.allocate(fields: 1)
 //     heap.set_field(root, 0, heap.allocate(fields: 0, data_words: 8))
-//     report = marker.collect(edit heap, [root], workers: 4)
+//     report = marker.collect(edit heap, [root], workers: 4, on_threads)
 
 pub module
 
 import parallel
+import ./exchange
 import ./free_lists
 import ./heap as heaps
 import ./marking
@@ -24,6 +25,10 @@ pub type BadAccess = heaps.BadAccess
 pub type WorkerCount = stripes.WorkerCount
 pub type StripeBits = stripes.StripeBits
 pub type Effort = worker.Effort
+pub type Worker = worker.Worker
+pub type Exchange = exchange.Exchange
+pub type Marking = marking.Marking
+pub type Scheduler = marking.Scheduler
 
 // These change how the work is divided, and never what survives or what the free lists hold.
 pub data Tuning {
@@ -40,20 +45,32 @@ pub data Tuning {
 pub data Report { survivors: Population, freed: Population, efforts: List<Effort> }
 
 // Frees every object that the roots don't lead to, and rebuilds the heap's free lists. Objects
-// never move. The workers run on as many threads as the program has cores for.
+// never move. `schedule` lends the workers threads for marking, and is usually this:
 //
-// It fails, and changes nothing, if a root isn't the address of an object.
+//     fn on_threads(take exchange: Exchange, marking: Marking) -> Exchange {
+//       parallel.work_through(
+//         exchange,
+//         at_once: marking.worker_count(),
+//         next: Exchange.check_out,
+//         run: (take worker) => marking.run_turn(worker),
+//         finish: Exchange.check_in,
+//       )
+//     }
+//
+// It fails, and changes nothing, if a root isn't the address of an object. If `schedule` returns
+// before marking has finished, it panics before anything is freed.
 pub fn collect(
   edit heap: Heap,
   roots: [Address],
   workers: WorkerCount,
+  schedule: Scheduler,
   tuning: Tuning = Tuning {},
 ) -> Report fails BadAccess uses parallel.AgendaSlots {
   for root in roots { heap.check_object(root) }
 
   before = heap.in_use()
   layout = Stripes.new(heap_size: u32(heap.words.size), bits: tuning.stripe_bits, workers)
-  marked = marking.mark(heap.words, roots, layout, tuning.turn_size)
+  marked = marking.mark(heap.words, roots, layout, tuning.turn_size, schedule)
   shares = sweep.sweep(edit heap, layout, marked)
 
   efforts = List.filled_by(workers, number => {

@@ -1,6 +1,8 @@
 import random { Rng }
+import sim
+import tasks
 import ./plain
-import ./samples
+import ./samples { on_threads }
 
 test "a cycle survives only if a root leads to it" {
   var heap = Heap.new(20)
@@ -12,7 +14,7 @@ test "a cycle survives only if a root leads to it" {
     first
   })
 
-  report = collect(edit heap, [cycles[1]], workers: each(1, 2, 256))
+  report = collect(edit heap, [cycles[1]], workers: each(1, 2, 256), on_threads)
   expect heap.objects() == [7, 10]
   expect heap.free_lists().flatten() == [Run { start: 14, size: 6 }, Run { start: 0, size: 7 }]
   expect report.survivors == Population { objects: 2, words: 7 }
@@ -25,7 +27,7 @@ test "a root that isn't an object is refused, and nothing is freed" {
   var heap = Heap.new(20)
   objects = [heap.allocate(1), heap.allocate(1)]
   bad: Address = each(1, 6, 20, 0xffff_ffff)
-  expect collect(edit heap, [objects[0], bad], workers: 2) fails :not_an_object(bad)
+  expect collect(edit heap, [objects[0], bad], workers: 2, on_threads) fails :not_an_object(bad)
   expect heap.objects() == objects
 }
 
@@ -35,9 +37,9 @@ test "a freed object can't be reached again, and its memory comes back clean" {
   dead = heap.allocate(1, 2)
   heap.set_field(dead, 0, root)
   heap.set_data_word(dead, 1, 9)
-  _ = collect(edit heap, [root], workers: 2)
+  _ = collect(edit heap, [root], workers: 2, on_threads)
   expect heap.set_field(root, 0, dead) fails :not_an_object(dead)
-  expect collect(edit heap, [dead], workers: 2) fails :not_an_object(dead)
+  expect collect(edit heap, [dead], workers: 2, on_threads) fails :not_an_object(dead)
 
   fresh = heap.allocate(2, 1)
   expect contents(heap, fresh) == ([none, none], [0])
@@ -45,9 +47,25 @@ test "a freed object can't be reached again, and its memory comes back clean" {
 
 test "the largest stripes and turns work too" {
   var heap = Heap.new(each(0, 100))
-  report =
-    collect(edit heap, [], workers: 256, Tuning { stripe_bits: 32, turn_size: Size.largest() })
+  report = collect(edit heap, [], workers: 256, on_threads, Tuning {
+    stripe_bits: 32,
+    turn_size: Size.largest(),
+  })
+
   expect report.efforts.size == 256 and report.survivors.objects == 0
+}
+
+test "a scheduler that stops early, or loses a worker, isn't believed" {
+  loses_worker = each(false, true)
+  sim.allow_panics(1)
+  expect tasks.isolated(() => {
+    var heap = Heap.new(20)
+    collect(edit heap, [heap.allocate(0)], workers: 2, (take start, _) => {
+      var shared = start
+      if loses_worker { _ = shared.check_out() }
+      shared
+    })
+  }) fails tasks.StopReport { reason: :panic, .. }
 }
 
 fn contents(heap: Heap, object: Address) -> (List<Address?>, List<u32>) {
@@ -69,10 +87,10 @@ test "the survivors and the free lists are the same for any number of workers" (
   var rng = random.new(seed)
   sample = samples.random_sample(edit rng)
   var alone = copy sample.heap
-  expected = collect(edit alone, sample.roots, workers: 1)
+  expected = collect(edit alone, sample.roots, workers: 1, on_threads)
   for (count, chosen) in [(workers, tuning), (2 + rng.below(7), random_tuning(edit rng))] {
     var together = copy sample.heap
-    report = collect(edit together, sample.roots, count, chosen)
+    report = collect(edit together, sample.roots, count, on_threads, chosen)
     expect together.objects() == alone.objects() and together.free_lists() == alone.free_lists()
     expect report.survivors == expected.survivors and report.freed == expected.freed
     expect report.efforts.sum(effort => effort.words_swept) == sample.heap.words.size
@@ -89,7 +107,7 @@ test "over many collections, no survivor changes and no word is lost or used twi
     live = plain.reachable(heap, roots)
     before = live.map(object => contents(heap, object))
     object_count = heap.objects().size
-    report = collect(edit heap, roots, 1 + rng.below(7), random_tuning(edit rng))
+    report = collect(edit heap, roots, 1 + rng.below(7), on_threads, random_tuning(edit rng))
     expect heap.objects() == live and live.map(object => contents(heap, object)) == before
     expect heap.free_lists() == plain.free_lists_around(heap, 1500, live)
     expect report.freed.objects == object_count - live.size

@@ -1,26 +1,35 @@
-// The mark phase, which runs the workers' turns on as many threads as there are workers and cores.
-import parallel
+// The mark phase. The caller's scheduler runs the workers' turns, since a package can't keep
+// threads working on shared state unless it's trusted with all of a program's rights.
 import ./exchange { Exchange }
 import ./free_lists { Address }
 import ./stripes { Stripes }
 import ./worker { Worker }
 
+// What all the threads read while they mark.
+pub type Marking { words: [u32], stripes: Stripes, turn_size: Size }
+
+pub fn Marking.worker_count(self) -> Int { @stripes.workers }
+
+// Gives a worker that has been checked out one turn. Turns can run at the same time, with no lock.
+pub fn Marking.run_turn(self, take ready: Worker) -> Worker {
+  var busy = ready
+  busy.run_turn(@words, @stripes, @turn_size)
+  busy
+}
+
+// Checks workers out of the exchange, runs their turns and checks them in again, until nobody is
+// out and nobody is ready. Then it returns the exchange.
+pub type Scheduler = fn(take Exchange, Marking) -> Exchange
+
 // Returns the workers, whose bitmaps then have each object that a root leads to.
-pub fn mark(words: [u32], roots: [Address], stripes: Stripes, turn_size: Size) -> List<Worker> {
+pub fn mark(
+  words: [u32],
+  roots: [Address],
+  stripes: Stripes,
+  turn_size: Size,
+  schedule: Scheduler,
+) -> List<Worker> {
   require turn_size > 0
 
-  // Calls of `next` and `finish` hold the exchange's lock, and only those of `run` overlap.
-  drained = parallel.work_through(
-    Exchange.new(stripes, roots, turn_size),
-    at_once: stripes.workers,
-    next: (edit shared) => shared.check_out(),
-    run: (take ready) => {
-      var busy = ready
-      busy.run_turn(words, stripes, turn_size)
-      busy
-    },
-    finish: (edit shared, take returning) => shared.check_in(returning),
-  )
-
-  drained.finish()
+  schedule(Exchange.new(stripes, roots, turn_size), Marking { words, stripes, turn_size }).finish()
 }

@@ -11,21 +11,21 @@ fn mark_interleaved(
   turn_size: Int,
   edit rng: Rng,
 ) -> List<Worker> {
-  var shared = Exchange.new(stripes, sample.roots, turn_size), out = List<Worker>()
-  while not shared.is_finished() {
-    if out.is_empty() or rng.chance(0.6) {
-      ready = shared.check_out()
-      if ready is some(busy) { out.push(busy) } else { expect not out.is_empty() }
-    } else {
-      var busy = out.swap_remove(rng.below(out.size))
-      expect busy.inbox.flatten().all(object => stripes.owner_of(object) == busy.number)
-      busy.run_turn(sample.heap.words, stripes, turn_size)
-      shared.check_in(busy)
+  mark(sample.heap.words, sample.roots, stripes, turn_size, (take start, job) => {
+    var shared = start, out = List<Worker>()
+    while not shared.is_finished() {
+      if out.is_empty() or rng.chance(0.6) {
+        if shared.check_out() is some(busy) { out.push(busy) } else { expect not out.is_empty() }
+      } else {
+        busy = out.swap_remove(rng.below(out.size))
+        expect busy.inbox.flatten().all(object => stripes.owner_of(object) == busy.number)
+        shared.check_in(job.run_turn(busy))
+      }
     }
-  }
 
-  expect out.is_empty()
-  shared.finish()
+    expect out.is_empty()
+    shared
+  })
 }
 
 fn expect_marked_once(sample: Sample, stripes: Stripes, workers: [Worker]) {
@@ -53,7 +53,7 @@ test "marking finds what the plain collector finds, and scans it once" (seed: u6
   var rng = random.new(seed)
   sample = samples.random_sample(edit rng)
   stripes = random_stripes(sample, edit rng)
-  workers = mark(sample.heap.words, sample.roots, stripes, 1 + rng.below(100))
+  workers = mark(sample.heap.words, sample.roots, stripes, 1 + rng.below(100), samples.on_threads)
   expect_marked_once(sample, stripes, workers)
 }
 

@@ -1,7 +1,10 @@
-// Heaps for the tests to collect.
+// Heaps for the tests to collect, and a scheduler to collect them with.
+import parallel
 import random { Rng }
+import ./exchange { Exchange }
 import ./free_lists { Address }
 import ./heap { Heap }
+import ./marking { Marking }
 
 pub data Sample { heap: Heap, roots: List<Address> }
 
@@ -39,4 +42,15 @@ pub fn add_objects(edit made: Heap, edit rng: Rng, count: Int) {
 pub fn random_roots(made: Heap, edit rng: Rng) -> List<Address> {
   objects = made.objects()
   List.filled_by(rng.below(8), _ => rng.choice(objects)).filter_map(root => root)
+}
+
+// The scheduler that README.md gives. It only gets real threads in test/threads.stet.
+pub fn on_threads(take shared: Exchange, job: Marking) -> Exchange {
+  parallel.work_through(
+    shared,
+    at_once: job.worker_count(),
+    next: Exchange.check_out,
+    run: (take worker) => job.run_turn(worker),
+    finish: Exchange.check_in,
+  )
 }

@@ -28,19 +28,22 @@ pub data Effort {
   words_kept: Int = 0,   // The size of the survivors that start in them.
 }
 
-pub type Worker {
-  pub readonly number: Size,
-  pub readonly marks: Bitmap,
+// It can't be copied, so a scheduler can't have two threads run the same one.
+pub unique type Worker {
+  internal readonly number: Size,
+  internal readonly marks: Bitmap,
   // These are marked, and their fields are still to do.
-  pub readonly unscanned: List<Address> = [],
-  pub inbox: List<Batch> = [],
-  pub outboxes: List<Batch>,  // The batch that's being filled for each worker, this one included.
-  pub slice: Span? = none,  // Fields of a long array, to scan in this turn.
-  pub long_arrays: List<Span> = [],  // Those that it found in this turn, for all workers to share.
-  pub effort: Effort = Effort {},
+  internal readonly unscanned: List<Address> = [],
+  internal inbox: List<Batch> = [],
+  // The batch that's being filled for each worker, this one included.
+  internal outboxes: List<Batch>,
+  internal slice: Span? = none,  // Fields of a long array, to scan in this turn.
+  // Those that it found in this turn, for all workers to share.
+  internal long_arrays: List<Span> = [],
+  internal effort: Effort = Effort {},
 }
 
-pub fn Worker.new(number: Size, stripes: Stripes) -> Worker {
+internal fn Worker.new(number: Size, stripes: Stripes) -> Worker {
   Worker {
     number,
     marks: Bitmap.new(stripes.words_owned(number)),
@@ -51,7 +54,7 @@ pub fn Worker.new(number: Size, stripes: Stripes) -> Worker {
 // Scans the slice and marks what's in the inbox. Then scans until it has done about `turn_size`
 // objects and fields, or has none left. The references that it finds for other workers are left in
 // the outboxes, and the fields of any object that has more than `turn_size` in `long_arrays`.
-pub fn Worker.run_turn(edit self, words: [u32], stripes: Stripes, turn_size: Int) {
+internal fn Worker.run_turn(edit self, words: [u32], stripes: Stripes, turn_size: Int) {
   @effort.turns += 1
   if @slice.take() is some(slice) {
     route(words[slice.start..slice.end], stripes, edit @outboxes)
@@ -79,7 +82,7 @@ pub fn Worker.run_turn(edit self, words: [u32], stripes: Stripes, turn_size: Int
 }
 
 // Returns the blocks of the bitmap that are for one of this worker's stripes.
-pub fn Worker.marks_in(self, stripe: Size, stripes: Stripes) -> [u64] {
+internal fn Worker.marks_in(self, stripe: Size, stripes: Stripes) -> [u64] {
   require stripes.owner(stripe) == @number
 
   @marks.blocks.chunk_up_to(stripes.rank(stripe), stripes.size() / 64)

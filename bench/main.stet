@@ -3,6 +3,7 @@
 // Times collections of heaps that have that many million objects, with several numbers of workers.
 import io
 import marker
+import ./scheduler { on_threads }
 import ./shapes { Shape, Workload }
 
 const usage = "usage: bench MILLIONS [graph | tree | array | list | scattered_list]..."
@@ -31,7 +32,7 @@ fn time_collection(workload: Workload, workers: Int) {
   for _ in 0..3 {
     var heap = copy workload.heap
     start = Clock.monotonic()
-    report = marker.collect(edit heap, workload.roots, workers)
+    report = marker.collect(edit heap, workload.roots, workers, on_threads)
     times.push((Clock.monotonic() - start).ms())
     shares = report.efforts.map(effort => effort.objects_scanned + effort.fields_scanned)
   }

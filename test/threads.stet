@@ -1,6 +1,7 @@
 // Collects large heaps on real threads, which the other tests never get, and compares each result
 // with a plain collector's.
 import marker { Address, Heap, Run, Tuning }
+import ../bench/scheduler { on_threads }
 import ../bench/shapes { Shape, Workload }
 
 data Expected { survivors: List<Address>, fields: Int, runs: List<Run> }
@@ -26,7 +27,7 @@ fn check(workload: Workload, worker_counts: [Int], tuning: Tuning) {
   var first_lists = List<List<Run>>()
   for i, workers in worker_counts {
     var heap = copy workload.heap
-    report = marker.collect(edit heap, workload.roots, workers, tuning)
+    report = marker.collect(edit heap, workload.roots, workers, on_threads, tuning)
     if heap.objects() != expected.survivors { panic("the survivors are wrong") }
     if report.efforts.sum(effort => effort.fields_scanned) != expected.fields {
       panic("a field was skipped or scanned twice")
