@@ -126,3 +126,14 @@ fn expect_each_word_once(heap: Heap) {
 
   expect end == heap.words.size
 }
+
+test "every run that a collection frees can be allocated again" (seed: u64) {
+  var rng = random.new(seed), sample = samples.random_sample(edit rng)
+  _ = collect(edit sample.heap, sample.roots, 1 + rng.below(7), on_threads, random_tuning(edit rng))
+
+  // A run of one word is too short for a header. Going from the longest, each request fits exactly.
+  runs = sample.heap.free_lists().flatten().filter(run => run.size > 1).sorted_by(run => run.size)
+  for run in reverse runs { expect sample.heap.allocate(0, run.size - 2) succeeds }
+  expect sample.heap.free_lists().flatten().all(run => run.size == 1)
+  expect_each_word_once(sample.heap)
+}
