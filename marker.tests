@@ -137,3 +137,11 @@ test "every run that a collection frees can be allocated again" (seed: u64) {
   expect sample.heap.free_lists().flatten().all(run => run.size == 1)
   expect_each_word_once(sample.heap)
 }
+
+test "small objects can use up the longer runs that a collection frees" (seed: u64) {
+  var rng = random.new(seed), sample = samples.random_sample(edit rng)
+  _ = collect(edit sample.heap, sample.roots, 1 + rng.below(7), on_threads, random_tuning(edit rng))
+  room = sample.heap.free_lists().flatten().sum(run => Int(run.size) / 5)
+  for _ in 0..room { expect sample.heap.allocate(3) succeeds }
+  expect sample.heap.allocate(3) fails OutOfRoom { words: 5 }
+}
