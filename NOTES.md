@@ -19,3 +19,16 @@
 5. Every word of the heap is in exactly one object or one free run, so no memory is lost or handed
    out twice.
 6. Only a stripe's owner sets its mark bits.
+
+## Other rules
+- After a collection, each free run reaches from one survivor to the next, or to an end of the heap,
+  and each list is in order of address. Allocating doesn't keep that order.
+- A run of one word stays in the free lists, though no object fits in it.
+- `allocate` fails only if no run is long enough. It never collects, and objects never move.
+- A root that isn't an object's address fails the collection, which then changes nothing. Roots may
+  repeat, and with none everything is freed.
+- A freed object's address is refused until a new object starts there, and then it means that one.
+- An object is shared out as a long array if it has more fields than `turn_size`.
+- A worker's effort may differ from run to run. Workers beyond the number of stripes own none, and
+  only help with long arrays.
+- The limit of 256 workers is the most cores that a program can use.
