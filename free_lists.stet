@@ -30,16 +30,15 @@ pub type FreeLists {
 
 pub fn FreeLists.new() -> FreeLists { FreeLists { by_class: List.filled(class_count, []) } }
 
-// Takes over lists whose runs are already divided by class.
-pub fn FreeLists.of(take by_class: List<List<Run>>) -> FreeLists {
-  require by_class.size == class_count
-
-  var occupied: u64 = 0
-  for class, runs in by_class {
-    if not runs.is_empty() { occupied |= u64(1) << class }
+// Empties the lists, and has `fill` put each new run in the list for its class. They keep their
+// memory, since fresh pages would take longer to fault in than to fill.
+pub fn FreeLists.rebuild(edit self, fill: fn(edit [List<Run>])) {
+  for edit runs in @by_class { runs.clear() }
+  fill(edit @by_class)
+  (@occupied, @last_found) = (0, 0)
+  for class, runs in @by_class {
+    if not runs.is_empty() { @occupied |= u64(1) << class }
   }
-
-  FreeLists { by_class, occupied }
 }
 
 pub fn FreeLists.add(edit self, run: Run) {

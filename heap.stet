@@ -3,7 +3,7 @@
 // An object is a header, then its fields, and then its data. The header has the number of fields
 // and the number of data words. A field holds an object's address or null, which the methods here
 // check as it's stored, so the collector can follow it without a check.
-import ./bitmap { Bitmap }
+import ./extents { Extents }
 import ./free_lists { Address, FreeLists, Run }
 
 pub const header_size = 2
@@ -13,7 +13,7 @@ pub const null: Address = 0xffff_ffff
 
 pub type Heap {
   internal words: List<u32>,
-  internal starts: Bitmap,  // This has the address of each object.
+  internal extents: Extents,
   internal free: FreeLists,
   internal population: Population,
 }
@@ -68,7 +68,12 @@ fn Span.position(self, index: Int) -> Int fails BadAccess {
 pub fn Heap.new(words: u32) -> Heap {
   var free = FreeLists.new()
   if words > 0 { free.add(Run { start: 0, size: words }) }
-  Heap { words: List.filled(words, 0), starts: Bitmap.new(words), free, population: Population {} }
+  Heap {
+    words: List.filled(words, 0),
+    extents: Extents.new(words),
+    free,
+    population: Population {},
+  }
 }
 
 // Makes an object whose fields are null and whose data is zero. It takes two more words for its
@@ -82,21 +87,17 @@ pub fn Heap.allocate(edit self, fields: u32, data_words: u32 = 0) -> Address fai
   body[1] = data_words
   body[header_size..header_size + Int(fields)].fill(null)
   body[header_size + Int(fields)..].fill(0)
-  _ = @starts.add(object)
+  @extents.add(object, Int(object) + size)
   @population.objects += 1
   @population.words += size
   object
 }
 
 // Whether an object starts at this address.
-pub fn Heap.has(self, address: Address) -> Bool { @starts.has(address) }
+pub fn Heap.has(self, address: Address) -> Bool { @extents.has(address) }
 
 // Returns the address of every object, in rising order.
-pub fn Heap.objects(self) -> List<Address> {
-  var objects = List<Address>()
-  bitmap.each_set_bit(@starts.blocks, address => objects.push(Address(address)))
-  objects
-}
+pub fn Heap.objects(self) -> List<Address> { @extents.starts() }
 
 pub fn Heap.in_use(self) -> Population { @population }
 

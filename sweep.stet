@@ -1,97 +1,63 @@
-// The sweep phase. Each worker finds the gaps between the survivors that start in its own stripes,
-// and never reads a dead object. A gap that leaves a stripe is closed afterward, so a free run
-// always reaches from one survivor to the next, wherever the stripes end and whoever owns them.
+// The sweep phase. Each stripe drops the extents of its unmarked objects, 64 words at a time, and
+// then the gaps that are left become the free lists.
 import parallel
-import ./bitmap
-import ./free_lists { Address, FreeLists, Run }
-import ./heap { Heap, Population, Span }
+import ./free_lists { Address }
+import ./gaps
+import ./heap { Heap, Population }
 import ./stripes { Stripes }
 import ./worker { Worker }
 
 type SweptStripe {
-  survivors: Population = Population {},
-
-  // From the start of the first survivor to the end of the last, which may be in a later stripe.
-  covered: Span? = none,
-
-  // A list for each size class, up to the largest that has a gap, in order of address.
-  gaps: List<List<Run>> = [],
+  survivors: Population = Population {},  // Only their words that are in the stripe.
+  overhanging: Address? = none,           // The last survivor, if it goes on into the next stripe.
 }
 
 // Frees each object that isn't marked, and returns the survivors in each worker's stripes.
 pub fn sweep(edit target: Heap, stripes: Stripes, workers: [Worker]) -> List<Population> {
-  var swept = parallel.map(workers, owner => sweep_own_stripes(target.words, stripes, owner))
-  close_gaps_between(edit swept, stripes)
-  target.free =
-    FreeLists.of(parallel.filled_by(free_lists.class_count, class => gather(swept, stripes, class)))
-
-  // From now on, the survivors are the only objects.
-  target.starts.blocks.parallel_chunks(stripes.size() / 64, (start, edit blocks) => {
-    stripe = start * 64 / stripes.size()
-    blocks.copy_from(workers[stripes.owner(stripe)].marks_in(stripe, stripes))
+  var swept = List.filled(stripes.count(), SweptStripe {})
+  edit blocks = target.extents.blocks[..]
+  blocks_per_stripe = stripes.size() / 64
+  parallel.each_index(swept.size, stripe => {
+    marks = workers[stripes.owner(stripe)].marks_in(stripe, stripes)
+    edit own = blocks.chunk_up_to(stripe, blocks_per_stripe)
+    swept[stripe] = keep_marked(edit own, marks, stripe * stripes.size())
   })
 
-  shares = swept.map(own => Population.total(own.map(stripe => stripe.survivors)))
+  // A stripe can't tell whether an object that came in from another survives, so it dropped it.
+  var shares = List.filled(stripes.workers, Population {})
+  for number, stripe in swept {
+    edit share = shares[stripes.owner(number)]
+    share = Population.total([share, stripe.survivors])
+    if stripe.overhanging is some(object) {
+      stripe_end = (number + 1) * stripes.size()
+      object_end = heap.data_of(target.words, object).end
+      target.extents.add(stripe_end, object_end)
+      share.words += object_end - stripe_end
+    }
+  }
+
+  gaps.rebuild(edit target.free, target.extents, stripes.heap_size)
   target.population = Population.total(shares)
   shares
 }
 
-fn sweep_own_stripes(words: [u32], stripes: Stripes, owner: Worker) -> List<SweptStripe> {
-  var swept = List<SweptStripe>()
-  var stripe = Int(owner.number)
-  while stripe < stripes.count() {
-    swept.push(sweep_stripe(words, stripe * stripes.size(), owner.marks_in(stripe, stripes)))
-    stripe += stripes.workers
+// Clears a stripe's extents, apart from those of the marked objects that start in it.
+fn keep_marked(edit extents: [u64], marks: [u64], stripe_start: Size) -> SweptStripe {
+  var survivors = Population {}, carry: u64 = 0
+  for i, starts in marks {
+    // Adding an object's first bit carries through the rest of its ones, and into its last word. So
+    // the bits that change are the words of the marked objects.
+    live = (extents[i] +% starts +% carry) ^ extents[i]
+    extents[i] &= live
+    carry = extents[i] >> 63
+    survivors.objects += starts.count_ones()
+    survivors.words += live.count_ones()
   }
 
-  swept
-}
-
-fn sweep_stripe(words: [u32], stripe_start: Size, marks: [u64]) -> SweptStripe {
-  var swept = SweptStripe {}
-
-  // No survivor comes before the heap's first gap, so the first stripe takes it as its own.
-  if stripe_start == 0 { swept.covered = Span { start: 0, end: 0 } }
-
-  bitmap.each_set_bit(marks, offset => {
-    start = stripe_start + offset
-    end = heap.data_of(words, Address(start)).end
-    if swept.covered is some(before) { swept.add_gap(before.end, start) }
-    swept.covered = Span { start: swept.covered?.start else start, end }
-    swept.survivors.objects += 1
-    swept.survivors.words += end - start
-  })
-
-  swept
-}
-
-// Gives each stripe the gap that follows its last survivor.
-fn close_gaps_between(edit swept: [List<SweptStripe>], stripes: Stripes) {
-  var next_survivor = Int(stripes.heap_size)
-  for number in reverse 0..stripes.count() {
-    edit stripe = swept[stripes.owner(number)][stripes.rank(number)]
-    covered = stripe.covered else continue
-    stripe.add_gap(covered.end, next_survivor)
-    next_survivor = covered.start
+  if carry == 0 { return SweptStripe { survivors } }
+  last = marks.find_last_where(starts => starts != 0) else panic("a carry starts at a mark")
+  SweptStripe {
+    survivors,
+    overhanging: Address(stripe_start + 64 * last + marks[last].bit_width() - 1),
   }
-}
-
-// Returns all the gaps of one size class, in order of address.
-fn gather(swept: [List<SweptStripe>], stripes: Stripes, class: Int) -> List<Run> {
-  var runs = List<Run>()
-  runs.reserve(swept.sum(own => own.sum(stripe => stripe.gaps.get(class)?.size else 0)))
-  for number in 0..stripes.count() {
-    stripe = swept[stripes.owner(number)][stripes.rank(number)]
-    if stripe.gaps.get(class) is some(gaps) { runs.extend(gaps) }
-  }
-
-  runs
-}
-
-inline fn SweptStripe.add_gap(edit self, start: Int, end: Int) {
-  if start == end { return }
-  run = Run { start: Address(start), size: u32(end - start) }
-  class = free_lists.size_class(run.size)
-  if class >= @gaps.size { @gaps.grow_to(class + 1, []) }
-  @gaps[class].push(run)
 }

@@ -1,4 +1,5 @@
 import random
+import ./free_lists { Run }
 import ./marking
 import ./plain
 import ./samples

@@ -1,0 +1,58 @@
+// Says where each object starts and ends, so that the sweep needn't read the heap.
+//
+// There's a bit for each word, which is set if the next word belongs to the same object. So an
+// object of four words is 1110, and a free word is 0. No object has fewer than two words.
+import ./bitmap
+import ./free_lists { Address }
+
+// Bit i is bit i % 64 of block i / 64.
+pub data Extents { blocks: List<u64> }
+
+// Returns the extents of an empty heap. The last block always has a bit that's past the heap's end.
+pub fn Extents.new(heap_size: u32) -> Extents {
+  Extents { blocks: List.filled(Int(heap_size) / 64 + 1, 0) }
+}
+
+// Whether an object starts at this address.
+pub inline fn Extents.has(self, address: Address) -> Bool {
+  block = @blocks.get(address >> 6) else return false
+  if address & 63 == 0 { return block & ~@carry_into(address >> 6) & 1 == 1 }
+  (block >> ((address - 1) & 63)) & 3 == 2
+}
+
+// Records that the words from `start` up to `end` belong to one object.
+pub inline fn Extents.add(edit self, start: Size, end: Size) {
+  require start < end
+
+  last = end - 1
+  from_start = u64.max_value() <<% (start & 63)
+  before_last = (u64(1) << (last & 63)) - 1
+  if start >> 6 == last >> 6 {
+    @blocks[start >> 6] |= from_start & before_last
+  } else {
+    @blocks[start >> 6] |= from_start
+    for i in (start >> 6) + 1..last >> 6 { @blocks[i] = u64.max_value() }
+    @blocks[last >> 6] |= before_last
+  }
+}
+
+// Returns the address of every object, in rising order.
+pub fn Extents.starts(self) -> List<Address> {
+  var starts = List<Address>()
+  for i, block in @blocks {
+    first_words = block & ~(block <<% 1 | @carry_into(i))
+    bitmap.each_set_bit([first_words], offset => starts.push(Address(64 * i + offset)))
+  }
+
+  starts
+}
+
+// Returns a bit for each word of a block, which is set if the word is in an object.
+pub inline fn Extents.used(self, block: Size) -> u64 {
+  @blocks[block] | @blocks[block] <<% 1 | @carry_into(block)
+}
+
+// Returns 1 if a block's first word continues an object, and otherwise 0.
+inline fn Extents.carry_into(self, block: Size) -> u64 {
+  if block == 0 { 0 } else { @blocks[block - 1] >> 63 }
+}
