@@ -10,6 +10,9 @@ import ./stripes { Stripes }
 // Objects are scanned this many at a time, so that their cache misses overlap.
 const group_size = 512
 
+// This many fields are copied with one instruction.
+const few_fields = 4
+
 // A loop asks for memory this many items before it needs it.
 const prefetch_distance = 24
 
@@ -89,7 +92,7 @@ internal fn Worker.marks_in(self, stripe: Size, stripes: Stripes) -> [u64] {
 }
 
 // Scans the objects that were marked last, and then marks what they refer to. Returns the number of
-// objects and fields, and stops early if that reaches `budget`.
+// objects and fields, which is seldom much more than `budget`.
 fn Worker.scan_group(
   edit self,
   words: [u32],
@@ -97,22 +100,50 @@ fn Worker.scan_group(
   budget: Int,
   max_fields: Int,
 ) -> Int {
-  group = @unscanned.last_items(group_size)
-  for object in group.last_items(prefetch_distance) { prefetch_object(words, object) }
+  group = @unscanned.last_items(min(group_size, budget))
+  var (found, large) = copy_few_fields(words, group, max_fields)
+  var object_count = group.size - large.size
+  @unscanned.truncate(@unscanned.size - group.size)
 
-  var object_count = 0, field_count = 0
-  for i, object in reverse group {
-    if group.get(i - prefetch_distance) is some(later) { prefetch_object(words, later) }
-    fields = fields_to_scan(words, object, max_fields, edit @long_arrays)
-    route(fields, stripes, edit @outboxes)
+  // Those that don't fit in the budget wait for a later group.
+  while found.size < budget and large.pop() is some(object) {
+    found.extend(fields_to_scan(words, object, max_fields, edit @long_arrays))
     object_count += 1
-    field_count += fields.size
-    if object_count + field_count >= budget { break }
   }
 
-  @unscanned.truncate(@unscanned.size - object_count)
+  @unscanned.extend(large)
+  route(found, stripes, edit @outboxes)
   @mark_own_batch(stripes)
-  @effort.count_scan(object_count, field_count)
+  @effort.count_scan(object_count, found.size)
+}
+
+// Returns the fields of each object that has only a few, and the objects that it left unscanned.
+fn copy_few_fields(
+  words: [u32],
+  objects: [Address],
+  max_fields: Int,
+) -> (List<Address>, List<Address>) {
+  for object in objects.first_items(prefetch_distance) { prefetch_object(words, object) }
+
+  var found = List<Address>.filled(few_fields * objects.size, 0), large = List<Address>()
+  var count: Size = 0
+  limit = min(few_fields, max_fields)
+  for i, object in objects {
+    if objects.get(i + prefetch_distance) is some(later) { prefetch_object(words, later) }
+
+    // Nothing predicts how many fields an object has, so this always copies the same number of
+    // words, and the next object writes over those that weren't fields.
+    fields = Int(object) + heap.header_size
+    if fields + few_fields <= words.size and words[object] <= limit {
+      found[count..count + few_fields].copy_from(words[fields..fields + few_fields])
+      count += words[object]
+    } else {
+      large.push(object)
+    }
+  }
+
+  found.truncate(count)
+  (found, large)
 }
 
 // Does the same while there's just one object to scan, as in a linked list. There's nothing to
@@ -168,7 +199,7 @@ inline fn fields_to_scan(
 // An object's first fields may be in the cache line after its header's.
 inline fn prefetch_object(words: [u32], object: Address) {
   words.prefetch(object)
-  words.prefetch(Int(object) + heap.header_size + 3)
+  words.prefetch(Int(object) + heap.header_size + few_fields - 1)
 }
 
 fn Worker.mark_own_batch(edit self, stripes: Stripes) {
@@ -176,10 +207,15 @@ fn Worker.mark_own_batch(edit self, stripes: Stripes) {
 }
 
 // Adds each reference that isn't null to the batch for its owner.
-pub inline fn route(references: [Address], stripes: Stripes, edit batches: [Batch]) {
+pub fn route(references: [Address], stripes: Stripes, edit batches: [Batch]) {
+  // Nothing predicts which are null, so the others are packed together with no branch.
+  var targets = List<Address>.filled(references.size, 0), count = 0
   for target in references {
-    if target != null { batches[stripes.owner_of(target)].push(target) }
+    targets[count] = target
+    count += Int(target != null)
   }
+
+  for target in targets[..count] { batches[stripes.owner_of(target)].push(target) }
 }
 
 // Marks a batch's objects, and empties it. An object is queued for scanning only as its bit is

@@ -49,3 +49,10 @@ test "what doesn't fit in a turn is kept for the next" {
   worker.run_turn(small_heap().words, two_workers, 2)
   expect worker.unscanned.is_empty() and worker.effort.objects_scanned == 2
 }
+
+test "a turn doesn't take on all the wide objects in a group" {
+  var wide = Heap.new(128), worker = Worker.new(0, two_workers)
+  worker.inbox = [List.filled_by(5, _ => wide.allocate(10))]
+  worker.run_turn(wide.words, two_workers, 15)
+  expect worker.effort.fields_scanned == 20 and worker.unscanned.size == 3
+}
