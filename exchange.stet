@@ -4,6 +4,7 @@
 // A worker is moved out for each turn, so no two threads can have the same one. When it comes back,
 // all of its batches are posted, full or not. So a batch can only be half filled while its worker
 // is out, and one look under the lock shows whether marking has finished.
+import ./crew { Crew }
 import ./free_lists { Address }
 import ./heap { Span }
 import ./stripes { Stripes }
@@ -53,36 +54,60 @@ internal fn Exchange.new(stripes: Stripes, roots: [Address], slice_size: Size) -
   exchange
 }
 
-// Sends out a resting worker that has something to do, with its mail. They're asked in rotation, so
-// that no mailbox grows for long when there are more workers than threads.
-pub fn Exchange.check_out(edit self) -> Worker? {
+// Sends out a worker that has something to do, or all of them if there's too little to share.
+pub fn Exchange.check_out(edit self) -> Crew? {
   // Work is never left waiting while the worker that could do it rests.
-  claim (result is none) == every number in 0..@resting.size { not (old self).is_ready(number) }
-  claim if result is none { identical(self, old self) }
+  tested claim (result is none)
+    == every number in 0..@resting.size { not (old self).is_ready(number) }
+  tested claim if result is none { identical(self, old self) }
 
   // `work_through` stops when nobody is out and this returns none, and that's never too soon.
-  claim if result is none and @resting.all(place => place is not none) { @is_finished() }
+  tested claim if result is none and @resting.all(place => place is not none) { @is_finished() }
+
+  // They're asked in rotation, so that no mailbox grows for long when there are more workers than
+  // threads.
+  ready = try (@find_ready(@next_to_ask, @resting.size) else @find_ready(0, @next_to_ask))
+  @next_to_ask = ready + 1
+  if @is_narrow() {
+    return Crew {
+      workers: List.filled_by(@resting.size, number => @send_out(number)),
+      is_whole: true,
+    }
+  }
+
+  Crew { workers: [@send_out(ready)], is_whole: false }
+}
+
+// Takes workers back after their turn, and posts their batches and the long arrays that they found.
+pub fn Exchange.check_in(edit self, take returning: Crew) {
+  for each_worker in take returning.workers { @take_back(each_worker) }
+}
+
+// Whether every worker is resting, and only a few objects are waiting to be marked or scanned.
+fn Exchange.is_narrow(self) -> Bool {
+  if not @long_arrays.is_empty() or @resting.any(place => place is none) { return false }
+  unscanned = @resting.sum(place => place?.unscanned.size else 0)
+  mail = @mailboxes.sum(mailbox => mailbox.sum(batch => batch.size))
+  unscanned + mail <= crew.narrow_limit(@slice_size)
+}
+
+fn Exchange.send_out(edit self, number: Size) -> Worker {
+  require @resting[number] is not none
 
   // The worker leaves its place, and takes all of its own mail and nobody else's.
-  claim if result is some(out) {
-    out.inbox == (old @mailboxes)[out.number]
-      and (old @resting)[out.number] is some(before)
-      and has_same_progress(out, before)
-      and @resting[out.number] is none
-      and every number, mailbox in @mailboxes {
-        if number == out.number { mailbox.size == 0 } else { mailbox == (old @mailboxes)[number] }
-      }
+  tested claim result.number == number and result.inbox == (old @mailboxes)[number]
+  tested claim (old @resting)[number] is some(before) and has_same_progress(result, before)
+  tested claim every other, mailbox in @mailboxes {
+    if other == number { mailbox.size == 0 } else { mailbox == (old @mailboxes)[other] }
   }
 
-  claim every number, place in @resting {
-    result?.number == number or identical(place, (old @resting)[number])
+  tested claim every other, place in @resting {
+    if other == number { place is none } else { identical(place, (old @resting)[other]) }
   }
 
-  claim is_cut_from(old @long_arrays, result?.slice, @long_arrays)
+  tested claim is_cut_from(old @long_arrays, result.slice, @long_arrays)
 
-  number = try (@find_ready(@next_to_ask, @resting.size) else @find_ready(0, @next_to_ask))
-  @next_to_ask = number + 1
-  var ready = @resting[number].take() else panic("a ready worker is resting")
+  var ready = @resting[number].take() else panic("the worker is resting")
   swap(edit ready.inbox, edit @mailboxes[number])
 
   // The workers that have least to do take most of an array.
@@ -90,8 +115,7 @@ pub fn Exchange.check_out(edit self) -> Worker? {
   ready
 }
 
-// Takes a worker back after its turn, and posts its batches and the long arrays that it found.
-pub fn Exchange.check_in(edit self, take returning: Worker) {
+fn Exchange.take_back(edit self, take returning: Worker) {
   require returning.inbox.is_empty(), returning.slice is none
   require returning.outboxes.size == @mailboxes.size
   require @resting[returning.number] is none

@@ -2,20 +2,20 @@ import ./heap { Heap }
 
 const two_workers = Stripes.new(heap_size: 128, bits: 6, workers: 2)
 
-fn Exchange.must_check_out(edit self) -> Worker { @check_out() else panic("nobody is ready") }
+fn Exchange.must_check_out(edit self) -> Crew { @check_out() else panic("nobody is ready") }
 
 test "marking isn't finished while a batch is waiting or being filled" {
   var pair = Heap.new(128)
   pair.set_field(pair.allocate(1, 61), 0, pair.allocate(0))
 
   // The root is waiting.
-  var exchange = Exchange.new(two_workers, [0], 100)
+  var exchange = Exchange.new(two_workers, [0], 7)
   expect not exchange.is_finished()
 
   // Every mailbox is empty, and worker 0 has scanned all that it had. But it holds a batch.
   var first = exchange.must_check_out()
-  first.run_turn(pair.words, two_workers, 100)
-  expect first.outboxes == [[], [64]]
+  first.run_turn(pair.words, two_workers, 7)
+  expect first.workers[0].outboxes == [[], [64]]
   expect exchange.check_out() is none and not exchange.is_finished()
 
   // Both workers are resting, but the batch is waiting.
@@ -23,10 +23,22 @@ test "marking isn't finished while a batch is waiting or being filled" {
   expect not exchange.is_finished()
 
   var second = exchange.must_check_out()
-  expect second.number == 1 and second.inbox == [[64]]
-  second.run_turn(pair.words, two_workers, 100)
+  expect second.workers[0].number == 1 and second.workers[0].inbox == [[64]]
+  second.run_turn(pair.words, two_workers, 7)
   exchange.check_in(second)
   expect exchange.check_out() is none and exchange.is_finished()
+}
+
+test "with little to do, one thread takes every worker, but only if none is out" {
+  var three = Heap.new(128)
+  (first, second, foreign) = (three.allocate(0), three.allocate(0, 60), three.allocate(0))
+  var narrow = Exchange.new(two_workers, [first, foreign], 16)
+  expect narrow.must_check_out().workers.map(each => each.inbox) == [[[first]], [[foreign]]]
+  expect narrow.check_out() is none and not narrow.is_finished()
+
+  var wide = Exchange.new(two_workers, [first, second, foreign], 16)
+  expect wide.must_check_out().workers.map(each => each.number) == [0]
+  expect wide.must_check_out().workers.map(each => each.number) == [1]
 }
 
 test "with no roots, marking is finished at once" {
@@ -42,7 +54,7 @@ test "a worker that always has more to do doesn't keep another waiting" {
   while exchange.check_out() is some(ready) {
     var busy = ready
     busy.run_turn(pair.words, two_workers, 1)
-    order.push(busy.number)
+    order.push(busy.workers[0].number)
     exchange.check_in(busy)
   }
 
@@ -55,7 +67,7 @@ test "a long array is cut into slices, for workers that own none of it too" {
   var exchange = Exchange.new(two_workers, [array], 10), slices = List<(Int, Span?)>()
   while exchange.check_out() is some(ready) {
     var busy = ready
-    slices.push((busy.number, busy.slice))
+    slices.push((busy.workers[0].number, busy.workers[0].slice))
     busy.run_turn(single.words, two_workers, 10)
     exchange.check_in(busy)
     expect exchange.is_finished() == (slices.size == 4)

@@ -8,6 +8,7 @@
 pub module
 
 import parallel
+import ./crew
 import ./exchange
 import ./free_lists
 import ./heap as heaps
@@ -25,7 +26,7 @@ pub type BadAccess = heaps.BadAccess
 pub type WorkerCount = stripes.WorkerCount
 pub type StripeBits = stripes.StripeBits
 pub type Effort = worker.Effort
-pub type Worker = worker.Worker
+pub type Worker = crew.Crew  // What a thread checks out, which is sometimes all the workers.
 pub type Exchange = exchange.Exchange
 pub type Marking = marking.Marking
 pub type Scheduler = marking.Scheduler

@@ -1,5 +1,6 @@
 // The mark phase. The caller's scheduler runs the workers' turns, since a package can't keep
 // threads working on shared state unless it's trusted with all of a program's rights.
+import ./crew { Crew }
 import ./exchange { Exchange }
 import ./free_lists { Address }
 import ./stripes { Stripes }
@@ -10,8 +11,8 @@ pub type Marking { words: [u32], stripes: Stripes, turn_size: Size }
 
 pub fn Marking.worker_count(self) -> Int { @stripes.workers }
 
-// Gives a worker that has been checked out one turn. Turns can run at the same time, with no lock.
-pub fn Marking.run_turn(self, take ready: Worker) -> Worker {
+// Gives workers that have been checked out one turn. Turns can run at the same time, with no lock.
+pub fn Marking.run_turn(self, take ready: Crew) -> Crew {
   var busy = ready
   busy.run_turn(@words, @stripes, @turn_size)
   busy

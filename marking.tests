@@ -12,13 +12,16 @@ fn mark_interleaved(
   edit rng: Rng,
 ) -> List<Worker> {
   mark(sample.heap.words, sample.roots, stripes, turn_size, (take start, job) => {
-    var shared = start, out = List<Worker>()
+    var shared = start, out = List<Crew>()
     while not shared.is_finished() {
       if out.is_empty() or rng.chance(0.6) {
         if shared.check_out() is some(busy) { out.push(busy) } else { expect not out.is_empty() }
       } else {
         busy = out.swap_remove(rng.below(out.size))
-        expect busy.inbox.flatten().all(object => stripes.owner_of(object) == busy.number)
+        for member in busy.workers {
+          expect member.inbox.flatten().all(object => stripes.owner_of(object) == member.number)
+        }
+
         shared.check_in(job.run_turn(busy))
       }
     }
@@ -80,4 +83,19 @@ test "each field of an array is scanned once, wherever the slices end" {
   expect_marked_once(sample, stripes, workers)
   expect workers.sum(each_worker => each_worker.effort.array_slices)
     == if field_count > 8 { field_count.ceil_div(8) } else { 0 }
+}
+
+test "a scattered list is followed in a few turns, and what it leads to is shared out" (seed: u64) {
+  var rng = random.new(seed), made = Heap.new(2000)
+  var nodes = List.filled_by(200, _ => made.allocate(1, u32(rng.below(4))))
+  rng.shuffle(edit nodes)
+  fan = made.allocate(100)
+  for index in 0..100 { made.set_field(fan, index, made.allocate(1)) }
+  for i, node in nodes { made.set_field(node, 0, nodes.get(i + 1) else fan) }
+
+  sample = Sample { heap: made, roots: [nodes[0]] }
+  stripes = Stripes.new(heap_size: 2000, bits: 6, workers: 4)
+  workers = mark_interleaved(sample, stripes, 100, edit rng)
+  expect_marked_once(sample, stripes, workers)
+  expect workers.all(each_worker => each_worker.effort.turns < 10)
 }

@@ -31,12 +31,11 @@ pub data Effort {
   words_kept: Int = 0,   // The size of the survivors that start in them.
 }
 
-// It can't be copied, so a scheduler can't have two threads run the same one.
 pub unique type Worker {
   internal readonly number: Size,
   internal readonly marks: Bitmap,
   // These are marked, and their fields are still to do.
-  internal readonly unscanned: List<Address> = [],
+  internal unscanned: List<Address> = [],
   internal inbox: List<Batch> = [],
   // The batch that's being filled for each worker, this one included.
   internal outboxes: List<Batch>,
@@ -54,11 +53,11 @@ internal fn Worker.new(number: Size, stripes: Stripes) -> Worker {
   }
 }
 
-// Scans the slice and marks what's in the inbox. Then scans until it has done about `turn_size`
+// Marks what's in the inbox and scans the slice. Then scans until it has done about `turn_size`
 // objects and fields, or has none left. The references that it finds for other workers are left in
 // the outboxes, and the fields of any object that has more than `turn_size` in `long_arrays`.
 internal fn Worker.run_turn(edit self, words: [u32], stripes: Stripes, turn_size: Int) {
-  @effort.turns += 1
+  @start_turn(stripes)
   if @slice.take() is some(slice) {
     route(words[slice.start..slice.end], stripes, edit @outboxes)
     @mark_own_batch(stripes)
@@ -66,22 +65,27 @@ internal fn Worker.run_turn(edit self, words: [u32], stripes: Stripes, turn_size
     @effort.fields_scanned += slice.size()
   }
 
-  for edit batch in @inbox { mark(edit batch, stripes, edit @marks, edit @unscanned) }
-  @inbox.clear()
-
   var work_left = turn_size
   while work_left > 0 and not @unscanned.is_empty() {
-    work_left -= if @unscanned.size == 1 {
-      @follow_chain(words, stripes, work_left, turn_size)
-    } else {
-      @scan_group(words, stripes, work_left, turn_size)
-    }
+    work_left -= @scan_group(words, stripes, work_left, turn_size)
   }
 
   for batch in @outboxes {
     @effort.batches_sent += Int(not batch.is_empty())
     @effort.references_sent += batch.size
   }
+}
+
+// Marks what's in the inbox.
+internal fn Worker.start_turn(edit self, stripes: Stripes) {
+  @effort.turns += 1
+  for edit batch in @inbox { mark(edit batch, stripes, edit @marks, edit @unscanned) }
+  @inbox.clear()
+}
+
+// Marks one of this worker's objects. If it's new, returns true, and the caller has to scan it.
+internal inline fn Worker.mark_one(edit self, object: Address, stripes: Stripes) -> Bool {
+  @marks.add(stripes.mark_bit(object))
 }
 
 // Returns the blocks of the bitmap that are for one of this worker's stripes.
@@ -146,45 +150,15 @@ fn copy_few_fields(
   (found, large)
 }
 
-// Does the same while there's just one object to scan, as in a linked list. There's nothing to
-// overlap then, so it's twice as fast to mark each reference as it's found.
-fn Worker.follow_chain(
-  edit self,
-  words: [u32],
-  stripes: Stripes,
-  budget: Int,
-  max_fields: Int,
-) -> Int {
-  var object_count = 0, field_count = 0
-  while @unscanned.size == 1 and object_count + field_count < budget {
-    fields = fields_to_scan(words, @unscanned.remove(0), max_fields, edit @long_arrays)
-    for target in fields {
-      if target == null { continue }
-      words.prefetch(target)
-      owner = stripes.owner_of(target)
-      if owner != @number {
-        @outboxes[owner].push(target)
-      } else if @marks.add(stripes.mark_bit(target)) {
-        @unscanned.push(target)
-      }
-    }
-
-    object_count += 1
-    field_count += fields.size
-  }
-
-  @effort.count_scan(object_count, field_count)
-}
-
 // Adds to the counts, and returns the amount of work.
-fn Effort.count_scan(edit self, objects: Int, fields: Int) -> Int {
+internal inline fn Effort.count_scan(edit self, objects: Int, fields: Int) -> Int {
   @objects_scanned += objects
   @fields_scanned += fields
   objects + fields
 }
 
 // Returns an object's fields. If it has too many, they go in `long_arrays` instead.
-inline fn fields_to_scan(
+pub inline fn fields_to_scan(
   words: [u32],
   object: Address,
   max_fields: Int,
