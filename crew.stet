@@ -6,24 +6,34 @@
 import ./free_lists { Address }
 import ./heap { null }
 import ./stripes { Stripes }
+import ./trail { Tracker }
 import ./worker { Worker }
 
 // It can't be copied, so a scheduler can't have two threads run the same worker.
-pub unique type Crew { internal workers: List<Worker>, internal is_whole: Bool }
+pub unique type Crew {
+  internal workers: List<Worker>,
+  internal tracker: Tracker?,  // Only a crew of all the workers has this.
+}
 
 // With no more than this many objects waiting, trading them would take longer than scanning them.
 pub fn narrow_limit(turn_size: Size) -> Int { min(64, turn_size / 8) }
 
 internal fn Crew.run_turn(edit self, words: [u32], stripes: Stripes, turn_size: Size) {
-  if @is_whole {
-    follow_lists(edit @workers, words, stripes, turn_size)
+  if edit @tracker is some(tracker) {
+    follow_lists(edit @workers, edit tracker, words, stripes, turn_size)
   } else {
     @workers[0].run_turn(words, stripes, turn_size)
   }
 }
 
 // Scans about `turn_size` objects and fields, or stops sooner if there's enough to share out again.
-fn follow_lists(edit workers: [Worker], words: [u32], stripes: Stripes, turn_size: Size) {
+fn follow_lists(
+  edit workers: [Worker],
+  edit tracker: Tracker,
+  words: [u32],
+  stripes: Stripes,
+  turn_size: Size,
+) {
   var waiting = Deque<Address>()
   for edit each_worker in workers {
     each_worker.start_turn(stripes)
@@ -33,6 +43,11 @@ fn follow_lists(edit workers: [Worker], words: [u32], stripes: Stripes, turn_siz
   max_waiting = 2 * narrow_limit(turn_size)
   var work_left = Int(turn_size)
   while work_left > 0 and waiting.size <= max_waiting and waiting.pop_front() is some(object) {
+    if tracker.visit(object) is some(later) {
+      worker.prefetch_object(words, later)
+      workers[stripes.owner_of(later)].marks.prefetch(stripes.mark_bit(later))
+    }
+
     edit owner = workers[stripes.owner_of(object)]
     fields = worker.fields_to_scan(words, object, turn_size, edit owner.long_arrays)
     work_left -= owner.effort.count_scan(1, fields.size)

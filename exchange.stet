@@ -8,6 +8,7 @@ import ./crew { Crew }
 import ./free_lists { Address }
 import ./heap { Span }
 import ./stripes { Stripes }
+import ./trail { Tracker, Trail }
 import ./worker { Batch, Worker }
 
 pub unique type Exchange {
@@ -16,6 +17,7 @@ pub unique type Exchange {
   long_arrays: List<Span> = [],  // The fields of each that haven't been handed out yet.
   slice_size: Size where it > 0,
   next_to_ask: Size = 0,
+  tracker: Tracker?,  // It goes out when all the workers do.
 }
   claim @resting.size == @mailboxes.size and @resting.size > 0
   claim @next_to_ask <= @resting.size
@@ -38,7 +40,12 @@ spec fn has_same_progress(a: Worker, b: Worker) -> Bool {
 }
 
 // The roots are the first batches.
-internal fn Exchange.new(stripes: Stripes, roots: [Address], slice_size: Size) -> Exchange {
+internal fn Exchange.new(
+  stripes: Stripes,
+  roots: [Address],
+  slice_size: Size,
+  take known: Trail = Trail.new(),
+) -> Exchange {
   require slice_size > 0
 
   var batches = List<Batch>.filled(stripes.workers, [])
@@ -48,6 +55,7 @@ internal fn Exchange.new(stripes: Stripes, roots: [Address], slice_size: Size) -
     resting: List.filled_by(stripes.workers, number => some(Worker.new(number, stripes))),
     mailboxes: List.filled(stripes.workers, []),
     slice_size,
+    tracker: Tracker.new(known),
   }
 
   post(edit batches, edit exchange.mailboxes)
@@ -71,15 +79,16 @@ pub fn Exchange.check_out(edit self) -> Crew? {
   if @is_narrow() {
     return Crew {
       workers: List.filled_by(@resting.size, number => @send_out(number)),
-      is_whole: true,
+      tracker: @tracker.take(),
     }
   }
 
-  Crew { workers: [@send_out(ready)], is_whole: false }
+  Crew { workers: [@send_out(ready)], tracker: none }
 }
 
 // Takes workers back after their turn, and posts their batches and the long arrays that they found.
 pub fn Exchange.check_in(edit self, take returning: Crew) {
+  if returning.tracker.take() is some(tracker) { @tracker = tracker }
   for each_worker in take returning.workers { @take_back(each_worker) }
 }
 
@@ -150,13 +159,14 @@ pub fn Exchange.is_finished(self) -> Bool {
   @resting.all(place => place is not none) and @find_ready(0, @resting.size) is none
 }
 
-// Declares marking finished, and returns the workers in order.
-internal fn Exchange.finish(take self) -> List<Worker> {
+// Declares marking finished, and returns the workers in order, and the trail that they laid.
+internal fn Exchange.finish(take self) -> (List<Worker>, Trail) {
   require @is_finished()
 
   var workers = List<Worker>()
   for place in take @resting { workers.push(place else panic("every worker is resting")) }
-  workers
+  tracker = @tracker.take() else panic("the tracker comes back with the workers")
+  (workers, tracker.finish())
 }
 
 fn Exchange.is_ready(self, number: Size) -> Bool {

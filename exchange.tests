@@ -44,7 +44,7 @@ test "with little to do, one thread takes every worker, but only if none is out"
 test "with no roots, marking is finished at once" {
   exchange = Exchange.new(two_workers, [], 100)
   expect exchange.is_finished()
-  expect exchange.finish().map(each => each.number) == [0, 1]
+  expect exchange.finish().0.map(each => each.number) == [0, 1]
 }
 
 test "a worker that always has more to do doesn't keep another waiting" {

@@ -5,6 +5,7 @@
 // check as it's stored, so the collector can follow it without a check.
 import ./extents { Extents }
 import ./free_lists { Address, FreeLists, Run }
+import ./trail { Trail }
 
 pub const header_size = 2
 
@@ -16,6 +17,7 @@ pub type Heap {
   internal extents: Extents,
   internal free: FreeLists,
   internal population: Population,
+  internal trail: Trail = Trail.new(),
 }
 
 // A number of objects, and the words that they take up, counting their headers.

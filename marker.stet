@@ -71,7 +71,7 @@ pub fn collect(
 
   before = heap.in_use()
   layout = Stripes.new(heap_size: u32(heap.words.size), bits: tuning.stripe_bits, workers)
-  marked = marking.mark(heap.words, roots, layout, tuning.turn_size, schedule)
+  marked = marking.mark(edit heap, roots, layout, tuning.turn_size, schedule)
   shares = sweep.sweep(edit heap, layout, marked)
 
   efforts = List.filled_by(workers, number => {

@@ -3,7 +3,9 @@
 import ./crew { Crew }
 import ./exchange { Exchange }
 import ./free_lists { Address }
+import ./heap { Heap }
 import ./stripes { Stripes }
+import ./trail { Trail }
 import ./worker { Worker }
 
 // What all the threads read while they mark.
@@ -24,7 +26,7 @@ pub type Scheduler = fn(take Exchange, Marking) -> Exchange
 
 // Returns the workers, whose bitmaps then have each object that a root leads to.
 pub fn mark(
-  words: [u32],
+  edit target: Heap,
   roots: [Address],
   stripes: Stripes,
   turn_size: Size,
@@ -32,5 +34,8 @@ pub fn mark(
 ) -> List<Worker> {
   require turn_size > 0
 
-  schedule(Exchange.new(stripes, roots, turn_size), Marking { words, stripes, turn_size }).finish()
+  start = Exchange.new(stripes, roots, turn_size, replace(edit target.trail, Trail.new()))
+  (workers, laid) = schedule(start, Marking { words: target.words, stripes, turn_size }).finish()
+  target.trail = laid
+  workers
 }

@@ -11,7 +11,8 @@ fn mark_interleaved(
   turn_size: Int,
   edit rng: Rng,
 ) -> List<Worker> {
-  mark(sample.heap.words, sample.roots, stripes, turn_size, (take start, job) => {
+  var marked = copy sample.heap
+  mark(edit marked, sample.roots, stripes, turn_size, (take start, job) => {
     var shared = start, out = List<Crew>()
     while not shared.is_finished() {
       if out.is_empty() or rng.chance(0.6) {
@@ -54,9 +55,9 @@ fn random_stripes(sample: Sample, edit rng: Rng) -> Stripes {
 
 test "marking finds what the plain collector finds, and scans it once" (seed: u64) {
   var rng = random.new(seed)
-  sample = samples.random_sample(edit rng)
+  var sample = samples.random_sample(edit rng)
   stripes = random_stripes(sample, edit rng)
-  workers = mark(sample.heap.words, sample.roots, stripes, 1 + rng.below(100), samples.on_threads)
+  workers = mark(edit sample.heap, sample.roots, stripes, 1 + rng.below(100), samples.on_threads)
   expect_marked_once(sample, stripes, workers)
 }
 

@@ -171,7 +171,7 @@ pub inline fn fields_to_scan(
 }
 
 // An object's first fields may be in the cache line after its header's.
-inline fn prefetch_object(words: [u32], object: Address) {
+pub inline fn prefetch_object(words: [u32], object: Address) {
   words.prefetch(object)
   words.prefetch(Int(object) + heap.header_size + few_fields - 1)
 }

@@ -1,0 +1,33 @@
+import random
+
+// Visits the objects, and returns the new trail and how many of them were foreseen.
+fn follow(take known: Trail, objects: [Address]) -> (Trail, Int) {
+  var tracker = Tracker.new(known), foreseen = Set<Address>(), hits = 0
+  for object in objects {
+    hits += Int(foreseen.has(object))
+    if tracker.visit(object) is some(later) { foreseen.add(later) }
+  }
+
+  (tracker.finish(), hits)
+}
+
+fn scattered(count: Int) -> List<Address> {
+  var objects = List.filled_by(count, i => Address(100 * (i + 1))), rng = random.new(1)
+  rng.shuffle(edit objects)
+  objects
+}
+
+test "most of a list is foreseen, though it has lost its start and some of its nodes" {
+  objects = scattered(3000)
+  (trail, first_hits) = follow(Trail.new(), objects)
+  expect first_hits == 0 and trail.objects == objects
+
+  left = objects[1000..].filter(object => object % 2000 != 0)
+  (next_trail, hits) = follow(trail, left)
+  expect hits > left.size * 8 / 10 and next_trail.objects == left
+}
+
+test "a list in order of address takes next to no memory" {
+  (trail, _) = follow(Trail.new(), List.filled_by(1000, i => Address(5 * i)))
+  expect trail.objects.size == short_run
+}
