@@ -36,6 +36,8 @@ pub inline fn Extents.add(edit self, start: Size, end: Size) {
   }
 }
 
+pub inline fn Extents.prefetch(self, address: Address) { @blocks.prefetch(address >> 6) }
+
 // Returns the address of every object, in rising order.
 pub fn Extents.starts(self) -> List<Address> {
   var starts = List<Address>()

@@ -22,6 +22,10 @@ pub fn smallest_size(class: SizeClass) -> Int {
   if class < 31 { class + 1 } else { 1 << (class - 26) }
 }
 
+// A run's memory is asked for this many turns of its list before it's used, and the list's sooner.
+const run_lead = 6
+const list_lead = 32
+
 pub type FreeLists {
   pub readonly by_class: List<List<Run>>,
   occupied: u64 = 0,     // Bit k is set if class k has a run.
@@ -41,46 +45,64 @@ pub fn FreeLists.rebuild(edit self, fill: fn(edit [List<Run>])) {
   }
 }
 
-pub fn FreeLists.add(edit self, run: Run) {
+pub inline fn FreeLists.add(edit self, run: Run) {
   class = size_class(run.size)
   @by_class[class].push(run)
   @occupied |= u64(1) << class
 }
 
 // Removes `size` words from the front of a run, and returns where they start. Returns none only if
-// no run is long enough.
-pub fn FreeLists.reserve(edit self, size: u32) -> Address? {
+// no run is long enough. It may call `foresee` with the start of a run that's soon to be used.
+pub inline fn FreeLists.reserve(edit self, size: u32, foresee: fn(Address)) -> Address? {
   require size > 0
 
-  (class, position) = try @find_fit(size)
-  run = @by_class[class].swap_remove(position)
-  if @by_class[class].is_empty() { @occupied &= ~(u64(1) << class) }
-  if run.size > size { @add(Run { start: run.start + size, size: run.size - size }) }
+  class = try @find_fit(size)
+  edit runs = @by_class[class]
+  last = runs.size - 1
+  run = runs[last]
+  rest = Run { start: run.start + size, size: run.size - size }
+
+  // Only a class that has many sizes can keep what's left.
+  if class >= 31 and rest.size >= smallest_size(class) {
+    runs[last] = rest
+    return run.start
+  }
+
+  runs.truncate(last)
+  if last == 0 { @occupied &= ~(u64(1) << class) }
+  runs.prefetch(last - list_lead)
+  if last >= run_lead { foresee(runs[last - run_lead].start) }
+  if rest.size > 0 { @add(rest) }
   run.start
 }
 
-// Returns the class of a run of at least `size` words, and its position in that class's list.
-fn FreeLists.find_fit(edit self, size: u32) -> (Int, Int)? {
+// Returns a class whose last run has at least `size` words.
+inline fn FreeLists.find_fit(edit self, size: u32) -> SizeClass? {
   require size > 0
 
   own = size_class(size)
   first_sure_fit = own + Int(size > smallest_size(own))
   sure_fits = @occupied >> first_sure_fit
-  if sure_fits != 0 {
-    class = first_sure_fit + sure_fits.trailing_zeros()
-    return (class, @by_class[class].size - 1)
-  }
+  if sure_fits != 0 { return first_sure_fit + sure_fits.trailing_zeros() }
+  if @move_fit_to_end(size) { own } else { none }
+}
 
-  // Only some runs of the size's own class are long enough. Carrying on from the last one that was
-  // found keeps a series of requests from passing the same short runs again and again.
-  runs = @by_class[own]
+// Finds a run of at least `size` words in that size's own class, where only some are long enough,
+// and swaps it with the last. Returns false if there's none.
+fn FreeLists.move_fit_to_end(edit self, size: u32) -> Bool {
+  require size > 0
+
+  // Carrying on from the last one that was found keeps a series of requests from passing the same
+  // short runs again and again.
+  edit runs = @by_class[size_class(size)]
   for step in 0..runs.size {
     position = (@last_found + step) % runs.size
     if runs[position].size >= size {
       @last_found = position
-      return (own, position)
+      runs.swap(position, runs.size - 1)
+      return true
     }
   }
 
-  none
+  false
 }

@@ -1,3 +1,7 @@
+fn FreeLists.reserve_run(edit self, size: u32) -> Address? {
+  @reserve(size, _ => {})
+}
+
 test size_class {
   1           => 0
   31          => 30
@@ -11,8 +15,8 @@ test "an exact fit is taken before a longer run is split" {
   var lists = FreeLists.new()
   lists.add(Run { start: 0, size: 100 })
   lists.add(Run { start: 200, size: 5 })
-  expect lists.reserve(5) == 200
-  expect lists.reserve(5) == 0
+  expect lists.reserve_run(5) == 200
+  expect lists.reserve_run(5) == 0
   expect lists.by_class.flatten() == [Run { start: 5, size: 95 }]
 }
 
@@ -23,16 +27,16 @@ test "a run that fits is found among shorter ones of its class" {
     lists.add(Run { start: u32(100 * i), size: if i == fitting { 50 } else { 40 } })
   }
 
-  expect lists.reserve(51) is none
-  expect lists.reserve(50) == u32(100 * fitting)
-  expect lists.reserve(50) is none
+  expect lists.reserve_run(51) is none
+  expect lists.reserve_run(50) == u32(100 * fitting)
+  expect lists.reserve_run(50) is none
 }
 
 test "the largest run can be reserved whole" {
   var lists = FreeLists.new()
   lists.add(Run { start: 0, size: 0xffff_ffff })
-  expect lists.reserve(0xffff_ffff) == 0
-  expect lists.reserve(1) is none
+  expect lists.reserve_run(0xffff_ffff) == 0
+  expect lists.reserve_run(1) is none
 }
 
 type RunSize = u32 where 1 <= it <= 140
@@ -47,7 +51,7 @@ test "the lists agree with one plain list of runs" (steps: List<Step>) {
         lists.add(run)
         model.push(run)
       }
-      :reserve(size) => if lists.reserve(size) is some(start) {
+      :reserve(size) => if lists.reserve_run(size) is some(start) {
         at = model.find_where(run => run.start == start) else panic("no run starts there")
         expect model[at].size >= size
         model[at] = Run { start: start + size, size: model[at].size - size }

@@ -3,6 +3,7 @@
 // An object is a header, then its fields, and then its data. The header has the number of fields
 // and the number of data words. A field holds an object's address or null, which the methods here
 // check as it's stored, so the collector can follow it without a check.
+import hint
 import ./extents { Extents }
 import ./free_lists { Address, FreeLists, Run }
 import ./trail { Trail }
@@ -11,6 +12,12 @@ pub const header_size = 2
 
 // A heap has fewer than 2^32 words, so this is never the address of one.
 pub const null: Address = 0xffff_ffff
+
+// An object of up to this many words is made with no branch on its size.
+const small_size = 14
+
+// A new small object is a window onto this, placed so that it has the right number of nulls.
+const blanks: List<u32> = List.filled(small_size, null) + List.filled(small_size, 0)
 
 pub type Heap {
   internal words: List<u32>,
@@ -80,15 +87,48 @@ pub fn Heap.new(words: u32) -> Heap {
 
 // Makes an object whose fields are null and whose data is zero. It takes two more words for its
 // header. This never collects, since only the caller knows the roots.
-pub fn Heap.allocate(edit self, fields: u32, data_words: u32 = 0) -> Address fails OutOfRoom {
+pub inline fn Heap.allocate(edit self, fields: u32, data_words: u32 = 0) -> Address
+    fails OutOfRoom {
+  size = header_size + Int(fields) + Int(data_words)
+  if size > small_size { return @allocate_large(fields, data_words) }
+  object = @make_room(u32(size))
+
+  // Nothing predicts an object's size, so this always writes the same number of pairs of words. The
+  // spare ones all go at the object's end.
+  edit body = @words[object..Int(object) + size]
+  blank = blanks[small_size - header_size - Int(fields)..]
+  for pair in 1..small_size / 2 {
+    at = min(2 * pair, size - 2)
+    body[at..at + 2].copy_from(blank[at..at + 2])
+  }
+
+  (body[0], body[1]) = (fields, data_words)
+  object
+}
+
+fn Heap.allocate_large(edit self, fields: u32, data_words: u32) -> Address fails OutOfRoom {
+  hint.no_inline()
+
   size = header_size + Int(fields) + Int(data_words)
   if size > @words.size { fail OutOfRoom { words: size } }
-  object = @free.reserve(u32(size)) else fail OutOfRoom { words: size }
+  object = @make_room(u32(size))
   edit body = @words[object..Int(object) + size]
-  body[0] = fields
-  body[1] = data_words
+  (body[0], body[1]) = (fields, data_words)
   body[header_size..header_size + Int(fields)].fill(null)
   body[header_size + Int(fields)..].fill(0)
+  object
+}
+
+// Finds room for an object, and counts it.
+inline fn Heap.make_room(edit self, size: u32) -> Address fails OutOfRoom {
+  require size >= header_size
+
+  object = @free.reserve(size, later => {
+    @words.prefetch(later)
+    @words.prefetch(Int(later) + size - 1)
+    @extents.prefetch(later)
+  }) else fail OutOfRoom { words: size }
+
   @extents.add(object, Int(object) + size)
   @population.objects += 1
   @population.words += size

@@ -51,3 +51,16 @@ test "an index can't reach outside an object's fields, or outside its data" {
 expect "{OutOfRoom { words: 9 }}" == "the heap has no free run of 9 words"
 expect "{BadAccess.not_an_object(3)}" == "no object starts at address 3"
 expect "{BadAccess.index_out_of_range(-1)}" == "the object has nothing at index -1"
+
+test "a new object of any small size is blank, and leaves its neighbors alone" {
+  (fields, data_words) = (each(0..small_size), each(0..small_size))
+  var heap = Heap.new(40)
+  heap.words.fill(7)
+  _ = heap.free.reserve(3, _ => {})
+  object = heap.allocate(u32(fields), u32(data_words))
+  expect List.filled_by(fields, index => heap.field(object, index)).all(target => target is none)
+  expect List.filled_by(data_words, index => heap.data_word(object, index)).all(word => word == 0)
+  expect heap.field_count(object) == fields and heap.data_size(object) == data_words
+  expect heap.words[..3] == [7, 7, 7]
+    and heap.words[5 + fields + data_words..].all(word => word == 7)
+}

@@ -127,6 +127,30 @@ fn expect_each_word_once(heap: Heap) {
   expect end == heap.words.size
 }
 
+test "objects go where the plain allocator puts them, and start out blank" (seed: u64) {
+  var rng = random.new(seed), sample = samples.random_sample(edit rng)
+  edit heap = sample.heap
+  for _ in 0..3 {
+    var model = plain.Allocator { lists: heap.free_lists().list() }
+    limit = if rng.chance(0.5) { 9 } else { 45 }
+    for _ in 0..60 {
+      (fields, data_words) = (u32(rng.below(limit)), u32(rng.below(limit)))
+      if model.reserve(2 + fields + data_words) is some(object) {
+        expect heap.allocate(fields, data_words) == object
+        expect contents(heap, object) == (List.filled(fields, none), List.filled(data_words, 0))
+        for index in 0..fields { heap.set_field(object, index, object) }
+        for index in 0..data_words { heap.set_data_word(object, index, 7) }
+      } else {
+        expect heap.allocate(fields, data_words) fails OutOfRoom { .. }
+      }
+    }
+
+    expect heap.free_lists() == model.lists
+    roots = heap.objects().filter(_ => rng.chance(0.5))
+    _ = collect(edit heap, roots, 1 + rng.below(7), on_threads, random_tuning(edit rng))
+  }
+}
+
 test "every run that a collection frees can be allocated again" (seed: u64) {
   var rng = random.new(seed), sample = samples.random_sample(edit rng)
   _ = collect(edit sample.heap, sample.roots, 1 + rng.below(7), on_threads, random_tuning(edit rng))

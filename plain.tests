@@ -37,6 +37,35 @@ pub fn free_lists_around(subject: Heap, size: Size, objects: [Address]) -> List<
   lists
 }
 
+// Chooses runs as the real allocator has to, since callers can see which addresses it returns.
+pub data Allocator { lists: List<List<Run>>, last_found: Int = 0 }
+
+pub fn Allocator.reserve(edit self, size: u32) -> Address? {
+  (class, position) = try @find_fit(size)
+  run = @lists[class].swap_remove(position)
+  rest = Run { start: run.start + size, size: run.size - size }
+  if rest.size > 0 { @lists[class_of(rest.size)].push(rest) }
+  run.start
+}
+
+// Takes the last run of the first class whose runs all fit, or else searches the size's own class.
+fn Allocator.find_fit(edit self, size: u32) -> (Int, Int)? {
+  for class in class_of(size - 1) + 1..@lists.size {
+    if not @lists[class].is_empty() { return (class, @lists[class].size - 1) }
+  }
+
+  runs = @lists[class_of(size)]
+  for step in 0..runs.size {
+    position = (@last_found + step) % runs.size
+    if runs[position].size >= size {
+      @last_found = position
+      return (class_of(size), position)
+    }
+  }
+
+  none
+}
+
 pub fn object_size(subject: Heap, object: Address) -> Int {
   2 + subject.field_count(object) + subject.data_size(object)
 }
