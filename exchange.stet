@@ -7,9 +7,10 @@
 import ./crew { Crew }
 import ./free_lists { Address }
 import ./heap { Span }
+import ./routing { Batch }
 import ./stripes { Stripes }
 import ./trail { Tracker, Trail }
-import ./worker { Batch, Worker }
+import ./worker { Worker }
 
 pub unique type Exchange {
   resting: List<Worker?>,  // A worker's place is empty while it's out on a turn.
@@ -49,7 +50,7 @@ internal fn Exchange.new(
   require slice_size > 0
 
   var batches = List<Batch>.filled(stripes.workers, [])
-  worker.route(roots, stripes, edit batches)
+  routing.route(roots, stripes, edit batches)
 
   var exchange = Exchange {
     resting: List.filled_by(stripes.workers, number => some(Worker.new(number, stripes))),

@@ -50,6 +50,17 @@ pub inline fn Stripes.rank(self, stripe: StripeNumber) -> Int {
 
 pub inline fn Stripes.owner_of(self, address: Address) -> Int { @owner(@stripe_of(address)) }
 
+// Does the same in 32 bits, so that vectors can. The first product is the fraction of the way round
+// the workers that the stripe is, which is only exact enough if there are few of them.
+pub inline fn Stripes.owner_among_few(self, address: Address) -> u32 {
+  require @workers <= 32
+  tested claim result == @owner_of(address)
+
+  stripe = (address >> 1) >> (@bits - 1)
+  fraction = stripe *% u32.wrap((@reciprocal + 3) >> (reciprocal_bits - 32))
+  (((fraction >> 8) + 1) * u32(@workers)) >> 24
+}
+
 // Returns the position of an address's bit in its owner's bitmap.
 pub inline fn Stripes.mark_bit(self, address: Address) -> u32 {
   u32((@rank(@stripe_of(address)) << @bits) + (Int(address) & (@size() - 1)))

@@ -5,6 +5,7 @@
 import ./bitmap { Bitmap }
 import ./free_lists { Address }
 import ./heap { Span, null }
+import ./routing { Batch, route }
 import ./stripes { Stripes }
 
 // Objects are scanned this many at a time, so that their cache misses overlap.
@@ -15,9 +16,6 @@ const few_fields = 4
 
 // A loop asks for memory this many items before it needs it.
 const prefetch_distance = 24
-
-// References to objects in one worker's stripes. Some of the objects may be marked already.
-pub type Batch = List<Address>
 
 // One worker's share of a collection. It varies with the number of workers, and from run to run.
 pub data Effort {
@@ -178,18 +176,6 @@ pub inline fn prefetch_object(words: [u32], object: Address) {
 
 fn Worker.mark_own_batch(edit self, stripes: Stripes) {
   mark(edit @outboxes[@number], stripes, edit @marks, edit @unscanned)
-}
-
-// Adds each reference that isn't null to the batch for its owner.
-pub fn route(references: [Address], stripes: Stripes, edit batches: [Batch]) {
-  // Nothing predicts which are null, so the others are packed together with no branch.
-  var targets = List<Address>.filled(references.size, 0), count = 0
-  for target in references {
-    targets[count] = target
-    count += Int(target != null)
-  }
-
-  for target in targets[..count] { batches[stripes.owner_of(target)].push(target) }
 }
 
 // Marks a batch's objects, and empties it. An object is queued for scanning only as its bit is
