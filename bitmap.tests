@@ -1,11 +1,9 @@
 test "a bitmap agrees with a Set" (bits: List<u8>) {
-  var bitmap = Bitmap.new(256), model = Set<Int>(), listed = List<Int>()
+  var bitmap = Bitmap.new(256), model = Set<Int>()
   for bit in bits {
     expect bitmap.add(bit) == not model.has(bit)
     model.add(bit)
   }
 
-  each_set_bit(bitmap.blocks, bit => listed.push(bit))
-  expect listed == model.keys().sorted()
   for bit in 0..300 { expect bitmap.has(u32(bit)) == model.has(bit) }
 }

@@ -2,7 +2,6 @@
 //
 // There's a bit for each word, which is set if the next word belongs to the same object. So an
 // object of four words is 1110, and a free word is 0. No object has fewer than two words.
-import ./bitmap
 import ./free_lists { Address }
 
 // Bit i is bit i % 64 of block i / 64.
@@ -42,8 +41,11 @@ pub inline fn Extents.prefetch(self, address: Address) { @blocks.prefetch(addres
 pub fn Extents.starts(self) -> List<Address> {
   var starts = List<Address>()
   for i, block in @blocks {
-    first_words = block & ~(block <<% 1 | @carry_into(i))
-    bitmap.each_set_bit([first_words], offset => starts.push(Address(64 * i + offset)))
+    var remaining = block & ~(block <<% 1 | @carry_into(i))
+    while remaining != 0 {
+      starts.push(Address(64 * i + remaining.trailing_zeros()))
+      remaining &= remaining - 1  // This clears the lowest bit that's set.
+    }
   }
 
   starts

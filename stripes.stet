@@ -18,6 +18,7 @@ pub type Stripes {
   pub readonly bits: StripeBits,
   pub readonly workers: WorkerCount,
   reciprocal: Int where 0 < it <= 1 << reciprocal_bits,
+  odd_inverse: u32,  // This undoes multiplying by the odd factor of `workers`.
 }
   claim 0 <= @reciprocal * @workers - (1 << reciprocal_bits) < @workers
 
@@ -25,7 +26,21 @@ pub type Stripes {
 pub type StripeNumber = Int where 0 <= it < 1 << 26
 
 pub fn Stripes.new(heap_size: u32, bits: StripeBits, workers: WorkerCount) -> Stripes {
-  Stripes { heap_size, bits, workers, reciprocal: (1 << reciprocal_bits).ceil_div(workers) }
+  Stripes {
+    heap_size,
+    bits,
+    workers,
+    reciprocal: (1 << reciprocal_bits).ceil_div(workers),
+    odd_inverse: inverse(u32(workers) >> u32(workers).trailing_zeros()),
+  }
+}
+
+// Returns the number that an odd one can be multiplied by to get 1, in 32 bits.
+fn inverse(odd: u32) -> u32 {
+  // This starts with three bits right, and each of Newton's steps doubles that.
+  var guess = odd
+  for _ in 0..4 { guess = guess *% (2 -% odd *% guess) }
+  guess
 }
 
 pub inline fn Stripes.size(self) -> Int { 1 << @bits }
@@ -61,9 +76,20 @@ pub inline fn Stripes.owner_among_few(self, address: Address) -> u32 {
   (((fraction >> 8) + 1) * u32(@workers)) >> 24
 }
 
-// Returns the position of an address's bit in its owner's bitmap.
+// Returns the position of an address's bit in its owner's bitmap. No object has fewer than two
+// words, so there's one bit for each pair.
 pub inline fn Stripes.mark_bit(self, address: Address) -> u32 {
-  u32((@rank(@stripe_of(address)) << @bits) + (Int(address) & (@size() - 1)))
+  u32(((@rank(@stripe_of(address)) << @bits) + (Int(address) & (@size() - 1))) >> 1)
+}
+
+// Does the same in 32 bits, so that vectors can. Counting from the owner's first stripe leaves a
+// multiple of the number of workers, which a shift and one product divide exactly.
+pub inline fn Stripes.mark_bit_for(self, owner: u32, address: Address) -> u32 {
+  tested claim if owner == @owner_of(address) { result == @mark_bit(address) }
+
+  (pair, pair_bits) = (address >> 1, @bits - 1)
+  rank = (((pair >> pair_bits) -% owner) >> u32(@workers).trailing_zeros()) *% @odd_inverse
+  (rank <<% pair_bits) | (pair & ((u32(1) << pair_bits) - 1))
 }
 
 // Returns how many of the heap's words are in a worker's stripes.
@@ -73,9 +99,9 @@ pub fn Stripes.words_owned(self, worker: Size) -> Int {
   Int(@heap_size) / round * @size() + in_last_round.clamp(0, @size())
 }
 
-// Marking one object can never make another look marked.
+// Marking one object can never make another look marked, as they start at least two words apart.
 pub proof fn no_bit_is_shared(stripes: Stripes, a: Address, b: Address) {
-  claim a == b
+  claim (Int(a) - Int(b)).abs() < 2
     or stripes.owner_of(a) != stripes.owner_of(b)
     or stripes.mark_bit(a) != stripes.mark_bit(b)
 }

@@ -13,7 +13,7 @@ test "a worker's addresses fill its bitmap, in order and with no gaps" {
   var seen = List.filled(stripes.workers, 0)
   for address in 0..stripes.heap_size {
     owner = stripes.owner_of(Address(address))
-    expect stripes.mark_bit(Address(address)) == seen[owner]
+    expect stripes.mark_bit(Address(address)) == seen[owner] / 2
     seen[owner] += 1
   }
 
@@ -28,10 +28,19 @@ test "a heap's last address has its owner's last bit" (
   if heap_size == 0 { return }
   stripes = Stripes.new(heap_size, bits, workers)
   last = stripes.heap_size - 1
-  expect stripes.mark_bit(last) == stripes.words_owned(stripes.owner_of(last)) - 1
+  expect stripes.mark_bit(last) == (stripes.words_owned(stripes.owner_of(last)) - 1) / 2
 }
 
 test "multiplying by the reciprocal divides exactly" (stripe: StripeNumber, workers: WorkerCount) {
   stripes = Stripes.new(0xffff_ffff, 6, workers)
   expect stripes.rank(stripe) == stripe / workers and stripes.owner(stripe) == stripe % workers
+}
+
+test "the forms for vectors agree with the plain ones" (address: Address, bits: StripeBits) {
+  for workers in 1..=256 {
+    stripes = Stripes.new(0xffff_ffff, bits, workers)
+    owner = stripes.owner_of(address)
+    expect stripes.mark_bit_for(u32(owner), address) == stripes.mark_bit(address)
+    if workers <= 32 { expect stripes.owner_among_few(address) == owner }
+  }
 }

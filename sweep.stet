@@ -42,9 +42,12 @@ pub fn sweep(edit target: Heap, stripes: Stripes, workers: [Worker]) -> List<Pop
 }
 
 // Clears a stripe's extents, apart from those of the marked objects that start in it.
-fn keep_marked(edit extents: [u64], marks: [u64], stripe_start: Size) -> SweptStripe {
+simd fn keep_marked(edit extents: [u64], marks: [u32], stripe_start: Size) -> SweptStripe {
   var survivors = Population {}, carry: u64 = 0
-  for i, starts in marks {
+  for i, pairs in marks.map(block => spread(block)) {
+    // An object starts at the first word of its pair, unless that ends another or is free.
+    starts = pairs +% (pairs & ~extents[i])
+
     // Adding an object's first bit carries through the rest of its ones, and into its last word. So
     // the bits that change are the words of the marked objects.
     live = (extents[i] +% starts +% carry) ^ extents[i]
@@ -55,9 +58,18 @@ fn keep_marked(edit extents: [u64], marks: [u64], stripe_start: Size) -> SweptSt
   }
 
   if carry == 0 { return SweptStripe { survivors } }
-  last = marks.find_last_where(starts => starts != 0) else panic("a carry starts at a mark")
-  SweptStripe {
-    survivors,
-    overhanging: Address(stripe_start + 64 * last + marks[last].bit_width() - 1),
-  }
+  last = marks.find_last_where(block => block != 0) else panic("a carry starts at a mark")
+  pair = 2 * (marks[last].bit_width() - 1)
+  start = pair + Int((extents[last] >> pair) & 1 == 0)
+  SweptStripe { survivors, overhanging: Address(stripe_start + 64 * last + start) }
+}
+
+// Moves bit i to bit 2 * i.
+inline fn spread(bits: u32) -> u64 {
+  var wide = u64(bits)
+  wide = (wide | wide <<% 16) & 0x0000_ffff_0000_ffff
+  wide = (wide | wide <<% 8) & 0x00ff_00ff_00ff_00ff
+  wide = (wide | wide <<% 4) & 0x0f0f_0f0f_0f0f_0f0f
+  wide = (wide | wide <<% 2) & 0x3333_3333_3333_3333
+  (wide | wide <<% 1) & 0x5555_5555_5555_5555
 }

@@ -46,7 +46,7 @@ pub unique type Worker {
 internal fn Worker.new(number: Size, stripes: Stripes) -> Worker {
   Worker {
     number,
-    marks: Bitmap.new(stripes.words_owned(number)),
+    marks: Bitmap.new(stripes.words_owned(number).ceil_div(2)),
     outboxes: List.filled(stripes.workers, []),
   }
 }
@@ -77,7 +77,10 @@ internal fn Worker.run_turn(edit self, words: [u32], stripes: Stripes, turn_size
 // Marks what's in the inbox.
 internal fn Worker.start_turn(edit self, stripes: Stripes) {
   @effort.turns += 1
-  for edit batch in @inbox { mark(edit batch, stripes, edit @marks, edit @unscanned) }
+  for edit batch in @inbox {
+    mark(edit batch, stripes, u32(@number), edit @marks, edit @unscanned)
+  }
+
   @inbox.clear()
 }
 
@@ -87,7 +90,7 @@ internal inline fn Worker.mark_one(edit self, object: Address, stripes: Stripes)
 }
 
 // Returns the blocks of the bitmap that are for one of this worker's stripes.
-internal fn Worker.marks_in(self, stripe: Size, stripes: Stripes) -> [u64] {
+internal fn Worker.marks_in(self, stripe: Size, stripes: Stripes) -> [u32] {
   require stripes.owner(stripe) == @number
 
   @marks.blocks.chunk_up_to(stripes.rank(stripe), stripes.size() / 64)
@@ -175,26 +178,29 @@ pub inline fn prefetch_object(words: [u32], object: Address) {
 }
 
 fn Worker.mark_own_batch(edit self, stripes: Stripes) {
-  mark(edit @outboxes[@number], stripes, edit @marks, edit @unscanned)
+  mark(edit @outboxes[@number], stripes, u32(@number), edit @marks, edit @unscanned)
 }
 
 // Marks a batch's objects, and empties it. An object is queued for scanning only as its bit is
 // first set, and so only once.
-inline fn mark(
+simd fn mark(
   edit batch: Batch,
   stripes: Stripes,
+  owner: u32,
   edit marks: Bitmap,
   edit unscanned: List<Address>,
 ) {
+  bits = batch.map(object => stripes.mark_bit_for(owner, object))
+  for bit in bits.first_items(prefetch_distance) { marks.prefetch(bit) }
+
   var new_count = 0
   for i in 0..batch.size {
-    if batch.get(i + prefetch_distance) is some(later) { marks.prefetch(stripes.mark_bit(later)) }
+    if bits.get(i + prefetch_distance) is some(later) { marks.prefetch(later) }
 
     // Nothing predicts whether an object is new, so the new ones are packed together with no
     // branch.
-    object = batch[i]
-    batch[new_count] = object
-    new_count += Int(marks.add(stripes.mark_bit(object)))
+    batch[new_count] = batch[i]
+    new_count += Int(marks.add(bits[i]))
   }
 
   unscanned.extend(batch[..new_count])

@@ -19,7 +19,7 @@ test "a worker marks its own objects, and passes on the rest" {
   var worker = Worker.new(0, two_workers)
   worker.inbox = [[0]]
   worker.run_turn(small_heap().words, two_workers, 100)
-  expect worker.marks.blocks == [0b1_0001]
+  expect worker.marks.blocks == [0b101]
   expect worker.outboxes == [[], [64]]
   expect worker.unscanned.is_empty() and worker.inbox.is_empty()
   expect worker.effort == Effort {
