@@ -1,5 +1,8 @@
 // A worker's mark bits.
 
+// Memory is asked for this many bits before it's needed.
+const lead = 32
+
 // Bit i is bit i % 32 of block i / 32.
 pub data Bitmap { blocks: List<u32> }
 
@@ -20,6 +23,17 @@ pub inline fn Bitmap.add(edit self, bit: u32) -> Bool {
   block = @blocks[bit >> 5]
   @blocks[bit >> 5] = block | (u32(1) << (bit & 31))
   (block >> (bit & 31)) & 1 == 0
+}
+
+// Sets each of these bits in turn, and replaces it with 1 if it wasn't set before, or else 0.
+pub inline fn Bitmap.add_each(edit self, edit bits: [u32]) {
+  for bit in bits.first_items(lead) { @prefetch(bit) }
+  for i in 0..bits.size - lead {
+    @prefetch(bits[i + lead])
+    bits[i] = u32(@add(bits[i]))
+  }
+
+  for edit bit in bits.last_items(lead) { bit = u32(@add(bit)) }
 }
 
 pub inline fn Bitmap.prefetch(self, bit: u32) { @blocks.prefetch(bit >> 5) }

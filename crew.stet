@@ -4,7 +4,7 @@
 // nearly every step and would need a turn for each. So when there's very little to do, one thread
 // takes all the workers, and has each mark and scan its own objects as the list reaches them.
 import ./free_lists { Address }
-import ./heap { null }
+import ./references { address_of, null }
 import ./stripes { Stripes }
 import ./trail { Tracker }
 import ./worker { Worker }
@@ -53,8 +53,11 @@ fn follow_lists(
     work_left -= owner.effort.count_scan(1, fields.size)
     for target in fields {
       if target == null { continue }
-      words.prefetch(target)
-      if workers[stripes.owner_of(target)].mark_one(target, stripes) { waiting.push_back(target) }
+      address = address_of(target, stripes.heap_size)
+      if workers[stripes.owner_of(address)].mark_one(target, stripes) {
+        words.prefetch(address)
+        waiting.push_back(address)
+      }
     }
   }
 

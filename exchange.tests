@@ -1,4 +1,5 @@
 import ./heap { Heap }
+import ./references
 
 const two_workers = Stripes.new(heap_size: 128, bits: 6, workers: 2)
 
@@ -7,6 +8,7 @@ fn Exchange.must_check_out(edit self) -> Crew { @check_out() else panic("nobody 
 test "marking isn't finished while a batch is waiting or being filled" {
   var pair = Heap.new(128)
   pair.set_field(pair.allocate(1, 61), 0, pair.allocate(0))
+  leaf = 64 | references.leaf_flag(128)
 
   // The root is waiting.
   var exchange = Exchange.new(two_workers, [0], 7)
@@ -15,7 +17,7 @@ test "marking isn't finished while a batch is waiting or being filled" {
   // Every mailbox is empty, and worker 0 has scanned all that it had. But it holds a batch.
   var first = exchange.must_check_out()
   first.run_turn(pair.words, two_workers, 7)
-  expect first.workers[0].outboxes == [[], [64]]
+  expect first.workers[0].outboxes == [[], [leaf]]
   expect exchange.check_out() is none and not exchange.is_finished()
 
   // Both workers are resting, but the batch is waiting.
@@ -23,7 +25,7 @@ test "marking isn't finished while a batch is waiting or being filled" {
   expect not exchange.is_finished()
 
   var second = exchange.must_check_out()
-  expect second.workers[0].number == 1 and second.workers[0].inbox == [[64]]
+  expect second.workers[0].number == 1 and second.workers[0].inbox == [[leaf]]
   second.run_turn(pair.words, two_workers, 7)
   exchange.check_in(second)
   expect exchange.check_out() is none and exchange.is_finished()

@@ -1,17 +1,15 @@
 // A simulated heap: an array of 32-bit words, divided into objects and free runs.
 //
 // An object is a header, then its fields, and then its data. The header has the number of fields
-// and the number of data words. A field holds an object's address or null, which the methods here
+// and the number of data words. A field holds a reference or null, which the methods here
 // check as it's stored, so the collector can follow it without a check.
 import hint
 import ./extents { Extents }
 import ./free_lists { Address, FreeLists, Run }
+import ./references { NewObjects, null }
 import ./trail { Trail }
 
 pub const header_size = 2
-
-// A heap has fewer than 2^32 words, so this is never the address of one.
-pub const null: Address = 0xffff_ffff
 
 // An object of up to this many words is made with no branch on its size.
 const small_size = 14
@@ -24,6 +22,7 @@ pub type Heap {
   internal extents: Extents,
   internal free: FreeLists,
   internal population: Population,
+  new_objects: NewObjects = NewObjects.new(),
   internal trail: Trail = Trail.new(),
 }
 
@@ -91,7 +90,7 @@ pub inline fn Heap.allocate(edit self, fields: u32, data_words: u32 = 0) -> Addr
     fails OutOfRoom {
   size = header_size + Int(fields) + Int(data_words)
   if size > small_size { return @allocate_large(fields, data_words) }
-  object = @make_room(u32(size))
+  object = @make_room(u32(size), fields)
 
   // Nothing predicts an object's size, so this always writes the same number of pairs of words. The
   // spare ones all go at the object's end.
@@ -111,7 +110,7 @@ fn Heap.allocate_large(edit self, fields: u32, data_words: u32) -> Address fails
 
   size = header_size + Int(fields) + Int(data_words)
   if size > @words.size { fail OutOfRoom { words: size } }
-  object = @make_room(u32(size))
+  object = @make_room(u32(size), fields)
   edit body = @words[object..Int(object) + size]
   (body[0], body[1]) = (fields, data_words)
   body[header_size..header_size + Int(fields)].fill(null)
@@ -120,7 +119,7 @@ fn Heap.allocate_large(edit self, fields: u32, data_words: u32) -> Address fails
 }
 
 // Finds room for an object, and counts it.
-inline fn Heap.make_room(edit self, size: u32) -> Address fails OutOfRoom {
+inline fn Heap.make_room(edit self, size: u32, fields: u32) -> Address fails OutOfRoom {
   require size >= header_size
 
   object = @free.reserve(size, later => {
@@ -130,6 +129,7 @@ inline fn Heap.make_room(edit self, size: u32) -> Address fails OutOfRoom {
   }) else fail OutOfRoom { words: size }
 
   @extents.add(object, Int(object) + size)
+  @new_objects.add(object, fields, @words.size)
   @population.objects += 1
   @population.words += size
   object
@@ -154,13 +154,17 @@ pub fn Heap.data_size(self, object: Address) -> Int fails BadAccess { @data(obje
 // Returns the object that a field refers to, or none if it's null.
 pub fn Heap.field(self, object: Address, index: Int) -> Address? fails BadAccess {
   target = @words[@fields(object).position(index)]
-  if target == null { none } else { target }
+  if target == null { none } else { references.address_of(target, @words.size) }
 }
 
 pub fn Heap.set_field(edit self, object: Address, index: Int, target: Address?) fails BadAccess {
   position = @fields(object).position(index)
-  if target is some(address) { @check_object(address) }
-  @words[position] = target else null
+  if target is some(address) {
+    @check_object(address)
+    @words[position] = @new_objects.reference_to(address, @words.size)
+  } else {
+    @words[position] = null
+  }
 }
 
 pub fn Heap.data_word(self, object: Address, index: Int) -> u32 fails BadAccess {

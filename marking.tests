@@ -1,6 +1,7 @@
 import random { Rng }
 import ./heap { Heap }
 import ./plain
+import ./references { address_of }
 import ./samples { Sample }
 
 // In a test, `work_through` ends each turn before it starts the next. This overlaps them as threads
@@ -20,7 +21,8 @@ fn mark_interleaved(
       } else {
         busy = out.swap_remove(rng.below(out.size))
         for member in busy.workers {
-          expect member.inbox.flatten().all(object => stripes.owner_of(object) == member.number)
+          expect member.inbox.flatten()
+            .all(target => stripes.owner_of(address_of(target, stripes.heap_size)) == member.number)
         }
 
         shared.check_in(job.run_turn(busy))

@@ -4,7 +4,9 @@
 // It works in turns. During one it touches only its own state, and reads the heap.
 import ./bitmap { Bitmap }
 import ./free_lists { Address }
-import ./heap { Span, null }
+import ./heap { Span }
+import ./picking
+import ./references { Reference, address_of, is_leaf }
 import ./routing { Batch, route }
 import ./stripes { Stripes }
 
@@ -77,16 +79,15 @@ internal fn Worker.run_turn(edit self, words: [u32], stripes: Stripes, turn_size
 // Marks what's in the inbox.
 internal fn Worker.start_turn(edit self, stripes: Stripes) {
   @effort.turns += 1
-  for edit batch in @inbox {
-    mark(edit batch, stripes, u32(@number), edit @marks, edit @unscanned)
-  }
-
-  @inbox.clear()
+  for batch in take @inbox.take() { @mark(batch, stripes) }
 }
 
-// Marks one of this worker's objects. If it's new, returns true, and the caller has to scan it.
-internal inline fn Worker.mark_one(edit self, object: Address, stripes: Stripes) -> Bool {
-  @marks.add(stripes.mark_bit(object))
+// Marks one of this worker's objects. Returns true if the caller now has to scan it.
+internal inline fn Worker.mark_one(edit self, target: Reference, stripes: Stripes) -> Bool {
+  is_new = @marks.add(stripes.mark_bit(address_of(target, stripes.heap_size)))
+  if not is_leaf(target, stripes.heap_size) { return is_new }
+  @effort.objects_scanned += Int(is_new)
+  false
 }
 
 // Returns the blocks of the bitmap that are for one of this worker's stripes.
@@ -127,10 +128,10 @@ fn copy_few_fields(
   words: [u32],
   objects: [Address],
   max_fields: Int,
-) -> (List<Address>, List<Address>) {
+) -> (List<Reference>, List<Address>) {
   for object in objects.first_items(prefetch_distance) { prefetch_object(words, object) }
 
-  var found = List<Address>.filled(few_fields * objects.size, 0), large = List<Address>()
+  var found = List<Reference>.filled(few_fields * objects.size, 0), large = List<Address>()
   var count: Size = 0
   limit = min(few_fields, max_fields)
   for i, object in objects {
@@ -164,7 +165,7 @@ pub inline fn fields_to_scan(
   object: Address,
   max_fields: Int,
   edit long_arrays: List<Span>,
-) -> [Address] {
+) -> [Reference] {
   fields = heap.fields_of(words, object)
   if fields.size() <= max_fields { return words[fields.start..fields.end] }
   long_arrays.push(fields)
@@ -178,31 +179,26 @@ pub inline fn prefetch_object(words: [u32], object: Address) {
 }
 
 fn Worker.mark_own_batch(edit self, stripes: Stripes) {
-  mark(edit @outboxes[@number], stripes, u32(@number), edit @marks, edit @unscanned)
+  own = @outboxes[@number].take()
+  @mark(own, stripes)
 }
 
-// Marks a batch's objects, and empties it. An object is queued for scanning only as its bit is
-// first set, and so only once.
-simd fn mark(
-  edit batch: Batch,
-  stripes: Stripes,
-  owner: u32,
-  edit marks: Bitmap,
-  edit unscanned: List<Address>,
-) {
-  bits = batch.map(object => stripes.mark_bit_for(owner, object))
-  for bit in bits.first_items(prefetch_distance) { marks.prefetch(bit) }
+// Marks a batch's objects. An object is queued for scanning only as its bit is first set, and so
+// only once. A leaf has nothing to scan, so it's just counted.
+simd fn Worker.mark(edit self, batch: [Reference], stripes: Stripes) {
+  owner = u32(@number)
+  var keys = batch.map(target => stripes.mark_bit_for(owner, address_of(target, stripes.heap_size)))
+  @marks.add_each(edit keys)
 
-  var new_count = 0
+  var new_count: u32 = 0
   for i in 0..batch.size {
-    if bits.get(i + prefetch_distance) is some(later) { marks.prefetch(later) }
-
-    // Nothing predicts whether an object is new, so the new ones are packed together with no
-    // branch.
-    batch[new_count] = batch[i]
-    new_count += Int(marks.add(bits[i]))
+    new_count +%= keys[i]
+    keys[i] &= u32(not is_leaf(batch[i], stripes.heap_size))
   }
 
-  unscanned.extend(batch[..new_count])
-  batch.clear()
+  start = @unscanned.size
+  @unscanned.grow_by(batch.size, 0)
+  count = picking.pick(batch, keys, 1, edit @unscanned[start..])
+  @unscanned.truncate(start + count)
+  @effort.objects_scanned += Int(new_count) - count
 }

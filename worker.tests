@@ -20,7 +20,7 @@ test "a worker marks its own objects, and passes on the rest" {
   worker.inbox = [[0]]
   worker.run_turn(small_heap().words, two_workers, 100)
   expect worker.marks.blocks == [0b101]
-  expect worker.outboxes == [[], [64]]
+  expect worker.outboxes == [[], [64 | references.leaf_flag(128)]]
   expect worker.unscanned.is_empty() and worker.inbox.is_empty()
   expect worker.effort == Effort {
     objects_scanned: 2,
@@ -55,4 +55,13 @@ test "a turn doesn't take on all the wide objects in a group" {
   worker.inbox = [List.filled_by(5, _ => wide.allocate(10))]
   worker.run_turn(wide.words, two_workers, 15)
   expect worker.effort.fields_scanned == 20 and worker.unscanned.size == 3
+}
+
+test "a flagged leaf is counted once, and never queued" {
+  var made = Heap.new(128), worker = Worker.new(0, two_workers)
+  (holder, leaf) = (made.allocate(2), made.allocate(0))
+  for index in 0..2 { made.set_field(holder, index, leaf) }
+  worker.inbox = [[holder]]
+  worker.run_turn(made.words, two_workers, 3)
+  expect worker.unscanned.is_empty() and worker.effort.objects_scanned == 2
 }

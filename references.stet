@@ -1,0 +1,37 @@
+// What a field holds: null, or an object's address and perhaps a flag.
+//
+// The flag says that the object is a leaf, with no fields, so marking needn't fetch it from memory.
+// An object's fields are fixed when it's made, so a flag is never wrong. But one may be missing.
+import ./free_lists { Address }
+
+pub type Reference = u32
+
+// No object can start at a heap's last word, so this never refers to one, with or without a flag.
+pub const null: Reference = 0xffff_ffff
+
+// Returns the flag's bit, or 0 for a heap whose addresses need all of their bits.
+pub inline fn leaf_flag(heap_size: Size) -> u32 { u32(heap_size <= 1 << 31) << 31 }
+
+pub inline fn address_of(reference: Reference, heap_size: Size) -> Address {
+  reference & ~leaf_flag(heap_size)
+}
+
+pub inline fn is_leaf(reference: Reference, heap_size: Size) -> Bool {
+  reference & leaf_flag(heap_size) != 0
+}
+
+// Remembers which of the newest objects are leaves. Reading a target's header to find out would
+// slow every store, and most leaves are stored soon after they're made.
+pub type NewObjects { by_low_bits: [Reference; 256] }
+
+pub fn NewObjects.new() -> NewObjects { NewObjects { by_low_bits: [null; 256] } }
+
+// This has to be told of every object, so that it forgets a leaf that had the same address.
+pub inline fn NewObjects.add(edit self, object: Address, fields: u32, heap_size: Size) {
+  @by_low_bits[object & 255] = object | (leaf_flag(heap_size) * u32(fields == 0))
+}
+
+pub inline fn NewObjects.reference_to(self, object: Address, heap_size: Size) -> Reference {
+  flag = leaf_flag(heap_size)
+  object | (flag * u32(@by_low_bits[object & 255] == object | flag))
+}
