@@ -136,7 +136,7 @@ inline fn Heap.make_room(edit self, size: u32, fields: u32) -> Address fails Out
 }
 
 // Whether an object starts at this address.
-pub fn Heap.has(self, address: Address) -> Bool { @extents.has(address) }
+pub inline fn Heap.has(self, address: Address) -> Bool { @extents.has(address) }
 
 // Returns the address of every object, in rising order.
 pub fn Heap.objects(self) -> List<Address> { @extents.starts() }
@@ -147,46 +147,54 @@ pub fn Heap.in_use(self) -> Population { @population }
 // largest.
 pub fn Heap.free_lists(self) -> [List<Run>] { @free.by_class }
 
-pub fn Heap.field_count(self, object: Address) -> Int fails BadAccess { @fields(object).size() }
+pub inline fn Heap.field_count(self, object: Address) -> Int fails BadAccess {
+  @fields(object).size()
+}
 
-pub fn Heap.data_size(self, object: Address) -> Int fails BadAccess { @data(object).size() }
+pub inline fn Heap.data_size(self, object: Address) -> Int fails BadAccess { @data(object).size() }
 
 // Returns the object that a field refers to, or none if it's null.
-pub fn Heap.field(self, object: Address, index: Int) -> Address? fails BadAccess {
+pub inline fn Heap.field(self, object: Address, index: Int) -> Address? fails BadAccess {
   target = @words[@fields(object).position(index)]
   if target == null { none } else { references.address_of(target, @words.size) }
 }
 
-pub fn Heap.set_field(edit self, object: Address, index: Int, target: Address?) fails BadAccess {
+pub inline fn Heap.set_field(edit self, object: Address, index: Int, target: Address?)
+    fails BadAccess {
   position = @fields(object).position(index)
+
+  // A store that misses the cache would hold up all those after it.
+  @words.prefetch(position)
   if target is some(address) {
     @check_object(address)
     @words[position] = @new_objects.reference_to(address, @words.size)
+    @trail.note_store(object, index, address, max_size: @population.objects)
   } else {
     @words[position] = null
   }
 }
 
-pub fn Heap.data_word(self, object: Address, index: Int) -> u32 fails BadAccess {
+pub inline fn Heap.data_word(self, object: Address, index: Int) -> u32 fails BadAccess {
   @words[@data(object).position(index)]
 }
 
 // Data keeps nothing alive, even if it looks like an address.
-pub fn Heap.set_data_word(edit self, object: Address, index: Int, value: u32) fails BadAccess {
+pub inline fn Heap.set_data_word(edit self, object: Address, index: Int, value: u32)
+    fails BadAccess {
   position = @data(object).position(index)
   @words[position] = value
 }
 
-internal fn Heap.check_object(self, address: Address) fails BadAccess {
+internal inline fn Heap.check_object(self, address: Address) fails BadAccess {
   if not @has(address) { fail :not_an_object(address) }
 }
 
-fn Heap.fields(self, object: Address) -> Span fails BadAccess {
+inline fn Heap.fields(self, object: Address) -> Span fails BadAccess {
   @check_object(object)
   fields_of(@words, object)
 }
 
-fn Heap.data(self, object: Address) -> Span fails BadAccess {
+inline fn Heap.data(self, object: Address) -> Span fails BadAccess {
   @check_object(object)
   data_of(@words, object)
 }

@@ -1,8 +1,10 @@
 // Following a linked list waits for memory at every step, since only a node knows where the next
 // one is. But a list is mostly as it was at the last collection. So each collection writes down the
-// objects that it followed, and the next asks for their memory before it gets to them.
+// objects that it followed, and the next asks for their memory before it gets to them. In between,
+// the heap adds any list that it sees growing.
 //
 // A trail only ever leads to a prefetch, so one that's out of date can't change what's marked.
+import hint
 import ./free_lists { Address }
 
 // After this many steps in a row of fewer than this many words, the processor needs no more help.
@@ -15,46 +17,86 @@ const lead = 48
 // One object in 64 is a landmark. Its address decides that, so it stays one as the list changes.
 const landmark_bits = 6
 
+// A list that hasn't grown in this many stores is given up. It's a prime, so that a caller's loop
+// can't keep offering the same kind of store next.
+const patience = 509
+
 pub type Trail {
   objects: List<Address> = [],
   landmarks: Map<Address, u32> = Map(),  // The position of each one in `objects`.
+  last: Address = 0,
+  short_steps: Size = 0,
+
+  // This may be the last node of a list, and the field in which the next would be stored.
+  tip: Address = 0,
+  tip_index: Int = -1,
+  stores_left: Int = 1,
 }
 
 // Follows the last collection's trail, and lays the next one's.
-pub type Tracker {
-  known: Trail,
-  laid: Trail,
-  position: Size,
-  last: Address = 0,
-  short_steps: Size = 0,
-}
+pub type Tracker { known: Trail, laid: Trail, position: Size }
 
 pub fn Trail.new() -> Trail { Trail {} }
 
+// Notes that a field was set. A caller may never collect, so the trail stops at `max_size`.
+pub inline fn Trail.note_store(
+  edit self,
+  object: Address,
+  index: Int,
+  target: Address,
+  max_size: Int,
+) {
+  @stores_left -= 1
+  if object == @tip or @stores_left == 0 {
+    hint.cold_path()
+    @follow_store(object, index, target, max_size)
+  }
+}
+
+fn Trail.follow_store(edit self, object: Address, index: Int, target: Address, max_size: Int) {
+  hint.no_inline()
+
+  is_link = object == @tip and index == @tip_index
+  if not is_link and @stores_left > 0 { return }
+  (@tip, @tip_index, @stores_left) = (target, index, patience)
+  if is_link and @objects.size < max_size { _ = @add(target) }
+}
+
+// Returns false if the object wasn't worth adding.
+inline fn Trail.add(edit self, object: Address) -> Bool {
+  step = Int(object) - Int(replace(edit @last, object))
+  @short_steps = (@short_steps + 1) * Int(step.abs() < short_step)
+  if @short_steps > short_run { return false }
+  if is_landmark(object) { @add_landmark(object) }
+  @objects.push(object)
+  true
+}
+
+fn Trail.add_landmark(edit self, object: Address) {
+  hint.no_inline()
+  @landmarks[object] = u32(@objects.size)
+}
+
+fn Trail.find(self, landmark: Address) -> u32? {
+  hint.no_inline()
+  @landmarks.get(landmark)
+}
+
 pub fn Tracker.new(take known: Trail) -> Tracker {
-  var laid = Trail {}
-  laid.objects.reserve(known.objects.size)
-  Tracker { position: known.objects.size, known, laid }
+  Tracker { position: known.objects.size, known, laid: Trail {} }
 }
 
 // Notes that marking has come to an object, and returns one that it will probably come to soon.
 pub inline fn Tracker.visit(edit self, object: Address) -> Address? {
-  step = Int(object) - Int(replace(edit @last, object))
-  @short_steps = (@short_steps + 1) * Int(step.abs() < short_step)
-  if @short_steps > short_run { return none }
-  if is_landmark(object) { @pass_landmark(object) }
-  @laid.objects.push(object)
+  if not @laid.add(object) { return none }
+
+  // A landmark makes up for any objects that have joined or left the list since the last one.
+  if is_landmark(object) and @known.find(object) is some(position) { @position = position }
   @position += 1
   @known.objects.get(@position + lead - 1)
 }
 
 pub fn Tracker.finish(take self) -> Trail { take @laid }
-
-// This makes up for any objects that have joined or left the list since the last landmark.
-fn Tracker.pass_landmark(edit self, object: Address) {
-  @position = Int(@known.landmarks.get(object) else u32(@known.objects.size))
-  @laid.landmarks[object] = u32(@laid.objects.size)
-}
 
 inline fn is_landmark(object: Address) -> Bool {
   (object *% 0x9e37_79b1) >> (32 - landmark_bits) == 0

@@ -31,3 +31,25 @@ test "a list in order of address takes next to no memory" {
   (trail, _) = follow(Trail.new(), List.filled_by(1000, i => Address(5 * i)))
   expect trail.objects.size == short_run
 }
+
+test "a list is added as it grows, among other stores" {
+  objects = scattered(3000)
+  others = each(0, 1, 5)
+  var trail = Trail.new()
+  for i in 1..objects.size {
+    for other in 0..others { trail.note_store(objects[i], other + 1, 7, max_size: 3000) }
+    trail.note_store(objects[i - 1], 0, objects[i], max_size: 3000)
+  }
+
+  (_, hits) = follow(trail, objects)
+  expect hits > 2000
+}
+
+test "linking the same objects again and again doesn't make a trail grow for ever" {
+  var trail = Trail.new()
+  for i in 0..1000 {
+    trail.note_store(Address(i % 2 * 100), 0, Address(100 - i % 2 * 100), 2)
+  }
+
+  expect trail.objects.size == 2
+}
