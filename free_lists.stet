@@ -68,10 +68,11 @@ pub inline fn FreeLists.reserve(edit self, size: u32, foresee: fn(Address)) -> A
     return run.start
   }
 
+  soon = runs[max(last - run_lead, 0)].start
   runs.truncate(last)
-  if last == 0 { @occupied &= ~(u64(1) << class) }
+  @occupied ^= u64(last == 0) << class
   runs.prefetch(last - list_lead)
-  if last >= run_lead { foresee(runs[last - run_lead].start) }
+  foresee(soon)
   if rest.size > 0 { @add(rest) }
   run.start
 }
