@@ -58,6 +58,8 @@ fn find_edges(used: Extents, start: Size, end: Size) -> List<Address> {
     changed
   })
 
+  if total == 0 { return [] }
+
   // Nothing predicts how many edges a block has, so this writes eight at a time, and the next block
   // writes over any that are spare.
   var edges = List<Address>.filled(total + 8, 0), count = 0

@@ -43,6 +43,12 @@ pub fn sweep(edit target: Heap, stripes: Stripes, workers: [Worker]) -> List<Pop
 
 // Clears a stripe's extents, apart from those of the marked objects that start in it.
 simd fn keep_marked(edit extents: [u64], marks: [u32], stripe_start: Size) -> SweptStripe {
+  // Memory that has never been used takes no room until it's written to.
+  if marks.all(block => block == 0) {
+    if extents.any(block => block != 0) { extents.fill(0) }
+    return SweptStripe {}
+  }
+
   var survivors = Population {}, carry: u64 = 0
   for i, pairs in marks.map(block => spread(block)) {
     // An object starts at the first word of its pair, unless that ends another or is free.

@@ -11,7 +11,7 @@ import ./routing { Batch, route }
 import ./stripes { Stripes }
 
 // Objects are scanned this many at a time, so that their cache misses overlap.
-const group_size = 512
+const group_size = 1024
 
 // This many fields are copied with one instruction.
 const few_fields = 4
