@@ -41,7 +41,7 @@ fn follow_lists(
   }
 
   max_waiting = 2 * narrow_limit(turn_size)
-  var work_left = Int(turn_size)
+  var work_left = Int(turn_size), short_links = 0, links = 0
   while work_left > 0 and waiting.size <= max_waiting and waiting.pop_front() is some(object) {
     if tracker.visit(object) is some(later) {
       worker.prefetch_object(words, later)
@@ -57,9 +57,12 @@ fn follow_lists(
       if workers[stripes.owner_of(address)].mark_one(target, stripes) {
         words.prefetch(address)
         waiting.push_back(address)
+        short_links += Int(trail.is_short_step(object, address))
+        links += 1
       }
     }
   }
 
+  tracker.lists_are_in_order = 16 * (links - short_links) < links
   for object in waiting { workers[stripes.owner_of(object)].unscanned.push(object) }
 }

@@ -98,6 +98,9 @@ fn Exchange.is_narrow(self) -> Bool {
   if not @long_arrays.is_empty() or @resting.any(place => place is none) { return false }
   unscanned = @resting.sum(place => place?.unscanned.size else 0)
   mail = @mailboxes.sum(mailbox => mailbox.sum(batch => batch.size))
+
+  // Lists that are in order of address seldom change owner, so they can go on side by side.
+  if unscanned > 0 and @tracker?.lists_are_in_order == true { return false }
   unscanned + mail <= crew.narrow_limit(@slice_size)
 }
 

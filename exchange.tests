@@ -43,6 +43,24 @@ test "with little to do, one thread takes every worker, but only if none is out"
   expect wide.must_check_out().workers.map(each => each.number) == [1]
 }
 
+test "lists that are in order of address go back to their own workers" {
+  var made = Heap.new(128), crew_sizes = List<Int>()
+  nodes = List.filled_by(32, _ => made.allocate(1, 1))
+  for i in 1..16 {
+    for list in [0, 16] { made.set_field(nodes[list + i - 1], 0, nodes[list + i]) }
+  }
+
+  var exchange = Exchange.new(two_workers, [nodes[0], nodes[16]], 16)
+  while exchange.check_out() is some(ready) {
+    var busy = ready
+    crew_sizes.push(busy.workers.size)
+    busy.run_turn(made.words, two_workers, 16)
+    exchange.check_in(busy)
+  }
+
+  expect crew_sizes == [2, 1, 1, 1, 1] and exchange.is_finished()
+}
+
 test "with no roots, marking is finished at once" {
   exchange = Exchange.new(two_workers, [], 100)
   expect exchange.is_finished()

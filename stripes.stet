@@ -18,7 +18,6 @@ pub type Stripes {
   pub readonly bits: StripeBits,
   pub readonly workers: WorkerCount,
   reciprocal: Int where 0 < it <= 1 << reciprocal_bits,
-  odd_inverse: u32,  // This undoes multiplying by the odd factor of `workers`.
 }
   claim 0 <= @reciprocal * @workers - (1 << reciprocal_bits) < @workers
 
@@ -26,14 +25,12 @@ pub type Stripes {
 pub type StripeNumber = Int where 0 <= it < 1 << 26
 
 pub fn Stripes.new(heap_size: u32, bits: StripeBits, workers: WorkerCount) -> Stripes {
-  Stripes {
-    heap_size,
-    bits,
-    workers,
-    reciprocal: (1 << reciprocal_bits).ceil_div(workers),
-    odd_inverse: inverse(u32(workers) >> u32(workers).trailing_zeros()),
-  }
+  Stripes { heap_size, bits, workers, reciprocal: (1 << reciprocal_bits).ceil_div(workers) }
 }
+
+// For each number of workers, this undoes multiplying by its odd factor.
+const odd_inverses: List<u32> =
+  List.filled_by(257, workers => inverse(u32(workers >> max(workers, 1).trailing_zeros())))
 
 // Returns the number that an odd one can be multiplied by to get 1, in 32 bits.
 fn inverse(odd: u32) -> u32 {
@@ -88,7 +85,8 @@ pub inline fn Stripes.mark_bit_for(self, owner: u32, address: Address) -> u32 {
   tested claim if owner == @owner_of(address) { result == @mark_bit(address) }
 
   (pair, pair_bits) = (address >> 1, @bits - 1)
-  rank = (((pair >> pair_bits) -% owner) >> u32(@workers).trailing_zeros()) *% @odd_inverse
+  rank =
+    (((pair >> pair_bits) -% owner) >> u32(@workers).trailing_zeros()) *% odd_inverses[@workers]
   (rank <<% pair_bits) | (pair & ((u32(1) << pair_bits) - 1))
 }
 

@@ -34,7 +34,14 @@ pub type Trail {
 }
 
 // Follows the last collection's trail, and lays the next one's.
-pub type Tracker { known: Trail, laid: Trail, position: Size }
+pub type Tracker {
+  known: Trail,
+  laid: Trail,
+  position: Size,
+
+  // Whether nearly every link that was followed in the last turn was a short step.
+  pub lists_are_in_order: Bool = false,
+}
 
 pub fn Trail.new() -> Trail { Trail {} }
 
@@ -64,8 +71,8 @@ fn Trail.follow_store(edit self, object: Address, index: Int, target: Address, m
 
 // Returns false if the object wasn't worth adding.
 inline fn Trail.add(edit self, object: Address) -> Bool {
-  step = Int(object) - Int(replace(edit @last, object))
-  @short_steps = (@short_steps + 1) * Int(step.abs() < short_step)
+  @short_steps = (@short_steps + 1) * Int(is_short_step(@last, object))
+  @last = object
   if @short_steps > short_run { return false }
   if is_landmark(object) { @add_landmark(object) }
   @objects.push(object)
@@ -97,6 +104,10 @@ pub inline fn Tracker.visit(edit self, object: Address) -> Address? {
 }
 
 pub fn Tracker.finish(take self) -> Trail { take @laid }
+
+pub inline fn is_short_step(from: Address, to: Address) -> Bool {
+  (Int(to) - Int(from)).abs() < short_step
+}
 
 inline fn is_landmark(object: Address) -> Bool {
   (object *% 0x9e37_79b1) >> (32 - landmark_bits) == 0

@@ -6,12 +6,15 @@ import ./bitmap { Bitmap }
 import ./free_lists { Address }
 import ./heap { Span }
 import ./picking
-import ./references { Reference, address_of, is_leaf }
+import ./references { Reference, address_of, is_leaf, null }
 import ./routing { Batch, route }
 import ./stripes { Stripes }
 
 // Objects are scanned this many at a time, so that their cache misses overlap.
 const group_size = 1024
+
+// Fewer than this, as in a linked list, are quicker to scan one at a time.
+const min_group_size = 8
 
 // This many fields are copied with one instruction.
 const few_fields = 4
@@ -67,7 +70,11 @@ internal fn Worker.run_turn(edit self, words: [u32], stripes: Stripes, turn_size
 
   var work_left = turn_size
   while work_left > 0 and not @unscanned.is_empty() {
-    work_left -= @scan_group(words, stripes, work_left, turn_size)
+    work_left -= if @unscanned.size < min_group_size or work_left < min_group_size {
+      @scan_singly(words, stripes, work_left, turn_size)
+    } else {
+      @scan_group(words, stripes, work_left, turn_size)
+    }
   }
 
   for batch in @outboxes {
@@ -121,6 +128,38 @@ fn Worker.scan_group(
   route(found, stripes, edit @outboxes)
   @mark_own_batch(stripes)
   @effort.count_scan(object_count, found.size)
+}
+
+// Does the same for as long as there are too few objects or too little budget for a group, and
+// marks each reference as it's found.
+fn Worker.scan_singly(
+  edit self,
+  words: [u32],
+  stripes: Stripes,
+  budget: Int,
+  max_fields: Int,
+) -> Int {
+  var object_count = 0, field_count = 0
+  while @unscanned.pop() is some(object) {
+    fields = fields_to_scan(words, object, max_fields, edit @long_arrays)
+    for target in fields {
+      if target == null { continue }
+      address = address_of(target, stripes.heap_size)
+      owner = stripes.owner_of(address)
+      if owner != @number {
+        @outboxes[owner].push(target)
+      } else if @mark_one(target, stripes) {
+        words.prefetch(address)
+        @unscanned.push(address)
+      }
+    }
+
+    object_count += 1
+    field_count += fields.size
+    if object_count + field_count >= budget or @unscanned.size >= min_group_size { break }
+  }
+
+  @effort.count_scan(object_count, field_count)
 }
 
 // Returns the fields of each object that has only a few, and the objects that it left unscanned.
