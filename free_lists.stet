@@ -30,18 +30,28 @@ pub type FreeLists {
   pub readonly by_class: List<List<Run>>,
   occupied: u64 = 0,     // Bit k is set if class k has a run.
   last_found: Size = 0,  // The next search of a list starts here.
+
+  // The most runs that each list was seen to have, since it last gave memory back.
+  peaks: [Size; class_count] = [0; class_count],
 } where by_class.size == class_count
 
 pub fn FreeLists.new() -> FreeLists { FreeLists { by_class: List.filled(class_count, []) } }
 
-// Empties the lists, and has `fill` put each new run in the list for its class. They keep their
-// memory, since fresh pages would take longer to fault in than to fill.
+// Empties the lists, and has `fill` put each new run in the list for its class. A list keeps its
+// memory while it needs half of it, since fresh pages would take longer to fault in than to fill.
 pub fn FreeLists.rebuild(edit self, fill: fn(edit [List<Run>])) {
-  for edit runs in @by_class { runs.clear() }
+  for class, edit runs in @by_class {
+    @peaks[class] = max(@peaks[class], runs.size)
+    runs.clear()
+  }
+
   fill(edit @by_class)
   (@occupied, @last_found) = (0, 0)
-  for class, runs in @by_class {
+  for class, edit runs in @by_class {
     if not runs.is_empty() { @occupied |= u64(1) << class }
+    is_mostly_spare = runs.size < @peaks[class] / 2
+    if is_mostly_spare { runs.shrink_to_fit() }
+    if is_mostly_spare or runs.size > @peaks[class] { @peaks[class] = runs.size }
   }
 }
 
