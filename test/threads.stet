@@ -1,6 +1,7 @@
 // Collects large heaps on real threads, which the other tests never get, and compares each result
 // with a plain collector's.
 import marker { Address, Heap, Run, Tuning }
+import ../bench/program { Program }
 import ../bench/scheduler { on_threads }
 import ../bench/shapes { Shape, Workload }
 
@@ -17,6 +18,17 @@ fn main() {
     check(shapes.build(shape, 2_000_000), [1, 3, 16], Tuning {})
     Console.print("{shape.name} passed")
   }
+
+  // Each collection after the first follows a trail, and refills lists that have been used.
+  var running = Program.new(object_count: 600_000)
+  for _ in 0..4 {
+    running.fill()
+    roots = running.drop_a_third()
+    check(Workload { heap: running.heap, roots }, [1, 4, 9], Tuning {})
+    _ = marker.collect(edit running.heap, roots, 4, on_threads)
+  }
+
+  Console.print("a runtime's heap passed")
 
   check(shapes.build(:graph, 20_000_000), [1, 4], Tuning {})
   Console.print("twenty million objects passed")
