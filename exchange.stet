@@ -40,6 +40,20 @@ spec fn has_same_progress(a: Worker, b: Worker) -> Bool {
   a.marks == b.marks and a.unscanned == b.unscanned
 }
 
+spec fn has_left(member: Worker, before: Exchange, after: Exchange) -> Bool {
+  member.number < before.resting.size
+    and member.inbox == before.mailboxes[member.number]
+    and before.resting[member.number] is some(rested)
+    and has_same_progress(member, rested)
+    and after.resting[member.number] is none
+    and after.mailboxes[member.number].size == 0
+}
+
+spec fn is_unchanged(number: Int, before: Exchange, after: Exchange) -> Bool {
+  identical(after.resting[number], before.resting[number])
+    and after.mailboxes[number] == before.mailboxes[number]
+}
+
 // The roots are the first batches.
 internal fn Exchange.new(
   stripes: Stripes,
@@ -66,22 +80,32 @@ internal fn Exchange.new(
 // Sends out a worker that has something to do, or all of them if there's too little to share.
 pub fn Exchange.check_out(edit self) -> Crew? {
   // Work is never left waiting while the worker that could do it rests.
-  tested claim (result is none)
-    == every number in 0..@resting.size { not (old self).is_ready(number) }
-  tested claim if result is none { identical(self, old self) }
+  claim (result is none) == every number in 0..@resting.size { not (old self).is_ready(number) }
+  claim if result is none { identical(self, old self) }
 
   // `work_through` stops when nobody is out and this returns none, and that's never too soon.
-  tested claim if result is none and @resting.all(place => place is not none) { @is_finished() }
+  claim if result is none and @resting.all(place => place is not none) { @is_finished() }
+
+  // Each worker that goes out takes all of its own mail, and the others are left as they were.
+  claim if result is some(out) {
+    every member in out.workers { has_left(member, old self, self) }
+      and every number in 0..@resting.size {
+        out.workers.any(member => member.number == number) or is_unchanged(number, old self, self)
+      }
+  }
+
+  claim if result is some(out) {
+    out.workers.size > 0
+      and is_cut_from(old @long_arrays, out.workers[0].slice, @long_arrays)
+      and every i in 1..out.workers.size { out.workers[i].slice is none }
+  }
 
   // They're asked in rotation, so that no mailbox grows for long when there are more workers than
   // threads.
   ready = try (@find_ready(@next_to_ask, @resting.size) else @find_ready(0, @next_to_ask))
   @next_to_ask = ready + 1
   if @is_narrow() {
-    return Crew {
-      workers: List.filled_by(@resting.size, number => @send_out(number)),
-      tracker: @tracker.take(),
-    }
+    return Crew { workers: @send_out_all(), tracker: @tracker.take() }
   }
 
   Crew { workers: [@send_out(ready)], tracker: none }
@@ -89,12 +113,27 @@ pub fn Exchange.check_out(edit self) -> Crew? {
 
 // Takes workers back after their turn, and posts their batches and the long arrays that they found.
 pub fn Exchange.check_in(edit self, take returning: Crew) {
+  // Every worker is back in its place.
+  claim every member in (old returning).workers {
+    @resting[member.number] is some(back) and has_same_progress(back, member)
+  }
+
+  // A worker that comes back alone posts each of its batches once.
+  claim if (old returning).workers.size == 1 {
+    is_posted((old returning).workers[0].outboxes, old @mailboxes, @mailboxes)
+      and @long_arrays == old @long_arrays + (old returning).workers[0].long_arrays
+  }
+
   if returning.tracker.take() is some(tracker) { @tracker = tracker }
   for each_worker in take returning.workers { @take_back(each_worker) }
 }
 
 // Whether every worker is resting, and only a few objects are waiting to be marked or scanned.
 fn Exchange.is_narrow(self) -> Bool {
+  claim if result {
+    @long_arrays.size == 0 and every place in @resting { place is not none }
+  }
+
   if not @long_arrays.is_empty() or @resting.any(place => place is none) { return false }
   unscanned = @resting.sum(place => place?.unscanned.size else 0)
   mail = @mailboxes.sum(mailbox => mailbox.sum(batch => batch.size))
@@ -104,21 +143,40 @@ fn Exchange.is_narrow(self) -> Bool {
   unscanned + mail <= crew.narrow_limit(@slice_size)
 }
 
+fn Exchange.send_out_all(edit self) -> List<Worker> {
+  require @long_arrays.is_empty(), @resting.all(place => place is not none)
+  claim result.size == @resting.size
+    and @resting.size == old @resting.size
+    and @long_arrays.size == 0
+  claim every number, member in result {
+    member.number == number and member.slice is none and has_left(member, old self, self)
+  }
+
+  var workers = List<Worker>()
+  for number in 0..@resting.size {
+    invariant workers.size == number
+      and @resting.size == old @resting.size
+      and @long_arrays.size == 0
+    invariant every other in number..@resting.size { is_unchanged(other, old self, self) }
+    invariant every other, member in workers {
+      member.number == other and member.slice is none and has_left(member, old self, self)
+    }
+
+    workers.push(@send_out(number))
+  }
+
+  workers
+}
+
 fn Exchange.send_out(edit self, number: Size) -> Worker {
   require @resting[number] is not none
 
   // The worker leaves its place, and takes all of its own mail and nobody else's.
-  tested claim result.number == number and result.inbox == (old @mailboxes)[number]
-  tested claim (old @resting)[number] is some(before) and has_same_progress(result, before)
-  tested claim every other, mailbox in @mailboxes {
-    if other == number { mailbox.size == 0 } else { mailbox == (old @mailboxes)[other] }
-  }
-
-  tested claim every other, place in @resting {
-    if other == number { place is none } else { identical(place, (old @resting)[other]) }
-  }
-
-  tested claim is_cut_from(old @long_arrays, result.slice, @long_arrays)
+  claim result.number == number and has_left(result, old self, self)
+  claim @resting.size == old @resting.size
+  claim every other in 0..@resting.size { other == number or is_unchanged(other, old self, self) }
+  claim is_cut_from(old @long_arrays, result.slice, @long_arrays)
+  claim if (old @long_arrays).size == 0 { result.slice is none and @long_arrays.size == 0 }
 
   var ready = @resting[number].take() else panic("the worker is resting")
   swap(edit ready.inbox, edit @mailboxes[number])

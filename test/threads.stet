@@ -24,7 +24,7 @@ fn main() {
   for _ in 0..4 {
     running.fill()
     roots = running.drop_a_third()
-    check(Workload { heap: running.heap, roots }, [1, 4, 9], Tuning {})
+    check(Workload { heap: copy running.heap, roots }, [1, 4, 9], Tuning {})
     _ = marker.collect(edit running.heap, roots, 4, on_threads)
   }
 
