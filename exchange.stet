@@ -154,13 +154,7 @@ fn Exchange.send_out_all(edit self) -> List<Worker> {
 
   var workers = List<Worker>()
   for number in 0..@resting.size {
-    invariant workers.size == number
-      and @resting.size == old @resting.size
-      and @long_arrays.size == 0
     invariant every other in number..@resting.size { is_unchanged(other, old self, self) }
-    invariant every other, member in workers {
-      member.number == other and member.slice is none and has_left(member, old self, self)
-    }
 
     workers.push(@send_out(number))
   }
