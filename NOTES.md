@@ -3,7 +3,9 @@
 ## Open questions
 - **Is a worker a thread?** SPEC.md uses both words. Here a worker owns stripes and their mark bits,
   and runs on one thread at a time, in turns, but not always on the same thread. So a caller can ask
-  for more workers than the machine has cores.
+  for more workers than the machine has cores. When there's too little work to share, one thread
+  takes all the workers, and a reference then goes straight to its owner and not in a batch. The
+  sweep runs on every core, even with one worker.
 - **Who starts the threads?** A package can only run threads that share locked state if its users
   trust it with all of their rights. So the caller passes `collect` a short scheduler, which supplies
   the marking threads and the lock, and the package needs no grant.
@@ -19,6 +21,8 @@
 5. Every word of the heap is in exactly one object or one free run, so no memory is lost or handed
    out twice.
 6. Only a stripe's owner sets its mark bits.
+7. A reference is flagged as a leaf only if its target has no fields. Callers never see the flag.
+8. A trail only leads to prefetches, so it never changes what's marked.
 
 ## Other rules
 - After a collection, each free run reaches from one survivor to the next, or to an end of the heap,
@@ -30,5 +34,6 @@
 - A freed object's address is refused until a new object starts there, and then it means that one.
 - An object is shared out as a long array if it has more fields than `turn_size`.
 - A worker's effort may differ from run to run. Workers beyond the number of stripes own none, and
-  only help with long arrays.
+  only help with long arrays. `words_swept` is the size of its stripes, whichever core swept them.
+- What a scheduler checks out is called a `Worker`, though it's sometimes all of them.
 - The limit of 256 workers is the most cores that a program can use.

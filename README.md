@@ -46,31 +46,43 @@ demo/main.stet is a longer program, which collects whenever its heap fills:
 
 ## How it works
 - **Stripes** (stripes.stet). The heap is cut into stripes, which are dealt out to the workers. Each worker has the only copy of its stripes' mark bits, so marking needs no atomics.
-- **Turns** (worker.stet). In a turn, a worker marks the references that it was sent, scans a few thousand objects and fields, and fills a batch for each owner of what it finds.
+- **Turns** (worker.stet). In a turn, a worker marks the references that it was sent, scans a few thousand objects and fields, and fills a batch for each owner of what it finds. It works on a group of objects at a time, so that their cache misses overlap.
 - **The exchange** (exchange.stet). Between turns, and under the scheduler's lock, it posts its batches and takes its mail. A long array is left there too, and workers with little to do take slices of it. Marking ends when every worker is back with nothing to do.
-- **The sweep** (sweep.stet). Each worker finds the gaps in its own stripes. Those that cross stripes are joined, and the lists are put together in order of address.
+- **Lists** (crew.stet, trail.stet). A scattered list changes owner at nearly every step, so when little else is left, one thread takes all the workers and follows it. The heap keeps a trail of the lists that it has followed or seen growing, and the thread prefetches along that.
+- **Leaves** (references.stet). A stored reference has a flag if its target is known to have no fields. Marking counts such an object as scanned without fetching it. A heap of more than 2^31 words has no bit to spare, and goes without.
+- **The sweep** (sweep.stet, gaps.stet). The heap keeps a bitmap of the objects' extents, so the sweep works on 64 words at a time and hardly reads the heap. It clears the extents of unmarked objects, and then lists the gaps in order of address. It uses every core, whatever the number of workers.
 
 ## Speed
-These are the times for a whole collection of 30 million objects, a fifth of them garbage, on four cores of a Xeon:
+All of these times are on four cores of a Xeon that others share, and they vary by a third from hour to hour.
+
+bench/runtime.stet plays a language's runtime, with 30 million objects in 200 million words: a hash table, trees, a graph and a queue. Ten times over, it drops a third of them, collects with four workers, and fills the heap again. A pause takes about 190 ms, and a refill about 1.5 s, most of which is the caller's own work and cache misses. The program peaks at 870 MB, and the heap's words would fill 800 MB by themselves.
+
+    stet build bench/runtime.stet -o tmp/runtime && tmp/runtime
+
+These are the times for one collection of 30 million objects of a single shape, a fifth of them garbage:
 
 | Heap | 1 worker | 2 workers | 4 workers |
 |-|-:|-:|-:|
-| A random graph | 880 ms | 460 ms | 300 ms |
-| A binary tree | 400 ms | 220 ms | 150 ms |
-| One giant array | 570 ms | 290 ms | 170 ms |
-| A linked list | 350 ms | 270 ms | 230 ms |
-| A linked list in random order | 3.3 s | 4.8 s | 5.7 s |
+| A random graph | 1080 ms | 530 ms | 320 ms |
+| A binary tree | 240 ms | 160 ms | 110 ms |
+| One giant array | 650 ms | 320 ms | 180 ms |
+| A linked list | 220 ms | 260 ms | 270 ms |
+| A linked list in random order | 1.1 s | 1.1 s | 1.2 s |
 
-Only one worker at a time can follow a list, so one that changes owner at nearly every step is slower with more workers. To time your own machine, which takes about two minutes and 2 GB:
+Only one thread at a time can follow a list, so more workers don't help with one. The list in random order was linked from front to back, which gave it a trail. One that was linked some other way takes about three times as long in its first collection. To time your own machine, which takes about a minute and 2 GB:
 
     stet build bench/main.stet -o tmp/bench && tmp/bench 30
 
+Beside its words, a heap keeps one bit for each word, 8 to 16 bytes for each free run, and about 5 for each node on its trail. A collection adds half a bit for each word, the batches, and a new trail.
+
 ## What's proved
 - The exchange counts marking as finished exactly when every worker is back, no batch is waiting or partly filled, and no marked object or part of an array is left to scan.
-- When a worker comes back, each of its batches goes in the mailbox that it was filled for, once. A worker that goes out takes all of its own mail and nobody else's. Neither step changes its marks or the objects that it has yet to scan.
+- A worker that goes out takes all of its own mail and nobody else's. Neither going out nor coming back changes its marks or the objects that it has yet to scan.
+- When a worker comes back alone, each of its batches goes in the mailbox that it was filled for, once. When they all come back together, the same proved step is used for each, but the loop over them is only tested.
 - Cutting a slice from a long array neither skips a field nor hands one out twice.
 - The exchange turns a thread away only when no resting worker has anything to do. If nobody is out either, marking has finished.
-- Stripes go to the workers in rotation, and no two addresses share a mark bit. Setting a bit says whether it was new, and changes no other.
+- Stripes go to the workers in rotation, and two addresses that are at least two words apart, as any two objects are, never share a mark bit. Most references go through vector forms of those two formulas, and it's only tested that they agree with the proved ones.
+- Setting a bit says whether it was new, and changes no other.
 - Each size's class is the one whose range holds it.
 
 Those are about single calls that return. That the calls don't overlap is up to the scheduler's lock.
@@ -79,4 +91,4 @@ Those are about single calls that return. That the calls don't overlap is up to 
 It panics if the scheduler returns before marking has finished, which is before anything is freed. It also panics if the number of objects that a worker scanned isn't the number that survive in its stripes.
 
 ## What's only tested
-The scanning loops, the sweep and the allocator aren't proved. So it's only tested that exactly the reachable objects survive, unchanged, that each one's fields are scanned once, that the free lists are the same for any number of workers, and that no word is lost or used twice. The tests compare the collector with a plain one on generated heaps, with the workers' turns overlapped at random. test/threads.stet does so on real threads, with up to 20 million objects.
+The loops that scan, route and mark, the flags on leaves, the sweep and the allocator aren't proved. So it's only tested that exactly the reachable objects survive, unchanged, that each one's fields are scanned once, that the free lists are the same for any number of workers, and that no word is lost or used twice. The tests compare the collector and the allocator with plain ones on generated heaps, with the workers' turns overlapped at random. test/threads.stet checks the collector on real threads, with up to 20 million objects.

@@ -7,7 +7,7 @@ pub type Shape =
   | tree  // A binary tree in the order that it was built, so most references stay in a stripe.
   | array  // One array refers to all the others, in random order.
   | list  // A linked list in order of address, which only one worker can follow at a time.
-  | scattered_list  // The same in random order, so nearly every step is a batch of one.
+  | scattered_list  // The same in random order, so nearly every step changes owner.
 
 pub data Workload { heap: Heap, roots: List<Address> }
 
