@@ -3,7 +3,6 @@
 // An object is a header, then its fields, and then its data. The header has the number of fields
 // and the number of data words. A field holds a reference or null, which the methods here
 // check as it's stored, so the collector can follow it without a check.
-import hint
 import ./extents { Extents }
 import ./free_lists { Address, FreeLists, Run }
 import ./references { NewObjects, null }
@@ -106,8 +105,6 @@ pub inline fn Heap.allocate(edit self, fields: u32, data_words: u32 = 0) -> Addr
 }
 
 fn Heap.allocate_large(edit self, fields: u32, data_words: u32) -> Address fails OutOfRoom {
-  hint.no_inline()
-
   size = header_size + Int(fields) + Int(data_words)
   if size > @words.size { fail OutOfRoom { words: size } }
   object = @make_room(u32(size), fields)

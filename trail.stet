@@ -4,7 +4,6 @@
 // the heap adds any list that it sees growing.
 //
 // A trail only ever leads to a prefetch, so one that's out of date can't change what's marked.
-import hint
 import ./free_lists { Address }
 
 // After this many steps in a row of fewer than this many words, the processor needs no more help.
@@ -54,15 +53,10 @@ pub inline fn Trail.note_store(
   max_size: Int,
 ) {
   @stores_left -= 1
-  if object == @tip or @stores_left == 0 {
-    hint.cold_path()
-    @follow_store(object, index, target, max_size)
-  }
+  if object == @tip or @stores_left == 0 { @follow_store(object, index, target, max_size) }
 }
 
 fn Trail.follow_store(edit self, object: Address, index: Int, target: Address, max_size: Int) {
-  hint.no_inline()
-
   is_link = object == @tip and index == @tip_index
   if not is_link and @stores_left > 0 { return }
   (@tip, @tip_index, @stores_left) = (target, index, patience)
@@ -79,15 +73,9 @@ inline fn Trail.add(edit self, object: Address) -> Bool {
   true
 }
 
-fn Trail.add_landmark(edit self, object: Address) {
-  hint.no_inline()
-  @landmarks[object] = u32(@objects.size)
-}
+fn Trail.add_landmark(edit self, object: Address) { @landmarks[object] = u32(@objects.size) }
 
-fn Trail.find(self, landmark: Address) -> u32? {
-  hint.no_inline()
-  @landmarks.get(landmark)
-}
+fn Trail.find(self, landmark: Address) -> u32? { @landmarks.get(landmark) }
 
 pub fn Tracker.new(take known: Trail) -> Tracker {
   Tracker { position: known.objects.size, known, laid: Trail {} }
