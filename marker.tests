@@ -1,4 +1,5 @@
 import random { Rng }
+import runtime
 import sim
 import tasks
 import ./plain
@@ -66,6 +67,31 @@ test "a scheduler that stops early, or loses a worker, isn't believed" {
       shared
     })
   }) fails tasks.StopReport { reason: :panic, .. }
+}
+
+// Returns the message of the panic that ends a call, if one does.
+fn panic_of(call: concurrent fn()) -> Text? {
+  sim.allow_panics(1)
+  tasks.isolated(() => call()) catch _ { return runtime.last_stop()?.message }
+  none
+}
+
+test "a collection notices an object that's scanned twice, or not at all" {
+  scans = each(0, 1, 2)
+  message = panic_of(() => {
+    var heap = Heap.new(20)
+    root = heap.allocate(1)
+    _ = collect(edit heap, [root], workers: 1, (take start, job) => {
+      var shared = start
+      var busy = shared.check_out() else panic("the root is waiting")
+      busy.workers[0].start_turn(Stripes.new(heap_size: 20, bits: 16, workers: 1))
+      busy.workers[0].unscanned = List.filled(scans, root)
+      shared.check_in(job.run_turn(busy))
+      shared
+    })
+  })
+
+  expect message == if scans == 1 { none } else { "each survivor is scanned once" }
 }
 
 fn contents(heap: Heap, object: Address) -> (List<Address?>, List<u32>) {
