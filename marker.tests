@@ -56,6 +56,35 @@ test "the largest stripes and turns work too" {
   expect report.efforts.size == 256 and report.survivors.objects == 0
 }
 
+// Memory takes no room until it's written to, so this only uses the top of a huge heap. The first
+// size is the largest whose references can be flagged.
+test "objects are marked and swept on both sides of address 2^31, and up to the last one" {
+  set_time_limit(120s)
+  size: u32 = each(1 << 31, (1 << 31) + 300, 0xffff_ffff)
+  var heap = Heap.new(size)
+  _ = heap.free.reserve(size - 600, _ => {})
+
+  // The root leads to twenty chains, and each has a dead object in its middle.
+  root = heap.allocate(20, 358)
+  for index in 0..20 {
+    (first, _, second) = (heap.allocate(1), heap.allocate(1), heap.allocate(1))
+    heap.set_field(root, index, first)
+    heap.set_field(first, 0, second)
+    heap.set_field(second, 0, heap.allocate(0))
+  }
+
+  live = plain.reachable(heap, [root])
+  expect live.size == 61 and live.last() == size - 2
+
+  // These scan singly and in slices, in groups with each way of routing, and all on one thread.
+  for (workers, turn_size) in [(2, 4), (3, 40), (9, 40), (2, 8192)] {
+    report = collect(edit heap, [root], workers, on_threads, Tuning { turn_size })
+    expect report.survivors.objects == live.size and live.all(object => heap.has(object))
+    expect heap.free_lists().flatten().map(run => run.size)
+      == List.filled(20, u32(3)) + [size - 600]
+  }
+}
+
 test "a scheduler that stops early, or loses a worker, isn't believed" {
   loses_worker = each(false, true)
   sim.allow_panics(1)
