@@ -23,6 +23,8 @@
 6. Only a stripe's owner sets its mark bits.
 7. A reference is flagged as a leaf only if its target has no fields. Callers never see the flag.
 8. A trail only leads to prefetches, so it never changes what's marked.
+9. A scheduler that mixes up two collections causes a panic before anything is freed, unless they
+   are so alike that either can stand in for the other.
 
 ## Other rules
 - After a collection, each free run reaches from one survivor to the next, or to an end of the heap,

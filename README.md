@@ -88,7 +88,9 @@ Beside its words, a heap keeps one bit for each word, 8 to 16 bytes for each fre
 Those are about single calls that return. That the calls don't overlap is up to the scheduler's lock.
 
 ## What's checked on every collection
-It panics if the scheduler returns before marking has finished, which is before anything is freed. It also panics if the number of objects that a worker scanned isn't the number that survive in its stripes.
+It panics, before anything is freed, if the scheduler returns before marking has finished, or mixes up two collections: by running a worker with the other's `Marking`, checking it in to the other's `Exchange`, or returning that exchange. Collections are told apart by a 64-bit hash of their heap's past, their roots, their settings and their turns so far (fingerprint.stet). That catches a mistake, but not a forgery.
+
+It also panics if the number of objects that a worker scanned isn't the number that survive in its stripes.
 
 ## What's only tested
 The loops that scan, route and mark, the flags on leaves, the sweep and the allocator aren't proved. So it's only tested that exactly the reachable objects survive, unchanged, that each one's fields are scanned once, that the free lists are the same for any number of workers, and that no word is lost or used twice. The tests compare the collector and the allocator with plain ones on generated heaps, with the workers' turns overlapped at random. test/threads.stet checks the collector on real threads, with up to 20 million objects.

@@ -3,6 +3,7 @@
 // But at the end of marking there may be nothing left but a linked list, which changes owner at
 // nearly every step and would need a turn for each. So when there's very little to do, one thread
 // takes all the workers, and has each mark and scan its own objects as the list reaches them.
+import ./fingerprint { Fingerprint }
 import ./free_lists { Address }
 import ./references { address_of, null }
 import ./stripes { Stripes }
@@ -13,6 +14,8 @@ import ./worker { Worker }
 pub unique type Crew {
   internal workers: List<Worker>,
   internal tracker: Tracker?,  // Only a crew of all the workers has this.
+  internal collection: Fingerprint,
+  internal ticket: Fingerprint,  // It needs this to be checked in again.
 }
 
 // With no more than this many objects waiting, trading them would take longer than scanning them.

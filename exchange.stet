@@ -5,6 +5,7 @@
 // all of its batches are posted, full or not. So a batch can only be half filled while its worker
 // is out, and one look under the lock shows whether marking has finished.
 import ./crew { Crew }
+import ./fingerprint { Fingerprint }
 import ./free_lists { Address }
 import ./heap { Span }
 import ./routing { Batch }
@@ -19,6 +20,12 @@ pub unique type Exchange {
   slice_size: Size where it > 0,
   next_to_ask: Size = 0,
   tracker: Tracker?,  // It goes out when all the workers do.
+  internal readonly collection: Fingerprint,
+
+  // Two collections of the same heap differ once their turns fall differently. So each crew gets a
+  // ticket that covers the comings and goings so far, and a copy is kept for each of its workers.
+  history: Fingerprint,
+  tickets: List<Fingerprint>,
 }
   claim @resting.size == @mailboxes.size and @resting.size > 0
   claim @next_to_ask <= @resting.size
@@ -60,6 +67,7 @@ internal fn Exchange.new(
   roots: [Address],
   slice_size: Size,
   take known: Trail = Trail.new(),
+  collection: Fingerprint = Fingerprint.new(),
 ) -> Exchange {
   require slice_size > 0
 
@@ -71,6 +79,9 @@ internal fn Exchange.new(
     mailboxes: List.filled(stripes.workers, []),
     slice_size,
     tracker: Tracker.new(known),
+    collection,
+    history: collection,
+    tickets: List.filled(stripes.workers, collection),
   }
 
   post(edit batches, edit exchange.mailboxes)
@@ -104,11 +115,15 @@ pub fn Exchange.check_out(edit self) -> Crew? {
   // threads.
   ready = try (@find_ready(@next_to_ask, @resting.size) else @find_ready(0, @next_to_ask))
   @next_to_ask = ready + 1
+  @history.note(u32(ready), 0)
+  (collection, ticket) = (@collection, @history)
   if @is_narrow() {
-    return Crew { workers: @send_out_all(), tracker: @tracker.take() }
+    @tickets.fill(ticket)
+    return Crew { workers: @send_out_all(), tracker: @tracker.take(), collection, ticket }
   }
 
-  Crew { workers: [@send_out(ready)], tracker: none }
+  @tickets[ready] = ticket
+  Crew { workers: [@send_out(ready)], tracker: none, collection, ticket }
 }
 
 // Takes workers back after their turn, and posts their batches and the long arrays that they found.
@@ -125,7 +140,14 @@ pub fn Exchange.check_in(edit self, take returning: Crew) {
   }
 
   if returning.tracker.take() is some(tracker) { @tracker = tracker }
-  for each_worker in take returning.workers { @take_back(each_worker) }
+  for member in take returning.workers {
+    if returning.ticket != @tickets[member.number] {
+      panic("a worker was checked in to another collection")
+    }
+
+    @history.note(u32(member.number), u32.wrap(member.effort.turns + 1))
+    @take_back(member)
+  }
 }
 
 // Whether every worker is resting, and only a few objects are waiting to be marked or scanned.

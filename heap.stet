@@ -4,6 +4,7 @@
 // and the number of data words. A field holds a reference or null, which the methods here
 // check as it's stored, so the collector can follow it without a check.
 import ./extents { Extents }
+import ./fingerprint { Fingerprint }
 import ./free_lists { Address, FreeLists, Run }
 import ./references { NewObjects, null }
 import ./trail { Trail }
@@ -23,6 +24,9 @@ pub type Heap {
   internal population: Population,
   new_objects: NewObjects = NewObjects.new(),
   internal trail: Trail = Trail.new(),
+
+  // This has to be told of every field or count of fields that's written. Marking reads no more.
+  internal readonly history: Fingerprint = Fingerprint.new(),
 }
 
 // A number of objects, and the words that they take up, counting their headers.
@@ -127,6 +131,7 @@ inline fn Heap.make_room(edit self, size: u32, fields: u32) -> Address fails Out
 
   @extents.add(object, Int(object) + size)
   @new_objects.add(object, fields, @words.size)
+  @history.note(object, fields)
   @population.objects += 1
   @population.words += size
   object
@@ -162,6 +167,7 @@ pub inline fn Heap.set_field(edit self, object: Address, index: Int, target: Add
 
   // A store that misses the cache would hold up all those after it.
   @words.prefetch(position)
+  @history.note(u32.wrap(position), target else null)
   if target is some(address) {
     @check_object(address)
     @words[position] = @new_objects.reference_to(address, @words.size)

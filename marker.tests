@@ -123,6 +123,137 @@ test "a collection notices an object that's scanned twice, or not at all" {
   expect message == if scans == 1 { none } else { "each survivor is scanned once" }
 }
 
+// Returns a heap whose object at 0 has one field. That may lead to the object at 64, which is in
+// the next of the smallest stripes.
+fn parent_and_child(is_linked: Bool) -> Heap {
+  var heap = Heap.new(100)
+  (parent, child) = (heap.allocate(1, 61), heap.allocate(0))
+  heap.set_field(parent, 0, if is_linked { child } else { none })
+  heap
+}
+
+// With these, workers go out one at a time.
+const short_turns = Tuning { stripe_bits: 6, turn_size: 4 }
+
+type Difference = field | object | root | workers | stripes | turns
+
+test "a worker can't be run by another collection's marking" {
+  difference = each(Difference.all)
+  message = panic_of(() => {
+    var outer = parent_and_child(false), inner = parent_and_child(difference is :field)
+    var root: Address = 0, workers = 2, tuning = short_turns
+    match difference {
+      :field => {}
+      :object => _ = inner.allocate(0)
+      :root => root = 64
+      :workers => workers = 3
+      :stripes => tuning.stripe_bits = 7
+      :turns => tuning.turn_size = 5
+    }
+
+    _ = collect(edit outer, [0], workers: 2, tuning: short_turns, schedule: (take start, job) => {
+      _ = collect(
+        edit inner,
+        [root],
+        workers,
+        (take other, _) => on_threads(other, job),
+        tuning,
+      ) catch _ {
+        panic("the root is an object")
+      }
+
+      on_threads(start, job)
+    })
+  })
+
+  expect message == "a worker was run by another collection"
+}
+
+// Starts two collections, and lets `mix` handle both exchanges. Then it finishes each one by the
+// marking that `mix` left with it.
+fn collect_both(
+  edit outer: Heap,
+  edit inner: Heap,
+  mix: fn(edit Exchange, edit Exchange, Marking, Marking),
+) {
+  _ = collect(edit outer, [0], 2, tuning: short_turns, schedule: (take outer_start, outer_job) => {
+    var first = outer_start
+    _ = collect(edit inner, [0], 2, tuning: short_turns, schedule: (take start, inner_job) => {
+      var second = start
+      mix(edit first, edit second, outer_job, inner_job)
+      on_threads(second, inner_job)
+    }) catch _ {
+      panic("the root is an object")
+    }
+
+    on_threads(first, outer_job)
+  })
+}
+
+fn take_turn(edit shared: Exchange, job: Marking) -> Bool {
+  ready = shared.check_out() else return false
+  shared.check_in(job.run_turn(ready))
+  true
+}
+
+test "a scheduler can't return another collection's exchange" {
+  message = panic_of(() => {
+    var outer = parent_and_child(false), inner = parent_and_child(true)
+    collect_both(edit outer, edit inner, (edit first, edit second, first_job, second_job) => {
+      while take_turn(edit first, first_job) or take_turn(edit second, second_job) {}
+      swap(edit first, edit second)
+    })
+  })
+
+  expect message == "the scheduler returned another collection's exchange"
+}
+
+// Sends out a worker from each exchange, and checks it in to the other.
+fn trade_workers(edit first: Exchange, edit second: Exchange, job: Marking, second_job: Marking) {
+  one = first.check_out() else panic("a worker is ready")
+  other = second.check_out() else panic("a worker is ready")
+  second.check_in(job.run_turn(one))
+  first.check_in(second_job.run_turn(other))
+}
+
+test "a worker can't be checked in to another collection" {
+  message = panic_of(() => {
+    var outer = parent_and_child(false), inner = parent_and_child(true)
+    collect_both(edit outer, edit inner, trade_workers)
+  })
+
+  expect message == "a worker was checked in to another collection"
+}
+
+test "collections of the same heap can only trade workers while they're in step" {
+  head_start = each(0, 2)
+  message = panic_of(() => {
+    var outer = Heap.new(100)
+    (root, child) = (outer.allocate(1, 61), outer.allocate(1))
+    outer.set_field(root, 0, child)
+    outer.set_field(child, 0, root)
+    var inner = copy outer
+    collect_both(edit outer, edit inner, (edit first, edit second, first_job, second_job) => {
+      for _ in 0..head_start { _ = take_turn(edit first, first_job) }
+      trade_workers(edit first, edit second, first_job, second_job)
+    })
+
+    expect outer.objects() == [root, child] and inner.objects() == [root, child]
+  })
+
+  expect message
+    == if head_start == 0 { none } else { "a worker was checked in to another collection" }
+}
+
+test "one collection can run inside another's scheduler, if they're kept apart" {
+  var outer = parent_and_child(false), inner = parent_and_child(true)
+  collect_both(edit outer, edit inner, (edit first, edit second, first_job, second_job) => {
+    expect take_turn(edit first, first_job) and take_turn(edit second, second_job)
+  })
+
+  expect outer.objects() == [0] and inner.objects() == [0, 64]
+}
+
 fn contents(heap: Heap, object: Address) -> (List<Address?>, List<u32>) {
   (
     List.filled_by(heap.field_count(object), index => heap.field(object, index)),

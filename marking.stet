@@ -2,6 +2,7 @@
 // threads working on shared state unless it's trusted with all of a program's rights.
 import ./crew { Crew }
 import ./exchange { Exchange }
+import ./fingerprint { Fingerprint }
 import ./free_lists { Address }
 import ./heap { Heap }
 import ./stripes { Stripes }
@@ -9,12 +10,15 @@ import ./trail { Trail }
 import ./worker { Worker }
 
 // What all the threads read while they mark.
-pub type Marking { words: [u32], stripes: Stripes, turn_size: Size }
+pub type Marking { words: [u32], stripes: Stripes, turn_size: Size, collection: Fingerprint }
 
 pub fn Marking.worker_count(self) -> Int { @stripes.workers }
 
 // Gives workers that have been checked out one turn. Turns can run at the same time, with no lock.
 pub fn Marking.run_turn(self, take ready: Crew) -> Crew {
+  claim ready.collection == @collection
+
+  if ready.collection != @collection { panic("a worker was run by another collection") }
   var busy = ready
   busy.run_turn(@words, @stripes, @turn_size)
   busy
@@ -34,8 +38,25 @@ pub fn mark(
 ) -> List<Worker> {
   require turn_size > 0
 
-  start = Exchange.new(stripes, roots, turn_size, replace(edit target.trail, Trail.new()))
-  (workers, laid) = schedule(start, Marking { words: target.words, stripes, turn_size }).finish()
+  collection = identify(target, roots, stripes, turn_size)
+  known = replace(edit target.trail, Trail.new())
+  start = Exchange.new(stripes, roots, turn_size, known, collection)
+  end = schedule(start, Marking { words: target.words, stripes, turn_size, collection })
+  if end.collection != collection {
+    panic("the scheduler returned another collection's exchange")
+  }
+
+  (workers, laid) = end.finish()
   target.trail = laid
   workers
+}
+
+// Covers all that decides what a turn does, apart from the order of the turns before it.
+fn identify(target: Heap, roots: [Address], stripes: Stripes, turn_size: Size) -> Fingerprint {
+  var collection = target.history
+  collection.note(stripes.heap_size, u32.wrap(roots.size))
+  collection.note(u32(stripes.bits), u32(stripes.workers))
+  collection.note(u32(turn_size >> 32), u32.wrap(turn_size))
+  for root in roots { collection.note(0, root) }
+  collection
 }
