@@ -78,7 +78,7 @@ Beside its words, a heap keeps one bit for each word, 8 to 16 bytes for each fre
 ## What's proved
 - The exchange counts marking as finished exactly when every worker is back, no batch is waiting or partly filled, and no marked object or part of an array is left to scan.
 - A worker that goes out takes all of its own mail and nobody else's. Neither going out nor coming back changes its marks or the objects that it has yet to scan.
-- When a worker comes back alone, each of its batches goes in the mailbox that it was filled for, once. When they all come back together, the same proved step is used for each, but the loop over them is only tested.
+- When any crew of workers comes back, each of their batches goes in the mailbox that it was filled for, once, and each of their long arrays is posted once. The other workers' places are left as they were.
 - Cutting a slice from a long array neither skips a field nor hands one out twice.
 - The exchange turns a thread away only when no resting worker has anything to do. If nobody is out either, marking has finished.
 - Stripes go to the workers in rotation, and two addresses that are at least two words apart, as any two objects are, never share a mark bit. Most references go through vector forms of those two formulas, and it's only tested that they agree with the proved ones.

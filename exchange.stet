@@ -61,6 +61,34 @@ spec fn is_unchanged(number: Int, before: Exchange, after: Exchange) -> Bool {
     and after.mailboxes[number] == before.mailboxes[number]
 }
 
+spec fn is_back(member: Worker, before: Exchange, after: Exchange) -> Bool {
+  member.number < before.resting.size
+    and member.number < after.resting.size
+    and before.resting[member.number] is none
+    and after.resting[member.number] is some(back)
+    and has_same_progress(back, member)
+}
+
+spec fn keeps_other_places(members: [Worker], before: Exchange, after: Exchange) -> Bool {
+  after.resting.size == before.resting.size and every number, place in after.resting {
+    members.any(member => member.number == number) or identical(place, before.resting[number])
+  }
+}
+
+// Whether each mailbox has gained just the batches that these workers filled for it, in order, and
+// the long arrays have gained just theirs.
+spec fn are_all_posted(members: [Worker], before: Exchange, after: Exchange) -> Bool {
+  after.long_arrays == before.long_arrays + members.flat_map(member => member.long_arrays)
+    and after.mailboxes.size == before.mailboxes.size
+    and every owner, mailbox in after.mailboxes {
+      mailbox == before.mailboxes[owner] + members.flat_map(member => mail_for(owner, member))
+    }
+}
+
+spec fn mail_for(owner: Int, sender: Worker) -> List<Batch> {
+  if sender.outboxes.get(owner) is some(batch) and batch.size > 0 { [batch] } else { [] }
+}
+
 // The roots are the first batches.
 internal fn Exchange.new(
   stripes: Stripes,
@@ -128,19 +156,24 @@ pub fn Exchange.check_out(edit self) -> Crew? {
 
 // Takes workers back after their turn, and posts their batches and the long arrays that they found.
 pub fn Exchange.check_in(edit self, take returning: Crew) {
-  // Every worker is back in its place.
-  claim every member in (old returning).workers {
-    @resting[member.number] is some(back) and has_same_progress(back, member)
-  }
+  spec members = (old returning).workers
 
-  // A worker that comes back alone posts each of its batches once.
-  claim if (old returning).workers.size == 1 {
-    is_posted((old returning).workers[0].outboxes, old @mailboxes, @mailboxes)
-      and @long_arrays == old @long_arrays + (old returning).workers[0].long_arrays
-  }
+  // Every worker is back in its place, and the other places are left as they were.
+  claim every member in members { is_back(member, old self, self) }
+  claim keeps_other_places(members, old self, self)
+
+  // Each batch and each long array is posted once, and nothing else is.
+  claim are_all_posted(members, old self, self)
+
+  // Only a crew with the ticket that it was given here gets in.
+  claim every member in members { (old @tickets)[member.number] == (old returning).ticket }
 
   if returning.tracker.take() is some(tracker) { @tracker = tracker }
-  for member in take returning.workers {
+  for _done, member in take returning.workers {
+    invariant keeps_other_places(members[.._done], old self, self)
+    invariant every earlier in members[.._done] { is_back(earlier, old self, self) }
+    invariant are_all_posted(members[.._done], old self, self)
+
     if returning.ticket != @tickets[member.number] {
       panic("a worker was checked in to another collection")
     }
