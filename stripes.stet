@@ -1,5 +1,7 @@
 // The heap is cut into stripes of equal size, which are dealt out to the workers in rotation. Each
 // worker's bitmap has the bits for its own stripes, one stripe after another.
+part proofs/stripes
+
 import ./free_lists { Address }
 
 // A program can't run on more cores than this.
@@ -66,10 +68,12 @@ pub inline fn Stripes.owner_of(self, address: Address) -> Int { @owner(@stripe_o
 // the workers that the stripe is, which is only exact enough if there are few of them.
 pub inline fn Stripes.owner_among_few(self, address: Address) -> u32 {
   require @workers <= 32
-  tested claim result == @owner_of(address)
+  claim result == @owner_of(address)
 
   stripe = (address >> 1) >> (@bits - 1)
   fraction = stripe *% u32.wrap((@reciprocal + 3) >> (reciprocal_bits - 32))
+  prove stripe == @stripe_of(address) by { cases @bits }
+  proof fraction_gives_owner(stripe, @workers, (@reciprocal + 3) / 4, fraction)
   (((fraction >> 8) + 1) * u32(@workers)) >> 24
 }
 
@@ -82,11 +86,18 @@ pub inline fn Stripes.mark_bit(self, address: Address) -> u32 {
 // Does the same in 32 bits, so that vectors can. Counting from the owner's first stripe leaves a
 // multiple of the number of workers, which a shift and one product divide exactly.
 pub inline fn Stripes.mark_bit_for(self, owner: u32, address: Address) -> u32 {
-  tested claim if owner == @owner_of(address) { result == @mark_bit(address) }
+  claim if owner == @owner_of(address) { result == @mark_bit(address) }
 
   (pair, pair_bits) = (address >> 1, @bits - 1)
   rank =
     (((pair >> pair_bits) -% owner) >> u32(@workers).trailing_zeros()) *% odd_inverses[@workers]
+  prove pair >> pair_bits == @stripe_of(address) by { cases @bits }
+  proof inverse_divides(@rank(@stripe_of(address)), @workers, (pair >> pair_bits) -% owner)
+  proof if owner == @owner_of(address) {
+    prove rank == @rank(@stripe_of(address))
+    joins_rank_and_offset(rank, address, @bits)
+  }
+
   (rank <<% pair_bits) | (pair & ((u32(1) << pair_bits) - 1))
 }
 
