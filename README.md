@@ -81,7 +81,7 @@ Beside its words, a heap keeps one bit for each word, 8 to 16 bytes for each fre
 - When any crew of workers comes back, each of their batches goes in the mailbox that it was filled for, once, and each of their long arrays is posted once. The other workers' places are left as they were.
 - Cutting a slice from a long array neither skips a field nor hands one out twice.
 - The exchange turns a thread away only when no resting worker has anything to do. If nobody is out either, marking has finished.
-- Stripes go to the workers in rotation, and two addresses that are at least two words apart, as any two objects are, never share a mark bit. The vector forms of those two formulas, which most references go through, give the same answers.
+- Stripes go to the workers in rotation, any two objects start at least two words apart, and so no two share a mark bit. The vector forms of those two formulas, which most references go through, give the same answers.
 - Setting a bit says whether it was new, and changes no other.
 - Each size's class is the one whose range holds it.
 

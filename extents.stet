@@ -7,6 +7,15 @@ import ./free_lists { Address }
 // Bit i is bit i % 64 of block i / 64.
 pub data Extents { blocks: List<u64> }
 
+// Whether a word's bit is set, so that its object goes on into the next word.
+pub spec fn goes_on(blocks: [u64], word: Int) -> Bool {
+  0 <= word < 64 * blocks.size and has_bit(blocks[word / 64], word % 64)
+}
+
+pub spec fn is_start(blocks: [u64], word: Int) -> Bool {
+  goes_on(blocks, word) and not goes_on(blocks, word - 1)
+}
+
 // Returns the extents of an empty heap. The last block always has a bit that's past the heap's end.
 pub fn Extents.new(heap_size: u32) -> Extents {
   Extents { blocks: List.filled(Int(heap_size) / 64 + 1, 0) }
@@ -14,14 +23,26 @@ pub fn Extents.new(heap_size: u32) -> Extents {
 
 // Whether an object starts at this address.
 pub inline fn Extents.has(self, address: Address) -> Bool {
+  claim result == is_start(@blocks, address)
+
   block = @blocks.get(address >> 6) else return false
   if address & 63 == 0 { return block & ~@carry_into(address >> 6) & 1 == 1 }
   (block >> ((address - 1) & 63)) & 3 == 2
 }
 
+// The bits have no way to say anything else, whatever is written to them.
+pub proof fn objects_are_two_words_apart(extents: Extents, a: Address, b: Address) {
+  require extents.has(a), extents.has(b), a != b
+  claim (Int(a) - Int(b)).abs() >= 2
+}
+
 // Records that the words from `start` up to `end` belong to one object.
 pub inline fn Extents.add(edit self, start: Size, end: Size) {
   require start < end
+  claim @blocks.size == old @blocks.size
+  claim every word in 0..64 * @blocks.size {
+    goes_on(@blocks, word) == (goes_on(old @blocks, word) or start <= word < end - 1)
+  }
 
   last = end - 1
   from_start = u64.max_value() <<% (start & 63)

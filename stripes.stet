@@ -2,6 +2,7 @@
 // worker's bitmap has the bits for its own stripes, one stripe after another.
 part proofs/stripes
 
+import ./extents { Extents }
 import ./free_lists { Address }
 
 // A program can't run on more cores than this.
@@ -108,9 +109,18 @@ pub fn Stripes.words_owned(self, worker: Size) -> Int {
   Int(@heap_size) / round * @size() + in_last_round.clamp(0, @size())
 }
 
-// Marking one object can never make another look marked, as they start at least two words apart.
+// Only neighbors can have the same mark bit.
 pub proof fn no_bit_is_shared(stripes: Stripes, a: Address, b: Address) {
   claim (Int(a) - Int(b)).abs() < 2
     or stripes.owner_of(a) != stripes.owner_of(b)
     or stripes.mark_bit(a) != stripes.mark_bit(b)
+}
+
+// So marking one object can never make another look marked.
+pub proof fn no_objects_share_a_bit(stripes: Stripes, objects: Extents, a: Address, b: Address) {
+  require objects.has(a), objects.has(b), a != b
+  claim stripes.owner_of(a) != stripes.owner_of(b) or stripes.mark_bit(a) != stripes.mark_bit(b)
+
+  extents.objects_are_two_words_apart(objects, a, b)
+  no_bit_is_shared(stripes, a, b)
 }
