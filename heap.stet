@@ -75,8 +75,25 @@ fn Span.position(self, index: Int) -> Int fails BadAccess {
   @start + index
 }
 
+// Whether a reference to this address would be flagged as it's stored.
+spec fn Heap.would_flag(self, address: Address) -> Bool {
+  @new_objects.has_leaf(address, @words.size)
+}
+
+// Whether a new object's header has its number of fields, and it's only taken for a leaf if that's
+// zero. No other object has come to be taken for one.
+spec fn is_noted(object: Address, fields: u32, before: Heap, after: Heap) -> Bool {
+  object < after.words.size - 1 and after.words[object] == fields and every address: Address {
+    if after.would_flag(address) {
+      if address == object { fields == 0 } else { before.would_flag(address) }
+    }
+  }
+}
+
 // Returns an empty heap of that many 32-bit words.
 pub fn Heap.new(words: u32) -> Heap {
+  claim every address: Address { not result.would_flag(address) }
+
   var free = FreeLists.new()
   if words > 0 { free.add(Run { start: 0, size: words }) }
   Heap {
@@ -91,6 +108,9 @@ pub fn Heap.new(words: u32) -> Heap {
 // header. This never collects, since only the caller knows the roots.
 pub inline fn Heap.allocate(edit self, fields: u32, data_words: u32 = 0) -> Address
     fails OutOfRoom {
+  claim if succeeds { is_noted(result, fields, old self, self) }
+  claim if fails { identical(@new_objects, old @new_objects) }
+
   size = header_size + Int(fields) + Int(data_words)
   if size > small_size { return @allocate_large(fields, data_words) }
   object = @make_room(u32(size), fields)
@@ -163,6 +183,16 @@ pub inline fn Heap.field(self, object: Address, index: Int) -> Address? fails Ba
 
 pub inline fn Heap.set_field(edit self, object: Address, index: Int, target: Address?)
     fails BadAccess {
+  // The field leads to the target, and is only flagged if that's remembered as a leaf.
+  claim if succeeds and target is some(address) and address < @words.size - 1 < null {
+    stored = @words[object + header_size + index]
+    stored != null
+      and references.address_of(stored, @words.size) == address
+      and references.is_leaf(stored, @words.size) == @would_flag(address)
+  }
+
+  claim identical(@new_objects, old @new_objects)
+
   position = @fields(object).position(index)
 
   // A store that misses the cache would hold up all those after it.

@@ -3,6 +3,7 @@ import runtime
 import sim
 import tasks
 import ./plain
+import ./references { address_of, is_leaf, null }
 import ./samples { on_threads }
 
 test "a cycle survives only if a root leads to it" {
@@ -288,6 +289,7 @@ test "over many collections, no survivor changes and no word is lost or used twi
   for _ in 0..4 {
     samples.add_objects(edit heap, edit rng, 50)
     expect_each_word_once(heap)
+    expect_only_leaves_flagged(heap)
 
     roots = samples.random_roots(heap, edit rng)
     live = plain.reachable(heap, roots)
@@ -299,6 +301,27 @@ test "over many collections, no survivor changes and no word is lost or used twi
     expect report.freed.objects == object_count - live.size
     expect_each_word_once(heap)
   }
+}
+
+fn expect_only_leaves_flagged(heap: Heap) {
+  for object in heap.objects() {
+    for stored in heap.words[Int(object) + 2..][..heap.field_count(object)] {
+      if stored == null or not is_leaf(stored, heap.words.size) { continue }
+      expect heap.field_count(address_of(stored, heap.words.size)) == 0
+    }
+  }
+}
+
+test "an object that takes a freed leaf's address still has its fields scanned" {
+  var heap = Heap.new(100)
+  (root, leaf) = (heap.allocate(1), heap.allocate(0))
+  _ = collect(edit heap, [root], workers: 2, on_threads)
+
+  (parent, child) = (heap.allocate(each(1, 40)), heap.allocate(0))
+  heap.set_field(root, 0, parent)
+  heap.set_field(parent, 0, child)
+  _ = collect(edit heap, [root], workers: 2, on_threads)
+  expect parent == leaf and heap.objects() == [root, parent, child]
 }
 
 fn expect_each_word_once(heap: Heap) {

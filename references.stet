@@ -13,10 +13,15 @@ pub const null: Reference = 0xffff_ffff
 pub inline fn leaf_flag(heap_size: Size) -> u32 { u32(heap_size <= 1 << 31) << 31 }
 
 pub inline fn address_of(reference: Reference, heap_size: Size) -> Address {
+  claim result == if is_leaf(reference, heap_size) { reference - (1 << 31) } else { reference }
+
   reference & ~leaf_flag(heap_size)
 }
 
 pub inline fn is_leaf(reference: Reference, heap_size: Size) -> Bool {
+  // A plain address is never taken for a flagged one, however high it is.
+  claim if reference < heap_size { not result }
+
   reference & leaf_flag(heap_size) != 0
 }
 
@@ -24,14 +29,40 @@ pub inline fn is_leaf(reference: Reference, heap_size: Size) -> Bool {
 // slow every store, and most leaves are stored soon after they're made.
 pub type NewObjects { by_low_bits: [Reference; 256] }
 
-pub fn NewObjects.new() -> NewObjects { NewObjects { by_low_bits: [null; 256] } }
+// Whether an object at this address is remembered as a leaf.
+pub spec fn NewObjects.has_leaf(self, object: Address, heap_size: Size) -> Bool {
+  object < heap_size - 1
+    and heap_size <= 1 << 31
+    and @by_low_bits[object & 255] == object + (1 << 31)
+}
+
+pub fn NewObjects.new() -> NewObjects {
+  claim every heap_size: Size {
+    every object: Address { not result.has_leaf(object, heap_size) }
+  }
+
+  NewObjects { by_low_bits: [null; 256] }
+}
 
 // This has to be told of every object, so that it forgets a leaf that had the same address.
 pub inline fn NewObjects.add(edit self, object: Address, fields: u32, heap_size: Size) {
+  // An address is only remembered as a leaf while the latest object there has no fields.
+  claim every address: Address {
+    if object < heap_size and @has_leaf(address, heap_size) {
+      if address == object { fields == 0 } else { (old self).has_leaf(address, heap_size) }
+    }
+  }
+
   @by_low_bits[object & 255] = object | (leaf_flag(heap_size) * u32(fields == 0))
 }
 
 pub inline fn NewObjects.reference_to(self, object: Address, heap_size: Size) -> Reference {
+  claim if object < heap_size - 1 < null {
+    result != null
+      and address_of(result, heap_size) == object
+      and is_leaf(result, heap_size) == @has_leaf(object, heap_size)
+  }
+
   flag = leaf_flag(heap_size)
   object | (flag * u32(@by_low_bits[object & 255] == object | flag))
 }
