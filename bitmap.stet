@@ -7,7 +7,11 @@ const lead = 32
 pub data Bitmap { blocks: List<u32> }
 
 // Returns a bitmap with room for `size` bits, none of them set.
-pub fn Bitmap.new(size: Size) -> Bitmap { Bitmap { blocks: List.filled(size.ceil_div(32), 0) } }
+pub fn Bitmap.new(size: Size) -> Bitmap {
+  claim every bit: u32 { not result.has(bit) }
+
+  Bitmap { blocks: List.filled(size.ceil_div(32), 0) }
+}
 
 // A bit that's past the end isn't set.
 pub inline fn Bitmap.has(self, bit: u32) -> Bool {
@@ -27,13 +31,33 @@ pub inline fn Bitmap.add(edit self, bit: u32) -> Bool {
 
 // Sets each of these bits in turn, and replaces it with 1 if it wasn't set before, or else 0.
 pub inline fn Bitmap.add_each(edit self, edit bits: [u32]) {
+  claim has_added(bits.size, old self, old bits, self, bits)
+
   for bit in bits.first_items(lead) { @prefetch(bit) }
   for i in 0..bits.size - lead {
+    invariant has_added(i, old self, old bits, self, bits)
+
     @prefetch(bits[i + lead])
     bits[i] = u32(@add(bits[i]))
   }
 
-  for edit bit in bits.last_items(lead) { bit = u32(@add(bit)) }
+  for i in max(bits.size - lead, 0)..bits.size {
+    invariant has_added(i, old self, old bits, self, bits)
+
+    bits[i] = u32(@add(bits[i]))
+  }
+}
+
+// Whether the first `count` bits have been set, and each has been replaced by whether it was new.
+spec fn has_added(count: Int, before: Bitmap, bits: [u32], after: Bitmap, news: [u32]) -> Bool {
+  0 <= count <= bits.size
+    and news.size == bits.size
+    and (every bit: u32 {
+      after.has(bit) == (before.has(bit) or bits[..count].has(bit))
+    })
+    and every i, bit in bits {
+      news[i] == if i < count { u32(not before.has(bit) and not bits[..i].has(bit)) } else { bit }
+    }
 }
 
 pub inline fn Bitmap.prefetch(self, bit: u32) { @blocks.prefetch(bit >> 5) }

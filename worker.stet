@@ -5,6 +5,7 @@
 import ./bitmap { Bitmap }
 import ./free_lists { Address }
 import ./heap { Span }
+import ./ledger { agrees_with_logs, are_for, bit_of, due, reaches_bit }
 import ./picking
 import ./references { Reference, address_of, is_leaf, null }
 import ./routing { Batch, route }
@@ -46,9 +47,15 @@ pub unique type Worker {
   // Those that it found in this turn, for all workers to share.
   internal long_arrays: List<Span> = [],
   internal effort: Effort = Effort {},
+
+  // These logs take no room. ledger.stet says what they're for.
+  internal readonly received: ProofOnly<List<Reference>> = proof_only([]),
+  internal scanned: ProofOnly<List<Address>> = proof_only([]),
 }
 
 internal fn Worker.new(number: Size, stripes: Stripes) -> Worker {
+  claim agrees_with_logs(result, stripes)
+
   Worker {
     number,
     marks: Bitmap.new(stripes.words_owned(number).ceil_div(2)),
@@ -91,6 +98,13 @@ internal fn Worker.start_turn(edit self, stripes: Stripes) {
 
 // Marks one of this worker's objects. Returns true if the caller now has to scan it.
 internal inline fn Worker.mark_one(edit self, target: Reference, stripes: Stripes) -> Bool {
+  spec own = bit_of(target, stripes)
+
+  claim @received == old @received + [target]
+  claim every bit: u32 { @marks.has(bit) == (bit == own or (old @marks).has(bit)) }
+  claim result == (not (old @marks).has(own) and not is_leaf(target, stripes.heap_size))
+
+  @received = proof_only(@received + [target])
   is_new = @marks.add(stripes.mark_bit(address_of(target, stripes.heap_size)))
   if not is_leaf(target, stripes.heap_size) { return is_new }
   @effort.objects_scanned += Int(is_new)
@@ -225,19 +239,50 @@ fn Worker.mark_own_batch(edit self, stripes: Stripes) {
 // Marks a batch's objects. An object is queued for scanning only as its bit is first set, and so
 // only once. A leaf has nothing to scan, so it's just counted.
 simd fn Worker.mark(edit self, batch: [Reference], stripes: Stripes) {
+  spec is_valid = agrees_with_logs(old self, stripes) and are_for(old @number, batch, stripes)
+
+  claim @received == old @received + batch
+  claim if is_valid { agrees_with_logs(self, stripes) }
+
   owner = u32(@number)
   var keys = batch.map(target => stripes.mark_bit_for(owner, address_of(target, stripes.heap_size)))
+  spec bits = keys
+  prove if is_valid {
+    every i, target in batch { bits[i] == bit_of(target, stripes) }
+  }
+
+  prove if is_valid {
+    every end in 0..batch.size + 1 {
+      every bit: u32 {
+        reaches_bit(@received + batch[..end], bit, stripes)
+          == (@marks.has(bit) or bits[..end].has(bit))
+      }
+    }
+  }
+
   @marks.add_each(edit keys)
 
+  spec news = keys
   var new_count: u32 = 0
   for i in 0..batch.size {
+    invariant keys.size == batch.size and every j, target in batch {
+      keys[j] == if j < i and is_leaf(target, stripes.heap_size) { 0 } else { news[j] }
+    }
+
     new_count +%= keys[i]
     keys[i] &= u32(not is_leaf(batch[i], stripes.heap_size))
   }
+
+  proof if is_valid {
+    ledger.picks_what_is_due(batch.size, @received, batch, keys, stripes)
+  }
+
+  @received = proof_only(@received + batch)
 
   start = @unscanned.size
   @unscanned.grow_by(batch.size, 0)
   count = picking.pick(batch, keys, 1, edit @unscanned[start..])
   @unscanned.truncate(start + count)
+  prove @unscanned == old @unscanned + picking.wanted_before(batch.size, batch, keys, 1)
   @effort.objects_scanned += Int(new_count) - count
 }
