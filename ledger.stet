@@ -3,9 +3,10 @@
 // For proofs, a worker keeps two logs: the references that it has received for marking, and the
 // objects whose fields it has scanned. Its marks and its queue have to agree with those.
 import ./free_lists { Address }
+import ./heap { Span }
 import ./picking { wanted_before }
-import ./references { Reference, address_of, is_leaf }
-import ./routing { is_for }
+import ./references { Reference, address_of, is_leaf, null }
+import ./routing { Batch, is_for }
 import ./stripes { Stripes }
 import ./worker { Worker }
 
@@ -63,6 +64,93 @@ pub spec fn agrees_with_logs(marker: Worker, stripes: Stripes) -> Bool {
       marker.unscanned.count_of(object) + marker.scanned.count_of(object)
         == due(marker.received, stripes).count_of(object)
     }
+}
+
+// Whether each batch has only references for the worker whose place it's in.
+pub spec fn are_sorted(batches: [Batch], stripes: Stripes) -> Bool {
+  every owner, batch in batches { are_for(owner, batch, stripes) }
+}
+
+pub spec fn is_sound(marker: Worker, stripes: Stripes) -> Bool {
+  agrees_with_logs(marker, stripes)
+    and are_sorted(marker.outboxes, stripes)
+    and every batch in marker.inbox { are_for(marker.number, batch, stripes) }
+}
+
+// An object's first word is its number of fields, which start at its third.
+pub spec fn fields_at(words: [u32], object: Address) -> [Reference] {
+  if object >= words.size { return [] }
+  words_between(words, object + 2, object + 2 + words[object])
+}
+
+pub spec fn words_between(words: [u32], start: Int, end: Int) -> [Reference] {
+  if 0 <= start <= end <= words.size { words[start..end] } else { [] }
+}
+
+// These count the copies of a reference.
+pub spec fn in_fields(target: Reference, objects: [Address], words: [u32]) -> Int {
+  objects.sum(object => fields_at(words, object).count_of(target))
+}
+
+pub spec fn in_batches(target: Reference, batches: [Batch]) -> Int {
+  batches.sum(batch => batch.count_of(target))
+}
+
+pub spec fn in_span(target: Reference, span: Span, words: [u32]) -> Int {
+  words_between(words, span.start, span.end).count_of(target)
+}
+
+pub spec fn in_spans(target: Reference, spans: [Span], words: [u32]) -> Int {
+  spans.sum(span => in_span(target, span, words))
+}
+
+// The copies that a worker has received or is carrying, less those in the objects that it has
+// scanned. Skipping a field or losing a reference would lower this, and repeating one would raise
+// it.
+pub spec fn balance(target: Reference, holder: Worker, words: [u32]) -> Int {
+  holder.received.count_of(target)
+    + in_batches(target, holder.inbox)
+    + in_batches(target, holder.outboxes)
+    + (if holder.slice is some(slice) { in_span(target, slice, words) } else { 0 })
+    + in_spans(target, holder.long_arrays, words)
+    - in_fields(target, holder.scanned, words)
+}
+
+pub spec fn keeps_balance(before: Worker, after: Worker, words: [u32]) -> Bool {
+  every target: Reference {
+    target == null or balance(target, after, words) == balance(target, before, words)
+  }
+}
+
+// Routing adds one copy of each reference, to its owner's batch.
+pub proof fn routes_each_once(
+  fields: [Reference],
+  stripes: Stripes,
+  before: [Batch],
+  after: [Batch],
+) {
+  require before.size == stripes.workers, after.size == stripes.workers
+  require every owner, batch in after {
+    batch == before[owner] + fields.filter(target => is_for(owner, target, stripes))
+  }
+
+  claim if are_sorted(before, stripes) { are_sorted(after, stripes) }
+  claim every target: Reference {
+    if target != null {
+      in_batches(target, after) == in_batches(target, before) + fields.count_of(target)
+    }
+  } by {
+    owner = stripes.owner_of(address_of(target, stripes.heap_size))
+    prove every other, batch in after {
+      batch.count_of(target)
+        == before[other].count_of(target) + if other == owner { fields.count_of(target) } else { 0 }
+    }
+
+    prove every end in 0..after.size + 1 {
+      in_batches(target, after[..end])
+        == in_batches(target, before[..end]) + if owner < end { fields.count_of(target) } else { 0 }
+    }
+  }
 }
 
 // Picking a batch's new objects, apart from leaves, gives those that it makes due.

@@ -5,7 +5,10 @@
 import ./bitmap { Bitmap }
 import ./free_lists { Address }
 import ./heap { Span }
-import ./ledger { agrees_with_logs, are_for, bit_of, due, reaches_bit }
+import ./ledger {
+  agrees_with_logs, are_for, balance, bit_of, fields_at, in_batches, in_spans, is_sound,
+  keeps_balance,
+}
 import ./picking
 import ./references { Reference, address_of, is_leaf, null }
 import ./routing { Batch, route }
@@ -67,16 +70,25 @@ internal fn Worker.new(number: Size, stripes: Stripes) -> Worker {
 // objects and fields, or has none left. The references that it finds for other workers are left in
 // the outboxes, and the fields of any object that has more than `turn_size` in `long_arrays`.
 internal fn Worker.run_turn(edit self, words: [u32], stripes: Stripes, turn_size: Int) {
+  // It marks just what it receives, scans no object twice, and puts no reference in the wrong
+  // batch.
+  claim if is_sound(old self, stripes) { is_sound(self, stripes) }
+
+  // Each reference in what it scans is passed on exactly once.
+  claim keeps_balance(old self, self, words)
+
   @start_turn(stripes)
   if @slice.take() is some(slice) {
-    route(words[slice.start..slice.end], stripes, edit @outboxes)
-    @mark_own_batch(stripes)
+    @deliver(words[slice.start..slice.end], stripes)
     @effort.array_slices += 1
     @effort.fields_scanned += slice.size()
   }
 
   var work_left = turn_size
   while work_left > 0 and not @unscanned.is_empty() {
+    invariant if is_sound(old self, stripes) { is_sound(self, stripes) }
+    invariant keeps_balance(old self, self, words)
+
     work_left -= if @unscanned.size < min_group_size or work_left < min_group_size {
       @scan_singly(words, stripes, work_left, turn_size)
     } else {
@@ -92,8 +104,21 @@ internal fn Worker.run_turn(edit self, words: [u32], stripes: Stripes, turn_size
 
 // Marks what's in the inbox.
 internal fn Worker.start_turn(edit self, stripes: Stripes) {
+  claim if is_sound(old self, stripes) { is_sound(self, stripes) }
+  claim @inbox.size == 0 and every target: Reference {
+    @received.count_of(target) == (old @received).count_of(target) + in_batches(target, old @inbox)
+  }
+
   @effort.turns += 1
-  for batch in take @inbox.take() { @mark(batch, stripes) }
+  for _done, batch in take @inbox.take() {
+    invariant if is_sound(old self, stripes) { is_sound(self, stripes) }
+    invariant every target: Reference {
+      @received.count_of(target)
+        == (old @received).count_of(target) + in_batches(target, (old @inbox)[.._done])
+    }
+
+    @mark(batch, stripes)
+  }
 }
 
 // Marks one of this worker's objects. Returns true if the caller now has to scan it.
@@ -127,20 +152,35 @@ fn Worker.scan_group(
   budget: Int,
   max_fields: Int,
 ) -> Int {
+  claim if is_sound(old self, stripes) { is_sound(self, stripes) }
+  claim keeps_balance(old self, self, words)
+
   group = @unscanned.last_items(min(group_size, budget))
   var (found, large) = copy_few_fields(words, group, max_fields)
   var object_count = group.size - large.size
+  @scanned =
+    proof_only(@scanned + group.filter(object => has_few_fields(words, object, max_fields)))
+  prove @unscanned == @unscanned[..@unscanned.size - group.size] + group
   @unscanned.truncate(@unscanned.size - group.size)
 
   // Those that don't fit in the budget wait for a later group.
   while found.size < budget and large.pop() is some(object) {
+    invariant every each: Address {
+      @unscanned.count_of(each) + large.count_of(each) + @scanned.count_of(each)
+        == (old @unscanned).count_of(each) + (old @scanned).count_of(each)
+    }
+
+    invariant every target: Reference {
+      balance(target, self, words) + found.count_of(target) == balance(target, old self, words)
+    }
+
+    @scanned = proof_only(@scanned + [object])
     found.extend(fields_to_scan(words, object, max_fields, edit @long_arrays))
     object_count += 1
   }
 
   @unscanned.extend(large)
-  route(found, stripes, edit @outboxes)
-  @mark_own_batch(stripes)
+  @deliver(found, stripes)
   @effort.count_scan(object_count, found.size)
 }
 
@@ -153,10 +193,24 @@ fn Worker.scan_singly(
   budget: Int,
   max_fields: Int,
 ) -> Int {
+  claim if is_sound(old self, stripes) { is_sound(self, stripes) }
+  claim keeps_balance(old self, self, words)
+
   var object_count = 0, field_count = 0
   while @unscanned.pop() is some(object) {
+    invariant if is_sound(old self, stripes) { is_sound(self, stripes) }
+    invariant keeps_balance(old self, self, words)
+
+    @scanned = proof_only(@scanned + [object])
     fields = fields_to_scan(words, object, max_fields, edit @long_arrays)
-    for target in fields {
+    for _done, target in fields {
+      invariant if is_sound(old self, stripes) { is_sound(self, stripes) }
+      invariant every each: Reference {
+        each == null
+          or balance(each, self, words) + fields[_done..].count_of(each)
+            == balance(each, old self, words)
+      }
+
       if target == null { continue }
       address = address_of(target, stripes.heap_size)
       owner = stripes.owner_of(address)
@@ -176,26 +230,49 @@ fn Worker.scan_singly(
   @effort.count_scan(object_count, field_count)
 }
 
+spec fn has_few_fields(words: [u32], object: Address, max_fields: Int) -> Bool {
+  object + heap.header_size + few_fields <= words.size
+    and words[object] <= min(few_fields, max_fields)
+}
+
 // Returns the fields of each object that has only a few, and the objects that it left unscanned.
 fn copy_few_fields(
   words: [u32],
   objects: [Address],
   max_fields: Int,
 ) -> (List<Reference>, List<Address>) {
+  spec small = objects.filter(object => has_few_fields(words, object, max_fields))
+
+  claim every target: Reference {
+    result.0.count_of(target) == ledger.in_fields(target, small, words)
+  }
+
+  claim result.1 == objects.filter(object => not has_few_fields(words, object, max_fields))
+
   for object in objects.first_items(prefetch_distance) { prefetch_object(words, object) }
 
   var found = List<Reference>.filled(few_fields * objects.size, 0), large = List<Address>()
   var count: Size = 0
   limit = min(few_fields, max_fields)
   for i, object in objects {
+    spec copied = objects[..i].filter(each => has_few_fields(words, each, max_fields))
+
+    invariant count <= few_fields * i and every target: Reference {
+      found[..count].count_of(target) == ledger.in_fields(target, copied, words)
+    }
+
+    invariant large == objects[..i].filter(each => not has_few_fields(words, each, max_fields))
+
     if objects.get(i + prefetch_distance) is some(later) { prefetch_object(words, later) }
 
     // Nothing predicts how many fields an object has, so this always copies the same number of
     // words, and the next object writes over those that weren't fields.
     fields = Int(object) + heap.header_size
     if fields + few_fields <= words.size and words[object] <= limit {
+      spec earlier = found[..count]
       found[count..count + few_fields].copy_from(words[fields..fields + few_fields])
       count += words[object]
+      prove found[..count] == earlier + fields_at(words, object)
     } else {
       large.push(object)
     }
@@ -219,6 +296,11 @@ pub inline fn fields_to_scan(
   max_fields: Int,
   edit long_arrays: List<Span>,
 ) -> [Reference] {
+  claim every target: Reference {
+    result.count_of(target) + in_spans(target, long_arrays, words)
+      == fields_at(words, object).count_of(target) + in_spans(target, old long_arrays, words)
+  }
+
   fields = heap.fields_of(words, object)
   if fields.size() <= max_fields { return words[fields.start..fields.end] }
   long_arrays.push(fields)
@@ -231,7 +313,19 @@ pub inline fn prefetch_object(words: [u32], object: Address) {
   words.prefetch(Int(object) + heap.header_size + few_fields - 1)
 }
 
-fn Worker.mark_own_batch(edit self, stripes: Stripes) {
+// Marks those references that are this worker's own, and puts the rest in their owners' batches.
+fn Worker.deliver(edit self, fields: [Reference], stripes: Stripes) {
+  claim if is_sound(old self, stripes) { is_sound(self, stripes) }
+  claim every target: Reference {
+    target == null
+      or @received.count_of(target) + in_batches(target, @outboxes)
+        == (old @received).count_of(target)
+          + in_batches(target, old @outboxes)
+          + fields.count_of(target)
+  }
+
+  route(fields, stripes, edit @outboxes)
+  proof ledger.routes_each_once(fields, stripes, old @outboxes, @outboxes)
   own = @outboxes[@number].take()
   @mark(own, stripes)
 }
@@ -254,7 +348,7 @@ simd fn Worker.mark(edit self, batch: [Reference], stripes: Stripes) {
   prove if is_valid {
     every end in 0..batch.size + 1 {
       every bit: u32 {
-        reaches_bit(@received + batch[..end], bit, stripes)
+        ledger.reaches_bit(@received + batch[..end], bit, stripes)
           == (@marks.has(bit) or bits[..end].has(bit))
       }
     }
