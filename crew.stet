@@ -5,7 +5,9 @@
 // takes all the workers, and has each mark and scan its own objects as the list reaches them.
 import ./fingerprint { Fingerprint }
 import ./free_lists { Address }
-import ./references { address_of, null }
+import ./ledger { is_sound, keep_balance, total_balance }
+import ./references { Reference, address_of, is_leaf, null }
+import ./routing
 import ./stripes { Stripes }
 import ./trail { Tracker }
 import ./worker { Worker }
@@ -21,7 +23,23 @@ pub unique type Crew {
 // With no more than this many objects waiting, trading them would take longer than scanning them.
 pub fn narrow_limit(turn_size: Size) -> Int { min(64, turn_size / 8) }
 
+internal spec fn Crew.is_sound(self, stripes: Stripes) -> Bool {
+  every place, member in @workers {
+    is_sound(member, stripes) and (@tracker is none or member.number == place)
+  }
+}
+
+// Whether all the workers are in order and sound, while they share a queue.
+spec fn are_sound(workers: [Worker], stripes: Stripes, waiting: [Address]) -> Bool {
+  (every place, member in workers {
+    member.number == place and ledger.is_sound_with(member, stripes, waiting)
+  }) and every object in waiting { object != null and not is_leaf(object, stripes.heap_size) }
+}
+
 internal fn Crew.run_turn(edit self, words: [u32], stripes: Stripes, turn_size: Size) {
+  claim if (old self).is_sound(stripes) { @is_sound(stripes) }
+  claim keep_balance(old @workers, @workers, words)
+
   if edit @tracker is some(tracker) {
     follow_lists(edit @workers, edit tracker, words, stripes, turn_size)
   } else {
@@ -37,35 +55,114 @@ fn follow_lists(
   stripes: Stripes,
   turn_size: Size,
 ) {
-  var waiting = Deque<Address>()
-  for edit each_worker in workers {
-    each_worker.start_turn(stripes)
-    for object in each_worker.unscanned.take() { waiting.push_back(object) }
-  }
+  spec was_sound = are_sound(old workers, stripes, [])
 
+  claim if was_sound { are_sound(workers, stripes, []) }
+  claim keep_balance(old workers, workers, words)
+
+  var waiting = pool_queues(edit workers, stripes)
   max_waiting = 2 * narrow_limit(turn_size)
   var work_left = Int(turn_size), short_links = 0, links = 0
   while work_left > 0 and waiting.size <= max_waiting and waiting.pop_front() is some(object) {
+    invariant if was_sound { are_sound(workers, stripes, waiting.items()) }
+    invariant keep_balance(old workers, workers, words)
+
     if tracker.visit(object) is some(later) {
       worker.prefetch_object(words, later)
       workers[stripes.owner_of(later)].marks.prefetch(stripes.mark_bit(later))
     }
 
     edit owner = workers[stripes.owner_of(object)]
+    owner.scanned = proof_only(owner.scanned + [object])
     fields = worker.fields_to_scan(words, object, turn_size, edit owner.long_arrays)
     work_left -= owner.effort.count_scan(1, fields.size)
-    for target in fields {
+    for _done, target in fields {
+      invariant if was_sound { are_sound(workers, stripes, waiting.items()) }
+      invariant every each: Reference {
+        each == null
+          or total_balance(each, workers, words) + fields[_done..].count_of(each)
+            == total_balance(each, old workers, words)
+      }
+
       if target == null { continue }
-      address = address_of(target, stripes.heap_size)
-      if workers[stripes.owner_of(address)].mark_one(target, stripes) {
-        words.prefetch(address)
-        waiting.push_back(address)
-        short_links += Int(trail.is_short_step(object, address))
+      if pass_to_owner(target, edit workers, edit waiting, words, stripes) {
+        short_links += Int(trail.is_short_step(object, address_of(target, stripes.heap_size)))
         links += 1
       }
     }
   }
 
   tracker.lists_are_in_order = 16 * (links - short_links) < links
-  for object in waiting { workers[stripes.owner_of(object)].unscanned.push(object) }
+  return_queues(edit workers, waiting, stripes)
+}
+
+// Has each worker mark its mail, and takes the objects that they all have yet to scan.
+fn pool_queues(edit workers: [Worker], stripes: Stripes) -> Deque<Address> {
+  spec was_sound = are_sound(old workers, stripes, [])
+
+  claim if was_sound { are_sound(workers, stripes, result.items()) }
+  claim every words: List<u32> { keep_balance(old workers, workers, words) }
+
+  var waiting = Deque<Address>()
+  for edit member in workers {
+    invariant if was_sound { are_sound(workers, stripes, waiting.items()) }
+    invariant every words: List<u32> { keep_balance(old workers, workers, words) }
+
+    member.start_turn(stripes)
+    proof ledger.each_is_due_once(member.received, stripes)
+    prove every object: Address {
+      if was_sound and member.unscanned.count_of(object) > 0 {
+        routing.is_for(member.number, object, stripes) and not is_leaf(object, stripes.heap_size)
+      }
+    }
+
+    spec earlier = waiting.items()
+    queue = member.unscanned.take()
+    for _done, object in queue {
+      invariant waiting.items() == earlier + queue[.._done]
+
+      waiting.push_back(object)
+    }
+  }
+
+  waiting
+}
+
+// Has a reference's owner mark it. Returns true if that added it to the queue.
+inline fn pass_to_owner(
+  target: Reference,
+  edit workers: [Worker],
+  edit waiting: Deque<Address>,
+  words: [u32],
+  stripes: Stripes,
+) -> Bool {
+  proved require target != null
+  claim if are_sound(old workers, stripes, (old waiting).items()) {
+    are_sound(workers, stripes, waiting.items())
+  }
+
+  claim every each: Reference {
+    total_balance(each, workers, words)
+      == total_balance(each, old workers, words) + Int(each == target)
+  }
+
+  address = address_of(target, stripes.heap_size)
+  if not workers[stripes.owner_of(address)].mark_one(target, stripes) { return false }
+  words.prefetch(address)
+  waiting.push_back(address)
+  true
+}
+
+fn return_queues(edit workers: [Worker], waiting: Deque<Address>, stripes: Stripes) {
+  spec was_sound = are_sound(old workers, stripes, waiting.items())
+
+  claim if was_sound { are_sound(workers, stripes, []) }
+  claim every words: List<u32> { keep_balance(old workers, workers, words) }
+
+  for i in 0..waiting.size {
+    invariant if was_sound { are_sound(workers, stripes, waiting.items()[i..]) }
+    invariant every words: List<u32> { keep_balance(old workers, workers, words) }
+
+    workers[stripes.owner_of(waiting[i])].unscanned.push(waiting[i])
+  }
 }

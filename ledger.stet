@@ -54,14 +54,17 @@ pub proof fn each_is_due_once(received: [Reference], stripes: Stripes) {
 }
 
 // Whether a worker has only received its own references, and has marked just their objects. Each
-// object that's due is either queued or scanned, and no other is.
-pub spec fn agrees_with_logs(marker: Worker, stripes: Stripes) -> Bool {
+// object that's due is either queued or scanned, and no other is. A crew of all the workers has one
+// queue for them, which is `shared`.
+pub spec fn agrees_with_logs(marker: Worker, stripes: Stripes, shared: [Address]) -> Bool {
   are_for(marker.number, marker.received, stripes)
     and (every bit: u32 {
       marker.marks.has(bit) == reaches_bit(marker.received, bit, stripes)
     })
     and every object: Address {
-      marker.unscanned.count_of(object) + marker.scanned.count_of(object)
+      marker.unscanned.count_of(object)
+          + (if is_for(marker.number, object, stripes) { shared.count_of(object) } else { 0 })
+          + marker.scanned.count_of(object)
         == due(marker.received, stripes).count_of(object)
     }
 }
@@ -72,7 +75,11 @@ pub spec fn are_sorted(batches: [Batch], stripes: Stripes) -> Bool {
 }
 
 pub spec fn is_sound(marker: Worker, stripes: Stripes) -> Bool {
-  agrees_with_logs(marker, stripes)
+  is_sound_with(marker, stripes, [])
+}
+
+pub spec fn is_sound_with(marker: Worker, stripes: Stripes, shared: [Address]) -> Bool {
+  agrees_with_logs(marker, stripes, shared)
     and are_sorted(marker.outboxes, stripes)
     and every batch in marker.inbox { are_for(marker.number, batch, stripes) }
 }
@@ -119,6 +126,16 @@ pub spec fn balance(target: Reference, holder: Worker, words: [u32]) -> Int {
 pub spec fn keeps_balance(before: Worker, after: Worker, words: [u32]) -> Bool {
   every target: Reference {
     target == null or balance(target, after, words) == balance(target, before, words)
+  }
+}
+
+pub spec fn total_balance(target: Reference, workers: [Worker], words: [u32]) -> Int {
+  workers.sum(holder => balance(target, holder, words))
+}
+
+pub spec fn keep_balance(before: [Worker], after: [Worker], words: [u32]) -> Bool {
+  every target: Reference {
+    target == null or total_balance(target, after, words) == total_balance(target, before, words)
   }
 }
 

@@ -57,7 +57,7 @@ pub unique type Worker {
 }
 
 internal fn Worker.new(number: Size, stripes: Stripes) -> Worker {
-  claim agrees_with_logs(result, stripes)
+  claim is_sound(result, stripes)
 
   Worker {
     number,
@@ -333,10 +333,10 @@ fn Worker.deliver(edit self, fields: [Reference], stripes: Stripes) {
 // Marks a batch's objects. An object is queued for scanning only as its bit is first set, and so
 // only once. A leaf has nothing to scan, so it's just counted.
 simd fn Worker.mark(edit self, batch: [Reference], stripes: Stripes) {
-  spec is_valid = agrees_with_logs(old self, stripes) and are_for(old @number, batch, stripes)
+  spec is_valid = agrees_with_logs(old self, stripes, []) and are_for(old @number, batch, stripes)
 
   claim @received == old @received + batch
-  claim if is_valid { agrees_with_logs(self, stripes) }
+  claim if is_valid { agrees_with_logs(self, stripes, []) }
 
   owner = u32(@number)
   var keys = batch.map(target => stripes.mark_bit_for(owner, address_of(target, stripes.heap_size)))
