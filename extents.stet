@@ -16,6 +16,15 @@ pub spec fn is_start(blocks: [u64], word: Int) -> Bool {
   goes_on(blocks, word) and not goes_on(blocks, word - 1)
 }
 
+// The first word of the object that a word is in. A free word is its own start.
+pub spec fn start_of(blocks: [u64], word: Int) -> Int {
+  decreases max(word, 0)
+  claim min(word, 0) <= result <= word and not goes_on(blocks, result - 1)
+  claim every earlier in result..word { goes_on(blocks, earlier) }
+
+  if goes_on(blocks, word - 1) { start_of(blocks, word - 1) } else { word }
+}
+
 // Returns the extents of an empty heap. The last block always has a bit that's past the heap's end.
 pub fn Extents.new(heap_size: u32) -> Extents {
   Extents { blocks: List.filled(Int(heap_size) / 64 + 1, 0) }

@@ -1,6 +1,9 @@
 // The sweep phase. Each stripe drops the extents of its unmarked objects, 64 words at a time, and
 // then the gaps that are left become the free lists.
+part proofs/sweep
+
 import parallel
+import ./extents { goes_on, is_start, start_of }
 import ./free_lists { Address }
 import ./gaps
 import ./heap { Heap, Population }
@@ -15,7 +18,7 @@ type SweptStripe {
 // Frees each object that isn't marked, and returns the survivors in each worker's stripes.
 pub fn sweep(edit target: Heap, stripes: Stripes, workers: [Worker]) -> List<Population> {
   var swept = List.filled(stripes.count(), SweptStripe {})
-  edit blocks = target.extents.blocks[..]
+  edit blocks = target.extents.blocks[..Int(stripes.heap_size).ceil_div(64)]
   blocks_per_stripe = stripes.size() / 64
   parallel.each_index(swept.size, stripe => {
     marks = workers[stripes.owner(stripe)].marks_in(stripe, stripes)
@@ -41,32 +44,73 @@ pub fn sweep(edit target: Heap, stripes: Stripes, workers: [Worker]) -> List<Pop
   shares
 }
 
+spec fn has_mark(marks: [u32], word: Int) -> Bool {
+  0 <= word < 64 * marks.size and has_bit32(marks[word / 64], word % 64 / 2)
+}
+
+// Whether an object starts in the pair of words that has this one.
+spec fn has_start_in_pair(blocks: [u64], word: Int) -> Bool {
+  is_start(blocks, word / 2 * 2) or is_start(blocks, word / 2 * 2 + 1)
+}
+
+spec fn marks_only_starts(marks: [u32], blocks: [u64]) -> Bool {
+  every word in 0..64 * marks.size { not has_mark(marks, word) or has_start_in_pair(blocks, word) }
+}
+
+spec fn keeps_marked(before: [u64], marks: [u32], after: [u64]) -> Bool {
+  every word in 0..64 * marks.size {
+    goes_on(after, word) == (goes_on(before, word) and has_mark(marks, start_of(before, word)))
+  }
+}
+
 // Clears a stripe's extents, apart from those of the marked objects that start in it.
-simd fn keep_marked(edit extents: [u64], marks: [u32], stripe_start: Size) -> SweptStripe {
+simd fn keep_marked(edit blocks: [u64], marks: [u32], stripe_start: Size) -> SweptStripe {
+  spec is_valid = marks_only_starts(marks, old blocks)
+  spec last_word = 64 * marks.size - 1
+
+  require marks.size == blocks.size
+  claim if is_valid { keeps_marked(old blocks, marks, blocks) }
+  claim if is_valid {
+    match result.overhanging {
+      some(object) =>
+        goes_on(blocks, last_word) and object == stripe_start + start_of(old blocks, last_word)
+      none => not goes_on(blocks, last_word)
+    }
+  }
+
   // Memory that has never been used takes no room until it's written to.
   if marks.all(block => block == 0) {
-    if extents.any(block => block != 0) { extents.fill(0) }
+    if blocks.any(block => block != 0) { blocks.fill(0) }
     return SweptStripe {}
   }
 
   var survivors = Population {}, carry: u64 = 0
   for i, pairs in marks.map(block => spread(block)) {
+    invariant every later in i..blocks.size { blocks[later] == (old blocks)[later] }
+    invariant carry == u64(goes_on(blocks, 64 * i - 1))
+    invariant if is_valid { follows_marks(64 * i, old blocks, marks, blocks) }
+
+    spec before = blocks
+
     // An object starts at the first word of its pair, unless that ends another or is free.
-    starts = pairs +% (pairs & ~extents[i])
+    starts = pairs +% (pairs & ~blocks[i])
 
     // Adding an object's first bit carries through the rest of its ones, and into its last word. So
     // the bits that change are the words of the marked objects.
-    live = (extents[i] +% starts +% carry) ^ extents[i]
-    extents[i] &= live
-    carry = extents[i] >> 63
+    live = (blocks[i] +% starts +% carry) ^ blocks[i]
+    blocks[i] &= live
+    proof if is_valid { sweeps_block(i, old blocks, marks, before, blocks, carry) }
+    carry = blocks[i] >> 63
     survivors.objects += starts.count_ones()
     survivors.words += live.count_ones()
   }
 
+  proof if is_valid { follows_to_starts(old blocks, marks, blocks) }
   if carry == 0 { return SweptStripe { survivors } }
   last = marks.find_last_where(block => block != 0) else panic("a carry starts at a mark")
   pair = 2 * (marks[last].bit_width() - 1)
-  start = pair + Int((extents[last] >> pair) & 1 == 0)
+  start = pair + Int((blocks[last] >> pair) & 1 == 0)
+  proof if is_valid { last_mark_overhangs(old blocks, marks, blocks, last, pair) }
   SweptStripe { survivors, overhanging: Address(stripe_start + 64 * last + start) }
 }
 
