@@ -75,6 +75,18 @@ fn Span.position(self, index: Int) -> Int fails BadAccess {
   @start + index
 }
 
+// Whether the objects are all inside the heap, and each one's extent ends where its header says.
+pub spec fn agrees_with_headers(blocks: [u64], words: [u32]) -> Bool {
+  every word in 0..64 * blocks.size {
+    if extents.goes_on(blocks, word) {
+      object = extents.start_of(blocks, word)
+      word + 1 < words.size
+        and extents.goes_on(blocks, word + 1)
+          == (word + 2 < object + header_size + words[object] + words[object + 1])
+    }
+  }
+}
+
 // Whether a reference to this address would be flagged as it's stored.
 spec fn Heap.would_flag(self, address: Address) -> Bool {
   @new_objects.has_leaf(address, @words.size)

@@ -15,33 +15,135 @@ type SweptStripe {
   overhanging: Address? = none,           // The last survivor, if it goes on into the next stripe.
 }
 
+// Whether the owner of a word's stripe has set its mark bit.
+pub spec fn is_marked(word: Int, stripes: Stripes, workers: [Worker]) -> Bool {
+  opaque
+
+  0 <= word < 1 << 32
+    and workers.get(stripes.owner_of(Address(word))) is some(owner)
+    and owner.marks.has(stripes.mark_bit(Address(word)))
+}
+
+pub spec fn marks_only_objects(blocks: [u64], stripes: Stripes, workers: [Worker]) -> Bool {
+  every word in 0..64 * blocks.size {
+    not is_marked(word, stripes, workers) or has_start_in_pair(blocks, word)
+  }
+}
+
+// Whether a word's bit is set, and is part of a marked object's extent.
+spec fn survives(word: Int, blocks: [u64], stripes: Stripes, workers: [Worker]) -> Bool {
+  goes_on(blocks, word) and is_marked(start_of(blocks, word), stripes, workers)
+}
+
+// What the sweep relies on.
+pub spec fn can_sweep(target: Heap, stripes: Stripes, workers: [Worker]) -> Bool {
+  stripes.heap_size == target.words.size
+    and heap.agrees_with_headers(target.extents.blocks, target.words)
+    and marks_only_objects(target.extents.blocks, stripes, workers)
+}
+
+// Whether each marked object has kept its whole extent, and nothing else is left.
+pub spec fn is_swept(before: [u64], after: [u64], stripes: Stripes, workers: [Worker]) -> Bool {
+  after.size == before.size and every word in 0..64 * before.size {
+    goes_on(after, word) == survives(word, before, stripes, workers)
+  }
+}
+
 // Frees each object that isn't marked, and returns the survivors in each worker's stripes.
 pub fn sweep(edit target: Heap, stripes: Stripes, workers: [Worker]) -> List<Population> {
-  var swept = List.filled(stripes.count(), SweptStripe {})
-  edit blocks = target.extents.blocks[..Int(stripes.heap_size).ceil_div(64)]
-  blocks_per_stripe = stripes.size() / 64
-  parallel.each_index(swept.size, stripe => {
-    marks = workers[stripes.owner(stripe)].marks_in(stripe, stripes)
-    edit own = blocks.chunk_up_to(stripe, blocks_per_stripe)
-    swept[stripe] = keep_marked(edit own, marks, stripe * stripes.size())
-  })
+  spec is_valid = can_sweep(old target, stripes, workers)
+  spec first = (old target).extents.blocks
+
+  claim target.words == (old target).words
+  claim if is_valid { is_swept(first, target.extents.blocks, stripes, workers) }
+  claim if is_valid {
+    every object: Address {
+      target.has(object) == ((old target).has(object) and is_marked(object, stripes, workers))
+    }
+  }
+
+  swept = sweep_stripes(edit target.extents.blocks, stripes, workers)
 
   // A stripe can't tell whether an object that came in from another survives, so it dropped it.
   var shares = List.filled(stripes.workers, Population {})
   for number, stripe in swept {
+    invariant if is_valid {
+      is_mended_below(number * stripes.size(), first, target.extents.blocks, stripes, workers)
+    }
+
     edit share = shares[stripes.owner(number)]
     share = Population.total([share, stripe.survivors])
+    spec before = target.extents.blocks
     if stripe.overhanging is some(object) {
       stripe_end = (number + 1) * stripes.size()
       object_end = heap.data_of(target.words, object).end
       target.extents.add(stripe_end, object_end)
       share.words += object_end - stripe_end
+      proof if is_valid { header_gives_end(first, target.words, object, object_end) }
+      proof if is_valid {
+        mends_stripe(number, object_end, first, before, target.extents.blocks, stripes, workers)
+      }
+    } else {
+      proof if is_valid {
+        mends_stripe(number, 0, first, before, before, stripes, workers)
+      }
     }
   }
 
+  prove if is_valid { is_swept(first, target.extents.blocks, stripes, workers) }
   gaps.rebuild(edit target.free, target.extents, stripes.heap_size)
   target.population = Population.total(shares)
   shares
+}
+
+// Sweeps each stripe by itself, on several threads.
+fn sweep_stripes(edit blocks: [u64], stripes: Stripes, workers: [Worker]) -> List<SweptStripe> {
+  spec is_valid =
+    is_inside(old blocks, stripes.heap_size) and marks_only_objects(old blocks, stripes, workers)
+
+  claim result.size * stripes.size() >= stripes.heap_size
+  claim if is_valid { is_mended_below(0, old blocks, blocks, stripes, workers) }
+  claim if is_valid {
+    lists_overhangs(result.size, result, old blocks, stripes, workers)
+  }
+
+  var swept = List.filled(stripes.count(), SweptStripe {})
+  spec first = blocks
+  edit in_heap = blocks[..Int(stripes.heap_size).ceil_div(64)]
+  blocks_per_stripe = stripes.size() / 64
+  proof stripes_cover_heap(stripes)
+  parallel.each_index(swept.size, stripe => {
+    invariant every later in stripe * blocks_per_stripe..in_heap.size {
+      in_heap[later] == first[later]
+    }
+
+    invariant if is_valid { lists_overhangs(stripe, swept, first, stripes, workers) }
+    invariant if is_valid {
+      every word in 0..stripe * stripes.size() {
+        goes_on(in_heap, word) == survives_in_stripe(word, first, stripes, workers)
+      }
+    }
+
+    marks = workers[stripes.owner(stripe)].marks_in(stripe, stripes)
+    edit own = in_heap.chunk_up_to(stripe, blocks_per_stripe)
+    spec unswept = own
+    swept[stripe] = keep_marked(edit own, marks, stripe * stripes.size())
+    proof finds_marks(stripe, marks, stripes, workers)
+    proof if is_valid {
+      sweeps_stripe(
+        stripe,
+        stripe * blocks_per_stripe,
+        first,
+        unswept,
+        marks,
+        own,
+        stripes,
+        workers,
+      )
+    }
+  })
+
+  swept
 }
 
 spec fn has_mark(marks: [u32], word: Int) -> Bool {

@@ -131,3 +131,216 @@ proof fn has_highest_bit(block: u32) {
   claim has_bit32(block, block.bit_width() - 1)
   claim every k in 0..32 { k < block.bit_width() or not has_bit32(block, k) }
 }
+
+spec fn is_inside(blocks: [u64], heap_size: Int) -> Bool {
+  every word in 0..64 * blocks.size { word + 1 < heap_size or not goes_on(blocks, word) }
+}
+
+spec fn stripe_start(word: Int, stripes: Stripes) -> Int {
+  opaque
+
+  word / stripes.size() * stripes.size()
+}
+
+proof fn places_words(stripe: Int, stripes: Stripes) {
+  require stripe >= 0
+
+  spec start = stripe * stripes.size()
+
+  claim every word in 0..start + stripes.size() {
+    if word < start {
+      stripe_start(word, stripes) <= start
+    } else {
+      stripe_start(word, stripes) == start
+    }
+  } by {
+    if word >= start { index_splits(stripe, word - start, stripes.size()) }
+  }
+}
+
+proof fn stripes_cover_heap(stripes: Stripes) {
+  claim stripes.size() >= 64 and stripes.size() % 64 == 0 by { cases stripes.bits }
+  claim stripes.heap_size <= stripes.count() * stripes.size() <= 1 << 32 by { cases stripes.bits }
+}
+
+// A stripe's part of its owner's bitmap has the bits of its words, in order.
+proof fn finds_marks(stripe: Int, marks: [u32], stripes: Stripes, workers: [Worker]) {
+  require 0 <= stripe < stripes.count(), stripe < 1 << 26, stripes.owner(stripe) < workers.size
+  require marks == workers[stripes.owner(stripe)].marks.blocks.chunk_up_to(
+    stripes.rank(stripe),
+    stripes.size() / 64,
+  )
+  claim every offset in 0..64 * marks.size {
+    has_mark(marks, offset) == is_marked(stripe * stripes.size() + offset, stripes, workers)
+  } by {
+    stripes_cover_heap(stripes)
+    finds_mark_bit(stripe, offset, stripes)
+    unfold is_marked(stripe * stripes.size() + offset, stripes, workers)
+  }
+}
+
+proof fn finds_mark_bit(stripe: Int, offset: Int, stripes: Stripes) {
+  require 0 <= stripe < stripes.count(), stripe < 1 << 26, 0 <= offset < stripes.size()
+
+  spec word = stripe * stripes.size() + offset
+
+  claim 0 <= word < 1 << 32 and stripes.stripe_of(Address(word)) == stripe by { cases stripes.bits }
+  claim stripes.mark_bit(Address(word))
+      == 32 * (stripes.rank(stripe) * (stripes.size() / 64)) + offset / 2 by {
+    cases stripes.bits
+  }
+}
+
+spec fn survives_in_stripe(word: Int, blocks: [u64], stripes: Stripes, workers: [Worker]) -> Bool {
+  survives(word, blocks, stripes, workers) and start_of(blocks, word) >= stripe_start(word, stripes)
+}
+
+spec fn lists_overhangs(
+  count: Int,
+  swept: [SweptStripe],
+  blocks: [u64],
+  stripes: Stripes,
+  workers: [Worker],
+) -> Bool {
+  count <= swept.size and every number in 0..count {
+    last = (number + 1) * stripes.size() - 1
+    match swept[number].overhanging {
+      some(object) =>
+        survives_in_stripe(last, blocks, stripes, workers) and object == start_of(blocks, last)
+      none => not survives_in_stripe(last, blocks, stripes, workers)
+    }
+  }
+}
+
+// Seen by itself, a stripe takes an object that comes in for one that starts at its first word.
+proof fn starts_in_part(word: Int, blocks: [u64], from: Int, part: [u64]) {
+  require 0 <= from <= blocks.size - part.size, part == blocks[from..from + part.size]
+  require 0 <= word < 64 * part.size
+  claim goes_on(part, word) == goes_on(blocks, 64 * from + word)
+  claim start_of(part, word) == max(start_of(blocks, 64 * from + word) - 64 * from, 0)
+
+  if word > 0 { starts_in_part(word - 1, blocks, from, part) }
+}
+
+// This puts what `keep_marked` claims in terms of the whole heap.
+proof fn sweeps_stripe(
+  stripe: Int,
+  from: Int,
+  blocks: [u64],
+  before: [u64],
+  marks: [u32],
+  after: [u64],
+  stripes: Stripes,
+  workers: [Worker],
+) {
+  spec start = 64 * from
+  spec end = start + stripes.size()
+
+  require stripe >= 0,
+    start == stripe * stripes.size(),
+    before.size == marks.size,
+    after.size == marks.size
+  require 0 <= from <= blocks.size - before.size, before == blocks[from..from + before.size]
+  require min(end, stripes.heap_size) <= start + 64 * marks.size <= end
+  require is_inside(blocks, stripes.heap_size), marks_only_objects(blocks, stripes, workers)
+  require every offset in 0..64 * marks.size {
+    has_mark(marks, offset) == is_marked(start + offset, stripes, workers)
+  }
+
+  claim marks_only_starts(marks, before)
+  claim if keeps_marked(before, marks, after) {
+    every word in start..end {
+      goes_on(after, word - start) == survives_in_stripe(word, blocks, stripes, workers)
+        and (not goes_on(after, word - start)
+          or start_of(blocks, word) == start + start_of(before, word - start))
+    }
+  }
+
+  claim start + 64 * marks.size == end or not goes_on(before, 64 * marks.size - 1)
+
+  places_words(stripe, stripes)
+  prove every offset in 0..64 * marks.size {
+    goes_on(before, offset) == goes_on(blocks, start + offset)
+      and start_of(before, offset) == max(start_of(blocks, start + offset) - start, 0)
+  } by {
+    starts_in_part(offset, blocks, from, before)
+  }
+
+  prove every offset in 0..64 * marks.size {
+    not has_mark(marks, offset) or has_start_in_pair(before, offset)
+  } by {
+    prove has_start_in_pair(blocks, start + offset)
+  }
+
+  // That first word isn't marked, since no object starts in its pair.
+  prove if has_mark(marks, 0) { has_start_in_pair(blocks, start) }
+}
+
+// Whether the survivors that start below `end` are whole, and the others stop at their stripe's
+// end.
+spec fn is_mended_below(
+  end: Int,
+  first: [u64],
+  blocks: [u64],
+  stripes: Stripes,
+  workers: [Worker],
+) -> Bool {
+  blocks.size == first.size and every word in 0..64 * first.size {
+    goes_on(blocks, word)
+      == if start_of(first, word) < end {
+        survives(word, first, stripes, workers)
+      } else {
+        survives_in_stripe(word, first, stripes, workers)
+      }
+  }
+}
+
+// Whether the bits that belong to an object are just those from its start to its last word but one.
+spec fn ends_at(blocks: [u64], object: Int, end: Int) -> Bool {
+  every word in object..64 * blocks.size {
+    (goes_on(blocks, word) and start_of(blocks, word) == object) == (word < end - 1)
+  }
+}
+
+proof fn header_gives_end(blocks: [u64], words: [u32], object: Int, end: Int) {
+  require heap.agrees_with_headers(blocks, words), is_start(blocks, object), object + 1 < words.size
+  require end == object + heap.header_size + words[object] + words[object + 1]
+  claim ends_at(blocks, object, end)
+
+  prove every word in object..64 * blocks.size {
+    (goes_on(blocks, word) and start_of(blocks, word) == object) == (word < end - 1)
+  }
+}
+
+proof fn mends_stripe(
+  stripe: Int,
+  object_end: Int,
+  first: [u64],
+  before: [u64],
+  after: [u64],
+  stripes: Stripes,
+  workers: [Worker],
+) {
+  spec start = stripe * stripes.size()
+  spec end = (stripe + 1) * stripes.size()
+
+  require stripe >= 0, is_mended_below(start, first, before, stripes, workers)
+  require if survives_in_stripe(end - 1, first, stripes, workers) {
+    ends_at(first, start_of(first, end - 1), object_end)
+  } else {
+    object_end == 0
+  }
+
+  require after.size == before.size and every word in 0..64 * after.size {
+    goes_on(after, word) == (goes_on(before, word) or end <= word < object_end - 1)
+  }
+
+  claim is_mended_below(end, first, after, stripes, workers)
+
+  places_words(stripe, stripes)
+  prove every word in end..64 * first.size {
+    if start_of(first, word) < end {
+      goes_on(first, end - 1) and start_of(first, word) == start_of(first, end - 1)
+    }
+  }
+}
