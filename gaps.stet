@@ -32,6 +32,13 @@ pub fn rebuild(edit free: FreeLists, used: Extents, heap_size: u32, piece_size: 
   })
 }
 
+// Returns what `rebuild` would leave. It's for claims, which can't call a function that edits.
+pub fn rebuilt(free: FreeLists, used: Extents, heap_size: u32) -> FreeLists {
+  var lists = copy free
+  rebuild(edit lists, used, heap_size)
+  lists
+}
+
 // Returns the gaps that start in the blocks from `start` up to `end`.
 fn find_gaps(used: Extents, heap_size: u32, start: Size, end: Size) -> Gaps {
   var edges = find_edges(used, start, end)
