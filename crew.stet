@@ -3,9 +3,11 @@
 // But at the end of marking there may be nothing left but a linked list, which changes owner at
 // nearly every step and would need a turn for each. So when there's very little to do, one thread
 // takes all the workers, and has each mark and scan its own objects as the list reaches them.
+part proofs/crew
+
 import ./fingerprint { Fingerprint }
 import ./free_lists { Address }
-import ./ledger { is_sound, keep_balance, total_balance }
+import ./ledger { is_sound, keep_balance, stay_confined, total_balance }
 import ./references { Reference, address_of, is_leaf, null }
 import ./routing
 import ./stripes { Stripes }
@@ -29,21 +31,18 @@ internal spec fn Crew.is_sound(self, stripes: Stripes) -> Bool {
   }
 }
 
-// Whether all the workers are in order and sound, while they share a queue.
-spec fn are_sound(workers: [Worker], stripes: Stripes, waiting: [Address]) -> Bool {
-  (every place, member in workers {
-    member.number == place and ledger.is_sound_with(member, stripes, waiting)
-  }) and every object in waiting { object != null and not is_leaf(object, stripes.heap_size) }
-}
-
 internal fn Crew.run_turn(edit self, words: [u32], stripes: Stripes, turn_size: Size) {
+  // These are the claims of one worker's turn, for the crew as a whole.
+  claim @workers.size == old @workers.size
   claim if (old self).is_sound(stripes) { @is_sound(stripes) }
   claim keep_balance(old @workers, @workers, words)
+  claim if (old self).is_sound(stripes) { stay_confined(old @workers, @workers, words) }
 
   if edit @tracker is some(tracker) {
     follow_lists(edit @workers, edit tracker, words, stripes, turn_size)
   } else {
     @workers[0].run_turn(words, stripes, turn_size)
+    proof ledger.each_is_confined(old @workers, 0, words)
   }
 }
 
@@ -59,6 +58,7 @@ fn follow_lists(
 
   claim if was_sound { are_sound(workers, stripes, []) }
   claim keep_balance(old workers, workers, words)
+  claim if was_sound { stay_confined(old workers, workers, words) }
 
   var waiting = pool_queues(edit workers, stripes)
   max_waiting = 2 * narrow_limit(turn_size)
@@ -66,6 +66,11 @@ fn follow_lists(
   while work_left > 0 and waiting.size <= max_waiting and waiting.pop_front() is some(object) {
     invariant if was_sound { are_sound(workers, stripes, waiting.items()) }
     invariant keep_balance(old workers, workers, words)
+    invariant if was_sound { stay_confined(old workers, workers, words) }
+
+    proof if was_sound and stripes.owner_of(object) < workers.size {
+      first_is_live(object, waiting.items(), old workers, workers, words, stripes)
+    }
 
     if tracker.visit(object) is some(later) {
       worker.prefetch_object(words, later)
@@ -78,6 +83,7 @@ fn follow_lists(
     work_left -= owner.effort.count_scan(1, fields.size)
     for _done, target in fields {
       invariant if was_sound { are_sound(workers, stripes, waiting.items()) }
+      invariant if was_sound { stay_confined(old workers, workers, words) }
       invariant every each: Reference {
         each == null
           or total_balance(each, workers, words) + fields[_done..].count_of(each)
@@ -101,6 +107,7 @@ fn pool_queues(edit workers: [Worker], stripes: Stripes) -> Deque<Address> {
   spec was_sound = are_sound(old workers, stripes, [])
 
   claim if was_sound { are_sound(workers, stripes, result.items()) }
+  claim scan_nothing(old workers, workers)
   claim every words: List<u32> { keep_balance(old workers, workers, words) }
 
   var waiting = Deque<Address>()
@@ -137,6 +144,7 @@ inline fn pass_to_owner(
   stripes: Stripes,
 ) -> Bool {
   proved require target != null
+  claim scan_nothing(old workers, workers)
   claim if are_sound(old workers, stripes, (old waiting).items()) {
     are_sound(workers, stripes, waiting.items())
   }
@@ -157,6 +165,7 @@ fn return_queues(edit workers: [Worker], waiting: Deque<Address>, stripes: Strip
   spec was_sound = are_sound(old workers, stripes, waiting.items())
 
   claim if was_sound { are_sound(workers, stripes, []) }
+  claim scan_nothing(old workers, workers)
   claim every words: List<u32> { keep_balance(old workers, workers, words) }
 
   for i in 0..waiting.size {

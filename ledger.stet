@@ -139,6 +139,94 @@ pub spec fn keep_balance(before: [Worker], after: [Worker], words: [u32]) -> Boo
   }
 }
 
+// Whether no field leads out of this set. What the roots lead to is in any such set that has them.
+pub spec fn is_closed(live: [Reference], words: [u32]) -> Bool {
+  every object in live {
+    every target in fields_at(words, object) { target == null or live.has(target) }
+  }
+}
+
+pub spec fn has_only_scanned(live: [Reference], scanner: Worker) -> Bool {
+  every object in scanner.scanned { live.has(object) }
+}
+
+// Whether a worker has never scanned anything outside a closed set, and has no reference to any.
+pub spec fn is_confined(live: [Reference], holder: Worker, words: [u32]) -> Bool {
+  is_closed(live, words) and has_only_scanned(live, holder) and every target: Reference {
+    target == null or live.has(target) or balance(target, holder, words) == 0
+  }
+}
+
+pub spec fn are_confined(live: [Reference], workers: [Worker], words: [u32]) -> Bool {
+  is_closed(live, words)
+    and (every member in workers { has_only_scanned(live, member) })
+    and every target: Reference {
+      target == null or live.has(target) or total_balance(target, workers, words) == 0
+    }
+}
+
+pub spec fn stay_confined(before: [Worker], after: [Worker], words: [u32]) -> Bool {
+  every live: List<Reference> {
+    if are_confined(live, before, words) {
+      every member in after { has_only_scanned(live, member) }
+    }
+  }
+}
+
+// What a turn claims, and so each part of one that scans.
+pub spec fn is_progress(before: Worker, after: Worker, words: [u32], stripes: Stripes) -> Bool {
+  keeps_balance(before, after, words)
+    and if is_sound(before, stripes) {
+      is_sound(after, stripes) and every live: List<Reference> {
+        if is_confined(live, before, words) { has_only_scanned(live, after) }
+      }
+    }
+}
+
+pub proof fn is_never_found(live: [Reference], holder: Worker, target: Reference, words: [u32]) {
+  require is_closed(live, words),
+    has_only_scanned(live, holder),
+    target != null,
+    not live.has(target)
+  claim balance(target, holder, words) >= holder.received.count_of(target)
+
+  prove every object in holder.scanned { fields_at(words, object).count_of(target) == 0 }
+  prove in_fields(target, holder.scanned, words) == 0
+}
+
+// No balance outside the set is negative, so if their total is 0, each of them is.
+pub proof fn each_is_confined(workers: [Worker], place: Int, words: [u32]) {
+  require 0 <= place < workers.size
+  claim every live: List<Reference> {
+    if are_confined(live, workers, words) { is_confined(live, workers[place], words) }
+  } by {
+    prove every target: Reference {
+      target == null or live.has(target) or balance(target, workers[place], words) == 0
+    } by {
+      prove every member in workers { balance(target, member, words) >= 0 } by {
+        is_never_found(live, member, target, words)
+      }
+    }
+  }
+}
+
+// Whatever is queued was received, so it's in any set that the worker is confined to.
+pub proof fn queue_is_live(before: Worker, after: Worker, words: [u32], stripes: Stripes) {
+  require is_progress(before, after, words, stripes)
+  claim every live: List<Reference> {
+    if is_sound(before, stripes) and is_confined(live, before, words) {
+      every object in after.unscanned { live.has(object) }
+    }
+  } by {
+    each_is_due_once(after.received, stripes)
+    prove every object in after.unscanned { live.has(object) } by {
+      prove due(after.received, stripes).count_of(object) > 0
+      prove after.received.has(object)
+      is_never_found(live, after, object, words)
+    }
+  }
+}
+
 // Routing adds one copy of each reference, to its owner's batch.
 pub proof fn routes_each_once(
   fields: [Reference],

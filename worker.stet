@@ -6,8 +6,8 @@ import ./bitmap { Bitmap }
 import ./free_lists { Address }
 import ./heap { Span }
 import ./ledger {
-  agrees_with_logs, are_for, balance, bit_of, fields_at, in_batches, in_spans, is_sound,
-  keeps_balance,
+  agrees_with_logs, are_for, balance, bit_of, fields_at, in_batches, in_spans, is_progress,
+  is_sound, keeps_balance,
 }
 import ./picking
 import ./references { Reference, address_of, is_leaf, null }
@@ -77,6 +77,9 @@ internal fn Worker.run_turn(edit self, words: [u32], stripes: Stripes, turn_size
   // Each reference in what it scans is passed on exactly once.
   claim keeps_balance(old self, self, words)
 
+  // It only scans what its references lead to.
+  claim is_progress(old self, self, words, stripes)
+
   @start_turn(stripes)
   if @slice.take() is some(slice) {
     @deliver(words[slice.start..slice.end], stripes)
@@ -86,8 +89,7 @@ internal fn Worker.run_turn(edit self, words: [u32], stripes: Stripes, turn_size
 
   var work_left = turn_size
   while work_left > 0 and not @unscanned.is_empty() {
-    invariant if is_sound(old self, stripes) { is_sound(self, stripes) }
-    invariant keeps_balance(old self, self, words)
+    invariant is_progress(old self, self, words, stripes)
 
     work_left -= if @unscanned.size < min_group_size or work_left < min_group_size {
       @scan_singly(words, stripes, work_left, turn_size)
@@ -152,9 +154,9 @@ fn Worker.scan_group(
   budget: Int,
   max_fields: Int,
 ) -> Int {
-  claim if is_sound(old self, stripes) { is_sound(self, stripes) }
-  claim keeps_balance(old self, self, words)
+  claim is_progress(old self, self, words, stripes)
 
+  proof ledger.queue_is_live(self, self, words, stripes)
   group = @unscanned.last_items(min(group_size, budget))
   var (found, large) = copy_few_fields(words, group, max_fields)
   var object_count = group.size - large.size
@@ -165,6 +167,10 @@ fn Worker.scan_group(
 
   // Those that don't fit in the budget wait for a later group.
   while found.size < budget and large.pop() is some(object) {
+    invariant every each in @scanned + large {
+      (old @scanned).has(each) or (old @unscanned).has(each)
+    }
+
     invariant every each: Address {
       @unscanned.count_of(each) + large.count_of(each) + @scanned.count_of(each)
         == (old @unscanned).count_of(each) + (old @scanned).count_of(each)
@@ -193,14 +199,14 @@ fn Worker.scan_singly(
   budget: Int,
   max_fields: Int,
 ) -> Int {
-  claim if is_sound(old self, stripes) { is_sound(self, stripes) }
-  claim keeps_balance(old self, self, words)
+  claim is_progress(old self, self, words, stripes)
 
   var object_count = 0, field_count = 0
-  while @unscanned.pop() is some(object) {
-    invariant if is_sound(old self, stripes) { is_sound(self, stripes) }
-    invariant keeps_balance(old self, self, words)
+  while @unscanned.last() is some(object) {
+    invariant is_progress(old self, self, words, stripes)
 
+    proof ledger.queue_is_live(old self, self, words, stripes)
+    _ = @unscanned.pop()
     @scanned = proof_only(@scanned + [object])
     fields = fields_to_scan(words, object, max_fields, edit @long_arrays)
     for _done, target in fields {
