@@ -4,10 +4,14 @@
 // A worker is moved out for each turn, so no two threads can have the same one. When it comes back,
 // all of its batches are posted, full or not. So a batch can only be half filled while its worker
 // is out, and one look under the lock shows whether marking has finished.
+part proofs/exchange
+
 import ./crew { Crew }
 import ./fingerprint { Fingerprint }
 import ./free_lists { Address }
 import ./heap { Span }
+import ./ledger { balance, in_batches, in_span, in_spans, total_balance }
+import ./references { Reference, null }
 import ./routing { Batch }
 import ./stripes { Stripes }
 import ./trail { Tracker, Trail }
@@ -98,9 +102,12 @@ internal fn Exchange.new(
   collection: Fingerprint = Fingerprint.new(),
 ) -> Exchange {
   require slice_size > 0
+  claim result.holds_only_roots(roots, stripes)
 
   var batches = List<Batch>.filled(stripes.workers, [])
+  spec empty = batches
   routing.route(roots, stripes, edit batches)
+  proof ledger.routes_each_once(roots, stripes, empty, batches)
 
   var exchange = Exchange {
     resting: List.filled_by(stripes.workers, number => some(Worker.new(number, stripes))),
@@ -112,7 +119,19 @@ internal fn Exchange.new(
     tickets: List.filled(stripes.workers, collection),
   }
 
+  spec (routed, unposted) = (batches, exchange.mailboxes)
   post(edit batches, edit exchange.mailboxes)
+  proof posts_each_once(routed, unposted, exchange.mailboxes)
+  prove every target: Reference {
+    in_batches(target, empty) == 0 and in_mail(target, unposted) == 0
+  }
+
+  prove every words: List<u32> {
+    every target: Reference {
+      exchange.balance(target, words) == in_mail(target, exchange.mailboxes)
+    }
+  }
+
   exchange
 }
 
@@ -137,6 +156,11 @@ pub fn Exchange.check_out(edit self) -> Crew? {
     out.workers.size > 0
       and is_cut_from(old @long_arrays, out.workers[0].slice, @long_arrays)
       and every i in 1..out.workers.size { out.workers[i].slice is none }
+  }
+
+  claim if result is some(out) {
+    is_split(old self, self, out.workers)
+      and (out.tracker is none or every place, member in out.workers { member.number == place })
   }
 
   // They're asked in rotation, so that no mailbox grows for long when there are more workers than
@@ -164,6 +188,7 @@ pub fn Exchange.check_in(edit self, take returning: Crew) {
 
   // Each batch and each long array is posted once, and nothing else is.
   claim are_all_posted(members, old self, self)
+  claim is_split(self, old self, members)
 
   // Only a crew with the ticket that it was given here gets in.
   claim every member in members { (old @tickets)[member.number] == (old returning).ticket }
@@ -173,6 +198,7 @@ pub fn Exchange.check_in(edit self, take returning: Crew) {
     invariant keeps_other_places(members[.._done], old self, self)
     invariant every earlier in members[.._done] { is_back(earlier, old self, self) }
     invariant are_all_posted(members[.._done], old self, self)
+    invariant is_split(self, old self, members[.._done])
 
     if returning.ticket != @tickets[member.number] {
       panic("a worker was checked in to another collection")
@@ -207,9 +233,12 @@ fn Exchange.send_out_all(edit self) -> List<Worker> {
     member.number == number and member.slice is none and has_left(member, old self, self)
   }
 
+  claim is_split(old self, self, result)
+
   var workers = List<Worker>()
   for number in 0..@resting.size {
     invariant every other in number..@resting.size { is_unchanged(other, old self, self) }
+    invariant is_split(old self, self, workers)
 
     workers.push(@send_out(number))
   }
@@ -226,6 +255,7 @@ fn Exchange.send_out(edit self, number: Size) -> Worker {
   claim every other in 0..@resting.size { other == number or is_unchanged(other, old self, self) }
   claim is_cut_from(old @long_arrays, result.slice, @long_arrays)
   claim if (old @long_arrays).size == 0 { result.slice is none and @long_arrays.size == 0 }
+  claim is_split(old self, self, [result])
 
   var ready = @resting[number].take() else panic("the worker is resting")
   swap(edit ready.inbox, edit @mailboxes[number])
@@ -251,7 +281,10 @@ fn Exchange.take_back(edit self, take returning: Worker) {
     }
   }
 
+  claim is_split(self, old self, [old returning])
+
   post(edit returning.outboxes, edit @mailboxes)
+  proof posts_each_once((old returning).outboxes, old @mailboxes, @mailboxes)
   @long_arrays.append(returning.long_arrays.take())
   number = returning.number
   @resting[number] = returning
@@ -273,6 +306,7 @@ pub fn Exchange.is_finished(self) -> Bool {
 // Declares marking finished, and returns the workers in order, and the trail that they laid.
 internal fn Exchange.finish(take self) -> (List<Worker>, Trail) {
   require @is_finished()
+  claim (old self).consists_of(result.0)
 
   var workers = List<Worker>()
   for place in take @resting { workers.push(place else panic("every worker is resting")) }
@@ -322,6 +356,7 @@ spec fn is_posted(batches: [Batch], before: [List<Batch>], after: [List<Batch>])
 fn cut_slice(edit arrays: List<Span>, slice_size: Size) -> Span? {
   claim (result is none) == ((old arrays).size == 0)
   claim is_cut_from(old arrays, result, arrays)
+  claim keeps_references(old arrays, result, arrays)
 
   array = try arrays.pop()
   if array.size() <= slice_size { return array }

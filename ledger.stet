@@ -91,7 +91,7 @@ pub spec fn fields_at(words: [u32], object: Address) -> [Reference] {
 }
 
 pub spec fn words_between(words: [u32], start: Int, end: Int) -> [Reference] {
-  if 0 <= start <= end <= words.size { words[start..end] } else { [] }
+  if 0 <= start <= min(end, words.size) { words[start..min(end, words.size)] } else { [] }
 }
 
 // These count the copies of a reference.

@@ -57,7 +57,10 @@ pub unique type Worker {
 }
 
 internal fn Worker.new(number: Size, stripes: Stripes) -> Worker {
-  claim is_sound(result, stripes)
+  claim is_sound(result, stripes) and result.number == number and result.scanned.size == 0
+  claim every words: List<u32> {
+    every target: Reference { balance(target, result, words) == 0 }
+  }
 
   Worker {
     number,

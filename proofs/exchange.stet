@@ -1,0 +1,107 @@
+// The exchange's part in the ledger: what it holds, and how that changes as workers come and go.
+part of exchange
+
+internal spec fn Exchange.is_sound(self, stripes: Stripes) -> Bool {
+  (every place in @resting {
+    if place is some(resting) { ledger.is_sound(resting, stripes) }
+  }) and is_mail_sorted(@mailboxes, stripes)
+}
+
+spec fn is_mail_sorted(mailboxes: [List<Batch>], stripes: Stripes) -> Bool {
+  every owner, mailbox in mailboxes {
+    every batch in mailbox { ledger.are_for(owner, batch, stripes) }
+  }
+}
+
+internal spec fn Exchange.balance(self, target: Reference, words: [u32]) -> Int {
+  @resting.sum(place => if place is some(resting) { balance(target, resting, words) } else { 0 })
+    + in_mail(target, @mailboxes)
+    + in_spans(target, @long_arrays, words)
+}
+
+spec fn in_mail(target: Reference, mailboxes: [List<Batch>]) -> Int {
+  mailboxes.sum(mailbox => in_batches(target, mailbox))
+}
+
+internal spec fn Exchange.has_only_scanned(self, live: [Reference]) -> Bool {
+  every place in @resting {
+    if place is some(resting) { ledger.has_only_scanned(live, resting) }
+  }
+}
+
+internal spec fn Exchange.worker_count(self) -> Int { @resting.size }
+
+internal spec fn Exchange.number_out(self) -> Int { @resting.count(place => place is none) }
+
+// Whether `rest` and these workers hold, between them, just what `whole` does.
+internal spec fn is_split(whole: Exchange, rest: Exchange, members: [Worker]) -> Bool {
+  rest.worker_count() == whole.worker_count()
+    and rest.number_out() == whole.number_out() + members.size
+    and (every stripes: Stripes {
+      whole.is_sound(stripes)
+        == (rest.is_sound(stripes) and every member in members { ledger.is_sound(member, stripes) })
+    })
+    and (every live: List<Reference> {
+      whole.has_only_scanned(live)
+        == (rest.has_only_scanned(live)
+          and every member in members { ledger.has_only_scanned(live, member) })
+    })
+    and every words: List<u32> {
+      every target: Reference {
+        whole.balance(target, words)
+          == rest.balance(target, words) + total_balance(target, members, words)
+      }
+    }
+}
+
+internal spec fn Exchange.holds_only_roots(self, roots: [Address], stripes: Stripes) -> Bool {
+  @worker_count() == stripes.workers
+    and @number_out() == 0
+    and @is_sound(stripes)
+    and @has_only_scanned([])
+    and every words: List<u32> {
+      every target: Reference {
+        target == null or @balance(target, words) == roots.count_of(target)
+      }
+    }
+}
+
+// Whether it holds these workers, in order, and they and it have nothing left to do.
+internal spec fn Exchange.consists_of(self, workers: [Worker]) -> Bool {
+  workers.size == @resting.size
+    and @long_arrays.size == 0
+    and (every mailbox in @mailboxes { mailbox.size == 0 })
+    and every number, member in workers {
+      identical(@resting[number], some(member))
+        and member.number == number
+        and member.unscanned.size == 0
+        and holds_no_mail(member)
+    }
+}
+
+spec fn keeps_references(before: [Span], slice: Span?, after: [Span]) -> Bool {
+  every words: List<u32> {
+    every target: Reference {
+      in_spans(target, before, words)
+        == in_spans(target, after, words)
+          + if slice is some(cut) { in_span(target, cut, words) } else { 0 }
+    }
+  }
+}
+
+proof fn posts_each_once(batches: [Batch], before: [List<Batch>], after: [List<Batch>]) {
+  require is_posted(batches, before, after)
+  claim every stripes: Stripes {
+    is_mail_sorted(after, stripes)
+      == (is_mail_sorted(before, stripes) and ledger.are_sorted(batches, stripes))
+  }
+
+  claim every target: Reference {
+    in_mail(target, after) == in_mail(target, before) + in_batches(target, batches)
+  } by {
+    prove every end in 0..batches.size + 1 {
+      in_mail(target, after[..end])
+        == in_mail(target, before[..end]) + in_batches(target, batches[..end])
+    }
+  }
+}
