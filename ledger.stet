@@ -188,6 +188,7 @@ pub proof fn is_never_found(live: [Reference], holder: Worker, target: Reference
     has_only_scanned(live, holder),
     target != null,
     not live.has(target)
+  claim in_fields(target, holder.scanned, words) == 0
   claim balance(target, holder, words) >= holder.received.count_of(target)
 
   prove every object in holder.scanned { fields_at(words, object).count_of(target) == 0 }

@@ -10,7 +10,12 @@ import ./trail { Trail }
 import ./worker { Worker }
 
 // What all the threads read while they mark.
-pub type Marking { words: [u32], stripes: Stripes, turn_size: Size, collection: Fingerprint }
+pub type Marking {
+  internal readonly words: [u32],
+  internal readonly stripes: Stripes,
+  turn_size: Size,
+  collection: Fingerprint,
+}
 
 pub fn Marking.worker_count(self) -> Int { @stripes.workers }
 

@@ -109,9 +109,9 @@ pub fn Stripes.words_owned(self, worker: Size) -> Int {
   Int(@heap_size) / round * @size() + in_last_round.clamp(0, @size())
 }
 
-// Only neighbors can have the same mark bit.
+// Only the two words of a pair have the same mark bit.
 pub proof fn no_bit_is_shared(stripes: Stripes, a: Address, b: Address) {
-  claim (Int(a) - Int(b)).abs() < 2
+  claim a / 2 == b / 2
     or stripes.owner_of(a) != stripes.owner_of(b)
     or stripes.mark_bit(a) != stripes.mark_bit(b)
 }

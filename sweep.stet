@@ -154,7 +154,7 @@ spec fn has_mark(marks: [u32], word: Int) -> Bool {
 }
 
 // Whether an object starts in the pair of words that has this one.
-spec fn has_start_in_pair(blocks: [u64], word: Int) -> Bool {
+pub spec fn has_start_in_pair(blocks: [u64], word: Int) -> Bool {
   is_start(blocks, word / 2 * 2) or is_start(blocks, word / 2 * 2 + 1)
 }
 

@@ -105,3 +105,53 @@ proof fn posts_each_once(batches: [Batch], before: [List<Batch>], after: [List<B
     }
   }
 }
+
+internal proof fn owes_nothing(
+  shared: Exchange,
+  live: [Reference],
+  target: Reference,
+  words: [u32],
+) {
+  require ledger.is_closed(live, words),
+    shared.has_only_scanned(live),
+    target != null,
+    not live.has(target)
+  claim shared.balance(target, words) >= 0
+
+  prove every place in shared.resting {
+    if place is some(resting) { balance(target, resting, words) >= 0 }
+  } by {
+    if place is some(holder) { ledger.is_never_found(live, holder, target, words) }
+  }
+}
+
+internal proof fn passes_to_workers(
+  end: Exchange,
+  workers: [Worker],
+  live: [Reference],
+  stripes: Stripes,
+) {
+  require end.consists_of(workers), end.is_sound(stripes), end.has_only_scanned(live)
+  claim every member in workers {
+    ledger.is_sound(member, stripes) and ledger.has_only_scanned(live, member)
+  }
+}
+
+internal proof fn holds_only_logs(
+  end: Exchange,
+  workers: [Worker],
+  target: Reference,
+  words: [u32],
+) {
+  require end.consists_of(workers)
+  claim end.balance(target, words)
+    == workers.sum(member => member.received.count_of(target))
+      - workers.sum(member => ledger.in_fields(target, member.scanned, words))
+
+  prove every member in workers {
+    balance(target, member, words)
+      == member.received.count_of(target) - ledger.in_fields(target, member.scanned, words)
+  }
+
+  prove end.balance(target, words) == total_balance(target, workers, words)
+}

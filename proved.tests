@@ -1,0 +1,62 @@
+import random { Rng }
+import ./marker { Tuning }
+import ./samples
+
+// Returns a heap that has been filled, after up to three rounds of filling and collecting.
+fn random_problem(seed: u64) -> Problem {
+  // This tests what the proofs suppose.
+  tested claim succeeds and result.is_valid()
+
+  var rng = random.new(seed), subject = Heap.new(400)
+  for _ in 0..rng.below(4) {
+    samples.add_objects(edit subject, edit rng, 30)
+    kept = samples.random_roots(subject, edit rng)
+    _ = marker.collect(edit subject, kept, workers: 2, samples.on_threads, Tuning {
+      stripe_bits: 6,
+    })
+  }
+
+  samples.add_objects(edit subject, edit rng, 30)
+  roots = samples.random_roots(subject, edit rng)
+  var live = Set.of(roots).keys(), next = 0
+  while live.get(next) is some(object) {
+    for index in 0..subject.field_count(object) {
+      if subject.field(object, index) is some(child) { live.push_unique(child) }
+    }
+
+    next += 1
+  }
+
+  Problem { heap: subject, roots, live }
+}
+
+// Returns steps that finish marking, with the turns overlapped at random.
+fn random_steps(problem: Problem, stripes: Stripes, turn_size: Size, edit rng: Rng) -> List<Step> {
+  var steps = List<Step>(), marked = copy problem.heap
+  _ = marking.mark(edit marked, problem.roots, stripes, turn_size, (take start, job) => {
+    var shared = start, out = List<Crew>()
+    while not shared.is_finished() {
+      next: List<Step> = if out.is_empty() or rng.chance(0.6) {
+        [:check_out]
+      } else {
+        [:run_turn(rng.below(out.size)), :check_in(out.size - 1)]
+      }
+
+      for step in next { problem.take_step(step, edit shared, edit out, job) }
+      steps.extend(next)
+    }
+
+    shared
+  })
+
+  steps
+}
+
+// The claims say nothing about a call that panics, as one does if its steps leave work undone.
+test "a list of steps can finish marking" (seed: u64) {
+  var rng = random.new(seed)
+  problem = random_problem(seed)
+  (stripes, turn_size) = (Stripes.new(400, bits: 6, workers: 1 + rng.below(5)), 1 + rng.below(40))
+  workers = problem.mark(stripes, turn_size, random_steps(problem, stripes, turn_size, edit rng))
+  expect workers.sum(each => each.effort.objects_scanned) == problem.live.size
+}
