@@ -32,8 +32,9 @@ pub fn rebuild(edit free: FreeLists, used: Extents, heap_size: u32, piece_size: 
   })
 }
 
-// Returns what `rebuild` would leave. It's for claims, which can't call a function that edits.
-pub fn rebuilt(free: FreeLists, used: Extents, heap_size: u32) -> FreeLists {
+// Returns what `rebuild` would leave. It's for claims, which can't call a function that edits. To
+// a proof, the result is none if the call wouldn't return.
+pub fn rebuilt(free: FreeLists, used: Extents, heap_size: u32) -> FreeLists? {
   var lists = copy free
   rebuild(edit lists, used, heap_size)
   lists

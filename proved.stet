@@ -4,9 +4,12 @@ part proofs/proved
 
 import ./crew { Crew }
 import ./exchange { Exchange }
+import ./extents { goes_on, start_of }
 import ./free_lists { Address }
+import ./gaps
 import ./heap { Heap }
 import ./ledger { fields_at, total_balance }
+import ./marker { Tuning, WorkerCount }
 import ./marking { Marking }
 import ./references { Reference, address_of, is_leaf, null }
 import ./routing { is_for }
@@ -90,6 +93,51 @@ pub fn Problem.mark(self, stripes: Stripes, turn_size: Size, steps: [Step]) -> L
     turn_size,
     (take start, job) => @schedule(start, job, steps),
   )
+}
+
+// One way to run a collection.
+pub data Plan { workers: WorkerCount, tuning: Tuning, steps: List<Step> }
+
+// Just the objects that the roots lead to survive, and no word of the heap changes.
+pub fn Problem.collect(self, plan: Plan) -> Heap fails heap.BadAccess {
+  claim if @is_valid() { succeeds and @leaves(result) }
+  claim if @is_valid() {
+    succeeds and every object: Address { result.has(object) == @live.has(object) }
+  }
+
+  var collected = copy @heap
+  _ = marker.collect(
+    edit collected,
+    @roots,
+    plan.workers,
+    (take start, job) => @schedule(start, job, plan.steps),
+    plan.tuning,
+  )
+  proof if @is_valid() { are_objects(self) }
+  collected
+}
+
+// Whether the live objects are left whole, nothing else is, and the free lists come from that.
+spec fn Problem.leaves(self, collected: Heap) -> Bool {
+  (before, after) = (@heap.extents.blocks, collected.extents.blocks)
+  collected.words == @heap.words
+    and after.size == before.size
+    and (every word in 0..64 * before.size {
+      goes_on(after, word)
+        == (goes_on(before, word) and @live.any(object => object == start_of(before, word)))
+    })
+    and @heap.words.size <= null
+    and gaps.rebuilt(@heap.free, collected.extents, u32(@heap.words.size)) is some(free)
+    and identical(collected.free, free)
+}
+
+// Any two plans leave the same survivors and the same free lists.
+pub fn Problem.has_one_outcome(self, first: Plan, second: Plan) -> Bool fails heap.BadAccess {
+  claim if @is_valid() { succeeds and result }
+
+  (one, other) = (@collect(first), @collect(second))
+  proof if @is_valid() { have_same_blocks(one.extents.blocks, other.extents.blocks) }
+  one.objects() == other.objects() and one.free_lists() == other.free_lists()
 }
 
 fn Problem.schedule(self, take start: Exchange, job: Marking, steps: [Step]) -> Exchange {

@@ -60,3 +60,16 @@ test "a list of steps can finish marking" (seed: u64) {
   workers = problem.mark(stripes, turn_size, random_steps(problem, stripes, turn_size, edit rng))
   expect workers.sum(each => each.effort.objects_scanned) == problem.live.size
 }
+
+test "two plans can finish a collection, and agree" (seed: u64) {
+  var rng = random.new(seed)
+  problem = random_problem(seed)
+  plans = List.filled_by(2, _ => {
+    workers = 1 + rng.below(10)
+    tuning = Tuning { stripe_bits: 6 + rng.below(2), turn_size: 1 + rng.below(40) }
+    stripes = Stripes.new(400, tuning.stripe_bits, workers)
+    Plan { workers, tuning, steps: random_steps(problem, stripes, tuning.turn_size, edit rng) }
+  })
+
+  expect problem.has_one_outcome(plans[0], plans[1])
+}

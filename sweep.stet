@@ -63,7 +63,10 @@ pub fn sweep(edit target: Heap, stripes: Stripes, workers: [Worker]) -> List<Pop
   }
 
   // The free lists come from what's left, so neither the stripes nor the workers affect them.
-  claim identical(target.free, gaps.rebuilt((old target).free, target.extents, stripes.heap_size))
+  claim identical(
+    some(target.free),
+    gaps.rebuilt((old target).free, target.extents, stripes.heap_size),
+  )
 
   swept = sweep_stripes(edit target.extents.blocks, stripes, workers)
 

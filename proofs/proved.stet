@@ -405,3 +405,27 @@ proof fn mark_is_at_object(problem: Problem, workers: [Worker], stripes: Stripes
     no_bit_is_shared(stripes, Address(word), address_of(target, stripes.heap_size))
   }
 }
+
+proof fn are_objects(problem: Problem) {
+  require problem.is_valid()
+  claim every i, object in problem.live { problem.heap.has(object) } by { is_an_object(problem, i) }
+}
+
+proof fn have_same_blocks(one: [u64], other: [u64]) {
+  require one.size == other.size
+  require every word in 0..64 * one.size { goes_on(one, word) == goes_on(other, word) }
+  claim one == other
+
+  prove every i, block in one { block == other[i] } by {
+    prove every k in 0..64 { has_bit(block, k) == has_bit(other[i], k) } by {
+      prove goes_on(one, 64 * i + k) == goes_on(other, 64 * i + k)
+    }
+
+    have_same_bits(block, other[i])
+  }
+}
+
+proof fn have_same_bits(one: u64, other: u64) {
+  require every k in 0..64 { has_bit(one, k) == has_bit(other, k) }
+  claim one == other by bits
+}
