@@ -11,6 +11,9 @@
   the marking threads and the lock, and the package needs no grant.
 - **What does the heap look like?** SPEC.md doesn't say. It's an array of 32-bit words, which callers
   fill through the package's methods. There's no way to load a heap that was laid out elsewhere.
+- **How far is a scheduler trusted?** Without a grant, the package can't make a unique id, so it tells
+  collections apart by a 64-bit hash. A scheduler that set out to forge a match could. A random id
+  would stop that, but every user would have to grant `Random`.
 
 ## Rules that must always hold
 1. An object survives exactly when a root leads to it, and a survivor's contents never change.

@@ -76,16 +76,29 @@ Only one thread at a time can follow a list, so more workers don't help with one
 Beside its words, a heap keeps one bit for each word, 8 to 16 bytes for each free run, and about 5 for each node on its trail. A collection adds half a bit for each word, the batches, and a new trail.
 
 ## What's proved
+Every claim is about calls that return. None says that a collection ends, or that it doesn't panic.
+
+**Of a whole collection** (proved.stet), for any number of workers, any tuning and any order of turns:
+- Exactly the objects that the roots lead to survive, whole, and no word of the heap changes.
+- Each live object's fields are scanned exactly once, and a dead object's never are.
+- The survivors and the free lists are always the same.
+
+Those three suppose that:
+- **The heap is well formed.** Its objects lie inside it, their extents agree with their headers, and each field is null or leads to an object, which has no fields if the reference is flagged. It's only tested that a heap stays that way from one call to the next.
+- **The scheduler keeps to its own collection.** The proofs run the real collector with a scheduler that checks workers out, runs them and checks them in, in any order and with any number out at once. That calls on the exchange don't overlap on real threads is up to the scheduler's lock.
+
+**Of its parts:**
 - The exchange counts marking as finished exactly when every worker is back, no batch is waiting or partly filled, and no marked object or part of an array is left to scan.
+- It turns a thread away only when no resting worker has anything to do. If nobody is out either, marking has finished.
 - A worker that goes out takes all of its own mail and nobody else's. Neither going out nor coming back changes its marks or the objects that it has yet to scan.
 - When any crew of workers comes back, each of their batches goes in the mailbox that it was filled for, once, and each of their long arrays is posted once. The other workers' places are left as they were.
 - Cutting a slice from a long array neither skips a field nor hands one out twice.
-- The exchange turns a thread away only when no resting worker has anything to do. If nobody is out either, marking has finished.
-- Stripes go to the workers in rotation, any two objects start at least two words apart, and so no two share a mark bit. The vector forms of those two formulas, which most references go through, give the same answers.
+- A turn passes on each reference that it scans once, and to its owner, at any address. An object is queued only when it's first marked. These are stated in terms of two logs that exist only for the proofs (ledger.stet).
+- Stripes go to the workers in rotation, any two objects start at least two words apart, and so no two share a mark bit. The vector forms for a reference's owner and mark bit give the same answers as the plain ones.
+- As a reference is stored, it's flagged only if the latest object that was made at that address has no fields.
+- If the extents agree with the headers and only objects are marked, the sweep keeps just the marked ones. The workers and their stripes play no part in rebuilding the free lists.
 - Setting a bit says whether it was new, and changes no other.
 - Each size's class is the one whose range holds it.
-
-Those are about single calls that return. That the calls don't overlap is up to the scheduler's lock.
 
 ## What's checked on every collection
 It panics, before anything is freed, if the scheduler returns before marking has finished, or mixes up two collections: by running a worker with the other's `Marking`, checking it in to the other's `Exchange`, or returning that exchange. Collections are told apart by a 64-bit hash of their heap's past, their roots, their settings and their turns so far (fingerprint.stet). That catches a mistake, but not a forgery.
@@ -93,4 +106,9 @@ It panics, before anything is freed, if the scheduler returns before marking has
 It also panics if the number of objects that a worker scanned isn't the number that survive in its stripes.
 
 ## What's only tested
-The loops that scan, route and mark, the flags on leaves, the sweep and the allocator aren't proved. So it's only tested that exactly the reachable objects survive, unchanged, that each one's fields are scanned once, that the free lists are the same for any number of workers, and that no word is lost or used twice. The tests compare the collector and the allocator with plain ones on generated heaps, with the workers' turns overlapped at random. test/threads.stet checks the collector on real threads, with up to 20 million objects.
+- That the rebuilt free lists are exactly the gaps between the survivors, in order. The proofs only say that they're the same for any number of workers.
+- The allocator: that no word is lost or handed out twice, and so that a heap stays well formed and a stored flag stays true.
+- The counts in a `Report` and `in_use()`, and that `objects()` lists the objects that `has` knows of.
+- That marking comes to an end, and that different collections get different hashes.
+
+The tests compare the collector and the allocator with plain ones on generated heaps, with the workers' turns overlapped at random. One collects at the top of heaps of 2^31 words and more. test/threads.stet checks the collector on real threads, with up to 20 million objects.
