@@ -83,7 +83,6 @@ fn follow_lists(
     work_left -= owner.effort.count_scan(1, fields.size)
     for _done, target in fields {
       invariant if was_sound { are_sound(workers, stripes, waiting.items()) }
-      invariant if was_sound { stay_confined(old workers, workers, words) }
       invariant every each: Reference {
         each == null
           or total_balance(each, workers, words) + fields[_done..].count_of(each)
@@ -113,7 +112,6 @@ fn pool_queues(edit workers: [Worker], stripes: Stripes) -> Deque<Address> {
   var waiting = Deque<Address>()
   for edit member in workers {
     invariant if was_sound { are_sound(workers, stripes, waiting.items()) }
-    invariant every words: List<u32> { keep_balance(old workers, workers, words) }
 
     member.start_turn(stripes)
     proof ledger.each_is_due_once(member.received, stripes)

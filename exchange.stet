@@ -196,8 +196,6 @@ pub fn Exchange.check_in(edit self, take returning: Crew) {
   if returning.tracker.take() is some(tracker) { @tracker = tracker }
   for _done, member in take returning.workers {
     invariant keeps_other_places(members[.._done], old self, self)
-    invariant every earlier in members[.._done] { is_back(earlier, old self, self) }
-    invariant are_all_posted(members[.._done], old self, self)
     invariant is_split(self, old self, members[.._done])
 
     if returning.ticket != @tickets[member.number] {

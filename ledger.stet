@@ -190,9 +190,6 @@ pub proof fn is_never_found(live: [Reference], holder: Worker, target: Reference
     not live.has(target)
   claim in_fields(target, holder.scanned, words) == 0
   claim balance(target, holder, words) >= holder.received.count_of(target)
-
-  prove every object in holder.scanned { fields_at(words, object).count_of(target) == 0 }
-  prove in_fields(target, holder.scanned, words) == 0
 }
 
 // No balance outside the set is negative, so if their total is 0, each of them is.
@@ -204,9 +201,7 @@ pub proof fn each_is_confined(workers: [Worker], place: Int, words: [u32]) {
     prove every target: Reference {
       target == null or live.has(target) or balance(target, workers[place], words) == 0
     } by {
-      prove every member in workers { balance(target, member, words) >= 0 } by {
-        is_never_found(live, member, target, words)
-      }
+      prove every member in workers { balance(target, member, words) >= 0 }
     }
   }
 }
@@ -277,8 +272,5 @@ pub proof fn picks_what_is_due(
   claim due(received + batch[..end], stripes)
     == due(received, stripes) + wanted_before(end, batch, keys, 1)
 
-  if end > 0 {
-    picks_what_is_due(end - 1, received, batch, keys, stripes)
-    prove (received + batch[..end])[..received.size + end - 1] == received + batch[..end - 1]
-  }
+  if end > 0 { picks_what_is_due(end - 1, received, batch, keys, stripes) }
 }

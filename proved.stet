@@ -181,7 +181,8 @@ fn Problem.take_step(self, step: Step, edit shared: Exchange, edit out: List<Cre
     }
     :check_in(at) => {
       shared.check_in(out.remove(at))
-      proof if is_valid { puts_crew_last(self, old shared, old out, at, job.stripes) }
+
+      // Coming back is going out in reverse.
       proof moves_crew(self, shared, old shared, (old out)[at], out, job.stripes)
     }
   }

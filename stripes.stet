@@ -73,7 +73,7 @@ pub inline fn Stripes.owner_among_few(self, address: Address) -> u32 {
 
   stripe = (address >> 1) >> (@bits - 1)
   fraction = stripe *% u32.wrap((@reciprocal + 3) >> (reciprocal_bits - 32))
-  prove stripe == @stripe_of(address) by { cases @bits }
+  prove stripe == @stripe_of(address)
   proof fraction_gives_owner(stripe, @workers, (@reciprocal + 3) / 4, fraction)
   (((fraction >> 8) + 1) * u32(@workers)) >> 24
 }
@@ -92,12 +92,9 @@ pub inline fn Stripes.mark_bit_for(self, owner: u32, address: Address) -> u32 {
   (pair, pair_bits) = (address >> 1, @bits - 1)
   rank =
     (((pair >> pair_bits) -% owner) >> u32(@workers).trailing_zeros()) *% odd_inverses[@workers]
-  prove pair >> pair_bits == @stripe_of(address) by { cases @bits }
+  prove pair >> pair_bits == @stripe_of(address)
   proof inverse_divides(@rank(@stripe_of(address)), @workers, (pair >> pair_bits) -% owner)
-  proof if owner == @owner_of(address) {
-    prove rank == @rank(@stripe_of(address))
-    joins_rank_and_offset(rank, address, @bits)
-  }
+  proof if owner == @owner_of(address) { joins_rank_and_offset(rank, address, @bits) }
 
   (rank <<% pair_bits) | (pair & ((u32(1) << pair_bits) - 1))
 }
@@ -121,6 +118,7 @@ pub proof fn no_objects_share_a_bit(stripes: Stripes, objects: Extents, a: Addre
   require objects.has(a), objects.has(b), a != b
   claim stripes.owner_of(a) != stripes.owner_of(b) or stripes.mark_bit(a) != stripes.mark_bit(b)
 
+  // They start in different pairs of words.
   extents.objects_are_two_words_apart(objects, a, b)
   no_bit_is_shared(stripes, a, b)
 }

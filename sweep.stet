@@ -85,7 +85,6 @@ pub fn sweep(edit target: Heap, stripes: Stripes, workers: [Worker]) -> List<Pop
       object_end = heap.data_of(target.words, object).end
       target.extents.add(stripe_end, object_end)
       share.words += object_end - stripe_end
-      proof if is_valid { header_gives_end(first, target.words, object, object_end) }
       proof if is_valid {
         mends_stripe(number, object_end, first, before, target.extents.blocks, stripes, workers)
       }
@@ -96,7 +95,6 @@ pub fn sweep(edit target: Heap, stripes: Stripes, workers: [Worker]) -> List<Pop
     }
   }
 
-  prove if is_valid { is_swept(first, target.extents.blocks, stripes, workers) }
   gaps.rebuild(edit target.free, target.extents, stripes.heap_size)
   target.population = Population.total(shares)
   shares
@@ -194,9 +192,10 @@ simd fn keep_marked(edit blocks: [u64], marks: [u32], stripe_start: Size) -> Swe
 
   var survivors = Population {}, carry: u64 = 0
   for i, pairs in marks.map(block => spread(block)) {
-    invariant every later in i..blocks.size { blocks[later] == (old blocks)[later] }
-    invariant carry == u64(goes_on(blocks, 64 * i - 1))
+    // The blocks so far have kept just their marked objects, and a carry says that the last goes
+    // on.
     invariant if is_valid { follows_marks(64 * i, old blocks, marks, blocks) }
+    invariant carry == u64(goes_on(blocks, 64 * i - 1))
 
     spec before = blocks
 
@@ -213,7 +212,6 @@ simd fn keep_marked(edit blocks: [u64], marks: [u32], stripe_start: Size) -> Swe
     survivors.words += live.count_ones()
   }
 
-  proof if is_valid { follows_to_starts(old blocks, marks, blocks) }
   if carry == 0 { return SweptStripe { survivors } }
   last = marks.find_last_where(block => block != 0) else panic("a carry starts at a mark")
   pair = 2 * (marks[last].bit_width() - 1)

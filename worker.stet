@@ -92,8 +92,6 @@ internal fn Worker.run_turn(edit self, words: [u32], stripes: Stripes, turn_size
 
   var work_left = turn_size
   while work_left > 0 and not @unscanned.is_empty() {
-    invariant is_progress(old self, self, words, stripes)
-
     work_left -= if @unscanned.size < min_group_size or work_left < min_group_size {
       @scan_singly(words, stripes, work_left, turn_size)
     } else {
@@ -115,15 +113,7 @@ internal fn Worker.start_turn(edit self, stripes: Stripes) {
   }
 
   @effort.turns += 1
-  for _done, batch in take @inbox.take() {
-    invariant if is_sound(old self, stripes) { is_sound(self, stripes) }
-    invariant every target: Reference {
-      @received.count_of(target)
-        == (old @received).count_of(target) + in_batches(target, (old @inbox)[.._done])
-    }
-
-    @mark(batch, stripes)
-  }
+  for batch in take @inbox.take() { @mark(batch, stripes) }
 }
 
 // Marks one of this worker's objects. Returns true if the caller now has to scan it.

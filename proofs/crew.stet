@@ -28,7 +28,6 @@ proof fn first_is_live(
   } by {
     owner = after[stripes.owner_of(object)]
     ledger.each_is_due_once(owner.received, stripes)
-    prove routing.is_for(owner.number, object, stripes)
     prove ledger.due(owner.received, stripes).count_of(object) > 0
     prove owner.received.count_of(object) > 0
     prove every member in after {

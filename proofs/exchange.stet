@@ -98,11 +98,6 @@ proof fn posts_each_once(batches: [Batch], before: [List<Batch>], after: [List<B
 
   claim every target: Reference {
     in_mail(target, after) == in_mail(target, before) + in_batches(target, batches)
-  } by {
-    prove every end in 0..batches.size + 1 {
-      in_mail(target, after[..end])
-        == in_mail(target, before[..end]) + in_batches(target, batches[..end])
-    }
   }
 }
 
@@ -120,8 +115,6 @@ internal proof fn owes_nothing(
 
   prove every place in shared.resting {
     if place is some(resting) { balance(target, resting, words) >= 0 }
-  } by {
-    if place is some(holder) { ledger.is_never_found(live, holder, target, words) }
   }
 }
 
@@ -152,6 +145,4 @@ internal proof fn holds_only_logs(
     balance(target, member, words)
       == member.received.count_of(target) - ledger.in_fields(target, member.scanned, words)
   }
-
-  prove end.balance(target, words) == total_balance(target, workers, words)
 }

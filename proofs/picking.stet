@@ -33,10 +33,6 @@ proof fn row_is_packed(at: Int, values: [u32], keys: [u32], wanted: u32, mask: u
       and ones_below(k + 1, mask) == ones_below(k, mask) + Int(has_bit32(mask, k))
   } by bits
 
-  prove every k in 0..lanes {
-    if has_bit32(mask, k) { packed[ones_below(k, mask)] == values[at + k] }
-  }
-
   prove every k in 0..lanes + 1 {
     ones_below(k, mask) <= k
       and wanted_before(at + k, values, keys, wanted)

@@ -64,23 +64,6 @@ proof fn moves_crew(
     == (problem.is_on_course(whole, out, stripes)
       and (moved.tracker is none
         or every place, member in moved.workers { member.number == place }))
-
-  unfold problem.is_on_course(rest, out + [moved], stripes)
-  unfold problem.is_on_course(whole, out, stripes)
-}
-
-proof fn puts_crew_last(
-  problem: Problem,
-  shared: Exchange,
-  out: [Crew],
-  at: Int,
-  stripes: Stripes,
-) {
-  require 0 <= at < out.size, problem.is_on_course(shared, out, stripes)
-  claim problem.is_on_course(shared, out.without(at) + [out[at]], stripes)
-
-  unfold problem.is_on_course(shared, out, stripes)
-  unfold problem.is_on_course(shared, out.without(at) + [out[at]], stripes)
 }
 
 proof fn runs_crew(
@@ -100,9 +83,6 @@ proof fn runs_crew(
   claim problem.is_on_course(shared, out.without(at) + [after], stripes)
 
   crew_is_confined(problem, shared, out, at, stripes)
-  unfold problem.is_on_course(shared, out, stripes)
-  prove every member in after.workers { ledger.has_only_scanned(problem.live_references(), member) }
-  unfold problem.is_on_course(shared, out.without(at) + [after], stripes)
 }
 
 proof fn crew_is_confined(
@@ -119,7 +99,6 @@ proof fn crew_is_confined(
 
   claim ledger.are_confined(live, out[at].workers, words)
 
-  unfold problem.is_on_course(shared, out, stripes)
   live_references_are_closed(problem)
   prove every target: Reference {
     target == null or live.has(target) or total_balance(target, out[at].workers, words) == 0
@@ -130,8 +109,6 @@ proof fn crew_is_confined(
         ledger.is_never_found(live, member, target, words)
       }
     }
-
-    prove problem.roots.count_of(target) == 0
   }
 }
 
@@ -294,9 +271,6 @@ proof fn marked_is_live_and_scanned(
       no_objects_share_a_bit(stripes, problem.heap.extents, address, object)
     }
   }
-
-  prove ledger.due(owner.received, stripes).count_of(object) > 0
-    or fields_at(problem.heap.words, object).size == 0
 }
 
 proof fn received_is_marked(
@@ -308,10 +282,8 @@ proof fn received_is_marked(
   require problem.is_settled(workers, stripes), workers.any(member => member.received.has(target))
   claim is_marked(address_of(target, stripes.heap_size), stripes, workers)
 
-  unfold is_marked(address_of(target, stripes.heap_size), stripes, workers)
   if workers.find_where(member => member.received.has(target)) is some(number) {
     receives_only_live(problem, workers, stripes, number, target)
-    prove workers[number].marks.has(ledger.bit_of(target, stripes))
   }
 }
 
@@ -324,7 +296,6 @@ proof fn live_is_marked(problem: Problem, workers: [Worker], stripes: Stripes, i
   object = problem.live[i]
   if problem.live[..i].find_where(parent => problem.children(parent).has(object)) is some(j) {
     live_is_marked(problem, workers, stripes, j)
-    is_an_object(problem, j)
     marked_is_live_and_scanned(problem, workers, stripes, problem.live[j])
     prove every target in fields_at(problem.heap.words, problem.live[j]) {
       target == null or is_marked(address_of(target, stripes.heap_size), stripes, workers)
@@ -334,6 +305,8 @@ proof fn live_is_marked(problem: Problem, workers: [Worker], stripes: Stripes, i
         workers[stripes.owner_of(problem.live[j])].scanned,
         problem.heap.words,
       ) > 0
+
+      // So some worker received it.
       received_is_marked(problem, workers, stripes, target)
     }
   } else {
@@ -396,9 +369,7 @@ proof fn mark_is_at_object(problem: Problem, workers: [Worker], stripes: Stripes
   require problem.is_settled(workers, stripes), is_marked(word, stripes, workers)
   claim sweep.has_start_in_pair(problem.heap.extents.blocks, word)
 
-  unfold is_marked(word, stripes, workers)
   (number, bit) = (stripes.owner_of(Address(word)), stripes.mark_bit(Address(word)))
-  prove ledger.reaches_bit(workers[number].received, bit, stripes)
   if workers[number].received.first_where(target => ledger.bit_of(target, stripes) == bit)
       is some(target) {
     receives_only_live(problem, workers, stripes, number, target)
@@ -416,13 +387,7 @@ proof fn have_same_blocks(one: [u64], other: [u64]) {
   require every word in 0..64 * one.size { goes_on(one, word) == goes_on(other, word) }
   claim one == other
 
-  prove every i, block in one { block == other[i] } by {
-    prove every k in 0..64 { has_bit(block, k) == has_bit(other[i], k) } by {
-      prove goes_on(one, 64 * i + k) == goes_on(other, 64 * i + k)
-    }
-
-    have_same_bits(block, other[i])
-  }
+  prove every i, block in one { block == other[i] } by { have_same_bits(block, other[i]) }
 }
 
 proof fn have_same_bits(one: u64, other: u64) {

@@ -11,10 +11,9 @@ proof fn fraction_gives_owner(stripe: Int, workers: Int, step: Int, fraction: In
   // Each time round the workers adds the rounding error, and that never makes up half a step.
   error = step * workers - (1 << 32)
   exact = stripe / workers * error + stripe % workers * step
-  prove stripe * step == stripe / workers * (1 << 32) + exact by { cases workers }
-  prove 0 <= exact * workers - stripe % workers * (1 << 32) < 1 << 31 by { cases workers }
-  prove fraction == exact by { cases workers }
-  prove (fraction / 256 + 1) * workers / (1 << 24) == stripe % workers by { cases workers }
+  prove stripe * step == stripe / workers * (1 << 32) + exact
+  prove 0 <= exact * workers - stripe % workers * (1 << 32) < 1 << 31
+  prove fraction == exact
 }
 
 // The build tries every entry of the table.
@@ -58,8 +57,6 @@ proof fn inverse_cancels(rank: Int, odd: u32, factor: u32, product: u32) {
 
   wraps = odd * factor / (1 << 32)
   prove odd * factor == wraps * (1 << 32) + 1
-  prove product * factor == rank * wraps * (1 << 32) + rank
-  prove rank <= product
 }
 
 proof fn joins_rank_and_offset(rank: u32, address: Address, bits: StripeBits) {

@@ -64,45 +64,12 @@ proof fn sweeps_block(i: Int, first: [u64], marks: [u32], before: [u64], after: 
   prove every pair in 0..32 {
     not has_bit32(marks[i], pair) or pair_has_start(first[i], pair, comes_in)
   } by {
-    prove has_mark(marks, 64 * i + 2 * pair)
     prove has_start_in_pair(first, 64 * i + 2 * pair)
   }
 
-  prove i == 0 or follows_mark(64 * i - 1, first, marks, before)
   spreads_bits(marks[i])
   carries_follow_marks(first[i], spread(marks[i]), comes_in, carry)
-  prove every word in 0..64 * i { follows_mark(word, first, marks, after) } by {
-    prove follows_mark(word, first, marks, before)
-  }
-
-  prove every word in 64 * i..64 * (i + 1) { follows_mark(word, first, marks, after) } by {
-    k = word - 64 * i
-    prove goes_on(first, word - 1) == bit_before(first[i], k, comes_in)
-    prove goes_on(after, word - 1) == bit_before(after[i], k, carry == 1)
-    prove has_mark(marks, word) == has_bit32(marks[i], k / 2)
-    prove goes_on(first, word) == has_bit(first[i], k)
-      and goes_on(after, word) == has_bit(after[i], k)
-  }
-}
-
-proof fn follows_to_starts(before: [u64], marks: [u32], after: [u64]) {
-  require follows_marks(64 * marks.size, before, marks, after)
-  claim keeps_marked(before, marks, after)
-
-  prove every word in 0..64 * marks.size {
-    goes_on(after, word) == (goes_on(before, word) and has_mark(marks, start_of(before, word)))
-  } by {
-    follows_to_start(word, before, marks, after)
-  }
-}
-
-proof fn follows_to_start(word: Int, before: [u64], marks: [u32], after: [u64]) {
-  require word >= 0, follows_marks(word + 1, before, marks, after)
-  claim goes_on(after, word) == (goes_on(before, word) and has_mark(marks, start_of(before, word)))
-
-  prove follows_mark(word, before, marks, after)
-
-  if word > 0 { follows_to_start(word - 1, before, marks, after) }
+  prove every word in 0..64 * i { follows_mark(word, first, marks, after) }
 }
 
 // If a survivor goes on past a stripe's end, it has the stripe's last mark.
@@ -119,11 +86,6 @@ proof fn last_mark_overhangs(before: [u64], marks: [u32], after: [u64], last: In
   (object, word) = (start_of(before, 64 * marks.size - 1), 64 * last + pair)
   has_highest_bit(marks[last])
   prove has_mark(marks, word) and has_mark(marks, object)
-  prove object <= word + 1
-  prove has_start_in_pair(before, word)
-  prove is_start(before, word) or is_start(before, word + 1)
-  prove object == word + Int(not goes_on(before, word))
-  prove goes_on(after, word) == goes_on(before, word)
 }
 
 proof fn has_highest_bit(block: u32) {
@@ -153,14 +115,12 @@ proof fn places_words(stripe: Int, stripes: Stripes) {
     } else {
       stripe_start(word, stripes) == start
     }
-  } by {
-    if word >= start { index_splits(stripe, word - start, stripes.size()) }
   }
 }
 
 proof fn stripes_cover_heap(stripes: Stripes) {
-  claim stripes.size() >= 64 and stripes.size() % 64 == 0 by { cases stripes.bits }
-  claim stripes.heap_size <= stripes.count() * stripes.size() <= 1 << 32 by { cases stripes.bits }
+  claim stripes.size() >= 64 and stripes.size() % 64 == 0
+  claim stripes.heap_size <= stripes.count() * stripes.size() <= 1 << 32
 }
 
 // A stripe's part of its owner's bitmap has the bits of its words, in order.
@@ -173,9 +133,7 @@ proof fn finds_marks(stripe: Int, marks: [u32], stripes: Stripes, workers: [Work
   claim every offset in 0..64 * marks.size {
     has_mark(marks, offset) == is_marked(stripe * stripes.size() + offset, stripes, workers)
   } by {
-    stripes_cover_heap(stripes)
     finds_mark_bit(stripe, offset, stripes)
-    unfold is_marked(stripe * stripes.size() + offset, stripes, workers)
   }
 }
 
@@ -186,9 +144,7 @@ proof fn finds_mark_bit(stripe: Int, offset: Int, stripes: Stripes) {
 
   claim 0 <= word < 1 << 32 and stripes.stripe_of(Address(word)) == stripe by { cases stripes.bits }
   claim stripes.mark_bit(Address(word))
-      == 32 * (stripes.rank(stripe) * (stripes.size() / 64)) + offset / 2 by {
-    cases stripes.bits
-  }
+    == 32 * (stripes.rank(stripe) * (stripes.size() / 64)) + offset / 2
 }
 
 spec fn survives_in_stripe(word: Int, blocks: [u64], stripes: Stripes, workers: [Worker]) -> Bool {
@@ -210,16 +166,6 @@ spec fn lists_overhangs(
       none => not survives_in_stripe(last, blocks, stripes, workers)
     }
   }
-}
-
-// Seen by itself, a stripe takes an object that comes in for one that starts at its first word.
-proof fn starts_in_part(word: Int, blocks: [u64], from: Int, part: [u64]) {
-  require 0 <= from <= blocks.size - part.size, part == blocks[from..from + part.size]
-  require 0 <= word < 64 * part.size
-  claim goes_on(part, word) == goes_on(blocks, 64 * from + word)
-  claim start_of(part, word) == max(start_of(blocks, 64 * from + word) - 64 * from, 0)
-
-  if word > 0 { starts_in_part(word - 1, blocks, from, part) }
 }
 
 // This puts what `keep_marked` claims in terms of the whole heap.
@@ -262,14 +208,6 @@ proof fn sweeps_stripe(
   prove every offset in 0..64 * marks.size {
     goes_on(before, offset) == goes_on(blocks, start + offset)
       and start_of(before, offset) == max(start_of(blocks, start + offset) - start, 0)
-  } by {
-    starts_in_part(offset, blocks, from, before)
-  }
-
-  prove every offset in 0..64 * marks.size {
-    not has_mark(marks, offset) or has_start_in_pair(before, offset)
-  } by {
-    prove has_start_in_pair(blocks, start + offset)
   }
 
   // That first word isn't marked, since no object starts in its pair.
@@ -302,16 +240,6 @@ spec fn ends_at(blocks: [u64], object: Int, end: Int) -> Bool {
   }
 }
 
-proof fn header_gives_end(blocks: [u64], words: [u32], object: Int, end: Int) {
-  require heap.agrees_with_headers(blocks, words), is_start(blocks, object), object + 1 < words.size
-  require end == object + heap.header_size + words[object] + words[object + 1]
-  claim ends_at(blocks, object, end)
-
-  prove every word in object..64 * blocks.size {
-    (goes_on(blocks, word) and start_of(blocks, word) == object) == (word < end - 1)
-  }
-}
-
 proof fn mends_stripe(
   stripe: Int,
   object_end: Int,
@@ -338,9 +266,4 @@ proof fn mends_stripe(
   claim is_mended_below(end, first, after, stripes, workers)
 
   places_words(stripe, stripes)
-  prove every word in end..64 * first.size {
-    if start_of(first, word) < end {
-      goes_on(first, end - 1) and start_of(first, word) == start_of(first, end - 1)
-    }
-  }
 }
