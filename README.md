@@ -101,7 +101,7 @@ Those three suppose that:
 - Each size's class is the one whose range holds it.
 
 ## What's checked on every collection
-It panics, before anything is freed, if the scheduler returns before marking has finished, or mixes up two collections: by running a worker with the other's `Marking`, checking it in to the other's `Exchange`, or returning that exchange. Collections are told apart by a 64-bit hash of their heap's past, their roots, their settings and their turns so far (fingerprint.stet). That catches a mistake, but not a forgery.
+It panics, before anything is freed, if the scheduler returns before marking has finished, or mixes up two collections: by running a worker with the other's `Marking`, checking it in to the other's `Exchange`, or returning that exchange. Collections are told apart by a 64-bit hash of their heap's past, their roots, their settings and their turns so far (fingerprint.stet). That catches a mistake, but not a forgery. Keeping the hash adds a few percent to the time that it takes to allocate and store.
 
 It also panics if the number of objects that a worker scanned isn't the number that survive in its stripes.
 
