@@ -209,6 +209,22 @@ test "a scheduler can't return another collection's exchange" {
   expect message == "the scheduler returned another collection's exchange"
 }
 
+test "a store that was refused doesn't make one heap pass for another" {
+  message = panic_of(() => {
+    var outer = parent_and_child(false), inner = parent_and_child(false)
+    _ = collect(edit inner, [0], workers: 2, on_threads)
+    outer.set_field(0, 0, 64)
+    expect inner.set_field(0, 0, 64) fails :not_an_object(64)
+    collect_both(edit outer, edit inner, (edit first, _, _, inner_job) => {
+      _ = take_turn(edit first, inner_job)
+    })
+
+    expect outer.has(64)
+  })
+
+  expect message == "a worker was run by another collection"
+}
+
 // Sends out a worker from each exchange, and checks it in to the other.
 fn trade_workers(edit first: Exchange, edit second: Exchange, job: Marking, second_job: Marking) {
   one = first.check_out() else panic("a worker is ready")
