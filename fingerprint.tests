@@ -1,3 +1,10 @@
+import random { Rng }
+import ./free_lists { Address }
+import ./heap { Heap }
+import ./marker
+import ./references { null }
+import ./samples
+
 test "short histories of small numbers all have different fingerprints" {
   var latest: List<Fingerprint> = [Fingerprint.new()], all = copy latest
   for _ in 0..4 {
@@ -11,4 +18,35 @@ test "short histories of small numbers all have different fingerprints" {
   }
 
   expect Set.of(all.map(each => each.hash)).size == all.size
+}
+
+// Makes one of a few calls, which may be refused.
+fn make_any_call(edit subject: Heap, edit rng: Rng) {
+  addresses: List<Address> = [0, 3, 6, null]
+  (object, other) = (addresses[rng.below(2)], rng.choice(addresses))
+  {
+    match rng.below(6) {
+      0 => _ = subject.allocate(u32(rng.below(2)), u32(rng.below(2)))
+      1 => _ = marker.collect(edit subject, [object], workers: 1, samples.on_threads)
+      2 => subject.set_data_word(object, 0, 3)
+      3 => subject.set_field(object, rng.below(2), none)
+      else => subject.set_field(object, 0, other)
+    }
+  } catch _ {}
+}
+
+// Marking reads nothing else, so this is why either of two such heaps can stand in for the other.
+test "heaps with the same history have the same fields in any object that they share" (seed: u64) {
+  var rng = random.new(seed), seen = Map<(u64, Address), List<u32>>()
+  for _ in 0..50 {
+    var subject = Heap.new(9)
+    for _ in 0..2 { _ = subject.allocate(1) }
+    for _ in 0..5 {
+      make_any_call(edit subject, edit rng)
+      for object in subject.objects() {
+        fields = subject.words[Int(object) + 2..][..subject.field_count(object)]
+        expect seen.get_or_insert((subject.history.hash, object), fields.list()) == fields
+      }
+    }
+  }
 }

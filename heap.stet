@@ -18,7 +18,7 @@ const small_size = 14
 const blanks: List<u32> = List.filled(small_size, null) + List.filled(small_size, 0)
 
 pub type Heap {
-  internal words: List<u32>,
+  internal readonly words: List<u32>,
   internal extents: Extents,
   internal free: FreeLists,
   internal population: Population,
@@ -28,6 +28,10 @@ pub type Heap {
   // This has to be told of every field or count of fields that's written. Marking reads no more.
   internal readonly history: Fingerprint = Fingerprint.new(),
 }
+  // A call that's refused changes no word, and leaves no trace in the history.
+  claim every pub method {
+    if fails { @words == old @words and @history == old @history }
+  }
 
 // A number of objects, and the words that they take up, counting their headers.
 pub data Population { objects: Int = 0, words: Int = 0 }
