@@ -6,7 +6,7 @@
 import ./extents { Extents }
 import ./fingerprint { Fingerprint }
 import ./free_lists { Address, FreeLists, Run }
-import ./references { NewObjects, null }
+import ./references { NewObjects, Reference, null }
 import ./trail { Trail }
 
 pub const header_size = 2
@@ -213,14 +213,18 @@ pub inline fn Heap.set_field(edit self, object: Address, index: Int, target: Add
 
   // A store that misses the cache would hold up all those after it.
   @words.prefetch(position)
-  @history.note(u32.wrap(position), target else null)
   if target is some(address) {
     @check_object(address)
-    @words[position] = @new_objects.reference_to(address, @words.size)
+    @store(position, @new_objects.reference_to(address, @words.size))
     @trail.note_store(object, index, address, max_size: @population.objects)
   } else {
-    @words[position] = null
+    @store(position, null)
   }
+}
+
+inline fn Heap.store(edit self, position: Int, reference: Reference) {
+  @words[position] = reference
+  @history.note(u32.wrap(position), reference)
 }
 
 pub inline fn Heap.data_word(self, object: Address, index: Int) -> u32 fails BadAccess {

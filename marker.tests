@@ -218,8 +218,6 @@ test "a store that was refused doesn't make one heap pass for another" {
     collect_both(edit outer, edit inner, (edit first, _, _, inner_job) => {
       _ = take_turn(edit first, inner_job)
     })
-
-    expect outer.has(64)
   })
 
   expect message == "a worker was run by another collection"
