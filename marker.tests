@@ -136,6 +136,18 @@ fn parent_and_child(is_linked: Bool) -> Heap {
 // With these, workers go out one at a time.
 const short_turns = Tuning { stripe_bits: 6, turn_size: 4 }
 
+test "a batch counts once, however many turns its worker has before it's checked in" {
+  var heap = parent_and_child(true)
+  report = collect(edit heap, [0], workers: 2, tuning: short_turns, schedule: (take start, job) => {
+    var shared = start
+    while shared.check_out() is some(ready) { shared.check_in(job.run_turn(job.run_turn(ready))) }
+    shared
+  })
+
+  expect report.efforts.map(effort => (effort.batches_sent, effort.references_sent))
+    == [(1, 1), (0, 0)]
+}
+
 type Difference = field | object | root | workers | stripes | turns
 
 test "a worker can't be run by another collection's marking" {
