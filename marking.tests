@@ -3,6 +3,7 @@ import ./heap { Heap }
 import ./plain
 import ./references { address_of }
 import ./samples { Sample }
+import ./worker { Effort }
 
 // In a test, `work_through` ends each turn before it starts the next. This overlaps them as threads
 // would: any number of workers may be out at once, and they come back in any order.
@@ -70,6 +71,43 @@ test "it does so however the workers' turns overlap" (seed: u64) {
     stripes = random_stripes(sample, edit rng)
     workers = mark_interleaved(sample, stripes, 1 + rng.below(20), edit rng)
     expect_marked_once(sample, stripes, workers)
+  }
+}
+
+test "the workers' efforts add up to what changed hands, however many turns each has" (seed: u64) {
+  var rng = random.new(seed), sample = samples.random_sample(edit rng)
+  stripes = random_stripes(sample, edit rng)
+
+  // The roots arrive too, but no worker sent them.
+  root_batches = Set.of(sample.roots.map(root => stripes.owner_of(root))).size
+  var seen = Effort { batches_sent: -root_batches, references_sent: -sample.roots.size }
+  workers = mark(edit sample.heap, sample.roots, stripes, 1 + rng.below(40), (take start, job) => {
+    var shared = start
+    while shared.check_out() is some(ready) {
+      var busy = ready
+      for member in busy.workers {
+        seen.batches_sent += member.inbox.size
+        seen.references_sent += member.inbox.flatten().size
+        seen.array_slices += Int(member.slice is not none)
+      }
+
+      for _ in 0..=rng.below(3) {
+        seen.turns += busy.workers.size
+        busy = job.run_turn(busy)
+      }
+
+      shared.check_in(busy)
+    }
+
+    shared
+  })
+
+  expect_marked_once(sample, stripes, workers)
+  expect seen == Effort {
+    array_slices: workers.sum(member => member.effort.array_slices),
+    batches_sent: workers.sum(member => member.effort.batches_sent),
+    references_sent: workers.sum(member => member.effort.references_sent),
+    turns: workers.sum(member => member.effort.turns),
   }
 }
 
