@@ -83,6 +83,8 @@ internal fn Worker.run_turn(edit self, words: [u32], stripes: Stripes, turn_size
   // It only scans what its references lead to.
   claim is_progress(old self, self, words, stripes)
 
+  // If it hasn't been checked in since its last turn, it still has that turn's batches.
+  earlier = tally(@outboxes)
   @start_turn(stripes)
   if @slice.take() is some(slice) {
     @deliver(words[slice.start..slice.end], stripes)
@@ -99,10 +101,21 @@ internal fn Worker.run_turn(edit self, words: [u32], stripes: Stripes, turn_size
     }
   }
 
-  for batch in @outboxes {
-    @effort.batches_sent += Int(not batch.is_empty())
-    @effort.references_sent += batch.size
+  filled = tally(@outboxes)
+  @effort.batches_sent += filled.batches - earlier.batches
+  @effort.references_sent += filled.references - earlier.references
+}
+
+type Tally { batches: Int = 0, references: Int = 0 }
+
+fn tally(outboxes: [Batch]) -> Tally {
+  var total = Tally {}
+  for batch in outboxes {
+    total.batches += Int(not batch.is_empty())
+    total.references += batch.size
   }
+
+  total
 }
 
 // Marks what's in the inbox.
