@@ -404,3 +404,19 @@ test "small objects can use up the longer runs that a collection frees" (seed: u
   for _ in 0..room { expect sample.heap.allocate(3) succeeds }
   expect sample.heap.allocate(3) fails OutOfRoom { words: 5 }
 }
+
+// Searching every run for each refusal would take minutes.
+test "a caller can fill a fragmented heap by asking for more than fits, and then for less" {
+  run_count = 400_000
+  var heap = Heap.new(u32(34 * run_count))
+  roots = List.filled_by(run_count, _ => {
+    _ = heap.allocate(0, 30)
+    heap.allocate(0)
+  })
+
+  _ = collect(edit heap, roots, workers: 2, on_threads)
+  for _ in 0..run_count {
+    expect heap.allocate(0, 38) fails OutOfRoom { words: 40 }
+    expect heap.allocate(0, 30) succeeds
+  }
+}
