@@ -1,3 +1,5 @@
+import random
+
 fn FreeLists.reserve_run(edit self, size: u32) -> Address? {
   @reserve(size, _ => {})
 }
@@ -63,4 +65,30 @@ test "the lists agree with one plain list of runs" (steps: List<Step>) {
 
     expect lists.by_class.flatten().sorted_by(run => run.start) == model
   }
+}
+
+type Demand = level | rising | falling | scattered
+
+// If a search that fails or succeeds passed most of the runs each time, this would take minutes.
+test "using up many runs of one class is quick, whatever is asked for" {
+  (run_count, class_start) = (400_000, each(32, 1024))
+  (demand, spread) = (each(Demand.all), each(1, class_start / 2))
+  var lists = FreeLists.new(), rng = random.new(1)
+  for i in 0..run_count {
+    lists.add(Run { start: u32(2 * class_start * i), size: u32(class_start + rng.below(spread)) })
+  }
+
+  for i in 0..run_count {
+    extra = match demand {
+      :level => class_start / 2
+      :rising => i % class_start
+      :falling => class_start - 1 - i * class_start / run_count
+      :scattered => rng.below(class_start)
+    }
+
+    start = lists.reserve_run(u32(class_start + extra)) else lists.reserve_run(u32(class_start))
+    expect start is not none
+  }
+
+  expect lists.reserve_run(u32(class_start)) is none
 }
