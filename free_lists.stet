@@ -33,7 +33,15 @@ pub type FreeLists {
 
   // The most runs that each list was seen to have, since it last gave memory back.
   peaks: [Size; class_count] = [0; class_count],
+
+  // A search that fails lowers its list's limit, so that it isn't repeated.
+  size_limits: [u32; class_count] = no_limits,
 } where by_class.size == class_count
+  claim every class, runs in @by_class {
+    every run in runs { run.size <= @size_limits[class] }
+  }
+
+const no_limits = [u32.max_value(); class_count]
 
 pub fn FreeLists.new() -> FreeLists { FreeLists { by_class: List.filled(class_count, []) } }
 
@@ -46,7 +54,7 @@ pub fn FreeLists.rebuild(edit self, fill: fn(edit [List<Run>])) {
   }
 
   fill(edit @by_class)
-  (@occupied, @last_found) = (0, 0)
+  (@occupied, @last_found, @size_limits) = (0, 0, no_limits)
   for class, edit runs in @by_class {
     if not runs.is_empty() { @occupied |= u64(1) << class }
     is_mostly_spare = runs.size < @peaks[class] / 2
@@ -58,6 +66,7 @@ pub fn FreeLists.rebuild(edit self, fill: fn(edit [List<Run>])) {
 pub inline fn FreeLists.add(edit self, run: Run) {
   class = size_class(run.size)
   @by_class[class].push(run)
+  @size_limits[class] = max(@size_limits[class], run.size)
   @occupied |= u64(1) << class
 }
 
@@ -102,11 +111,20 @@ inline fn FreeLists.find_fit(edit self, size: u32) -> SizeClass? {
 // and swaps it with the last. Returns false if there's none.
 fn FreeLists.move_fit_to_end(edit self, size: u32) -> Bool {
   require size > 0
+  claim result == (old @by_class)[size_class(size)].any(run => run.size >= size)
+
+  class = size_class(size)
+  if size > @size_limits[class] { return false }
 
   // Carrying on from the last one that was found keeps a series of requests from passing the same
   // short runs again and again.
-  edit runs = @by_class[size_class(size)]
+  edit runs = @by_class[class]
   for step in 0..runs.size {
+    invariant every i, run in runs {
+      first = @last_found % runs.size
+      run.size < size or (if i < first { i + runs.size } else { i }) >= first + step
+    }
+
     position = (@last_found + step) % runs.size
     if runs[position].size >= size {
       @last_found = position
@@ -115,5 +133,6 @@ fn FreeLists.move_fit_to_end(edit self, size: u32) -> Bool {
     }
   }
 
+  @size_limits[class] = runs.max_by(run => run.size)?.size else 0
   false
 }
