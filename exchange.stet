@@ -47,6 +47,12 @@ spec fn holds_no_mail(holder: Worker) -> Bool {
     and every batch in holder.outboxes { batch.size == 0 }
 }
 
+// Whether a worker is resting, though it has objects to scan or mail, or could help with an array.
+spec fn could_work(number: Int, exchange: Exchange) -> Bool {
+  exchange.resting[number] is some(resting)
+    and resting.unscanned.size + exchange.mailboxes[number].size + exchange.long_arrays.size > 0
+}
+
 spec fn has_same_progress(a: Worker, b: Worker) -> Bool {
   a.marks == b.marks and a.unscanned == b.unscanned
 }
@@ -138,7 +144,7 @@ internal fn Exchange.new(
 // Sends out a worker that has something to do, or all of them if there's too little to share.
 pub fn Exchange.check_out(edit self) -> Crew? {
   // Work is never left waiting while the worker that could do it rests.
-  claim (result is none) == every number in 0..@resting.size { not (old self).is_ready(number) }
+  claim (result is none) == every number in 0..@resting.size { not could_work(number, old self) }
   claim if result is none { identical(self, old self) }
 
   // `work_through` stops when nobody is out and this returns none, and that's never too soon.
