@@ -12,8 +12,16 @@
 - **What does the heap look like?** SPEC.md doesn't say. It's an array of 32-bit words, which callers
   fill through the package's methods. There's no way to load a heap that was laid out elsewhere.
 - **How far is a scheduler trusted?** Without a grant, the package can't make a unique id, so it tells
-  collections apart by a 64-bit hash. A scheduler that set out to forge a match could. A random id
-  would stop that, but every user would have to grant `Random`.
+  collections apart by a 64-bit hash. A caller who sets out to forge a match can, with a few
+  hundred stores and a chosen `turn_size`, and can then have live objects freed. That gives it no
+  new power, since it could leave out a root. A random id would stop it, but every user would have
+  to grant `Random`.
+- **May a thread sit idle so that lists go faster?** SPEC.md wants none idle, so a thread is never
+  turned away while a resting worker has something to do. With several long, scattered lists and
+  many workers, they then trade a reference or two in each turn, and a pause can be 300 times as long
+  as with one worker (README.md has times). The alternative is to hold threads back when there's
+  little to do, until one can take all the workers, and to raise that limit of 64 objects with the
+  number of workers. The exchange could then no longer promise that no thread is turned away.
 
 ## Rules that must always hold
 1. An object survives exactly when a root leads to it, and a survivor's contents never change.
@@ -41,4 +49,6 @@
 - A worker's effort may differ from run to run. Workers beyond the number of stripes own none, and
   only help with long arrays. `words_swept` is the size of its stripes, whichever core swept them.
 - What a scheduler checks out is called a `Worker`, though it's sometimes all of them.
+- A scheduler may give a worker several turns before it checks it in. Checking one in with no turn
+  panics, if it went out with mail or a slice of an array.
 - The limit of 256 workers is the most cores that a program can use.

@@ -48,7 +48,7 @@ demo/main.stet is a longer program, which collects whenever its heap fills:
 - **Stripes** (stripes.stet). The heap is cut into stripes, which are dealt out to the workers. Each worker has the only copy of its stripes' mark bits, so marking needs no atomics.
 - **Turns** (worker.stet). In a turn, a worker marks the references that it was sent, scans a few thousand objects and fields, and fills a batch for each owner of what it finds. It works on a group of objects at a time, so that their cache misses overlap.
 - **The exchange** (exchange.stet). Between turns, and under the scheduler's lock, it posts its batches and takes its mail. A long array is left there too, and workers with little to do take slices of it. Marking ends when every worker is back with nothing to do.
-- **Lists** (crew.stet, trail.stet). A scattered list changes owner at nearly every step, so when little else is left, one thread takes all the workers and follows it. The heap keeps a trail of the lists that it has followed or seen growing, and the thread prefetches along that.
+- **Lists** (crew.stet, trail.stet). A scattered list changes owner at nearly every step, so when no more than 64 objects are waiting and no worker is out, one thread takes all the workers and follows it. The heap keeps a trail of the lists that it has followed or seen growing, and the thread prefetches along that.
 - **Leaves** (references.stet). A stored reference has a flag if its target is known to have no fields. Marking counts such an object as scanned without fetching it. A heap of more than 2^31 words has no bit to spare, and goes without.
 - **The sweep** (sweep.stet, gaps.stet). The heap keeps a bitmap of the objects' extents, so the sweep works on 64 words at a time and hardly reads the heap. It clears the extents of unmarked objects, and then lists the gaps in order of address. It uses every core, whatever the number of workers.
 
@@ -73,7 +73,9 @@ Only one thread at a time can follow a list, so more workers don't help with one
 
     stet build bench/main.stet -o tmp/bench && tmp/bench 30
 
-Beside its words, a heap keeps one bit for each word, 8 to 16 bytes for each free run, and about 5 for each node on its trail. A collection adds half a bit for each word, the batches, and a new trail.
+Several long, scattered lists are the worst case, and there more workers are slower, since a turn may only take a step or two. With 4 million nodes in 100 lists, a collection takes 60 ms with one worker, 400 ms with 4, 1.5 s with 16 and 16 s with 256. With 256 workers, even eight lists can take that long, because some worker is always out. So don't ask for more workers than you have cores.
+
+Beside its words, a heap keeps one bit for each word, 8 to 16 bytes for each free run, and about 5 for each node on its trail. A collection adds half a bit for each word, the batches, the objects that are waiting to be scanned, and a new trail.
 
 ## What's proved
 Every claim is about calls that return. None says that a collection ends, or that it doesn't panic.
@@ -97,6 +99,8 @@ Those three suppose that:
 - Stripes go to the workers in rotation, any two objects start at least two words apart, and so no two share a mark bit. The vector forms for a reference's owner and mark bit give the same answers as the plain ones.
 - As a reference is stored, it's flagged only if the latest object that was made at that address has no fields.
 - If the extents agree with the headers and only objects are marked, the sweep keeps just the marked ones. The workers and their stripes play no part in rebuilding the free lists.
+- A call on a heap that's refused changes none of its words, and leaves no trace in the hash that's described below.
+- When the allocator has to search a list, it finds a run that fits if the list has one. That it picks the right list is only tested.
 - Setting a bit says whether it was new, and changes no other.
 - Each size's class is the one whose range holds it.
 
@@ -110,5 +114,6 @@ It also panics if the number of objects that a worker scanned isn't the number t
 - The allocator: that no word is lost or handed out twice, and so that a heap stays well formed and a stored flag stays true.
 - The counts in a `Report` and `in_use()`, and that `objects()` lists the objects that `has` knows of.
 - That marking comes to an end, and that different collections get different hashes.
+- That refusing requests doesn't make a fragmented heap slow to fill.
 
 The tests compare the collector and the allocator with plain ones on generated heaps, with the workers' turns overlapped at random. One collects at the top of heaps of 2^31 words and more. test/threads.stet checks the collector on real threads, with up to 20 million objects.
