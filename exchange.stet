@@ -201,6 +201,7 @@ pub fn Exchange.check_in(edit self, take returning: Crew) {
 
   if returning.tracker.take() is some(tracker) { @tracker = tracker }
   for _done, member in take returning.workers {
+    // Only the workers so far have come back. The proof is steadier for saying so.
     invariant keeps_other_places(members[.._done], old self, self)
     invariant is_split(self, old self, members[.._done])
 
