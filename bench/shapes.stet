@@ -39,6 +39,28 @@ pub fn build(shape: Shape, object_count: Size) -> Workload {
   Workload { heap, roots }
 }
 
+pub type Linking = front_to_back | back_to_front
+
+// Returns a heap that's a third full of nodes, which are shuffled and dealt evenly into lists. The
+// roots are the lists' heads, and there's no garbage.
+pub fn build_lists(
+  node_count: Size,
+  list_count: Size,
+  linking: Linking = :front_to_back,
+) -> Workload {
+  require 0 < list_count <= node_count
+
+  var heap = Heap.new(u32(12 * node_count)), rng = random.new(1)
+  var nodes = List.filled_by(node_count, _ => heap.allocate(fields: 1, data_words: 1))
+  rng.shuffle(edit nodes)
+  for step in list_count..node_count {
+    i = if linking is :front_to_back { step } else { node_count - 1 - (step - list_count) }
+    heap.set_field(nodes[i - list_count], 0, nodes[i])
+  }
+
+  Workload { heap, roots: nodes.first_items(list_count) }
+}
+
 // With two fields to an object on average, chance leaves about a fifth of them out of reach.
 fn build_graph(edit heap: Heap, edit rng: Rng, object_count: Size) -> List<Address> {
   objects = List.filled_by(object_count, _ => heap.allocate(u32(rng.below(5)), u32(rng.below(3))))
