@@ -81,6 +81,19 @@ test "a worker that always has more to do doesn't keep another waiting" {
   expect order == [0, 1, 0]
 }
 
+test "every worker can be out at once with a slice of a long array" {
+  var single = Heap.new(1_000_002)
+  array = single.allocate(1_000_000)
+  four_workers = Stripes.new(heap_size: 1_000_002, bits: 16, workers: 4)
+  var exchange = Exchange.new(four_workers, [array], 8192)
+  var finder = exchange.must_check_out()
+  finder.run_turn(single.words, four_workers, 8192)
+  exchange.check_in(finder)
+  for _ in 0..4 {
+    expect exchange.must_check_out().workers.map(each => each.slice?.size()) == [8192]
+  }
+}
+
 test "a long array is cut into slices, for workers that own none of it too" {
   var single = Heap.new(128)
   array = single.allocate(25)

@@ -13,6 +13,17 @@ fn mark_interleaved(
   turn_size: Int,
   edit rng: Rng,
 ) -> List<Worker> {
+  mark_and_watch(sample, stripes, turn_size, edit rng, _ => {})
+}
+
+// Does the same, and shows `watch` each crew as it's about to have its turn.
+fn mark_and_watch(
+  sample: Sample,
+  stripes: Stripes,
+  turn_size: Int,
+  edit rng: Rng,
+  watch: fn(Crew),
+) -> List<Worker> {
   var marked = copy sample.heap
   mark(edit marked, sample.roots, stripes, turn_size, (take start, job) => {
     var shared = start, out = List<Crew>()
@@ -26,6 +37,7 @@ fn mark_interleaved(
             .all(target => stripes.owner_of(address_of(target, stripes.heap_size)) == member.number)
         }
 
+        watch(busy)
         shared.check_in(job.run_turn(busy))
       }
     }
@@ -139,4 +151,80 @@ test "a scattered list is followed in a few turns, and what it leads to is share
   workers = mark_interleaved(sample, stripes, 100, edit rng)
   expect_marked_once(sample, stripes, workers)
   expect workers.all(each_worker => each_worker.effort.turns < 10)
+}
+
+// Returns up to 2,000 lists, which run for a few nodes at a time in order of address. Some of the
+// nodes have more fields, which lead to leaves, to other nodes or nowhere.
+fn random_lists(node_count: Int, edit rng: Rng) -> Sample {
+  (list_count, run_size) = (1 + rng.below(2 << rng.below(11)), 1 << rng.below(3))
+  wide_share = if rng.chance(0.5) { 0.0 } else { 0.1 * rng.float() }
+  var made = Heap.new(u32(6 * node_count))
+  var runs = List.filled_by(node_count / run_size, _ => List.filled_by(run_size, _ => {
+    made.allocate(u32(if rng.chance(wide_share) { 2 + rng.below(7) } else { 1 }))
+  }))
+
+  rng.shuffle(edit runs)
+  nodes = runs.flatten()
+  lists = nodes.chunks(nodes.size.ceil_div(list_count)).list()
+  for list in lists {
+    for i, node in list {
+      made.set_field(node, 0, list.get(i + 1))
+      for index in 1..made.field_count(node) {
+        if rng.chance(0.3) { made.set_field(node, index, made.allocate(0)) }
+        if rng.chance(0.3) { made.set_field(node, index, rng.choice(list[..i])) }
+      }
+    }
+  }
+
+  Sample { roots: lists.map(list => list[0]), heap: made }
+}
+
+fn work_of(workers: [Worker]) -> Int {
+  workers.sum(member => member.effort.objects_scanned + member.effort.fields_scanned)
+}
+
+// A check-out takes about as long as scanning 200 objects and fields. Each worker may need a few of
+// them before it's clear that there's little to share.
+test "check-outs cost less than the scanning, for any lists and any number of workers" (seed: u64) {
+  set_time_limit(120s)
+  var rng = random.new(seed), check_outs = 0
+  sample = random_lists(40_000, edit rng)
+  stripes =
+    Stripes.new(u32(sample.heap.words.size), bits: 8, workers: 1 + rng.below(2 << rng.below(8)))
+  workers = mark_and_watch(sample, stripes, 2048 << rng.below(3), edit rng, _ => check_outs += 1)
+  expect_marked_once(sample, stripes, workers)
+  expect check_outs <= work_of(workers) / 200 + 3 * stripes.workers + 100
+}
+
+// The other way to be slow is to leave to one thread what several could do. Either each list stays
+// with an owner for long enough to make a turn, or there are so many that a step in each does.
+test "lists that give the workers long turns are shared out" {
+  (list_count, run_size) = each((8, 1000), (100, 200), (8000, 1))
+  var rng = random.new(1), made = Heap.new(300_000), left_to_one_thread = 0
+  var runs = List.filled_by(80_000 / run_size, _ => List.filled_by(run_size, _ => made.allocate(1)))
+  rng.shuffle(edit runs)
+  nodes = runs.flatten()
+  lists = nodes.chunks(nodes.size / list_count).list()
+  for list in lists {
+    for i, node in list { made.set_field(node, 0, list.get(i + 1)) }
+  }
+
+  var sample = Sample { roots: lists.map(list => list[0]), heap: made }
+  stripes = Stripes.new(heap_size: 300_000, bits: 12, workers: each(2, 4, 16))
+  workers = mark(edit sample.heap, sample.roots, stripes, 8192, (take start, job) => {
+    var shared = start, out = Deque<Crew>()
+    loop {
+      while shared.check_out() is some(ready) { out.push_back(ready) }
+      ready = out.pop_front() else break
+      before = work_of(ready.workers)
+      busy = job.run_turn(ready)
+      if busy.workers.size > 1 { left_to_one_thread += work_of(busy.workers) - before }
+      shared.check_in(busy)
+    }
+
+    shared
+  })
+
+  expect_marked_once(sample, stripes, workers)
+  expect left_to_one_thread < work_of(workers) / 4
 }
