@@ -21,6 +21,8 @@ pub unique type Exchange {
   resting: List<Worker?>,  // A worker's place is empty while it's out on a turn.
   mailboxes: List<List<Batch>>,
   long_arrays: List<Span> = [],  // The fields of each that haven't been handed out yet.
+  // The references in the mailboxes, and the objects that resting workers have queued.
+  waiting: Int,
   slice_size: Size where it > 0,
   next_to_ask: Size = 0,
   tracker: Tracker?,  // It goes out when all the workers do.
@@ -33,11 +35,18 @@ pub unique type Exchange {
 }
   claim @resting.size == @mailboxes.size and @resting.size > 0
   claim @next_to_ask <= @resting.size
+  claim @waiting == queued_by(@resting) + size_of_mail(@mailboxes)
 
   // A resting worker is in its own place, and holds nothing that's meant for another.
   claim every number, place in @resting {
     if place is some(resting) { resting.number == number and holds_no_mail(resting) }
   }
+
+spec fn queued_by(resting: [Worker?]) -> Int { resting.sum(place => place?.unscanned.size else 0) }
+
+spec fn size_of_mail(mailboxes: [List<Batch>]) -> Int {
+  mailboxes.sum(mailbox => mailbox.sum(batch => batch.size))
+}
 
 // Whether a worker has no batch, whole or half filled, and no part of a long array.
 spec fn holds_no_mail(holder: Worker) -> Bool {
@@ -118,6 +127,7 @@ internal fn Exchange.new(
   var exchange = Exchange {
     resting: List.filled_by(stripes.workers, number => some(Worker.new(number, stripes))),
     mailboxes: List.filled(stripes.workers, []),
+    waiting: 0,
     slice_size,
     tracker: Tracker.new(known),
     collection,
@@ -126,7 +136,7 @@ internal fn Exchange.new(
   }
 
   spec (routed, unposted) = (batches, exchange.mailboxes)
-  post(edit batches, edit exchange.mailboxes)
+  exchange.waiting += post(edit batches, edit exchange.mailboxes)
   proof posts_each_once(routed, unposted, exchange.mailboxes)
   prove every target: Reference {
     in_batches(target, empty) == 0 and in_mail(target, unposted) == 0
@@ -221,12 +231,11 @@ fn Exchange.is_narrow(self) -> Bool {
   }
 
   if not @long_arrays.is_empty() or @resting.any(place => place is none) { return false }
-  unscanned = @resting.sum(place => place?.unscanned.size else 0)
-  mail = @mailboxes.sum(mailbox => mailbox.sum(batch => batch.size))
 
   // Lists that are in order of address seldom change owner, so they can go on side by side.
-  if unscanned > 0 and @tracker?.lists_are_in_order == true { return false }
-  unscanned + mail <= crew.narrow_limit(@slice_size)
+  is_mid_list = @resting.any(place => place is some(resting) and not resting.unscanned.is_empty())
+  if is_mid_list and @tracker?.lists_are_in_order == true { return false }
+  @waiting <= crew.narrow_limit(@slice_size)
 }
 
 fn Exchange.send_out_all(edit self) -> List<Worker> {
@@ -264,6 +273,7 @@ fn Exchange.send_out(edit self, number: Size) -> Worker {
 
   var ready = @resting[number].take() else panic("the worker is resting")
   swap(edit ready.inbox, edit @mailboxes[number])
+  @waiting -= ready.unscanned.size + ready.inbox.sum(batch => batch.size)
 
   // The workers that have least to do take most of an array.
   if ready.unscanned.size < @slice_size { ready.slice = cut_slice(edit @long_arrays, @slice_size) }
@@ -288,7 +298,7 @@ fn Exchange.take_back(edit self, take returning: Worker) {
 
   claim is_split(self, old self, [old returning])
 
-  post(edit returning.outboxes, edit @mailboxes)
+  @waiting += returning.unscanned.size + post(edit returning.outboxes, edit @mailboxes)
   proof posts_each_once((old returning).outboxes, old @mailboxes, @mailboxes)
   @long_arrays.append(returning.long_arrays.take())
   number = returning.number
@@ -339,15 +349,22 @@ fn Exchange.find_ready(self, from: Size, to: Size) -> Size? {
   none
 }
 
-// A batch is moved and not copied, so the lock is held only briefly.
-fn post(edit batches: [Batch], edit mailboxes: [List<Batch>]) {
+// Returns the number of references. A batch is moved and not copied, so the lock is held only
+// briefly.
+fn post(edit batches: [Batch], edit mailboxes: [List<Batch>]) -> Int {
   require batches.size == mailboxes.size
   claim is_posted(old batches, old mailboxes, mailboxes)
   claim every batch in batches { batch.size == 0 }
+  claim size_of_mail(mailboxes) == size_of_mail(old mailboxes) + result
 
+  var count = 0
   for owner in 0..batches.size {
-    if not batches[owner].is_empty() { mailboxes[owner].push(batches[owner].take()) }
+    if batches[owner].is_empty() { continue }
+    count += batches[owner].size
+    mailboxes[owner].push(batches[owner].take())
   }
+
+  count
 }
 
 // Whether each mailbox has gained the batch that's meant for it, unless that was empty.
