@@ -2,12 +2,15 @@
 //
 // But at the end of marking there may be nothing left but a linked list, which changes owner at
 // nearly every step and would need a turn for each. So when there's very little to do, one thread
-// takes all the workers, and has each mark and scan its own objects as the list reaches them.
+// takes all the workers, and has each mark and scan its own objects as the list reaches them. It
+// does the same with more lists, once sharing them has proved too slow. pace.stet calls that a
+// takeover.
 part proofs/crew
 
 import ./fingerprint { Fingerprint }
 import ./free_lists { Address }
 import ./ledger { is_sound, keep_balance, stay_confined, total_balance }
+import ./pace { Takeover }
 import ./references { Reference, address_of, is_leaf, null }
 import ./routing
 import ./stripes { Stripes }
@@ -18,8 +21,13 @@ import ./worker { Worker }
 pub unique type Crew {
   internal workers: List<Worker>,
   internal tracker: Tracker?,  // Only a crew of all the workers has this.
+  internal takeover: Takeover? = none,
   internal collection: Fingerprint,
   internal ticket: Fingerprint,  // It needs this to be checked in again.
+
+  // What it has done since it was checked out.
+  internal work: Int = 0,
+  internal batches_sent: Int = 0,
 }
 
 // With no more than this many objects waiting, trading them would take longer than scanning them.
@@ -39,21 +47,26 @@ internal fn Crew.run_turn(edit self, words: [u32], stripes: Stripes, turn_size: 
   claim if (old self).is_sound(stripes) { stay_confined(old @workers, @workers, words) }
 
   if edit @tracker is some(tracker) {
-    follow_lists(edit @workers, edit tracker, words, stripes, turn_size)
+    @work += follow_lists(edit @workers, edit tracker, words, stripes, turn_size, @takeover)
   } else {
+    before = @workers[0].effort
     @workers[0].run_turn(words, stripes, turn_size)
     proof ledger.each_is_confined(old @workers, 0, words)
+    @work += @workers[0].effort.work() - before.work()
+    @batches_sent += @workers[0].effort.batches_sent - before.batches_sent
   }
 }
 
-// Scans about `turn_size` objects and fields, or stops sooner if there's enough to share out again.
+// Scans about `turn_size` objects and fields, or as many as a takeover allows, and returns how many
+// it did. It stops sooner if there's enough to share out again.
 fn follow_lists(
   edit workers: [Worker],
   edit tracker: Tracker,
   words: [u32],
   stripes: Stripes,
   turn_size: Size,
-) {
+  takeover: Takeover?,
+) -> Int {
   spec was_sound = are_sound(old workers, stripes, [])
 
   claim if was_sound { are_sound(workers, stripes, []) }
@@ -61,9 +74,10 @@ fn follow_lists(
   claim if was_sound { stay_confined(old workers, workers, words) }
 
   var waiting = pool_queues(edit workers, stripes)
-  max_waiting = 2 * narrow_limit(turn_size)
-  var work_left = Int(turn_size), short_links = 0, links = 0
-  while work_left > 0 and waiting.size <= max_waiting and waiting.pop_front() is some(object) {
+  budget = takeover?.work else turn_size
+  max_waiting = takeover?.max_waiting else (2 * narrow_limit(turn_size))
+  var work = 0, short_links = 0, links = 0
+  while work < budget and waiting.size <= max_waiting and waiting.pop_front() is some(object) {
     invariant if was_sound { are_sound(workers, stripes, waiting.items()) }
     invariant keep_balance(old workers, workers, words)
     invariant if was_sound { stay_confined(old workers, workers, words) }
@@ -80,7 +94,7 @@ fn follow_lists(
     edit owner = workers[stripes.owner_of(object)]
     owner.scanned = proof_only(owner.scanned + [object])
     fields = worker.fields_to_scan(words, object, turn_size, edit owner.long_arrays)
-    work_left -= owner.effort.count_scan(1, fields.size)
+    work += owner.effort.count_scan(1, fields.size)
     for _done, target in fields {
       invariant if was_sound { are_sound(workers, stripes, waiting.items()) }
       invariant every each: Reference {
@@ -99,6 +113,7 @@ fn follow_lists(
 
   tracker.lists_are_in_order = 16 * (links - short_links) < links
   return_queues(edit workers, waiting, stripes)
+  work
 }
 
 // Has each worker mark its mail, and takes the objects that they all have yet to scan.

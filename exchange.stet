@@ -11,6 +11,7 @@ import ./fingerprint { Fingerprint }
 import ./free_lists { Address }
 import ./heap { Span }
 import ./ledger { balance, in_batches, in_span, in_spans, total_balance }
+import ./pace { Pace, Takeover }
 import ./references { Reference, null }
 import ./routing { Batch }
 import ./stripes { Stripes }
@@ -25,6 +26,7 @@ pub unique type Exchange {
   waiting: Int,
   slice_size: Size where it > 0,
   next_to_ask: Size = 0,
+  pace: Pace,
   tracker: Tracker?,  // It goes out when all the workers do.
   internal readonly collection: Fingerprint,
 
@@ -34,7 +36,7 @@ pub unique type Exchange {
   tickets: List<Fingerprint>,
 }
   claim @resting.size == @mailboxes.size and @resting.size > 0
-  claim @next_to_ask <= @resting.size
+  claim @next_to_ask <= @resting.size and @pace.workers == @resting.size
   claim @waiting == queued_by(@resting) + size_of_mail(@mailboxes)
 
   // A resting worker is in its own place, and holds nothing that's meant for another.
@@ -60,6 +62,14 @@ spec fn holds_no_mail(holder: Worker) -> Bool {
 spec fn could_work(number: Int, exchange: Exchange) -> Bool {
   exchange.resting[number] is some(resting)
     and resting.unscanned.size + exchange.mailboxes[number].size + exchange.long_arrays.size > 0
+}
+
+// Whether recent turns have been short, and all that's waiting is a few objects for each worker.
+spec fn has_little_to_share(exchange: Exchange) -> Bool {
+  exchange.pace.turns_are_short()
+    and exchange.long_arrays.size == 0
+    and queued_by(exchange.resting) + size_of_mail(exchange.mailboxes)
+      <= 512 * exchange.resting.size
 }
 
 spec fn has_same_progress(a: Worker, b: Worker) -> Bool {
@@ -129,6 +139,7 @@ internal fn Exchange.new(
     mailboxes: List.filled(stripes.workers, []),
     waiting: 0,
     slice_size,
+    pace: Pace.new(stripes.workers, slice_size),
     tracker: Tracker.new(known),
     collection,
     history: collection,
@@ -151,11 +162,22 @@ internal fn Exchange.new(
   exchange
 }
 
-// Sends out a worker that has something to do, or all of them if there's too little to share.
+// Sends out a worker that has something to do, or all of them if there's too little to share. In
+// that case it returns none until those that are out have come back.
 pub fn Exchange.check_out(edit self) -> Crew? {
-  // Work is never left waiting while the worker that could do it rests.
-  claim (result is none) == every number in 0..@resting.size { not could_work(number, old self) }
+  spec is_idle = every number in 0..(old @resting).size { not could_work(number, old self) }
+
+  // Work is never left waiting while the worker that could do it rests, unless there's too little
+  // to share and another worker is out.
+  claim if is_idle { result is none }
+  claim if result is none and not is_idle {
+    has_little_to_share(old self) and @resting.any(place => place is none)
+  }
+
   claim if result is none { identical(self, old self) }
+
+  // No thread is turned away while part of a long array is waiting and a worker is resting.
+  claim if result is none and @long_arrays.size > 0 { @resting.all(place => place is none) }
 
   // `work_through` stops when nobody is out and this returns none, and that's never too soon.
   claim if result is none and @resting.all(place => place is not none) { @is_finished() }
@@ -182,12 +204,16 @@ pub fn Exchange.check_out(edit self) -> Crew? {
   // They're asked in rotation, so that no mailbox grows for long when there are more workers than
   // threads.
   ready = try (@find_ready(@next_to_ask, @resting.size) else @find_ready(0, @next_to_ask))
+  takes_over = @long_arrays.is_empty() and @pace.is_too_little(@waiting)
+  if takes_over and @resting.any(place => place is none) { return none }
+
   @next_to_ask = ready + 1
   @history.note(u32(ready), 0)
   (collection, ticket) = (@collection, @history)
-  if @is_narrow() {
+  if takes_over or @is_narrow() {
     @tickets.fill(ticket)
-    return Crew { workers: @send_out_all(), tracker: @tracker.take(), collection, ticket }
+    takeover: Takeover? = if takes_over { @pace.takeover() } else { none }
+    return Crew { workers: @send_out_all(), tracker: @tracker.take(), takeover, collection, ticket }
   }
 
   @tickets[ready] = ticket
@@ -209,7 +235,13 @@ pub fn Exchange.check_in(edit self, take returning: Crew) {
   // Only a crew with the ticket that it was given here gets in.
   claim every member in members { (old @tickets)[member.number] == (old returning).ticket }
 
-  if returning.tracker.take() is some(tracker) { @tracker = tracker }
+  if returning.tracker.take() is some(tracker) {
+    @tracker = tracker
+    if returning.takeover is not none { @pace.note_takeover(returning.work) }
+  } else {
+    @pace.note_turn(returning.work, returning.batches_sent)
+  }
+
   for _done, member in take returning.workers {
     // Only the workers so far have come back. The proof is steadier for saying so.
     invariant keeps_other_places(members[.._done], old self, self)

@@ -1,3 +1,4 @@
+import random
 import ./heap { Heap }
 import ./references
 
@@ -84,10 +85,10 @@ test "a worker that always has more to do doesn't keep another waiting" {
 test "every worker can be out at once with a slice of a long array" {
   var single = Heap.new(1_000_002)
   array = single.allocate(1_000_000)
-  four_workers = Stripes.new(heap_size: 1_000_002, bits: 16, workers: 4)
-  var exchange = Exchange.new(four_workers, [array], 8192)
+  stripes = Stripes.new(heap_size: 1_000_002, bits: 16, workers: 4)
+  var exchange = Exchange.new(stripes, [array], 8192)
   var finder = exchange.must_check_out()
-  finder.run_turn(single.words, four_workers, 8192)
+  finder.run_turn(single.words, stripes, 8192)
   exchange.check_in(finder)
   for _ in 0..4 {
     expect exchange.must_check_out().workers.map(each => each.slice?.size()) == [8192]
@@ -112,4 +113,26 @@ test "a long array is cut into slices, for workers that own none of it too" {
     (0, Span { start: 12, end: 22 }),
     (1, Span { start: 22, end: 27 }),
   ]
+}
+
+const four_workers = Stripes.new(heap_size: 100_000, bits: 8, workers: 4)
+
+test "after short turns, threads are held back until one can take over or there's more to do" {
+  fan_size: u32 = each(0, 4000, 9000)
+  var made = Heap.new(100_000), rng = random.new(1)
+  fan = made.allocate(fan_size)
+  var nodes = List.filled_by(20_000, _ => made.allocate(1))
+  rng.shuffle(edit nodes)
+  for i in 100..nodes.size { made.set_field(nodes[i - 100], 0, nodes[i]) }
+  for index in 0..fan_size { made.set_field(fan, index, nodes[index]) }
+
+  // Worker 0 is out with the fan, which leads to nothing, to many nodes, or is a long array.
+  var exchange = Exchange.new(four_workers, [fan] + nodes[..100], 8192)
+  var first = exchange.must_check_out()
+  for _ in 0..100 { exchange.pace.note_turn(work: 0, batches: 0) }
+  expect exchange.check_out() is none and exchange.waiting > 0 and not exchange.is_finished()
+
+  first.run_turn(made.words, four_workers, 8192)
+  exchange.check_in(first)
+  expect exchange.must_check_out().workers.size == if fan_size == 0 { 4 } else { 1 }
 }

@@ -179,9 +179,7 @@ fn random_lists(node_count: Int, edit rng: Rng) -> Sample {
   Sample { roots: lists.map(list => list[0]), heap: made }
 }
 
-fn work_of(workers: [Worker]) -> Int {
-  workers.sum(member => member.effort.objects_scanned + member.effort.fields_scanned)
-}
+fn work_of(workers: [Worker]) -> Int { workers.sum(member => member.effort.work()) }
 
 // A check-out takes about as long as scanning 200 objects and fields. Each worker may need a few of
 // them before it's clear that there's little to share.

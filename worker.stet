@@ -294,6 +294,8 @@ fn copy_few_fields(
   (found, large)
 }
 
+internal fn Effort.work(self) -> Int { @objects_scanned + @fields_scanned }
+
 // Adds to the counts, and returns the amount of work.
 internal inline fn Effort.count_scan(edit self, objects: Int, fields: Int) -> Int {
   @objects_scanned += objects

@@ -1,0 +1,39 @@
+fn Pace.note_turns(edit self, count: Int, work: Int) {
+  for _ in 0..count { @note_turn(work, batches: 1) }
+}
+
+test "a run of short turns is too little to share, whatever came before, unless much is waiting" {
+  var pace = Pace.new(workers: 16, turn_size: 8192)
+  pace.note_turns(each(0, 1000), work: 8192)
+  pace.note_turns(20, work: 2)
+  expect not pace.is_too_little(0)
+  pace.note_turns(20, work: 2)
+  expect pace.is_too_little(16 * 512) and not pace.is_too_little(16 * 512 + 1)
+}
+
+test "one fair turn doesn't make up for a run of short ones, but a few long ones do" {
+  var pace = Pace.new(workers: 16, turn_size: 8192)
+  pace.note_turns(1000, work: 2)
+  pace.note_turns(1, work: 1000)
+  expect pace.turns_are_short()
+  pace.note_turns(1, work: 8192)
+  expect not pace.turns_are_short()
+}
+
+test "full turns are worth sharing, however small the caller makes them" (
+  workers: WorkerCount,
+  turn_size: u16,
+) {
+  var pace = Pace.new(workers, turn_size)
+  for _ in 0..100 { pace.note_turn(work: turn_size, batches: workers) }
+  expect not pace.is_too_little(0)
+}
+
+test "takeovers double in length, until sharing works again" {
+  var pace = Pace.new(workers: 4, turn_size: 8192)
+  first = pace.takeover().work
+  for _ in 0..3 { pace.note_takeover(pace.takeover().work) }
+  expect pace.takeover().work == 8 * first
+  pace.note_turns(1000, work: 8192)
+  expect pace.takeover().work == first
+}
