@@ -5,7 +5,7 @@
 // takes all the workers, and has each mark and scan its own objects as the list reaches them. It
 // does the same with more lists, once sharing them has proved too slow. pace.stet calls that a
 // takeover.
-part proofs/crew
+part groups, proofs/crew
 
 import ./fingerprint { Fingerprint }
 import ./free_lists { Address }
@@ -77,13 +77,20 @@ fn follow_lists(
   budget = takeover?.work else turn_size
   max_waiting = takeover?.max_waiting else (2 * narrow_limit(turn_size))
   var work = 0, short_links = 0, links = 0
-  while work < budget and waiting.size <= max_waiting and waiting.pop_front() is some(object) {
+  while work < budget and 0 < waiting.size <= max_waiting {
     invariant if was_sound { are_sound(workers, stripes, waiting.items()) }
     invariant keep_balance(old workers, workers, words)
     invariant if was_sound { stay_confined(old workers, workers, words) }
 
+    if takeover is not none and waiting.size > narrow_limit(turn_size) {
+      rest = Takeover { work: budget - work, max_waiting }
+      work += scan_groups(edit workers, edit waiting, words, stripes, turn_size, rest)
+      continue
+    }
+
+    object = waiting.pop_front() else panic("an object is waiting")
     proof if was_sound and stripes.owner_of(object) < workers.size {
-      first_is_live(object, waiting.items(), old workers, workers, words, stripes)
+      is_live(object, [object] + waiting.items(), old workers, workers, words, stripes)
     }
 
     if tracker.visit(object) is some(later) {

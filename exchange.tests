@@ -1,6 +1,7 @@
 import random
 import ./heap { Heap }
 import ./references
+import ./samples
 
 const two_workers = Stripes.new(heap_size: 128, bits: 6, workers: 2)
 
@@ -135,4 +136,27 @@ test "after short turns, threads are held back until one can take over or there'
   first.run_turn(made.words, four_workers, 8192)
   exchange.check_in(first)
   expect exchange.must_check_out().workers.size == if fan_size == 0 { 4 } else { 1 }
+}
+
+test "a takeover at any moment marks what's live, and counts it for its owner" (seed: u64) {
+  var rng = random.new(seed), out = List<Crew>()
+  sample = samples.random_sample(edit rng)
+  stripes = Stripes.new(u32(sample.heap.words.size), bits: 6, workers: 1 + rng.below(40))
+  turn_size = 8 + rng.below(40)
+  var exchange = Exchange.new(stripes, sample.roots, turn_size)
+  while not exchange.is_finished() {
+    if rng.chance(0.3) {
+      for _ in 0..100 { exchange.pace.note_turn(work: 0, batches: 0) }
+    }
+
+    if out.is_empty() or rng.chance(0.6) {
+      if exchange.check_out() is some(ready) { out.push(ready) } else { expect not out.is_empty() }
+    } else {
+      var busy = out.swap_remove(rng.below(out.size))
+      busy.run_turn(sample.heap.words, stripes, turn_size)
+      exchange.check_in(busy)
+    }
+  }
+
+  samples.expect_marked_once(sample, stripes, exchange.finish().0)
 }

@@ -1,8 +1,7 @@
 import random { Rng }
 import ./heap { Heap }
-import ./plain
 import ./references { address_of }
-import ./samples { Sample }
+import ./samples { Sample, expect_marked_once }
 import ./worker { Effort }
 
 // In a test, `work_through` ends each turn before it starts the next. This overlaps them as threads
@@ -45,19 +44,6 @@ fn mark_and_watch(
     expect out.is_empty()
     shared
   })
-}
-
-fn expect_marked_once(sample: Sample, stripes: Stripes, workers: [Worker]) {
-  live = plain.reachable(sample.heap, sample.roots)
-  for each_worker in workers {
-    own = live.filter(object => stripes.owner_of(object) == each_worker.number)
-    expect own.all(object => each_worker.marks.has(stripes.mark_bit(object)))
-    expect each_worker.marks.blocks.sum(block => block.count_ones()) == own.size
-    expect each_worker.effort.objects_scanned == own.size
-  }
-
-  expect workers.sum(each_worker => each_worker.effort.fields_scanned)
-    == live.sum(object => sample.heap.field_count(object))
 }
 
 fn random_stripes(sample: Sample, edit rng: Rng) -> Stripes {

@@ -5,6 +5,9 @@ import ./exchange { Exchange }
 import ./free_lists { Address }
 import ./heap { Heap }
 import ./marking { Marking }
+import ./plain
+import ./stripes { Stripes }
+import ./worker { Worker }
 
 pub data Sample { heap: Heap, roots: List<Address> }
 
@@ -42,6 +45,19 @@ pub fn add_objects(edit made: Heap, edit rng: Rng, count: Int) {
 pub fn random_roots(made: Heap, edit rng: Rng) -> List<Address> {
   objects = made.objects()
   List.filled_by(rng.below(8), _ => rng.choice(objects)).filter_map(root => root)
+}
+
+pub fn expect_marked_once(sample: Sample, stripes: Stripes, workers: [Worker]) {
+  live = plain.reachable(sample.heap, sample.roots)
+  for each_worker in workers {
+    own = live.filter(object => stripes.owner_of(object) == each_worker.number)
+    expect own.all(object => each_worker.marks.has(stripes.mark_bit(object)))
+    expect each_worker.marks.blocks.sum(block => block.count_ones()) == own.size
+    expect each_worker.effort.objects_scanned == own.size
+  }
+
+  expect workers.sum(each_worker => each_worker.effort.fields_scanned)
+    == live.sum(object => sample.heap.field_count(object))
 }
 
 // The scheduler that README.md gives. It only gets real threads in test/threads.stet.

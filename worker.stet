@@ -15,7 +15,7 @@ import ./routing { Batch, route }
 import ./stripes { Stripes }
 
 // Objects are scanned this many at a time, so that their cache misses overlap.
-const group_size = 1024
+internal const group_size = 1024
 
 // Fewer than this, as in a linked list, are quicker to scan one at a time.
 const min_group_size = 8
@@ -131,14 +131,22 @@ internal fn Worker.start_turn(edit self, stripes: Stripes) {
 
 // Marks one of this worker's objects. Returns true if the caller now has to scan it.
 internal inline fn Worker.mark_one(edit self, target: Reference, stripes: Stripes) -> Bool {
-  spec own = bit_of(target, stripes)
+  @mark_at(stripes.mark_bit(address_of(target, stripes.heap_size)), target, stripes)
+}
 
+// Does the same for a caller that has worked out the object's mark bit.
+internal inline fn Worker.mark_at(
+  edit self,
+  own: u32,
+  target: Reference,
+  stripes: Stripes,
+) -> Bool {
   claim @received == old @received + [target]
   claim every bit: u32 { @marks.has(bit) == (bit == own or (old @marks).has(bit)) }
   claim result == (not (old @marks).has(own) and not is_leaf(target, stripes.heap_size))
 
   @received = proof_only(@received + [target])
-  is_new = @marks.add(stripes.mark_bit(address_of(target, stripes.heap_size)))
+  is_new = @marks.add(own)
   if not is_leaf(target, stripes.heap_size) { return is_new }
   @effort.objects_scanned += Int(is_new)
   false
@@ -242,13 +250,21 @@ fn Worker.scan_singly(
   @effort.count_scan(object_count, field_count)
 }
 
-spec fn has_few_fields(words: [u32], object: Address, max_fields: Int) -> Bool {
+internal spec fn has_few_fields(words: [u32], object: Address, max_fields: Int) -> Bool {
   object + heap.header_size + few_fields <= words.size
     and words[object] <= min(few_fields, max_fields)
 }
 
+// Whether `copy_few_fields` takes an object's fields.
+internal inline fn is_small(words: [u32], object: Address, max_fields: Int) -> Bool {
+  claim result == has_few_fields(words, object, max_fields)
+
+  Int(object) + heap.header_size + few_fields <= words.size
+    and words[object] <= min(few_fields, max_fields)
+}
+
 // Returns the fields of each object that has only a few, and the objects that it left unscanned.
-fn copy_few_fields(
+internal fn copy_few_fields(
   words: [u32],
   objects: [Address],
   max_fields: Int,
@@ -265,7 +281,6 @@ fn copy_few_fields(
 
   var found = List<Reference>.filled(few_fields * objects.size, 0), large = List<Address>()
   var count: Size = 0
-  limit = min(few_fields, max_fields)
   for i, object in objects {
     spec copied = objects[..i].filter(each => has_few_fields(words, each, max_fields))
 
@@ -280,7 +295,7 @@ fn copy_few_fields(
     // Nothing predicts how many fields an object has, so this always copies the same number of
     // words, and the next object writes over those that weren't fields.
     fields = Int(object) + heap.header_size
-    if fields + few_fields <= words.size and words[object] <= limit {
+    if is_small(words, object, max_fields) {
       spec earlier = found[..count]
       found[count..count + few_fields].copy_from(words[fields..fields + few_fields])
       count += words[object]

@@ -19,10 +19,10 @@ fn main() -> u8 {
   for list_count in if counts.is_empty() { usual_counts } else { counts } {
     workload = shapes.build_lists(node_count, list_count)
     Console.print(list_count.with_noun("list", "lists"))
-    alone = best_pause(workload, 1)
+    alone = median_pause(workload, 1)
     Console.print("  1 worker: {alone.ms()} ms")
     for workers in [2, 4, 16, 256] {
-      pause = best_pause(workload, workers)
+      pause = median_pause(workload, workers)
       ratio = pause.float_seconds() / alone.float_seconds()
       Console.print("  {workers} workers: {pause.ms()} ms, or {ratio.to_fixed(1)} times as long")
     }
@@ -31,13 +31,14 @@ fn main() -> u8 {
   0
 }
 
-fn best_pause(workload: Workload, workers: Int) -> Duration {
-  pauses = List.filled_by(5, _ => {
+// On a shared machine, the best time would favor a collection that stays on one lucky core.
+fn median_pause(workload: Workload, workers: Int) -> Duration {
+  pauses = List.filled_by(9, _ => {
     var heap = copy workload.heap
     start = Clock.monotonic()
     _ = marker.collect(edit heap, workload.roots, workers, on_threads)
     Clock.monotonic() - start
   })
 
-  pauses.sorted()[0]
+  pauses.sorted()[pauses.size / 2]
 }
