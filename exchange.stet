@@ -212,7 +212,7 @@ pub fn Exchange.check_out(edit self) -> Crew? {
   (collection, ticket) = (@collection, @history)
   if takes_over or @is_narrow() {
     @tickets.fill(ticket)
-    takeover: Takeover? = if takes_over { @pace.takeover() } else { none }
+    takeover: Takeover? = if takes_over { @pace.takeover(@waiting) } else { none }
     return Crew { workers: @send_out_all(), tracker: @tracker.take(), takeover, collection, ticket }
   }
 

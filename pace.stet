@@ -61,10 +61,10 @@ pub fn Pace.note_turn(edit self, work: Int, batches: Int) {
   @taken_over = max(@taken_over - work, 0)
 }
 
-// Each try at sharing moves the mark bits between cores, so for as long as the tries fail, each
-// takeover is twice as long as the one before.
-pub fn Pace.takeover(self) -> Takeover {
-  Takeover { work: 16 * @patience() + @taken_over, max_waiting: 2 * @max_waiting() }
+// A takeover has to outweigh the next try at sharing, which may give each waiting object a turn. A
+// try also moves the mark bits between cores, so takeovers double in length while the tries fail.
+pub fn Pace.takeover(self, waiting: Int) -> Takeover {
+  Takeover { work: 16 * (@patience() + waiting) + @taken_over, max_waiting: 2 * @max_waiting() }
 }
 
 pub fn Pace.note_takeover(edit self, work: Int) {

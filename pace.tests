@@ -31,9 +31,17 @@ test "full turns are worth sharing, however small the caller makes them" (
 
 test "takeovers double in length, until sharing works again" {
   var pace = Pace.new(workers: 4, turn_size: 8192)
-  first = pace.takeover().work
-  for _ in 0..3 { pace.note_takeover(pace.takeover().work) }
-  expect pace.takeover().work == 8 * first
+  first = pace.takeover(0).work
+  for _ in 0..3 { pace.note_takeover(pace.takeover(0).work) }
+  expect pace.takeover(0).work == 8 * first
   pace.note_turns(1000, work: 8192)
-  expect pace.takeover().work == first
+  expect pace.takeover(0).work == first
+}
+
+test "takeovers grow even if each try at sharing takes a step in every one of many lists" {
+  var pace = Pace.new(workers: 256, turn_size: 8192)
+  first = pace.takeover(100_000).work
+  pace.note_takeover(first)
+  pace.note_turns(500, work: 800)
+  expect pace.takeover(100_000).work > first
 }
