@@ -2,6 +2,7 @@ import random { Rng }
 import runtime
 import sim
 import tasks
+import ./bench/shapes { Linking, Workload }
 import ./plain
 import ./references { address_of, is_leaf, null }
 import ./samples { on_threads }
@@ -418,5 +419,38 @@ test "a caller can fill a fragmented heap by asking for more than fits, and then
   for _ in 0..run_count {
     expect heap.allocate(0, 38) fails OutOfRoom { words: 40 }
     expect heap.allocate(0, 30) succeeds
+  }
+}
+
+// Collects a heap that has one list, and returns how many of its nodes the trail led marking to
+// prefetch. To find that out, it follows the list with a copy of the tracker that marking sets out
+// with.
+fn count_foreseen(edit workload: Workload) -> Int {
+  var nodes = copy workload.roots, foreseen = 0
+  while workload.heap.field(nodes[nodes.size - 1], 0) is some(next) { nodes.push(next) }
+  var is_asked_for = List.filled(workload.heap.words.size, false)
+  _ = collect(edit workload.heap, workload.roots, workers: 4, (take start, job) => {
+    var shared = start
+    first = shared.check_out() else panic("the head is waiting")
+    var tracker = copy (first.tracker else panic("one thread follows a list"))
+    for node in nodes {
+      foreseen += Int(is_asked_for[node])
+      if tracker.visit(node) is some(later) { is_asked_for[later] = true }
+    }
+
+    shared.check_in(job.run_turn(first))
+    on_threads(shared, job)
+  })
+
+  foreseen
+}
+
+test "a scattered list has a trail once it's been collected, or if it grew from front to back" {
+  set_time_limit(120s)
+  linking = each(Linking.all)
+  var workload = shapes.build_lists(node_count: 4_000_000, list_count: 1, linking)
+  for collection in 1..=3 {
+    foreseen = count_foreseen(edit workload)
+    if collection > 1 or linking is :front_to_back { expect foreseen > 3_990_000 }
   }
 }
