@@ -63,6 +63,22 @@ test "lists that are in order of address go back to their own workers" {
   expect crew_sizes == [2, 1, 1, 1, 1] and exchange.is_finished()
 }
 
+test "a thread that follows several lists in order of address lays no trail for them" {
+  var made = Heap.new(128)
+  nodes = List.filled_by(32, _ => made.allocate(1, 1))
+  for i in 0..32 {
+    if i % 8 > 0 { made.set_field(nodes[i - 1], 0, nodes[i]) }
+  }
+
+  var exchange = Exchange.new(two_workers, [0, 32, 64, 96], 32)
+  var all = exchange.must_check_out()
+  edit tracker = all.tracker else panic("one thread has all the workers")
+  are_in_order = each(false, true)
+  tracker.lists_are_in_order = are_in_order
+  all.run_turn(made.words, two_workers, 32)
+  expect all.work == 32 and (all.tracker?.finish() == Trail.new()) == are_in_order
+}
+
 test "with no roots, marking is finished at once" {
   exchange = Exchange.new(two_workers, [], 100)
   expect exchange.is_finished()
