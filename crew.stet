@@ -93,7 +93,8 @@ fn follow_lists(
       is_live(object, [object] + waiting.items(), old workers, workers, words, stripes)
     }
 
-    // Several lists that are in order of address need no trail, and laying it would halve their speed.
+    // Several lists that are in order of address need no trail, and laying it would halve their
+    // speed.
     needs_trail = not tracker.lists_are_in_order or waiting.size < 3
     if needs_trail and tracker.visit(object) is some(later) {
       worker.prefetch_object(words, later)

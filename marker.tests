@@ -107,6 +107,21 @@ fn panic_of(call: concurrent fn()) -> Text? {
   none
 }
 
+const no_turn = "a worker was checked in without having had a turn"
+
+test "checking a worker straight back in says that it had no turn" {
+  message = panic_of(() => {
+    var heap = Heap.new(100)
+    _ = collect(edit heap, [heap.allocate(1)], workers: 2, (take start, job) => {
+      var shared = start
+      shared.check_in(shared.check_out() else panic("the root is waiting"))
+      on_threads(shared, job)
+    })
+  })
+
+  expect message == no_turn
+}
+
 test "a collection notices an object that's scanned twice, or not at all" {
   scans = each(0, 1, 2)
   message = panic_of(() => {
