@@ -313,9 +313,10 @@ fn Exchange.send_out(edit self, number: Size) -> Worker {
 }
 
 fn Exchange.take_back(edit self, take returning: Worker) {
-  require returning.inbox.is_empty(), returning.slice is none
+  // A scheduler could break these, so `check_in` has to tell it what it did wrong.
+  proved require returning.inbox.is_empty(), returning.slice is none
+  proved require returning.number < @resting.size and @resting[returning.number] is none
   require returning.outboxes.size == @mailboxes.size
-  require @resting[returning.number] is none
 
   // Nothing is lost or delivered twice.
   claim is_posted((old returning).outboxes, old @mailboxes, @mailboxes)
@@ -352,7 +353,7 @@ pub fn Exchange.is_finished(self) -> Bool {
 
 // Declares marking finished, and returns the workers in order, and the trail that they laid.
 internal fn Exchange.finish(take self) -> (List<Worker>, Trail) {
-  require @is_finished()
+  proved require @is_finished()
   claim (old self).consists_of(result.0)
 
   var workers = List<Worker>()

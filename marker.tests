@@ -122,6 +122,44 @@ test "checking a worker straight back in says that it had no turn" {
   expect message == no_turn
 }
 
+// Collects, and checks in the crew that's `skipped` in order with no turn. Returns whether each
+// crew went out with mail or a slice.
+fn collect_skipping(seed: u64, skipped: Int?) -> List<Bool> {
+  var rng = random.new(seed), sample = samples.random_sample(edit rng), were_laden = List<Bool>()
+  live = plain.reachable(sample.heap, sample.roots)
+  _ = collect(
+    edit sample.heap,
+    sample.roots,
+    1 + rng.below(4),
+    tuning: random_tuning(edit rng),
+    schedule: (take start, job) => {
+      var shared = start
+      while shared.check_out() is some(ready) {
+        is_skipped = skipped == were_laden.size
+        were_laden.push(
+          ready.workers.any(each => not each.inbox.is_empty() or each.slice is not none)
+        )
+        shared.check_in(if is_skipped { ready } else { job.run_turn(ready) })
+      }
+
+      shared
+    },
+  )
+
+  expect sample.heap.objects() == live
+  were_laden
+}
+
+test "skipping a turn says so if the worker had mail or a slice, and is otherwise harmless" (
+  seed: u64,
+  choice: u8,
+) {
+  were_laden = collect_skipping(seed, none)
+  skipped = Int(choice) % (were_laden.size + 1)
+  expect panic_of(() => _ = collect_skipping(seed, skipped))
+    == if were_laden.get(skipped) == true { no_turn } else { none }
+}
+
 test "a collection notices an object that's scanned twice, or not at all" {
   scans = each(0, 1, 2)
   message = panic_of(() => {
@@ -286,6 +324,65 @@ test "collections of the same heap can only trade workers while they're in step"
 
   expect message
     == if head_start == 0 { none } else { "a worker was checked in to another collection" }
+}
+
+const scheduler_mistakes: List<Text> = [
+  no_turn,
+  "a worker was checked in to another collection",
+  "a worker was run by another collection",
+  "the scheduler returned another collection's exchange",
+  "the scheduler returned before marking had finished",
+]
+
+// Runs two collections at once, which may be alike. It checks workers out, runs them, checks them
+// in and drops them, with no care for whose they are.
+fn schedule_carelessly(seed: u64) {
+  var rng = random.new(seed)
+  var outer = parent_and_child(true)
+  var inner = parent_and_child(rng.chance(0.8))
+  (roots, inner_workers) =
+    ([Address(0), 64][rng.below(2)..].list(), if rng.chance(0.3) { 1 } else { 2 })
+  _ = collect(
+    edit outer,
+    roots,
+    2,
+    tuning: short_turns,
+    schedule: (take outer_start, outer_job) => {
+      var first = outer_start
+      _ = collect(
+        edit inner,
+        roots,
+        inner_workers,
+        tuning: short_turns,
+        schedule: (take start, inner_job) => {
+          var second = start, out = List<Worker>()
+          for _ in 0..rng.below(12) {
+            edit shared = if rng.chance(0.5) { first } else { second }
+            if rng.chance(0.6) {
+              if shared.check_out() is some(ready) {
+                out.push(if rng.chance(0.9) { outer_job.run_turn(ready) } else { ready })
+              }
+            } else if out.pop() is some(busy) {
+              shared.check_in(busy)
+            }
+          }
+
+          if rng.chance(0.2) { swap(edit first, edit second) }
+          on_threads(second, inner_job)
+        },
+      ) catch _ {
+        panic("the roots are objects")
+      }
+
+      on_threads(first, outer_job)
+    },
+  )
+}
+
+test "whatever a scheduler does, a panic says what its mistake was" (seed: u64) {
+  if panic_of(() => schedule_carelessly(seed)) is some(message) {
+    expect scheduler_mistakes.has(message)
+  }
 }
 
 test "one collection can run inside another's scheduler, if they're kept apart" {
