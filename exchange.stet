@@ -247,8 +247,13 @@ pub fn Exchange.check_in(edit self, take returning: Crew) {
     invariant keeps_other_places(members[.._done], old self, self)
     invariant is_split(self, old self, members[.._done])
 
-    if returning.ticket != @tickets[member.number] {
+    // Two collections that are in step give out the same tickets, so the worker's twin may be back.
+    if @tickets.get(member.number) != returning.ticket or @resting[member.number] is not none {
       panic("a worker was checked in to another collection")
+    }
+
+    if not member.inbox.is_empty() or member.slice is not none {
+      panic("a worker was checked in without having had a turn")
     }
 
     @history.note(u32(member.number), u32.wrap(member.effort.turns + 1))

@@ -59,7 +59,8 @@ pub data Report { survivors: Population, freed: Population, efforts: List<Effort
 //     }
 //
 // It fails, and changes nothing, if a root isn't the address of an object. If `schedule` returns
-// before marking has finished, or mixes up two collections, it panics before anything is freed.
+// before marking has finished, skips a turn in which a worker has mail or part of an array, or
+// mixes up two collections, it panics before anything is freed.
 pub fn collect(
   edit heap: Heap,
   roots: [Address],
