@@ -358,9 +358,9 @@ pub fn Exchange.is_finished(self) -> Bool {
 
 // Declares marking finished, and returns the workers in order, and the trail that they laid.
 internal fn Exchange.finish(take self) -> (List<Worker>, Trail) {
-  proved require @is_finished()
   claim (old self).consists_of(result.0)
 
+  if not @is_finished() { panic("the scheduler returned before marking had finished") }
   var workers = List<Worker>()
   for place in take @resting { workers.push(place else panic("every worker is resting")) }
   tracker = @tracker.take() else panic("the tracker comes back with the workers")

@@ -51,7 +51,6 @@ pub fn mark(
     panic("the scheduler returned another collection's exchange")
   }
 
-  if not end.is_finished() { panic("the scheduler returned before marking had finished") }
   (workers, laid) = end.finish()
   target.trail = laid
   workers
