@@ -176,3 +176,20 @@ test "a takeover at any moment marks what's live, and counts it for its owner" (
 
   samples.expect_marked_once(sample, stripes, exchange.finish().0)
 }
+
+test "after a takeover, sharing gets another try" {
+  var made = Heap.new(300_000), crew_sizes = List<Int>()
+  nodes = List.filled_by(100_000, _ => made.allocate(1))
+  for i in 200..nodes.size { made.set_field(nodes[i - 200], 0, nodes[i]) }
+  stripes = Stripes.new(heap_size: 300_000, bits: 6, workers: 4)
+  var exchange = Exchange.new(stripes, nodes[..200], 8192)
+  for _ in 0..100 { exchange.pace.note_turn(work: 0, batches: 0) }
+  for _ in 0..2 {
+    var busy = exchange.must_check_out()
+    crew_sizes.push(busy.workers.size)
+    busy.run_turn(made.words, stripes, 8192)
+    exchange.check_in(busy)
+  }
+
+  expect crew_sizes == [4, 1]
+}
