@@ -57,7 +57,7 @@ internal fn Crew.run_turn(edit self, words: [u32], stripes: Stripes, turn_size: 
   }
 }
 
-// Scans about `turn_size` objects and fields, or as many as a takeover allows, and returns how many
+// Scans a turn's worth of objects and fields, or as many as a takeover allows, and returns how many
 // it did. It stops sooner if there's enough to share out again.
 fn follow_lists(
   edit workers: [Worker],
@@ -74,7 +74,9 @@ fn follow_lists(
   claim if was_sound { stay_confined(old workers, workers, words) }
 
   var waiting = pool_queues(edit workers, stripes)
-  budget = takeover?.work else turn_size
+
+  // Checking in looks at every worker's batch for every other, so many workers need a longer turn.
+  budget = takeover?.work else (turn_size * (1 + workers.size / 64))
   max_waiting = takeover?.max_waiting else (2 * narrow_limit(turn_size))
   var work = 0, short_links = 0, links = 0
   while work < budget and 0 < waiting.size <= max_waiting {

@@ -212,3 +212,20 @@ test "lists that give the workers long turns are shared out" {
   expect_marked_once(sample, stripes, workers)
   expect left_to_one_thread < work_of(workers) / 4
 }
+
+test "a thread that has hundreds of workers checks them in less often" {
+  var made = Heap.new(150_000), rng = random.new(1), check_outs = 0
+  var nodes = List.filled_by(50_000, _ => made.allocate(1))
+  rng.shuffle(edit nodes)
+  for i, node in nodes { made.set_field(node, 0, nodes.get(i + 1)) }
+
+  stripes = Stripes.new(heap_size: 150_000, bits: 8, workers: 256)
+  _ = mark_and_watch(
+    Sample { heap: made, roots: [nodes[0]] },
+    stripes,
+    8192,
+    edit rng,
+    _ => check_outs += 1,
+  )
+  expect check_outs == 3
+}
