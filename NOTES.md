@@ -1,27 +1,7 @@
 # Notes
 
 ## Open questions
-- **Is a worker a thread?** SPEC.md uses both words. Here a worker owns stripes and their mark bits,
-  and runs on one thread at a time, in turns, but not always on the same thread. So a caller can ask
-  for more workers than the machine has cores. When there's too little work to share, one thread
-  takes all the workers, and a reference then goes straight to its owner and not in a batch. The
-  sweep runs on every core, even with one worker.
-- **Who starts the threads?** A package can only run threads that share locked state if its users
-  trust it with all of their rights. So the caller passes `collect` a short scheduler, which supplies
-  the marking threads and the lock, and the package needs no grant.
-- **What does the heap look like?** SPEC.md doesn't say. It's an array of 32-bit words, which callers
-  fill through the package's methods. There's no way to load a heap that was laid out elsewhere.
-- **How far is a scheduler trusted?** Without a grant, the package can't make a unique id, so it tells
-  collections apart by a 64-bit hash. A caller who sets out to forge a match can, with a few
-  hundred stores and a chosen `turn_size`, and can then have live objects freed. That gives it no
-  new power, since it could leave out a root. A random id would stop it, but every user would have
-  to grant `Random`.
-- **May a thread sit idle so that lists go faster?** SPEC.md wants none idle, so a thread is never
-  turned away while a resting worker has something to do. With several long, scattered lists and
-  many workers, they then trade a reference or two in each turn, and a pause can be 300 times as long
-  as with one worker (README.md has times). The alternative is to hold threads back when there's
-  little to do, until one can take all the workers, and to raise that limit of 64 objects with the
-  number of workers. The exchange could then no longer promise that no thread is turned away.
+None.
 
 ## Rules that must always hold
 1. An object survives exactly when a root leads to it, and a survivor's contents never change.
@@ -36,8 +16,24 @@
 8. A trail only leads to prefetches, so it never changes what's marked.
 9. A scheduler that mixes up two collections causes a panic before anything is freed, unless they
    are so alike that either can stand in for the other.
+10. Holding a thread back never stalls marking, and never ends it while there's work left. No thread
+    is turned away while part of a long array is waiting and a worker is resting.
 
 ## Other rules
+- A thread may sit idle when there's too little work to be worth sharing, though SPEC.md says that
+  none does. One thread then takes all the workers, and a reference goes straight to its owner and
+  not in a batch.
+- For any number of lists, a pause with up to 16 workers takes at most about twice as long as with
+  one, and with up to 256 at most about five times. That mustn't cost one worker any speed, or any
+  heap its gain from more workers.
+- A worker owns stripes and their mark bits, and runs on one thread at a time, in turns, but needn't
+  keep to one thread. So a caller can ask for more workers than the machine has cores.
+- The package needs no grant, so the caller lends it the scheduler, which supplies the marking
+  threads and the lock.
+- A scheduler is guarded against mistakes and not forgery. A caller who sets out to match another
+  collection's hash can have live objects freed, as it could by leaving out a root.
+- Callers fill a heap through the package's methods. There's no way to load one that was laid out
+  elsewhere.
 - After a collection, each free run reaches from one survivor to the next, or to an end of the heap,
   and each list is in order of address. Allocating doesn't keep that order.
 - A run of one word stays in the free lists, though no object fits in it.
@@ -50,5 +46,6 @@
   only help with long arrays. `words_swept` is the size of its stripes, whichever core swept them.
 - What a scheduler checks out is called a `Worker`, though it's sometimes all of them.
 - A scheduler may give a worker several turns before it checks it in. Checking one in with no turn
-  panics, if it went out with mail or a slice of an array.
+  is harmless unless it went out with mail or a slice of an array, and then it panics.
+- When a scheduler's mistake causes a panic, the message says what the mistake was.
 - The limit of 256 workers is the most cores that a program can use.

@@ -49,6 +49,7 @@ demo/main.stet is a longer program, which collects whenever its heap fills:
 - **Turns** (worker.stet). In a turn, a worker marks the references that it was sent, scans a few thousand objects and fields, and fills a batch for each owner of what it finds. It works on a group of objects at a time, so that their cache misses overlap.
 - **The exchange** (exchange.stet). Between turns, and under the scheduler's lock, it posts its batches and takes its mail. A long array is left there too, and workers with little to do take slices of it. Marking ends when every worker is back with nothing to do.
 - **Lists** (crew.stet, trail.stet). A scattered list changes owner at nearly every step, so when no more than 64 objects are waiting and no worker is out, one thread takes all the workers and follows it. The heap keeps a trail of the lists that it has followed or seen growing, and the thread prefetches along that.
+- **Takeovers** (pace.stet, groups.stet). With a few hundred scattered lists, a turn only takes a step or two in each, and checking out costs more than that. So the exchange notes what turns get done. After a run of short ones, with little waiting, it turns threads away until every worker is back. One thread then takes them all, and scans a group of objects at a time. Now and then, sharing gets another try.
 - **Leaves** (references.stet). A stored reference has a flag if its target is known to have no fields. Marking counts such an object as scanned without fetching it. A heap of more than 2^31 words has no bit to spare, and goes without.
 - **The sweep** (sweep.stet, gaps.stet). The heap keeps a bitmap of the objects' extents, so the sweep works on 64 words at a time and hardly reads the heap. It clears the extents of unmarked objects, and then lists the gaps in order of address. It uses every core, whatever the number of workers.
 
@@ -73,7 +74,21 @@ Only one thread at a time can follow a list, so more workers don't help with one
 
     stet build bench/main.stet -o tmp/bench && tmp/bench 30
 
-Several long, scattered lists are the worst case, and there more workers are slower, since a turn may only take a step or two. With 4 million nodes in 100 lists, a collection takes 60 ms with one worker, 400 ms with 4, 1.5 s with 16 and 16 s with 256. With 256 workers, even eight lists can take that long, because some worker is always out. So don't ask for more workers than you have cores.
+Scattered lists only gain from more workers if there are thousands of them. With fewer, one thread follows them all, and a pause takes at most about twice as long as with one worker, or three times with 256. These are the times for 4 million nodes, from a quieter hour than those above:
+
+| Lists | 1 worker | 2 workers | 4 workers | 16 workers | 256 workers |
+|-:|-:|-:|-:|-:|-:|
+| 1 | 125 ms | 120 ms | 120 ms | 125 ms | 150 ms |
+| 8 | 155 ms | 150 ms | 155 ms | 155 ms | 185 ms |
+| 64 | 150 ms | 150 ms | 145 ms | 145 ms | 195 ms |
+| 65 | 60 ms | 70 ms | 100 ms | 95 ms | 125 ms |
+| 100 | 50 ms | 85 ms | 95 ms | 90 ms | 120 ms |
+| 200 | 47 ms | 85 ms | 90 ms | 90 ms | 120 ms |
+| 1,000 | 47 ms | 55 ms | 65 ms | 85 ms | 115 ms |
+| 10,000 | 47 ms | 35 ms | 29 ms | 53 ms | 120 ms |
+| 100,000 | 45 ms | 31 ms | 22 ms | 30 ms | 130 ms |
+
+    stet build bench/lists.stet -o tmp/lists && tmp/lists
 
 Beside its words, a heap keeps one bit for each word, 8 to 16 bytes for each free run, and about 5 for each node on its trail. A collection adds half a bit for each word, the batches, the objects that are waiting to be scanned, and a new trail.
 
@@ -91,7 +106,8 @@ Those three suppose that:
 
 **Of its parts:**
 - The exchange counts marking as finished exactly when every worker is back, no batch is waiting or partly filled, and no marked object or part of an array is left to scan.
-- It turns a thread away only when no resting worker has anything to do. If nobody is out either, marking has finished.
+- It turns a thread away only when no resting worker has anything to do, or when there's too little to share. That means that another worker is out, that the exchange holds at most 512 references and objects for each worker, and that it judges recent turns to have been short. How it judges that is only tested.
+- It turns no thread away while part of a long array is waiting and a worker is resting. If it turns one away while nobody is out, marking has finished.
 - A worker that goes out takes all of its own mail and nobody else's. Neither going out nor coming back changes its marks or the objects that it has yet to scan.
 - When any crew of workers comes back, each of their batches goes in the mailbox that it was filled for, once, and each of their long arrays is posted once. The other workers' places are left as they were.
 - Cutting a slice from a long array neither skips a field nor hands one out twice.
@@ -105,7 +121,7 @@ Those three suppose that:
 - Each size's class is the one whose range holds it.
 
 ## What's checked on every collection
-It panics, before anything is freed, if the scheduler returns before marking has finished, or mixes up two collections: by running a worker with the other's `Marking`, checking it in to the other's `Exchange`, or returning that exchange. Collections are told apart by a 64-bit hash of their heap's past, their roots, their settings and their turns so far (fingerprint.stet). That catches a mistake, but not a forgery. Keeping the hash adds a few percent to the time that it takes to allocate and store.
+It panics, before anything is freed, and says why, if the scheduler returns before marking has finished, checks in a worker that has mail or a slice of an array without giving it a turn, or mixes up two collections: by running a worker with the other's `Marking`, checking it in to the other's `Exchange`, or returning that exchange. Collections are told apart by a 64-bit hash of their heap's past, their roots, their settings and their turns so far (fingerprint.stet). That catches a mistake, but not a forgery. Keeping the hash adds a few percent to the time that it takes to allocate and store.
 
 It also panics if the number of objects that a worker scanned isn't the number that survive in its stripes.
 
@@ -114,6 +130,8 @@ It also panics if the number of objects that a worker scanned isn't the number t
 - The allocator: that no word is lost or handed out twice, and so that a heap stays well formed and a stored flag stays true.
 - The counts in a `Report` and `in_use()`, and that `objects()` lists the objects that `has` knows of.
 - That marking comes to an end, and that different collections get different hashes.
+- That lists don't take a check-out for every few nodes, and that those which give long turns stay shared. The tests count check-outs, and the times above are only measured.
+- That a scattered list has a trail to follow in each collection after its first, and in the first too if it was linked from front to back.
 - That refusing requests doesn't make a fragmented heap slow to fill.
 
-The tests compare the collector and the allocator with plain ones on generated heaps, with the workers' turns overlapped at random. One collects at the top of heaps of 2^31 words and more. test/threads.stet checks the collector on real threads, with up to 20 million objects.
+The tests compare the collector and the allocator with plain ones on generated heaps, with the workers' turns overlapped at random. One collects at the top of heaps of 2^31 words and more. test/threads.stet checks the collector on real threads, with up to 20 million objects, and test/lists.stet does so with 1 to 100,000 lists.

@@ -60,7 +60,7 @@ pub fn expect_marked_once(sample: Sample, stripes: Stripes, workers: [Worker]) {
     == live.sum(object => sample.heap.field_count(object))
 }
 
-// The scheduler that README.md gives. It only gets real threads in test/threads.stet.
+// The scheduler that README.md gives. It only gets real threads in the scripts in test/.
 pub fn on_threads(take shared: Exchange, job: Marking) -> Exchange {
   parallel.work_through(
     shared,
