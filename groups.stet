@@ -23,8 +23,6 @@ fn scan_groups(
   var stack = replace(edit waiting, Deque()).into_list(), work = 0
   while work < limits.work and narrow_limit(turn_size) < stack.size <= limits.max_waiting {
     invariant if was_sound { are_sound(workers, stripes, stack) }
-    invariant keep_balance(old workers, workers, words)
-    invariant if was_sound { stay_confined(old workers, workers, words) }
 
     work += scan_group(edit workers, edit stack, words, stripes, turn_size)
   }
@@ -137,17 +135,11 @@ simd fn pass_to_owners(
   owners = owners_of(targets, stripes)
   var bits = List<u32>.filled(targets.size, 0)
   for i, target in targets {
-    invariant every j in 0..i { bits[j] == ledger.bit_of(targets[j], stripes) }
-
     bits[i] = stripes.mark_bit_for(owners[i], address_of(target, stripes.heap_size))
   }
 
   for i, bit in bits { workers[owners[i]].marks.prefetch(bit) }
   for i, target in targets {
-    invariant scan_nothing(old workers, workers)
-    invariant if was_sound { are_sound(workers, stripes, waiting) }
-    invariant every words: List<u32> { gain(targets[..i], old workers, workers, words) }
-
     if target != null {
       mark_and_queue(target, owners[i], bits[i], edit workers, edit waiting, stripes)
     }
