@@ -131,6 +131,12 @@ internal fn Worker.start_turn(edit self, stripes: Stripes) {
 
 // Marks one of this worker's objects. Returns true if the caller now has to scan it.
 internal inline fn Worker.mark_one(edit self, target: Reference, stripes: Stripes) -> Bool {
+  spec own = bit_of(target, stripes)
+
+  claim @received == old @received + [target]
+  claim every bit: u32 { @marks.has(bit) == (bit == own or (old @marks).has(bit)) }
+  claim result == (not (old @marks).has(own) and not is_leaf(target, stripes.heap_size))
+
   @mark_at(stripes.mark_bit(address_of(target, stripes.heap_size)), target, stripes)
 }
 
