@@ -1,12 +1,15 @@
 # Notes
 
 ## Open questions
-None.
+- Whether a need can be met depends on what "a plain collection would leave". If only a pin keeps an
+  object alive, a plain collection of the roots alone would free it. We count it as surviving, since
+  its words are no room that the caller could use.
 
 ## Rules that must always hold
-1. An object survives exactly when a root leads to it, and a survivor's contents never change.
-2. The survivors and the free lists are the same for any number of workers, however their turns
-   fall.
+1. An object survives exactly when a root or a pin leads to it. A plain collection never moves a
+   survivor or changes its contents.
+2. The survivors, their new addresses, the lookup and the free lists are the same for any number of
+   workers, however their turns fall.
 3. Each live object's fields are scanned exactly once, and a dead object's never are.
 4. Marking is never declared finished while a batch is waiting or still being filled.
 5. Every word of the heap is in exactly one object or one free run, so no memory is lost or handed
@@ -18,6 +21,8 @@ None.
    are so alike that either can stand in for the other.
 10. Holding a thread back never stalls marking, and never ends it while there's work left. No thread
     is turned away while part of a long array is waiting and a worker is resting.
+11. Compacting changes nothing but addresses. Every root and field leads to the same object as
+    before, with the same data, and a pinned object never moves.
 
 ## Other rules
 - A thread may sit idle when there's too little work to be worth sharing, though SPEC.md says that
@@ -37,10 +42,22 @@ None.
 - After a collection, each free run reaches from one survivor to the next, or to an end of the heap,
   and each list is in order of address. Allocating doesn't keep that order.
 - A run of one word stays in the free lists, though no object fits in it.
-- `allocate` fails only if no run is long enough. It never collects, and objects never move.
-- A root that isn't an object's address fails the collection, which then changes nothing. Roots may
-  repeat, and with none everything is freed.
-- A freed object's address is refused until a new object starts there, and then it means that one.
+- `allocate` fails only if no run is long enough. It never collects or moves anything.
+- A root or pin that isn't an object's address fails the collection, which then changes nothing, not
+  even the caller's roots. The failure names the first bad root, or else the first bad pin. Roots
+  and pins may repeat, and with none everything is freed.
+- The old address of an object that was freed or moved is refused until an object starts there, and
+  then it means that one.
+- Compacting keeps the survivors in order. One that isn't pinned goes directly after the one before
+  it, or to address 0. A pin lasts for one call.
+- Given a need, objects move only if freeing the garbage leaves no run that long, and compacting
+  would leave one. A need that can't be met is no failure, and one of zero or less moves nothing.
+- A compacting collection's efforts go by where objects lay before they moved.
+- A lookup gives a survivor's new address, and none for any other address, without a search. Its
+  answers never change.
+- Compacting takes at most about four more bits for each word than a plain collection, the lookup
+  included. On bench/runtime.stet's load with four workers, its pause is at most about six times a
+  plain one. The next collection is no slower for it, even for a scattered list.
 - An object is shared out as a long array if it has more fields than `turn_size`.
 - A worker's effort may differ from run to run. Workers beyond the number of stripes own none, and
   only help with long arrays. `words_swept` is the size of its stripes, whichever core swept them.
