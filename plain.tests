@@ -37,6 +37,18 @@ pub fn free_lists_around(subject: Heap, size: Size, objects: [Address]) -> List<
   lists
 }
 
+// Returns the address that compacting gives each survivor. They have to be in rising order.
+pub fn new_addresses(subject: Heap, survivors: [Address], pins: [Address]) -> Map<Address, Address> {
+  var places = Map<Address, Address>(), end = 0
+  for object in survivors {
+    place = if pins.has(object) { object } else { Address(end) }
+    places[object] = place
+    end = Int(place) + object_size(subject, object)
+  }
+
+  places
+}
+
 // Chooses runs as the real allocator has to, since callers can see which addresses it returns.
 pub data Allocator { lists: List<List<Run>>, last_found: Int = 0 }
 

@@ -4,6 +4,7 @@ import random { Rng }
 import ./exchange { Exchange }
 import ./free_lists { Address }
 import ./heap { Heap }
+import ./marker
 import ./marking { Marking }
 import ./plain
 import ./stripes { Stripes }
@@ -45,6 +46,22 @@ pub fn add_objects(edit made: Heap, edit rng: Rng, count: Int) {
 pub fn random_roots(made: Heap, edit rng: Rng) -> List<Address> {
   objects = made.objects()
   List.filled_by(rng.below(8), _ => rng.choice(objects)).filter_map(root => root)
+}
+
+// There may be none, a few or several to a block. They're in no order, and may repeat.
+pub fn random_pins(made: Heap, edit rng: Rng) -> List<Address> {
+  objects = made.objects()
+  limit = if rng.chance(0.2) { 100 } else { 4 }
+  List.filled_by(rng.below(limit), _ => rng.choice(objects)).filter_map(pin => pin)
+}
+
+// Returns a heap that has just been collected.
+pub fn heap_with_gaps(edit rng: Rng) -> Heap {
+  var made = random_sample(edit rng).heap
+  share = rng.float()
+  roots = made.objects().filter(_ => rng.chance(share))
+  _ = marker.collect(edit made, roots, workers: 1, on_threads)
+  made
 }
 
 pub fn expect_marked_once(sample: Sample, stripes: Stripes, workers: [Worker]) {
