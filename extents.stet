@@ -65,13 +65,20 @@ pub inline fn Extents.add(edit self, start: Size, end: Size) {
   }
 }
 
+// Sets the bits of the words from `start` on that are set in `bits`, from its lowest.
+pub inline fn Extents.add_bits(edit self, start: Size, bits: u64) {
+  @blocks[start >> 6] |= bits <<% (start & 63)
+  overflow = bits >> 1 >> (63 - (start & 63))
+  if overflow != 0 { @blocks[(start >> 6) + 1] |= overflow }
+}
+
 pub inline fn Extents.prefetch(self, address: Address) { @blocks.prefetch(address >> 6) }
 
 // Returns the address of every object, in rising order.
 pub fn Extents.starts(self) -> List<Address> {
   var starts = List<Address>()
-  for i, block in @blocks {
-    var remaining = block & ~(block <<% 1 | @carry_into(i))
+  for i in 0..@blocks.size {
+    var remaining = @starts_in(i)
     while remaining != 0 {
       starts.push(Address(64 * i + remaining.trailing_zeros()))
       remaining &= remaining - 1  // This clears the lowest bit that's set.
@@ -79,6 +86,11 @@ pub fn Extents.starts(self) -> List<Address> {
   }
 
   starts
+}
+
+// Returns a bit for each word of a block, which is set if an object starts at the word.
+pub inline fn Extents.starts_in(self, block: Size) -> u64 {
+  @blocks[block] & ~(@blocks[block] <<% 1 | @carry_into(block))
 }
 
 // Returns a bit for each word of a block, which is set if the word is in an object.

@@ -6,7 +6,11 @@
 import ./extents { Extents }
 import ./fingerprint { Fingerprint }
 import ./free_lists { Address, FreeLists, Run }
+import ./gaps
+import ./layout { Layout }
+import ./redirecting
 import ./references { NewObjects, Reference, null }
+import ./sliding
 import ./trail { Trail }
 
 pub const header_size = 2
@@ -236,6 +240,19 @@ pub inline fn Heap.set_data_word(edit self, object: Address, index: Int, value: 
     fails BadAccess {
   position = @data(object).position(index)
   @words[position] = value
+}
+
+// Moves the objects to their places in a layout, which has to have just this heap's objects.
+// Returns those whose address changed.
+internal fn Heap.rearrange(edit self, plan: Layout) -> Population {
+  redirecting.redirect_fields(edit @words, plan)
+  slid = sliding.slide(edit @words, plan, edit @history)
+  @extents = take slid.extents
+  gaps.rebuild(edit @free, @extents, u32(@words.size))
+
+  // An object with fields may now be where a leaf was.
+  @new_objects = NewObjects.new()
+  slid.moved
 }
 
 internal inline fn Heap.check_object(self, address: Address) fails BadAccess {

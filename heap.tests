@@ -1,3 +1,7 @@
+import random
+import ./plain
+import ./samples
+
 test "an object keeps what's stored in it" {
   var heap = Heap.new(100)
   pair = heap.allocate(2, 1)
@@ -63,4 +67,20 @@ test "a new object of any small size is blank, and leaves its neighbors alone" {
   expect heap.field_count(object) == fields and heap.data_size(object) == data_words
   expect heap.words[..3] == [7, 7, 7]
     and heap.words[5 + fields + data_words..].all(word => word == 7)
+}
+
+test "rearranging a heap changes nothing but addresses" (seed: u64) {
+  var rng = random.new(seed), subject = samples.heap_with_gaps(edit rng)
+  pins = samples.random_pins(subject, edit rng)
+  places = plain.new_addresses(subject, subject.objects(), pins)
+  expected = plain.compacted(subject, places)
+  sizes = places.filter_map((object, place) => {
+    if object == place { none } else { some(plain.object_size(subject, object)) }
+  })
+
+  moved = subject.rearrange(Layout.new(subject.extents, pins))
+  expect plain.all_contents(subject) == expected
+  expect moved == Population { objects: sizes.size, words: sizes.sum() }
+  expect subject.free_lists()
+    == plain.free_lists_around(subject, subject.words.size, places.values())
 }

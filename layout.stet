@@ -10,7 +10,7 @@ pub type Layout {
   pub readonly survivors: Extents,  // Where they were before they moved.
 
   // These have an item for each block of the extents. A pinned object's first word has a bit.
-  pinned: List<u64>,
+  pub readonly pinned: List<u64>,
   distances: List<u32>,  // How far the block's first word slides, unless it's pinned.
 }
 

@@ -38,7 +38,11 @@ pub fn free_lists_around(subject: Heap, size: Size, objects: [Address]) -> List<
 }
 
 // Returns the address that compacting gives each survivor. They have to be in rising order.
-pub fn new_addresses(subject: Heap, survivors: [Address], pins: [Address]) -> Map<Address, Address> {
+pub fn new_addresses(
+  subject: Heap,
+  survivors: [Address],
+  pins: [Address],
+) -> Map<Address, Address> {
   var places = Map<Address, Address>(), end = 0
   for object in survivors {
     place = if pins.has(object) { object } else { Address(end) }
@@ -76,6 +80,29 @@ fn Allocator.find_fit(edit self, size: u32) -> (Int, Int)? {
   }
 
   none
+}
+
+pub data Contents { fields: List<Address?>, data_words: List<u32> }
+
+// Returns each survivor's new address and what it should then hold, in rising order.
+pub fn compacted(subject: Heap, places: Map<Address, Address>) -> List<(Address, Contents)> {
+  places.map((object, place) => {
+    before = contents(subject, object)
+    fields = before.fields.map(field => field.map(target => places[target]))
+    (place, Contents { ..before, fields })
+  })
+}
+
+// Returns each object's address and what it holds, in rising order.
+pub fn all_contents(subject: Heap) -> List<(Address, Contents)> {
+  subject.objects().map(object => (object, contents(subject, object)))
+}
+
+fn contents(subject: Heap, object: Address) -> Contents {
+  Contents {
+    fields: List.filled_by(subject.field_count(object), index => subject.field(object, index)),
+    data_words: List.filled_by(subject.data_size(object), i => subject.data_word(object, i)),
+  }
 }
 
 pub fn object_size(subject: Heap, object: Address) -> Int {

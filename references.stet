@@ -25,6 +25,11 @@ pub inline fn is_leaf(reference: Reference, heap_size: Size) -> Bool {
   reference & leaf_flag(heap_size) != 0
 }
 
+// Returns the reference to an object that has moved to this address. It keeps its flag.
+pub inline fn moved_to(reference: Reference, address: Address, heap_size: Size) -> Reference {
+  address | (reference & leaf_flag(heap_size))
+}
+
 // Remembers which of the newest objects are leaves. Reading a target's header to find out would
 // slow every store, and most leaves are stored soon after they're made.
 pub type NewObjects { by_low_bits: [Reference; 256] }
