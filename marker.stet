@@ -12,6 +12,8 @@ import ./crew
 import ./exchange
 import ./free_lists
 import ./heap as heaps
+import ./layout { Layout }
+import ./lookup
 import ./marking
 import ./stripes { Stripes }
 import ./sweep
@@ -30,6 +32,7 @@ pub type Worker = crew.Crew  // What a thread checks out, which is sometimes all
 pub type Exchange = exchange.Exchange
 pub type Marking = marking.Marking
 pub type Scheduler = marking.Scheduler
+pub type Lookup = lookup.Lookup
 
 // These change how the work is divided, and never what survives or what the free lists hold.
 pub data Tuning {
@@ -44,6 +47,10 @@ pub data Tuning {
 
 // There's an effort for each worker, in order.
 pub data Report { survivors: Population, freed: Population, efforts: List<Effort> }
+
+// The report's efforts go by where objects lay before they moved. `moved` counts those whose
+// address changed.
+pub data Compaction { report: Report, moved: Population, lookup: Lookup }
 
 // Frees every object that the roots don't lead to, and rebuilds the heap's free lists. Objects
 // never move. `schedule` lends the workers threads for marking, and is usually this:
@@ -88,4 +95,27 @@ pub fn collect(
   }
 
   Report { survivors, freed, efforts }
+}
+
+// Collects, and then slides the survivors down, in order, so that the free runs join up. Fields and
+// `roots` follow their targets, and the result's lookup is for any other address that you keep.
+//
+// `pins` are objects that survive this call as roots do, and stay where they are. A free run is
+// only left just before one of them, or at the heap's end.
+//
+// It fails, and changes nothing, if a root or a pin isn't the address of an object. A scheduler's
+// mistakes panic as in `collect`, before anything is freed or moved.
+pub fn compact(
+  edit heap: Heap,
+  edit roots: [Address],
+  workers: WorkerCount,
+  schedule: Scheduler,
+  tuning: Tuning = Tuning {},
+  pins: [Address] = [],
+) -> Compaction fails BadAccess uses parallel.AgendaSlots {
+  report = collect(edit heap, roots + pins, workers, schedule, tuning)
+  plan = Layout.new(heap.extents, pins)
+  moved = heap.rearrange(plan)
+  for edit root in roots { root = plan.destination(root) }
+  Compaction { report, moved, lookup: Lookup.new(plan) }
 }

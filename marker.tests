@@ -1,11 +1,10 @@
-import random { Rng }
+import random
 import runtime
 import sim
 import tasks
 import ./bench/shapes { Linking, Workload }
 import ./plain
-import ./references { address_of, is_leaf, null }
-import ./samples { on_threads }
+import ./samples { expect_each_word_once, expect_only_leaves_flagged, on_threads, random_tuning }
 
 test "a cycle survives only if a root leads to it" {
   var heap = Heap.new(20)
@@ -401,10 +400,6 @@ fn contents(heap: Heap, object: Address) -> (List<Address?>, List<u32>) {
   )
 }
 
-fn random_tuning(edit rng: Rng) -> Tuning {
-  Tuning { stripe_bits: 6 + rng.below(4), turn_size: 1 + rng.below(60) }
-}
-
 test "the survivors and the free lists are the same for any number of workers" (
   seed: u64,
   workers: WorkerCount,
@@ -442,15 +437,6 @@ test "over many collections, no survivor changes and no word is lost or used twi
   }
 }
 
-fn expect_only_leaves_flagged(heap: Heap) {
-  for object in heap.objects() {
-    for stored in heap.words[Int(object) + 2..][..heap.field_count(object)] {
-      if stored == null or not is_leaf(stored, heap.words.size) { continue }
-      expect heap.field_count(address_of(stored, heap.words.size)) == 0
-    }
-  }
-}
-
 test "an object that takes a freed leaf's address still has its fields scanned" {
   var heap = Heap.new(100)
   (root, leaf) = (heap.allocate(1), heap.allocate(0))
@@ -461,18 +447,6 @@ test "an object that takes a freed leaf's address still has its fields scanned" 
   heap.set_field(parent, 0, child)
   _ = collect(edit heap, [root], workers: 2, on_threads)
   expect parent == leaf and heap.objects() == [root, parent, child]
-}
-
-fn expect_each_word_once(heap: Heap) {
-  used = heap.objects().map(start => Run { start, size: u32(plain.object_size(heap, start)) })
-  expect heap.in_use() == Population { objects: used.size, words: used.sum(run => Int(run.size)) }
-  var end = 0
-  for run in (used + heap.free_lists().flatten()).sorted_by(run => run.start) {
-    expect run.start == end
-    end += run.size
-  }
-
-  expect end == heap.words.size
 }
 
 test "objects go where the plain allocator puts them, and start out blank" (seed: u64) {

@@ -2,11 +2,12 @@
 import parallel
 import random { Rng }
 import ./exchange { Exchange }
-import ./free_lists { Address }
-import ./heap { Heap }
-import ./marker
+import ./free_lists { Address, Run }
+import ./heap { Heap, Population }
+import ./marker { Tuning }
 import ./marking { Marking }
 import ./plain
+import ./references { address_of, is_leaf, null }
 import ./stripes { Stripes }
 import ./worker { Worker }
 
@@ -62,6 +63,32 @@ pub fn heap_with_gaps(edit rng: Rng) -> Heap {
   roots = made.objects().filter(_ => rng.chance(share))
   _ = marker.collect(edit made, roots, workers: 1, on_threads)
   made
+}
+
+pub fn random_tuning(edit rng: Rng) -> Tuning {
+  Tuning { stripe_bits: 6 + rng.below(4), turn_size: 1 + rng.below(60) }
+}
+
+pub fn expect_only_leaves_flagged(subject: Heap) {
+  for object in subject.objects() {
+    for stored in subject.words[Int(object) + 2..][..subject.field_count(object)] {
+      if stored == null or not is_leaf(stored, subject.words.size) { continue }
+      expect subject.field_count(address_of(stored, subject.words.size)) == 0
+    }
+  }
+}
+
+pub fn expect_each_word_once(subject: Heap) {
+  used = subject.objects().map(start => Run { start, size: u32(plain.object_size(subject, start)) })
+  expect subject.in_use()
+    == Population { objects: used.size, words: used.sum(run => Int(run.size)) }
+  var end = 0
+  for run in (used + subject.free_lists().flatten()).sorted_by(run => run.start) {
+    expect run.start == end
+    end += run.size
+  }
+
+  expect end == subject.words.size
 }
 
 pub fn expect_marked_once(sample: Sample, stripes: Stripes, workers: [Worker]) {
