@@ -79,6 +79,62 @@ test "a pinned object survives and stays, for that call only" {
   expect_packed(heap, roots)
 }
 
+test "nothing moves if freeing the garbage meets the need, or if moving wouldn't" {
+  var heap = small_heap(), roots = copy usual_roots
+  need = each(18, 29, 1, 0, -1, 1 << 32, Int.max_value())
+  done = compact(edit heap, edit roots, each(1, 4, 256), on_threads, need: need)
+  expect roots == usual_roots and done.moved == Population {}
+  expect runs(heap) == [(3, 0), (5, 8), (2, 17), (18, 22)]
+  expect done.lookup.new_address(3) == 3 and done.lookup.new_address(8) is none
+}
+
+test "objects move if only that meets the need" {
+  var heap = small_heap(), roots = copy usual_roots
+  done = compact(edit heap, edit roots, each(1, 4, 256), on_threads, need: each(19, 28))
+  expect_packed(heap, roots)
+  expect_all_moved(done)
+}
+
+test "a pin limits the need that can be met" {
+  var heap = small_heap(), roots = copy usual_roots
+  need = each(20, 21)
+  done = compact(edit heap, edit roots, each(1, 4, 256), on_threads, pins: [13], need: need)
+  if need == 20 {
+    expect roots == [17, 0, 17] and runs(heap) == [(8, 5), (20, 20)]
+  } else {
+    expect roots == usual_roots and done.moved == Population {} and heap.objects() == [3, 13, 19]
+  }
+}
+
+test "objects move for just the needs that a plain collection misses and compacting meets" (
+  seed: u64,
+) {
+  var rng = random.new(seed), heap = Heap.new(u32(rng.below(900)))
+  samples.add_objects(edit heap, edit rng, 120)
+  (given, pins) = (samples.random_roots(heap, edit rng), samples.random_pins(heap, edit rng))
+  var swept = copy heap, packed = copy heap, packed_roots = copy given
+  _ = collect(edit swept, given + pins, workers: 1, on_threads)
+  _ = compact(edit packed, edit packed_roots, workers: 1, on_threads, pins: pins)
+
+  (before, after) = (longest_run(swept), longest_run(packed))
+  for need in [before - 1, before, before + 1, after - 1, after, after + 1] {
+    var subject = copy heap, roots = copy given
+    done = compact(edit subject, edit roots, 1 + rng.below(7), on_threads, pins: pins, need: need)
+    (expected, expected_roots) = if before < need <= after {
+      (packed, packed_roots)
+    } else {
+      (swept, given)
+    }
+
+    expect plain.all_contents(subject) == plain.all_contents(expected) and roots == expected_roots
+    expect subject.free_lists() == expected.free_lists()
+    expect swept.objects().map(object => done.lookup.new_address(object))
+      == expected.objects().map(object => some(object))
+  }
+}
+
+fn longest_run(heap: Heap) -> Int { runs(heap).max()?.0 else 0 }
+
 test "the first bad root is refused, or else the first bad pin, and nothing changes" {
   cases: List<(List<Address>, List<Address>, Address)> = [
     (usual_roots, [13, 14], 14),

@@ -70,6 +70,12 @@ pub inline fn FreeLists.add(edit self, run: Run) {
   @occupied |= u64(1) << class
 }
 
+// Whether any run has at least `size` words.
+pub fn FreeLists.has_run_of(self, size: Int) -> Bool {
+  wanted = u32.of(max(size, 1)) else return false
+  @by_class[size_class(wanted)..].any(runs => runs.any(run => run.size >= wanted))
+}
+
 // Removes `size` words from the front of a run, and returns where they start. Returns none only if
 // no run is long enough. It may call `foresee` with the start of a run that's soon to be used.
 pub inline fn FreeLists.reserve(edit self, size: u32, foresee: fn(Address)) -> Address? {

@@ -35,6 +35,19 @@ pub inline fn Layout.destination(self, word: Address) -> Address {
   Address(word - distance_after(@distances[block], free, @pinned[block] & (bit | (bit - 1))))
 }
 
+// Returns the size of the longest free run that compacting leaves, or 0 if it leaves none.
+pub simd fn Layout.longest_gap(self, pins: [Address], heap_size: u32) -> Int {
+  var longest = @gap_before(heap_size)
+  for pin in pins { longest = max(longest, @gap_before(pin)) }
+  longest
+}
+
+// Returns how many free words gather just before a pin, or the end of the heap.
+inline fn Layout.gap_before(self, word: Address) -> Int {
+  (block, earlier) = (word >> 6, (u64(1) << (word & 63)) - 1)
+  distance_after(@distances[block], ~@survivors.used(block) & earlier, @pinned[block] & earlier)
+}
+
 // Returns how far words slide after these free words and pins of a block, if they slid `distance`
 // before them.
 inline fn distance_after(distance: u32, free: u64, pins: u64) -> Int {

@@ -13,7 +13,7 @@ import ./exchange
 import ./free_lists
 import ./heap as heaps
 import ./layout { Layout }
-import ./lookup
+import ./lookup as lookups
 import ./marking
 import ./stripes { Stripes }
 import ./sweep
@@ -32,7 +32,7 @@ pub type Worker = crew.Crew  // What a thread checks out, which is sometimes all
 pub type Exchange = exchange.Exchange
 pub type Marking = marking.Marking
 pub type Scheduler = marking.Scheduler
-pub type Lookup = lookup.Lookup
+pub type Lookup = lookups.Lookup
 
 // These change how the work is divided, and never what survives or what the free lists hold.
 pub data Tuning {
@@ -103,6 +103,10 @@ pub fn collect(
 // `pins` are objects that survive this call as roots do, and stay where they are. A free run is
 // only left just before one of them, or at the heap's end.
 //
+// `need` is the size in words, header included, of an object that you need room for, as in an
+// `OutOfRoom`. Objects then move only if freeing the garbage leaves no run that long, and moving
+// them would. It's no failure if neither does.
+//
 // It fails, and changes nothing, if a root or a pin isn't the address of an object. A scheduler's
 // mistakes panic as in `collect`, before anything is freed or moved.
 pub fn compact(
@@ -112,10 +116,23 @@ pub fn compact(
   schedule: Scheduler,
   tuning: Tuning = Tuning {},
   pins: [Address] = [],
+  need: Int? = none,
 ) -> Compaction fails BadAccess uses parallel.AgendaSlots {
   report = collect(edit heap, roots + pins, workers, schedule, tuning)
-  plan = Layout.new(heap.extents, pins)
+  plan = plan_moves(heap, pins, need) else {
+    lookup = Lookup { survivors: :stayed(heap.extents) }
+    return Compaction { report, moved: Population {}, lookup }
+  }
+
   moved = heap.rearrange(plan)
   for edit root in roots { root = plan.destination(root) }
-  Compaction { report, moved, lookup: Lookup.new(plan) }
+  Compaction { report, moved, lookup: Lookup { survivors: :moved(plan) } }
+}
+
+// Returns where a swept heap's objects should go, or none if moving them wouldn't help the caller.
+fn plan_moves(swept: Heap, pins: [Address], need: Int?) -> Layout? {
+  size = need else return Layout.new(swept.extents, pins)
+  if swept.free.has_run_of(size) { return none }
+  plan = Layout.new(swept.extents, pins)
+  if plan.longest_gap(pins, u32(swept.words.size)) >= max(size, 1) { plan } else { none }
 }
