@@ -242,13 +242,14 @@ pub inline fn Heap.set_data_word(edit self, object: Address, index: Int, value: 
   @words[position] = value
 }
 
-// Moves the objects to their places in a layout, which has to have just this heap's objects.
+// Moves the objects of a heap that has just been collected to their places in a layout of them.
 // Returns those whose address changed.
 internal fn Heap.rearrange(edit self, plan: Layout) -> Population {
   redirecting.redirect_fields(edit @words, plan)
   slid = sliding.slide(edit @words, plan, edit @history)
   @extents = take slid.extents
   gaps.rebuild(edit @free, @extents, u32(@words.size))
+  @trail.follow_moves(plan)
 
   // An object with fields may now be where a leaf was.
   @new_objects = NewObjects.new()

@@ -15,6 +15,7 @@ import ./heap as heaps
 import ./layout { Layout }
 import ./lookup as lookups
 import ./marking
+import ./redirecting
 import ./stripes { Stripes }
 import ./sweep
 import ./worker
@@ -125,7 +126,7 @@ pub fn compact(
   }
 
   moved = heap.rearrange(plan)
-  for edit root in roots { root = plan.destination(root) }
+  redirecting.redirect_addresses(edit roots, plan)
   Compaction { report, moved, lookup: Lookup { survivors: :moved(plan) } }
 }
 

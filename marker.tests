@@ -540,3 +540,12 @@ test "a scattered list has a trail once it's been collected, or if it grew from 
     if collection > 1 or linking is :front_to_back { expect foreseen > 3_990_000 }
   }
 }
+
+test "a scattered list keeps its trail when it's compacted" {
+  set_time_limit(120s)
+  var workload = shapes.build_list_among_garbage(node_count: 4_000_000)
+  done = compact(edit workload.heap, edit workload.roots, workers: 4, on_threads)
+  expect done.moved.objects == 4_000_000
+  expect count_foreseen(edit workload) > 3_990_000
+  expect workload.heap.in_use().objects == 4_000_000
+}

@@ -1,6 +1,7 @@
 // Points each survivor's fields at where their targets are about to go. That's most of the work of
 // compacting, so it's done on every core, before anything moves.
 import parallel
+import ./free_lists { Address }
 import ./heap { Span, header_size }
 import ./layout { Layout }
 import ./references { Reference, address_of, null }
@@ -22,6 +23,11 @@ pub fn redirect_fields(edit words: [u32], plan: Layout, piece_size: Size = 1024)
       redirect_slice(edit fields, plan, heap_size)
     })
   }
+}
+
+// Each has to be the address of a survivor.
+pub fn redirect_addresses(edit objects: [Address], plan: Layout) {
+  objects.parallel_each((_, edit object) => { object = plan.destination(object) })
 }
 
 // Does the objects that start in a piece. If the last one goes beyond it, returns its fields

@@ -5,6 +5,8 @@
 //
 // A trail only ever leads to a prefetch, so one that's out of date can't change what's marked.
 import ./free_lists { Address }
+import ./layout { Layout }
+import ./redirecting
 
 // After this many steps in a row of fewer than this many words, the processor needs no more help.
 const short_run = 16
@@ -65,15 +67,40 @@ fn Trail.follow_store(edit self, object: Address, index: Int, target: Address, m
 
 // Returns false if the object wasn't worth adding.
 inline fn Trail.add(edit self, object: Address) -> Bool {
-  @short_steps = (@short_steps + 1) * Int(is_short_step(@last, object))
-  @last = object
-  if @short_steps > short_run { return false }
-  if is_landmark(object) { @add_landmark(object) }
+  if not @step_to(object) { return false }
+  if is_landmark(object) { @add_landmark(object, @objects.size) }
   @objects.push(object)
   true
 }
 
-fn Trail.add_landmark(edit self, object: Address) { @landmarks[object] = u32(@objects.size) }
+// Returns whether the object is worth having on the trail.
+inline fn Trail.step_to(edit self, object: Address) -> Bool {
+  @short_steps = (@short_steps + 1) * Int(is_short_step(@last, object))
+  @last = object
+  @short_steps <= short_run
+}
+
+fn Trail.add_landmark(edit self, object: Address, position: Size) {
+  @landmarks[object] = u32(position)
+}
+
+// Makes a trail that was just laid into the one that its objects would have left at their new
+// addresses. Those have other landmarks, and shorter steps. It works in place, to save memory.
+pub fn Trail.follow_moves(edit self, plan: Layout) {
+  redirecting.redirect_addresses(edit @objects, plan)
+  @landmarks.clear()
+  (@last, @short_steps) = (0, 0)
+  var kept = 0
+  for i in 0..@objects.size {
+    object = @objects[i]
+    if not @step_to(object) { continue }
+    if is_landmark(object) { @add_landmark(object, kept) }
+    @objects[kept] = object
+    kept += 1
+  }
+
+  @objects.truncate(kept)
+}
 
 fn Trail.find(self, landmark: Address) -> u32? { @landmarks.get(landmark) }
 

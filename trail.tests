@@ -1,4 +1,5 @@
 import random
+import ./extents { Extents }
 
 // Visits the objects, and returns the new trail and how many of them were foreseen.
 fn follow(take known: Trail, objects: [Address]) -> (Trail, Int) {
@@ -52,4 +53,17 @@ test "linking the same objects again and again doesn't make a trail grow for eve
   }
 
   expect trail.objects.size == 2
+}
+
+// The second half of the list is in order of address, so its steps become short.
+test "a trail that follows its objects' moves is the one that they'd have laid there" {
+  objects = scattered(1500) + List.filled_by(1500, i => Address(100 * (i + 1501)))
+  var survivors = Extents.new(400_000)
+  for object in objects { survivors.add(object, Int(object) + 4) }
+  plan = Layout.new(survivors, pins: [70_000, 200_000])
+
+  var trail = follow(Trail.new(), objects).0
+  trail.follow_moves(plan)
+  expect trail == follow(Trail.new(), objects.map(object => plan.destination(object))).0
+  expect trail.objects.size < 1600
 }

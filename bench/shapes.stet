@@ -61,6 +61,22 @@ pub fn build_lists(
   Workload { heap, roots: nodes.first_items(list_count) }
 }
 
+// Returns a heap that's two thirds full of nodes. Every other one is garbage, and the rest are
+// shuffled and linked from back to front, so the list has no trail yet.
+pub fn build_list_among_garbage(node_count: Size) -> Workload {
+  require node_count > 0
+
+  var heap = Heap.new(u32(12 * node_count)), rng = random.new(1)
+  var nodes = List.filled_by(node_count, _ => {
+    _ = heap.allocate(fields: 1, data_words: 1)
+    heap.allocate(fields: 1, data_words: 1)
+  })
+
+  rng.shuffle(edit nodes)
+  for i in reverse 1..node_count { heap.set_field(nodes[i - 1], 0, nodes[i]) }
+  Workload { heap, roots: [nodes[0]] }
+}
+
 // With two fields to an object on average, chance leaves about a fifth of them out of reach.
 fn build_graph(edit heap: Heap, edit rng: Rng, object_count: Size) -> List<Address> {
   objects = List.filled_by(object_count, _ => heap.allocate(u32(rng.below(5)), u32(rng.below(3))))
