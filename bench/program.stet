@@ -1,6 +1,6 @@
 // A made-up program's use of its heap. It builds its structures a little of each at a time, so they
 // end up mixed together, and it makes the same calls on every run.
-import marker { Address, Heap }
+import marker { Address, Heap, Lookup }
 import random { Rng }
 
 const tree_count = 12
@@ -99,6 +99,21 @@ pub fn Program.drop_a_third(edit self) -> List<Address> {
   for _ in 0..@queue_size / 3 { @dequeue() }
   graph_roots = List.filled_by(graph_root_count, _ => @graph[@rng.below(@graph.size)])
   @trees.map(tree => tree.holder) + [@table, @queue] + graph_roots
+}
+
+// Brings the addresses that it keeps up to date, after a compacting collection.
+pub fn Program.follow_moves(edit self, lookup: Lookup) {
+  @graph = @graph.filter_map(node => lookup.new_address(node))
+  @table = follow_root(@table, lookup)
+  @queue = follow_root(@queue, lookup)
+  for edit tree in @trees {
+    tree.holder = follow_root(tree.holder, lookup)
+    for edit part in tree.to_build { part.0 = follow_root(part.0, lookup) }
+  }
+}
+
+fn follow_root(root: Address, lookup: Lookup) -> Address {
+  lookup.new_address(root) else panic("a root survives")
 }
 
 // A hash of the free lists, which depends on the address of every survivor.
