@@ -118,21 +118,23 @@ spec fn mail_for(owner: Int, sender: Worker) -> List<Batch> {
   if sender.outboxes.get(owner) is some(batch) and batch.size > 0 { [batch] } else { [] }
 }
 
-// The roots are the first batches.
+// The roots and the pins are the first batches.
 internal fn Exchange.new(
   stripes: Stripes,
   roots: [Address],
   slice_size: Size,
   take known: Trail = Trail.new(),
   collection: Fingerprint = Fingerprint.new(),
+  pins: [Address] = [],
 ) -> Exchange {
   require slice_size > 0
-  claim result.holds_only_roots(roots, stripes)
+  claim result.holds_only_roots(roots + pins, stripes)
 
   var batches = List<Batch>.filled(stripes.workers, [])
   spec empty = batches
   routing.route(roots, stripes, edit batches)
-  proof ledger.routes_each_once(roots, stripes, empty, batches)
+  routing.route(pins, stripes, edit batches)
+  proof ledger.routes_each_once(roots + pins, stripes, empty, batches)
 
   var exchange = Exchange {
     resting: List.filled_by(stripes.workers, number => some(Worker.new(number, stripes))),

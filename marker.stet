@@ -76,11 +76,24 @@ pub fn collect(
   schedule: Scheduler,
   tuning: Tuning = Tuning {},
 ) -> Report fails BadAccess uses parallel.AgendaSlots {
+  free_garbage(edit heap, roots, pins: [], workers, schedule, tuning)
+}
+
+// Pins count as roots here. They're kept apart, since a joint list could be as large as the heap.
+fn free_garbage(
+  edit heap: Heap,
+  roots: [Address],
+  pins: [Address],
+  workers: WorkerCount,
+  schedule: Scheduler,
+  tuning: Tuning,
+) -> Report fails BadAccess uses parallel.AgendaSlots {
   for root in roots { heap.check_object(root) }
+  for pin in pins { heap.check_object(pin) }
 
   before = heap.in_use()
   layout = Stripes.new(heap_size: u32(heap.words.size), bits: tuning.stripe_bits, workers)
-  marked = marking.mark(edit heap, roots, layout, tuning.turn_size, schedule)
+  marked = marking.mark(edit heap, roots, layout, tuning.turn_size, schedule, pins)
   shares = sweep.sweep(edit heap, layout, marked)
 
   efforts = List.filled_by(workers, number => {
@@ -119,7 +132,7 @@ pub fn compact(
   pins: [Address] = [],
   need: Int? = none,
 ) -> Compaction fails BadAccess uses parallel.AgendaSlots {
-  report = collect(edit heap, roots + pins, workers, schedule, tuning)
+  report = free_garbage(edit heap, roots, pins, workers, schedule, tuning)
   plan = plan_moves(heap, pins, need) else {
     lookup = Lookup { survivors: :stayed(heap.extents) }
     return Compaction { report, moved: Population {}, lookup }

@@ -33,19 +33,20 @@ pub fn Marking.run_turn(self, take ready: Crew) -> Crew {
 // out and nobody is ready. Then it returns the exchange.
 pub type Scheduler = fn(take Exchange, Marking) -> Exchange
 
-// Returns the workers, whose bitmaps then have each object that a root leads to.
+// Returns the workers, whose bitmaps then have each object that a root or a pin leads to.
 pub fn mark(
   edit target: Heap,
   roots: [Address],
   stripes: Stripes,
   turn_size: Size,
   schedule: Scheduler,
+  pins: [Address] = [],
 ) -> List<Worker> {
   require turn_size > 0
 
-  collection = identify(target, roots, stripes, turn_size)
+  collection = identify(target, roots, pins, stripes, turn_size)
   known = replace(edit target.trail, Trail.new())
-  start = Exchange.new(stripes, roots, turn_size, known, collection)
+  start = Exchange.new(stripes, roots, turn_size, known, collection, pins)
   end = schedule(start, Marking { words: target.words, stripes, turn_size, collection })
   if end.collection != collection {
     panic("the scheduler returned another collection's exchange")
@@ -57,11 +58,18 @@ pub fn mark(
 }
 
 // Covers all that decides what a turn does, apart from the order of the turns before it.
-fn identify(target: Heap, roots: [Address], stripes: Stripes, turn_size: Size) -> Fingerprint {
+fn identify(
+  target: Heap,
+  roots: [Address],
+  pins: [Address],
+  stripes: Stripes,
+  turn_size: Size,
+) -> Fingerprint {
   var collection = target.history
   collection.note(stripes.heap_size, u32.wrap(roots.size))
   collection.note(u32(stripes.bits), u32(stripes.workers))
   collection.note(u32(turn_size >> 32), u32.wrap(turn_size))
   for root in roots { collection.note(0, root) }
+  for pin in pins { collection.note(1, pin) }
   collection
 }
