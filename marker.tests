@@ -288,6 +288,58 @@ test "a store that was refused doesn't make one heap pass for another" {
   expect message == "a worker was run by another collection"
 }
 
+test "heaps that were alike until they were compacted can't pass for each other" {
+  message = panic_of(() => {
+    var outer = Heap.new(100)
+    (root, _, child) = (outer.allocate(1), outer.allocate(0), outer.allocate(0))
+    outer.set_field(root, 0, child)
+    var inner = copy outer, roots = [root]
+    _ = compact(edit outer, edit roots, workers: 2, on_threads)
+    _ = compact(edit inner, edit roots, workers: 2, on_threads, pins: [child])
+    collect_both(edit outer, edit inner, (edit first, _, _, inner_job) => {
+      _ = take_turn(edit first, inner_job)
+    })
+  })
+
+  expect message == "a worker was run by another collection"
+}
+
+type Mistake = returns_early | skips_turn | mixes_up_pins
+
+test "a compacting collection catches a scheduler's mistakes too" {
+  mistake = each(Mistake.all)
+  message = panic_of(() => {
+    var outer = parent_and_child(false), inner = parent_and_child(false)
+    var roots = [Address(0)], inner_roots = [Address(0)]
+    _ = compact(edit outer, edit roots, workers: 2, (take start, job) => {
+      var shared = start
+      match mistake {
+        :returns_early => return shared
+        :skips_turn => shared.check_in(shared.check_out() else panic("the root is waiting"))
+        :mixes_up_pins => {
+          _ = compact(
+            edit inner,
+            edit inner_roots,
+            2,
+            (take other, _) => on_threads(other, job),
+            pins: [64],
+          ) catch _ {
+            panic("the root and the pin are objects")
+          }
+        }
+      }
+
+      on_threads(shared, job)
+    })
+  })
+
+  expect message == match mistake {
+    :returns_early => "the scheduler returned before marking had finished"
+    :skips_turn => no_turn
+    :mixes_up_pins => "a worker was run by another collection"
+  }
+}
+
 // Sends out a worker from each exchange, and checks it in to the other.
 fn trade_workers(edit first: Exchange, edit second: Exchange, job: Marking, second_job: Marking) {
   one = first.check_out() else panic("a worker is ready")

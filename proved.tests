@@ -2,7 +2,7 @@ import random { Rng }
 import ./marker { Tuning }
 import ./samples
 
-// Returns a heap that has been filled, after up to three rounds of filling and collecting.
+// Returns a heap that has been filled, after up to three rounds of filling and either collection.
 fn random_problem(seed: u64) -> Problem {
   // This tests what the proofs suppose.
   tested claim succeeds and result.is_valid()
@@ -10,10 +10,14 @@ fn random_problem(seed: u64) -> Problem {
   var rng = random.new(seed), subject = Heap.new(400)
   for _ in 0..rng.below(4) {
     samples.add_objects(edit subject, edit rng, 30)
-    kept = samples.random_roots(subject, edit rng)
-    _ = marker.collect(edit subject, kept, workers: 2, samples.on_threads, Tuning {
-      stripe_bits: 6,
-    })
+    var kept = samples.random_roots(subject, edit rng)
+    tuning = Tuning { stripe_bits: 6 }
+    if rng.chance(0.5) {
+      _ = marker.collect(edit subject, kept, workers: 2, samples.on_threads, tuning)
+    } else {
+      pins = samples.random_pins(subject, edit rng)
+      _ = marker.compact(edit subject, edit kept, workers: 2, samples.on_threads, tuning, pins)
+    }
   }
 
   samples.add_objects(edit subject, edit rng, 30)
