@@ -1,5 +1,5 @@
 # marker
-A stop-the-world, mark-and-sweep collector for a simulated heap, which runs on several threads. You build objects in a `Heap`, and `collect` frees those that your roots don't lead to. It rebuilds the heap's free lists, and reports each worker's share of the effort. The survivors and the free lists are the same for any number of workers.
+A stop-the-world, mark-and-sweep collector for a simulated heap, which runs on several threads. You build objects in a `Heap`, and `collect` frees those that your roots don't lead to. It rebuilds the heap's free lists, and reports each worker's share of the effort. `compact` does the same, and then slides the survivors together. The survivors, their addresses and the free lists are the same for any number of workers.
 
 Add it to a program with `stet add PATH_TO_THIS_FOLDER local/marker`. It needs no grants.
 
@@ -42,7 +42,50 @@ demo/main.stet is a longer program, which collects whenever its heap fills:
 | `data_word`, `set_data_word`, `data_size` | The same for its data, which keeps nothing alive. |
 | `has(address)`, `objects()`, `in_use()` | Say which objects there are. |
 | `free_lists()` | Returns the free runs. There's a list for each size up to 31 words, and then for each power of two. |
-| `collect(edit heap, roots, workers, schedule, tuning)` | Collects with 1 to 256 workers, and returns a `Report`. The optional `Tuning` sets the size of stripes and turns. |
+| `collect(edit heap, roots, workers, schedule, tuning)` | Collects with 1 to 256 workers, and returns a `Report`. The optional `Tuning` sets the size of stripes and turns. Nothing moves. |
+| `compact(edit heap, edit roots, workers, schedule, tuning, pins, need)` | Collects and compacts, and updates the roots. It returns a `Compaction`, which has the `report`, the objects and words that `moved`, and a `lookup`. |
+| `lookup.new_address(old_address)` | Returns where a survivor went, even if it stayed, and none for any other address. Its answers never change. |
+
+## Compacting
+A heap can have plenty of room, but only in short runs. `compact` moves each survivor to just after the one before it, or the first to address 0. Fields and roots follow their targets, and data is left as it is.
+
+- **`pins`** are objects that survive this call and don't move. A free run is only left just before a pin, or at the heap's end.
+- **`need`** is the size of an object that you need room for, with its header, as `OutOfRoom` gives it. Objects then move only if freeing the garbage leaves no run that long, and compacting would. It's no failure if neither does.
+
+An old address may now mean another object, so look up any that you keep outside the roots. This is demo/recover.stet, with `Address` and `OutOfRoom` imported too:
+
+```stet
+fn main() {
+  var heap = Heap.new(words: 1000), roots = List<Address>()
+  for i in 0..100 {
+    object = heap.allocate(fields: 0, data_words: 8)
+    if i % 2 == 1 { roots.push(object) }  // Half of the heap is garbage, in runs of ten words.
+  }
+
+  buffer = roots[0]  // Say that a device is writing to this one.
+  var favorite = roots[49]
+
+  array = heap.allocate(fields: 400) catch OutOfRoom(full) {
+    done = marker.compact(
+      edit heap,
+      edit roots,
+      workers: 4,
+      on_threads,
+      pins: [buffer],
+      need: full.words,
+    )
+
+    // The roots are up to date. Any other address that you keep has to be looked up.
+    favorite = done.lookup.new_address(favorite) else panic("it's a root, so it survives")
+    Console.print("moved {done.moved.objects} objects")
+    heap.allocate(fields: 400)  // This fails again if even compacting couldn't make room.
+  }
+
+  Console.print("buffer at {buffer}, favorite at {favorite}, array at {array}")
+}
+```
+
+It prints `moved 49 objects`, and then `buffer at 10, favorite at 500, array at 510`.
 
 ## How it works
 - **Stripes** (stripes.stet). The heap is cut into stripes, which are dealt out to the workers. Each worker has the only copy of its stripes' mark bits, so marking needs no atomics.
@@ -52,6 +95,7 @@ demo/main.stet is a longer program, which collects whenever its heap fills:
 - **Takeovers** (pace.stet, groups.stet). With a few hundred scattered lists, a turn only takes a step or two in each, and checking out costs more than that. So the exchange notes what turns get done. After a run of short ones, with little waiting, it turns threads away until every worker is back. One thread then takes them all, and scans a group of objects at a time. Now and then, sharing gets another try.
 - **Leaves** (references.stet). A stored reference has a flag if its target is known to have no fields. Marking counts such an object as scanned without fetching it. A heap of more than 2^31 words has no bit to spare, and goes without.
 - **The sweep** (sweep.stet, gaps.stet). The heap keeps a bitmap of the objects' extents, so the sweep works on 64 words at a time and hardly reads the heap. It clears the extents of unmarked objects, and then lists the gaps in order of address. It uses every core, whatever the number of workers.
+- **Compacting** (layout.stet, redirecting.stet, sliding.stet) follows a plain collection. For each 64 words it notes how far the first will slide, so counting a few bits of the extents gives any new address. That table is also the lookup. Every core redirects fields, and then one thread slides the words down. The trail moves with its objects.
 
 ## Speed
 All of these times are on four cores of a Xeon that others share, and they vary by a third from hour to hour.
@@ -90,7 +134,21 @@ Scattered lists only gain from more workers if there are thousands of them. With
 
     stet build bench/lists.stet -o tmp/lists && tmp/lists
 
-Beside its words, a heap keeps one bit for each word, 8 to 16 bytes for each free run, and about 5 for each node on its trail. A collection adds half a bit for each word, the batches, the objects that are waiting to be scanned, and a new trail.
+With `--compact`, bench/runtime.stet compacts at every pause. Side by side, that took about 540 ms where a plain pause took 170 ms, and the program peaks at 935 MB. These are the times for one collection with four workers, and for a plain one straight after it:
+
+| Heap | Plain | Compacting | Next, after plain | Next, after compacting |
+|-|-:|-:|-:|-:|
+| The runtime's | 120 ms | 500 ms | 130 ms | 115 ms |
+| A random graph | 200 ms | 840 ms | 200 ms | 200 ms |
+| A binary tree | 110 ms | 510 ms | 110 ms | 100 ms |
+| One giant array | 145 ms | 560 ms | 140 ms | 130 ms |
+| A linked list | 330 ms | 670 ms | 340 ms | 230 ms |
+| A linked list in random order | 890 ms | 1.5 s | 970 ms | 820 ms |
+| 4 million nodes in random order, with no trail yet | 680 ms | 770 ms | 180 ms | 120 ms |
+
+    stet build bench/compacting.stet -o tmp/compacting && tmp/compacting
+
+Beside its words, a heap keeps one bit for each word, 8 to 16 bytes for each free run, and about 5 for each node on its trail. A collection adds half a bit for each word, the batches, the objects that are waiting to be scanned, and a new trail. Compacting adds the lookup, which has two and a half bits for each word until you drop it, or one if a need kept everything in place. While it slides, it takes one more.
 
 ## What's proved
 Every claim is about calls that return. None says that a collection ends, or that it doesn't panic.
@@ -128,10 +186,11 @@ It also panics if the number of objects that a worker scanned isn't the number t
 ## What's only tested
 - That the rebuilt free lists are exactly the gaps between the survivors, in order. The proofs only say that they're the same for any number of workers.
 - The allocator: that no word is lost or handed out twice, and so that a heap stays well formed and a stored flag stays true.
+- All that `compact` does after it has freed the garbage.
 - The counts in a `Report` and `in_use()`, and that `objects()` lists the objects that `has` knows of.
 - That marking comes to an end, and that different collections get different hashes.
 - That lists don't take a check-out for every few nodes, and that those which give long turns stay shared. The tests count check-outs, and the times above are only measured.
 - That a scattered list has a trail to follow in each collection after its first, and in the first too if it was linked from front to back.
 - That refusing requests doesn't make a fragmented heap slow to fill.
 
-The tests compare the collector and the allocator with plain ones on generated heaps, with the workers' turns overlapped at random. One collects at the top of heaps of 2^31 words and more. test/threads.stet checks the collector on real threads, with up to 20 million objects, and test/lists.stet does so with 1 to 100,000 lists.
+The tests compare the collector and the allocator with plain ones on generated heaps, with the workers' turns overlapped at random. One collects at the top of heaps of 2^31 words and more. test/threads.stet checks the collector on real threads, with up to 20 million objects, and test/lists.stet does so with 1 to 100,000 lists. Compacting is compared with a plain compactor in the same way, and test/compacting.stet checks it on real threads, with up to 10 million objects.
