@@ -16,6 +16,10 @@ pub spec fn is_start(blocks: [u64], word: Int) -> Bool {
   goes_on(blocks, word) and not goes_on(blocks, word - 1)
 }
 
+pub spec fn is_used(blocks: [u64], word: Int) -> Bool {
+  goes_on(blocks, word) or goes_on(blocks, word - 1)
+}
+
 // The first word of the object that a word is in. A free word is its own start.
 pub spec fn start_of(blocks: [u64], word: Int) -> Int {
   decreases max(word, 0)
@@ -90,11 +94,15 @@ pub fn Extents.starts(self) -> List<Address> {
 
 // Returns a bit for each word of a block, which is set if an object starts at the word.
 pub inline fn Extents.starts_in(self, block: Size) -> u64 {
+  claim every k in 0..64 { has_bit(result, k) == is_start(@blocks, 64 * block + k) }
+
   @blocks[block] & ~(@blocks[block] <<% 1 | @carry_into(block))
 }
 
 // Returns a bit for each word of a block, which is set if the word is in an object.
 pub inline fn Extents.used(self, block: Size) -> u64 {
+  claim every k in 0..64 { has_bit(result, k) == is_used(@blocks, 64 * block + k) }
+
   @blocks[block] | @blocks[block] <<% 1 | @carry_into(block)
 }
 

@@ -3,7 +3,9 @@
 // A word slides down by the number of free words between it and the last pinned object, or the
 // start of the heap. That's kept for the first word of each block, and counting bits gives the
 // rest.
-import ./extents { Extents }
+part proofs/layout
+
+import ./extents { Extents, goes_on, is_start, is_used, start_of }
 import ./free_lists { Address }
 
 pub type Layout {
@@ -13,15 +15,54 @@ pub type Layout {
   pub readonly pinned: List<u64>,
   distances: List<u32>,  // How far the block's first word slides, unless it's pinned.
 }
+  claim @pinned.size == @survivors.blocks.size and @distances.size == @pinned.size
+  claim every block, distance in @distances {
+    distance == 64 * block - packed_end(@survivors.blocks, @pinned, 64 * block)
+  }
+
+// Where the survivors' words that are below this one come to an end, once they've moved.
+pub spec fn packed_end(blocks: [u64], pinned: [u64], word: Int) -> Int {
+  decreases max(word, 0)
+  claim 0 <= result <= max(word, 0)
+
+  if word <= 0 { return 0 }
+  last = if is_pinned(pinned, word - 1) { word - 1 } else { packed_end(blocks, pinned, word - 1) }
+  last + Int(is_used(blocks, word - 1))
+}
+
+pub spec fn is_pinned(pinned: [u64], word: Int) -> Bool {
+  0 <= word < 64 * pinned.size and has_bit(pinned[word / 64], word % 64)
+}
+
+// A pinned word stays, and any other goes directly after those below it.
+pub spec fn Layout.place(self, word: Int) -> Int {
+  if is_pinned(@pinned, word) { word } else { packed_end(@survivors.blocks, @pinned, word) }
+}
 
 // Each pin has to be the address of a survivor.
 pub simd fn Layout.new(take survivors: Extents, pins: [Address]) -> Layout {
+  claim result.survivors == old survivors
+  claim every word in 0..64 * result.pinned.size {
+    is_pinned(result.pinned, word) == pins.any(pin => pin == word)
+  }
+
   var pinned = List<u64>.filled(survivors.blocks.size, 0)
-  for pin in pins { pinned[pin >> 6] |= u64(1) << (pin & 63) }
+  for _done, pin in pins {
+    invariant every word in 0..64 * pinned.size {
+      is_pinned(pinned, word) == pins[.._done].any(each => each == word)
+    }
+
+    pinned[pin >> 6] |= u64(1) << (pin & 63)
+  }
 
   var distances = List<u32>.filled(pinned.size, 0)
   for block in 1..pinned.size {
+    invariant every earlier in 0..min(block, distances.size) {
+      distances[earlier] == 64 * earlier - packed_end(survivors.blocks, pinned, 64 * earlier)
+    }
+
     free = ~survivors.used(block - 1)
+    proof counts_through_block(survivors.blocks, pinned, block - 1, distances[block - 1], free)
     distances[block] = u32(distance_after(distances[block - 1], free, pinned[block - 1]))
   }
 
@@ -30,9 +71,10 @@ pub simd fn Layout.new(take survivors: Extents, pins: [Address]) -> Layout {
 
 // Returns where a word of a survivor goes.
 pub inline fn Layout.destination(self, word: Address) -> Address {
-  (block, bit) = (word >> 6, u64(1) << (word & 63))
-  free = ~@survivors.used(block) & (bit - 1)
-  Address(word - distance_after(@distances[block], free, @pinned[block] & (bit | (bit - 1))))
+  claim result == @place(word)
+
+  is_pin = (@pinned[word >> 6] >> (word & 63)) & 1 == 1
+  if is_pin { word } else { Address(word - @gap_before(word)) }
 }
 
 // Returns the size of the longest free run that compacting leaves, or 0 if it leaves none.
@@ -42,10 +84,14 @@ pub simd fn Layout.longest_gap(self, pins: [Address], heap_size: u32) -> Int {
   longest
 }
 
-// Returns how many free words gather just before a pin, or the end of the heap.
+// Returns how many free words gather just before a word, if it stays where it is.
 inline fn Layout.gap_before(self, word: Address) -> Int {
+  claim result == word - packed_end(@survivors.blocks, @pinned, word)
+
   (block, earlier) = (word >> 6, (u64(1) << (word & 63)) - 1)
-  distance_after(@distances[block], ~@survivors.used(block) & earlier, @pinned[block] & earlier)
+  (distance, free) = (@distances[block], ~@survivors.used(block))
+  proof counts_up_to(@survivors.blocks, @pinned, block, distance, free, word & 63)
+  distance_after(distance, free & earlier, @pinned[block] & earlier)
 }
 
 // Returns how far words slide after these free words and pins of a block, if they slid `distance`
@@ -56,4 +102,44 @@ inline fn distance_after(distance: u32, free: u64, pins: u64) -> Int {
   } else {
     (free >> (pins.bit_width() - 1)).count_ones()
   }
+}
+
+pub spec fn Layout.pins_only_objects(self) -> Bool {
+  every word in 0..64 * @pinned.size {
+    not is_pinned(@pinned, word) or is_start(@survivors.blocks, word)
+  }
+}
+
+// Words keep their order, so no two land in the same place.
+pub proof fn keeps_order(plan: Layout, low: Int, high: Int) {
+  require 0 <= low < high
+  decreases high
+  claim plan.place(low) + Int(is_used(plan.survivors.blocks, low))
+    <= packed_end(plan.survivors.blocks, plan.pinned, high)
+    <= plan.place(high)
+
+  if low + 1 < high { keeps_order(plan, low, high - 1) }
+}
+
+// An object moves in one piece.
+pub proof fn moves_whole(plan: Layout, word: Int) {
+  require plan.pins_only_objects(), word >= 0
+  decreases word
+
+  spec object = start_of(plan.survivors.blocks, word)
+
+  claim plan.place(word) - word == plan.place(object) - object
+
+  if object < word { moves_whole(plan, word - 1) }
+}
+
+// Free words take no room, so a survivor that isn't pinned goes directly after the one before it.
+pub proof fn closes_gap(plan: Layout, start: Int, end: Int) {
+  require plan.pins_only_objects(), 0 <= start <= end
+  require every word in start..end { not is_used(plan.survivors.blocks, word) }
+  decreases end
+  claim packed_end(plan.survivors.blocks, plan.pinned, end)
+    == packed_end(plan.survivors.blocks, plan.pinned, start)
+
+  if start < end { closes_gap(plan, start, end - 1) }
 }
