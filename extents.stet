@@ -31,6 +31,8 @@ pub spec fn start_of(blocks: [u64], word: Int) -> Int {
 
 // Returns the extents of an empty heap. The last block always has a bit that's past the heap's end.
 pub fn Extents.new(heap_size: u32) -> Extents {
+  claim every word: Int { not goes_on(result.blocks, word) }
+
   Extents { blocks: List.filled(Int(heap_size) / 64 + 1, 0) }
 }
 
@@ -71,9 +73,23 @@ pub inline fn Extents.add(edit self, start: Size, end: Size) {
 
 // Sets the bits of the words from `start` on that are set in `bits`, from its lowest.
 pub inline fn Extents.add_bits(edit self, start: Size, bits: u64) {
+  claim @blocks.size == old @blocks.size
+  claim every word: Int {
+    goes_on(@blocks, word) == (goes_on(old @blocks, word) or has_bit(bits, word - start))
+  }
+
+  proof splits_bits(bits, start & 63)
   @blocks[start >> 6] |= bits <<% (start & 63)
   overflow = bits >> 1 >> (63 - (start & 63))
   if overflow != 0 { @blocks[(start >> 6) + 1] |= overflow }
+}
+
+proof fn splits_bits(bits: u64, shift: Int) {
+  require 0 <= shift < 64
+  claim every k in 0..64 { has_bit(bits <<% shift, k) == has_bit(bits, k - shift) } by bits
+  claim every k in 0..64 {
+    has_bit(bits >> 1 >> (63 - shift), k) == has_bit(bits, 64 + k - shift)
+  } by bits
 }
 
 pub inline fn Extents.prefetch(self, address: Address) { @blocks.prefetch(address >> 6) }

@@ -1,34 +1,83 @@
 // Moves the survivors' words down to their new places, in rising order of address. A word may land
 // on one that has only just moved, so this keeps to one thread.
-import ./extents { Extents }
+part proofs/sliding
+
+import ./extents { Extents, goes_on, is_used }
 import ./fingerprint { Fingerprint }
 import ./free_lists { Address }
 import ./heap { Population }
-import ./layout { Layout }
+import ./layout { Layout, is_pinned, packed_end }
 
 pub data Slid { extents: Extents, moved: Population }
+
+// Whether each of the survivors' words below `end` is in its place, with its bit of the extents. No
+// other bit is set.
+pub spec fn has_slid(end: Int, plan: Layout, before: [u32], after: [u32], blocks: [u64]) -> Bool {
+  after.size == before.size
+    and (every word in 0..min(end, before.size) {
+      if is_used(plan.survivors.blocks, word) {
+        after[plan.place(word)] == before[word]
+          and goes_on(blocks, plan.place(word)) == goes_on(plan.survivors.blocks, word)
+      }
+    })
+    and every place in 0..64 * blocks.size {
+      not goes_on(blocks, place) or is_filled(place, plan, end)
+    }
+}
+
+// Whether a word below `end` goes to this place, and isn't the last of its object.
+pub spec fn is_filled(place: Int, plan: Layout, end: Int) -> Bool {
+  any word in 0..end {
+    goes_on(plan.survivors.blocks, word) and plan.place(word) == place
+  }
+}
 
 // It never reads a header. It moves a stretch at a time, which is the words in a block from one gap
 // or pin to the next.
 pub simd fn slide(edit words: [u32], plan: Layout, edit history: Fingerprint) -> Slid {
+  claim has_slid(64 * plan.survivors.blocks.size, plan, old words, words, result.extents.blocks)
+
   var extents = Extents.new(u32(words.size)), moved = Population {}
   for block, old_extents in plan.survivors.blocks {
+    invariant is_underway(64 * block, plan, old words, words, extents.blocks)
+
     var remaining = plan.survivors.used(block)
+    spec var done = 0
     while remaining != 0 {
+      invariant 0 <= done <= 64 and is_left(remaining, plan.survivors.blocks, block, done)
+      invariant is_underway(64 * block + done, plan, old words, words, extents.blocks)
+
       stretch = first_stretch(remaining, plan.pinned[block])
-      remaining ^= stretch
       (offset, size) = (stretch.trailing_zeros(), stretch.count_ones())
+      proof finds_stretch(plan, block, done, remaining, stretch, offset, size)
+      remaining ^= stretch
       from = Address(64 * block + offset)
       to = plan.destination(from)
+      spec (earlier_words, earlier_blocks) = (words, extents.blocks)
+      proof skips_gap(64 * block + done, from, plan, old words, words, extents.blocks)
       extents.add_bits(to, (old_extents & stretch) >> offset)
-      if to == from { continue }
+      if to != from {
+        words.copy_items(from, to, size)
+        history.note(from, to)
+        history.note(from, u32(size))
+        moved.objects += (plan.survivors.starts_in(block) & stretch).count_ones()
+        moved.words += size
+      }
 
-      words.copy_items(from, to, size)
-      history.note(from, to)
-      history.note(from, u32(size))
-      moved.objects += (plan.survivors.starts_in(block) & stretch).count_ones()
-      moved.words += size
+      proof slides_stretch(
+        from,
+        size,
+        plan,
+        old words,
+        earlier_words,
+        words,
+        earlier_blocks,
+        extents.blocks,
+      )
+      spec done = offset + size
     }
+
+    proof skips_gap(64 * block + done, 64 * block + 64, plan, old words, words, extents.blocks)
   }
 
   Slid { extents, moved }
