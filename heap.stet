@@ -3,7 +3,9 @@
 // An object is a header, then its fields, and then its data. The header has the number of fields
 // and the number of data words. A field holds a reference or null, which the methods here
 // check as it's stored, so the collector can follow it without a check.
-import ./extents { Extents }
+part proofs/heap
+
+import ./extents { Extents, goes_on, is_start, is_used, start_of }
 import ./fingerprint { Fingerprint }
 import ./free_lists { Address, FreeLists, Run }
 import ./gaps
@@ -92,6 +94,15 @@ pub spec fn agrees_with_headers(blocks: [u64], words: [u32]) -> Bool {
         and extents.goes_on(blocks, word + 1)
           == (word + 2 < object + header_size + words[object] + words[object + 1])
     }
+  }
+}
+
+// Where an object ends, going by its header.
+pub spec fn end_of(words: [u32], object: Int) -> Int {
+  if 0 <= object < words.size - 1 {
+    object + header_size + words[object] + words[object + 1]
+  } else {
+    object
   }
 }
 

@@ -27,6 +27,10 @@ pub inline fn is_leaf(reference: Reference, heap_size: Size) -> Bool {
 
 // Returns the reference to an object that has moved to this address. It keeps its flag.
 pub inline fn moved_to(reference: Reference, address: Address, heap_size: Size) -> Reference {
+  claim if address <= address_of(reference, heap_size) {
+    result == address + reference - address_of(reference, heap_size)
+  }
+
   address | (reference & leaf_flag(heap_size))
 }
 

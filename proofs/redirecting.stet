@@ -1,0 +1,190 @@
+// Why each field is redirected once: first in a piece, and then in the heap.
+part of redirecting
+
+spec fn has_word(span: Span, word: Int) -> Bool { span.start <= word < span.end }
+
+// Whether a word is a field of an object that starts from `start` up to `end`.
+spec fn is_due(word: Int, start: Int, end: Int, plan: Layout, original: [u32]) -> Bool {
+  is_field(word, plan.survivors.blocks, original)
+    and start <= start_of(plan.survivors.blocks, word) < end
+}
+
+spec fn holds(value: u32, word: Int, is_done: Bool, plan: Layout, original: [u32]) -> Bool {
+  0 <= word < original.size <= null
+    and value
+      == if is_done { redirected(original[word], plan, original.size) } else { original[word] }
+}
+
+spec fn is_piece_of(original: [u32], base: Int, piece: [u32], plan: Layout) -> Bool {
+  agrees_with_headers(plan.survivors.blocks, original)
+    and 0 <= base <= base + piece.size <= original.size <= null
+    and piece == original[base..base + piece.size]
+}
+
+// Whether the piece's objects that start below `end` lie inside it, and just theirs are redirected.
+spec fn is_done_below(end: Int, base: Int, plan: Layout, original: [u32], piece: [u32]) -> Bool {
+  (every word in base..base + piece.size {
+    holds(piece[word - base], word, is_due(word, base, end, plan, original), plan, original)
+  })
+    and every word in base + piece.size..original.size {
+      not is_due(word, base, end, plan, original)
+    }
+}
+
+// Whether each field of the piece's objects is either redirected or in the overhang.
+spec fn is_piece_done(
+  base: Int,
+  overhang: Span,
+  plan: Layout,
+  original: [u32],
+  piece: [u32],
+) -> Bool {
+  end = base + piece.size
+  (every word in 0..original.size {
+    if is_due(word, base, end, plan, original) {
+      word < end or has_word(overhang, word)
+    } else {
+      not has_word(overhang, word)
+    }
+  })
+    and every word in base..end {
+      is_done = is_due(word, base, end, plan, original) and not has_word(overhang, word)
+      holds(piece[word - base], word, is_done, plan, original)
+    }
+}
+
+// Whether each field of the objects below `end` is either redirected or in one of the overhangs.
+spec fn is_done_but_for(
+  overhangs: [Span],
+  end: Int,
+  plan: Layout,
+  original: [u32],
+  words: [u32],
+) -> Bool {
+  words.size == original.size and every word in 0..words.size {
+    waits = overhangs.count(overhang => has_word(overhang, word))
+    due = is_due(word, 0, end, plan, original)
+    waits <= Int(due)
+      and holds(words[word], word, due and waits == 0, plan, original)
+      and (word < end or waits == Int(due))
+  }
+}
+
+// Whether `starts` has the objects that start in the block at `first`, from bit `done` on.
+spec fn are_left(starts: u64, blocks: [u64], first: Int, done: Int) -> Bool {
+  every k in 0..64 {
+    has_bit(starts, k) == (k >= done and is_start(blocks, first + k))
+  }
+}
+
+proof fn clears_lowest_bit(bits: u64, lowest: Int) {
+  require bits != 0, lowest == bits.trailing_zeros()
+  claim has_bit(bits, lowest) by bits
+  claim every k in 0..64 { k >= lowest or not has_bit(bits, k) } by bits
+  claim every k in 0..64 {
+    has_bit(bits & (bits - 1), k) == (k > lowest and has_bit(bits, k))
+  } by bits
+}
+
+proof fn finds_start(starts: u64, blocks: [u64], first: Int, done: Int) {
+  spec offset = starts.trailing_zeros()
+
+  require starts != 0, done >= 0, are_left(starts, blocks, first, done)
+
+  claim done <= offset < 64 and is_start(blocks, first + offset)
+  claim every word in first + done..first + offset { not is_start(blocks, word) }
+  claim are_left(starts & (starts - 1), blocks, first, offset + 1)
+
+  clears_lowest_bit(starts, offset)
+  prove every word in first + done..first + offset {
+    not has_bit(starts, word - first) and not is_start(blocks, word)
+  }
+}
+
+proof fn skips_to(start: Int, end: Int, base: Int, plan: Layout, original: [u32], piece: [u32]) {
+  require start <= end, is_done_below(start, base, plan, original, piece)
+  require every word in start..end { not is_start(plan.survivors.blocks, word) }
+  claim is_done_below(end, base, plan, original, piece)
+}
+
+// An object's fields are the words that its header says, and no other object starts among them.
+proof fn owns_fields(object: Int, blocks: [u64], original: [u32]) {
+  require agrees_with_headers(blocks, original), is_start(blocks, object)
+  claim object + 1 < original.size and not is_field(object, blocks, original)
+  claim every word in object..object + header_size + original[object] {
+    start_of(blocks, word) == object
+  } by {
+    heap.spans_object(blocks, original, object, word)
+  }
+}
+
+proof fn does_object(
+  object: Int,
+  base: Int,
+  plan: Layout,
+  original: [u32],
+  before: [u32],
+  after: [u32],
+) {
+  require agrees_with_headers(plan.survivors.blocks, original),
+    is_start(plan.survivors.blocks, object)
+  require 0 <= base <= object < original.size <= null, after.size == before.size
+  require is_done_below(object, base, plan, original, before)
+
+  spec (start, end) = (object + header_size - base, object + header_size + original[object] - base)
+
+  require end <= before.size
+  require every i, value in after {
+    value == if start <= i < end { redirected(before[i], plan, original.size) } else { before[i] }
+  }
+
+  claim is_done_below(object + 1, base, plan, original, after)
+
+  owns_fields(object, plan.survivors.blocks, original)
+}
+
+proof fn leaves_overhang(
+  object: Int,
+  overhang: Span,
+  base: Int,
+  plan: Layout,
+  original: [u32],
+  piece: [u32],
+) {
+  require agrees_with_headers(plan.survivors.blocks, original),
+    is_start(plan.survivors.blocks, object)
+  require 0 <= base <= object < base + piece.size <= original.size
+  require is_done_below(object, base, plan, original, piece)
+  require overhang.start == object + header_size, overhang.end == overhang.start + original[object]
+  require overhang.end > base + piece.size
+  claim is_piece_done(base, overhang, plan, original, piece)
+
+  owns_fields(object, plan.survivors.blocks, original)
+  prove every word in object + 1..base + piece.size {
+    not is_start(plan.survivors.blocks, word)
+  } by {
+    prove start_of(plan.survivors.blocks, word) == object
+  }
+}
+
+proof fn adds_piece(
+  earlier: [Span],
+  overhang: Span,
+  base: Int,
+  size: Int,
+  plan: Layout,
+  original: [u32],
+  before: [u32],
+  piece: [u32],
+  after: [u32],
+) {
+  require 0 <= base <= original.size, size > 0, piece.size == min(size, original.size - base)
+  require is_done_but_for(earlier, base, plan, original, before)
+  require is_piece_done(base, overhang, plan, original, piece)
+  require after.size == before.size,
+    every word, value in after {
+      value == if base <= word < base + piece.size { piece[word - base] } else { before[word] }
+    }
+
+  claim is_done_but_for(earlier + [overhang], base + size, plan, original, after)
+}
