@@ -253,11 +253,75 @@ pub inline fn Heap.set_data_word(edit self, object: Address, index: Int, value: 
   @words[position] = value
 }
 
+// What rearranging relies on.
+pub spec fn is_layout_of(plan: Layout, words: [u32]) -> Bool {
+  plan.pins_only_objects()
+    and words.size < 64 * plan.survivors.blocks.size
+    and agrees_with_headers(plan.survivors.blocks, words)
+}
+
+// Whether each object is whole at its place, and there are no others.
+pub spec fn is_rearranged(plan: Layout, before: [u32], after: [u32], blocks: [u64]) -> Bool {
+  after.size == before.size
+    and agrees_with_headers(blocks, after)
+    and (every object in 0..before.size {
+      if is_start(plan.survivors.blocks, object) {
+        is_start(blocks, plan.place(object)) and is_copied(object, plan, before, after)
+      }
+    })
+    and every address in 0..64 * blocks.size {
+      not is_start(blocks, address) or any object in 0..before.size {
+        is_start(plan.survivors.blocks, object) and plan.place(object) == address
+      }
+    }
+}
+
+// Whether an object's header and data are the same at its place, and its fields are redirected.
+pub spec fn is_copied(object: Int, plan: Layout, before: [u32], after: [u32]) -> Bool {
+  (place, size) = (plan.place(object), end_of(before, object) - object)
+  0 <= object <= before.size - size
+    and before.size <= null
+    and size >= header_size
+    and place + size <= after.size
+    and every offset in 0..size {
+      word = before[object + offset]
+      after[place + offset]
+        == if header_size <= offset < header_size + before[object] {
+          redirecting.redirected(word, plan, before.size)
+        } else {
+          word
+        }
+    }
+}
+
+pub spec fn has_extents_of(plan: Layout, blocks: [u64], heap_size: Int) -> Bool {
+  blocks.size == heap_size / 64 + 1 and every word in 0..64 * blocks.size {
+    goes_on(blocks, word) == sliding.is_filled(word, plan, 64 * plan.survivors.blocks.size)
+  }
+}
+
 // Moves the objects of a heap that has just been collected to their places in a layout of them.
 // Returns those whose address changed.
 internal fn Heap.rearrange(edit self, plan: Layout) -> Population {
+  spec is_valid = is_layout_of(plan, old @words)
+
+  claim @words.size == old @words.size and @words.size <= null
+  claim if is_valid { is_rearranged(plan, old @words, @words, @extents.blocks) }
+
+  // The extents and the free lists come from the layout alone.
+  claim if is_valid { has_extents_of(plan, @extents.blocks, @words.size) }
+  claim identical(some(@free), gaps.rebuilt(old @free, @extents, u32(@words.size)))
+
+  // No object is taken for a leaf because one used to be at its address.
+  claim every address: Address { not @would_flag(address) }
+
   redirecting.redirect_fields(edit @words, plan)
+  spec redirected = @words
   slid = sliding.slide(edit @words, plan, edit @history)
+  proof if is_valid {
+    rearranges(plan, old @words, redirected, @words, slid.extents.blocks)
+  }
+
   @extents = take slid.extents
   gaps.rebuild(edit @free, @extents, u32(@words.size))
   @trail.follow_moves(plan)

@@ -36,6 +36,7 @@ pub spec fn is_filled(place: Int, plan: Layout, end: Int) -> Bool {
 // or pin to the next.
 pub simd fn slide(edit words: [u32], plan: Layout, edit history: Fingerprint) -> Slid {
   claim has_slid(64 * plan.survivors.blocks.size, plan, old words, words, result.extents.blocks)
+  claim result.extents.blocks.size == words.size / 64 + 1 and words.size <= u32.max_value()
 
   var extents = Extents.new(u32(words.size)), moved = Population {}
   for block, old_extents in plan.survivors.blocks {

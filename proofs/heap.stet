@@ -23,3 +23,133 @@ pub proof fn lies_in_object(blocks: [u64], words: [u32], word: Int) {
     prove start_of(blocks, word - 2) == start_of(blocks, word)
   }
 }
+
+// Whether `before` was redirected to make `between`, and that slid to make `after`.
+spec fn has_moved(
+  plan: Layout,
+  before: [u32],
+  between: [u32],
+  after: [u32],
+  blocks: [u64],
+) -> Bool {
+  is_layout_of(plan, before)
+    and redirecting.is_redirected(plan, before, between)
+    and sliding.has_slid(64 * plan.survivors.blocks.size, plan, between, after, blocks)
+}
+
+proof fn moves_word(
+  plan: Layout,
+  before: [u32],
+  between: [u32],
+  after: [u32],
+  blocks: [u64],
+  object: Int,
+  offset: Int,
+) {
+  require has_moved(plan, before, between, after, blocks), is_start(plan.survivors.blocks, object)
+  require 0 <= offset < end_of(before, object) - object
+
+  spec (word, place) = (object + offset, plan.place(object) + offset)
+
+  claim word < before.size and 0 <= place <= word and plan.place(word) == place
+  claim after[place]
+    == if header_size <= offset < header_size + before[object] {
+      redirecting.redirected(before[word], plan, before.size)
+    } else {
+      before[word]
+    }
+
+  spans_object(plan.survivors.blocks, before, object, word)
+  layout.moves_whole(plan, word)
+}
+
+proof fn moves_object(
+  plan: Layout,
+  before: [u32],
+  between: [u32],
+  after: [u32],
+  blocks: [u64],
+  object: Int,
+) {
+  require has_moved(plan, before, between, after, blocks), is_start(plan.survivors.blocks, object)
+  claim is_start(blocks, plan.place(object)) and is_copied(object, plan, before, after)
+
+  size = end_of(before, object) - object
+  moves_word(plan, before, between, after, blocks, object, size - 1)
+  prove every offset in 0..size {
+    after[plan.place(object) + offset]
+      == if header_size <= offset < header_size + before[object] {
+        redirecting.redirected(before[object + offset], plan, before.size)
+      } else {
+        before[object + offset]
+      }
+  } by {
+    moves_word(plan, before, between, after, blocks, object, offset)
+  }
+
+  // Only the word before it could go on into it.
+  prove every word in 0..64 * plan.survivors.blocks.size {
+    not goes_on(plan.survivors.blocks, word) or plan.place(word) != plan.place(object) - 1
+  } by {
+    if word + 1 < object { layout.keeps_order(plan, word + 1, object) }
+    if word > object { layout.keeps_order(plan, object, word) }
+  }
+}
+
+// Each bit of the new extents comes from a word of an object, and agrees with that one's header.
+proof fn came_from(
+  plan: Layout,
+  before: [u32],
+  between: [u32],
+  after: [u32],
+  blocks: [u64],
+  word: Int,
+) {
+  require has_moved(plan, before, between, after, blocks), goes_on(plan.survivors.blocks, word)
+
+  spec object = start_of(plan.survivors.blocks, word)
+
+  claim is_start(plan.survivors.blocks, object) and word + 1 < before.size
+  claim start_of(blocks, plan.place(word)) == plan.place(object)
+
+  decreases word
+
+  moves_object(plan, before, between, after, blocks, object)
+  if object < word {
+    came_from(plan, before, between, after, blocks, word - 1)
+    prove plan.place(word) == plan.place(word - 1) + 1
+  }
+}
+
+proof fn rearranges(plan: Layout, before: [u32], between: [u32], after: [u32], blocks: [u64]) {
+  require has_moved(plan, before, between, after, blocks), blocks.size == before.size / 64 + 1
+  claim is_rearranged(plan, before, after, blocks) and has_extents_of(plan, blocks, before.size)
+
+  old_blocks = plan.survivors.blocks
+  prove every object in 0..before.size {
+    if is_start(old_blocks, object) {
+      is_start(blocks, plan.place(object)) and is_copied(object, plan, before, after)
+    }
+  } by {
+    moves_object(plan, before, between, after, blocks, object)
+  }
+
+  prove every word in 0..64 * old_blocks.size {
+    if goes_on(old_blocks, word) {
+      (place, object) = (plan.place(word), start_of(old_blocks, word))
+      is_start(old_blocks, object)
+        and 0 <= object < before.size
+        and start_of(blocks, place) == plan.place(object)
+        and place + 1 < after.size
+        and goes_on(blocks, place + 1) == (place + 2 < end_of(after, plan.place(object)))
+    }
+  } by {
+    object = start_of(old_blocks, word)
+    came_from(plan, before, between, after, blocks, word)
+    lies_in_object(old_blocks, before, word + 1)
+    moves_word(plan, before, between, after, blocks, object, 0)
+    moves_word(plan, before, between, after, blocks, object, 1)
+    moves_word(plan, before, between, after, blocks, object, word - object)
+    moves_word(plan, before, between, after, blocks, object, word + 1 - object)
+  }
+}
