@@ -1,15 +1,55 @@
-// Tells a caller where a compacting collection left each survivor. It has its own record of them,
-// so nothing that happens to the heap later can change its answers.
+// Says where a compacting collection leaves each survivor. It has its own record of them, so
+// nothing that happens to the heap later can change its answers.
 import ./extents { Extents }
-import ./free_lists { Address }
-import ./layout { Layout }
+import ./free_lists { Address, FreeLists }
+import ./layout { Layout, is_pinned }
 
-pub type Lookup { internal survivors: Survivors }
+pub type Lookup { internal readonly survivors: Survivors }
 
 internal type Survivors = stayed(Extents) | moved(Layout)
 
+// The survivors, where they were before any moved.
+internal spec fn Lookup.old_extents(self) -> Extents {
+  match @survivors {
+    :stayed(objects) => objects
+    :moved(plan) => plan.survivors
+  }
+}
+
+internal spec fn Lookup.place(self, object: Int) -> Int {
+  if @survivors is :moved(plan) { plan.place(object) } else { object }
+}
+
+// Decides where a swept heap's objects go. They stay if moving them wouldn't help with the need.
+internal fn plan_moves(
+  objects: Extents,
+  free: FreeLists,
+  heap_size: u32,
+  pins: [Address],
+  need: Int?,
+) -> Lookup {
+  claim result.old_extents() == objects
+  claim match result.survivors {
+    :stayed(_) => need is not none
+    :moved(plan) => every word in 0..64 * plan.pinned.size {
+      is_pinned(plan.pinned, word) == pins.any(pin => pin == word)
+    }
+  }
+
+  if need is some(size) and free.has_run_of(size) { return Lookup { survivors: :stayed(objects) } }
+  plan = Layout.new(objects, pins)
+  if need is some(size) and plan.longest_gap(pins, heap_size) < max(size, 1) {
+    return Lookup { survivors: :stayed(objects) }
+  }
+
+  Lookup { survivors: :moved(plan) }
+}
+
 // Returns the new address of the survivor that was at this one, or none if no survivor was.
 pub inline fn Lookup.new_address(self, old_address: Address) -> Address? {
+  claim (result is not none) == @old_extents().has(old_address)
+  claim if result is some(address) { address == @place(old_address) }
+
   match @survivors {
     :stayed(objects) if objects.has(old_address) => old_address
     :moved(plan) if plan.survivors.has(old_address) => plan.destination(old_address)

@@ -11,8 +11,8 @@ import parallel
 import ./crew
 import ./exchange
 import ./free_lists
+import ./gaps
 import ./heap as heaps
-import ./layout { Layout }
 import ./lookup as lookups
 import ./marking
 import ./redirecting
@@ -132,21 +132,31 @@ pub fn compact(
   pins: [Address] = [],
   need: Int? = none,
 ) -> Compaction fails BadAccess uses parallel.AgendaSlots {
-  report = free_garbage(edit heap, roots, pins, workers, schedule, tuning)
-  plan = plan_moves(heap, pins, need) else {
-    lookup = Lookup { survivors: :stayed(heap.extents) }
-    return Compaction { report, moved: Population {}, lookup }
-  }
+  claim if fails { identical(heap, old heap) and roots == old roots }
 
-  moved = heap.rearrange(plan)
-  redirecting.redirect_addresses(edit roots, plan)
-  Compaction { report, moved, lookup: Lookup { survivors: :moved(plan) } }
+  report = free_garbage(edit heap, roots, pins, workers, schedule, tuning)
+  lookup = lookups.plan_moves(heap.extents, heap.free, u32(heap.words.size), pins, need)
+  moved = move_survivors(edit heap, edit roots, lookup)
+  Compaction { report, moved, lookup }
 }
 
-// Returns where a swept heap's objects should go, or none if moving them wouldn't help the caller.
-fn plan_moves(swept: Heap, pins: [Address], need: Int?) -> Layout? {
-  size = need else return Layout.new(swept.extents, pins)
-  if swept.free.has_run_of(size) { return none }
-  plan = Layout.new(swept.extents, pins)
-  if plan.longest_gap(pins, u32(swept.words.size)) >= max(size, 1) { plan } else { none }
+fn move_survivors(edit heap: Heap, edit roots: [Address], moves: Lookup) -> Population {
+  claim every i, root in roots { root == moves.place((old roots)[i]) }
+  claim match moves.survivors {
+    :stayed(_) => identical(heap, old heap)
+    :moved(plan) => heap.words.size <= u32.max_value()
+      and heap.words.size == (old heap).words.size
+      and identical(
+        some(heap.free),
+        gaps.rebuilt((old heap).free, heap.extents, u32(heap.words.size)),
+      )
+      and if heaps.is_layout_of(plan, (old heap).words) {
+        heaps.is_rearranged(plan, (old heap).words, heap.words, heap.extents.blocks)
+          and heaps.has_extents_of(plan, heap.extents.blocks, heap.words.size)
+      }
+  }
+
+  :moved(plan) = moves.survivors else return Population {}
+  redirecting.redirect_addresses(edit roots, plan)
+  heap.rearrange(plan)
 }

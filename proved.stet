@@ -1,14 +1,16 @@
 // Claims about a whole collection. They call the real collector, with a scheduler that follows any
 // list of steps. Turns share nothing that changes, so a run on threads comes to one such list.
-part proofs/proved
+part proved_compacting, proofs/proved, proofs/proved_compacting
 
 import ./crew { Crew }
 import ./exchange { Exchange }
-import ./extents { goes_on, start_of }
+import ./extents { Extents, goes_on, is_start, is_used, start_of }
 import ./free_lists { Address }
 import ./gaps
-import ./heap { Heap }
+import ./heap { Heap, end_of }
+import ./layout { Layout, is_pinned }
 import ./ledger { fields_at, total_balance }
+import ./lookup { Lookup }
 import ./marker { Tuning, WorkerCount }
 import ./marking { Marking }
 import ./references { Reference, address_of, is_leaf, null }

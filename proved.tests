@@ -5,7 +5,7 @@ import ./samples
 // Returns a heap that has been filled, after up to three rounds of filling and either collection.
 fn random_problem(seed: u64) -> Problem {
   // This tests what the proofs suppose.
-  tested claim succeeds and result.is_valid()
+  tested claim succeeds and result.is_valid() and has_room_for_extents(result.heap)
 
   var rng = random.new(seed), subject = Heap.new(400)
   for _ in 0..rng.below(4) {
@@ -56,6 +56,13 @@ fn random_steps(problem: Problem, stripes: Stripes, turn_size: Size, edit rng: R
   steps
 }
 
+fn random_plan(problem: Problem, edit rng: Rng) -> Plan {
+  workers = 1 + rng.below(10)
+  tuning = Tuning { stripe_bits: 6 + rng.below(2), turn_size: 1 + rng.below(40) }
+  stripes = Stripes.new(400, tuning.stripe_bits, workers)
+  Plan { workers, tuning, steps: random_steps(problem, stripes, tuning.turn_size, edit rng) }
+}
+
 // The claims say nothing about a call that panics, as one does if its steps leave work undone.
 test "a list of steps can finish marking" (seed: u64) {
   var rng = random.new(seed)
@@ -68,12 +75,20 @@ test "a list of steps can finish marking" (seed: u64) {
 test "two plans can finish a collection, and agree" (seed: u64) {
   var rng = random.new(seed)
   problem = random_problem(seed)
-  plans = List.filled_by(2, _ => {
-    workers = 1 + rng.below(10)
-    tuning = Tuning { stripe_bits: 6 + rng.below(2), turn_size: 1 + rng.below(40) }
-    stripes = Stripes.new(400, tuning.stripe_bits, workers)
-    Plan { workers, tuning, steps: random_steps(problem, stripes, tuning.turn_size, edit rng) }
-  })
-
+  plans = List.filled_by(2, _ => random_plan(problem, edit rng))
   expect problem.has_one_outcome(plans[0], plans[1])
+}
+
+test "two plans can finish a compacting collection, and agree" (seed: u64) {
+  var rng = random.new(seed)
+  problem = random_problem(seed)
+  root_count = rng.below(problem.roots.size + 1)
+  request = Request {
+    roots: problem.roots[..root_count],
+    pins: problem.roots[root_count..],
+    need: if rng.chance(0.5) { rng.below(400) } else { none },
+  }
+
+  plans = List.filled_by(2, _ => random_plan(problem, edit rng))
+  expect problem.compacts_one_way(request, plans[0], plans[1])
 }
