@@ -47,13 +47,7 @@ pub simd fn Layout.new(take survivors: Extents, pins: [Address]) -> Layout {
   }
 
   var pinned = List<u64>.filled(survivors.blocks.size, 0)
-  for _done, pin in pins {
-    invariant every word in 0..64 * pinned.size {
-      is_pinned(pinned, word) == pins[.._done].any(each => each == word)
-    }
-
-    pinned[pin >> 6] |= u64(1) << (pin & 63)
-  }
+  for pin in pins { pinned[pin >> 6] |= u64(1) << (pin & 63) }
 
   var distances = List<u32>.filled(pinned.size, 0)
   for block in 1..pinned.size {
@@ -131,15 +125,4 @@ pub proof fn moves_whole(plan: Layout, word: Int) {
   claim plan.place(word) - word == plan.place(object) - object
 
   if object < word { moves_whole(plan, word - 1) }
-}
-
-// Free words take no room, so a survivor that isn't pinned goes directly after the one before it.
-pub proof fn closes_gap(plan: Layout, start: Int, end: Int) {
-  require plan.pins_only_objects(), 0 <= start <= end
-  require every word in start..end { not is_used(plan.survivors.blocks, word) }
-  decreases end
-  claim packed_end(plan.survivors.blocks, plan.pinned, end)
-    == packed_end(plan.survivors.blocks, plan.pinned, start)
-
-  if start < end { closes_gap(plan, start, end - 1) }
 }

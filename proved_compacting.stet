@@ -157,7 +157,6 @@ pub fn Problem.compacts_one_way(self, request: Request, first: Plan, second: Pla
   (one, other) = (@compact(request, first), @compact(request, second))
   proof if @is_valid_for(request) {
     have_same_blocks(one.lookup.old_extents().blocks, other.lookup.old_extents().blocks)
-    prove identical(one.lookup, other.lookup)
     have_same_blocks(one.heap.extents.blocks, other.heap.extents.blocks)
   }
 

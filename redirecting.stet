@@ -49,22 +49,8 @@ pub fn redirect_fields(edit words: [u32], plan: Layout, piece_size: Size = 1024)
       is_done_but_for(overhangs[..i], i * piece_words, plan, original, words)
     }
 
-    spec (words_before, overhangs_before) = (words, overhangs)
     edit piece = words.chunk_up_to(i, piece_words)
     overhangs[i] = redirect_piece(edit piece, i * piece_size, plan, heap_size, original)
-    proof if is_valid {
-      adds_piece(
-        overhangs_before[..i],
-        overhangs[i],
-        i * piece_words,
-        piece_words,
-        plan,
-        original,
-        words_before,
-        piece,
-        words,
-      )
-    }
   })
 
   // These are mostly a few fields each, but a long array is shared out in its turn.
@@ -141,15 +127,7 @@ simd fn redirect_piece(
         return overhang
       }
 
-      spec before = piece
       redirect_each(edit piece[start..end], plan, heap_size)
-      proof if is_valid {
-        does_object(base + object, base, plan, original, before, piece)
-      }
-    }
-
-    proof if is_valid {
-      skips_to(base + 64 * block + done, base + 64 * block + 64, base, plan, original, piece)
     }
   }
 

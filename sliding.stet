@@ -40,11 +40,13 @@ pub simd fn slide(edit words: [u32], plan: Layout, edit history: Fingerprint) ->
 
   var extents = Extents.new(u32(words.size)), moved = Population {}
   for block, old_extents in plan.survivors.blocks {
+    // The earlier blocks' words are in their places, and no later word has been written over.
     invariant is_underway(64 * block, plan, old words, words, extents.blocks)
 
     var remaining = plan.survivors.used(block)
     spec var done = 0
     while remaining != 0 {
+      // The same goes for this block's first `done` words.
       invariant 0 <= done <= 64 and is_left(remaining, plan.survivors.blocks, block, done)
       invariant is_underway(64 * block + done, plan, old words, words, extents.blocks)
 

@@ -16,12 +16,6 @@ pub proof fn spans_object(blocks: [u64], words: [u32], object: Int, word: Int) {
 pub proof fn lies_in_object(blocks: [u64], words: [u32], word: Int) {
   require agrees_with_headers(blocks, words), is_used(blocks, word)
   claim is_start(blocks, start_of(blocks, word)) and word < end_of(words, start_of(blocks, word))
-
-  prove goes_on(blocks, start_of(blocks, word))
-
-  if goes_on(blocks, word - 2) and goes_on(blocks, word - 1) {
-    prove start_of(blocks, word - 2) == start_of(blocks, word)
-  }
 }
 
 // Whether `before` was redirected to make `between`, and that slid to make `after`.
@@ -96,31 +90,6 @@ proof fn moves_object(
   }
 }
 
-// Each bit of the new extents comes from a word of an object, and agrees with that one's header.
-proof fn came_from(
-  plan: Layout,
-  before: [u32],
-  between: [u32],
-  after: [u32],
-  blocks: [u64],
-  word: Int,
-) {
-  require has_moved(plan, before, between, after, blocks), goes_on(plan.survivors.blocks, word)
-
-  spec object = start_of(plan.survivors.blocks, word)
-
-  claim is_start(plan.survivors.blocks, object) and word + 1 < before.size
-  claim start_of(blocks, plan.place(word)) == plan.place(object)
-
-  decreases word
-
-  moves_object(plan, before, between, after, blocks, object)
-  if object < word {
-    came_from(plan, before, between, after, blocks, word - 1)
-    prove plan.place(word) == plan.place(word - 1) + 1
-  }
-}
-
 proof fn rearranges(plan: Layout, before: [u32], between: [u32], after: [u32], blocks: [u64]) {
   require has_moved(plan, before, between, after, blocks), blocks.size == before.size / 64 + 1
   claim is_rearranged(plan, before, after, blocks) and has_extents_of(plan, blocks, before.size)
@@ -145,11 +114,6 @@ proof fn rearranges(plan: Layout, before: [u32], between: [u32], after: [u32], b
     }
   } by {
     object = start_of(old_blocks, word)
-    came_from(plan, before, between, after, blocks, word)
-    lies_in_object(old_blocks, before, word + 1)
-    moves_word(plan, before, between, after, blocks, object, 0)
-    moves_word(plan, before, between, after, blocks, object, 1)
-    moves_word(plan, before, between, after, blocks, object, word - object)
     moves_word(plan, before, between, after, blocks, object, word + 1 - object)
   }
 }

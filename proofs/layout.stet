@@ -29,7 +29,6 @@ proof fn counts_from(free: u64, first: Int, k: Int) {
   claim (free & below(k)) >> k == 0 by bits
 
   earlier = (free & below(k)) >> first
-  prove earlier >> (k - first) == 0 by bits
   prove (free & below(k + 1)) >> first
     == if has_bit(free, k) { earlier | (u64(1) << (k - first)) } else { earlier } by bits
   counts_new_bit(earlier, k - first)

@@ -27,14 +27,6 @@ proof fn sweeping_leaves_survivors(problem: Problem, blocks: [u64]) {
   are_objects(problem)
 }
 
-proof fn starts_as_before(problem: Problem, blocks: [u64], word: Int) {
-  require problem.has_survivors(blocks), goes_on(blocks, word)
-  decreases word
-  claim start_of(blocks, word) == start_of(problem.heap.extents.blocks, word)
-
-  if goes_on(problem.heap.extents.blocks, word - 1) { starts_as_before(problem, blocks, word - 1) }
-}
-
 spec fn Problem.are_sound(self, blocks: [u64]) -> Bool {
   heap.agrees_with_headers(blocks, @heap.words)
     and @heap.words.size < 64 * blocks.size
@@ -56,8 +48,6 @@ proof fn survivors_are_sound(problem: Problem, blocks: [u64]) {
       start_of(blocks, word) == start_of(before, word)
         and start_of(before, word + 1) == start_of(before, word)
     }
-  } by {
-    starts_as_before(problem, blocks, word)
   }
 }
 
@@ -71,28 +61,23 @@ spec fn Problem.is_moved_by(self, moves: Lookup, pins: [Address], compacted: Hea
   }
 }
 
-proof fn redirects_same_object(
-  object: Address,
-  plan: Layout,
-  before: [u32],
-  after: [u32],
-  moves: Lookup,
-) {
-  require moves.survivors is :moved(own) and identical(own, plan)
-  require heap.is_copied(object, plan, before, after), after.size == before.size
-  claim is_same_object(object, before, after, moves)
-}
-
 proof fn moving_keeps_objects(problem: Problem, moves: Lookup, pins: [Address], compacted: Heap) {
   require problem.is_moved_by(moves, pins, compacted)
   claim problem.is_known_to(moves)
   claim problem.is_kept_in(compacted, moves)
 
   if moves.survivors is :moved(plan) {
+    // Saying which object is at each address keeps the search short.
+    prove every word in 0..problem.heap.words.size {
+      if is_start(plan.survivors.blocks, word) {
+        problem.live.any(object => moves.place(object) == plan.place(word))
+      }
+    } by {
+      prove problem.live.has(Address(word))
+    }
+
     prove every object in problem.live {
       is_same_object(object, problem.heap.words, compacted.words, moves)
-    } by {
-      redirects_same_object(object, plan, problem.heap.words, compacted.words, moves)
     }
   } else {
     prove every object in problem.live {
@@ -205,8 +190,6 @@ proof fn follows_gap(problem: Problem, plan: Layout, start: Int, object: Address
   prove every word in start..Int(object) { not is_used(blocks, word) } by {
     if is_used(blocks, word) { heap.lies_in_object(blocks, problem.heap.words, word) }
   }
-
-  layout.closes_gap(plan, start, object)
 }
 
 proof fn follows_previous(problem: Problem, plan: Layout, previous: Address, object: Address) {

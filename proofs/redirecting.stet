@@ -77,15 +77,6 @@ spec fn are_left(starts: u64, blocks: [u64], first: Int, done: Int) -> Bool {
   }
 }
 
-proof fn clears_lowest_bit(bits: u64, lowest: Int) {
-  require bits != 0, lowest == bits.trailing_zeros()
-  claim has_bit(bits, lowest) by bits
-  claim every k in 0..64 { k >= lowest or not has_bit(bits, k) } by bits
-  claim every k in 0..64 {
-    has_bit(bits & (bits - 1), k) == (k > lowest and has_bit(bits, k))
-  } by bits
-}
-
 proof fn finds_start(starts: u64, blocks: [u64], first: Int, done: Int) {
   spec offset = starts.trailing_zeros()
 
@@ -94,11 +85,6 @@ proof fn finds_start(starts: u64, blocks: [u64], first: Int, done: Int) {
   claim done <= offset < 64 and is_start(blocks, first + offset)
   claim every word in first + done..first + offset { not is_start(blocks, word) }
   claim are_left(starts & (starts - 1), blocks, first, offset + 1)
-
-  clears_lowest_bit(starts, offset)
-  prove every word in first + done..first + offset {
-    not has_bit(starts, word - first) and not is_start(blocks, word)
-  }
 }
 
 proof fn skips_to(start: Int, end: Int, base: Int, plan: Layout, original: [u32], piece: [u32]) {
@@ -113,34 +99,7 @@ proof fn owns_fields(object: Int, blocks: [u64], original: [u32]) {
   claim object + 1 < original.size and not is_field(object, blocks, original)
   claim every word in object..object + header_size + original[object] {
     start_of(blocks, word) == object
-  } by {
-    heap.spans_object(blocks, original, object, word)
   }
-}
-
-proof fn does_object(
-  object: Int,
-  base: Int,
-  plan: Layout,
-  original: [u32],
-  before: [u32],
-  after: [u32],
-) {
-  require agrees_with_headers(plan.survivors.blocks, original),
-    is_start(plan.survivors.blocks, object)
-  require 0 <= base <= object < original.size <= null, after.size == before.size
-  require is_done_below(object, base, plan, original, before)
-
-  spec (start, end) = (object + header_size - base, object + header_size + original[object] - base)
-
-  require end <= before.size
-  require every i, value in after {
-    value == if start <= i < end { redirected(before[i], plan, original.size) } else { before[i] }
-  }
-
-  claim is_done_below(object + 1, base, plan, original, after)
-
-  owns_fields(object, plan.survivors.blocks, original)
 }
 
 proof fn leaves_overhang(
@@ -160,31 +119,4 @@ proof fn leaves_overhang(
   claim is_piece_done(base, overhang, plan, original, piece)
 
   owns_fields(object, plan.survivors.blocks, original)
-  prove every word in object + 1..base + piece.size {
-    not is_start(plan.survivors.blocks, word)
-  } by {
-    prove start_of(plan.survivors.blocks, word) == object
-  }
-}
-
-proof fn adds_piece(
-  earlier: [Span],
-  overhang: Span,
-  base: Int,
-  size: Int,
-  plan: Layout,
-  original: [u32],
-  before: [u32],
-  piece: [u32],
-  after: [u32],
-) {
-  require 0 <= base <= original.size, size > 0, piece.size == min(size, original.size - base)
-  require is_done_but_for(earlier, base, plan, original, before)
-  require is_piece_done(base, overhang, plan, original, piece)
-  require after.size == before.size,
-    every word, value in after {
-      value == if base <= word < base + piece.size { piece[word - base] } else { before[word] }
-    }
-
-  claim is_done_but_for(earlier + [overhang], base + size, plan, original, after)
 }

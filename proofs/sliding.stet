@@ -76,7 +76,6 @@ proof fn finds_stretch(
   stretch_is_a_run(remaining, plan.pinned[block], offset, end)
   counts_ones(offset, end)
   counts_ones(0, end)
-  if offset + 1 < end { counts_ones(offset + 1, end) }
   prove every k in 0..64 { k >= end or has_bit(remaining, k) == (k >= offset) }
   prove every k in 0..64 {
     k <= offset or k >= end or not has_bit(plan.pinned[block], k)
@@ -92,16 +91,6 @@ proof fn skips_gap(start: Int, end: Int, plan: Layout, before: [u32], after: [u3
   require 0 <= start <= end, is_underway(start, plan, before, after, blocks)
   require every word in start..end { not is_used(plan.survivors.blocks, word) }
   claim is_underway(end, plan, before, after, blocks)
-
-  if start < end { layout.keeps_order(plan, start, end) }
-}
-
-proof fn stays_together(from: Int, size: Int, plan: Layout, word: Int) {
-  require 0 <= from <= word < from + size, is_stretch(from, size, plan)
-  decreases word
-  claim plan.place(word) == plan.place(from) + word - from
-
-  if word > from { stays_together(from, size, plan, word - 1) }
 }
 
 proof fn slides_stretch(
@@ -137,21 +126,5 @@ proof fn slides_stretch(
     layout.keeps_order(plan, word, from)
   }
 
-  prove every word in from..from + size { plan.place(word) == to + word - from } by {
-    stays_together(from, size, plan, word)
-  }
-
-  prove packed_end(blocks, plan.pinned, from + size) == to + size by {
-    stays_together(from, size, plan, from + size - 1)
-  }
-
-  prove every place in 0..64 * blocks_after.size {
-    if goes_on(blocks_after, place) { is_filled(place, plan, from + size) }
-  } by {
-    if goes_on(blocks_before, place) {
-      prove is_filled(place, plan, from)
-    } else {
-      prove plan.place(place - to + from) == place
-    }
-  }
+  prove every word in from..from + size { plan.place(word) == to + word - from }
 }
