@@ -159,8 +159,17 @@ Every claim is about calls that return. None says that a collection ends, or tha
 - The survivors and the free lists are always the same.
 
 Those three suppose that:
-- **The heap is well formed.** Its objects lie inside it, their extents agree with their headers, and each field is null or leads to an object, which has no fields if the reference is flagged. It's only tested that a heap stays that way from one call to the next.
+- **The heap is well formed.** Its objects lie inside it, their extents agree with their headers, and each field is null or leads to an object, which has no fields if the reference is flagged. Apart from compacting, it's only tested that a heap stays that way from one call to the next.
 - **The scheduler keeps to its own collection.** The proofs run the real collector with a scheduler that checks workers out, runs them and checks them in, in any order and with any number out at once. That calls on the exchange don't overlap on real threads is up to the scheduler's lock.
+
+**Of a compacting collection** (proved_compacting.stet), with any pins and any need, and otherwise on the same terms. It also supposes that the extents have a bit for every word, as `Heap.new` gives them.
+- Exactly the objects that the roots or the pins lead to survive. The lookup gives the address that each is now at, and none for any other address.
+- Each has the same header and data as before, and each of its fields is still null or leads to the same object.
+- Each root leads to the same object, and each pinned object is where it was.
+- The survivors are in the same order, and none overlaps another. With no need, one that isn't pinned is directly after the one before it, or at address 0 if it's the first.
+- The roots, the lookup, the objects' addresses and the free lists are always the same.
+- The heap is still well formed.
+- It doesn't fail if the roots and pins are objects. A call that does fail changes neither the heap nor the roots.
 
 **Of its parts:**
 - The exchange counts marking as finished exactly when every worker is back, no batch is waiting or partly filled, and no marked object or part of an array is left to scan.
@@ -171,7 +180,7 @@ Those three suppose that:
 - Cutting a slice from a long array neither skips a field nor hands one out twice.
 - A turn passes on each reference that it scans once, and to its owner, at any address. An object is queued only when it's first marked. These are stated in terms of two logs that exist only for the proofs (ledger.stet).
 - Stripes go to the workers in rotation, any two objects start at least two words apart, and so no two share a mark bit. The vector forms for a reference's owner and mark bit give the same answers as the plain ones.
-- As a reference is stored, it's flagged only if the latest object that was made at that address has no fields.
+- As a reference is stored, it's flagged only if the latest object that was made at that address has no fields. Moving objects forgets which those were.
 - If the extents agree with the headers and only objects are marked, the sweep keeps just the marked ones. The workers and their stripes play no part in rebuilding the free lists.
 - A call on a heap that's refused changes none of its words, and leaves no trace in the hash that's described below.
 - When the allocator has to search a list, it finds a run that fits if the list has one. That it picks the right list is only tested.
@@ -186,11 +195,11 @@ It also panics if the number of objects that a worker scanned isn't the number t
 ## What's only tested
 - That the rebuilt free lists are exactly the gaps between the survivors, in order. The proofs only say that they're the same for any number of workers.
 - The allocator: that no word is lost or handed out twice, and so that a heap stays well formed and a stored flag stays true.
-- All that `compact` does after it has freed the garbage.
-- The counts in a `Report` and `in_use()`, and that `objects()` lists the objects that `has` knows of.
+- That objects move for just the needs that call for it, and which bad root or pin a failure names.
+- The counts in a `Report`, a `Compaction` and `in_use()`, and that `objects()` lists the objects that `has` knows of.
 - That marking comes to an end, and that different collections get different hashes.
 - That lists don't take a check-out for every few nodes, and that those which give long turns stay shared. The tests count check-outs, and the times above are only measured.
-- That a scattered list has a trail to follow in each collection after its first, and in the first too if it was linked from front to back.
+- That a scattered list has a trail to follow in each collection after its first, and in the first too if it was linked from front to back. It keeps its trail when it's compacted.
 - That refusing requests doesn't make a fragmented heap slow to fill.
 
 The tests compare the collector and the allocator with plain ones on generated heaps, with the workers' turns overlapped at random. One collects at the top of heaps of 2^31 words and more. test/threads.stet checks the collector on real threads, with up to 20 million objects, and test/lists.stet does so with 1 to 100,000 lists. Compacting is compared with a plain compactor in the same way, and test/compacting.stet checks it on real threads, with up to 10 million objects.
