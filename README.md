@@ -134,7 +134,7 @@ Scattered lists only gain from more workers if there are thousands of them. With
 
     stet build bench/lists.stet -o tmp/lists && tmp/lists
 
-With `--compact`, bench/runtime.stet compacts at every pause. Side by side, that took about 540 ms where a plain pause took 170 ms, and the program peaks at 935 MB. These are the times for one collection with four workers, and for a plain one straight after it:
+With `--compact`, bench/runtime.stet compacts at every pause. Side by side, that took about 510 ms where a plain pause took 140 ms, and the program peaks at 935 MB. These are the times for one collection with four workers, and for a plain one straight after it:
 
 | Heap | Plain | Compacting | Next, after plain | Next, after compacting |
 |-|-:|-:|-:|-:|
@@ -202,4 +202,4 @@ It also panics if the number of objects that a worker scanned isn't the number t
 - That a scattered list has a trail to follow in each collection after its first, and in the first too if it was linked from front to back. It keeps its trail when it's compacted.
 - That refusing requests doesn't make a fragmented heap slow to fill.
 
-The tests compare the collector and the allocator with plain ones on generated heaps, with the workers' turns overlapped at random. One collects at the top of heaps of 2^31 words and more. test/threads.stet checks the collector on real threads, with up to 20 million objects, and test/lists.stet does so with 1 to 100,000 lists. Compacting is compared with a plain compactor in the same way, and test/compacting.stet checks it on real threads, with up to 10 million objects. slow/largest.stet compacts the largest heaps, and has to be run by hand.
+The tests compare the collector and the allocator with plain ones on generated heaps, with the workers' turns overlapped at random. One collects at the top of heaps of 2^31 words and more. test/threads.stet checks the collector on real threads, with up to 20 million objects, and test/lists.stet does so with 1 to 100,000 lists. Compacting is compared with a plain compactor on generated heaps, and test/compacting.stet checks it on real threads, with up to 10 million objects. slow/largest.stet compacts the largest heaps, and has to be run by hand.
