@@ -1,9 +1,7 @@
 # Notes
 
 ## Open questions
-- Whether a need can be met depends on what "a plain collection would leave". If only a pin keeps an
-  object alive, a plain collection of the roots alone would free it. We count it as surviving, since
-  its words are no room that the caller could use.
+None.
 
 ## Rules that must always hold
 1. An object survives exactly when a root or a pin leads to it. A plain collection never moves a
@@ -12,8 +10,8 @@
    workers, however their turns fall.
 3. Each live object's fields are scanned exactly once, and a dead object's never are.
 4. Marking is never declared finished while a batch is waiting or still being filled.
-5. Every word of the heap is in exactly one object or one free run, so no memory is lost or handed
-   out twice.
+5. Every word of the heap, old or new, is in exactly one object or one free run, so no memory is
+   lost or handed out twice.
 6. Only a stripe's owner sets its mark bits.
 7. A reference is flagged as a leaf only if its target has no fields. Callers never see the flag.
 8. A trail only leads to prefetches, so it never changes what's marked.
@@ -23,6 +21,8 @@
     is turned away while part of a long array is waiting and a worker is resting.
 11. Compacting changes nothing but addresses. Every root and field leads to the same object as
     before, with the same data, and a pinned object never moves.
+12. Growing loses nothing. Every object stays at its address with the same data, and each field
+    leads to the same object as before, even if the heap passes 2^31 words.
 
 ## Other rules
 - A thread may sit idle when there's too little work to be worth sharing, though SPEC.md says that
@@ -42,7 +42,13 @@
 - After a collection, each free run reaches from one survivor to the next, or to an end of the heap,
   and each list is in order of address. Allocating doesn't keep that order.
 - A run of one word stays in the free lists, though no object fits in it.
-- `allocate` fails only if no run is long enough. It never collects or moves anything.
+- `allocate` fails only if no run is long enough. It never collects, moves anything or grows the heap.
+- Growing adds free words at the end, and collects nothing. They join a run that reaches the old
+  end, or else make their own, and that run goes last in the list for its size. The other runs keep
+  their order. Growing by zero changes nothing.
+- Growing to 2^32 words or more fails with the size that the heap would have had, and changes
+  nothing. The number of words is a `Size`, so a negative one is a caller's mistake, and panics.
+- Growing may take time in proportion to the heap's size, and mustn't slow anything else.
 - A root or pin that isn't an object's address fails the collection, which then changes nothing, not
   even the caller's roots. The failure names the first bad root, or else the first bad pin. Roots
   and pins may repeat, and with none everything is freed.
@@ -52,9 +58,11 @@
   it, or to address 0. A pin lasts for one call.
 - Given a need, objects move only if freeing the garbage leaves no run that long, and compacting
   would leave one. A need that can't be met is no failure, and one of zero or less moves nothing.
+  An object that only a pin keeps alive counts as surviving, since its words are no room that the
+  caller could use.
 - A compacting collection's efforts go by where objects lay before they moved.
 - A lookup gives a survivor's new address, and none for any other address, without a search. Its
-  answers never change.
+  answers never change, even if the heap grows.
 - Compacting takes at most about four more bits for each word than a plain collection, the lookup
   included. On bench/runtime.stet's load with four workers, its pause is at most about six times a
   plain one. The next collection is no slower for it, even for a scattered list.
