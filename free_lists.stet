@@ -70,6 +70,24 @@ pub inline fn FreeLists.add(edit self, run: Run) {
   @occupied |= u64(1) << class
 }
 
+// Adds a run, joined to any that ends where it starts. It goes last in the list for its size, and
+// the other runs keep their order.
+pub fn FreeLists.add_joined(edit self, run: Run) {
+  before = @remove_ending_at(run.start)?.size else 0
+  @add(Run { start: run.start - before, size: before + run.size })
+}
+
+// Allocating leaves the lists in no order, so this may look at every run.
+fn FreeLists.remove_ending_at(edit self, end: Address) -> Run? {
+  for class, edit runs in @by_class {
+    position = runs.find_where(run => Int(run.start) + run.size == end) else continue
+    if runs.size == 1 { @occupied &= ~(u64(1) << class) }
+    return runs.remove(position)
+  }
+
+  none
+}
+
 // Whether any run has at least `size` words.
 pub fn FreeLists.has_run_of(self, size: Int) -> Bool {
   wanted = u32.of(max(size, 1)) else return false

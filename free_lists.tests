@@ -41,17 +41,52 @@ test "the largest run can be reserved whole" {
   expect lists.reserve_run(1) is none
 }
 
+test "a joined run goes last in the list for its new size, and the others keep their order" {
+  var lists = FreeLists.new()
+  for start in [Address(900), 100, 200] { lists.add(Run { start, size: 40 }) }
+  lists.add(Run { start: 300, size: 70 })
+  lists.add_joined(Run { start: 940, size: 30 })
+  expect lists.by_class[31] == [Run { start: 100, size: 40 }, Run { start: 200, size: 40 }]
+  expect lists.by_class[32] == [Run { start: 300, size: 70 }, Run { start: 900, size: 70 }]
+}
+
+test "a list that's emptied by joining isn't used again" {
+  var lists = FreeLists.new()
+  lists.add(Run { start: 15, size: 5 })
+  lists.add_joined(Run { start: 20, size: 10 })
+  expect lists.reserve_run(5) == 15
+}
+
+test "a search that failed is made again once a run has been lengthened" {
+  var lists = FreeLists.new()
+  lists.add(Run { start: 0, size: 40 })
+  expect lists.reserve_run(50) is none
+  lists.add_joined(Run { start: 40, size: 10 })
+  expect lists.reserve_run(50) == 0
+}
+
 type RunSize = u32 where 1 <= it <= 140
-type Step = add(RunSize) | reserve(RunSize)
+type Step = add(RunSize) | reserve(RunSize) | join(RunSize)
 
 test "the lists agree with one plain list of runs" (steps: List<Step>) {
-  var lists = FreeLists.new(), model = List<Run>()
-  for i, step in steps {
+  var lists = FreeLists.new(), model = List<Run>(), end: Address = 0
+  for step in steps {
     match step {
       :add(size) => {
-        run = Run { start: u32(1000 * i), size }
+        run = Run { start: end + 1, size }
         lists.add(run)
         model.push(run)
+        end += 1 + size
+      }
+      :join(size) => {
+        lists.add_joined(Run { start: end, size })
+        if model.last() is some(last) and last.start + last.size == end {
+          model[model.size - 1].size += size
+        } else {
+          model.push(Run { start: end, size })
+        }
+
+        end += size
       }
       :reserve(size) => if lists.reserve_run(size) is some(start) {
         at = model.find_where(run => run.start == start) else panic("no run starts there")
