@@ -2,7 +2,7 @@
 import random
 import ./marker { Address, Compaction, Heap, Population, collect, compact }
 import ./plain { Contents }
-import ./samples { on_threads }
+import ./samples { on_threads, runs }
 
 const usual_roots: List<Address> = [19, 3, 19]
 
@@ -22,11 +22,6 @@ fn small_heap() -> Heap {
   heap.set_data_word(13, 1, 19)
   heap.set_field(19, 0, 3)
   heap
-}
-
-// Returns the size and the start of each free run, in order of address.
-fn runs(heap: Heap) -> List<(u32, Address)> {
-  heap.free_lists().flatten().sorted_by(run => run.start).map(run => (run.size, run.start))
 }
 
 fn expect_packed(heap: Heap, roots: [Address]) {

@@ -36,6 +36,9 @@ pub fn Extents.new(heap_size: u32) -> Extents {
   Extents { blocks: List.filled(Int(heap_size) / 64 + 1, 0) }
 }
 
+// Makes room for a larger heap, whose new words are free.
+pub fn Extents.grow_to(edit self, heap_size: u32) { @blocks.grow_to(Int(heap_size) / 64 + 1, 0) }
+
 // Whether an object starts at this address.
 pub inline fn Extents.has(self, address: Address) -> Bool {
   claim result == is_start(@blocks, address)

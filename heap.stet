@@ -14,6 +14,7 @@ import ./redirecting
 import ./references { NewObjects, Reference, null }
 import ./sliding
 import ./trail { Trail }
+import ./unflagging
 
 pub const header_size = 2
 
@@ -51,6 +52,13 @@ pub data OutOfRoom { words: Int }
 
 OutOfRoom is Shown {
   fn text(self) -> Text { "the heap has no free run of {@words} words" }
+}
+
+// Growing would have given the heap this many words, and it has to have fewer than 2^32.
+pub data TooLarge { words: Int }
+
+TooLarge is Shown {
+  fn text(self) -> Text { "a heap can't have {@words} words" }
 }
 
 pub type BadAccess = not_an_object(Address) | index_out_of_range(Int)
@@ -132,6 +140,42 @@ pub fn Heap.new(words: u32) -> Heap {
     extents: Extents.new(words),
     free,
     population: Population {},
+  }
+}
+
+// Returns how many words the heap has, free or not.
+pub fn Heap.size(self) -> Size { @words.size }
+
+// Adds that many free words at the heap's end, where they join any run that reaches it. This
+// collects nothing and moves nothing. It fails, and changes nothing, if the heap would have 2^32
+// words or more.
+pub fn Heap.grow(edit self, words: Size) fails TooLarge {
+  old_size = @words.size
+  new_size = u32.of(old_size + words) else fail TooLarge { words: old_size + words }
+  if words == 0 { return }
+
+  if references.leaf_flag(new_size) != references.leaf_flag(old_size) {
+    unflagging.drop_flags(edit @words, @extents)
+    @history.note(u32(old_size), new_size)
+  }
+
+  lengthen(edit @words, new_size)
+  @extents.grow_to(new_size)
+  @free.add_joined(Run { start: Address(old_size), size: u32(words) })
+}
+
+// Fresh memory takes no room until it's written to, but lengthening a list in place writes all that
+// it adds. So this copies the old words if they're the smaller part, and never holds more than
+// `size` words either way.
+fn lengthen(edit words: List<u32>, size: Size) {
+  require size >= words.size
+
+  if words.size <= size / 2 {
+    shorter = replace(edit words, List.filled(size, 0))
+    words[..shorter.size].copy_from(shorter)
+  } else {
+    words.reserve_exact(size - words.size)
+    words.grow_to(size, 0)
   }
 }
 

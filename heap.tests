@@ -53,6 +53,7 @@ test "an index can't reach outside an object's fields, or outside its data" {
 }
 
 expect "{OutOfRoom { words: 9 }}" == "the heap has no free run of 9 words"
+expect "{TooLarge { words: 1 << 32 }}" == "a heap can't have 4294967296 words"
 expect "{BadAccess.not_an_object(3)}" == "no object starts at address 3"
 expect "{BadAccess.index_out_of_range(-1)}" == "the object has nothing at index -1"
 

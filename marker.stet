@@ -25,6 +25,7 @@ pub type Run = free_lists.Run
 pub type Heap = heaps.Heap
 pub type Population = heaps.Population
 pub type OutOfRoom = heaps.OutOfRoom
+pub type TooLarge = heaps.TooLarge
 pub type BadAccess = heaps.BadAccess
 pub type WorkerCount = stripes.WorkerCount
 pub type StripeBits = stripes.StripeBits

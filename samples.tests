@@ -69,6 +69,11 @@ pub fn random_tuning(edit rng: Rng) -> Tuning {
   Tuning { stripe_bits: 6 + rng.below(4), turn_size: 1 + rng.below(60) }
 }
 
+// Returns the size and the start of each free run, in order of address.
+pub fn runs(subject: Heap) -> List<(u32, Address)> {
+  subject.free_lists().flatten().sorted_by(run => run.start).map(run => (run.size, run.start))
+}
+
 pub fn expect_only_leaves_flagged(subject: Heap) {
   for object in subject.objects() {
     for stored in subject.words[Int(object) + 2..][..subject.field_count(object)] {
