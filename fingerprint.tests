@@ -25,7 +25,7 @@ fn make_any_call(edit subject: Heap, edit rng: Rng) {
   addresses: List<Address> = [0, 3, 6, null]
   (object, other) = (addresses[rng.below(2)], rng.choice(addresses))
   {
-    match rng.below(7) {
+    match rng.below(8) {
       0 => _ = subject.allocate(u32(rng.below(2)), u32(rng.below(2)))
       1 => _ = marker.collect(edit subject, [object], workers: 1, samples.on_threads)
       2 => subject.set_data_word(object, 0, 3)
@@ -35,6 +35,7 @@ fn make_any_call(edit subject: Heap, edit rng: Rng) {
         pins = addresses[..3].filter(_ => rng.chance(0.2))
         _ = marker.compact(edit subject, edit roots, workers: 1, samples.on_threads, pins: pins)
       }
+      5 => subject.grow(rng.below(4))
       else => subject.set_field(object, 0, other)
     }
   } catch _ {}

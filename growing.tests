@@ -1,4 +1,5 @@
 // Growing a heap, as its caller sees it.
+import random
 import ./marker { Address, Heap, OutOfRoom, Population, Run, TooLarge, collect, compact }
 import ./plain { Contents }
 import ./samples { on_threads, runs }
@@ -92,6 +93,38 @@ test "a heap of no words can grow" {
   expect runs(heap) == [(64, 0)] and heap.allocate(62) == 0
   expect plain.all_contents(heap)
     == [(0, Contents { fields: List.filled(62, none), data_words: [] })]
+}
+
+test "between allocating, collecting and compacting, growing only adds free words" (seed: u64) {
+  var rng = random.new(seed), size = rng.below(300), heap = Heap.new(u32(size))
+  for _ in 0..8 {
+    samples.add_objects(edit heap, edit rng, rng.below(40))
+    var roots = samples.random_roots(heap, edit rng)
+    (workers, tuning) = (1 + rng.below(7), samples.random_tuning(edit rng))
+    if rng.chance(0.3) {
+      live = plain.reachable(heap, roots)
+      _ = collect(edit heap, roots, workers, on_threads, tuning)
+      expect heap.objects() == live
+      expect heap.free_lists() == plain.free_lists_around(heap, size, live)
+    } else if rng.chance(0.3) {
+      pins = samples.random_pins(heap, edit rng)
+      places = plain.new_addresses(heap, plain.reachable(heap, roots + pins), pins)
+      expected = plain.compacted(heap, places)
+      _ = compact(edit heap, edit roots, workers, on_threads, tuning, pins)
+      expect plain.all_contents(heap) == expected
+    }
+
+    // This puts the lists out of order.
+    samples.add_objects(edit heap, edit rng, rng.below(10))
+    words = rng.below(if rng.chance(0.5) { 4 } else { 400 })
+    (contents, lists) = (plain.all_contents(heap), plain.grown_lists(heap, words))
+    heap.grow(words)
+    size += words
+    expect heap.size() == size and plain.all_contents(heap) == contents
+    expect heap.free_lists() == lists
+    samples.expect_each_word_once(heap)
+    samples.expect_only_leaves_flagged(heap)
+  }
 }
 
 // The first size is the largest whose references can be flagged, as A's field is.

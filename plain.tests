@@ -37,6 +37,19 @@ pub fn free_lists_around(subject: Heap, size: Size, objects: [Address]) -> List<
   lists
 }
 
+// Returns the free lists that a heap should have once it has grown by that many words.
+pub fn grown_lists(subject: Heap, words: Size) -> List<List<Run>> {
+  var lists = subject.free_lists().list()
+  if words == 0 { return lists }
+
+  last = subject.objects().last()
+  start = if last is some(object) { Int(object) + object_size(subject, object) } else { 0 }
+  size = subject.size() + words - start
+  for edit runs in lists { runs.retain(run => run.start != start) }
+  lists[class_of(size)].push(Run { start: u32(start), size: u32(size) })
+  lists
+}
+
 // Returns the address that compacting gives each survivor. They have to be in rising order.
 pub fn new_addresses(
   subject: Heap,

@@ -3,6 +3,7 @@ import ./marker { Tuning }
 import ./samples
 
 // Returns a heap that has been filled, after up to three rounds of filling and either collection.
+// It may have grown after each.
 fn random_problem(seed: u64) -> Problem {
   // This tests what the proofs suppose.
   tested claim succeeds and result.is_valid() and has_room_for_extents(result.heap)
@@ -18,6 +19,8 @@ fn random_problem(seed: u64) -> Problem {
       pins = samples.random_pins(subject, edit rng)
       _ = marker.compact(edit subject, edit kept, workers: 2, samples.on_threads, tuning, pins)
     }
+
+    if rng.chance(0.3) { subject.grow(rng.below(100)) }
   }
 
   samples.add_objects(edit subject, edit rng, 30)
@@ -59,7 +62,7 @@ fn random_steps(problem: Problem, stripes: Stripes, turn_size: Size, edit rng: R
 fn random_plan(problem: Problem, edit rng: Rng) -> Plan {
   workers = 1 + rng.below(10)
   tuning = Tuning { stripe_bits: 6 + rng.below(2), turn_size: 1 + rng.below(40) }
-  stripes = Stripes.new(400, tuning.stripe_bits, workers)
+  stripes = Stripes.new(u32(problem.heap.size()), tuning.stripe_bits, workers)
   Plan { workers, tuning, steps: random_steps(problem, stripes, tuning.turn_size, edit rng) }
 }
 
@@ -67,7 +70,8 @@ fn random_plan(problem: Problem, edit rng: Rng) -> Plan {
 test "a list of steps can finish marking" (seed: u64) {
   var rng = random.new(seed)
   problem = random_problem(seed)
-  (stripes, turn_size) = (Stripes.new(400, bits: 6, workers: 1 + rng.below(5)), 1 + rng.below(40))
+  stripes = Stripes.new(u32(problem.heap.size()), bits: 6, workers: 1 + rng.below(5))
+  turn_size = 1 + rng.below(40)
   workers = problem.mark(stripes, turn_size, random_steps(problem, stripes, turn_size, edit rng))
   expect workers.sum(each => each.effort.objects_scanned) == problem.live.size
 }
