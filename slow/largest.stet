@@ -1,8 +1,8 @@
-// Compacts the largest heaps, with every word written. This takes about 19 GB, so the gate leaves
-// it out.
+// Grows and compacts the largest heaps, with every word written. This takes about 19 GB, so the
+// gate leaves it out.
 //
 //     stet build slow/largest.stet -o tmp/largest && tmp/largest
-import marker { Heap, Population, Run }
+import marker { Address, Heap, Population, Run }
 import ../bench/scheduler { on_threads }
 
 fn main() {
@@ -10,6 +10,8 @@ fn main() {
   Console.print("2^31 + 100 words passed")
   move_giant_array()
   Console.print("2^32 - 1 words passed")
+  grow_full_heap()
+  Console.print("growing from 2^31 to 2^32 - 1 words passed")
 }
 
 fn move_past_dead_object() {
@@ -48,4 +50,35 @@ fn move_giant_array() {
   }
 
   if heap.allocate(fields: 5) != size - 7 { panic("the free words aren't in one run") }
+}
+
+// The largest heap that has leaf flags is filled with pairs of a leaf and its parent. Its last word
+// is added separately, to a heap that's too large to copy.
+fn grow_full_heap() {
+  var heap = Heap.new(1 << 31)
+  for _ in 0..(1 << 31) / 8 {
+    (leaf, parent) = (heap.allocate(fields: 0), heap.allocate(fields: 3, data_words: 1))
+    heap.set_field(parent, 1, leaf)
+    heap.set_data_word(parent, 0, parent + (1 << 31))
+  }
+
+  start = Clock.monotonic()
+  heap.grow((1 << 31) - 2)
+  heap.grow(1)
+  Log.line("grew in {(Clock.monotonic() - start).ms()} ms")
+  for leaf in 0..Address(1 << 31) by 8 {
+    parent = leaf + 2
+    if heap.field(parent, 0) is not none or heap.field(parent, 1) != leaf {
+      panic("a field lost its target")
+    }
+
+    if heap.data_word(parent, 0) != parent + (1 << 31) { panic("data changed") }
+  }
+
+  var roots = [heap.allocate(fields: (1 << 31) - 3)]
+  heap.set_field(roots[0], (1 << 31) - 4, (1 << 31) - 6)
+  _ = marker.compact(edit heap, edit roots, workers: 4, on_threads)
+  if heap.objects() != [0, 2, 8] or heap.field(8, (1 << 31) - 4) != 2 or heap.field(2, 1) != 0 {
+    panic("the objects are wrong")
+  }
 }
