@@ -37,6 +37,8 @@ demo/main.stet is a longer program, which collects whenever its heap fills:
 | Call | What it does |
 |-|-|
 | `Heap.new(words)` | Makes a heap of fewer than 2^32 words, of 32 bits each. |
+| `size()` | Returns how many words the heap has. |
+| `grow(words)` | Adds that many free words at the end. If the heap would have 2^32 words or more, it fails with `TooLarge`, which has that size, and changes nothing. |
 | `allocate(fields, data_words)` | Makes an object and returns its address, or fails with `OutOfRoom`. It takes two more words for a header. |
 | `field`, `set_field`, `field_count` | Read and write an object's references. A bad address or index fails with `BadAccess`. |
 | `data_word`, `set_data_word`, `data_size` | The same for its data, which keeps nothing alive. |
@@ -87,13 +89,44 @@ fn main() {
 
 It prints `moved 49 objects`, and then `buffer at 10, favorite at 500, array at 510`.
 
+## Growing
+Compacting can't help once the live data fills the heap. `grow` adds free words at the end, where they join any run that reaches it. It collects nothing and moves nothing, so addresses and lookups stay good. A heap never grows by itself.
+
+This is demo/grow.stet, which grows its heap when compacting didn't make room:
+
+```stet
+// Any address that isn't in `roots` is out of date after this.
+fn allocate(edit heap: Heap, edit roots: List<Address>, data_words: u32) -> Address {
+  heap.allocate(fields: 0, data_words) catch OutOfRoom(full) {
+    _ = marker.compact(edit heap, edit roots, workers: 4, on_threads, need: full.words)
+    heap.allocate(fields: 0, data_words) catch OutOfRoom(_) {
+      heap.grow(max(heap.size(), full.words))  // This fails if the heap would reach 2^32 words.
+      Console.print("grew to {heap.size()} words")
+      heap.allocate(fields: 0, data_words)
+    }
+  }
+}
+
+fn main() {
+  var heap = Heap.new(words: 1000), roots = List<Address>()
+  for i in 0..500 {
+    object = allocate(edit heap, edit roots, data_words: 8)
+    if i % 2 == 1 { roots.push(object) }
+  }
+
+  Console.print("kept {roots.size} objects")
+}
+```
+
+It prints `grew to 2000 words`, `grew to 4000 words`, and then `kept 250 objects`.
+
 ## How it works
 - **Stripes** (stripes.stet). The heap is cut into stripes, which are dealt out to the workers. Each worker has the only copy of its stripes' mark bits, so marking needs no atomics.
 - **Turns** (worker.stet). In a turn, a worker marks the references that it was sent, scans a few thousand objects and fields, and fills a batch for each owner of what it finds. It works on a group of objects at a time, so that their cache misses overlap.
 - **The exchange** (exchange.stet). Between turns, and under the scheduler's lock, it posts its batches and takes its mail. A long array is left there too, and workers with little to do take slices of it. Marking ends when every worker is back with nothing to do.
 - **Lists** (crew.stet, trail.stet). A scattered list changes owner at nearly every step, so when no more than 64 objects are waiting and no worker is out, one thread takes all the workers and follows it. The heap keeps a trail of the lists that it has followed or seen growing, and the thread prefetches along that.
 - **Takeovers** (pace.stet, groups.stet). With a few hundred scattered lists, a turn only takes a step or two in each, and checking out costs more than that. So the exchange notes what turns get done. After a run of short ones, with little waiting, it turns threads away until every worker is back. One thread then takes them all, and scans a group of objects at a time. Now and then, sharing gets another try.
-- **Leaves** (references.stet). A stored reference has a flag if its target is known to have no fields. Marking counts such an object as scanned without fetching it. A heap of more than 2^31 words has no bit to spare, and goes without.
+- **Leaves** (references.stet). A stored reference has a flag if its target is known to have no fields. Marking counts such an object as scanned without fetching it. A heap of more than 2^31 words has no bit to spare, and goes without, so one that grows past that size has the flags taken off its fields (unflagging.stet).
 - **The sweep** (sweep.stet, gaps.stet). The heap keeps a bitmap of the objects' extents, so the sweep works on 64 words at a time and hardly reads the heap. It clears the extents of unmarked objects, and then lists the gaps in order of address. It uses every core, whatever the number of workers.
 - **Compacting** (layout.stet, redirecting.stet, sliding.stet) follows a plain collection. For each 64 words it notes how far the first will slide, so counting a few bits of the extents gives any new address. That table is also the lookup. Every core redirects fields, and then one thread slides the words down. The trail moves with its objects.
 
