@@ -6,6 +6,8 @@ pub type Address = u32
 // Words that lie side by side and belong to no object.
 pub data Run { start: Address, size: u32 }
 
+pub spec fn Run.has(self, word: Int) -> Bool { @start <= word < @start + @size }
+
 // Each size below 32 words has a class of its own, and then each power of two begins one.
 pub const class_count = 58
 pub type SizeClass = Int where 0 <= it < class_count
@@ -43,6 +45,11 @@ pub type FreeLists {
 
 const no_limits = [u32.max_value(); class_count]
 
+// How many runs a word is in.
+pub spec fn FreeLists.times_listed(self, word: Int) -> Int {
+  @by_class.sum(runs => runs.count(run => run.has(word)))
+}
+
 pub fn FreeLists.new() -> FreeLists { FreeLists { by_class: List.filled(class_count, []) } }
 
 // Empties the lists, and has `fill` put each new run in the list for its class. A list keeps its
@@ -73,12 +80,24 @@ pub inline fn FreeLists.add(edit self, run: Run) {
 // Adds a run, joined to any that ends where it starts. It goes last in the list for its size, and
 // the other runs keep their order.
 pub fn FreeLists.add_joined(edit self, run: Run) {
+  claim every word: Int {
+    @times_listed(word) == (old self).times_listed(word) + Int(run.has(word))
+  }
+
   before = @remove_ending_at(run.start)?.size else 0
   @add(Run { start: run.start - before, size: before + run.size })
 }
 
 // Allocating leaves the lists in no order, so this may look at every run.
 fn FreeLists.remove_ending_at(edit self, end: Address) -> Run? {
+  claim (result is none)
+    == (old @by_class).all(runs => runs.all(run => run.start + run.size != end))
+  claim if result is some(run) { run.start + run.size == end }
+  claim every word: Int {
+    @times_listed(word)
+      == (old self).times_listed(word) - Int(result is some(run) and run.has(word))
+  }
+
   for class, edit runs in @by_class {
     position = runs.find_where(run => Int(run.start) + run.size == end) else continue
     if runs.size == 1 { @occupied &= ~(u64(1) << class) }
