@@ -71,13 +71,13 @@ spec fn is_done_but_for(
 }
 
 // Whether `starts` has the objects that start in the block at `first`, from bit `done` on.
-spec fn are_left(starts: u64, blocks: [u64], first: Int, done: Int) -> Bool {
+pub spec fn are_left(starts: u64, blocks: [u64], first: Int, done: Int) -> Bool {
   every k in 0..64 {
     has_bit(starts, k) == (k >= done and is_start(blocks, first + k))
   }
 }
 
-proof fn finds_start(starts: u64, blocks: [u64], first: Int, done: Int) {
+pub proof fn finds_start(starts: u64, blocks: [u64], first: Int, done: Int) {
   spec offset = starts.trailing_zeros()
 
   require starts != 0, done >= 0, are_left(starts, blocks, first, done)
@@ -94,7 +94,7 @@ proof fn skips_to(start: Int, end: Int, base: Int, plan: Layout, original: [u32]
 }
 
 // An object's fields are the words that its header says, and no other object starts among them.
-proof fn owns_fields(object: Int, blocks: [u64], original: [u32]) {
+pub proof fn owns_fields(object: Int, blocks: [u64], original: [u32]) {
   require agrees_with_headers(blocks, original), is_start(blocks, object)
   claim object + 1 < original.size and not is_field(object, blocks, original)
   claim every word in object..object + header_size + original[object] {
