@@ -37,7 +37,12 @@ pub fn Extents.new(heap_size: u32) -> Extents {
 }
 
 // Makes room for a larger heap, whose new words are free.
-pub fn Extents.grow_to(edit self, heap_size: u32) { @blocks.grow_to(Int(heap_size) / 64 + 1, 0) }
+pub fn Extents.grow_to(edit self, heap_size: u32) {
+  claim heap_size < 64 * @blocks.size and @blocks.size >= old @blocks.size
+  claim every word: Int { goes_on(@blocks, word) == goes_on(old @blocks, word) }
+
+  @blocks.grow_to(Int(heap_size) / 64 + 1, 0)
+}
 
 // Whether an object starts at this address.
 pub inline fn Extents.has(self, address: Address) -> Bool {

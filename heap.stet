@@ -150,6 +150,29 @@ pub fn Heap.size(self) -> Size { @words.size }
 // collects nothing and moves nothing. It fails, and changes nothing, if the heap would have 2^32
 // words or more.
 pub fn Heap.grow(edit self, words: Size) fails TooLarge {
+  spec wanted = old @words.size + words
+
+  claim if wanted < 1 << 32 {
+    succeeds and @size() == wanted
+  } else {
+    fails TooLarge { words: wanted }
+  }
+
+  claim if fails or words == 0 { identical(self, old self) }
+
+  // Each new word is in one more free run, and each old one is in as many as before.
+  claim if succeeds {
+    every word: Int {
+      @free.times_listed(word)
+        == (old @free).times_listed(word) + Int(old @words.size <= word < wanted)
+    }
+  }
+
+  // No object comes to be taken for a leaf.
+  claim every address: Address {
+    if address < old @words.size - 1 and @would_flag(address) { (old self).would_flag(address) }
+  }
+
   old_size = @words.size
   new_size = u32.of(old_size + words) else fail TooLarge { words: old_size + words }
   if words == 0 { return }
@@ -169,6 +192,7 @@ pub fn Heap.grow(edit self, words: Size) fails TooLarge {
 // `size` words either way.
 fn lengthen(edit words: List<u32>, size: Size) {
   require size >= words.size
+  claim words.size == size and words[..old words.size] == old words
 
   if words.size <= size / 2 {
     shorter = replace(edit words, List.filled(size, 0))

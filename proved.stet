@@ -1,6 +1,10 @@
 // Claims about a whole collection. They call the real collector, with a scheduler that follows any
 // list of steps. Turns share nothing that changes, so a run on threads comes to one such list.
-part proved_compacting, proofs/proved, proofs/proved_compacting
+part proved_compacting
+part proved_growing
+part proofs/proved
+part proofs/proved_compacting
+part proofs/proved_growing
 
 import ./crew { Crew }
 import ./exchange { Exchange }
@@ -15,6 +19,7 @@ import ./marker { Tuning, WorkerCount }
 import ./marking { Marking }
 import ./references { Reference, address_of, is_leaf, null }
 import ./routing { is_for }
+import ./redirecting { is_field }
 import ./stripes { Stripes, no_bit_is_shared, no_objects_share_a_bit }
 import ./sweep { is_marked }
 import ./worker { Worker }

@@ -7,6 +7,7 @@ import ./samples
 fn random_problem(seed: u64) -> Problem {
   // This tests what the proofs suppose.
   tested claim succeeds and result.is_valid() and has_room_for_extents(result.heap)
+  tested claim succeeds and has_each_word_once(result.heap)
 
   var rng = random.new(seed), subject = Heap.new(400)
   for _ in 0..rng.below(4) {
@@ -95,4 +96,9 @@ test "two plans can finish a compacting collection, and agree" (seed: u64) {
 
   plans = List.filled_by(2, _ => random_plan(problem, edit rng))
   expect problem.compacts_one_way(request, plans[0], plans[1])
+}
+
+test "a heap that the claims are about can grow" (seed: u64, words: u8) {
+  before = random_problem(seed).heap
+  expect grow(before, words).size() == before.size() + words
 }
