@@ -23,7 +23,6 @@ pub fn grow(before: Heap, words: Size) -> Heap fails heap.TooLarge {
   grown.grow(words)
   proof if is_valid {
     prove has_grown(before, grown)
-    growing_keeps_headers(before, grown)
     prove every object: Address {
       if before.has(object) { is_unchanged(object, before.words, grown.words) }
     } by {

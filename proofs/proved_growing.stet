@@ -18,53 +18,11 @@ spec fn has_grown(before: Heap, after: Heap) -> Bool {
     }
 }
 
-proof fn starts_alike(one: [u64], other: [u64], word: Int) {
-  spec (first, second) = (start_of(one, word), start_of(other, word))
-
-  require goes_on(one, first - 1) == goes_on(other, first - 1)
-  require goes_on(one, second - 1) == goes_on(other, second - 1)
-
-  claim first == second
-}
-
-proof fn growing_keeps_headers(before: Heap, after: Heap) {
-  require is_well_formed(before), has_grown(before, after)
-  claim heap.agrees_with_headers(after.extents.blocks, after.words)
-
-  prove every word in 0..64 * after.extents.blocks.size {
-    if goes_on(after.extents.blocks, word) {
-      object = start_of(before.extents.blocks, word)
-      start_of(after.extents.blocks, word) == object
-        and after.words[object] == before.words[object]
-        and after.words[object + 1] == before.words[object + 1]
-    }
-  } by {
-    starts_alike(before.extents.blocks, after.extents.blocks, word)
-    redirecting.owns_fields(
-      start_of(before.extents.blocks, word),
-      before.extents.blocks,
-      before.words,
-    )
-  }
-}
-
 proof fn growing_keeps_object(before: Heap, after: Heap, object: Address) {
   require is_well_formed(before), has_grown(before, after), before.has(object)
   claim is_unchanged(object, before.words, after.words)
 
-  (blocks, size) = (before.extents.blocks, before.words.size)
-  heap.spans_object(blocks, before.words, object, end_of(before.words, object) - 1)
-  prove every word in Int(object)..end_of(before.words, object) {
-    start_of(blocks, word) == object
-  } by {
-    heap.spans_object(blocks, before.words, object, word)
-  }
-
-  prove every word in object + 2..object + 2 + before.words[object] {
-    before.words[word] == null or address_of(before.words[word], size) < size - 1
-  } by {
-    prove before.words[word] == fields_at(before.words, object)[word - object - 2]
-  }
+  heap.spans_object(before.extents.blocks, before.words, object, end_of(before.words, object) - 1)
 }
 
 proof fn growing_keeps_form(before: Heap, after: Heap) {
