@@ -181,6 +181,8 @@ With `--compact`, bench/runtime.stet compacts at every pause. Side by side, that
 
     stet build bench/compacting.stet -o tmp/compacting && tmp/compacting
 
+Growing the runtime's heap by half took 75 ms, and more than doubling it took 230 ms. It never holds more words at once than the grown heap has. Taking a full heap of 2^31 words to the limit took 3 s.
+
 Beside its words, a heap keeps one bit for each word, 8 to 16 bytes for each free run, and about 5 for each node on its trail. A collection adds half a bit for each word, the batches, the objects that are waiting to be scanned, and a new trail. Compacting adds the lookup, which has two and a half bits for each word until you drop it, or one if a need kept everything in place. While it slides, it takes one more.
 
 ## What's proved
@@ -192,7 +194,7 @@ Every claim is about calls that return. None says that a collection ends, or tha
 - The survivors and the free lists are always the same.
 
 Those three suppose that:
-- **The heap is well formed.** Its objects lie inside it, their extents agree with their headers, and each field is null or leads to an object, which has no fields if the reference is flagged. Apart from compacting, it's only tested that a heap stays that way from one call to the next.
+- **The heap is well formed.** Its objects lie inside it, their extents agree with their headers, and each field is null or leads to an object, which has no fields if the reference is flagged. Apart from compacting and growing, it's only tested that a heap stays that way from one call to the next.
 - **The scheduler keeps to its own collection.** The proofs run the real collector with a scheduler that checks workers out, runs them and checks them in, in any order and with any number out at once. That calls on the exchange don't overlap on real threads is up to the scheduler's lock.
 
 **Of a compacting collection** (proved_compacting.stet), with any pins and any need, and otherwise on the same terms. It also supposes that the extents have a bit for every word, as `Heap.new` gives them.
@@ -203,6 +205,15 @@ Those three suppose that:
 - The roots, the lookup, the objects' addresses and the free lists are always the same.
 - The heap is still well formed.
 - It doesn't fail if the roots and pins are objects. A call that does fail changes neither the heap nor the roots.
+
+**Of growing** (`Heap.grow` and proved_growing.stet), by any number of words:
+- It fails exactly when the heap would have 2^32 words or more, and gives that size. Otherwise the heap then has that size. A failure changes nothing, and nor does growing by zero.
+- Each new word is in one more free run than before, and each old one is in as many.
+
+The rest suppose a well-formed heap whose extents have a bit for every word:
+- The same objects are at the same addresses. Each has the same header and data, and each of its fields is still null or leads to the same object, even if the heap passes 2^31 words.
+- If every word was in exactly one object or one free run, every word still is, old or new.
+- The heap is still well formed, and its extents still have a bit for every word. So the claims about collecting and compacting hold for it too.
 
 **Of its parts:**
 - The exchange counts marking as finished exactly when every worker is back, no batch is waiting or partly filled, and no marked object or part of an array is left to scan.
@@ -228,6 +239,7 @@ It also panics if the number of objects that a worker scanned isn't the number t
 ## What's only tested
 - That the rebuilt free lists are exactly the gaps between the survivors, in order. The proofs only say that they're the same for any number of workers.
 - The allocator: that no word is lost or handed out twice, and so that a heap stays well formed and a stored flag stays true.
+- That growing joins the new words to a run that reaches the old end, puts that in the right list, and leaves the other runs as they were.
 - That objects move for just the needs that call for it, and which bad root or pin a failure names.
 - The counts in a `Report`, a `Compaction` and `in_use()`, and that `objects()` lists the objects that `has` knows of.
 - That marking comes to an end, and that different collections get different hashes.
@@ -235,4 +247,4 @@ It also panics if the number of objects that a worker scanned isn't the number t
 - That a scattered list has a trail to follow in each collection after its first, and in the first too if it was linked from front to back. It keeps its trail when it's compacted.
 - That refusing requests doesn't make a fragmented heap slow to fill.
 
-The tests compare the collector and the allocator with plain ones on generated heaps, with the workers' turns overlapped at random. One collects at the top of heaps of 2^31 words and more. test/threads.stet checks the collector on real threads, with up to 20 million objects, and test/lists.stet does so with 1 to 100,000 lists. Compacting is compared with a plain compactor on generated heaps, and test/compacting.stet checks it on real threads, with up to 10 million objects. slow/largest.stet compacts the largest heaps, and has to be run by hand.
+The tests compare the collector and the allocator with plain ones on generated heaps, with the workers' turns overlapped at random. One collects at the top of heaps of 2^31 words and more. test/threads.stet checks the collector on real threads, with up to 20 million objects, and test/lists.stet does so with 1 to 100,000 lists. Compacting is compared with a plain compactor on generated heaps, and test/compacting.stet checks it on real threads, with up to 10 million objects. Growing is tested on generated heaps between collections of both kinds, and test/growing.stet doubles a heap for 5 million objects and takes others past 2^31 words. slow/largest.stet grows and compacts the largest heaps, and has to be run by hand.
