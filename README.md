@@ -181,7 +181,7 @@ With `--compact`, bench/runtime.stet compacts at every pause. Side by side, that
 
     stet build bench/compacting.stet -o tmp/compacting && tmp/compacting
 
-Growing the runtime's heap by half took 75 ms, and more than doubling it took 230 ms. It never holds more words at once than the grown heap has. Taking a full heap of 2^31 words to the limit took 3 s.
+Growing the runtime's heap by half took 75 ms, and more than doubling it took 230 ms. Neither held more words at once than the grown heap has. Taking a full heap of 2^31 words to the limit took 3 to 5 s.
 
 Beside its words, a heap keeps one bit for each word, 8 to 16 bytes for each free run, and about 5 for each node on its trail. A collection adds half a bit for each word, the batches, the objects that are waiting to be scanned, and a new trail. Compacting adds the lookup, which has two and a half bits for each word until you drop it, or one if a need kept everything in place. While it slides, it takes one more.
 

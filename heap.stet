@@ -188,8 +188,8 @@ pub fn Heap.grow(edit self, words: Size) fails TooLarge {
 }
 
 // Fresh memory takes no room until it's written to, but lengthening a list in place writes all that
-// it adds. So this copies the old words if they're the smaller part, and never holds more than
-// `size` words either way.
+// it adds. So this copies the old words if they're the smaller part. Either way, a large heap
+// needs room for no more than `size` words.
 fn lengthen(edit words: List<u32>, size: Size) {
   require size >= words.size
   claim words.size == size and words[..old words.size] == old words
