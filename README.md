@@ -186,34 +186,34 @@ Growing the runtime's heap by half took 75 ms, and more than doubling it took 23
 Beside its words, a heap keeps one bit for each word, 8 to 16 bytes for each free run, and about 5 for each node on its trail. A collection adds half a bit for each word, the batches, the objects that are waiting to be scanned, and a new trail. Compacting adds the lookup, which has two and a half bits for each word until you drop it, or one if a need kept everything in place. While it slides, it takes one more.
 
 ## What's proved
-Every claim is about calls that return. None says that a collection ends, or that it doesn't panic.
+Every claim is about calls that return. None says that a collection ends, or that it doesn't panic. The claims about scanning go by logs that the marking code keeps for the proofs (ledger.stet), so they can't see a scan that isn't logged.
 
 **Of a whole collection** (proved.stet), for any number of workers, any tuning and any order of turns:
 - Exactly the objects that the roots lead to survive, whole, and no word of the heap changes.
 - Each live object's fields are scanned exactly once, and a dead object's never are.
-- The survivors and the free lists are always the same.
+- The survivors and the free lists don't depend on the workers, the tuning or the turns.
 
 Those three suppose that:
-- **The heap is well formed.** Its objects lie inside it, their extents agree with their headers, and each field is null or leads to an object, which has no fields if the reference is flagged. Apart from compacting and growing, it's only tested that a heap stays that way from one call to the next.
+- **The heap is well formed.** Its objects lie inside it. Its extents, the bitmap of where objects start and end, cover every word and agree with the objects' headers. Each field is null or leads to an object, and is only flagged as a leaf if that has no fields. Compacting and growing are proved to keep a heap that way. That a new heap is well formed, and stays so as you allocate, store and `collect`, is only tested.
 - **The scheduler keeps to its own collection.** The proofs run the real collector with a scheduler that checks workers out, runs them and checks them in, in any order and with any number out at once. That calls on the exchange don't overlap on real threads is up to the scheduler's lock.
 
-**Of a compacting collection** (proved_compacting.stet), with any pins and any need, and otherwise on the same terms. It also supposes that the extents have a bit for every word, as `Heap.new` gives them.
+**Of a compacting collection** (proved_compacting.stet), with any pins and any need, and otherwise on the same terms:
 - Exactly the objects that the roots or the pins lead to survive. The lookup gives the address that each is now at, and none for any other address.
 - Each has the same header and data as before, and each of its fields is still null or leads to the same object.
 - Each root leads to the same object, and each pinned object is where it was.
-- The survivors are in the same order, and none overlaps another. With no need, one that isn't pinned is directly after the one before it, or at address 0 if it's the first.
-- The roots, the lookup, the objects' addresses and the free lists are always the same.
+- The survivors are in the same order, and none overlaps another. If you give no `need`, one that isn't pinned is directly after the one before it, or at address 0 if it's the first.
+- The roots, the lookup, the objects' addresses and the free lists don't depend on the workers, the tuning or the turns.
 - The heap is still well formed.
 - It doesn't fail if the roots and pins are objects. A call that does fail changes neither the heap nor the roots.
 
 **Of growing** (`Heap.grow` and proved_growing.stet), by any number of words:
 - It fails exactly when the heap would have 2^32 words or more, and gives that size. Otherwise the heap then has that size. A failure changes nothing, and nor does growing by zero.
-- Each new word is in one more free run than before, and each old one is in as many.
+- It adds each new word to the free lists once, and neither adds nor drops an old one.
 
-The rest suppose a well-formed heap whose extents have a bit for every word:
+The rest suppose that the heap is well formed:
 - The same objects are at the same addresses. Each has the same header and data, and each of its fields is still null or leads to the same object, even if the heap passes 2^31 words.
 - If every word was in exactly one object or one free run, every word still is, old or new.
-- The heap is still well formed, and its extents still have a bit for every word. So the claims about collecting and compacting hold for it too.
+- The heap is still well formed, so the claims about collecting and compacting hold for it too.
 
 **Of its parts:**
 - The exchange counts marking as finished exactly when every worker is back, no batch is waiting or partly filled, and no marked object or part of an array is left to scan.
@@ -222,12 +222,12 @@ The rest suppose a well-formed heap whose extents have a bit for every word:
 - A worker that goes out takes all of its own mail and nobody else's. Neither going out nor coming back changes its marks or the objects that it has yet to scan.
 - When any crew of workers comes back, each of their batches goes in the mailbox that it was filled for, once, and each of their long arrays is posted once. The other workers' places are left as they were.
 - Cutting a slice from a long array neither skips a field nor hands one out twice.
-- A turn passes on each reference that it scans once, and to its owner, at any address. An object is queued only when it's first marked. These are stated in terms of two logs that exist only for the proofs (ledger.stet).
+- A turn passes on each reference that it scans once, and to its owner, at any address. An object is queued only when it's first marked.
 - Stripes go to the workers in rotation, any two objects start at least two words apart, and so no two share a mark bit. The vector forms for a reference's owner and mark bit give the same answers as the plain ones.
 - As a reference is stored, it's flagged only if the latest object that was made at that address has no fields. Moving objects forgets which those were.
 - If the extents agree with the headers and only objects are marked, the sweep keeps just the marked ones. The workers and their stripes play no part in rebuilding the free lists.
-- A call on a heap that's refused changes none of its words, and leaves no trace in the hash that's described below.
-- When the allocator has to search a list, it finds a run that fits if the list has one. That it picks the right list is only tested.
+- When one of `Heap`'s own methods fails, it changes none of the heap's words, and leaves no trace in the hash that's described below.
+- When the allocator has to search a list, it's right about whether the list has a run that fits. That it picks the right list, and then takes such a run, is only tested.
 - Setting a bit says whether it was new, and changes no other.
 - Each size's class is the one whose range holds it.
 
@@ -239,8 +239,10 @@ It also panics if the number of objects that a worker scanned isn't the number t
 ## What's only tested
 - That the rebuilt free lists are exactly the gaps between the survivors, in order. The proofs only say that they're the same for any number of workers.
 - The allocator: that no word is lost or handed out twice, and so that a heap stays well formed and a stored flag stays true.
+- That `field` and `data_word` return what was stored, and that a store changes nothing else. The proofs are about the heap's words, and not the calls that read them.
 - That growing joins the new words to a run that reaches the old end, puts that in the right list, and leaves the other runs as they were.
-- That objects move for just the needs that call for it, and which bad root or pin a failure names.
+- That objects move for just the needs that call for it.
+- That a bad root or pin fails the call, which one the failure names, and that a failed `collect` frees nothing.
 - The counts in a `Report`, a `Compaction` and `in_use()`, and that `objects()` lists the objects that `has` knows of.
 - That marking comes to an end, and that different collections get different hashes.
 - That lists don't take a check-out for every few nodes, and that those which give long turns stay shared. The tests count check-outs, and the times above are only measured.
