@@ -67,3 +67,99 @@ These are as the ticket or the notes ask, but could hurt a user.
 - **An address from before compacting can silently mean another object.** Make three objects with
   one data word each, and compact with the last two as roots. The second's old address, 3, now reads
   the third's data, with no failure. README.md warns of this.
+
+## 2027-01-07, a second look at the same code
+Two more bugs, both in the length of a pause. I saw no wrong answer, lost data or unexpected panic.
+
+### What I tried
+All of it was from a separate program that adds the package, with README.md's scheduler, on four
+cores.
+- 2,500 generated heaps against a model of my own, through five rounds of allocating, growing, and
+  collecting or compacting. They ran several at once under `cores.map`, in tasks, in
+  `tasks.isolated`, and with `STET_CORES` from 1 to 256. Contents, roots, lookups and free runs all
+  agreed.
+- The pauses of 39 heaps before and after compacting, with 1 to 256 workers. Most weren't lists:
+  B-trees, grids, skip lists, hash tables, shared class objects and 8 million roots.
+- Lists that change between collections, lists of unequal lengths, and pins or roots inside a list.
+- The peak memory of collecting, compacting and growing 200 million words. Compacting and growing
+  kept to what README.md says.
+- Filling 120,000 runs of one class with sizes that few of them fit, asking for objects of 2^32
+  words or more, and the three demos. Nothing was amiss.
+
+### Bug: one pin in a scattered list makes the next collection six times slower
+**Input.** The heap of case 8 in the ticket for compacting, with the list's middle node pinned.
+
+```stet
+count = 4_000_000
+var heap = Heap.new(48_000_000), rng = random.new(1)
+var nodes = List.filled_by(count, _ => {
+  _ = heap.allocate(fields: 1, data_words: 1)
+  heap.allocate(fields: 1, data_words: 1)
+})
+
+rng.shuffle(edit nodes)
+for i in reverse 1..count { heap.set_field(nodes[i - 1], 0, nodes[i]) }
+var roots: List<Address> = [nodes[0]]
+
+_ = marker.compact(edit heap, edit roots, 4, on_threads, pins: [nodes[count / 2]])
+_ = marker.collect(edit heap, roots, 4, on_threads)  // Time this.
+```
+
+**The right answer.** About 85 ms, as after a plain collection with the same roots. NOTES.md says of
+compacting: "The next collection is no slower for it, even for a scattered list." README.md says
+that such a list "keeps its trail when it's compacted". Neither makes an exception for pins.
+
+**What it did.** It took about 490 ms. Each time is the median of five heaps, and a second run was
+within about 15% of these.
+
+| The call before | The next collection |
+|-|-:|
+| None | 687 ms |
+| `collect` | 83 ms |
+| `compact`, with no pins | 68 ms |
+| `compact`, with the head pinned | 68 ms |
+| `compact`, with 1,000 pins outside the list | 66 ms |
+| `compact`, with the middle node pinned | 486 ms |
+| The same, with a need of 10, so that nothing moves | 516 ms |
+| `compact`, with ten evenly spaced nodes pinned | 604 ms |
+
+The collection after that is fast again. It happens with one worker too, and to a list that was fast
+before it was compacted. With 20 million nodes, one pin makes it 2.9 s where it would be 0.5 s. A
+plain collection with the middle node as a second root slows the next one just as much.
+
+### Bug: two long lists among short ones take three times as long with 16 workers
+**Input.** 4 million scattered nodes, in two lists of 1,550,000 and 3,000 lists of 300.
+
+```stet
+var heap = Heap.new(48_000_000), rng = random.new(1), roots = List<Address>(), at = 0
+var nodes = List.filled_by(4_000_000, _ => heap.allocate(fields: 1, data_words: 1))
+rng.shuffle(edit nodes)
+for size in List.filled(2, 1_550_000) + List.filled(3000, 300) {
+  roots.push(nodes[at])
+  for i in at + 1..at + size { heap.set_field(nodes[i - 1], 0, nodes[i]) }
+  at += size
+}
+
+for _ in 0..9 { _ = marker.collect(edit heap, roots, workers, on_threads) }  // Take the median.
+```
+
+**The right answer.** At most about 135 ms. NOTES.md says: "For any number of lists, a pause with up
+to 16 workers takes at most about twice as long as with one". Unlike the last review's bug, this
+has only small nodes.
+
+**What it did.** In four runs, one worker took 66 to 68 ms, and 16 took 209 to 230 ms. Eight took
+anywhere from 71 to 209 ms, and 256 took about 85 ms.
+
+### For the owner to decide
+No rule forbids these, but they could hurt a user.
+- **Two queues that are in use miss README.md's times for lists.** Two scattered lists of 2 million
+  nodes take 70 ms. If 100 nodes leave the front of one between collections, every pause takes about
+  250 ms, for any number of workers. A single list isn't slowed by that, but it takes 280 ms if a
+  second root is a cursor that moves on by 1,000 nodes each time.
+- **The batches can take half as much memory as the heap.** README.md lists them with no bound. For
+  one array of 199 million fields that all refer to the same object, such as a runtime's `nil`, the
+  program peaks at 824 MB with one worker and 1,220 MB with four.
+- **A graph can be five times slower with 16 workers than with four.** The bounds only cover lists.
+  Take 4 million shuffled nodes, each of which refers to the one before it and to three of the 1,000
+  before it. One worker takes 62 ms, four take 26 ms, and 16 take 140 ms. It was no better before
+  the ticket on queues.
