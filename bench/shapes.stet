@@ -77,6 +77,29 @@ pub fn build_list_among_garbage(node_count: Size) -> Workload {
   Workload { heap, roots: [nodes[0]] }
 }
 
+// Returns a full heap with one list of large nodes, like a log that's kept in chunks. Field 0 leads
+// to the next chunk, and those after it to every one of the items, which lie among the chunks.
+pub fn build_log(chunk_count: Size, fields: u32, item_count: Size) -> Workload {
+  require chunk_count > 0, item_count < fields
+
+  var heap = Heap.new(u32(chunk_count * (fields + 2) + 3 * item_count)), items = List<Address>()
+  chunks = List.filled_by(chunk_count, i => {
+    chunk = heap.allocate(fields)
+    while items.size < ((i + 1) * item_count).ceil_div(chunk_count) {
+      items.push(heap.allocate(fields: 0, data_words: 1))
+    }
+
+    chunk
+  })
+
+  for i, chunk in chunks {
+    heap.set_field(chunk, 0, chunks.get(i + 1))
+    for k in 1..=item_count { heap.set_field(chunk, k, items[(i + k) % item_count]) }
+  }
+
+  Workload { heap, roots: [chunks[0]] }
+}
+
 // With two fields to an object on average, chance leaves about a fifth of them out of reach.
 fn build_graph(edit heap: Heap, edit rng: Rng, object_count: Size) -> List<Address> {
   objects = List.filled_by(object_count, _ => heap.allocate(u32(rng.below(5)), u32(rng.below(3))))

@@ -1,4 +1,5 @@
-// Collects 4 million nodes in any number of scattered lists, on real threads.
+// Collects 4 million nodes in any number of scattered lists, and lists of large nodes, on real
+// threads.
 //
 // A pause's length depends on the machine, so bench/lists.stet times it. This counts what would
 // make it long, which is the number of times that a thread checks a worker out.
@@ -28,6 +29,34 @@ fn main() {
 
   check_half_survive()
   Console.print("half of 100 lists passed")
+
+  check_log(fields: 10_000, item_count: 1000, words: 50_013_000)
+  check_log(fields: 8192, item_count: 1000, words: 40_973_000)
+  check_log(fields: 8193, item_count: 1000, words: 40_978_000)
+  check_log(fields: 8193, item_count: 0, words: 40_975_000)
+  Console.print("logs in 5,000 chunks passed")
+}
+
+// One worker takes up to two check-outs for each chunk. Four can't take many more than that, and
+// whether they do depends on how their turns fall.
+fn check_log(fields: u32, item_count: Size, words: Int) {
+  workload = shapes.build_log(chunk_count: 5000, fields, item_count)
+  for (workers, max_check_outs) in [
+    (1, 10_001),
+    (4, 30_000),
+    (16, 10_000),
+    (64, 10_000),
+    (256, 10_000),
+  ] {
+    report = collect_briskly(workload, workers, max_check_outs).1
+    if report.survivors != (Population { objects: 5000 + item_count, words }) {
+      panic("the log didn't all survive")
+    }
+
+    if report.efforts.sum(effort => effort.fields_scanned) != 5000 * fields {
+      panic("a field was skipped or scanned twice")
+    }
+  }
 }
 
 fn check_all_survive(workload: Workload, workers: Int) -> Report {
@@ -56,7 +85,11 @@ fn check_half_survive() {
 type Counted { exchange: Exchange, check_outs: Int = 0 }
 
 // Collects a copy of the heap, and panics if that takes too many check-outs.
-fn collect_briskly(workload: Workload, workers: Int) -> (Heap, Report) {
+fn collect_briskly(
+  workload: Workload,
+  workers: Int,
+  max_check_outs: Int = node_count / nodes_per_check_out,
+) -> (Heap, Report) {
   var heap = copy workload.heap
   report = marker.collect(edit heap, workload.roots, workers, (take exchange, marking) => {
     var end = parallel.work_through(
@@ -70,9 +103,7 @@ fn collect_briskly(workload: Workload, workers: Int) -> (Heap, Report) {
       },
     )
 
-    if end.check_outs > node_count / nodes_per_check_out {
-      panic("the workers were checked out too often")
-    }
+    if end.check_outs > max_check_outs { panic("the workers were checked out too often") }
 
     take end.exchange
   })
