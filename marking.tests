@@ -180,6 +180,58 @@ test "check-outs cost less than the scanning, for any lists and any number of wo
   expect check_outs <= work_of(workers) / 200 + 3 * stripes.workers + 100
 }
 
+// Returns a list of about 4 million words, whose nodes have from 16 fields to half a million. The
+// link is in any of them, and some of the others lead to items that the nodes share.
+fn random_log(edit rng: Rng) -> Sample {
+  least = 16 << rng.below(15)
+  fields = least + rng.below(least)
+  (node_count, link) = (4_000_000 / fields, rng.below(fields))
+  var made = Heap.new(4_600_000), items = List<Address>()
+  nodes = List.filled_by(node_count, i => {
+    while items.size * node_count < 1000 * (i + 1) { items.push(made.allocate(0)) }
+    made.allocate(u32(fields))
+  })
+
+  items_each = rng.below(min(fields / 8, 2 << rng.below(10)))
+  for i, node in nodes {
+    for _ in 0..items_each { made.set_field(node, rng.below(fields), rng.choice(items)) }
+    made.set_field(node, link, nodes.get(i + 1))
+  }
+
+  Sample { heap: made, roots: [nodes[0]] }
+}
+
+// Marks as `work_through` does, which checks out every worker that's ready before it runs any.
+// Returns about how long that would take if no turns overlapped, in the time that a null field
+// takes. The costs were measured, and checking in all the workers looks at each pair of them.
+fn time_marking(edit sample: Sample, worker_count: Int) -> Int {
+  stripes = Stripes.new(u32(sample.heap.words.size), bits: 13, workers: worker_count)
+  var overhead = 0
+  workers = mark(edit sample.heap, sample.roots, stripes, 8192, (take start, job) => {
+    var shared = start, out = Deque<Crew>()
+    loop {
+      while shared.check_out() is some(ready) { out.push_back(ready) }
+      ready = out.pop_front() else break
+      overhead += 3000 + 2 * ready.workers.size.pow(2)
+      shared.check_in(job.run_turn(ready))
+    }
+
+    shared
+  })
+
+  expect_marked_once(sample, stripes, workers)
+  overhead + work_of(workers)
+}
+
+// As above, it takes a few check-outs to find that there's little to share.
+test "more workers don't make a list much slower, whatever the size of its nodes" (seed: u64) {
+  set_time_limit(120s)
+  var rng = random.new(seed), sample = random_log(edit rng)
+  workers = 2 + rng.below(min(2 << rng.below(9), 255))
+  allowed = time_marking(edit sample, 1) * if workers <= 16 { 2 } else { 5 }
+  expect time_marking(edit sample, workers) <= allowed + 3000 * (3 * workers + 100)
+}
+
 // The other way to be slow is to leave to one thread what several could do. Either each list stays
 // with an owner for long enough to make a turn, or there are so many that a step in each does.
 test "lists that give the workers long turns are shared out" {
