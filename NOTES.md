@@ -28,9 +28,9 @@ None.
 - A thread may sit idle when there's too little work to be worth sharing, though SPEC.md says that
   none does. One thread then takes all the workers, and a reference goes straight to its owner and
   not in a batch.
-- For any number of lists, a pause with up to 16 workers takes at most about twice as long as with
-  one, and with up to 256 at most about five times. That mustn't cost one worker any speed, or any
-  heap its gain from more workers.
+- For any number of lists, whatever the size of their nodes, a pause with up to 16 workers takes at
+  most about twice as long as with one, and with up to 256 at most about five times. That mustn't
+  cost one worker any speed, or any heap its gain from more workers.
 - A worker owns stripes and their mark bits, and runs on one thread at a time, in turns, but needn't
   keep to one thread. So a caller can ask for more workers than the machine has cores.
 - The package needs no grant, so the caller lends it the scheduler, which supplies the marking
@@ -66,7 +66,8 @@ None.
 - Compacting takes at most about four more bits for each word than a plain collection, the lookup
   included. On bench/runtime.stet's load with four workers, its pause is at most about six times a
   plain one. The next collection is no slower for it, even for a scattered list.
-- An object is shared out as a long array if it has more fields than `turn_size`.
+- An object is shared out as a long array if it has more fields than `turn_size`. But a thread that
+  has taken over all the workers keeps one that has no more slices than there are workers, up to 64.
 - A worker's effort may differ from run to run. Workers beyond the number of stripes own none, and
   only help with long arrays. `words_swept` is the size of its stripes, whichever core swept them.
 - What a scheduler checks out is called a `Worker`, though it's sometimes all of them.

@@ -11,6 +11,7 @@ import ./fingerprint { Fingerprint }
 import ./free_lists { Address }
 import ./ledger { is_sound, keep_balance, stay_confined, total_balance }
 import ./pace { Takeover }
+import ./picking
 import ./references { Reference, address_of, is_leaf, null }
 import ./routing
 import ./stripes { Stripes }
@@ -23,7 +24,8 @@ pub unique type Crew {
   internal tracker: Tracker?,  // Only a crew of all the workers has this.
   internal takeover: Takeover? = none,
   internal collection: Fingerprint,
-  internal ticket: Fingerprint,  // It needs this to be checked in again.
+  internal ticket: Fingerprint,          // It needs this to be checked in again.
+  internal shared_work_before: Int = 0,  // The pace's count when it was checked out.
 
   // What it has done since it was checked out.
   internal work: Int = 0,
@@ -78,6 +80,7 @@ fn follow_lists(
   // Checking in looks at every worker's batch for every other, so many workers need a longer turn.
   budget = takeover?.work else (turn_size * (1 + workers.size / 64))
   max_waiting = takeover?.max_waiting else (2 * narrow_limit(turn_size))
+  max_fields = takeover?.max_fields else turn_size
   var work = 0, short_links = 0, links = 0
   while work < budget and 0 < waiting.size <= max_waiting {
     invariant if was_sound { are_sound(workers, stripes, waiting.items()) }
@@ -85,7 +88,7 @@ fn follow_lists(
     invariant if was_sound { stay_confined(old workers, workers, words) }
 
     if takeover is not none and waiting.size > narrow_limit(turn_size) {
-      rest = Takeover { work: budget - work, max_waiting }
+      rest = Takeover { work: budget - work, max_waiting, max_fields }
       work += scan_groups(edit workers, edit waiting, words, stripes, turn_size, rest)
       continue
     }
@@ -105,7 +108,7 @@ fn follow_lists(
 
     edit owner = workers[stripes.owner_of(object)]
     owner.scanned = proof_only(owner.scanned + [object])
-    fields = worker.fields_to_scan(words, object, turn_size, edit owner.long_arrays)
+    fields = worker.fields_to_scan(words, object, max_fields, edit owner.long_arrays)
     work += owner.effort.count_scan(1, fields.size)
     for _done, target in fields {
       invariant if was_sound { are_sound(workers, stripes, waiting.items()) }

@@ -219,7 +219,13 @@ pub fn Exchange.check_out(edit self) -> Crew? {
   }
 
   @tickets[ready] = ticket
-  Crew { workers: [@send_out(ready)], tracker: none, collection, ticket }
+  Crew {
+    workers: [@send_out(ready)],
+    tracker: none,
+    collection,
+    ticket,
+    shared_work_before: @pace.shared_work,
+  }
 }
 
 // Takes workers back after their turn, and posts their batches and the long arrays that they found.
@@ -239,9 +245,14 @@ pub fn Exchange.check_in(edit self, take returning: Crew) {
 
   if returning.tracker.take() is some(tracker) {
     @tracker = tracker
-    if returning.takeover is not none { @pace.note_takeover(returning.work) }
+    if returning.takeover is not none {
+      @pace.note_takeover(returning.work)
+    } else {
+      @pace.note_narrow_turn(returning.work)
+    }
   } else {
-    @pace.note_turn(returning.work, returning.batches_sent)
+    meanwhile = @pace.shared_work - returning.shared_work_before
+    @pace.note_turn(returning.work, returning.batches_sent, meanwhile)
   }
 
   for _done, member in take returning.workers {

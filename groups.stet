@@ -24,7 +24,7 @@ fn scan_groups(
   while work < limits.work and narrow_limit(turn_size) < stack.size <= limits.max_waiting {
     invariant if was_sound { are_sound(workers, stripes, stack) }
 
-    work += scan_group(edit workers, edit stack, words, stripes, turn_size)
+    work += scan_group(edit workers, edit stack, words, stripes, turn_size, limits.max_fields)
   }
 
   waiting = Deque.of(stack)
@@ -38,6 +38,7 @@ simd fn scan_group(
   words: [u32],
   stripes: Stripes,
   turn_size: Size,
+  max_fields: Int,
 ) -> Int {
   spec was_sound = are_sound(old workers, stripes, old waiting)
 
@@ -46,10 +47,10 @@ simd fn scan_group(
   claim if was_sound { stay_confined(old workers, workers, words) }
 
   group = waiting.split_off(max(waiting.size - worker.group_size, 0))
-  var found = worker.copy_few_fields(words, group, turn_size).0, object_count = group.size
+  var found = worker.copy_few_fields(words, group, max_fields).0, object_count = group.size
   owners = owners_of(group, stripes)
   for i, object in group {
-    spec copied = group[i..].filter(each => worker.has_few_fields(words, each, turn_size))
+    spec copied = group[i..].filter(each => worker.has_few_fields(words, each, max_fields))
 
     invariant if was_sound { are_sound(workers, stripes, waiting + group[i..]) }
     invariant if was_sound { stay_confined(old workers, workers, words) }
@@ -71,8 +72,8 @@ simd fn scan_group(
       (waiting + group[i..]).count_of(each) == (waiting + group[i + 1..] + [object]).count_of(each)
     }
 
-    if worker.is_small(words, object, turn_size) or found.size < turn_size {
-      scan_member(object, owners[i], edit workers, edit found, words, turn_size)
+    if worker.is_small(words, object, max_fields) or found.size < turn_size {
+      scan_member(object, owners[i], edit workers, edit found, words, max_fields)
       proof if was_sound {
         keeps_sound(object, waiting + group[i + 1..], earlier, workers, stripes)
       }
@@ -83,7 +84,7 @@ simd fn scan_group(
     }
   }
 
-  pass_to_owners(found, edit workers, edit waiting, stripes)
+  pass_to_owners(without_nulls(found), edit workers, edit waiting, stripes)
   object_count + found.size
 }
 
@@ -94,9 +95,9 @@ inline fn scan_member(
   edit workers: [Worker],
   edit found: List<Reference>,
   words: [u32],
-  turn_size: Size,
+  max_fields: Int,
 ) {
-  spec copied = if worker.has_few_fields(words, object, turn_size) {
+  spec copied = if worker.has_few_fields(words, object, max_fields) {
     ledger.fields_at(words, object)
   } else {
     []
@@ -110,13 +111,24 @@ inline fn scan_member(
 
   edit scanner = workers[owner]
   scanner.scanned = proof_only(scanner.scanned + [object])
-  if worker.is_small(words, object, turn_size) {
+  if worker.is_small(words, object, max_fields) {
     _ = scanner.effort.count_scan(1, words[object])
   } else {
-    fields = worker.fields_to_scan(words, object, turn_size, edit scanner.long_arrays)
+    fields = worker.fields_to_scan(words, object, max_fields, edit scanner.long_arrays)
     _ = scanner.effort.count_scan(1, fields.size)
     found.extend(fields)
   }
+}
+
+// A large object may have little else, and this is much quicker than finding an owner for each.
+inline fn without_nulls(fields: [Reference]) -> List<Reference> {
+  claim result == fields.filter(target => target != null)
+
+  is_set = fields.map(target => u32(target != null))
+  var picked = List<Reference>.filled(fields.size, 0)
+  picked.truncate(picking.pick(fields, is_set, 1, edit picked))
+  proof picking.picks_as_filter(fields.size, fields, is_set, 1, target => target != null)
+  picked
 }
 
 // Has each reference's owner mark it, and queues the objects that are new.

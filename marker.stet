@@ -43,7 +43,7 @@ pub data Tuning {
   stripe_bits: StripeBits = 16,
 
   // About how many objects and fields a worker scans before it posts its batches. An object with
-  // more fields than this is shared out, in slices of this size.
+  // more fields than this is shared out, in slices of this size, for as long as sharing pays.
   turn_size: Size where it > 0 = 8192,
 }
 

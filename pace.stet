@@ -6,6 +6,10 @@
 // too little, threads are held back until one of them can take over all the workers. After that
 // takeover, sharing gets another try.
 //
+// Long turns don't settle it either. In a list of large nodes each one is a long turn, but only one
+// can go on at a time, and it leaves a short turn for every worker that it sent a reference to. So
+// a long turn only makes up for short ones if other work went on beside it.
+//
 // Work is counted in objects and fields, and the costs were measured with bench/lists.stet.
 import ./stripes { WorkerCount }
 
@@ -19,21 +23,32 @@ const waiting_cost = 1024
 // No turn counts as costing more than this.
 const max_cost = 1024
 
+// A turn gains a part of the work that others did while it was out, up to a limit. The part is
+// small, since the fields of a large object take far less time than a check-out's cost supposes.
+const gain_divisor = 8
+const max_gain = 2048
+
 // Sharing is given up when turns have cost this much more than they did.
 const max_shortfall = 8192
 
 // With more than this many objects waiting for each worker, the next turns will be long enough.
 const max_waiting_each = 512
 
+// A takeover keeps a long array to itself unless it has more slices than there are workers, or than
+// this.
+const max_slices_kept = 64
+
 pub type Pace {
   pub readonly workers: WorkerCount,
   turn_size: Size,  // A small one lowers the limits above, so that a full turn always pays.
   shortfall: Size = 0,
-  taken_over: Int = 0,  // The work that takeovers have done, less what's been shared since.
+  taken_over: Int = 0,  // The work that takeovers have done, less what sharing has gained since.
+  pub readonly shared_work: Int = 0,  // The work of all the turns that single workers have had.
 }
 
-// A takeover's turn ends when it has done this much work, or has more objects waiting than this.
-pub data Takeover { work: Int, max_waiting: Int }
+// A takeover's turn ends when it has done this much work, or has more objects waiting than this. It
+// only shares out an object with more than `max_fields`.
+pub data Takeover { work: Int, max_waiting: Int, max_fields: Int }
 
 pub fn Pace.new(workers: WorkerCount, turn_size: Size) -> Pace {
   claim not result.turns_are_short()
@@ -47,24 +62,42 @@ pub fn Pace.is_too_little(self, waiting: Int) -> Bool {
   @turns_are_short() and waiting <= @max_waiting()
 }
 
-// Notes what one worker did between being checked out and in.
-pub fn Pace.note_turn(edit self, work: Int, batches: Int) {
+// Notes what one worker did between being checked out and in, and what the others did meanwhile.
+pub fn Pace.note_turn(edit self, work: Int, batches: Int, meanwhile: Int) {
   // A long turn never leads to threads being held back.
   claim if work >= 1024 and @turns_are_short() { (old self).turns_are_short() }
 
   overhead = max(check_out_cost, waiting_cost / max(@workers - 1, 1)) + batch_cost * batches
   cost = min(overhead, min(max_cost, @turn_size / 8))
+  gain = min(work - cost, (meanwhile / gain_divisor).clamp(0, max_gain))
+  @add_shortfall(-gain)
+  @taken_over = max(@taken_over - max(gain, 0), 0)
+  @shared_work += work
+}
 
-  // Long turns earn no credit for later. And the shortfall may pass the limit, so that one fair
-  // turn doesn't send the workers out again just as they're all coming back.
-  @shortfall = (@shortfall + cost - work).clamp(0, 2 * @patience())
-  @taken_over = max(@taken_over - work, 0)
+// Notes what one thread did with all the workers, when that wasn't a takeover. The other threads
+// have to be woken after it, and checking in looks at every worker's batch for every other.
+pub fn Pace.note_narrow_turn(edit self, work: Int) {
+  cost = (check_out_cost + waiting_cost + @workers * @workers) * @patience() / max_shortfall
+  @add_shortfall(max(cost - work, 0))
+}
+
+// Long turns earn no credit for later. And the shortfall may pass the limit, so that one fair turn
+// doesn't send the workers out again just as they're all coming back. A scheduler may have them all
+// out before any is back, so it has room for a short turn from each as well.
+fn Pace.add_shortfall(edit self, amount: Int) {
+  most = 2 * @patience() + @workers * min(check_out_cost, @turn_size / 8)
+  @shortfall = (@shortfall + amount).clamp(0, most)
 }
 
 // A takeover has to outweigh the next try at sharing, which may give each waiting object a turn. A
 // try also moves the mark bits between cores, so takeovers double in length while the tries fail.
 pub fn Pace.takeover(self, waiting: Int) -> Takeover {
-  Takeover { work: 16 * (@patience() + waiting) + @taken_over, max_waiting: 2 * @max_waiting() }
+  Takeover {
+    work: 16 * (@patience() + waiting) + @taken_over,
+    max_waiting: 2 * @max_waiting(),
+    max_fields: @turn_size * min(@workers, max_slices_kept),
+  }
 }
 
 pub fn Pace.note_takeover(edit self, work: Int) {

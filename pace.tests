@@ -1,5 +1,6 @@
+// Notes turns that each ran beside three more like it.
 fn Pace.note_turns(edit self, count: Int, work: Int) {
-  for _ in 0..count { @note_turn(work, batches: 1) }
+  for _ in 0..count { @note_turn(work, batches: 1, meanwhile: 3 * work) }
 }
 
 test "a run of short turns is too little to share, whatever came before, unless much is waiting" {
@@ -16,8 +17,31 @@ test "one fair turn doesn't make up for a run of short ones, but a few long ones
   pace.note_turns(1000, work: 2)
   pace.note_turns(1, work: 1000)
   expect pace.turns_are_short()
-  pace.note_turns(1, work: 8192)
+  pace.note_turns(6, work: 8192)
   expect not pace.turns_are_short()
+}
+
+test "long turns only make up for short ones if other work goes on beside them" {
+  meanwhile = each(0, 3 * 8192)
+  var pace = Pace.new(workers: 4, turn_size: 8192)
+  for _ in 0..100 {
+    pace.note_turn(work: 8192, batches: 3, meanwhile)
+    pace.note_turns(3, work: 0)
+  }
+
+  expect pace.turns_are_short() == (meanwhile == 0)
+}
+
+test "taking all the workers for next to nothing counts as short, and more so with many" {
+  (workers, turns) = each((4, 7), (256, 1))
+  var pace = Pace.new(workers, turn_size: 8192)
+  for _ in 0..100 { pace.note_narrow_turn(work: 100_000) }
+  for _ in 0..turns {
+    expect not pace.turns_are_short()
+    pace.note_narrow_turn(work: 1)
+  }
+
+  expect pace.turns_are_short()
 }
 
 test "full turns are worth sharing, however small the caller makes them" (
@@ -25,7 +49,10 @@ test "full turns are worth sharing, however small the caller makes them" (
   turn_size: u16,
 ) {
   var pace = Pace.new(workers, turn_size)
-  for _ in 0..100 { pace.note_turn(work: turn_size, batches: workers) }
+  for _ in 0..100 {
+    pace.note_turn(work: turn_size, batches: workers, meanwhile: 0)
+  }
+
   expect not pace.is_too_little(0)
 }
 
