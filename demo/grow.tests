@@ -6,3 +6,44 @@ test "the demo grows its heap only when its live data fills it" {
   expect code == 0
   expect stdout.out.utf8_lossy() == "grew to 2000 words\ngrew to 4000 words\nkept 250 objects\n"
 }
+
+// Allocates as the demo does, and returns whether it collected. If it did, it either freed
+// something or grew.
+fn allocate_and_watch(
+  edit heap: Heap,
+  edit roots: List<Address>,
+  data_words: u32,
+) -> (Address, Bool) {
+  (objects, size) = (heap.in_use().objects, heap.size())
+  object = with Console = FakeStdout.new() { allocate(edit heap, edit roots, data_words) }
+  (object, heap.in_use().objects != objects + 1 or heap.size() != size)
+}
+
+// Allocates 2,000 objects and keeps none.
+fn expect_one_collection(edit heap: Heap, edit roots: List<Address>) {
+  var collections = 0
+  for _ in 0..2000 {
+    collections += Int(allocate_and_watch(edit heap, edit roots, data_words: 8).1)
+    expect collections <= 1
+  }
+
+  expect collections == 1
+}
+
+test "a heap that's almost all live is collected once, and grows" {
+  var heap = Heap.new(10_240_000)
+  var roots = List.filled_by(1_023_999, _ => heap.allocate(fields: 0, data_words: 8))
+  expect_one_collection(edit heap, edit roots)
+  expect heap.size() == 20_480_000
+}
+
+test "a heap that's half free in tiny runs is collected once, and doesn't grow" {
+  var heap = Heap.new(10_240_000), roots = List<Address>()
+  for i in 0..3_413_330 {
+    object = heap.allocate(fields: 0, data_words: 1)
+    if i % 2 == 1 { roots.push(object) }
+  }
+
+  expect_one_collection(edit heap, edit roots)
+  expect heap.size() == 10_240_000
+}
