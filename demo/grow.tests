@@ -1,3 +1,4 @@
+import random
 import system { FakeLog, FakeStdout }
 
 test "the demo grows its heap only when its live data fills it" {
@@ -46,4 +47,36 @@ test "a heap that's half free in tiny runs is collected once, and doesn't grow" 
 
   expect_one_collection(edit heap, edit roots)
   expect heap.size() == 10_240_000
+}
+
+// The program keeps any share of its objects, which come in any mix of sizes.
+test "each collection makes room for a quarter of the heap, and only grows it if need be" (
+  seed: u64,
+) {
+  var rng = random.new(seed), heap = Heap.new(u32(rng.below(1000))), roots = List<Address>()
+  var words_since: Int? = none, live_words = 0
+  (kept_share, size_limit) = (rng.float(), 2 << rng.below(10))
+  for _ in 0..400 {
+    (size, data_words) = (heap.size(), rng.below(if rng.chance(0.1) { size_limit } else { 4 }))
+    (object, collected) = allocate_and_watch(edit heap, edit roots, u32(data_words))
+    words = 2 + data_words
+    if collected {
+      // What it allocates between two collections pays for them.
+      if words_since is some(earlier) { expect 4 * (earlier + words) > size }
+      words_since = 0
+
+      longest = heap.free_lists().flatten().map(run => Int(run.size)).max() else 0
+      expect 4 * (longest + words) >= heap.size()
+
+      room = size - live_words
+      expect heap.size()
+        == if 4 * room >= size and room >= words { size } else { size + max(size, words) }
+    }
+
+    words_since = words_since.map(earlier => earlier + words)
+    if rng.chance(kept_share) {
+      roots.push(object)
+      live_words += words
+    }
+  }
 }
