@@ -48,6 +48,8 @@ None.
   their order. Growing by zero changes nothing.
 - Growing to 2^32 words or more fails with the size that the heap would have had, and changes
   nothing. The number of words is a `Size`, so a negative one is a caller's mistake, and panics.
+- README.md's program for growing counts the object's room as part of the quarter that it frees. If
+  the heap can't grow, it compacts as far as it can, and fails with `TooLarge` if that's too little.
 - Growing may take time in proportion to the heap's size, and mustn't slow anything else.
 - A root or pin that isn't an object's address fails the collection, which then changes nothing, not
   even the caller's roots. The failure names the first bad root, or else the first bad pin. Roots

@@ -92,18 +92,26 @@ It prints `moved 49 objects`, and then `buffer at 10, favorite at 500, array at 
 ## Growing
 Compacting can't help once the live data fills the heap. `grow` adds free words at the end, where they join any run that reaches it. It collects nothing and moves nothing, so addresses and lookups stay good. A heap never grows by itself.
 
-This is demo/grow.stet, which grows its heap when compacting didn't make room:
+This is demo/grow.stet, with `TooLarge` imported too. Each of its collections leaves a quarter of the heap or more free in one run, and room for the object. It only grows the heap if compacting can't give that. If the heap can't grow, it only fails if the object doesn't fit.
 
 ```stet
 // Any address that isn't in `roots` is out of date after this.
 fn allocate(edit heap: Heap, edit roots: List<Address>, data_words: u32) -> Address {
   heap.allocate(fields: 0, data_words) catch OutOfRoom(full) {
-    _ = marker.compact(edit heap, edit roots, workers: 4, on_threads, need: full.words)
-    heap.allocate(fields: 0, data_words) catch OutOfRoom(_) {
-      heap.grow(max(heap.size(), full.words))  // This fails if the heap would reach 2^32 words.
+    // With room for only this object, the next one would need another collection.
+    wanted = max(heap.size().ceil_div(4), full.words)
+    _ = marker.compact(edit heap, edit roots, workers: 4, on_threads, need: wanted)
+    if not heap.free_lists().any(runs => runs.any(run => run.size >= wanted)) {
+      heap.grow(max(heap.size(), full.words)) catch TooLarge(refusal) {
+        // The heap would reach 2^32 words, so make what room there is.
+        _ = marker.compact(edit heap, edit roots, workers: 4, on_threads)
+        return heap.allocate(fields: 0, data_words) catch OutOfRoom(_) { fail refusal }
+      }
+
       Console.print("grew to {heap.size()} words")
-      heap.allocate(fields: 0, data_words)
     }
+
+    heap.allocate(fields: 0, data_words)
   }
 }
 

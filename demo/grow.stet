@@ -1,16 +1,25 @@
-// A program whose live data outgrows its heap. It compacts first, and grows if that made no room.
-import marker { Address, Heap, OutOfRoom }
+// A program whose live data outgrows its heap. It grows the heap if compacting can't free a quarter
+// of it.
+import marker { Address, Heap, OutOfRoom, TooLarge }
 import ../bench/scheduler { on_threads }
 
 // Any address that isn't in `roots` is out of date after this.
-fn allocate(edit heap: Heap, edit roots: List<Address>, data_words: u32) -> Address {
+pub fn allocate(edit heap: Heap, edit roots: List<Address>, data_words: u32) -> Address {
   heap.allocate(fields: 0, data_words) catch OutOfRoom(full) {
-    _ = marker.compact(edit heap, edit roots, workers: 4, on_threads, need: full.words)
-    heap.allocate(fields: 0, data_words) catch OutOfRoom(_) {
-      heap.grow(max(heap.size(), full.words))  // This fails if the heap would reach 2^32 words.
+    // With room for only this object, the next one would need another collection.
+    wanted = max(heap.size().ceil_div(4), full.words)
+    _ = marker.compact(edit heap, edit roots, workers: 4, on_threads, need: wanted)
+    if not heap.free_lists().any(runs => runs.any(run => run.size >= wanted)) {
+      heap.grow(max(heap.size(), full.words)) catch TooLarge(refusal) {
+        // The heap would reach 2^32 words, so make what room there is.
+        _ = marker.compact(edit heap, edit roots, workers: 4, on_threads)
+        return heap.allocate(fields: 0, data_words) catch OutOfRoom(_) { fail refusal }
+      }
+
       Console.print("grew to {heap.size()} words")
-      heap.allocate(fields: 0, data_words)
     }
+
+    heap.allocate(fields: 0, data_words)
   }
 }
 

@@ -1,7 +1,7 @@
 import random
 import system { FakeLog, FakeStdout }
 
-test "the demo grows its heap only when its live data fills it" {
+test "the demo grows its heap only when its live data nearly fills it" {
   var stdout = FakeStdout.new()
   code = with Console = edit stdout, Log = FakeLog.new() { main() }
   expect code == 0
@@ -79,4 +79,10 @@ test "each collection makes room for a quarter of the heap, and only grows it if
       live_words += words
     }
   }
+}
+
+test "an object that no heap could hold fails as too large, and the heap stays as it was" {
+  var heap = Heap.new(1000), roots = List<Address>()
+  expect allocate_and_watch(edit heap, edit roots, u32.max_value()) fails TooLarge { .. }
+  expect heap.size() == 1000
 }

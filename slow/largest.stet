@@ -2,8 +2,9 @@
 // gate leaves it out.
 //
 //     stet build slow/largest.stet -o tmp/largest && tmp/largest
-import marker { Address, Heap, Population, Run }
+import marker { Address, Heap, Population, Run, TooLarge }
 import ../bench/scheduler { on_threads }
+import ../demo/grow
 
 fn main() {
   move_past_dead_object()
@@ -12,6 +13,22 @@ fn main() {
   Console.print("2^32 - 1 words passed")
   grow_full_heap()
   Console.print("growing from 2^31 to 2^32 - 1 words passed")
+  allocate_without_growing()
+  Console.print("the demo's heap that can't double passed")
+}
+
+// The heap is full, and has two dead objects of ten words that lie apart.
+fn allocate_without_growing() {
+  var heap = Heap.new(1 << 31), roots = List<Address>()
+  for data_words in [u32((1 << 31) - 24), 0] {
+    roots.push(heap.allocate(fields: 0, data_words))
+    _ = heap.allocate(fields: 0, data_words: 8)
+  }
+
+  roots.push(grow.allocate(edit heap, edit roots, data_words: 18))
+  if roots != [0, (1 << 31) - 22, (1 << 31) - 20] { panic("the objects are wrong") }
+  _ = grow.allocate(edit heap, edit roots, data_words: 0) catch TooLarge(_) { return }
+  panic("a full heap had room")
 }
 
 fn move_past_dead_object() {
