@@ -1,4 +1,5 @@
 import random { Rng }
+import ./bench/shapes
 import ./heap { Heap }
 import ./references { address_of }
 import ./samples { Sample, expect_marked_once }
@@ -280,4 +281,47 @@ test "a thread that has hundreds of workers checks them in less often" {
     _ => check_outs += 1,
   )
   expect check_outs == 2
+}
+
+// Marks with a scheduler that keeps the slow workers out for as long as any other can go on.
+// Returns the most references that had been sent and weren't marked yet.
+fn most_mail(
+  edit sample: Sample,
+  stripes: Stripes,
+  turn_size: Size,
+  slow: [Int],
+  edit rng: Rng,
+) -> Int {
+  var mail = sample.roots.size, most = mail
+  workers = mark(edit sample.heap, sample.roots, stripes, turn_size, (take start, job) => {
+    var shared = start, quick = List<Crew>(), delayed = List<Crew>()
+    while not shared.is_finished() {
+      while shared.check_out() is some(ready) {
+        if slow.has(ready.workers[0].number) { delayed.push(ready) } else { quick.push(ready) }
+      }
+
+      edit out = if quick.is_empty() { delayed } else { quick }
+      expect not out.is_empty()
+      ready = out.swap_remove(rng.below(out.size))
+      mail -= ready.workers.sum(member => member.inbox.sum(batch => batch.size))
+      busy = job.run_turn(ready)
+      mail += busy.workers.sum(member => member.outboxes.sum(batch => batch.size))
+      most = max(most, mail)
+      shared.check_in(busy)
+    }
+
+    shared
+  })
+
+  expect_marked_once(sample, stripes, workers)
+  most
+}
+
+// The heaps are a hundredth of the size at which this took 600 MB, and so are the turns.
+test "references that crowd onto a few objects don't pile up while their owner is busy" {
+  (root_count, target_count) = each((1, 1), (1, 1000), (199_000, 1))
+  workload = shapes.build_crowd(field_count: 1_990_000, root_count, target_count)
+  var sample = Sample { heap: workload.heap, roots: workload.roots }, rng = random.new(1)
+  stripes = Stripes.new(u32(sample.heap.size()), bits: 11, workers: each(4, 16, 256))
+  expect most_mail(edit sample, stripes, 82, slow: [0], edit rng) < root_count + 1_990_000 / 10
 }

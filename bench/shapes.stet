@@ -100,6 +100,23 @@ pub fn build_log(chunk_count: Size, fields: u32, item_count: Size) -> Workload {
   Workload { heap, roots: [chunks[0]] }
 }
 
+// Returns a heap whose roots share that many fields evenly. The fields refer in turn to a few empty
+// objects that lie side by side, like a runtime's nil and its small constants.
+pub fn build_crowd(field_count: Size, root_count: Size, target_count: Size) -> Workload {
+  require root_count > 0, target_count > 0
+
+  var heap = Heap.new(u32(field_count + 2 * (root_count + target_count)))
+  targets = List.filled_by(target_count, _ => heap.allocate(fields: 0))
+  roots = List.filled_by(root_count, _ => heap.allocate(u32(field_count / root_count)))
+  for root in roots {
+    for index in 0..field_count / root_count {
+      heap.set_field(root, index, targets[index % target_count])
+    }
+  }
+
+  Workload { heap, roots }
+}
+
 // With two fields to an object on average, chance leaves about a fifth of them out of reach.
 fn build_graph(edit heap: Heap, edit rng: Rng, object_count: Size) -> List<Address> {
   objects = List.filled_by(object_count, _ => heap.allocate(u32(rng.below(5)), u32(rng.below(3))))
