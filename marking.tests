@@ -325,3 +325,34 @@ test "references that crowd onto a few objects don't pile up while their owner i
   stripes = Stripes.new(u32(sample.heap.size()), bits: 11, workers: each(4, 16, 256))
   expect most_mail(edit sample, stripes, 82, slow: [0], edit rng) < root_count + 1_990_000 / 10
 }
+
+// Returns a heap of 100,000 fields, in objects of any size. Nearly all of them refer to a few
+// objects, and the rest to each other, so that every worker keeps getting a little mail.
+fn random_crowd(edit rng: Rng) -> Sample {
+  fields = 5 + rng.below(2 << rng.below(16))
+  var made = Heap.new(300_000)
+  holders = List.filled_by(100_000 / fields, _ => made.allocate(u32(fields)))
+  targets = List.filled_by(1 + rng.below(2 << rng.below(8)), _ => made.allocate(0))
+  for holder in holders {
+    for index in 0..fields {
+      made.set_field(holder, index, rng.choice(if rng.chance(0.02) { holders } else { targets }))
+    }
+  }
+
+  Sample { heap: made, roots: holders }
+}
+
+// This is README.md's bound. It has to be reached without a stall, and without ending too soon.
+test "batches never hold more than 1,536 turns' worth, however slow some workers are" (seed: u64) {
+  set_time_limit(120s)
+  var rng = random.new(seed), sample = random_crowd(edit rng)
+  stripes = Stripes.new(300_000, bits: 6 + rng.below(6), workers: 1 + rng.below(2 << rng.below(8)))
+  objects = sample.heap.objects()
+  slow = List.filled_by(
+    1 + rng.below(3),
+    i => stripes.owner_of(objects[objects.size - 1] - u32(i << stripes.bits)),
+  )
+  turn_size = 5 + rng.below(20)
+  expect most_mail(edit sample, stripes, turn_size, slow, edit rng)
+    <= sample.roots.size + 1536 * turn_size
+}
