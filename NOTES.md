@@ -17,8 +17,8 @@ None.
 8. A trail only leads to prefetches, so it never changes what's marked.
 9. A scheduler that mixes up two collections causes a panic before anything is freed, unless they
    are so alike that either can stand in for the other.
-10. Holding a thread back never stalls marking, and never ends it while there's work left. No thread
-    is turned away while part of a long array is waiting and a worker is resting.
+10. Holding a thread back never stalls marking, and never ends it while there's work left. Only
+    too much mail turns a thread away while part of a long array is waiting and a worker is resting.
 11. Compacting changes nothing but addresses. Every root and field leads to the same object as
     before, with the same data, and a pinned object never moves.
 12. Growing loses nothing. Every object stays at its address with the same data, and each field
@@ -31,6 +31,9 @@ None.
 - For any number of lists, whatever the size of their nodes, a pause with up to 16 workers takes at
   most about twice as long as with one, and with up to 256 at most about five times. That mustn't
   cost one worker any speed, or any heap its gain from more workers.
+- However many references crowd onto a few objects, more workers add at most about a tenth to the
+  peak memory of a heap of 200 million words. Threads are held back for that, which mustn't make the
+  pause longer.
 - A worker owns stripes and their mark bits, and runs on one thread at a time, in turns, but needn't
   keep to one thread. So a caller can ask for more workers than the machine has cores.
 - The package needs no grant, so the caller lends it the scheduler, which supplies the marking

@@ -4,6 +4,9 @@
 // A worker is moved out for each turn, so no two threads can have the same one. When it comes back,
 // all of its batches are posted, full or not. So a batch can only be half filled while its worker
 // is out, and one look under the lock shows whether marking has finished.
+//
+// If most references lead to one worker's stripes, the others send them faster than it can mark
+// them. So once there's too much mail, a worker only goes out if it will use up more than it sends.
 part proofs/exchange
 
 import ./crew { Crew }
@@ -18,12 +21,23 @@ import ./stripes { Stripes }
 import ./trail { Tracker, Trail }
 import ./worker { Worker }
 
+// A worker with this many turns' worth of mail is busy, and takes no slice. It then scans a turn's
+// worth of objects and perhaps one more, so it sends fewer references than it took.
+const busy_turns = 2
+
+// The exchange is crowded when the backlogs come to this many turns' worth. That's more than
+// `busy_turns` for each of 256 workers, so one of them is then busy, or is out.
+const crowded_turns = 768
+
 pub unique type Exchange {
   resting: List<Worker?>,  // A worker's place is empty while it's out on a turn.
   mailboxes: List<List<Batch>>,
   long_arrays: List<Span> = [],  // The fields of each that haven't been handed out yet.
   // The references in the mailboxes, and the objects that resting workers have queued.
   waiting: Int,
+  // The references in each worker's mailbox. While it's out, this also counts those that it took
+  // with it, and a turn's worth for what it will send.
+  backlogs: List<Int>,
   slice_size: Size where it > 0,
   next_to_ask: Size = 0,
   pace: Pace,
@@ -38,6 +52,9 @@ pub unique type Exchange {
   claim @resting.size == @mailboxes.size and @resting.size > 0
   claim @next_to_ask <= @resting.size and @pace.workers == @resting.size
   claim @waiting == queued_by(@resting) + size_of_mail(@mailboxes)
+  claim @backlogs.size == @resting.size and every number, backlog in @backlogs {
+    @resting[number] is none or backlog == size_of(@mailboxes[number])
+  }
 
   // A resting worker is in its own place, and holds nothing that's meant for another.
   claim every number, place in @resting {
@@ -46,9 +63,9 @@ pub unique type Exchange {
 
 spec fn queued_by(resting: [Worker?]) -> Int { resting.sum(place => place?.unscanned.size else 0) }
 
-spec fn size_of_mail(mailboxes: [List<Batch>]) -> Int {
-  mailboxes.sum(mailbox => mailbox.sum(batch => batch.size))
-}
+spec fn size_of_mail(mailboxes: [List<Batch>]) -> Int { mailboxes.sum(mailbox => size_of(mailbox)) }
+
+spec fn size_of(batches: [Batch]) -> Int { batches.sum(batch => batch.size) }
 
 // Whether a worker has no batch, whole or half filled, and no part of a long array.
 spec fn holds_no_mail(holder: Worker) -> Bool {
@@ -70,6 +87,10 @@ spec fn has_little_to_share(exchange: Exchange) -> Bool {
     and exchange.long_arrays.size == 0
     and queued_by(exchange.resting) + size_of_mail(exchange.mailboxes)
       <= 512 * exchange.resting.size
+}
+
+spec fn is_crowded(exchange: Exchange) -> Bool {
+  exchange.backlogs.sum() >= 768 * exchange.slice_size
 }
 
 spec fn has_same_progress(a: Worker, b: Worker) -> Bool {
@@ -140,6 +161,7 @@ internal fn Exchange.new(
     resting: List.filled_by(stripes.workers, number => some(Worker.new(number, stripes))),
     mailboxes: List.filled(stripes.workers, []),
     waiting: 0,
+    backlogs: List.filled(stripes.workers, 0),
     slice_size,
     pace: Pace.new(stripes.workers, slice_size),
     tracker: Tracker.new(known),
@@ -149,7 +171,7 @@ internal fn Exchange.new(
   }
 
   spec (routed, unposted) = (batches, exchange.mailboxes)
-  exchange.waiting += post(edit batches, edit exchange.mailboxes)
+  exchange.waiting += post(edit batches, edit exchange.mailboxes, edit exchange.backlogs)
   proof posts_each_once(routed, unposted, exchange.mailboxes)
   prove every target: Reference {
     in_batches(target, empty) == 0 and in_mail(target, unposted) == 0
@@ -165,21 +187,29 @@ internal fn Exchange.new(
 }
 
 // Sends out a worker that has something to do, or all of them if there's too little to share. In
-// that case it returns none until those that are out have come back.
+// that case it returns none until those that are out have come back. It also returns none while
+// there's too much mail, and the workers who could mark most of it are out.
 pub fn Exchange.check_out(edit self) -> Crew? {
   spec is_idle = every number in 0..(old @resting).size { not could_work(number, old self) }
 
-  // Work is never left waiting while the worker that could do it rests, unless there's too little
-  // to share and another worker is out.
+  // Work is never left waiting while the worker that could do it rests, unless another worker is
+  // out, and there's either too little to share or too much mail.
   claim if is_idle { result is none }
   claim if result is none and not is_idle {
-    has_little_to_share(old self) and @resting.any(place => place is none)
+    (has_little_to_share(old self) or is_crowded(old self)) and @resting.any(place => place is none)
   }
 
   claim if result is none { identical(self, old self) }
 
-  // No thread is turned away while part of a long array is waiting and a worker is resting.
-  claim if result is none and @long_arrays.size > 0 { @resting.all(place => place is none) }
+  // Only too much mail turns a thread away while part of a long array is waiting and a worker is
+  // resting. And then nobody goes out without taking plenty of it.
+  claim if result is none and @long_arrays.size > 0 {
+    is_crowded(self) or @resting.all(place => place is none)
+  }
+
+  claim if result is some(out) and is_crowded(old self) {
+    out.workers.any(member => size_of(member.inbox) >= 2 * @slice_size)
+  }
 
   // `work_through` stops when nobody is out and this returns none, and that's never too soon.
   claim if result is none and @resting.all(place => place is not none) { @is_finished() }
@@ -203,9 +233,7 @@ pub fn Exchange.check_out(edit self) -> Crew? {
       and (out.tracker is none or every place, member in out.workers { member.number == place })
   }
 
-  // They're asked in rotation, so that no mailbox grows for long when there are more workers than
-  // threads.
-  ready = try (@find_ready(@next_to_ask, @resting.size) else @find_ready(0, @next_to_ask))
+  ready = try @choose()
   takes_over = @long_arrays.is_empty() and @pace.is_too_little(@waiting)
   if takes_over and @resting.any(place => place is none) { return none }
 
@@ -274,6 +302,21 @@ pub fn Exchange.check_in(edit self, take returning: Crew) {
   }
 }
 
+// Returns the worker to send out next. A busy one goes first, so that it doesn't queue for a thread
+// behind those that would add to its mail. When the exchange is crowded, no other may go.
+fn Exchange.choose(self) -> Size? {
+  busy = @next_ready(least_backlog: busy_turns * @slice_size)
+  if busy is not none or @backlogs.sum() / crowded_turns >= @slice_size { return busy }
+  @next_ready(least_backlog: 0)
+}
+
+// They're asked in rotation, so that no mailbox grows for long when there are more workers than
+// threads.
+fn Exchange.next_ready(self, least_backlog: Int) -> Size? {
+  @find_ready(@next_to_ask, @resting.size, least_backlog)
+    else @find_ready(0, @next_to_ask, least_backlog)
+}
+
 // Whether every worker is resting, and only a few objects are waiting to be marked or scanned.
 fn Exchange.is_narrow(self) -> Bool {
   claim if result {
@@ -326,7 +369,11 @@ fn Exchange.send_out(edit self, number: Size) -> Worker {
   @waiting -= ready.unscanned.size + ready.inbox.sum(batch => batch.size)
 
   // The workers that have least to do take most of an array.
-  if ready.unscanned.size < @slice_size { ready.slice = cut_slice(edit @long_arrays, @slice_size) }
+  has_time = ready.unscanned.size < @slice_size and @backlogs[number] < busy_turns * @slice_size
+  if has_time { ready.slice = cut_slice(edit @long_arrays, @slice_size) }
+
+  // However long a turn is, it can't send more references than a heap has words.
+  @backlogs[number] += min(@slice_size, 1 << 32)
   ready
 }
 
@@ -349,10 +396,12 @@ fn Exchange.take_back(edit self, take returning: Worker) {
 
   claim is_split(self, old self, [old returning])
 
-  @waiting += returning.unscanned.size + post(edit returning.outboxes, edit @mailboxes)
+  @waiting += returning.unscanned.size
+    + post(edit returning.outboxes, edit @mailboxes, edit @backlogs)
   proof posts_each_once((old returning).outboxes, old @mailboxes, @mailboxes)
   @long_arrays.append(returning.long_arrays.take())
   number = returning.number
+  @backlogs[number] = @mailboxes[number].sum(batch => batch.size)
   @resting[number] = returning
 }
 
@@ -366,7 +415,8 @@ pub fn Exchange.is_finished(self) -> Bool {
         place is some(resting) and resting.unscanned.size == 0 and holds_no_mail(resting)
       })
 
-  @resting.all(place => place is not none) and @find_ready(0, @resting.size) is none
+  @resting.all(place => place is not none)
+    and @find_ready(0, @resting.size, least_backlog: 0) is none
 }
 
 // Declares marking finished, and returns the workers in order, and the trail that they laid.
@@ -380,21 +430,22 @@ internal fn Exchange.finish(take self) -> (List<Worker>, Trail) {
   (workers, tracker.finish())
 }
 
-fn Exchange.is_ready(self, number: Size) -> Bool {
+fn Exchange.is_ready(self, number: Size, least_backlog: Int) -> Bool {
+  if @backlogs[number] < least_backlog { return false }
   resting = @resting[number] else return false
   not resting.unscanned.is_empty()
     or not @mailboxes[number].is_empty()
     or not @long_arrays.is_empty()
 }
 
-fn Exchange.find_ready(self, from: Size, to: Size) -> Size? {
+fn Exchange.find_ready(self, from: Size, to: Size, least_backlog: Int) -> Size? {
   claim match result {
-    some(number) => from <= number < to and @is_ready(number)
-    none => every number in from..to { not @is_ready(number) }
+    some(number) => from <= number < to and @is_ready(number, least_backlog)
+    none => every number in from..to { not @is_ready(number, least_backlog) }
   }
 
   for number in from..to {
-    if @is_ready(number) { return number }
+    if @is_ready(number, least_backlog) { return number }
   }
 
   none
@@ -402,16 +453,20 @@ fn Exchange.find_ready(self, from: Size, to: Size) -> Size? {
 
 // Returns the number of references. A batch is moved and not copied, so the lock is held only
 // briefly.
-fn post(edit batches: [Batch], edit mailboxes: [List<Batch>]) -> Int {
-  require batches.size == mailboxes.size
+fn post(edit batches: [Batch], edit mailboxes: [List<Batch>], edit backlogs: [Int]) -> Int {
+  require batches.size == mailboxes.size, backlogs.size == mailboxes.size
   claim is_posted(old batches, old mailboxes, mailboxes)
   claim every batch in batches { batch.size == 0 }
   claim size_of_mail(mailboxes) == size_of_mail(old mailboxes) + result
+  claim every owner, backlog in backlogs {
+    backlog == (old backlogs)[owner] + (old batches)[owner].size
+  }
 
   var count = 0
   for owner in 0..batches.size {
     if batches[owner].is_empty() { continue }
     count += batches[owner].size
+    backlogs[owner] += batches[owner].size
     mailboxes[owner].push(batches[owner].take())
   }
 

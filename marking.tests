@@ -343,7 +343,7 @@ fn random_crowd(edit rng: Rng) -> Sample {
 }
 
 // This is README.md's bound. It has to be reached without a stall, and without ending too soon.
-test "batches never hold more than 1,536 turns' worth, however slow some workers are" (seed: u64) {
+test "batches never hold more than 1,280 turns' worth, however slow some workers are" (seed: u64) {
   set_time_limit(120s)
   var rng = random.new(seed), sample = random_crowd(edit rng)
   stripes = Stripes.new(300_000, bits: 6 + rng.below(6), workers: 1 + rng.below(2 << rng.below(8)))
@@ -354,5 +354,5 @@ test "batches never hold more than 1,536 turns' worth, however slow some workers
   )
   turn_size = 5 + rng.below(20)
   expect most_mail(edit sample, stripes, turn_size, slow, edit rng)
-    <= sample.roots.size + 1536 * turn_size
+    <= sample.roots.size + 1280 * turn_size
 }
