@@ -560,13 +560,19 @@ test "a caller can fill a fragmented heap by asking for more than fits, and then
   }
 }
 
+// Returns the nodes of the list that the first root leads to, in order.
+fn nodes_of(workload: Workload) -> List<Address> {
+  var nodes: List<Address> = [workload.roots[0]]
+  while workload.heap.field(nodes[nodes.size - 1], 0) is some(next) { nodes.push(next) }
+  nodes
+}
+
 // Collects a heap that has one list, and returns how many of its nodes the trail led marking to
 // prefetch. To find that out, it follows the list with a copy of the tracker that marking sets out
 // with.
 fn count_foreseen(edit workload: Workload) -> Int {
-  var nodes = copy workload.roots, foreseen = 0
-  while workload.heap.field(nodes[nodes.size - 1], 0) is some(next) { nodes.push(next) }
-  var is_asked_for = List.filled(workload.heap.words.size, false)
+  nodes = nodes_of(workload)
+  var is_asked_for = List.filled(workload.heap.words.size, false), foreseen = 0
   _ = collect(edit workload.heap, workload.roots, workers: 4, (take start, job) => {
     var shared = start
     first = shared.check_out() else panic("the head is waiting")
@@ -598,6 +604,19 @@ test "a scattered list keeps its trail when it's compacted" {
   var workload = shapes.build_list_among_garbage(node_count: 4_000_000)
   done = compact(edit workload.heap, edit workload.roots, workers: 4, on_threads)
   expect done.moved.objects == 4_000_000
+  expect count_foreseen(edit workload) > 3_990_000
+  expect workload.heap.in_use().objects == 4_000_000
+}
+
+test "pins in a scattered list don't cost it its trail, whether or not anything moves" {
+  set_time_limit(120s)
+  (pin_count, need) = each((1, none), (1, some(10)), (10, none))
+  var workload = shapes.build_list_among_garbage(node_count: 4_000_000)
+  nodes = nodes_of(workload)
+  pins = List.filled_by(pin_count, i => nodes[(i + 1) * nodes.size / (pin_count + 1)])
+  done =
+    compact(edit workload.heap, edit workload.roots, workers: 4, on_threads, pins: pins, need: need)
+  expect (done.moved.objects == 0) == (need is not none)
   expect count_foreseen(edit workload) > 3_990_000
   expect workload.heap.in_use().objects == 4_000_000
 }
