@@ -620,3 +620,22 @@ test "pins in a scattered list don't cost it its trail, whether or not anything 
   expect count_foreseen(edit workload) > 3_990_000
   expect workload.heap.in_use().objects == 4_000_000
 }
+
+// There may be hundreds of pins, in the list or among dead objects that lead into it or to each
+// other. The second count is of a collection that follows a plain one.
+test "wherever the pins are, compacting leaves as good a trail as a plain collection" (seed: u64) {
+  var rng = random.new(seed), workload = shapes.build_list_among_garbage(1 + rng.below(5000))
+  objects = workload.heap.objects()
+  for object in objects {
+    if object % 8 == 0 and rng.chance(0.7) {
+      workload.heap.set_field(object, 0, rng.choice(objects))
+    }
+  }
+
+  pins = List.filled_by(rng.below(2 << rng.below(10)), _ => objects[rng.below(objects.size)])
+  need: Int? = if rng.chance(0.5) { 0 } else { none }
+  workers = 1 + rng.below(2 << rng.below(8))
+  _ = compact(edit workload.heap, edit workload.roots, workers, on_threads, pins: pins, need: need)
+  after_compacting = count_foreseen(edit workload)
+  expect after_compacting >= count_foreseen(edit workload)
+}
