@@ -70,7 +70,10 @@ None.
   answers never change, even if the heap grows.
 - Compacting takes at most about four more bits for each word than a plain collection, the lookup
   included. On bench/runtime.stet's load with four workers, its pause is at most about six times a
-  plain one. The next collection is no slower for it, even for a scattered list.
+  plain one. The next collection is no slower for it, even for a scattered list, wherever the pins
+  are and whether or not anything moved.
+- Marking only starts from the pins once it has finished with the roots. So pins in a list don't
+  speed up its first collection, and a list that only pins keep alive has those as its roots.
 - An object is shared out as a long array if it has more fields than `turn_size`. But a thread that
   has taken over all the workers keeps one that has no more slices than there are workers, up to 64.
 - A worker's effort may differ from run to run. Workers beyond the number of stripes own none, and

@@ -132,7 +132,7 @@ It prints `grew to 2000 words`, `grew to 4000 words`, and then `kept 250 objects
 - **Stripes** (stripes.stet). The heap is cut into stripes, which are dealt out to the workers. Each worker has the only copy of its stripes' mark bits, so marking needs no atomics.
 - **Turns** (worker.stet). In a turn, a worker marks the references that it was sent, scans a few thousand objects and fields, and fills a batch for each owner of what it finds. It works on a group of objects at a time, so that their cache misses overlap.
 - **The exchange** (exchange.stet). Between turns, and under the scheduler's lock, it posts its batches and takes its mail. A long array is left there too, and workers with little to do take slices of it. If references crowd onto a few objects, they are sent faster than their owner can mark them. So a worker with two turns' worth of mail goes out first, and takes no slice. Once there are 768 turns' worth in all, no other worker goes out. Marking ends when every worker is back with nothing to do.
-- **Lists** (crew.stet, trail.stet). A scattered list changes owner at nearly every step, so when no more than 64 objects are waiting and no worker is out, one thread takes all the workers and follows it. The heap keeps a trail of the lists that it has followed or seen growing, and the thread prefetches along that.
+- **Lists** (crew.stet, trail.stet). A scattered list changes owner at nearly every step, so when no more than 64 objects are waiting and no worker is out, one thread takes all the workers and follows it. The heap keeps a trail of the lists that it has followed or seen growing, and the thread prefetches along that. Pins wait until all that the roots lead to is marked, so they don't change that part of the trail.
 - **Takeovers** (pace.stet, groups.stet). With a few hundred scattered lists, a turn only takes a step or two in each, and checking out costs more than that. So the exchange notes what turns get done. After a run of short ones, with little waiting, it turns threads away until every worker is back. One thread then takes them all, and scans a group of objects at a time. Now and then, sharing gets another try. A list of large nodes gives one long turn at a time, and then a short one for each worker that it refers to. So a long turn only makes up for short ones if other work went on beside it, and a takeover scans a long array itself unless that has more slices than there are workers, or more than 64.
 - **Leaves** (references.stet). A stored reference has a flag if its target is known to have no fields. Marking counts such an object as scanned without fetching it. A heap of more than 2^31 words has no bit to spare, and goes without, so one that grows past that size has the flags taken off its fields (unflagging.stet).
 - **The sweep** (sweep.stet, gaps.stet). The heap keeps a bitmap of the objects' extents, so the sweep works on 64 words at a time and hardly reads the heap. It clears the extents of unmarked objects, and then lists the gaps in order of address. It uses every core, whatever the number of workers.

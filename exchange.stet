@@ -33,6 +33,7 @@ pub unique type Exchange {
   resting: List<Worker?>,  // A worker's place is empty while it's out on a turn.
   mailboxes: List<List<Batch>>,
   long_arrays: List<Span> = [],  // The fields of each that haven't been handed out yet.
+  pins: List<Batch>,  // These aren't posted until all that the roots lead to has been marked.
   // The references in the mailboxes, and the objects that resting workers have queued.
   waiting: Int,
   // The references in each worker's mailbox. While it's out, this also counts those that it took
@@ -49,7 +50,7 @@ pub unique type Exchange {
   history: Fingerprint,
   tickets: List<Fingerprint>,
 }
-  claim @resting.size == @mailboxes.size and @resting.size > 0
+  claim @resting.size == @mailboxes.size and @resting.size > 0 and @pins.size == @resting.size
   claim @next_to_ask <= @resting.size and @pace.workers == @resting.size
   claim @waiting == queued_by(@resting) + size_of_mail(@mailboxes)
   claim @backlogs.size == @resting.size and every number, backlog in @backlogs {
@@ -91,6 +92,19 @@ spec fn has_little_to_share(exchange: Exchange) -> Bool {
 
 spec fn is_crowded(exchange: Exchange) -> Bool {
   exchange.backlogs.sum() >= 768 * exchange.slice_size
+}
+
+spec fn is_idle(exchange: Exchange) -> Bool {
+  every number in 0..exchange.resting.size { not could_work(number, exchange) }
+}
+
+// Work is never left waiting while the worker that could do it rests, unless another worker is out,
+// and there's either too much mail or too little to share. There's never too little while part of
+// a long array is waiting.
+spec fn may_turn_away(exchange: Exchange) -> Bool {
+  is_idle(exchange)
+    or (exchange.resting.any(place => place is none)
+      and (is_crowded(exchange) or has_little_to_share(exchange)))
 }
 
 spec fn has_same_progress(a: Worker, b: Worker) -> Bool {
@@ -139,7 +153,8 @@ spec fn mail_for(owner: Int, sender: Worker) -> List<Batch> {
   if sender.outboxes.get(owner) is some(batch) and batch.size > 0 { [batch] } else { [] }
 }
 
-// The roots and the pins are the first batches.
+// The roots are the first batches. The pins have to wait, since a list that was followed from a pin
+// as well as from its head would leave a trail that's no use to a collection without that pin.
 internal fn Exchange.new(
   stripes: Stripes,
   roots: [Address],
@@ -152,14 +167,17 @@ internal fn Exchange.new(
   claim result.holds_only_roots(roots + pins, stripes)
 
   var batches = List<Batch>.filled(stripes.workers, [])
+  var pin_batches = List<Batch>.filled(stripes.workers, [])
   spec empty = batches
   routing.route(roots, stripes, edit batches)
-  routing.route(pins, stripes, edit batches)
-  proof ledger.routes_each_once(roots + pins, stripes, empty, batches)
+  routing.route(pins, stripes, edit pin_batches)
+  proof ledger.routes_each_once(roots, stripes, empty, batches)
+  proof ledger.routes_each_once(pins, stripes, empty, pin_batches)
 
   var exchange = Exchange {
     resting: List.filled_by(stripes.workers, number => some(Worker.new(number, stripes))),
     mailboxes: List.filled(stripes.workers, []),
+    pins: pin_batches,
     waiting: 0,
     backlogs: List.filled(stripes.workers, 0),
     slice_size,
@@ -179,7 +197,8 @@ internal fn Exchange.new(
 
   prove every words: List<u32> {
     every target: Reference {
-      exchange.balance(target, words) == in_mail(target, exchange.mailboxes)
+      exchange.balance(target, words)
+        == in_mail(target, exchange.mailboxes) + in_batches(target, exchange.pins)
     }
   }
 
@@ -190,29 +209,36 @@ internal fn Exchange.new(
 // that case it returns none until those that are out have come back. It also returns none while
 // there's too much mail, and the workers who could mark most of it are out.
 pub fn Exchange.check_out(edit self) -> Crew? {
-  spec is_idle = every number in 0..(old @resting).size { not could_work(number, old self) }
-
-  // Work is never left waiting while the worker that could do it rests, unless another worker is
-  // out, and there's either too little to share or too much mail.
-  claim if is_idle { result is none }
-  claim if result is none and not is_idle {
-    (has_little_to_share(old self) or is_crowded(old self)) and @resting.any(place => place is none)
-  }
-
-  claim if result is none { identical(self, old self) }
-
-  // Only too much mail turns a thread away while part of a long array is waiting and a worker is
-  // resting. And then nobody goes out without taking plenty of it.
-  claim if result is none and @long_arrays.size > 0 {
-    is_crowded(self) or @resting.all(place => place is none)
-  }
-
-  claim if result is some(out) and is_crowded(old self) {
-    out.workers.any(member => size_of(member.inbox) >= 2 * @slice_size)
-  }
+  claim if result is none { may_turn_away(old self) and identical(self, old self) }
 
   // `work_through` stops when nobody is out and this returns none, and that's never too soon.
   claim if result is none and @resting.all(place => place is not none) { @is_finished() }
+
+  // No pin is passed to a worker while anything that the roots lead to is left.
+  claim @pins == old @pins or (old self).is_at_rest()
+
+  claim if result is some(out) {
+    is_split(old self, self, out.workers)
+      and (out.tracker is none or every place, member in out.workers { member.number == place })
+  }
+
+  if @is_at_rest() {
+    @waiting += post(edit @pins, edit @mailboxes, edit @backlogs)
+    proof posts_each_once(old @pins, old @mailboxes, @mailboxes)
+  }
+
+  @send_out_next()
+}
+
+// Does the same with just what's been posted.
+fn Exchange.send_out_next(edit self) -> Crew? {
+  claim if is_idle(old self) { result is none }
+  claim if result is none { may_turn_away(old self) and identical(self, old self) }
+
+  // While there's too much mail, nobody goes out without taking plenty of it.
+  claim if result is some(out) and is_crowded(old self) {
+    out.workers.any(member => size_of(member.inbox) >= 2 * @slice_size)
+  }
 
   // Each worker that goes out takes all of its own mail, and the others are left as they were.
   claim if result is some(out) {
@@ -405,16 +431,22 @@ fn Exchange.take_back(edit self, take returning: Worker) {
   @resting[number] = returning
 }
 
-// Whether every worker is resting, with nothing to scan, no mail and no array to help with.
+// Whether every worker is resting, with nothing to scan, no mail, no array to help with and no pin
+// to come.
 pub fn Exchange.is_finished(self) -> Bool {
   // No batch is waiting or being filled, and nothing is left to scan.
   claim result
     == (@long_arrays.size == 0
       and (every mailbox in @mailboxes { mailbox.size == 0 })
+      and (every batch in @pins { batch.size == 0 })
       and every place in @resting {
         place is some(resting) and resting.unscanned.size == 0 and holds_no_mail(resting)
       })
 
+  @is_at_rest() and @pins.all(batch => batch.is_empty())
+}
+
+fn Exchange.is_at_rest(self) -> Bool {
   @resting.all(place => place is not none)
     and @find_ready(0, @resting.size, least_backlog: 0) is none
 }

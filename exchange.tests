@@ -85,6 +85,21 @@ test "with no roots, marking is finished at once" {
   expect exchange.finish().0.map(each => each.number) == [0, 1]
 }
 
+test "the pins wait for all that the roots lead to, and marking isn't finished until they've gone" {
+  var three = Heap.new(128)
+  (root, _, pin) = (three.allocate(0), three.allocate(0, 60), three.allocate(0))
+  var exchange = Exchange.new(two_workers, [root], 1, pins: [pin])
+  for target in [root, pin] {
+    expect not exchange.is_finished()
+    var busy = exchange.must_check_out()
+    expect busy.workers[0].inbox == [[target]] and exchange.check_out() is none
+    busy.run_turn(three.words, two_workers, 1)
+    exchange.check_in(busy)
+  }
+
+  expect exchange.is_finished()
+}
+
 test "a worker that always has more to do doesn't keep another waiting" {
   var pair = Heap.new(128)
   roots = [pair.allocate(0), pair.allocate(0, 60), pair.allocate(0)]

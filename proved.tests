@@ -38,33 +38,48 @@ fn random_problem(seed: u64) -> Problem {
   Problem { heap: subject, roots, live }
 }
 
-// Returns steps that finish marking, with the turns overlapped at random.
-fn random_steps(problem: Problem, stripes: Stripes, turn_size: Size, edit rng: Rng) -> List<Step> {
+// Returns steps that finish marking, with the turns overlapped at random. The problem's last roots
+// may be pins.
+fn random_steps(
+  problem: Problem,
+  stripes: Stripes,
+  turn_size: Size,
+  edit rng: Rng,
+  pins: [Address] = [],
+) -> List<Step> {
   var steps = List<Step>(), marked = copy problem.heap
-  _ = marking.mark(edit marked, problem.roots, stripes, turn_size, (take start, job) => {
-    var shared = start, out = List<Crew>()
-    while not shared.is_finished() {
-      next: List<Step> = if out.is_empty() or rng.chance(0.6) {
-        [:check_out]
-      } else {
-        [:run_turn(rng.below(out.size)), :check_in(out.size - 1)]
+  roots = problem.roots[..problem.roots.size - pins.size]
+  _ = marking.mark(
+    edit marked,
+    roots,
+    stripes,
+    turn_size,
+    pins: pins,
+    schedule: (take start, job) => {
+      var shared = start, out = List<Crew>()
+      while not shared.is_finished() {
+        next: List<Step> = if out.is_empty() or rng.chance(0.6) {
+          [:check_out]
+        } else {
+          [:run_turn(rng.below(out.size)), :check_in(out.size - 1)]
+        }
+
+        for step in next { problem.take_step(step, edit shared, edit out, job) }
+        steps.extend(next)
       }
 
-      for step in next { problem.take_step(step, edit shared, edit out, job) }
-      steps.extend(next)
-    }
-
-    shared
-  })
+      shared
+    },
+  )
 
   steps
 }
 
-fn random_plan(problem: Problem, edit rng: Rng) -> Plan {
+fn random_plan(problem: Problem, edit rng: Rng, pins: [Address] = []) -> Plan {
   workers = 1 + rng.below(10)
   tuning = Tuning { stripe_bits: 6 + rng.below(2), turn_size: 1 + rng.below(40) }
   stripes = Stripes.new(u32(problem.heap.size()), tuning.stripe_bits, workers)
-  Plan { workers, tuning, steps: random_steps(problem, stripes, tuning.turn_size, edit rng) }
+  Plan { workers, tuning, steps: random_steps(problem, stripes, tuning.turn_size, edit rng, pins) }
 }
 
 // The claims say nothing about a call that panics, as one does if its steps leave work undone.
@@ -94,7 +109,7 @@ test "two plans can finish a compacting collection, and agree" (seed: u64) {
     need: if rng.chance(0.5) { rng.below(400) } else { none },
   }
 
-  plans = List.filled_by(2, _ => random_plan(problem, edit rng))
+  plans = List.filled_by(2, _ => random_plan(problem, edit rng, request.pins))
   expect problem.compacts_one_way(request, plans[0], plans[1])
 }
 

@@ -4,7 +4,9 @@ part of exchange
 internal spec fn Exchange.is_sound(self, stripes: Stripes) -> Bool {
   (every place in @resting {
     if place is some(resting) { ledger.is_sound(resting, stripes) }
-  }) and is_mail_sorted(@mailboxes, stripes)
+  })
+    and is_mail_sorted(@mailboxes, stripes)
+    and ledger.are_sorted(@pins, stripes)
 }
 
 spec fn is_mail_sorted(mailboxes: [List<Batch>], stripes: Stripes) -> Bool {
@@ -16,6 +18,7 @@ spec fn is_mail_sorted(mailboxes: [List<Batch>], stripes: Stripes) -> Bool {
 internal spec fn Exchange.balance(self, target: Reference, words: [u32]) -> Int {
   @resting.sum(place => if place is some(resting) { balance(target, resting, words) } else { 0 })
     + in_mail(target, @mailboxes)
+    + in_batches(target, @pins)
     + in_spans(target, @long_arrays, words)
 }
 
@@ -71,6 +74,7 @@ internal spec fn Exchange.consists_of(self, workers: [Worker]) -> Bool {
   workers.size == @resting.size
     and @long_arrays.size == 0
     and (every mailbox in @mailboxes { mailbox.size == 0 })
+    and (every batch in @pins { batch.size == 0 })
     and every number, member in workers {
       identical(@resting[number], some(member))
         and member.number == number
