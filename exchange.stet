@@ -222,16 +222,24 @@ pub fn Exchange.check_out(edit self) -> Crew? {
       and (out.tracker is none or every place, member in out.workers { member.number == place })
   }
 
-  if @is_at_rest() {
-    @waiting += post(edit @pins, edit @mailboxes, edit @backlogs)
-    proof posts_each_once(old @pins, old @mailboxes, @mailboxes)
-  }
-
+  if @is_at_rest() { @post_pins() }
   @send_out_next()
+}
+
+fn Exchange.post_pins(edit self) {
+  proved require @is_at_rest()
+  claim is_split(old self, self, [])
+  claim @resting.all(place => place is not none) and @pins.all(batch => batch.is_empty())
+  claim if is_idle(self) { identical(self, old self) }
+
+  if @pins.all(batch => batch.is_empty()) { return }
+  @waiting += post(edit @pins, edit @mailboxes, edit @backlogs)
+  proof posts_each_once(old @pins, old @mailboxes, @mailboxes)
 }
 
 // Does the same with just what's been posted.
 fn Exchange.send_out_next(edit self) -> Crew? {
+  claim @pins == old @pins
   claim if is_idle(old self) { result is none }
   claim if result is none { may_turn_away(old self) and identical(self, old self) }
 
@@ -269,17 +277,15 @@ fn Exchange.send_out_next(edit self) -> Crew? {
   if takes_over or @is_narrow() {
     @tickets.fill(ticket)
     takeover: Takeover? = if takes_over { @pace.takeover(@waiting) } else { none }
-    return Crew { workers: @send_out_all(), tracker: @tracker.take(), takeover, collection, ticket }
+    workers = @send_out_all()
+    prove workers[ready].inbox == (old @mailboxes)[ready]
+    return Crew { workers, tracker: @tracker.take(), takeover, collection, ticket }
   }
 
   @tickets[ready] = ticket
-  Crew {
-    workers: [@send_out(ready)],
-    tracker: none,
-    collection,
-    ticket,
-    shared_work_before: @pace.shared_work,
-  }
+  workers: List<Worker> = [@send_out(ready)]
+  prove workers[0].inbox == (old @mailboxes)[ready]
+  Crew { workers, tracker: none, collection, ticket, shared_work_before: @pace.shared_work }
 }
 
 // Takes workers back after their turn, and posts their batches and the long arrays that they found.
@@ -331,6 +337,14 @@ pub fn Exchange.check_in(edit self, take returning: Crew) {
 // Returns the worker to send out next. A busy one goes first, so that it doesn't queue for a thread
 // behind those that would add to its mail. When the exchange is crowded, no other may go.
 fn Exchange.choose(self) -> Size? {
+  claim match result {
+    some(number) => number < @resting.size
+      and could_work(number, self)
+      and (not is_crowded(self) or size_of(@mailboxes[number]) >= 2 * @slice_size)
+    none => is_idle(self) or (is_crowded(self) and @resting.any(place => place is none))
+  }
+
+  proof has_a_large_one(@backlogs, busy_turns * @slice_size)
   busy = @next_ready(least_backlog: busy_turns * @slice_size)
   if busy is not none or @backlogs.sum() / crowded_turns >= @slice_size { return busy }
   @next_ready(least_backlog: 0)

@@ -150,3 +150,7 @@ internal proof fn holds_only_logs(
       == member.received.count_of(target) - ledger.in_fields(target, member.scanned, words)
   }
 }
+
+proof fn has_a_large_one(backlogs: [Int], least: Int) {
+  claim backlogs.any(backlog => backlog >= least) or backlogs.sum() <= backlogs.size * least
+}
