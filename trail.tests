@@ -1,5 +1,8 @@
-import random
+import random { Rng }
+import ./bench/shapes { Workload }
+import ./crew { Crew }
 import ./extents { Extents }
+import ./marker
 
 // Visits the objects, and returns the new trail and how many of them were foreseen.
 fn follow(take known: Trail, objects: [Address]) -> (Trail, Int) {
@@ -66,4 +69,37 @@ test "a trail that follows its objects' moves is the one that they'd have laid t
   trail.follow_moves(plan)
   expect trail == follow(Trail.new(), objects.map(object => plan.destination(object))).0
   expect trail.objects.size < 1600
+}
+
+// Collects with the turns in random order, as they are on threads, and returns the new trail.
+fn collect_at_random(edit workload: Workload, workers: Int, edit rng: Rng) -> Trail {
+  _ = marker.collect(edit workload.heap, workload.roots, workers, (take start, job) => {
+    var shared = start, out = List<Crew>()
+    while not shared.is_finished() {
+      while shared.check_out() is some(ready) { out.push(ready) }
+      shared.check_in(job.run_turn(out.swap_remove(rng.below(out.size))))
+    }
+
+    shared
+  })
+
+  workload.heap.trail
+}
+
+test "two long lists among short ones are both foreseen, however the workers' turns fall" {
+  set_time_limit(120s)
+  var workload = shapes.build_lists_of(List.filled(2, 1_550_000) + List.filled(3000, 300))
+  var rng = random.new(1)
+  workers = each(8, 16, 32)
+  known = collect_at_random(edit workload, workers, edit rng)
+  followed = collect_at_random(edit workload, workers, edit rng).objects
+  expect followed.size > 3_000_000 and follow(known, followed).1 > followed.size * 95 / 100
+  expect workload.heap.in_use().objects == 4_000_000
+}
+
+test "two lists in stretches lay next to no trail" {
+  var workload = shapes.build_lists_of([2_000_000, 2_000_000], stretch_size: 200)
+  var rng = random.new(1)
+  expect collect_at_random(edit workload, workers: each(2, 4, 8), edit rng).objects.size < 200_000
+  expect workload.heap.in_use().objects == 4_000_000
 }

@@ -61,6 +61,28 @@ pub fn build_lists(
   Workload { heap, roots: nodes.first_items(list_count) }
 }
 
+// Returns a heap like that with a list of each size. Its nodes are cut into stretches of that many
+// neighbors, which are shuffled and linked from front to back.
+pub fn build_lists_of(sizes: [Int], stretch_size: Size = 1) -> Workload {
+  require stretch_size > 0, sizes.all(size => size > 0)
+
+  var heap = Heap.new(u32(12 * (sizes.sum() + stretch_size))), rng = random.new(1)
+  var stretches = List.filled_by(sizes.sum().ceil_div(stretch_size), _ => {
+    List.filled_by(stretch_size, _ => heap.allocate(fields: 1, data_words: 1))
+  })
+
+  rng.shuffle(edit stretches)
+  nodes = stretches.flatten()
+  var roots = List<Address>(), start = 0
+  for size in sizes {
+    roots.push(nodes[start])
+    for i in start + 1..start + size { heap.set_field(nodes[i - 1], 0, nodes[i]) }
+    start += size
+  }
+
+  Workload { heap, roots }
+}
+
 // Returns a heap that's two thirds full of nodes. Every other one is garbage, and the rest are
 // shuffled and linked from back to front, so the list has no trail yet.
 pub fn build_list_among_garbage(node_count: Size) -> Workload {
