@@ -103,3 +103,34 @@ test "two lists in stretches lay next to no trail" {
   expect collect_at_random(edit workload, workers: each(2, 4, 8), edit rng).objects.size < 200_000
   expect workload.heap.in_use().objects == 4_000_000
 }
+
+// Returns the order in which one thread visits lists, if each is that many nodes further on.
+fn side_by_side(lists: [List<Address>], head_starts: [Int]) -> List<Address> {
+  var visits = List<Address>()
+  for step in 0..lists[0].size {
+    for i, list in lists {
+      if list.get(head_starts[i] + step) is some(node) { visits.push(node) }
+    }
+  }
+
+  visits
+}
+
+// No list can be foreseen where it wasn't followed last time, or where the foremost has jumped to.
+test "lists are foreseen, though they aren't in step as they were last time" (seed: u64) {
+  var rng = random.new(seed)
+  count = 2 + rng.below(3)
+  lists = scattered(count * 10_000).chunks(10_000).map(list => list.list())
+  before = side_by_side(lists, List.filled_by(count, _ => rng.below(500)))
+  after = side_by_side(lists, List.filled_by(count, _ => rng.below(500)))
+  expect follow(follow(Trail.new(), before).0, after).1 > after.size * 85 / 100
+}
+
+// A single list's trail has the start of each stretch, and lists get a turn before they're judged.
+test "any lists that are nearly in order of address lay little trail" (seed: u64) {
+  var rng = random.new(seed)
+  (count, stretch_size) = (1 + rng.below(8), 100 + rng.below(2 << rng.below(10)))
+  var workload = shapes.build_lists_of(List.filled(count, 100_000 / count), stretch_size)
+  trail = collect_at_random(edit workload, workers: 1 + rng.below(2 << rng.below(6)), edit rng)
+  expect trail.objects.size < 30_000
+}
