@@ -100,7 +100,7 @@ fn follow_lists(
 
     // Several lists that are in order of address need no trail, and laying it would halve their
     // speed.
-    needs_trail = not tracker.lists_are_in_order or waiting.size < 3
+    needs_trail = not tracker.lists_are_in_order or waiting.is_empty()
     if needs_trail and tracker.visit(object) is some(later) {
       worker.prefetch_object(words, later)
       workers[stripes.owner_of(later)].marks.prefetch(stripes.mark_bit(later))

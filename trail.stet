@@ -15,6 +15,9 @@ const short_step = 32
 // Memory is asked for this many objects before it's needed.
 const lead = 48
 
+// About this many objects stay in a core's cache, with their mark bits.
+const max_lag = 8192
+
 // One object in 64 is a landmark. Its address decides that, so it stays one as the list changes.
 const landmark_bits = 6
 
@@ -104,18 +107,22 @@ pub fn Trail.follow_moves(edit self, plan: Layout) {
 
 fn Trail.find(self, landmark: Address) -> u32? { @landmarks.get(landmark) }
 
-pub fn Tracker.new(take known: Trail) -> Tracker {
-  Tracker { position: known.objects.size, known, laid: Trail {} }
-}
+pub fn Tracker.new(take known: Trail) -> Tracker { Tracker { position: 0, known, laid: Trail {} } }
 
 // Notes that marking has come to an object, and returns one that it will probably come to soon.
 pub inline fn Tracker.visit(edit self, object: Address) -> Address? {
   if not @laid.add(object) { return none }
 
   // A landmark makes up for any objects that have joined or left the list since the last one.
-  if is_landmark(object) and @known.find(object) is some(position) { @position = position }
+  if is_landmark(object) and @known.find(object) is some(position) { @move_to(position) }
   @position += 1
   @known.objects.get(@position + lead - 1)
+}
+
+// Lists that are followed side by side may not be in step as they were last time. Keeping up with
+// the foremost asks for the others' memory too, and it stays in the cache until they get there.
+fn Tracker.move_to(edit self, position: Size) {
+  if not 0 <= @position - position <= max_lag { @position = position }
 }
 
 pub fn Tracker.finish(take self) -> Trail { take @laid }
