@@ -29,6 +29,7 @@ pub unique type Crew {
 
   // What it has done since it was checked out.
   internal work: Int = 0,
+  internal objects_scanned: Int = 0,
   internal batches_sent: Int = 0,
 }
 
@@ -55,6 +56,7 @@ internal fn Crew.run_turn(edit self, words: [u32], stripes: Stripes, turn_size: 
     @workers[0].run_turn(words, stripes, turn_size)
     proof ledger.each_is_confined(old @workers, 0, words)
     @work += @workers[0].effort.work() - before.work()
+    @objects_scanned += @workers[0].effort.objects_scanned - before.objects_scanned
     @batches_sent += @workers[0].effort.batches_sent - before.batches_sent
   }
 }

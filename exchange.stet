@@ -312,7 +312,7 @@ pub fn Exchange.check_in(edit self, take returning: Crew) {
     }
   } else {
     meanwhile = @pace.shared_work - returning.shared_work_before
-    @pace.note_turn(returning.work, returning.batches_sent, meanwhile)
+    @pace.note_turn(returning.work, returning.objects_scanned, returning.batches_sent, meanwhile)
   }
 
   for _done, member in take returning.workers {

@@ -161,7 +161,10 @@ test "after short turns, threads are held back until one can take over or there'
   // Worker 0 is out with the fan, which leads to nothing, to many nodes, or is a long array.
   var exchange = Exchange.new(four_workers, [fan] + nodes[..100], 8192)
   var first = exchange.must_check_out()
-  for _ in 0..100 { exchange.pace.note_turn(work: 0, batches: 0, meanwhile: 0) }
+  for _ in 0..100 {
+    exchange.pace.note_turn(work: 0, objects: 0, batches: 0, meanwhile: 0)
+  }
+
   expect exchange.check_out() is none and exchange.waiting > 0 and not exchange.is_finished()
 
   first.run_turn(made.words, four_workers, 8192)
@@ -177,7 +180,9 @@ test "a takeover at any moment marks what's live, and counts it for its owner" (
   var exchange = Exchange.new(stripes, sample.roots, turn_size)
   while not exchange.is_finished() {
     if rng.chance(0.3) {
-      for _ in 0..100 { exchange.pace.note_turn(work: 0, batches: 0, meanwhile: 0) }
+      for _ in 0..100 {
+        exchange.pace.note_turn(work: 0, objects: 0, batches: 0, meanwhile: 0)
+      }
     }
 
     if out.is_empty() or rng.chance(0.6) {
@@ -197,7 +202,10 @@ test "a takeover scans a long array itself, unless it has more slices than there
   var made = Heap.new(100_000)
   roots = List.filled_by(others, _ => made.allocate(1)) + [made.allocate(u32(fields))]
   var exchange = Exchange.new(four_workers, roots, 8192)
-  for _ in 0..100 { exchange.pace.note_turn(work: 0, batches: 0, meanwhile: 0) }
+  for _ in 0..100 {
+    exchange.pace.note_turn(work: 0, objects: 0, batches: 0, meanwhile: 0)
+  }
+
   var all = exchange.must_check_out()
   all.run_turn(made.words, four_workers, 8192)
   exchange.check_in(all)
@@ -210,7 +218,10 @@ test "after a takeover, sharing gets another try" {
   for i in 200..nodes.size { made.set_field(nodes[i - 200], 0, nodes[i]) }
   stripes = Stripes.new(heap_size: 300_000, bits: 6, workers: 4)
   var exchange = Exchange.new(stripes, nodes[..200], 8192)
-  for _ in 0..100 { exchange.pace.note_turn(work: 0, batches: 0, meanwhile: 0) }
+  for _ in 0..100 {
+    exchange.pace.note_turn(work: 0, objects: 0, batches: 0, meanwhile: 0)
+  }
+
   for _ in 0..2 {
     var busy = exchange.must_check_out()
     crew_sizes.push(busy.workers.size)

@@ -84,8 +84,10 @@ simd fn scan_group(
     }
   }
 
-  pass_to_owners(without_nulls(found), edit workers, edit waiting, stripes)
-  object_count + found.size
+  work = object_count + found.size
+  if found.size > worker.few_fields * group.size { found = without_nulls(found) }
+  pass_to_owners(found, edit workers, edit waiting, stripes)
+  work
 }
 
 // Counts an object as scanned, and adds its fields to `found` unless they've been copied already.

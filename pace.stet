@@ -23,10 +23,10 @@ const waiting_cost = 1024
 // No turn counts as costing more than this.
 const max_cost = 1024
 
-// A turn gains a part of the work that others did while it was out, up to a limit. The part is
-// small, since the fields of a large object take far less time than a check-out's cost supposes.
-const gain_divisor = 8
+// A turn gains as much as the others did while it was out, up to a limit. This many of their fields
+// count as one, since a large object's take far less time than the costs above suppose.
 const max_gain = 2048
+const quick_fields = 8
 
 // Sharing is given up when turns have cost this much more than they did.
 const max_shortfall = 8192
@@ -42,8 +42,8 @@ pub type Pace {
   pub readonly workers: WorkerCount,
   turn_size: Size,  // A small one lowers the limits above, so that a full turn always pays.
   shortfall: Size = 0,
-  taken_over: Int = 0,  // The work that takeovers have done, less what sharing has gained since.
-  pub readonly shared_work: Int = 0,  // The work of all the turns that single workers have had.
+  taken_over: Int = 0,  // The work that takeovers have done, less what's overlapped since.
+  pub readonly shared_work: Int = 0,  // What single workers have done, with quick fields as above.
 }
 
 // A takeover's turn ends when it has done this much work, or has more objects waiting than this. It
@@ -62,17 +62,18 @@ pub fn Pace.is_too_little(self, waiting: Int) -> Bool {
   @turns_are_short() and waiting <= @max_waiting()
 }
 
-// Notes what one worker did between being checked out and in, and what the others did meanwhile.
-pub fn Pace.note_turn(edit self, work: Int, batches: Int, meanwhile: Int) {
+// Notes what one worker did between being checked out and in, and how much `shared_work` grew
+// meanwhile.
+pub fn Pace.note_turn(edit self, work: Int, objects: Int, batches: Int, meanwhile: Int) {
   // A long turn never leads to threads being held back.
   claim if work >= 1024 and @turns_are_short() { (old self).turns_are_short() }
 
   overhead = max(check_out_cost, waiting_cost / max(@workers - 1, 1)) + batch_cost * batches
   cost = min(overhead, min(max_cost, @turn_size / 8))
-  gain = min(work - cost, (meanwhile / gain_divisor).clamp(0, max_gain))
-  @add_shortfall(-gain)
-  @taken_over = max(@taken_over - max(gain, 0), 0)
-  @shared_work += work
+  overlap = meanwhile.clamp(0, work)
+  @add_shortfall(cost - min(work, cost + min(overlap, max_gain)))
+  @taken_over = max(@taken_over - overlap, 0)
+  @shared_work += min(work, 2 * objects + work / quick_fields)
 }
 
 // Notes what one thread did with all the workers, when that wasn't a takeover. The other threads

@@ -1,6 +1,8 @@
 // Notes turns that each ran beside three more like it.
 fn Pace.note_turns(edit self, count: Int, work: Int) {
-  for _ in 0..count { @note_turn(work, batches: 1, meanwhile: 3 * work) }
+  for _ in 0..count {
+    @note_turn(work, objects: work / 2, batches: 1, meanwhile: 3 * work)
+  }
 }
 
 test "a run of short turns is too little to share, whatever came before, unless much is waiting" {
@@ -25,11 +27,18 @@ test "long turns only make up for short ones if other work goes on beside them" 
   meanwhile = each(0, 3 * 8192)
   var pace = Pace.new(workers: 4, turn_size: 8192)
   for _ in 0..100 {
-    pace.note_turn(work: 8192, batches: 3, meanwhile)
+    pace.note_turn(work: 8192, objects: 1, batches: 3, meanwhile)
     pace.note_turns(3, work: 0)
   }
 
   expect pace.turns_are_short() == (meanwhile == 0)
+}
+
+test "another worker's small objects count in full, and a large one's fields for much less" {
+  (objects, counted) = each((4096, 8192), (0, 1024))
+  var pace = Pace.new(workers: 4, turn_size: 8192)
+  pace.note_turn(work: 8192, objects, batches: 0, meanwhile: 0)
+  expect pace.shared_work == counted
 }
 
 test "taking all the workers for next to nothing counts as short, and more so with many" {
@@ -50,7 +59,7 @@ test "full turns are worth sharing, however small the caller makes them" (
 ) {
   var pace = Pace.new(workers, turn_size)
   for _ in 0..100 {
-    pace.note_turn(work: turn_size, batches: workers, meanwhile: 0)
+    pace.note_turn(work: turn_size, objects: 0, batches: workers, meanwhile: 0)
   }
 
   expect not pace.is_too_little(0)

@@ -21,7 +21,7 @@ internal const group_size = 1024
 const min_group_size = 8
 
 // This many fields are copied with one instruction.
-const few_fields = 4
+internal const few_fields = 4
 
 // A loop asks for memory this many items before it needs it.
 const prefetch_distance = 24
