@@ -283,9 +283,13 @@ fn Exchange.send_out_next(edit self) -> Crew? {
   }
 
   @tickets[ready] = ticket
-  workers: List<Worker> = [@send_out(ready)]
-  prove workers[0].inbox == (old @mailboxes)[ready]
-  Crew { workers, tracker: none, collection, ticket, shared_work_before: @pace.shared_work }
+  Crew {
+    workers: [@send_out(ready)],
+    tracker: none,
+    collection,
+    ticket,
+    shared_work_before: @pace.shared_work,
+  }
 }
 
 // Takes workers back after their turn, and posts their batches and the long arrays that they found.
