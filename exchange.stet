@@ -446,6 +446,19 @@ fn Exchange.take_back(edit self, take returning: Worker) {
   @long_arrays.append(returning.long_arrays.take())
   number = returning.number
   @backlogs[number] = @mailboxes[number].sum(batch => batch.size)
+
+  // The proof is steadier for saying where the worker's batches and arrays have gone.
+  prove every words: List<u32> {
+    every target: Reference {
+      balance(target, returning, words)
+          + in_mail(target, @mailboxes)
+          + in_spans(target, @long_arrays, words)
+        == balance(target, old returning, words)
+          + in_mail(target, old @mailboxes)
+          + in_spans(target, old @long_arrays, words)
+    }
+  }
+
   @resting[number] = returning
 }
 
