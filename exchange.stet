@@ -22,7 +22,8 @@ import ./trail { Tracker, Trail }
 import ./worker { Worker }
 
 // A worker with this many turns' worth of mail is busy, and takes no slice. It then scans a turn's
-// worth of objects and perhaps one more, so it sends fewer references than it took.
+// worth of objects and perhaps one more, so it sends fewer references than it took, unless turns
+// are too small for a whole group of objects.
 const busy_turns = 2
 
 // The exchange is crowded when the backlogs come to this many turns' worth. That's more than

@@ -8,7 +8,7 @@
 //
 // Long turns don't settle it either. In a list of large nodes each one is a long turn, but only one
 // can go on at a time, and it leaves a short turn for every worker that it sent a reference to. So
-// a long turn only makes up for short ones if other work went on beside it.
+// a long turn does little to make up for short ones unless other work went on beside it.
 //
 // Work is counted in objects and fields, and the costs were measured with bench/lists.stet.
 import ./stripes { WorkerCount }
@@ -28,6 +28,10 @@ const max_cost = 1024
 const max_gain = 2048
 const quick_fields = 8
 
+// It also gains a little of its own work, since a worker follows a list in order of address faster
+// than a takeover does. That covers the short turn at the end of a stripe.
+const lone_divisor = 32
+
 // Sharing is given up when turns have cost this much more than they did.
 const max_shortfall = 8192
 
@@ -42,7 +46,7 @@ pub type Pace {
   pub readonly workers: WorkerCount,
   turn_size: Size,  // A small one lowers the limits above, so that a full turn always pays.
   shortfall: Size = 0,
-  taken_over: Int = 0,  // The work that takeovers have done, less what's overlapped since.
+  taken_over: Int = 0,  // The work that takeovers have done, less what's been shared since.
   pub readonly shared_work: Int = 0,  // What single workers have done, with quick fields as above.
 }
 
@@ -70,10 +74,11 @@ pub fn Pace.note_turn(edit self, work: Int, objects: Int, batches: Int, meanwhil
 
   overhead = max(check_out_cost, waiting_cost / max(@workers - 1, 1)) + batch_cost * batches
   cost = min(overhead, min(max_cost, @turn_size / 8))
-  overlap = meanwhile.clamp(0, work)
-  @add_shortfall(cost - min(work, cost + min(overlap, max_gain)))
-  @taken_over = max(@taken_over - overlap, 0)
-  @shared_work += min(work, 2 * objects + work / quick_fields)
+  counted = min(work, 2 * objects + work / quick_fields)
+  gain = (meanwhile + counted / lone_divisor).clamp(0, max_gain)
+  @add_shortfall(max(cost - work, -gain))
+  @taken_over = max(@taken_over - counted, 0)
+  @shared_work += counted
 }
 
 // Notes what one thread did with all the workers, when that wasn't a takeover. The other threads

@@ -34,6 +34,19 @@ test "long turns only make up for short ones if other work goes on beside them" 
   expect pace.turns_are_short() == (meanwhile == 0)
 }
 
+test "a list in order of address stays with its workers, though each stripe ends in a short turn" {
+  var pace = Pace.new(workers: each(4, 16), turn_size: 8192)
+  for _ in 0..1000 {
+    for _ in 0..3 {
+      pace.note_turn(work: 8192, objects: 4096, batches: 0, meanwhile: 0)
+    }
+
+    pace.note_turn(work: 2, objects: 1, batches: 1, meanwhile: 0)
+  }
+
+  expect not pace.turns_are_short()
+}
+
 test "another worker's small objects count in full, and a large one's fields for much less" {
   (objects, counted) = each((4096, 8192), (0, 1024))
   var pace = Pace.new(workers: 4, turn_size: 8192)
