@@ -31,6 +31,10 @@ None.
 - For any number of lists, whatever the size of their nodes, a pause with up to 16 workers takes at
   most about twice as long as with one, and with up to 256 at most about five times. That mustn't
   cost one worker any speed, or any heap its gain from more workers.
+- A few lists of small nodes that lie in stretches of neighbors may take about three times as long
+  with up to 16 workers.
+- Those bounds don't cover graphs. And several queues in use, or a list with a moving cursor, may be
+  slower than lists at rest.
 - However many references crowd onto a few objects, more workers add at most about a tenth to the
   peak memory of a heap of 200 million words. Threads are held back for that, which mustn't make the
   pause longer.

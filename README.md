@@ -132,8 +132,8 @@ It prints `grew to 2000 words`, `grew to 4000 words`, and then `kept 250 objects
 - **Stripes** (stripes.stet). The heap is cut into stripes, which are dealt out to the workers. Each worker has the only copy of its stripes' mark bits, so marking needs no atomics.
 - **Turns** (worker.stet). In a turn, a worker marks the references that it was sent, scans a few thousand objects and fields, and fills a batch for each owner of what it finds. It works on a group of objects at a time, so that their cache misses overlap.
 - **The exchange** (exchange.stet). Between turns, and under the scheduler's lock, it posts its batches and takes its mail. A long array is left there too, and workers with little to do take slices of it. If references crowd onto a few objects, they are sent faster than their owner can mark them. So a worker with two turns' worth of mail goes out first, and takes no slice. Once there are 768 turns' worth in all, no other worker goes out. Marking ends when every worker is back with nothing to do.
-- **Lists** (crew.stet, trail.stet). A scattered list changes owner at nearly every step, so when no more than 64 objects are waiting and no worker is out, one thread takes all the workers and follows it. The heap keeps a trail of the lists that it has followed or seen growing, and the thread prefetches along that. Pins wait until all that the roots lead to is marked, so they don't change that part of the trail.
-- **Takeovers** (pace.stet, groups.stet). With a few hundred scattered lists, a turn only takes a step or two in each, and checking out costs more than that. So the exchange notes what turns get done. After a run of short ones, with little waiting, it turns threads away until every worker is back. One thread then takes them all, and scans a group of objects at a time. Now and then, sharing gets another try. A list of large nodes gives one long turn at a time, and then a short one for each worker that it refers to. So a long turn only makes up for short ones if other work went on beside it, and a takeover scans a long array itself unless that has more slices than there are workers, or more than 64.
+- **Lists** (crew.stet, trail.stet). A scattered list changes owner at nearly every step, so when no more than 64 objects are waiting and no worker is out, one thread takes all the workers and follows it. The heap keeps a trail of the lists that it has followed or seen growing, and the thread prefetches along that. If several lists are out of step with the last collection, it keeps up with the foremost. Pins wait until all that the roots lead to is marked, so they don't change that part of the trail.
+- **Takeovers** (pace.stet, groups.stet). With a few hundred scattered lists, a turn only takes a step or two in each, and checking out costs more than that. So the exchange notes what turns get done. After a run of short ones, with little waiting, it turns threads away until every worker is back. One thread then takes them all, and scans a group of objects at a time. Now and then, sharing gets another try. A list of large nodes gives one long turn at a time, and then a short one for each worker that it refers to. So a long turn does little to make up for short ones unless other work went on beside it, and a takeover scans a long array itself unless that has more slices than there are workers, or more than 64.
 - **Leaves** (references.stet). A stored reference has a flag if its target is known to have no fields. Marking counts such an object as scanned without fetching it. A heap of more than 2^31 words has no bit to spare, and goes without, so one that grows past that size has the flags taken off its fields (unflagging.stet).
 - **The sweep** (sweep.stet, gaps.stet). The heap keeps a bitmap of the objects' extents, so the sweep works on 64 words at a time and hardly reads the heap. It clears the extents of unmarked objects, and then lists the gaps in order of address. It uses every core, whatever the number of workers.
 - **Compacting** (layout.stet, redirecting.stet, sliding.stet) follows a plain collection. For each 64 words it notes how far the first will slide, so counting a few bits of the extents gives any new address. That table is also the lookup. Every core redirects fields, and then one thread slides the words down. The trail moves with its objects.
@@ -175,6 +175,27 @@ Scattered lists only gain from more workers if there are thousands of them. With
 
     stet build bench/lists.stet -o tmp/lists && tmp/lists
 
+Whatever the size of its nodes, a list at rest takes at most about twice as long with up to 16 workers as with one, and five times with up to 256. There's one exception. **A few lists of small nodes that lie in stretches of neighbors can take up to about three times as long with 2 to 16 workers,** since one worker by itself follows those so quickly. Each log below has 5,000 chunks, and the other heaps have 4 million nodes.
+
+| Heap | 1 worker | 4 workers | 16 workers | 256 workers |
+|-|-:|-:|-:|-:|
+| A log with 10,000 fields in each chunk, and 1,000 shared items | 65 ms | 85 ms | 85 ms | 75 ms |
+| The same with 8,192 fields | 55 ms | 75 ms | 80 ms | 65 ms |
+| With 8,193 fields and no items | 35 ms | 35 ms | 50 ms | 35 ms |
+| Two long scattered lists among 3,000 short ones | 110 ms | 115 ms | 130 ms | 150 ms |
+| Two lists in shuffled stretches of 200 neighbors | 37 ms | 70 ms | 75 ms | 70 ms |
+| Two scattered queues at rest | 120 ms | 115 ms | 115 ms | 125 ms |
+| The same, as 100 nodes leave one between collections | 120 ms | 125 ms | 120 ms | 130 ms |
+| The same, as 10,000 leave | 270 ms | 250 ms | 240 ms | 245 ms |
+| One list, with a second root that moves on by 1,000 nodes each time | 120 ms | 120 ms | 130 ms | 130 ms |
+| The same, by 10,000 | 200 ms | 205 ms | 215 ms | 235 ms |
+
+    stet build bench/kinds.stet -o tmp/kinds && tmp/kinds
+
+So several queues in use, or a list with a moving cursor, can be slower than lists at rest, with any number of workers. That's once they've shifted by more than a few thousand nodes since the last collection.
+
+The bounds only cover lists, and not graphs. Take 4 million shuffled nodes, each of which refers to the one before it and to three of the 1,000 before it. One worker takes 115 ms, four take 55 ms, and 16 take 260 ms.
+
 With `--compact`, bench/runtime.stet compacts at every pause. Side by side, that took about 510 ms where a plain pause took 140 ms, and the program peaks at 935 MB. These are the times for one collection with four workers, and for a plain one straight after it:
 
 | Heap | Plain | Compacting | Next, after plain | Next, after compacting |
@@ -189,11 +210,13 @@ With `--compact`, bench/runtime.stet compacts at every pause. Side by side, that
 
     stet build bench/compacting.stet -o tmp/compacting && tmp/compacting
 
+The last row is about the same with 1 to 1,000 of its nodes pinned.
+
 Growing the runtime's heap by half took 75 ms, and more than doubling it took 230 ms. Neither held more words at once than the grown heap has. Taking a full heap of 2^31 words to the limit took 3 to 5 s.
 
 Beside its words, a heap keeps one bit for each word, 8 to 16 bytes for each free run, and about 5 for each node on its trail. A collection adds half a bit for each word, the batches, the objects that are waiting to be scanned, and a new trail. Compacting adds the lookup, which has two and a half bits for each word until you drop it, or one if a need kept everything in place. While it slides, it takes one more.
 
-Beyond the roots and the pins, the batches hold at most 1,280 turns' worth of references, however many crowd onto a few objects. With the default tuning that's 42 MB, and their lists can have as much again to spare. A program with 199 million references to one object peaks at 820 MB with one worker, and at 850 to 885 MB with 4 to 256. A scheduler that gives a worker several turns before it checks it in adds what those send.
+Beyond the roots and the pins, the batches hold at most 1,280 times `turn_size` references, however many crowd onto a few objects, so long as that's 4,096 or more. With the default tuning it's 42 MB, and their lists can have as much again to spare. A program with 199 million references to one object peaks at 820 MB with one worker, and at 850 to 885 MB with 4 to 256. A scheduler that gives a worker several turns before it checks it in adds what those send.
 
 ## What's proved
 Every claim is about calls that return. None says that a collection ends, or that it doesn't panic. The claims about scanning go by logs that the marking code keeps for the proofs (ledger.stet), so they can't see a scan that isn't logged.
@@ -226,9 +249,11 @@ The rest suppose that the heap is well formed:
 - The heap is still well formed, so the claims about collecting and compacting hold for it too.
 
 **Of its parts:**
-- The exchange counts marking as finished exactly when every worker is back, no batch is waiting or partly filled, and no marked object or part of an array is left to scan.
-- It turns a thread away only when no resting worker has anything to do, or when there's too little to share. That means that another worker is out, that the exchange holds at most 512 references and objects for each worker, and that it judges recent turns to have been short. How it judges that is only tested.
-- It turns no thread away while part of a long array is waiting and a worker is resting. If it turns one away while nobody is out, marking has finished.
+- The exchange counts marking as finished exactly when every worker is back, no batch is waiting or partly filled, no pin is still to come, and no marked object or part of an array is left to scan.
+- It turns a thread away only when no resting worker has anything to do, or when another worker is out and there's too little to share or too much mail. If it turns one away while nobody is out, marking has finished.
+- Too little means that no part of a long array is waiting, that the exchange holds at most 512 references and objects for each worker, and that it judges recent turns to have been short. How it judges that is only tested.
+- Too much means that its count of the mail comes to 768 turns' worth. Then nobody goes out without taking two turns' worth. The count is exact for a resting worker. What it adds for those that are out, and so the bound on the batches, is only tested.
+- The pins aren't posted until every worker is back with nothing to do.
 - A worker that goes out takes all of its own mail and nobody else's. Neither going out nor coming back changes its marks or the objects that it has yet to scan.
 - When any crew of workers comes back, each of their batches goes in the mailbox that it was filled for, once, and each of their long arrays is posted once. The other workers' places are left as they were.
 - Cutting a slice from a long array neither skips a field nor hands one out twice.
@@ -255,8 +280,9 @@ It also panics if the number of objects that a worker scanned isn't the number t
 - That a bad root or pin fails the call, which one the failure names, and that a failed `collect` frees nothing.
 - The counts in a `Report`, a `Compaction` and `in_use()`, and that `objects()` lists the objects that `has` knows of.
 - That marking comes to an end, and that different collections get different hashes.
-- That lists don't take a check-out for every few nodes, and that those which give long turns stay shared. The tests count check-outs, and the times above are only measured.
-- That a scattered list has a trail to follow in each collection after its first, and in the first too if it was linked from front to back. It keeps its trail when it's compacted.
+- That lists don't take a check-out for every few nodes, or one for every worker at each large node, and that those which give long turns stay shared. The tests count check-outs, and the times above are only measured.
+- That a scattered list has a trail to follow in each collection after its first, and in the first too if it was linked from front to back. It keeps its trail when it's compacted, wherever the pins are, and several lists keep theirs when they're a little out of step.
+- That the program for growing frees a quarter of the heap at each collection, and only grows when it has to.
 - That refusing requests doesn't make a fragmented heap slow to fill.
 
-The tests compare the collector and the allocator with plain ones on generated heaps, with the workers' turns overlapped at random. One collects at the top of heaps of 2^31 words and more. test/threads.stet checks the collector on real threads, with up to 20 million objects, and test/lists.stet does so with 1 to 100,000 lists. Compacting is compared with a plain compactor on generated heaps, and test/compacting.stet checks it on real threads, with up to 10 million objects. Growing is tested on generated heaps between collections of both kinds, and test/growing.stet doubles a heap for 5 million objects and takes others past 2^31 words. slow/largest.stet grows and compacts the largest heaps, and has to be run by hand.
+The tests compare the collector and the allocator with plain ones on generated heaps, with the workers' turns overlapped at random. One collects at the top of heaps of 2^31 words and more. test/threads.stet checks the collector on real threads, with up to 20 million objects, test/lists.stet does so with 1 to 100,000 lists and with large nodes, and test/crowding.stet with 199 million references to a few objects. Compacting is compared with a plain compactor on generated heaps, and test/compacting.stet checks it on real threads, with up to 10 million objects. Growing is tested on generated heaps between collections of both kinds, and test/growing.stet doubles a heap for 5 million objects and takes others past 2^31 words. slow/largest.stet grows and compacts the largest heaps, and has to be run by hand.

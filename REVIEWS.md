@@ -1,4 +1,6 @@
 # Reviews
+The ticket "Five faults in the time and memory that collecting takes" dealt with the bugs and the
+questions in both of these. README.md has today's times and limits.
 
 ## 2027-01-07, after "Let a heap grow"
 One bug, in the length of a pause. I saw no wrong answer, lost data or unexpected panic.

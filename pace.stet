@@ -10,7 +10,8 @@
 // can go on at a time, and it leaves a short turn for every worker that it sent a reference to. So
 // a long turn does little to make up for short ones unless other work went on beside it.
 //
-// Work is counted in objects and fields, and the costs were measured with bench/lists.stet.
+// Work is counted in objects and fields, and the costs were measured with bench/lists.stet and
+// bench/kinds.stet.
 import ./stripes { WorkerCount }
 
 // What it costs to check a worker out and in, and to send a batch.
