@@ -28,16 +28,13 @@ None.
 - A thread may sit idle when there's too little work to be worth sharing, though SPEC.md says that
   none does. One thread then takes all the workers, and a reference goes straight to its owner and
   not in a batch.
-- For any number of lists, whatever the size of their nodes, a pause with up to 16 workers takes at
-  most about twice as long as with one, and with up to 256 at most about five times. That mustn't
-  cost one worker any speed, or any heap its gain from more workers.
-- A few lists of small nodes that lie in stretches of neighbors may take about three times as long
-  with up to 16 workers.
-- Those bounds don't cover graphs. And several queues in use, or a list with a moving cursor, may be
-  slower than lists at rest.
+- For any number of lists at rest, whatever the size of their nodes, a pause with up to 16 workers
+  takes at most about twice as long as with one, and with up to 256 at most about five times. Two
+  kinds may take about three times as long with up to 16: a few lists of small nodes that lie in
+  stretches of neighbors, and one list of small nodes in order of address whose nodes refer to
+  shared objects. Graphs, queues in use and lists with a moving cursor have no such limit.
 - However many references crowd onto a few objects, more workers add at most about a tenth to the
-  peak memory of a heap of 200 million words. Threads are held back for that, which mustn't make the
-  pause longer.
+  peak memory of a heap of 200 million words. Threads are held back for that.
 - A worker owns stripes and their mark bits, and runs on one thread at a time, in turns, but needn't
   keep to one thread. So a caller can ask for more workers than the machine has cores.
 - The package needs no grant, so the caller lends it the scheduler, which supplies the marking
@@ -50,14 +47,12 @@ None.
   and each list is in order of address. Allocating doesn't keep that order.
 - A run of one word stays in the free lists, though no object fits in it.
 - `allocate` fails only if no run is long enough. It never collects, moves anything or grows the heap.
-- Growing adds free words at the end, and collects nothing. They join a run that reaches the old
-  end, or else make their own, and that run goes last in the list for its size. The other runs keep
-  their order. Growing by zero changes nothing.
-- Growing to 2^32 words or more fails with the size that the heap would have had, and changes
-  nothing. The number of words is a `Size`, so a negative one is a caller's mistake, and panics.
-- README.md's program for growing counts the object's room as part of the quarter that it frees. If
-  the heap can't grow, it compacts as far as it can, and fails with `TooLarge` if that's too little.
-- Growing may take time in proportion to the heap's size, and mustn't slow anything else.
+- Growing collects nothing, and may take time in proportion to the heap's size. The new words join a
+  run that reaches the old end, or else make their own. That run goes last in the list for its size,
+  and the others keep their order. Growing by zero changes nothing. Nor does growing to 2^32 words
+  or more, which fails with that size, and a negative number of words panics. README.md's program
+  counts the object's room as part of the quarter that it frees. If the heap can't grow, it compacts
+  as far as it can, and fails with `TooLarge` if that's too little.
 - A root or pin that isn't an object's address fails the collection, which then changes nothing, not
   even the caller's roots. The failure names the first bad root, or else the first bad pin. Roots
   and pins may repeat, and with none everything is freed.
