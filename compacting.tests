@@ -1,6 +1,6 @@
 // A compacting collection, as its caller sees it.
 import random
-import ./marker { Address, Compaction, Heap, Population, collect, compact }
+import ./marker { Address, Compaction, Heap, Population, Tuning, collect, compact }
 import ./plain { Contents }
 import ./samples { on_threads, runs }
 
@@ -99,6 +99,55 @@ test "a pin limits the need that can be met" {
   } else {
     expect roots == usual_roots and done.moved == Population {} and heap.objects() == [3, 13, 19]
   }
+}
+
+// Its objects are A at 0, B at 3, C at 6, D at 10 and E at 14. D leads to B, and B to E.
+fn heap_with_chain() -> Heap {
+  var heap = Heap.new(30)
+  for (fields, data_words) in [(0, 1), (1, 0), (0, 2), (1, 1), (0, 0)] {
+    _ = heap.allocate(u32(fields), u32(data_words))
+  }
+
+  heap.set_field(10, 0, 3)
+  heap.set_data_word(10, 0, 7)
+  heap.set_field(3, 0, 14)
+  heap
+}
+
+test "what only a pin keeps alive survives, and moves" {
+  var heap = heap_with_chain(), roots = List<Address>()
+  done = compact(edit heap, edit roots, each(1, 4, 256), on_threads, pins: [10])
+  expect done.report.survivors == Population { objects: 3, words: 9 }
+  expect done.moved == Population { objects: 1, words: 3 }
+  expect heap.objects() == [0, 10, 14] and heap.field(10, 0) == 0 and heap.field(0, 0) == 14
+  expect runs(heap) == [(7, 3), (14, 16)]
+}
+
+test "what only a pin keeps alive is no room for a need" {
+  var heap = heap_with_chain(), roots = List<Address>()
+  done = compact(edit heap, edit roots, each(1, 4, 256), on_threads, pins: [10], need: 15)
+  expect done.moved == Population {} and heap.objects() == [3, 10, 14]
+  expect runs(heap) == [(3, 0), (4, 6), (14, 16)]
+  expect done.lookup.new_address(3) == 3 and done.lookup.new_address(0) is none
+}
+
+test "an old address means whatever starts there now" {
+  var heap = heap_with_chain(), roots = [Address(10)]
+  done = compact(edit heap, edit roots, each(1, 4, 256), on_threads, need: 15)
+  expect heap.objects() == [0, 3, 7] and roots == [3] and runs(heap) == [(21, 9)]
+  expect heap.data_word(3, 0) == 7 and done.lookup.new_address(3) == 0
+  expect not heap.has(10)
+}
+
+test "the efforts go by where objects lay before they moved" {
+  var heap = Heap.new(200)
+  _ = heap.allocate(0, 128)
+  var roots = [heap.allocate(0, 68)]
+  done = compact(edit heap, edit roots, workers: 6, on_threads, Tuning { stripe_bits: 6 })
+  expect roots == [0]
+  expect done.report.efforts.map(effort => effort.words_swept) == [64, 64, 64, 8, 0, 0]
+  expect done.report.efforts.map(effort => effort.objects_scanned) == [0, 0, 1, 0, 0, 0]
+  expect done.report.efforts.map(effort => effort.words_kept) == [0, 0, 70, 0, 0, 0]
 }
 
 test "objects move for just the needs that a plain collection misses and compacting meets" (

@@ -57,6 +57,18 @@ test "the largest stripes and turns work too" {
   expect report.efforts.size == 256 and report.survivors.objects == 0
 }
 
+test "an object is only cut into slices if it has more fields than a turn" {
+  (turn_size, slices) = each((1, 20_000), (19_999, 2), (20_000, 0), (Size.largest(), 0))
+  var heap = Heap.new(60_002)
+  root = heap.allocate(20_000)
+  for index in 0..20_000 { heap.set_field(root, index, heap.allocate(0)) }
+
+  report = collect(edit heap, [root], workers: each(1, 4, 256), on_threads, Tuning { turn_size })
+  expect report.survivors.objects == 20_001
+  expect report.efforts.sum(effort => effort.fields_scanned) == 20_000
+  expect report.efforts.sum(effort => effort.array_slices) == slices
+}
+
 // Memory takes no room until it's written to, so this only uses the top of a huge heap. The first
 // size is the largest whose references can be flagged.
 test "objects are marked and swept on both sides of address 2^31, and up to the last one" {

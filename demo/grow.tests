@@ -49,6 +49,25 @@ test "a heap that's half free in tiny runs is collected once, and doesn't grow" 
   expect heap.size() == 10_240_000
 }
 
+test "a full heap only grows if less than a quarter of it is garbage" {
+  (root_count, size) = each((75, 1000), (76, 2000))
+  var heap = Heap.new(1000)
+  var roots = List.filled_by(100, _ => heap.allocate(fields: 0, data_words: 8))
+  roots.truncate(root_count)
+  expect allocate_and_watch(edit heap, edit roots, data_words: 8).0 == 10 * root_count
+  expect heap.size() == size
+}
+
+test "a heap grows by the object's size, if that's more than its own" {
+  var empty = Heap.new(0), no_roots = List<Address>()
+  expect allocate_and_watch(edit empty, edit no_roots, data_words: 8).0 == 0
+  expect empty.size() == 10
+
+  var heap = Heap.new(1000), roots: List<Address> = [heap.allocate(fields: 0, data_words: 8)]
+  expect allocate_and_watch(edit heap, edit roots, data_words: 4998).0 == 10
+  expect heap.size() == 6000
+}
+
 // The program keeps any share of its objects, which come in any mix of sizes.
 test "each collection makes room for a quarter of the heap, and only grows it if need be" (
   seed: u64,
