@@ -13,11 +13,13 @@ import ./crew { Crew }
 import ./fingerprint { Fingerprint }
 import ./free_lists { Address }
 import ./heap { Span }
-import ./ledger { balance, in_batches, in_span, in_spans, total_balance }
+import ./ledger { balance, in_batches, in_spans, total_balance }
 import ./pace { Pace, Takeover }
 import ./references { Reference, null }
 import ./routing { Batch }
+import ./slicing { cut_slice, is_cut_from }
 import ./stripes { Stripes }
+import ./tickets { Tickets }
 import ./trail { Tracker, Trail }
 import ./worker { Worker }
 
@@ -40,16 +42,12 @@ pub unique type Exchange {
   // The references in each worker's mailbox. While it's out, this also counts those that it took
   // with it, and a turn's worth for what it will send.
   backlogs: List<Int>,
-  slice_size: Size where it > 0,
+  turn_size: Size where it > 0,
   next_to_ask: Size = 0,
   pace: Pace,
   tracker: Tracker?,  // It goes out when all the workers do.
   internal readonly collection: Fingerprint,
-
-  // Two collections of the same heap differ once their turns fall differently. So each crew gets a
-  // ticket that covers the comings and goings so far, and a copy is kept for each of its workers.
-  history: Fingerprint,
-  tickets: List<Fingerprint>,
+  tickets: Tickets,
 }
   claim @resting.size == @mailboxes.size and @resting.size > 0 and @pins.size == @resting.size
   claim @next_to_ask <= @resting.size and @pace.workers == @resting.size
@@ -92,7 +90,7 @@ spec fn has_little_to_share(exchange: Exchange) -> Bool {
 }
 
 spec fn is_crowded(exchange: Exchange) -> Bool {
-  exchange.backlogs.sum() >= 768 * exchange.slice_size
+  exchange.backlogs.sum() >= 768 * exchange.turn_size
 }
 
 spec fn is_idle(exchange: Exchange) -> Bool {
@@ -159,12 +157,12 @@ spec fn mail_for(owner: Int, sender: Worker) -> List<Batch> {
 internal fn Exchange.new(
   stripes: Stripes,
   roots: [Address],
-  slice_size: Size,
+  turn_size: Size,
   take known: Trail = Trail.new(),
   collection: Fingerprint = Fingerprint.new(),
   pins: [Address] = [],
 ) -> Exchange {
-  require slice_size > 0
+  require turn_size > 0
   claim result.holds_only_roots(roots + pins, stripes)
 
   var batches = List<Batch>.filled(stripes.workers, [])
@@ -181,12 +179,11 @@ internal fn Exchange.new(
     pins: pin_batches,
     waiting: 0,
     backlogs: List.filled(stripes.workers, 0),
-    slice_size,
-    pace: Pace.new(stripes.workers, slice_size),
+    turn_size,
+    pace: Pace.new(stripes.workers, turn_size),
     tracker: Tracker.new(known),
     collection,
-    history: collection,
-    tickets: List.filled(stripes.workers, collection),
+    tickets: Tickets.new(collection, stripes.workers),
   }
 
   spec (routed, unposted) = (batches, exchange.mailboxes)
@@ -246,7 +243,7 @@ fn Exchange.send_out_next(edit self) -> Crew? {
 
   // While there's too much mail, nobody goes out without taking plenty of it.
   claim if result is some(out) and is_crowded(old self) {
-    out.workers.any(member => size_of(member.inbox) >= 2 * @slice_size)
+    out.workers.any(member => size_of(member.inbox) >= 2 * @turn_size)
   }
 
   // Each worker that goes out takes all of its own mail, and the others are left as they were.
@@ -273,17 +270,16 @@ fn Exchange.send_out_next(edit self) -> Crew? {
   if takes_over and @resting.any(place => place is none) { return none }
 
   @next_to_ask = ready + 1
-  @history.note(u32(ready), 0)
-  (collection, ticket) = (@collection, @history)
+  collection = @collection
   if takes_over or @is_narrow() {
-    @tickets.fill(ticket)
+    ticket = @tickets.issue_to_all(ready)
     takeover: Takeover? = if takes_over { @pace.takeover(@waiting) } else { none }
     workers = @send_out_all()
     prove workers[ready].inbox == (old @mailboxes)[ready]
     return Crew { workers, tracker: @tracker.take(), takeover, collection, ticket }
   }
 
-  @tickets[ready] = ticket
+  ticket = @tickets.issue(ready)
   Crew {
     workers: [@send_out(ready)],
     tracker: none,
@@ -306,7 +302,9 @@ pub fn Exchange.check_in(edit self, take returning: Crew) {
   claim is_split(self, old self, members)
 
   // Only a crew with the ticket that it was given here gets in.
-  claim every member in members { (old @tickets)[member.number] == (old returning).ticket }
+  claim every member in members {
+    (old @tickets).issued[member.number] == (old returning).ticket
+  }
 
   if returning.tracker.take() is some(tracker) {
     @tracker = tracker
@@ -326,7 +324,7 @@ pub fn Exchange.check_in(edit self, take returning: Crew) {
     invariant is_split(self, old self, members[.._done])
 
     // Two collections that are in step give out the same tickets, so the worker's twin may be back.
-    if @tickets.get(member.number) != returning.ticket or @resting[member.number] is not none {
+    if not @tickets.admits(member.number, returning.ticket) or @resting[member.number] is not none {
       panic("a worker was checked in to another collection")
     }
 
@@ -334,7 +332,7 @@ pub fn Exchange.check_in(edit self, take returning: Crew) {
       panic("a worker was checked in without having had a turn")
     }
 
-    @history.note(u32(member.number), u32.wrap(member.effort.turns + 1))
+    @tickets.note_return(member.number, member.effort.turns)
     @take_back(member)
   }
 }
@@ -345,13 +343,13 @@ fn Exchange.choose(self) -> Size? {
   claim match result {
     some(number) => number < @resting.size
       and could_work(number, self)
-      and (not is_crowded(self) or size_of(@mailboxes[number]) >= 2 * @slice_size)
+      and (not is_crowded(self) or size_of(@mailboxes[number]) >= 2 * @turn_size)
     none => is_idle(self) or (is_crowded(self) and @resting.any(place => place is none))
   }
 
-  proof has_a_large_one(@backlogs, busy_turns * @slice_size)
-  busy = @next_ready(least_backlog: busy_turns * @slice_size)
-  if busy is not none or @backlogs.sum() / crowded_turns >= @slice_size { return busy }
+  proof has_a_large_one(@backlogs, busy_turns * @turn_size)
+  busy = @next_ready(least_backlog: busy_turns * @turn_size)
+  if busy is not none or @backlogs.sum() / crowded_turns >= @turn_size { return busy }
   @next_ready(least_backlog: 0)
 }
 
@@ -373,7 +371,7 @@ fn Exchange.is_narrow(self) -> Bool {
   // Lists that are in order of address seldom change owner, so they can go on side by side.
   is_mid_list = @resting.any(place => place is some(resting) and not resting.unscanned.is_empty())
   if is_mid_list and @tracker?.lists_are_in_order == true { return false }
-  @waiting <= crew.narrow_limit(@slice_size)
+  @waiting <= crew.narrow_limit(@turn_size)
 }
 
 fn Exchange.send_out_all(edit self) -> List<Worker> {
@@ -414,11 +412,11 @@ fn Exchange.send_out(edit self, number: Size) -> Worker {
   @waiting -= ready.unscanned.size + ready.inbox.sum(batch => batch.size)
 
   // The workers that have least to do take most of an array.
-  has_time = ready.unscanned.size < @slice_size and @backlogs[number] < busy_turns * @slice_size
-  if has_time { ready.slice = cut_slice(edit @long_arrays, @slice_size) }
+  has_time = ready.unscanned.size < @turn_size and @backlogs[number] < busy_turns * @turn_size
+  if has_time { ready.slice = cut_slice(edit @long_arrays, @turn_size) }
 
   // However long a turn is, it can't send more references than a heap has words.
-  @backlogs[number] += min(@slice_size, 1 << 32)
+  @backlogs[number] += min(@turn_size, 1 << 32)
   ready
 }
 
@@ -543,28 +541,3 @@ spec fn is_posted(batches: [Batch], before: [List<Batch>], after: [List<Batch>])
     after[owner] == if batch.size == 0 { before[owner] } else { before[owner] + [batch] }
   }
 }
-
-// Removes up to `slice_size` fields from the front of the last array.
-fn cut_slice(edit arrays: List<Span>, slice_size: Size) -> Span? {
-  claim (result is none) == ((old arrays).size == 0)
-  claim is_cut_from(old arrays, result, arrays)
-  claim keeps_references(old arrays, result, arrays)
-
-  array = try arrays.pop()
-  if array.size() <= slice_size { return array }
-  cut = array.start + slice_size
-  arrays.push(Span { start: cut, end: array.end })
-  Span { start: array.start, end: cut }
-}
-
-// Whether each field is in just as many places as before, so that none is skipped or handed out
-// twice.
-spec fn is_cut_from(before: [Span], slice: Span?, after: [Span]) -> Bool {
-  every field: Int {
-    before.count(array => has_field(array, field))
-      == after.count(array => has_field(array, field))
-        + Int(slice is some(cut) and has_field(cut, field))
-  }
-}
-
-spec fn has_field(span: Span, field: Int) -> Bool { span.start <= field < span.end }

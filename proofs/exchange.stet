@@ -83,16 +83,6 @@ internal spec fn Exchange.consists_of(self, workers: [Worker]) -> Bool {
     }
 }
 
-spec fn keeps_references(before: [Span], slice: Span?, after: [Span]) -> Bool {
-  every words: List<u32> {
-    every target: Reference {
-      in_spans(target, before, words)
-        == in_spans(target, after, words)
-          + if slice is some(cut) { in_span(target, cut, words) } else { 0 }
-    }
-  }
-}
-
 proof fn posts_each_once(batches: [Batch], before: [List<Batch>], after: [List<Batch>]) {
   require is_posted(batches, before, after)
   claim every stripes: Stripes {
