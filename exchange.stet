@@ -13,7 +13,8 @@ import ./crew { Crew }
 import ./fingerprint { Fingerprint }
 import ./free_lists { Address }
 import ./heap { Span }
-import ./ledger { balance, in_batches, in_spans, total_balance }
+import ./ledger { balance, in_spans, total_balance }
+import ./mail { Mail, is_posted, size_of, size_of_mail }
 import ./pace { Pace, Takeover }
 import ./references { Reference, null }
 import ./routing { Batch }
@@ -28,20 +29,19 @@ import ./worker { Worker }
 // are too small for a whole group of objects.
 const busy_turns = 2
 
-// The exchange is crowded when the backlogs come to this many turns' worth. That's more than
-// `busy_turns` for each of 256 workers, so one of them is then busy, or is out.
+// The exchange is crowded when the mail, with what workers have carried out, comes to this many
+// turns' worth. That's more than `busy_turns` for each of 256 workers, so one of them is then busy,
+// or is out.
 const crowded_turns = 768
 
 pub unique type Exchange {
   resting: List<Worker?>,  // A worker's place is empty while it's out on a turn.
-  mailboxes: List<List<Batch>>,
+  mail: Mail,
   long_arrays: List<Span> = [],  // The fields of each that haven't been handed out yet.
-  pins: List<Batch>,  // These aren't posted until all that the roots lead to has been marked.
-  // The references in the mailboxes, and the objects that resting workers have queued.
-  waiting: Int,
-  // The references in each worker's mailbox. While it's out, this also counts those that it took
-  // with it, and a turn's worth for what it will send.
-  backlogs: List<Int>,
+  queued: Int = 0,  // The objects that resting workers have marked, and have yet to scan.
+  // The references that each worker took out with it, and a turn's worth for those that it will
+  // send.
+  carried: List<Int>,
   turn_size: Size where it > 0,
   next_to_ask: Size = 0,
   pace: Pace,
@@ -49,12 +49,10 @@ pub unique type Exchange {
   internal readonly collection: Fingerprint,
   tickets: Tickets,
 }
-  claim @resting.size == @mailboxes.size and @resting.size > 0 and @pins.size == @resting.size
-  claim @next_to_ask <= @resting.size and @pace.workers == @resting.size
-  claim @waiting == queued_by(@resting) + size_of_mail(@mailboxes)
-  claim @backlogs.size == @resting.size and every number, backlog in @backlogs {
-    @resting[number] is none or backlog == size_of(@mailboxes[number])
-  }
+  claim @resting.size > 0 and @mail.boxes.size == @resting.size and @pace.workers == @resting.size
+  claim @next_to_ask <= @resting.size and @queued == queued_by(@resting)
+  claim @carried.size == @resting.size
+    and every number, load in @carried { @resting[number] is none or load == 0 }
 
   // A resting worker is in its own place, and holds nothing that's meant for another.
   claim every number, place in @resting {
@@ -62,10 +60,6 @@ pub unique type Exchange {
   }
 
 spec fn queued_by(resting: [Worker?]) -> Int { resting.sum(place => place?.unscanned.size else 0) }
-
-spec fn size_of_mail(mailboxes: [List<Batch>]) -> Int { mailboxes.sum(mailbox => size_of(mailbox)) }
-
-spec fn size_of(batches: [Batch]) -> Int { batches.sum(batch => batch.size) }
 
 // Whether a worker has no batch, whole or half filled, and no part of a long array.
 spec fn holds_no_mail(holder: Worker) -> Bool {
@@ -78,20 +72,23 @@ spec fn holds_no_mail(holder: Worker) -> Bool {
 // Whether a worker is resting, though it has objects to scan or mail, or could help with an array.
 spec fn could_work(number: Int, exchange: Exchange) -> Bool {
   exchange.resting[number] is some(resting)
-    and resting.unscanned.size + exchange.mailboxes[number].size + exchange.long_arrays.size > 0
+    and resting.unscanned.size + exchange.mail.boxes[number].size + exchange.long_arrays.size > 0
 }
 
 // Whether recent turns have been short, and all that's waiting is a few objects for each worker.
 spec fn has_little_to_share(exchange: Exchange) -> Bool {
   exchange.pace.turns_are_short()
     and exchange.long_arrays.size == 0
-    and queued_by(exchange.resting) + size_of_mail(exchange.mailboxes)
+    and queued_by(exchange.resting) + size_of_mail(exchange.mail.boxes)
       <= 512 * exchange.resting.size
 }
 
-spec fn is_crowded(exchange: Exchange) -> Bool {
-  exchange.backlogs.sum() >= 768 * exchange.turn_size
+// The references that are in the mailboxes, or are counted against the workers that are out.
+spec fn backlog_of(exchange: Exchange) -> Int {
+  size_of_mail(exchange.mail.boxes) + exchange.carried.sum()
 }
+
+spec fn is_crowded(exchange: Exchange) -> Bool { backlog_of(exchange) >= 768 * exchange.turn_size }
 
 spec fn is_idle(exchange: Exchange) -> Bool {
   every number in 0..exchange.resting.size { not could_work(number, exchange) }
@@ -112,16 +109,16 @@ spec fn has_same_progress(a: Worker, b: Worker) -> Bool {
 
 spec fn has_left(member: Worker, before: Exchange, after: Exchange) -> Bool {
   member.number < before.resting.size
-    and member.inbox == before.mailboxes[member.number]
+    and member.inbox == before.mail.boxes[member.number]
     and before.resting[member.number] is some(rested)
     and has_same_progress(member, rested)
     and after.resting[member.number] is none
-    and after.mailboxes[member.number].size == 0
+    and after.mail.boxes[member.number].size == 0
 }
 
 spec fn is_unchanged(number: Int, before: Exchange, after: Exchange) -> Bool {
   identical(after.resting[number], before.resting[number])
-    and after.mailboxes[number] == before.mailboxes[number]
+    and after.mail.boxes[number] == before.mail.boxes[number]
 }
 
 spec fn is_back(member: Worker, before: Exchange, after: Exchange) -> Bool {
@@ -142,9 +139,9 @@ spec fn keeps_other_places(members: [Worker], before: Exchange, after: Exchange)
 // the long arrays have gained just theirs.
 spec fn are_all_posted(members: [Worker], before: Exchange, after: Exchange) -> Bool {
   after.long_arrays == before.long_arrays + members.flat_map(member => member.long_arrays)
-    and after.mailboxes.size == before.mailboxes.size
-    and every owner, mailbox in after.mailboxes {
-      mailbox == before.mailboxes[owner] + members.flat_map(member => mail_for(owner, member))
+    and after.mail.boxes.size == before.mail.boxes.size
+    and every owner, mailbox in after.mail.boxes {
+      mailbox == before.mail.boxes[owner] + members.flat_map(member => mail_for(owner, member))
     }
 }
 
@@ -152,8 +149,6 @@ spec fn mail_for(owner: Int, sender: Worker) -> List<Batch> {
   if sender.outboxes.get(owner) is some(batch) and batch.size > 0 { [batch] } else { [] }
 }
 
-// The roots are the first batches. The pins have to wait, since a list that was followed from a pin
-// as well as from its head would leave a trail that's no use to a collection without that pin.
 internal fn Exchange.new(
   stripes: Stripes,
   roots: [Address],
@@ -165,42 +160,16 @@ internal fn Exchange.new(
   require turn_size > 0
   claim result.holds_only_roots(roots + pins, stripes)
 
-  var batches = List<Batch>.filled(stripes.workers, [])
-  var pin_batches = List<Batch>.filled(stripes.workers, [])
-  spec empty = batches
-  routing.route(roots, stripes, edit batches)
-  routing.route(pins, stripes, edit pin_batches)
-  proof ledger.routes_each_once(roots, stripes, empty, batches)
-  proof ledger.routes_each_once(pins, stripes, empty, pin_batches)
-
-  var exchange = Exchange {
+  Exchange {
     resting: List.filled_by(stripes.workers, number => some(Worker.new(number, stripes))),
-    mailboxes: List.filled(stripes.workers, []),
-    pins: pin_batches,
-    waiting: 0,
-    backlogs: List.filled(stripes.workers, 0),
+    mail: Mail.new(roots, pins, stripes),
+    carried: List.filled(stripes.workers, 0),
     turn_size,
     pace: Pace.new(stripes.workers, turn_size),
     tracker: Tracker.new(known),
     collection,
     tickets: Tickets.new(collection, stripes.workers),
   }
-
-  spec (routed, unposted) = (batches, exchange.mailboxes)
-  exchange.waiting += post(edit batches, edit exchange.mailboxes, edit exchange.backlogs)
-  proof posts_each_once(routed, unposted, exchange.mailboxes)
-  prove every target: Reference {
-    in_batches(target, empty) == 0 and in_mail(target, unposted) == 0
-  }
-
-  prove every words: List<u32> {
-    every target: Reference {
-      exchange.balance(target, words)
-        == in_mail(target, exchange.mailboxes) + in_batches(target, exchange.pins)
-    }
-  }
-
-  exchange
 }
 
 // Sends out a worker that has something to do, or all of them if there's too little to share. In
@@ -213,7 +182,7 @@ pub fn Exchange.check_out(edit self) -> Crew? {
   claim if result is none and @resting.all(place => place is not none) { @is_finished() }
 
   // No pin is passed to a worker while anything that the roots lead to is left.
-  claim @pins == old @pins or (old self).is_at_rest()
+  claim @mail.pins == old @mail.pins or (old self).is_at_rest()
 
   claim if result is some(out) {
     is_split(old self, self, out.workers)
@@ -227,17 +196,15 @@ pub fn Exchange.check_out(edit self) -> Crew? {
 fn Exchange.post_pins(edit self) {
   proved require @is_at_rest()
   claim is_split(old self, self, [])
-  claim @resting.all(place => place is not none) and @pins.all(batch => batch.is_empty())
+  claim @resting.all(place => place is not none) and not @mail.has_pins()
   claim if is_idle(self) { identical(self, old self) }
 
-  if @pins.all(batch => batch.is_empty()) { return }
-  @waiting += post(edit @pins, edit @mailboxes, edit @backlogs)
-  proof posts_each_once(old @pins, old @mailboxes, @mailboxes)
+  if @mail.has_pins() { @mail.post_pins() }
 }
 
 // Does the same with just what's been posted.
 fn Exchange.send_out_next(edit self) -> Crew? {
-  claim @pins == old @pins
+  claim @mail.pins == old @mail.pins
   claim if is_idle(old self) { result is none }
   claim if result is none { may_turn_away(old self) and identical(self, old self) }
 
@@ -266,16 +233,16 @@ fn Exchange.send_out_next(edit self) -> Crew? {
   }
 
   ready = try @choose()
-  takes_over = @long_arrays.is_empty() and @pace.is_too_little(@waiting)
+  takes_over = @long_arrays.is_empty() and @pace.is_too_little(@waiting())
   if takes_over and @resting.any(place => place is none) { return none }
 
   @next_to_ask = ready + 1
   collection = @collection
   if takes_over or @is_narrow() {
     ticket = @tickets.issue_to_all(ready)
-    takeover: Takeover? = if takes_over { @pace.takeover(@waiting) } else { none }
+    takeover: Takeover? = if takes_over { @pace.takeover(@waiting()) } else { none }
     workers = @send_out_all()
-    prove workers[ready].inbox == (old @mailboxes)[ready]
+    prove workers[ready].inbox == (old @mail.boxes)[ready]
     return Crew { workers, tracker: @tracker.take(), takeover, collection, ticket }
   }
 
@@ -343,21 +310,27 @@ fn Exchange.choose(self) -> Size? {
   claim match result {
     some(number) => number < @resting.size
       and could_work(number, self)
-      and (not is_crowded(self) or size_of(@mailboxes[number]) >= 2 * @turn_size)
+      and (not is_crowded(self) or size_of(@mail.boxes[number]) >= 2 * @turn_size)
     none => is_idle(self) or (is_crowded(self) and @resting.any(place => place is none))
   }
 
-  proof has_a_large_one(@backlogs, busy_turns * @turn_size)
-  busy = @next_ready(least_backlog: busy_turns * @turn_size)
-  if busy is not none or @backlogs.sum() / crowded_turns >= @turn_size { return busy }
-  @next_ready(least_backlog: 0)
+  proof has_a_large_one(@mail.counts, busy_turns * @turn_size)
+  busy = @next_ready(least_mail: busy_turns * @turn_size)
+  if busy is not none or @is_crowded() { return busy }
+  @next_ready(least_mail: 0)
 }
+
+fn Exchange.is_crowded(self) -> Bool {
+  (@mail.total + @carried.sum()) / crowded_turns >= @turn_size
+}
+
+// The references and objects that are here, and not out with a worker.
+fn Exchange.waiting(self) -> Int { @mail.total + @queued }
 
 // They're asked in rotation, so that no mailbox grows for long when there are more workers than
 // threads.
-fn Exchange.next_ready(self, least_backlog: Int) -> Size? {
-  @find_ready(@next_to_ask, @resting.size, least_backlog)
-    else @find_ready(0, @next_to_ask, least_backlog)
+fn Exchange.next_ready(self, least_mail: Int) -> Size? {
+  @find_ready(@next_to_ask, @resting.size, least_mail) else @find_ready(0, @next_to_ask, least_mail)
 }
 
 // Whether every worker is resting, and only a few objects are waiting to be marked or scanned.
@@ -371,7 +344,7 @@ fn Exchange.is_narrow(self) -> Bool {
   // Lists that are in order of address seldom change owner, so they can go on side by side.
   is_mid_list = @resting.any(place => place is some(resting) and not resting.unscanned.is_empty())
   if is_mid_list and @tracker?.lists_are_in_order == true { return false }
-  @waiting <= crew.narrow_limit(@turn_size)
+  @waiting() <= crew.narrow_limit(@turn_size)
 }
 
 fn Exchange.send_out_all(edit self) -> List<Worker> {
@@ -408,15 +381,16 @@ fn Exchange.send_out(edit self, number: Size) -> Worker {
   claim is_split(old self, self, [result])
 
   var ready = @resting[number].take() else panic("the worker is resting")
-  swap(edit ready.inbox, edit @mailboxes[number])
-  @waiting -= ready.unscanned.size + ready.inbox.sum(batch => batch.size)
+  mail_count = @mail.counts[number]
+  ready.inbox = @mail.pick_up(number)
+  @queued -= ready.unscanned.size
 
   // The workers that have least to do take most of an array.
-  has_time = ready.unscanned.size < @turn_size and @backlogs[number] < busy_turns * @turn_size
+  has_time = ready.unscanned.size < @turn_size and mail_count < busy_turns * @turn_size
   if has_time { ready.slice = cut_slice(edit @long_arrays, @turn_size) }
 
   // However long a turn is, it can't send more references than a heap has words.
-  @backlogs[number] += min(@turn_size, 1 << 32)
+  @carried[number] = mail_count + min(@turn_size, 1 << 32)
   ready
 }
 
@@ -424,10 +398,10 @@ fn Exchange.take_back(edit self, take returning: Worker) {
   // A scheduler could break these, so `check_in` has to tell it what it did wrong.
   proved require returning.inbox.is_empty(), returning.slice is none
   proved require returning.number < @resting.size and @resting[returning.number] is none
-  require returning.outboxes.size == @mailboxes.size
+  require returning.outboxes.size == @mail.boxes.size
 
   // Nothing is lost or delivered twice.
-  claim is_posted((old returning).outboxes, old @mailboxes, @mailboxes)
+  claim is_posted((old returning).outboxes, old @mail.boxes, @mail.boxes)
   claim @long_arrays == old @long_arrays + (old returning).long_arrays
   claim every number, place in @resting {
     if number == (old returning).number {
@@ -439,21 +413,20 @@ fn Exchange.take_back(edit self, take returning: Worker) {
 
   claim is_split(self, old self, [old returning])
 
-  @waiting += returning.unscanned.size
-    + post(edit returning.outboxes, edit @mailboxes, edit @backlogs)
-  proof posts_each_once((old returning).outboxes, old @mailboxes, @mailboxes)
+  @mail.post(edit returning.outboxes)
   @long_arrays.append(returning.long_arrays.take())
+  @queued += returning.unscanned.size
   number = returning.number
-  @backlogs[number] = @mailboxes[number].sum(batch => batch.size)
+  @carried[number] = 0
 
   // The proof is steadier for saying where the worker's batches and arrays have gone.
   prove every words: List<u32> {
     every target: Reference {
       balance(target, returning, words)
-          + in_mail(target, @mailboxes)
+          + @mail.copies_of(target)
           + in_spans(target, @long_arrays, words)
         == balance(target, old returning, words)
-          + in_mail(target, old @mailboxes)
+          + (old @mail).copies_of(target)
           + in_spans(target, old @long_arrays, words)
     }
   }
@@ -467,18 +440,17 @@ pub fn Exchange.is_finished(self) -> Bool {
   // No batch is waiting or being filled, and nothing is left to scan.
   claim result
     == (@long_arrays.size == 0
-      and (every mailbox in @mailboxes { mailbox.size == 0 })
-      and (every batch in @pins { batch.size == 0 })
+      and (every mailbox in @mail.boxes { mailbox.size == 0 })
+      and (every batch in @mail.pins { batch.size == 0 })
       and every place in @resting {
         place is some(resting) and resting.unscanned.size == 0 and holds_no_mail(resting)
       })
 
-  @is_at_rest() and @pins.all(batch => batch.is_empty())
+  @is_at_rest() and not @mail.has_pins()
 }
 
 fn Exchange.is_at_rest(self) -> Bool {
-  @resting.all(place => place is not none)
-    and @find_ready(0, @resting.size, least_backlog: 0) is none
+  @resting.all(place => place is not none) and @find_ready(0, @resting.size, least_mail: 0) is none
 }
 
 // Declares marking finished, and returns the workers in order, and the trail that they laid.
@@ -492,52 +464,23 @@ internal fn Exchange.finish(take self) -> (List<Worker>, Trail) {
   (workers, tracker.finish())
 }
 
-fn Exchange.is_ready(self, number: Size, least_backlog: Int) -> Bool {
-  if @backlogs[number] < least_backlog { return false }
+fn Exchange.is_ready(self, number: Size, least_mail: Int) -> Bool {
+  if @mail.counts[number] < least_mail { return false }
   resting = @resting[number] else return false
   not resting.unscanned.is_empty()
-    or not @mailboxes[number].is_empty()
+    or not @mail.boxes[number].is_empty()
     or not @long_arrays.is_empty()
 }
 
-fn Exchange.find_ready(self, from: Size, to: Size, least_backlog: Int) -> Size? {
+fn Exchange.find_ready(self, from: Size, to: Size, least_mail: Int) -> Size? {
   claim match result {
-    some(number) => from <= number < to and @is_ready(number, least_backlog)
-    none => every number in from..to { not @is_ready(number, least_backlog) }
+    some(number) => from <= number < to and @is_ready(number, least_mail)
+    none => every number in from..to { not @is_ready(number, least_mail) }
   }
 
   for number in from..to {
-    if @is_ready(number, least_backlog) { return number }
+    if @is_ready(number, least_mail) { return number }
   }
 
   none
-}
-
-// Returns the number of references. A batch is moved and not copied, so the lock is held only
-// briefly.
-fn post(edit batches: [Batch], edit mailboxes: [List<Batch>], edit backlogs: [Int]) -> Int {
-  require batches.size == mailboxes.size, backlogs.size == mailboxes.size
-  claim is_posted(old batches, old mailboxes, mailboxes)
-  claim every batch in batches { batch.size == 0 }
-  claim size_of_mail(mailboxes) == size_of_mail(old mailboxes) + result
-  claim every owner, backlog in backlogs {
-    backlog == (old backlogs)[owner] + (old batches)[owner].size
-  }
-
-  var count = 0
-  for owner in 0..batches.size {
-    if batches[owner].is_empty() { continue }
-    count += batches[owner].size
-    backlogs[owner] += batches[owner].size
-    mailboxes[owner].push(batches[owner].take())
-  }
-
-  count
-}
-
-// Whether each mailbox has gained the batch that's meant for it, unless that was empty.
-spec fn is_posted(batches: [Batch], before: [List<Batch>], after: [List<Batch>]) -> Bool {
-  before.size == batches.size and after.size == batches.size and every owner, batch in batches {
-    after[owner] == if batch.size == 0 { before[owner] } else { before[owner] + [batch] }
-  }
 }

@@ -165,7 +165,7 @@ test "after short turns, threads are held back until one can take over or there'
     exchange.pace.note_turn(work: 0, objects: 0, batches: 0, meanwhile: 0)
   }
 
-  expect exchange.check_out() is none and exchange.waiting > 0 and not exchange.is_finished()
+  expect exchange.check_out() is none and exchange.waiting() > 0 and not exchange.is_finished()
 
   first.run_turn(made.words, four_workers, 8192)
   exchange.check_in(first)

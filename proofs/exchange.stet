@@ -4,26 +4,13 @@ part of exchange
 internal spec fn Exchange.is_sound(self, stripes: Stripes) -> Bool {
   (every place in @resting {
     if place is some(resting) { ledger.is_sound(resting, stripes) }
-  })
-    and is_mail_sorted(@mailboxes, stripes)
-    and ledger.are_sorted(@pins, stripes)
-}
-
-spec fn is_mail_sorted(mailboxes: [List<Batch>], stripes: Stripes) -> Bool {
-  every owner, mailbox in mailboxes {
-    every batch in mailbox { ledger.are_for(owner, batch, stripes) }
-  }
+  }) and @mail.is_sorted(stripes)
 }
 
 internal spec fn Exchange.balance(self, target: Reference, words: [u32]) -> Int {
   @resting.sum(place => if place is some(resting) { balance(target, resting, words) } else { 0 })
-    + in_mail(target, @mailboxes)
-    + in_batches(target, @pins)
+    + @mail.copies_of(target)
     + in_spans(target, @long_arrays, words)
-}
-
-spec fn in_mail(target: Reference, mailboxes: [List<Batch>]) -> Int {
-  mailboxes.sum(mailbox => in_batches(target, mailbox))
 }
 
 internal spec fn Exchange.has_only_scanned(self, live: [Reference]) -> Bool {
@@ -73,26 +60,14 @@ internal spec fn Exchange.holds_only_roots(self, roots: [Address], stripes: Stri
 internal spec fn Exchange.consists_of(self, workers: [Worker]) -> Bool {
   workers.size == @resting.size
     and @long_arrays.size == 0
-    and (every mailbox in @mailboxes { mailbox.size == 0 })
-    and (every batch in @pins { batch.size == 0 })
+    and (every mailbox in @mail.boxes { mailbox.size == 0 })
+    and (every batch in @mail.pins { batch.size == 0 })
     and every number, member in workers {
       identical(@resting[number], some(member))
         and member.number == number
         and member.unscanned.size == 0
         and holds_no_mail(member)
     }
-}
-
-proof fn posts_each_once(batches: [Batch], before: [List<Batch>], after: [List<Batch>]) {
-  require is_posted(batches, before, after)
-  claim every stripes: Stripes {
-    is_mail_sorted(after, stripes)
-      == (is_mail_sorted(before, stripes) and ledger.are_sorted(batches, stripes))
-  }
-
-  claim every target: Reference {
-    in_mail(target, after) == in_mail(target, before) + in_batches(target, batches)
-  }
 }
 
 internal proof fn owes_nothing(
@@ -141,6 +116,6 @@ internal proof fn holds_only_logs(
   }
 }
 
-proof fn has_a_large_one(backlogs: [Int], least: Int) {
-  claim backlogs.any(backlog => backlog >= least) or backlogs.sum() <= backlogs.size * least
+proof fn has_a_large_one(counts: [Int], least: Int) {
+  claim counts.any(count => count >= least) or counts.sum() <= counts.size * least
 }
