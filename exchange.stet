@@ -5,9 +5,8 @@
 // all of its batches are posted, full or not. So a batch can only be half filled while its worker
 // is out, and one look under the lock shows whether marking has finished.
 //
-// If most references lead to one worker's stripes, the others send them faster than it can mark
-// them. So once there's too much mail, a worker only goes out if it will use up more than it sends.
-part proofs/exchange
+// choosing.stet decides who goes out, and exchange_terms.stet has the terms in the claims.
+part choosing, exchange_terms, proofs/exchange
 
 import ./crew { Crew }
 import ./fingerprint { Fingerprint }
@@ -24,23 +23,12 @@ import ./tickets { Tickets }
 import ./trail { Tracker, Trail }
 import ./worker { Worker }
 
-// A worker with this many turns' worth of mail is busy, and takes no slice. It then scans a turn's
-// worth of objects and perhaps one more, so it sends fewer references than it took, unless turns
-// are too small for a whole group of objects.
-const busy_turns = 2
-
-// The exchange is crowded when the mail, with what workers have carried out, comes to this many
-// turns' worth. That's more than `busy_turns` for each of 256 workers, so one of them is then busy,
-// or is out.
-const crowded_turns = 768
-
 pub unique type Exchange {
   resting: List<Worker?>,  // A worker's place is empty while it's out on a turn.
   mail: Mail,
   long_arrays: List<Span> = [],  // The fields of each that haven't been handed out yet.
-  queued: Int = 0,  // The objects that resting workers have marked, and have yet to scan.
-  // The references that each worker took out with it, and a turn's worth for those that it will
-  // send.
+  queued: Int = 0,               // The objects that resting workers have marked, but not scanned.
+  // For each worker that's out, the references that it took, and a turn's worth that it will send.
   carried: List<Int>,
   turn_size: Size where it > 0,
   next_to_ask: Size = 0,
@@ -58,96 +46,6 @@ pub unique type Exchange {
   claim every number, place in @resting {
     if place is some(resting) { resting.number == number and holds_no_mail(resting) }
   }
-
-spec fn queued_by(resting: [Worker?]) -> Int { resting.sum(place => place?.unscanned.size else 0) }
-
-// Whether a worker has no batch, whole or half filled, and no part of a long array.
-spec fn holds_no_mail(holder: Worker) -> Bool {
-  holder.inbox.size == 0
-    and holder.slice is none
-    and holder.long_arrays.size == 0
-    and every batch in holder.outboxes { batch.size == 0 }
-}
-
-// Whether a worker is resting, though it has objects to scan or mail, or could help with an array.
-spec fn could_work(number: Int, exchange: Exchange) -> Bool {
-  exchange.resting[number] is some(resting)
-    and resting.unscanned.size + exchange.mail.boxes[number].size + exchange.long_arrays.size > 0
-}
-
-// Whether recent turns have been short, and all that's waiting is a few objects for each worker.
-spec fn has_little_to_share(exchange: Exchange) -> Bool {
-  exchange.pace.turns_are_short()
-    and exchange.long_arrays.size == 0
-    and queued_by(exchange.resting) + size_of_mail(exchange.mail.boxes)
-      <= 512 * exchange.resting.size
-}
-
-// The references that are in the mailboxes, or are counted against the workers that are out.
-spec fn backlog_of(exchange: Exchange) -> Int {
-  size_of_mail(exchange.mail.boxes) + exchange.carried.sum()
-}
-
-spec fn is_crowded(exchange: Exchange) -> Bool { backlog_of(exchange) >= 768 * exchange.turn_size }
-
-spec fn is_idle(exchange: Exchange) -> Bool {
-  every number in 0..exchange.resting.size { not could_work(number, exchange) }
-}
-
-// Work is never left waiting while the worker that could do it rests, unless another worker is out,
-// and there's either too much mail or too little to share. There's never too little while part of
-// a long array is waiting.
-spec fn may_turn_away(exchange: Exchange) -> Bool {
-  is_idle(exchange)
-    or (exchange.resting.any(place => place is none)
-      and (is_crowded(exchange) or has_little_to_share(exchange)))
-}
-
-spec fn has_same_progress(a: Worker, b: Worker) -> Bool {
-  a.marks == b.marks and a.unscanned == b.unscanned
-}
-
-spec fn has_left(member: Worker, before: Exchange, after: Exchange) -> Bool {
-  member.number < before.resting.size
-    and member.inbox == before.mail.boxes[member.number]
-    and before.resting[member.number] is some(rested)
-    and has_same_progress(member, rested)
-    and after.resting[member.number] is none
-    and after.mail.boxes[member.number].size == 0
-}
-
-spec fn is_unchanged(number: Int, before: Exchange, after: Exchange) -> Bool {
-  identical(after.resting[number], before.resting[number])
-    and after.mail.boxes[number] == before.mail.boxes[number]
-}
-
-spec fn is_back(member: Worker, before: Exchange, after: Exchange) -> Bool {
-  member.number < before.resting.size
-    and member.number < after.resting.size
-    and before.resting[member.number] is none
-    and after.resting[member.number] is some(back)
-    and has_same_progress(back, member)
-}
-
-spec fn keeps_other_places(members: [Worker], before: Exchange, after: Exchange) -> Bool {
-  after.resting.size == before.resting.size and every number, place in after.resting {
-    members.any(member => member.number == number) or identical(place, before.resting[number])
-  }
-}
-
-// Whether each mailbox has gained just the batches that these workers filled for it, in order, and
-// the long arrays have gained just theirs.
-spec fn are_all_posted(members: [Worker], before: Exchange, after: Exchange) -> Bool {
-  after.long_arrays == before.long_arrays + members.flat_map(member => member.long_arrays)
-    and after.mail.boxes.size == before.mail.boxes.size
-    and every owner, mailbox in after.mail.boxes {
-      mailbox == before.mail.boxes[owner] + members.flat_map(member => mail_for(owner, member))
-    }
-}
-
-spec fn mail_for(owner: Int, sender: Worker) -> List<Batch> {
-  if sender.outboxes.get(owner) is some(batch) and batch.size > 0 { [batch] } else { [] }
-}
 
 internal fn Exchange.new(
   stripes: Stripes,
@@ -202,7 +100,7 @@ fn Exchange.post_pins(edit self) {
   if @mail.has_pins() { @mail.post_pins() }
 }
 
-// Does the same with just what's been posted.
+// Sends out whoever is chosen, given the mail that has been posted so far.
 fn Exchange.send_out_next(edit self) -> Crew? {
   claim @mail.pins == old @mail.pins
   claim if is_idle(old self) { result is none }
@@ -232,27 +130,32 @@ fn Exchange.send_out_next(edit self) -> Crew? {
       and (out.tracker is none or every place, member in out.workers { member.number == place })
   }
 
-  ready = try @choose()
-  takes_over = @long_arrays.is_empty() and @pace.is_too_little(@waiting())
-  if takes_over and @resting.any(place => place is none) { return none }
-
-  @next_to_ask = ready + 1
-  collection = @collection
-  if takes_over or @is_narrow() {
-    ticket = @tickets.issue_to_all(ready)
-    takeover: Takeover? = if takes_over { @pace.takeover(@waiting()) } else { none }
-    workers = @send_out_all()
-    prove workers[ready].inbox == (old @mail.boxes)[ready]
-    return Crew { workers, tracker: @tracker.take(), takeover, collection, ticket }
+  choice = try @choose()
+  @next_to_ask = choice.ready + 1
+  match choice.kind {
+    :single => @single_crew(choice.ready)
+    :narrow => @whole_crew(choice.ready, takeover: none)
+    :takeover => @whole_crew(choice.ready, @pace.takeover(@waiting()))
   }
+}
 
-  ticket = @tickets.issue(ready)
+fn Exchange.single_crew(edit self, ready: Size) -> Crew {
   Crew {
     workers: [@send_out(ready)],
     tracker: none,
-    collection,
-    ticket,
+    collection: @collection,
+    ticket: @tickets.issue(ready),
     shared_work_before: @pace.shared_work,
+  }
+}
+
+fn Exchange.whole_crew(edit self, ready: Size, takeover: Takeover?) -> Crew {
+  Crew {
+    workers: @send_out_all(),
+    tracker: @tracker.take(),
+    takeover,
+    collection: @collection,
+    ticket: @tickets.issue_to_all(ready),
   }
 }
 
@@ -304,51 +207,8 @@ pub fn Exchange.check_in(edit self, take returning: Crew) {
   }
 }
 
-// Returns the worker to send out next. A busy one goes first, so that it doesn't queue for a thread
-// behind those that would add to its mail. When the exchange is crowded, no other may go.
-fn Exchange.choose(self) -> Size? {
-  claim match result {
-    some(number) => number < @resting.size
-      and could_work(number, self)
-      and (not is_crowded(self) or size_of(@mail.boxes[number]) >= 2 * @turn_size)
-    none => is_idle(self) or (is_crowded(self) and @resting.any(place => place is none))
-  }
-
-  proof has_a_large_one(@mail.counts, busy_turns * @turn_size)
-  busy = @next_ready(least_mail: busy_turns * @turn_size)
-  if busy is not none or @is_crowded() { return busy }
-  @next_ready(least_mail: 0)
-}
-
-fn Exchange.is_crowded(self) -> Bool {
-  (@mail.total + @carried.sum()) / crowded_turns >= @turn_size
-}
-
-// The references and objects that are here, and not out with a worker.
-fn Exchange.waiting(self) -> Int { @mail.total + @queued }
-
-// They're asked in rotation, so that no mailbox grows for long when there are more workers than
-// threads.
-fn Exchange.next_ready(self, least_mail: Int) -> Size? {
-  @find_ready(@next_to_ask, @resting.size, least_mail) else @find_ready(0, @next_to_ask, least_mail)
-}
-
-// Whether every worker is resting, and only a few objects are waiting to be marked or scanned.
-fn Exchange.is_narrow(self) -> Bool {
-  claim if result {
-    @long_arrays.size == 0 and every place in @resting { place is not none }
-  }
-
-  if not @long_arrays.is_empty() or @resting.any(place => place is none) { return false }
-
-  // Lists that are in order of address seldom change owner, so they can go on side by side.
-  is_mid_list = @resting.any(place => place is some(resting) and not resting.unscanned.is_empty())
-  if is_mid_list and @tracker?.lists_are_in_order == true { return false }
-  @waiting() <= crew.narrow_limit(@turn_size)
-}
-
 fn Exchange.send_out_all(edit self) -> List<Worker> {
-  require @long_arrays.is_empty(), @resting.all(place => place is not none)
+  require @long_arrays.is_empty(), @is_everyone_back()
   claim result.size == @resting.size
     and @resting.size == old @resting.size
     and @long_arrays.size == 0
@@ -449,9 +309,12 @@ pub fn Exchange.is_finished(self) -> Bool {
   @is_at_rest() and not @mail.has_pins()
 }
 
+// Whether nothing is left to do, apart from any pins.
 fn Exchange.is_at_rest(self) -> Bool {
-  @resting.all(place => place is not none) and @find_ready(0, @resting.size, least_mail: 0) is none
+  @is_everyone_back() and @find_ready(0, @resting.size, least_mail: 0) is none
 }
+
+fn Exchange.is_everyone_back(self) -> Bool { @resting.all(place => place is not none) }
 
 // Declares marking finished, and returns the workers in order, and the trail that they laid.
 internal fn Exchange.finish(take self) -> (List<Worker>, Trail) {
@@ -462,25 +325,4 @@ internal fn Exchange.finish(take self) -> (List<Worker>, Trail) {
   for place in take @resting { workers.push(place else panic("every worker is resting")) }
   tracker = @tracker.take() else panic("the tracker comes back with the workers")
   (workers, tracker.finish())
-}
-
-fn Exchange.is_ready(self, number: Size, least_mail: Int) -> Bool {
-  if @mail.counts[number] < least_mail { return false }
-  resting = @resting[number] else return false
-  not resting.unscanned.is_empty()
-    or not @mail.boxes[number].is_empty()
-    or not @long_arrays.is_empty()
-}
-
-fn Exchange.find_ready(self, from: Size, to: Size, least_mail: Int) -> Size? {
-  claim match result {
-    some(number) => from <= number < to and @is_ready(number, least_mail)
-    none => every number in from..to { not @is_ready(number, least_mail) }
-  }
-
-  for number in from..to {
-    if @is_ready(number, least_mail) { return number }
-  }
-
-  none
 }
