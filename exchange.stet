@@ -74,62 +74,50 @@ internal fn Exchange.new(
 // that case it returns none until those that are out have come back. It also returns none while
 // there's too much mail, and the workers who could mark most of it are out.
 pub fn Exchange.check_out(edit self) -> Crew? {
+  // Nobody goes out when there's nothing to do, and a thread is only turned away for good reason.
+  claim if has_nothing_to_do(old self) { result is none }
   claim if result is none { may_turn_away(old self) and identical(self, old self) }
 
   // `work_through` stops when nobody is out and this returns none, and that's never too soon.
-  claim if result is none and @resting.all(place => place is not none) { @is_finished() }
+  claim if result is none and @is_everyone_back() { @is_finished() }
 
-  // No pin is passed to a worker while anything that the roots lead to is left.
-  claim @mail.pins == old @mail.pins or (old self).is_at_rest()
+  // No pin is passed to a worker while anything that the roots lead to is left. Then they all are.
+  claim if pins_are_due(old self) { not @mail.has_pins() } else { @mail.pins == old @mail.pins }
+
+  // Each worker that goes out takes its marks, and all of its own mail. The others are left as they
+  // were, but for any pins that have come for them.
+  claim if result is some(out) {
+    every member in out.workers {
+      has_left(member, old self, self) and member.inbox == mail_due(member.number, old self)
+    }
+  }
 
   claim if result is some(out) {
-    is_split(old self, self, out.workers)
-      and (out.tracker is none or every place, member in out.workers { member.number == place })
+    every number in 0..@resting.size {
+      out.workers.any(member => member.number == number)
+        or (identical(@resting[number], (old @resting)[number])
+          and @mail.boxes[number] == mail_due(number, old self))
+    }
   }
 
-  if @is_at_rest() { @post_pins() }
-  @send_out_next()
-}
-
-fn Exchange.post_pins(edit self) {
-  proved require @is_at_rest()
-  claim is_split(old self, self, [])
-  claim @resting.all(place => place is not none) and not @mail.has_pins()
-  claim if is_idle(self) { identical(self, old self) }
-
-  if @mail.has_pins() { @mail.post_pins() }
-}
-
-// Sends out whoever is chosen, given the mail that has been posted so far.
-fn Exchange.send_out_next(edit self) -> Crew? {
-  claim @mail.pins == old @mail.pins
-  claim if is_idle(old self) { result is none }
-  claim if result is none { may_turn_away(old self) and identical(self, old self) }
-
-  // While there's too much mail, nobody goes out without taking plenty of it.
-  claim if result is some(out) and is_crowded(old self) {
-    out.workers.any(member => size_of(member.inbox) >= 2 * @turn_size)
-  }
-
-  // Each worker that goes out takes all of its own mail, and the others are left as they were.
-  claim if result is some(out) {
-    every member in out.workers { has_left(member, old self, self) }
-      and every number in 0..@resting.size {
-        out.workers.any(member => member.number == number) or is_unchanged(number, old self, self)
-      }
-  }
-
+  // At most one of them has a slice, and that's no longer among the long arrays.
   claim if result is some(out) {
     out.workers.size > 0
       and is_cut_from(old @long_arrays, out.workers[0].slice, @long_arrays)
       and every i in 1..out.workers.size { out.workers[i].slice is none }
   }
 
+  // While there's too much mail, nobody goes out without taking plenty of it.
+  claim if result is some(out) and is_crowded_with_pins(old self) {
+    out.workers.any(member => size_of(member.inbox) >= 2 * @turn_size)
+  }
+
   claim if result is some(out) {
     is_split(old self, self, out.workers)
       and (out.tracker is none or every place, member in out.workers { member.number == place })
   }
 
+  if @is_at_rest() and @mail.has_pins() { @mail.post_pins() }
   choice = try @choose()
   @next_to_ask = choice.ready + 1
   match choice.kind {
@@ -213,7 +201,10 @@ fn Exchange.send_out_all(edit self) -> List<Worker> {
     and @resting.size == old @resting.size
     and @long_arrays.size == 0
   claim every number, member in result {
-    member.number == number and member.slice is none and has_left(member, old self, self)
+    member.number == number
+      and member.slice is none
+      and has_left(member, old self, self)
+      and member.inbox == (old @mail.boxes)[number]
   }
 
   claim is_split(old self, self, result)
@@ -234,6 +225,7 @@ fn Exchange.send_out(edit self, number: Size) -> Worker {
 
   // The worker leaves its place, and takes all of its own mail and nobody else's.
   claim result.number == number and has_left(result, old self, self)
+  claim result.inbox == (old @mail.boxes)[number]
   claim @resting.size == old @resting.size
   claim every other in 0..@resting.size { other == number or is_unchanged(other, old self, self) }
   claim is_cut_from(old @long_arrays, result.slice, @long_arrays)

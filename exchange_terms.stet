@@ -36,6 +36,26 @@ spec fn is_idle(exchange: Exchange) -> Bool {
   every number in 0..exchange.resting.size { not could_work(number, exchange) }
 }
 
+spec fn pins_are_due(exchange: Exchange) -> Bool {
+  is_idle(exchange) and every place in exchange.resting { place is not none }
+}
+
+spec fn has_nothing_to_do(exchange: Exchange) -> Bool {
+  is_idle(exchange)
+    and (not pins_are_due(exchange) or every batch in exchange.mail.pins { batch.size == 0 })
+}
+
+// What's in a worker's mailbox, and then its pins if their time has come.
+spec fn mail_due(owner: Int, exchange: Exchange) -> List<Batch> {
+  pins = exchange.mail.pins[owner]
+  exchange.mail.boxes[owner] + if pins_are_due(exchange) and pins.size > 0 { [pins] } else { [] }
+}
+
+spec fn is_crowded_with_pins(exchange: Exchange) -> Bool {
+  pins = if pins_are_due(exchange) { size_of(exchange.mail.pins) } else { 0 }
+  backlog_of(exchange) + pins >= 768 * exchange.turn_size
+}
+
 // Whether a worker has something to do. While there's too much mail, that has to be plenty of it.
 spec fn may_go(number: Int, exchange: Exchange) -> Bool {
   0 <= number < exchange.resting.size
@@ -56,9 +76,9 @@ spec fn has_same_progress(a: Worker, b: Worker) -> Bool {
   a.marks == b.marks and a.unscanned == b.unscanned
 }
 
+// Whether a worker has gone out with its marks and its queue, and its mailbox has been emptied.
 spec fn has_left(member: Worker, before: Exchange, after: Exchange) -> Bool {
   member.number < before.resting.size
-    and member.inbox == before.mail.boxes[member.number]
     and before.resting[member.number] is some(rested)
     and has_same_progress(member, rested)
     and after.resting[member.number] is none
