@@ -62,7 +62,7 @@ fn Exchange.is_narrow(self) -> Bool {
   // Lists that are in order of address seldom change owner, so they can go on side by side.
   is_mid_list = @resting.any(place => place is some(resting) and not resting.unscanned.is_empty())
   if is_mid_list and @tracker?.lists_are_in_order == true { return false }
-  @waiting() <= crew.narrow_limit(@turn_size)
+  @waiting() <= @pace.narrow_limit()
 }
 
 // The references and objects that are here, and not out with a worker.

@@ -10,7 +10,7 @@ part groups, proofs/crew
 import ./fingerprint { Fingerprint }
 import ./free_lists { Address }
 import ./ledger { is_sound, keep_balance, stay_confined, total_balance }
-import ./pace { Takeover }
+import ./pace { Limits, Turn }
 import ./picking
 import ./references { Reference, address_of, is_leaf, null }
 import ./routing
@@ -21,25 +21,27 @@ import ./worker { Worker }
 // It can't be copied, so a scheduler can't have two threads run the same worker.
 pub unique type Crew {
   internal workers: List<Worker>,
-  internal tracker: Tracker?,  // Only a crew of all the workers has this.
-  internal takeover: Takeover? = none,
+  internal kind: Kind,
   internal collection: Fingerprint,
-  internal ticket: Fingerprint,          // It needs this to be checked in again.
-  internal shared_work_before: Int = 0,  // The pace's count when it was checked out.
-
-  // What it has done since it was checked out.
-  internal work: Int = 0,
-  internal objects_scanned: Int = 0,
-  internal batches_sent: Int = 0,
+  internal ticket: Fingerprint,  // It needs this to be checked in again.
 }
 
-// With no more than this many objects waiting, trading them would take longer than scanning them.
-pub fn narrow_limit(turn_size: Size) -> Int { min(64, turn_size / 8) }
+// Each kind counts what the crew has done since it was checked out, which the pace judges.
+internal type Kind =
+  | single(Turn)       // One worker, which may run beside others.
+  | narrow(Pursuit)    // All of them, since only a few objects are waiting.
+  | takeover(Pursuit)  // All of them, since sharing has proved too slow.
+
+// What a thread needs to follow lists with all the workers.
+internal data Pursuit { tracker: Tracker, limits: Limits, work: Int = 0 }
+
+// A crew of all the workers finds an object's owner by its place.
+internal spec fn Crew.is_in_order(self) -> Bool {
+  @kind is :single(_) or every place, member in @workers { member.number == place }
+}
 
 internal spec fn Crew.is_sound(self, stripes: Stripes) -> Bool {
-  every place, member in @workers {
-    is_sound(member, stripes) and (@tracker is none or member.number == place)
-  }
+  @is_in_order() and every member in @workers { is_sound(member, stripes) }
 }
 
 internal fn Crew.run_turn(edit self, words: [u32], stripes: Stripes, turn_size: Size) {
@@ -49,27 +51,38 @@ internal fn Crew.run_turn(edit self, words: [u32], stripes: Stripes, turn_size: 
   claim keep_balance(old @workers, @workers, words)
   claim if (old self).is_sound(stripes) { stay_confined(old @workers, @workers, words) }
 
-  if edit @tracker is some(tracker) {
-    @work += follow_lists(edit @workers, edit tracker, words, stripes, turn_size, @takeover)
-  } else {
-    before = @workers[0].effort
-    @workers[0].run_turn(words, stripes, turn_size)
-    proof ledger.each_is_confined(old @workers, 0, words)
-    @work += @workers[0].effort.work() - before.work()
-    @objects_scanned += @workers[0].effort.objects_scanned - before.objects_scanned
-    @batches_sent += @workers[0].effort.batches_sent - before.batches_sent
+  match edit @kind {
+    :single(turn) => {
+      before = @workers[0].effort
+      @workers[0].run_turn(words, stripes, turn_size)
+      proof ledger.each_is_confined(old @workers, 0, words)
+      after = @workers[0].effort
+      turn.work += after.work() - before.work()
+      turn.objects += after.objects_scanned - before.objects_scanned
+      turn.batches += after.batches_sent - before.batches_sent
+    }
+    :narrow(pursuit) | :takeover(pursuit) => {
+      pursuit.work += follow_lists(
+        edit @workers,
+        edit pursuit.tracker,
+        words,
+        stripes,
+        turn_size,
+        pursuit.limits,
+      )
+    }
   }
 }
 
-// Scans a turn's worth of objects and fields, or as many as a takeover allows, and returns how many
-// it did. It stops sooner if there's enough to share out again.
+// Scans as many objects and fields as the limits allow, and returns how many it did. It stops
+// sooner if there's enough to share out again.
 fn follow_lists(
   edit workers: [Worker],
   edit tracker: Tracker,
   words: [u32],
   stripes: Stripes,
   turn_size: Size,
-  takeover: Takeover?,
+  limits: Limits,
 ) -> Int {
   spec was_sound = are_sound(old workers, stripes, [])
 
@@ -78,20 +91,15 @@ fn follow_lists(
   claim if was_sound { stay_confined(old workers, workers, words) }
 
   var waiting = pool_queues(edit workers, stripes)
-
-  // Checking in looks at every worker's batch for every other, so many workers need a longer turn.
-  budget = takeover?.work else (turn_size * (1 + workers.size / 64))
-  max_waiting = takeover?.max_waiting else (2 * narrow_limit(turn_size))
-  max_fields = takeover?.max_fields else turn_size
   var work = 0, short_links = 0, links = 0
-  while work < budget and 0 < waiting.size <= max_waiting {
+  while work < limits.work and 0 < waiting.size <= limits.max_waiting {
     invariant if was_sound { are_sound(workers, stripes, waiting.items()) }
     invariant keep_balance(old workers, workers, words)
     invariant if was_sound { stay_confined(old workers, workers, words) }
 
-    if takeover is not none and waiting.size > narrow_limit(turn_size) {
-      rest = Takeover { work: budget - work, max_waiting, max_fields }
-      work += scan_groups(edit workers, edit waiting, words, stripes, turn_size, rest)
+    if waiting.size > limits.max_singly {
+      budget = limits.work - work
+      work += scan_groups(edit workers, edit waiting, words, stripes, turn_size, limits, budget)
       continue
     }
 
@@ -110,7 +118,7 @@ fn follow_lists(
 
     edit owner = workers[stripes.owner_of(object)]
     owner.scanned = proof_only(owner.scanned + [object])
-    fields = worker.fields_to_scan(words, object, max_fields, edit owner.long_arrays)
+    fields = worker.fields_to_scan(words, object, limits.max_fields, edit owner.long_arrays)
     work += owner.effort.count_scan(1, fields.size)
     for _done, target in fields {
       invariant if was_sound { are_sound(workers, stripes, waiting.items()) }

@@ -8,13 +8,13 @@
 // choosing.stet decides who goes out, and exchange_terms.stet has the terms in the claims.
 part choosing, exchange_terms, proofs/exchange
 
-import ./crew { Crew }
+import ./crew { Crew, Kind, Pursuit }
 import ./fingerprint { Fingerprint }
 import ./free_lists { Address }
 import ./heap { Span }
 import ./ledger { balance, in_spans, total_balance }
 import ./mail { Mail, is_posted, size_of, size_of_mail }
-import ./pace { Pace, Takeover }
+import ./pace { Limits, Pace }
 import ./references { Reference, null }
 import ./routing { Batch }
 import ./slicing { cut_slice, is_cut_from }
@@ -112,39 +112,42 @@ pub fn Exchange.check_out(edit self) -> Crew? {
     out.workers.any(member => size_of(member.inbox) >= 2 * @turn_size)
   }
 
-  claim if result is some(out) {
-    is_split(old self, self, out.workers)
-      and (out.tracker is none or every place, member in out.workers { member.number == place })
-  }
+  claim if result is some(out) { is_split(old self, self, out.workers) and out.is_in_order() }
 
   if @is_at_rest() and @mail.has_pins() { @mail.post_pins() }
   choice = try @choose()
   @next_to_ask = choice.ready + 1
   match choice.kind {
-    :single => @single_crew(choice.ready)
-    :narrow => @whole_crew(choice.ready, takeover: none)
-    :takeover => @whole_crew(choice.ready, @pace.takeover(@waiting()))
+    :single => @crew_of_one(choice.ready)
+    :narrow => @crew_of_all(choice.ready, :narrow(@start_pursuit(@pace.narrow_turn())))
+    :takeover => @crew_of_all(choice.ready, :takeover(@start_pursuit(@pace.takeover(@waiting()))))
   }
 }
 
-fn Exchange.single_crew(edit self, ready: Size) -> Crew {
+fn Exchange.crew_of_one(edit self, ready: Size) -> Crew {
   Crew {
     workers: [@send_out(ready)],
-    tracker: none,
+    kind: :single(@pace.start_turn()),
     collection: @collection,
     ticket: @tickets.issue(ready),
-    shared_work_before: @pace.shared_work,
   }
 }
 
-fn Exchange.whole_crew(edit self, ready: Size, takeover: Takeover?) -> Crew {
+fn Exchange.crew_of_all(edit self, ready: Size, take kind: Kind) -> Crew {
   Crew {
     workers: @send_out_all(),
-    tracker: @tracker.take(),
-    takeover,
+    kind,
     collection: @collection,
     ticket: @tickets.issue_to_all(ready),
   }
+}
+
+fn Exchange.start_pursuit(edit self, limits: Limits) -> Pursuit {
+  Pursuit { tracker: @take_tracker(), limits }
+}
+
+fn Exchange.take_tracker(edit self) -> Tracker {
+  @tracker.take() else panic("the tracker comes back with the workers")
 }
 
 // Takes workers back after their turn, and posts their batches and the long arrays that they found.
@@ -164,16 +167,16 @@ pub fn Exchange.check_in(edit self, take returning: Crew) {
     (old @tickets).issued[member.number] == (old returning).ticket
   }
 
-  if returning.tracker.take() is some(tracker) {
-    @tracker = tracker
-    if returning.takeover is not none {
-      @pace.note_takeover(returning.work)
-    } else {
-      @pace.note_narrow_turn(returning.work)
+  match take returning.kind {
+    :single(turn) => @pace.note_turn(turn)
+    :narrow(pursuit) => {
+      @pace.note_narrow_turn(pursuit.work)
+      @tracker = take pursuit.tracker
     }
-  } else {
-    meanwhile = @pace.shared_work - returning.shared_work_before
-    @pace.note_turn(returning.work, returning.objects_scanned, returning.batches_sent, meanwhile)
+    :takeover(pursuit) => {
+      @pace.note_takeover(pursuit.work)
+      @tracker = take pursuit.tracker
+    }
   }
 
   for _done, member in take returning.workers {
@@ -313,8 +316,8 @@ internal fn Exchange.finish(take self) -> (List<Worker>, Trail) {
   claim (old self).consists_of(result.0)
 
   if not @is_finished() { panic("the scheduler returned before marking had finished") }
+  tracker = @take_tracker()
   var workers = List<Worker>()
   for place in take @resting { workers.push(place else panic("every worker is resting")) }
-  tracker = @tracker.take() else panic("the tracker comes back with the workers")
   (workers, tracker.finish())
 }

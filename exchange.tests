@@ -72,11 +72,11 @@ test "a thread that follows several lists in order of address lays no trail for 
 
   var exchange = Exchange.new(two_workers, [0, 32, 64, 96], 32)
   var all = exchange.must_check_out()
-  edit tracker = all.tracker else panic("one thread has all the workers")
   are_in_order = each(false, true)
-  tracker.lists_are_in_order = are_in_order
+  if edit all.kind is :narrow(pursuit) { pursuit.tracker.lists_are_in_order = are_in_order }
   all.run_turn(made.words, two_workers, 32)
-  expect all.work == 32 and (all.tracker?.finish() == Trail.new()) == are_in_order
+  :narrow(done) = all.kind else panic("one thread has all the workers")
+  expect done.work == 32 and (done.tracker.finish() == Trail.new()) == are_in_order
 }
 
 test "with no roots, marking is finished at once" {
@@ -147,6 +147,11 @@ test "a long array is cut into slices, for workers that own none of it too" {
   ]
 }
 
+// Has the pace judge that turns are too short to be worth sharing.
+fn Exchange.note_short_turns(edit self) {
+  for _ in 0..100 { @pace.note_turn(@pace.start_turn()) }
+}
+
 const four_workers = Stripes.new(heap_size: 100_000, bits: 8, workers: 4)
 
 test "after short turns, threads are held back until one can take over or there's more to do" {
@@ -161,9 +166,7 @@ test "after short turns, threads are held back until one can take over or there'
   // Worker 0 is out with the fan, which leads to nothing, to many nodes, or is a long array.
   var exchange = Exchange.new(four_workers, [fan] + nodes[..100], 8192)
   var first = exchange.must_check_out()
-  for _ in 0..100 {
-    exchange.pace.note_turn(work: 0, objects: 0, batches: 0, meanwhile: 0)
-  }
+  exchange.note_short_turns()
 
   expect exchange.check_out() is none and exchange.waiting() > 0 and not exchange.is_finished()
 
@@ -179,11 +182,7 @@ test "a takeover at any moment marks what's live, and counts it for its owner" (
   turn_size = 8 + rng.below(40)
   var exchange = Exchange.new(stripes, sample.roots, turn_size)
   while not exchange.is_finished() {
-    if rng.chance(0.3) {
-      for _ in 0..100 {
-        exchange.pace.note_turn(work: 0, objects: 0, batches: 0, meanwhile: 0)
-      }
-    }
+    if rng.chance(0.3) { exchange.note_short_turns() }
 
     if out.is_empty() or rng.chance(0.6) {
       if exchange.check_out() is some(ready) { out.push(ready) } else { expect not out.is_empty() }
@@ -202,9 +201,7 @@ test "a takeover scans a long array itself, unless it has more slices than there
   var made = Heap.new(100_000)
   roots = List.filled_by(others, _ => made.allocate(1)) + [made.allocate(u32(fields))]
   var exchange = Exchange.new(four_workers, roots, 8192)
-  for _ in 0..100 {
-    exchange.pace.note_turn(work: 0, objects: 0, batches: 0, meanwhile: 0)
-  }
+  exchange.note_short_turns()
 
   var all = exchange.must_check_out()
   all.run_turn(made.words, four_workers, 8192)
@@ -218,9 +215,7 @@ test "after a takeover, sharing gets another try" {
   for i in 200..nodes.size { made.set_field(nodes[i - 200], 0, nodes[i]) }
   stripes = Stripes.new(heap_size: 300_000, bits: 6, workers: 4)
   var exchange = Exchange.new(stripes, nodes[..200], 8192)
-  for _ in 0..100 {
-    exchange.pace.note_turn(work: 0, objects: 0, batches: 0, meanwhile: 0)
-  }
+  exchange.note_short_turns()
 
   for _ in 0..2 {
     var busy = exchange.must_check_out()

@@ -4,15 +4,16 @@
 // cache misses overlap. That needs no trail.
 part of crew
 
-// Scans until there are few enough objects to follow singly, or it reaches the takeover's limits.
-// Returns the number of objects and fields.
+// Scans until there are few enough objects to follow singly, or too many to keep, or it has used up
+// its budget. Returns the number of objects and fields.
 fn scan_groups(
   edit workers: [Worker],
   edit waiting: Deque<Address>,
   words: [u32],
   stripes: Stripes,
   turn_size: Size,
-  limits: Takeover,
+  limits: Limits,
+  budget: Int,
 ) -> Int {
   spec was_sound = are_sound(old workers, stripes, (old waiting).items())
 
@@ -21,7 +22,7 @@ fn scan_groups(
   claim if was_sound { stay_confined(old workers, workers, words) }
 
   var stack = replace(edit waiting, Deque()).into_list(), work = 0
-  while work < limits.work and narrow_limit(turn_size) < stack.size <= limits.max_waiting {
+  while work < budget and limits.max_singly < stack.size <= limits.max_waiting {
     invariant if was_sound { are_sound(workers, stripes, stack) }
 
     work += scan_group(edit workers, edit stack, words, stripes, turn_size, limits.max_fields)

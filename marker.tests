@@ -588,7 +588,8 @@ fn count_foreseen(edit workload: Workload) -> Int {
   _ = collect(edit workload.heap, workload.roots, workers: 4, (take start, job) => {
     var shared = start
     first = shared.check_out() else panic("the head is waiting")
-    var tracker = copy (first.tracker else panic("one thread follows a list"))
+    :narrow(pursuit) = first.kind else panic("one thread follows a list")
+    var tracker = copy pursuit.tracker
     for node in nodes {
       foreseen += Int(is_asked_for[node])
       if tracker.visit(node) is some(later) { is_asked_for[later] = true }

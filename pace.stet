@@ -47,13 +47,25 @@ pub type Pace {
   pub readonly workers: WorkerCount,
   turn_size: Size,  // A small one lowers the limits above, so that a full turn always pays.
   shortfall: Size = 0,
-  taken_over: Int = 0,  // The work that takeovers have done, less what's been shared since.
-  pub readonly shared_work: Int = 0,  // What single workers have done, with quick fields as above.
+  taken_over: Int = 0,   // The work that takeovers have done, less what's been shared since.
+  shared_work: Int = 0,  // What single workers have done, with quick fields as above.
 }
 
-// A takeover's turn ends when it has done this much work, or has more objects waiting than this. It
-// only shares out an object with more than `max_fields`.
-pub data Takeover { work: Int, max_waiting: Int, max_fields: Int }
+// What one worker did between being checked out and in.
+pub data Turn {
+  shared_before: Int,  // The pace's `shared_work` as it went out.
+  work: Int = 0,
+  objects: Int = 0,
+  batches: Int = 0,
+}
+
+// How far a thread that has all the workers may go in one turn.
+pub data Limits {
+  work: Int,
+  max_waiting: Int,  // With more objects waiting, it gives the workers back to be shared.
+  max_singly: Int,   // With more, it scans them in groups, and not along the trail.
+  max_fields: Int,   // An object with more is shared out as a long array.
+}
 
 pub fn Pace.new(workers: WorkerCount, turn_size: Size) -> Pace {
   claim not result.turns_are_short()
@@ -67,12 +79,17 @@ pub fn Pace.is_too_little(self, waiting: Int) -> Bool {
   @turns_are_short() and waiting <= @max_waiting()
 }
 
-// Notes what one worker did between being checked out and in, and how much `shared_work` grew
-// meanwhile.
-pub fn Pace.note_turn(edit self, work: Int, objects: Int, batches: Int, meanwhile: Int) {
-  // A long turn never leads to threads being held back.
-  claim if work >= 1024 and @turns_are_short() { (old self).turns_are_short() }
+// With no more than this many objects waiting, trading them would take longer than scanning them.
+pub fn Pace.narrow_limit(self) -> Int { min(64, @turn_size / 8) }
 
+pub fn Pace.start_turn(self) -> Turn { Turn { shared_before: @shared_work } }
+
+pub fn Pace.note_turn(edit self, turn: Turn) {
+  // A long turn never leads to threads being held back.
+  claim if turn.work >= 1024 and @turns_are_short() { (old self).turns_are_short() }
+
+  Turn { shared_before, work, objects, batches } = turn
+  meanwhile = @shared_work - shared_before
   overhead = max(check_out_cost, waiting_cost / max(@workers - 1, 1)) + batch_cost * batches
   cost = min(overhead, min(max_cost, @turn_size / 8))
   counted = min(work, 2 * objects + work / quick_fields)
@@ -80,6 +97,17 @@ pub fn Pace.note_turn(edit self, work: Int, objects: Int, batches: Int, meanwhil
   @add_shortfall(max(cost - work, -gain))
   @taken_over = max(@taken_over - counted, 0)
   @shared_work += counted
+}
+
+// Checking in looks at every worker's batch for every other, so many workers need a longer turn.
+pub fn Pace.narrow_turn(self) -> Limits {
+  max_waiting = 2 * @narrow_limit()
+  Limits {
+    work: @turn_size * (1 + @workers / 64),
+    max_waiting,
+    max_singly: max_waiting,
+    max_fields: @turn_size,
+  }
 }
 
 // Notes what one thread did with all the workers, when that wasn't a takeover. The other threads
@@ -99,10 +127,11 @@ fn Pace.add_shortfall(edit self, amount: Int) {
 
 // A takeover has to outweigh the next try at sharing, which may give each waiting object a turn. A
 // try also moves the mark bits between cores, so takeovers double in length while the tries fail.
-pub fn Pace.takeover(self, waiting: Int) -> Takeover {
-  Takeover {
+pub fn Pace.takeover(self, waiting: Int) -> Limits {
+  Limits {
     work: 16 * (@patience() + waiting) + @taken_over,
     max_waiting: 2 * @max_waiting(),
+    max_singly: @narrow_limit(),
     max_fields: @turn_size * min(@workers, max_slices_kept),
   }
 }

@@ -1,7 +1,12 @@
+// Notes a turn during which the other workers did `meanwhile`.
+fn Pace.note_one(edit self, work: Int, objects: Int, batches: Int, meanwhile: Int) {
+  @note_turn(Turn { shared_before: @shared_work - meanwhile, work, objects, batches })
+}
+
 // Notes turns that each ran beside three more like it.
 fn Pace.note_turns(edit self, count: Int, work: Int) {
   for _ in 0..count {
-    @note_turn(work, objects: work / 2, batches: 1, meanwhile: 3 * work)
+    @note_one(work, objects: work / 2, batches: 1, meanwhile: 3 * work)
   }
 }
 
@@ -27,7 +32,7 @@ test "long turns only make up for short ones if other work goes on beside them" 
   meanwhile = each(0, 3 * 8192)
   var pace = Pace.new(workers: 4, turn_size: 8192)
   for _ in 0..100 {
-    pace.note_turn(work: 8192, objects: 1, batches: 3, meanwhile)
+    pace.note_one(work: 8192, objects: 1, batches: 3, meanwhile)
     pace.note_turns(3, work: 0)
   }
 
@@ -38,10 +43,10 @@ test "a list in order of address stays with its workers, though each stripe ends
   var pace = Pace.new(workers: each(4, 16), turn_size: 8192)
   for _ in 0..1000 {
     for _ in 0..3 {
-      pace.note_turn(work: 8192, objects: 4096, batches: 0, meanwhile: 0)
+      pace.note_one(work: 8192, objects: 4096, batches: 0, meanwhile: 0)
     }
 
-    pace.note_turn(work: 2, objects: 1, batches: 1, meanwhile: 0)
+    pace.note_one(work: 2, objects: 1, batches: 1, meanwhile: 0)
   }
 
   expect not pace.turns_are_short()
@@ -50,7 +55,7 @@ test "a list in order of address stays with its workers, though each stripe ends
 test "another worker's small objects count in full, and a large one's fields for much less" {
   (objects, counted) = each((4096, 8192), (0, 1024))
   var pace = Pace.new(workers: 4, turn_size: 8192)
-  pace.note_turn(work: 8192, objects, batches: 0, meanwhile: 0)
+  pace.note_one(work: 8192, objects, batches: 0, meanwhile: 0)
   expect pace.shared_work == counted
 }
 
@@ -72,7 +77,7 @@ test "full turns are worth sharing, however small the caller makes them" (
 ) {
   var pace = Pace.new(workers, turn_size)
   for _ in 0..100 {
-    pace.note_turn(work: turn_size, objects: 0, batches: workers, meanwhile: 0)
+    pace.note_one(work: turn_size, objects: 0, batches: workers, meanwhile: 0)
   }
 
   expect not pace.is_too_little(0)

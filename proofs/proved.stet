@@ -61,9 +61,7 @@ proof fn moves_crew(
 ) {
   require exchange.is_split(whole, rest, moved.workers)
   claim problem.is_on_course(rest, out + [moved], stripes)
-    == (problem.is_on_course(whole, out, stripes)
-      and (moved.tracker is none
-        or every place, member in moved.workers { member.number == place }))
+    == (problem.is_on_course(whole, out, stripes) and moved.is_in_order())
 }
 
 proof fn runs_crew(
