@@ -1,8 +1,9 @@
 // A compacting collection, as its caller sees it.
 import random
+import ./demo/scheduler { on_threads }
 import ./marker { Address, Compaction, Heap, Population, Tuning, collect, compact }
 import ./plain { Contents }
-import ./samples { on_threads, runs }
+import ./samples { runs }
 
 const usual_roots: List<Address> = [19, 3, 19]
 

@@ -1,9 +1,9 @@
 import random { Rng }
+import ./demo/scheduler { on_threads }
 import ./free_lists { Address }
 import ./heap { Heap }
 import ./marker
 import ./references { null }
-import ./samples
 
 test "short histories of small numbers all have different fingerprints" {
   var latest: List<Fingerprint> = [Fingerprint.new()], all = copy latest
@@ -27,13 +27,13 @@ fn make_any_call(edit subject: Heap, edit rng: Rng) {
   {
     match rng.below(8) {
       0 => _ = subject.allocate(u32(rng.below(2)), u32(rng.below(2)))
-      1 => _ = marker.collect(edit subject, [object], workers: 1, samples.on_threads)
+      1 => _ = marker.collect(edit subject, [object], workers: 1, on_threads)
       2 => subject.set_data_word(object, 0, 3)
       3 => subject.set_field(object, rng.below(2), none)
       4 => {
         var roots = [addresses[rng.below(3)]]
         pins = addresses[..3].filter(_ => rng.chance(0.2))
-        _ = marker.compact(edit subject, edit roots, workers: 1, samples.on_threads, pins: pins)
+        _ = marker.compact(edit subject, edit roots, workers: 1, on_threads, pins: pins)
       }
       5 => subject.grow(rng.below(4))
       else => subject.set_field(object, 0, other)

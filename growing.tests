@@ -1,8 +1,9 @@
 // Growing a heap, as its caller sees it.
 import random
+import ./demo/scheduler { on_threads }
 import ./marker { Address, Heap, OutOfRoom, Population, Run, TooLarge, collect, compact }
 import ./plain { Contents }
-import ./samples { on_threads, runs }
+import ./samples { runs }
 
 // Its objects are A at 0, B at 4 and C at 10, and its one free run is 5 words at 15. A leads to C.
 fn small_heap() -> Heap {

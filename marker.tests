@@ -3,8 +3,9 @@ import runtime
 import sim
 import tasks
 import ./bench/shapes { Linking, Workload }
-import ./plain
-import ./samples { expect_each_word_once, expect_only_leaves_flagged, on_threads, random_tuning }
+import ./demo/scheduler { on_threads }
+import ./plain { Contents, contents }
+import ./samples { expect_each_word_once, expect_only_leaves_flagged, random_tuning }
 
 test "a cycle survives only if a root leads to it" {
   var heap = Heap.new(20)
@@ -44,7 +45,7 @@ test "a freed object can't be reached again, and its memory comes back clean" {
   expect collect(edit heap, [dead], workers: 2, on_threads) fails :not_an_object(dead)
 
   fresh = heap.allocate(2, 1)
-  expect contents(heap, fresh) == ([none, none], [0])
+  expect contents(heap, fresh) == Contents { fields: [none, none], data_words: [0] }
 }
 
 test "the largest stripes and turns work too" {
@@ -457,13 +458,6 @@ test "one collection can run inside another's scheduler, if they're kept apart" 
   expect outer.objects() == [0] and inner.objects() == [0, 64]
 }
 
-fn contents(heap: Heap, object: Address) -> (List<Address?>, List<u32>) {
-  (
-    List.filled_by(heap.field_count(object), index => heap.field(object, index)),
-    List.filled_by(heap.data_size(object), index => heap.data_word(object, index)),
-  )
-}
-
 test "the survivors and the free lists are the same for any number of workers" (
   seed: u64,
   workers: WorkerCount,
@@ -523,7 +517,8 @@ test "objects go where the plain allocator puts them, and start out blank" (seed
       (fields, data_words) = (u32(rng.below(limit)), u32(rng.below(limit)))
       if model.reserve(2 + fields + data_words) is some(object) {
         expect heap.allocate(fields, data_words) == object
-        expect contents(heap, object) == (List.filled(fields, none), List.filled(data_words, 0))
+        expect contents(heap, object)
+          == Contents { fields: List.filled(fields, none), data_words: List.filled(data_words, 0) }
         for index in 0..fields { heap.set_field(object, index, object) }
         for index in 0..data_words { heap.set_data_word(object, index, 7) }
       } else {

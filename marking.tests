@@ -1,5 +1,6 @@
 import random { Rng }
 import ./bench/shapes
+import ./demo/scheduler { on_threads }
 import ./heap { Heap }
 import ./references { address_of }
 import ./samples { Sample, expect_marked_once }
@@ -59,7 +60,7 @@ test "marking finds what the plain collector finds, and scans it once" (seed: u6
   var rng = random.new(seed)
   var sample = samples.random_sample(edit rng)
   stripes = random_stripes(sample, edit rng)
-  workers = mark(edit sample.heap, sample.roots, stripes, 1 + rng.below(100), samples.on_threads)
+  workers = mark(edit sample.heap, sample.roots, stripes, 1 + rng.below(100), on_threads)
   expect_marked_once(sample, stripes, workers)
 }
 

@@ -111,7 +111,7 @@ pub fn all_contents(subject: Heap) -> List<(Address, Contents)> {
   subject.objects().map(object => (object, contents(subject, object)))
 }
 
-fn contents(subject: Heap, object: Address) -> Contents {
+pub fn contents(subject: Heap, object: Address) -> Contents {
   Contents {
     fields: List.filled_by(subject.field_count(object), index => subject.field(object, index)),
     data_words: List.filled_by(subject.data_size(object), i => subject.data_word(object, i)),

@@ -1,4 +1,5 @@
 import random { Rng }
+import ./demo/scheduler { on_threads }
 import ./marker { Tuning }
 import ./samples
 
@@ -15,10 +16,10 @@ fn random_problem(seed: u64) -> Problem {
     var kept = samples.random_roots(subject, edit rng)
     tuning = Tuning { stripe_bits: 6 }
     if rng.chance(0.5) {
-      _ = marker.collect(edit subject, kept, workers: 2, samples.on_threads, tuning)
+      _ = marker.collect(edit subject, kept, workers: 2, on_threads, tuning)
     } else {
       pins = samples.random_pins(subject, edit rng)
-      _ = marker.compact(edit subject, edit kept, workers: 2, samples.on_threads, tuning, pins)
+      _ = marker.compact(edit subject, edit kept, workers: 2, on_threads, tuning, pins)
     }
 
     if rng.chance(0.3) { subject.grow(rng.below(100)) }

@@ -1,11 +1,9 @@
-// Heaps for the tests to collect, and a scheduler to collect them with.
-import parallel
+// Heaps for the tests to collect, and what should hold of them afterward.
 import random { Rng }
-import ./exchange { Exchange }
+import ./demo/scheduler { on_threads }
 import ./free_lists { Address, Run }
 import ./heap { Heap, Population }
 import ./marker { Tuning }
-import ./marking { Marking }
 import ./plain
 import ./references { address_of, is_leaf, null }
 import ./stripes { Stripes }
@@ -107,15 +105,4 @@ pub fn expect_marked_once(sample: Sample, stripes: Stripes, workers: [Worker]) {
 
   expect workers.sum(each_worker => each_worker.effort.fields_scanned)
     == live.sum(object => sample.heap.field_count(object))
-}
-
-// The scheduler that README.md gives. It only gets real threads in the scripts in test/.
-pub fn on_threads(take shared: Exchange, job: Marking) -> Exchange {
-  parallel.work_through(
-    shared,
-    at_once: job.worker_count(),
-    next: Exchange.check_out,
-    run: (take worker) => job.run_turn(worker),
-    finish: Exchange.check_in,
-  )
 }

@@ -1,4 +1,5 @@
 import random
+import ./demo/scheduler { on_threads }
 import ./free_lists { Run }
 import ./marking
 import ./plain
@@ -9,7 +10,7 @@ fn runs_after(sizes: [Int], kept: [Address], workers: Int) -> List<Run> {
   stripes = Stripes.new(heap_size: u32(sizes.sum()), bits: 6, workers)
   var filled = Heap.new(stripes.heap_size)
   for size in sizes { _ = filled.allocate(0, u32(size - 2)) }
-  marked = marking.mark(edit filled, kept, stripes, 100, samples.on_threads)
+  marked = marking.mark(edit filled, kept, stripes, 100, on_threads)
   _ = sweep(edit filled, stripes, marked)
   expect filled.objects() == kept
   filled.free_lists().flatten()
@@ -38,7 +39,7 @@ test "the free lists are the plain collector's" (seed: u64) {
   expected = plain.free_lists_around(sample.heap, size, live)
 
   stripes = Stripes.new(heap_size: u32(size), bits: 6 + rng.below(3), workers: 1 + rng.below(7))
-  marked = marking.mark(edit sample.heap, sample.roots, stripes, 100, samples.on_threads)
+  marked = marking.mark(edit sample.heap, sample.roots, stripes, 100, on_threads)
   shares = sweep(edit sample.heap, stripes, marked)
   expect sample.heap.objects() == live
   expect sample.heap.free_lists() == expected

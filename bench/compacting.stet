@@ -2,8 +2,8 @@
 // collection that follows each. There are four workers.
 import marker
 import ./program { Program }
-import ./scheduler { on_threads }
 import ./shapes { Shape, Workload }
+import ../demo/scheduler { on_threads }
 
 const object_count = 30_000_000
 

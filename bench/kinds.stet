@@ -1,8 +1,8 @@
 // Times collections of several kinds of list that have been slow with many workers, or that change
 // between collections.
 import marker
-import ./scheduler { on_threads }
 import ./shapes { Workload }
+import ../demo/scheduler { on_threads }
 
 fn main() {
   time("10,000 fields in each chunk", shapes.build_log(5000, fields: 10_000, item_count: 1000))

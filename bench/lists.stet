@@ -4,8 +4,8 @@
 // numbers of workers.
 import io
 import marker
-import ./scheduler { on_threads }
 import ./shapes { Workload }
+import ../demo/scheduler { on_threads }
 
 const usage = "usage: lists [NUMBER_OF_LISTS...]"
 const node_count = 4_000_000

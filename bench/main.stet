@@ -3,8 +3,8 @@
 // Times collections of heaps that have that many million objects, with several numbers of workers.
 import io
 import marker
-import ./scheduler { on_threads }
 import ./shapes { Shape, Workload }
+import ../demo/scheduler { on_threads }
 
 const usage = "usage: bench MILLIONS [graph | tree | array | list | scattered_list]..."
 

@@ -8,7 +8,7 @@ import cores
 import io
 import marker { Address, Report, WorkerCount }
 import ./program { Program }
-import ./scheduler { on_threads }
+import ../demo/scheduler { on_threads }
 
 const usage = "usage: runtime [--compact] [THOUSANDS_OF_OBJECTS [WORKERS]]"
 const rounds = 10

@@ -1,7 +1,7 @@
 // A program whose live data outgrows its heap. It grows the heap if compacting can't free a quarter
 // of it.
 import marker { Address, Heap, OutOfRoom, TooLarge }
-import ../bench/scheduler { on_threads }
+import ./scheduler { on_threads }
 
 // Any address that isn't in `roots` is out of date after this.
 pub fn allocate(edit heap: Heap, edit roots: List<Address>, data_words: u32) -> Address {

@@ -1,21 +1,10 @@
 // A program that uses the package. It keeps a table of sessions, replaces them at random, and
 // collects whenever the heap is full.
-import marker { Address, Exchange, Heap, Marking, Report }
-import parallel
+import marker { Address, Heap, Report }
 import random
+import ./scheduler { on_threads }
 
 const session_count = 50_000
-
-// Lends the collector threads, and a lock for its exchange.
-fn on_threads(take exchange: Exchange, marking: Marking) -> Exchange {
-  parallel.work_through(
-    exchange,
-    at_once: marking.worker_count(),
-    next: Exchange.check_out,
-    run: (take worker) => marking.run_turn(worker),
-    finish: Exchange.check_in,
-  )
-}
 
 // A session refers to a buffer, which refers back to it. The two only stay alive through the table.
 fn open_session(edit heap: Heap, table: Address, slot: Int, buffer_size: u32) {

@@ -1,6 +1,6 @@
 // A program that runs out of room in a fragmented heap, and recovers by compacting it.
 import marker { Address, Heap, OutOfRoom }
-import ../bench/scheduler { on_threads }
+import ./scheduler { on_threads }
 
 fn main() {
   var heap = Heap.new(words: 1000), roots = List<Address>()

@@ -3,8 +3,8 @@
 //
 //     stet build slow/largest.stet -o tmp/largest && tmp/largest
 import marker { Address, Heap, Population, Run, TooLarge }
-import ../bench/scheduler { on_threads }
 import ../demo/grow
+import ../demo/scheduler { on_threads }
 
 fn main() {
   move_past_dead_object()

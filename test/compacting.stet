@@ -2,8 +2,8 @@
 import marker { Address, Heap, OutOfRoom, Population, Run }
 import random
 import ../bench/program { Program }
-import ../bench/scheduler { on_threads }
 import ../bench/shapes { Shape, Workload }
+import ../demo/scheduler { on_threads }
 
 fn main() {
   for shape in Shape.all {
@@ -55,7 +55,7 @@ fn check(workload: Workload, pin_count: Size) {
 
 // Returns the new address of whatever starts at each word, and the free runs that are left.
 fn place_plainly(swept: Heap, pins: Set<Address>) -> (List<Address?>, List<Run>) {
-  size = swept.in_use().words + swept.free_lists().flatten().sum(run => Int(run.size))
+  size = swept.size()
   var places = List<Address?>.filled(size, none), runs = List<Run>(), end: u32 = 0
   for object in swept.objects() {
     place = if pins.has(object) { object } else { end }

@@ -1,8 +1,8 @@
 // Collects 199 million references to a few objects on real threads, which have to be held back
 // again and again while one worker marks them.
 import marker
-import ../bench/scheduler { on_threads }
 import ../bench/shapes
+import ../demo/scheduler { on_threads }
 
 const field_count = 199_000_000
 

@@ -1,7 +1,7 @@
 // Grows large heaps, and collects them on real threads.
 import marker { Address, Heap, OutOfRoom, Population, Run }
-import ../bench/scheduler { on_threads }
 import ../bench/shapes { Shape }
+import ../demo/scheduler { on_threads }
 
 fn main() {
   double_for_a_list()

@@ -2,8 +2,8 @@
 // with a plain collector's.
 import marker { Address, Heap, Run, Tuning }
 import ../bench/program { Program }
-import ../bench/scheduler { on_threads }
 import ../bench/shapes { Shape, Workload }
+import ../demo/scheduler { on_threads }
 
 data Expected { survivors: List<Address>, fields: Int, runs: List<Run> }
 
@@ -55,7 +55,7 @@ fn check(workload: Workload, worker_counts: [Int], tuning: Tuning) {
 }
 
 fn collect_plainly(heap: Heap, roots: [Address]) -> Expected {
-  size = heap.in_use().words + runs_in_order(heap).sum(run => Int(run.size))
+  size = heap.size()
   var is_live = List.filled(size, false), to_visit = roots.list(), fields = 0
   while to_visit.pop() is some(object) {
     if is_live[object] { continue }

@@ -1,7 +1,9 @@
-// The scheduler that README.md gives.
+// The scheduler that README.md gives. The benchmarks and the tests use it too, though it only gets
+// real threads in a built program.
 import marker { Exchange, Marking }
 import parallel
 
+// Lends the collector threads, and a lock for its exchange.
 pub fn on_threads(take exchange: Exchange, marking: Marking) -> Exchange {
   parallel.work_through(
     exchange,
