@@ -2,10 +2,17 @@ import random
 import ./heap { Heap }
 import ./references
 import ./samples
+import ./turns
 
 const two_workers = Stripes.new(heap_size: 128, bits: 6, workers: 2)
 
 fn Exchange.must_check_out(edit self) -> Crew { @check_out() else panic("nobody is ready") }
+
+fn after_turn(take ready: Crew, marked: Heap, stripes: Stripes, turn_size: Size) -> Crew {
+  var busy = ready
+  busy.run_turn(marked.words, stripes, turn_size)
+  busy
+}
 
 test "marking isn't finished while a batch is waiting or being filled" {
   var pair = Heap.new(128)
@@ -52,15 +59,12 @@ test "lists that are in order of address go back to their own workers" {
     for list in [0, 16] { made.set_field(nodes[list + i - 1], 0, nodes[list + i]) }
   }
 
-  var exchange = Exchange.new(two_workers, [nodes[0], nodes[16]], 16)
-  while exchange.check_out() is some(ready) {
-    var busy = ready
-    crew_sizes.push(busy.workers.size)
-    busy.run_turn(made.words, two_workers, 16)
-    exchange.check_in(busy)
-  }
+  end = turns.one_by_one(Exchange.new(two_workers, [nodes[0], nodes[16]], 16), (take ready) => {
+    crew_sizes.push(ready.workers.size)
+    after_turn(ready, made, two_workers, 16)
+  })
 
-  expect crew_sizes == [2, 1, 1, 1, 1] and exchange.is_finished()
+  expect crew_sizes == [2, 1, 1, 1, 1] and end.is_finished()
 }
 
 test "a thread that follows several lists in order of address lays no trail for them" {
@@ -103,13 +107,11 @@ test "the pins wait for all that the roots lead to, and marking isn't finished u
 test "a worker that always has more to do doesn't keep another waiting" {
   var pair = Heap.new(128)
   roots = [pair.allocate(0), pair.allocate(0, 60), pair.allocate(0)]
-  var exchange = Exchange.new(two_workers, roots, 1), order = List<Int>()
-  while exchange.check_out() is some(ready) {
-    var busy = ready
-    busy.run_turn(pair.words, two_workers, 1)
-    order.push(busy.workers[0].number)
-    exchange.check_in(busy)
-  }
+  var order = List<Int>()
+  _ = turns.one_by_one(Exchange.new(two_workers, roots, 1), (take ready) => {
+    order.push(ready.workers[0].number)
+    after_turn(ready, pair, two_workers, 1)
+  })
 
   expect order == [0, 1, 0]
 }
@@ -119,9 +121,7 @@ test "every worker can be out at once with a slice of a long array" {
   array = single.allocate(1_000_000)
   stripes = Stripes.new(heap_size: 1_000_002, bits: 16, workers: 4)
   var exchange = Exchange.new(stripes, [array], 8192)
-  var finder = exchange.must_check_out()
-  finder.run_turn(single.words, stripes, 8192)
-  exchange.check_in(finder)
+  exchange.check_in(after_turn(exchange.must_check_out(), single, stripes, 8192))
   for _ in 0..4 {
     expect exchange.must_check_out().workers.map(each => each.slice?.size()) == [8192]
   }
@@ -132,10 +132,8 @@ test "a long array is cut into slices, for workers that own none of it too" {
   array = single.allocate(25)
   var exchange = Exchange.new(two_workers, [array], 10), slices = List<(Int, Span?)>()
   while exchange.check_out() is some(ready) {
-    var busy = ready
-    slices.push((busy.workers[0].number, busy.workers[0].slice))
-    busy.run_turn(single.words, two_workers, 10)
-    exchange.check_in(busy)
+    slices.push((ready.workers[0].number, ready.workers[0].slice))
+    exchange.check_in(after_turn(ready, single, two_workers, 10))
     expect exchange.is_finished() == (slices.size == 4)
   }
 
@@ -176,24 +174,18 @@ test "after short turns, threads are held back until one can take over or there'
 }
 
 test "a takeover at any moment marks what's live, and counts it for its owner" (seed: u64) {
-  var rng = random.new(seed), out = List<Crew>()
+  var rng = random.new(seed)
   sample = samples.random_sample(edit rng)
   stripes = Stripes.new(u32(sample.heap.words.size), bits: 6, workers: 1 + rng.below(40))
   turn_size = 8 + rng.below(40)
-  var exchange = Exchange.new(stripes, sample.roots, turn_size)
-  while not exchange.is_finished() {
-    if rng.chance(0.3) { exchange.note_short_turns() }
+  end = turns.at_random(
+    Exchange.new(stripes, sample.roots, turn_size),
+    edit rng,
+    meddle: (edit exchange, edit dice) => if dice.chance(0.3) { exchange.note_short_turns() },
+    run: (take ready) => after_turn(ready, sample.heap, stripes, turn_size),
+  )
 
-    if out.is_empty() or rng.chance(0.6) {
-      if exchange.check_out() is some(ready) { out.push(ready) } else { expect not out.is_empty() }
-    } else {
-      var busy = out.swap_remove(rng.below(out.size))
-      busy.run_turn(sample.heap.words, stripes, turn_size)
-      exchange.check_in(busy)
-    }
-  }
-
-  samples.expect_marked_once(sample, stripes, exchange.finish().0)
+  samples.expect_marked_once(sample, stripes, end.finish().0)
 }
 
 test "a takeover scans a long array itself, unless it has more slices than there are workers" {
@@ -203,9 +195,7 @@ test "a takeover scans a long array itself, unless it has more slices than there
   var exchange = Exchange.new(four_workers, roots, 8192)
   exchange.note_short_turns()
 
-  var all = exchange.must_check_out()
-  all.run_turn(made.words, four_workers, 8192)
-  exchange.check_in(all)
+  exchange.check_in(after_turn(exchange.must_check_out(), made, four_workers, 8192))
   expect exchange.is_finished() == (fields == 4 * 8192)
 }
 

@@ -6,6 +6,7 @@ import ./bench/shapes { Linking, Workload }
 import ./demo/scheduler { on_threads }
 import ./plain { Contents, contents }
 import ./samples { expect_each_word_once, expect_only_leaves_flagged, random_tuning }
+import ./turns
 
 test "a cycle survives only if a root leads to it" {
   var heap = Heap.new(20)
@@ -145,16 +146,13 @@ fn collect_skipping(seed: u64, skipped: Int?) -> List<Bool> {
     1 + rng.below(4),
     tuning: random_tuning(edit rng),
     schedule: (take start, job) => {
-      var shared = start
-      while shared.check_out() is some(ready) {
+      turns.one_by_one(start, (take ready) => {
         is_skipped = skipped == were_laden.size
         were_laden.push(
           ready.workers.any(each => not each.inbox.is_empty() or each.slice is not none)
         )
-        shared.check_in(if is_skipped { ready } else { job.run_turn(ready) })
-      }
-
-      shared
+        if is_skipped { ready } else { job.run_turn(ready) }
+      })
     },
   )
 
@@ -205,9 +203,7 @@ const short_turns = Tuning { stripe_bits: 6, turn_size: 4 }
 test "a batch counts once, however many turns its worker has before it's checked in" {
   var heap = parent_and_child(true)
   report = collect(edit heap, [0], workers: 2, tuning: short_turns, schedule: (take start, job) => {
-    var shared = start
-    while shared.check_out() is some(ready) { shared.check_in(job.run_turn(job.run_turn(ready))) }
-    shared
+    turns.one_by_one(start, (take ready) => job.run_turn(job.run_turn(ready)))
   })
 
   expect report.efforts.map(effort => (effort.batches_sent, effort.references_sent))

@@ -4,10 +4,10 @@ import ./demo/scheduler { on_threads }
 import ./heap { Heap }
 import ./references { address_of }
 import ./samples { Sample, expect_marked_once }
+import ./turns
 import ./worker { Effort }
 
-// In a test, `work_through` ends each turn before it starts the next. This overlaps them as threads
-// would: any number of workers may be out at once, and they come back in any order.
+// Marks a copy of the heap, with the turns overlapped at random.
 fn mark_interleaved(
   sample: Sample,
   stripes: Stripes,
@@ -27,24 +27,15 @@ fn mark_and_watch(
 ) -> List<Worker> {
   var marked = copy sample.heap
   mark(edit marked, sample.roots, stripes, turn_size, (take start, job) => {
-    var shared = start, out = List<Crew>()
-    while not shared.is_finished() {
-      if out.is_empty() or rng.chance(0.6) {
-        if shared.check_out() is some(busy) { out.push(busy) } else { expect not out.is_empty() }
-      } else {
-        busy = out.swap_remove(rng.below(out.size))
-        for member in busy.workers {
-          expect member.inbox.flatten()
-            .all(target => stripes.owner_of(address_of(target, stripes.heap_size)) == member.number)
-        }
-
-        watch(busy)
-        shared.check_in(job.run_turn(busy))
+    turns.at_random(start, edit rng, meddle: (_, _) => {}, run: (take ready) => {
+      for member in ready.workers {
+        expect member.inbox.flatten()
+          .all(target => stripes.owner_of(address_of(target, stripes.heap_size)) == member.number)
       }
-    }
 
-    expect out.is_empty()
-    shared
+      watch(ready)
+      job.run_turn(ready)
+    })
   })
 }
 
@@ -82,8 +73,7 @@ test "the workers' efforts add up to what changed hands, however many turns each
   root_batches = Set.of(sample.roots.map(root => stripes.owner_of(root))).size
   var seen = Effort { batches_sent: -root_batches, references_sent: -sample.roots.size }
   workers = mark(edit sample.heap, sample.roots, stripes, 1 + rng.below(40), (take start, job) => {
-    var shared = start
-    while shared.check_out() is some(ready) {
+    turns.one_by_one(start, (take ready) => {
       var busy = ready
       for member in busy.workers {
         seen.batches_sent += member.inbox.size
@@ -96,10 +86,8 @@ test "the workers' efforts add up to what changed hands, however many turns each
         busy = job.run_turn(busy)
       }
 
-      shared.check_in(busy)
-    }
-
-    shared
+      busy
+    })
   })
 
   expect_marked_once(sample, stripes, workers)
@@ -210,15 +198,10 @@ fn time_marking(edit sample: Sample, worker_count: Int) -> Int {
   stripes = Stripes.new(u32(sample.heap.words.size), bits: 13, workers: worker_count)
   var overhead = 0
   workers = mark(edit sample.heap, sample.roots, stripes, 8192, (take start, job) => {
-    var shared = start, out = Deque<Crew>()
-    loop {
-      while shared.check_out() is some(ready) { out.push_back(ready) }
-      ready = out.pop_front() else break
+    turns.all_out(start, pick: _ => 0, run: (take ready) => {
       overhead += 3000 + 2 * ready.workers.size.pow(2)
-      shared.check_in(job.run_turn(ready))
-    }
-
-    shared
+      job.run_turn(ready)
+    })
   })
 
   if worker_count > 1 { expect_marked_once(sample, stripes, workers) }
@@ -250,17 +233,12 @@ test "lists that give the workers long turns are shared out" {
   var sample = Sample { roots: lists.map(list => list[0]), heap: made }
   stripes = Stripes.new(heap_size: 300_000, bits: 12, workers: each(2, 4, 16))
   workers = mark(edit sample.heap, sample.roots, stripes, 8192, (take start, job) => {
-    var shared = start, out = Deque<Crew>()
-    loop {
-      while shared.check_out() is some(ready) { out.push_back(ready) }
-      ready = out.pop_front() else break
+    turns.all_out(start, pick: _ => 0, run: (take ready) => {
       before = work_of(ready.workers)
       busy = job.run_turn(ready)
       if busy.workers.size > 1 { left_to_one_thread += work_of(busy.workers) - before }
-      shared.check_in(busy)
-    }
-
-    shared
+      busy
+    })
   })
 
   expect_marked_once(sample, stripes, workers)
@@ -284,6 +262,12 @@ test "a thread that has hundreds of workers checks them in less often" {
   expect check_outs == 2
 }
 
+// Returns the position of any crew, but only of a slow worker's if there's no other.
+fn pick_quick(out: [Crew], slow: [Int], edit rng: Rng) -> Int {
+  quick = List.filled_by(out.size, i => i).filter(i => not slow.has(out[i].workers[0].number))
+  rng.choice(quick) else rng.below(out.size)
+}
+
 // Marks with a scheduler that keeps the slow workers out for as long as any other can go on.
 // Returns the most references that had been sent and weren't marked yet.
 fn most_mail(
@@ -295,23 +279,13 @@ fn most_mail(
 ) -> Int {
   var mail = sample.roots.size, most = mail
   workers = mark(edit sample.heap, sample.roots, stripes, turn_size, (take start, job) => {
-    var shared = start, quick = List<Crew>(), delayed = List<Crew>()
-    while not shared.is_finished() {
-      while shared.check_out() is some(ready) {
-        if slow.has(ready.workers[0].number) { delayed.push(ready) } else { quick.push(ready) }
-      }
-
-      edit out = if quick.is_empty() { delayed } else { quick }
-      expect not out.is_empty()
-      ready = out.swap_remove(rng.below(out.size))
+    turns.all_out(start, pick: out => pick_quick(out, slow, edit rng), run: (take ready) => {
       mail -= ready.workers.sum(member => member.inbox.sum(batch => batch.size))
       busy = job.run_turn(ready)
       mail += busy.workers.sum(member => member.outboxes.sum(batch => batch.size))
       most = max(most, mail)
-      shared.check_in(busy)
-    }
-
-    shared
+      busy
+    })
   })
 
   expect_marked_once(sample, stripes, workers)

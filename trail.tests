@@ -1,8 +1,8 @@
 import random { Rng }
 import ./bench/shapes { Workload }
-import ./crew { Crew }
 import ./extents { Extents }
 import ./marker
+import ./turns
 
 // Visits the objects, and returns the new trail and how many of them were foreseen.
 fn follow(take known: Trail, objects: [Address]) -> (Trail, Int) {
@@ -74,13 +74,7 @@ test "a trail that follows its objects' moves is the one that they'd have laid t
 // Collects with the turns in random order, as they are on threads, and returns the new trail.
 fn collect_at_random(edit workload: Workload, workers: Int, edit rng: Rng) -> Trail {
   _ = marker.collect(edit workload.heap, workload.roots, workers, (take start, job) => {
-    var shared = start, out = List<Crew>()
-    while not shared.is_finished() {
-      while shared.check_out() is some(ready) { out.push(ready) }
-      shared.check_in(job.run_turn(out.swap_remove(rng.below(out.size))))
-    }
-
-    shared
+    turns.all_out(start, pick: out => rng.below(out.size), run: (take ready) => job.run_turn(ready))
   })
 
   workload.heap.trail
