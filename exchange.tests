@@ -1,4 +1,5 @@
 import random
+import ./bench/linking { link }
 import ./heap { Heap }
 import ./references
 import ./samples
@@ -55,9 +56,7 @@ test "with little to do, one thread takes every worker, but only if none is out"
 test "lists that are in order of address go back to their own workers" {
   var made = Heap.new(128), crew_sizes = List<Int>()
   nodes = List.filled_by(32, _ => made.allocate(1, 1))
-  for i in 1..16 {
-    for list in [0, 16] { made.set_field(nodes[list + i - 1], 0, nodes[list + i]) }
-  }
+  for list in nodes.chunks(16) { link(edit made, list) }
 
   end = turns.one_by_one(Exchange.new(two_workers, [nodes[0], nodes[16]], 16), (take ready) => {
     crew_sizes.push(ready.workers.size)
@@ -70,9 +69,7 @@ test "lists that are in order of address go back to their own workers" {
 test "a thread that follows several lists in order of address lays no trail for them" {
   var made = Heap.new(128)
   nodes = List.filled_by(32, _ => made.allocate(1, 1))
-  for i in 0..32 {
-    if i % 8 > 0 { made.set_field(nodes[i - 1], 0, nodes[i]) }
-  }
+  for list in nodes.chunks(8) { link(edit made, list) }
 
   var exchange = Exchange.new(two_workers, [0, 32, 64, 96], 32)
   var all = exchange.must_check_out()
@@ -158,7 +155,7 @@ test "after short turns, threads are held back until one can take over or there'
   fan = made.allocate(fan_size)
   var nodes = List.filled_by(20_000, _ => made.allocate(1))
   rng.shuffle(edit nodes)
-  for i in 100..nodes.size { made.set_field(nodes[i - 100], 0, nodes[i]) }
+  link(edit made, nodes, list_count: 100)
   for index in 0..fan_size { made.set_field(fan, index, nodes[index]) }
 
   // Worker 0 is out with the fan, which leads to nothing, to many nodes, or is a long array.
@@ -202,7 +199,7 @@ test "a takeover scans a long array itself, unless it has more slices than there
 test "after a takeover, sharing gets another try" {
   var made = Heap.new(300_000), crew_sizes = List<Int>()
   nodes = List.filled_by(100_000, _ => made.allocate(1))
-  for i in 200..nodes.size { made.set_field(nodes[i - 200], 0, nodes[i]) }
+  link(edit made, nodes, list_count: 200)
   stripes = Stripes.new(heap_size: 300_000, bits: 6, workers: 4)
   var exchange = Exchange.new(stripes, nodes[..200], 8192)
   exchange.note_short_turns()

@@ -2,7 +2,8 @@ import random
 import runtime
 import sim
 import tasks
-import ./bench/shapes { Linking, Workload }
+import ./bench/linking { Linking }
+import ./bench/shapes { Workload }
 import ./demo/scheduler { on_threads }
 import ./plain { Contents, contents }
 import ./samples { expect_each_word_once, expect_only_leaves_flagged, random_tuning }

@@ -1,4 +1,5 @@
 import random { Rng }
+import ./bench/linking { link_shuffled }
 import ./bench/shapes
 import ./demo/scheduler { on_threads }
 import ./heap { Heap }
@@ -117,12 +118,12 @@ test "each field of an array is scanned once, wherever the slices end" {
 test "a scattered list is followed in a few turns, and what it leads to is shared out" (seed: u64) {
   var rng = random.new(seed), made = Heap.new(2000)
   var nodes = List.filled_by(200, _ => made.allocate(1, u32(rng.below(4))))
-  rng.shuffle(edit nodes)
+  roots = link_shuffled(edit made, edit nodes, [200], edit rng)
   fan = made.allocate(100)
   for index in 0..100 { made.set_field(fan, index, made.allocate(1)) }
-  for i, node in nodes { made.set_field(node, 0, nodes.get(i + 1) else fan) }
+  made.set_field(nodes[199], 0, fan)
 
-  sample = Sample { heap: made, roots: [nodes[0]] }
+  sample = Sample { heap: made, roots }
   stripes = Stripes.new(heap_size: 2000, bits: 6, workers: 4)
   workers = mark_interleaved(sample, stripes, 100, edit rng)
   expect_marked_once(sample, stripes, workers)
@@ -135,16 +136,15 @@ fn random_lists(node_count: Int, edit rng: Rng) -> Sample {
   (list_count, run_size) = (1 + rng.below(2 << rng.below(11)), 1 << rng.below(3))
   wide_share = if rng.chance(0.5) { 0.0 } else { 0.1 * rng.float() }
   var made = Heap.new(u32(6 * node_count))
-  var runs = List.filled_by(node_count / run_size, _ => List.filled_by(run_size, _ => {
+  var nodes = List.filled_by(node_count, _ => {
     made.allocate(u32(if rng.chance(wide_share) { 2 + rng.below(7) } else { 1 }))
-  }))
+  })
 
-  rng.shuffle(edit runs)
-  nodes = runs.flatten()
-  lists = nodes.chunks(nodes.size.ceil_div(list_count)).list()
-  for list in lists {
+  list_size = node_count.ceil_div(list_count)
+  sizes = nodes.chunks(list_size).map(list => list.size)
+  roots = link_shuffled(edit made, edit nodes, sizes, edit rng, run_size)
+  for list in nodes.chunks(list_size) {
     for i, node in list {
-      made.set_field(node, 0, list.get(i + 1))
       for index in 1..made.field_count(node) {
         if rng.chance(0.3) { made.set_field(node, index, made.allocate(0)) }
         if rng.chance(0.3) { made.set_field(node, index, rng.choice(list[..i])) }
@@ -152,7 +152,7 @@ fn random_lists(node_count: Int, edit rng: Rng) -> Sample {
     }
   }
 
-  Sample { roots: lists.map(list => list[0]), heap: made }
+  Sample { heap: made, roots }
 }
 
 fn work_of(workers: [Worker]) -> Int { workers.sum(member => member.effort.work()) }
@@ -222,15 +222,11 @@ test "more workers don't make a list much slower, whatever the size of its nodes
 test "lists that give the workers long turns are shared out" {
   (list_count, run_size) = each((8, 1000), (100, 200), (8000, 1))
   var rng = random.new(1), made = Heap.new(300_000), left_to_one_thread = 0
-  var runs = List.filled_by(80_000 / run_size, _ => List.filled_by(run_size, _ => made.allocate(1)))
-  rng.shuffle(edit runs)
-  nodes = runs.flatten()
-  lists = nodes.chunks(nodes.size / list_count).list()
-  for list in lists {
-    for i, node in list { made.set_field(node, 0, list.get(i + 1)) }
-  }
+  var nodes = List.filled_by(80_000, _ => made.allocate(1))
+  sizes = List.filled(list_count, nodes.size / list_count)
+  roots = link_shuffled(edit made, edit nodes, sizes, edit rng, run_size)
 
-  var sample = Sample { roots: lists.map(list => list[0]), heap: made }
+  var sample = Sample { heap: made, roots }
   stripes = Stripes.new(heap_size: 300_000, bits: 12, workers: each(2, 4, 16))
   workers = mark(edit sample.heap, sample.roots, stripes, 8192, (take start, job) => {
     turns.all_out(start, pick: _ => 0, run: (take ready) => {
@@ -248,17 +244,10 @@ test "lists that give the workers long turns are shared out" {
 test "a thread that has hundreds of workers checks them in less often" {
   var made = Heap.new(150_000), rng = random.new(1), check_outs = 0
   var nodes = List.filled_by(50_000, _ => made.allocate(1))
-  rng.shuffle(edit nodes)
-  for i, node in nodes { made.set_field(node, 0, nodes.get(i + 1)) }
+  roots = link_shuffled(edit made, edit nodes, [nodes.size], edit rng)
 
   stripes = Stripes.new(heap_size: 150_000, bits: 8, workers: 256)
-  _ = mark_and_watch(
-    Sample { heap: made, roots: [nodes[0]] },
-    stripes,
-    8192,
-    edit rng,
-    _ => check_outs += 1,
-  )
+  _ = mark_and_watch(Sample { heap: made, roots }, stripes, 8192, edit rng, _ => check_outs += 1)
   expect check_outs == 2
 }
 

@@ -1,6 +1,7 @@
 // Large heaps of several shapes, each of which is hard for a parallel marker in its own way.
 import marker { Address, Heap }
 import random { Rng }
+import ./linking { Linking, link, link_shuffled }
 
 pub type Shape =
   | graph  // Objects refer to others at random, so most references change owner.
@@ -31,15 +32,13 @@ pub fn build(shape: Shape, object_count: Size) -> Workload {
     :list | :scattered_list => {
       var nodes = List.filled_by(live_count, _ => allocate_among_garbage(edit heap, edit rng, 1))
       if shape is :scattered_list { rng.shuffle(edit nodes) }
-      for i in 1..live_count { heap.set_field(nodes[i - 1], 0, nodes[i]) }
+      link(edit heap, nodes)
       [nodes[0]]
     }
   }
 
   Workload { heap, roots }
 }
-
-pub type Linking = front_to_back | back_to_front
 
 // Returns a heap that's a third full of nodes, which are shuffled and dealt evenly into lists. The
 // roots are the lists' heads, and there's no garbage.
@@ -53,11 +52,7 @@ pub fn build_lists(
   var heap = Heap.new(u32(12 * node_count)), rng = random.new(1)
   var nodes = List.filled_by(node_count, _ => heap.allocate(fields: 1, data_words: 1))
   rng.shuffle(edit nodes)
-  for step in list_count..node_count {
-    i = if linking is :front_to_back { step } else { node_count - 1 - (step - list_count) }
-    heap.set_field(nodes[i - list_count], 0, nodes[i])
-  }
-
+  link(edit heap, nodes, list_count, linking)
   Workload { heap, roots: nodes.first_items(list_count) }
 }
 
@@ -67,19 +62,11 @@ pub fn build_lists_of(sizes: [Int], stretch_size: Size = 1) -> Workload {
   require stretch_size > 0, sizes.all(size => size > 0)
 
   var heap = Heap.new(u32(12 * (sizes.sum() + stretch_size))), rng = random.new(1)
-  var stretches = List.filled_by(sizes.sum().ceil_div(stretch_size), _ => {
-    List.filled_by(stretch_size, _ => heap.allocate(fields: 1, data_words: 1))
+  var nodes = List.filled_by(sizes.sum().round_up(stretch_size), _ => {
+    heap.allocate(fields: 1, data_words: 1)
   })
 
-  rng.shuffle(edit stretches)
-  nodes = stretches.flatten()
-  var roots = List<Address>(), start = 0
-  for size in sizes {
-    roots.push(nodes[start])
-    for i in start + 1..start + size { heap.set_field(nodes[i - 1], 0, nodes[i]) }
-    start += size
-  }
-
+  roots = link_shuffled(edit heap, edit nodes, sizes, edit rng, stretch_size)
   Workload { heap, roots }
 }
 
@@ -94,9 +81,8 @@ pub fn build_list_among_garbage(node_count: Size) -> Workload {
     heap.allocate(fields: 1, data_words: 1)
   })
 
-  rng.shuffle(edit nodes)
-  for i in reverse 1..node_count { heap.set_field(nodes[i - 1], 0, nodes[i]) }
-  Workload { heap, roots: [nodes[0]] }
+  roots = link_shuffled(edit heap, edit nodes, [node_count], edit rng, linking: :back_to_front)
+  Workload { heap, roots }
 }
 
 // Returns a full heap with one list of large nodes, like a log that's kept in chunks. Field 0 leads
