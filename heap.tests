@@ -1,6 +1,8 @@
 import random
-import ./plain
-import ./samples
+import ./demo/scheduler { on_threads }
+import ./marker
+import ./plain { Contents, contents }
+import ./samples { expect_each_word_once, random_tuning }
 
 test "an object keeps what's stored in it" {
   var heap = Heap.new(100)
@@ -68,6 +70,78 @@ test "a new object of any small size is blank, and leaves its neighbors alone" {
   expect heap.field_count(object) == fields and heap.data_size(object) == data_words
   expect heap.words[..3] == [7, 7, 7]
     and heap.words[5 + fields + data_words..].all(word => word == 7)
+}
+
+test "objects go where the plain allocator puts them, and start out blank" (seed: u64) {
+  var rng = random.new(seed), sample = samples.random_sample(edit rng)
+  edit heap = sample.heap
+  for _ in 0..3 {
+    var model = plain.Allocator { lists: heap.free_lists().list() }
+    limit = if rng.chance(0.5) { 9 } else { 45 }
+    for _ in 0..60 {
+      (fields, data_words) = (u32(rng.below(limit)), u32(rng.below(limit)))
+      if model.reserve(2 + fields + data_words) is some(object) {
+        expect heap.allocate(fields, data_words) == object
+        expect contents(heap, object)
+          == Contents { fields: List.filled(fields, none), data_words: List.filled(data_words, 0) }
+        for index in 0..fields { heap.set_field(object, index, object) }
+        for index in 0..data_words { heap.set_data_word(object, index, 7) }
+      } else {
+        expect heap.allocate(fields, data_words) fails OutOfRoom { .. }
+      }
+    }
+
+    expect heap.free_lists() == model.lists
+    roots = heap.objects().filter(_ => rng.chance(0.5))
+    _ = marker.collect(edit heap, roots, 1 + rng.below(7), on_threads, random_tuning(edit rng))
+  }
+}
+
+test "every run that a collection frees can be allocated again" (seed: u64) {
+  var rng = random.new(seed), sample = samples.random_sample(edit rng)
+  _ = marker.collect(
+    edit sample.heap,
+    sample.roots,
+    1 + rng.below(7),
+    on_threads,
+    random_tuning(edit rng),
+  )
+
+  // A run of one word is too short for a header. Going from the longest, each request fits exactly.
+  runs = sample.heap.free_lists().flatten().filter(run => run.size > 1).sorted_by(run => run.size)
+  for run in reverse runs { expect sample.heap.allocate(0, run.size - 2) succeeds }
+  expect sample.heap.free_lists().flatten().all(run => run.size == 1)
+  expect_each_word_once(sample.heap)
+}
+
+test "small objects can use up the longer runs that a collection frees" (seed: u64) {
+  var rng = random.new(seed), sample = samples.random_sample(edit rng)
+  _ = marker.collect(
+    edit sample.heap,
+    sample.roots,
+    1 + rng.below(7),
+    on_threads,
+    random_tuning(edit rng),
+  )
+  room = sample.heap.free_lists().flatten().sum(run => Int(run.size) / 5)
+  for _ in 0..room { expect sample.heap.allocate(3) succeeds }
+  expect sample.heap.allocate(3) fails OutOfRoom { words: 5 }
+}
+
+// Searching every run for each refusal would take minutes.
+test "a caller can fill a fragmented heap by asking for more than fits, and then for less" {
+  run_count = 400_000
+  var heap = Heap.new(u32(34 * run_count))
+  roots = List.filled_by(run_count, _ => {
+    _ = heap.allocate(0, 30)
+    heap.allocate(0)
+  })
+
+  _ = marker.collect(edit heap, roots, workers: 2, on_threads)
+  for _ in 0..run_count {
+    expect heap.allocate(0, 38) fails OutOfRoom { words: 40 }
+    expect heap.allocate(0, 30) succeeds
+  }
 }
 
 test "rearranging a heap changes nothing but addresses" (seed: u64) {

@@ -2,8 +2,6 @@ import random
 import runtime
 import sim
 import tasks
-import ./bench/linking { Linking }
-import ./bench/shapes { Workload }
 import ./demo/scheduler { on_threads }
 import ./plain { Contents, contents }
 import ./samples { expect_each_word_once, expect_only_leaves_flagged, random_tuning }
@@ -502,145 +500,4 @@ test "an object that takes a freed leaf's address still has its fields scanned" 
   heap.set_field(parent, 0, child)
   _ = collect(edit heap, [root], workers: 2, on_threads)
   expect parent == leaf and heap.objects() == [root, parent, child]
-}
-
-test "objects go where the plain allocator puts them, and start out blank" (seed: u64) {
-  var rng = random.new(seed), sample = samples.random_sample(edit rng)
-  edit heap = sample.heap
-  for _ in 0..3 {
-    var model = plain.Allocator { lists: heap.free_lists().list() }
-    limit = if rng.chance(0.5) { 9 } else { 45 }
-    for _ in 0..60 {
-      (fields, data_words) = (u32(rng.below(limit)), u32(rng.below(limit)))
-      if model.reserve(2 + fields + data_words) is some(object) {
-        expect heap.allocate(fields, data_words) == object
-        expect contents(heap, object)
-          == Contents { fields: List.filled(fields, none), data_words: List.filled(data_words, 0) }
-        for index in 0..fields { heap.set_field(object, index, object) }
-        for index in 0..data_words { heap.set_data_word(object, index, 7) }
-      } else {
-        expect heap.allocate(fields, data_words) fails OutOfRoom { .. }
-      }
-    }
-
-    expect heap.free_lists() == model.lists
-    roots = heap.objects().filter(_ => rng.chance(0.5))
-    _ = collect(edit heap, roots, 1 + rng.below(7), on_threads, random_tuning(edit rng))
-  }
-}
-
-test "every run that a collection frees can be allocated again" (seed: u64) {
-  var rng = random.new(seed), sample = samples.random_sample(edit rng)
-  _ = collect(edit sample.heap, sample.roots, 1 + rng.below(7), on_threads, random_tuning(edit rng))
-
-  // A run of one word is too short for a header. Going from the longest, each request fits exactly.
-  runs = sample.heap.free_lists().flatten().filter(run => run.size > 1).sorted_by(run => run.size)
-  for run in reverse runs { expect sample.heap.allocate(0, run.size - 2) succeeds }
-  expect sample.heap.free_lists().flatten().all(run => run.size == 1)
-  expect_each_word_once(sample.heap)
-}
-
-test "small objects can use up the longer runs that a collection frees" (seed: u64) {
-  var rng = random.new(seed), sample = samples.random_sample(edit rng)
-  _ = collect(edit sample.heap, sample.roots, 1 + rng.below(7), on_threads, random_tuning(edit rng))
-  room = sample.heap.free_lists().flatten().sum(run => Int(run.size) / 5)
-  for _ in 0..room { expect sample.heap.allocate(3) succeeds }
-  expect sample.heap.allocate(3) fails OutOfRoom { words: 5 }
-}
-
-// Searching every run for each refusal would take minutes.
-test "a caller can fill a fragmented heap by asking for more than fits, and then for less" {
-  run_count = 400_000
-  var heap = Heap.new(u32(34 * run_count))
-  roots = List.filled_by(run_count, _ => {
-    _ = heap.allocate(0, 30)
-    heap.allocate(0)
-  })
-
-  _ = collect(edit heap, roots, workers: 2, on_threads)
-  for _ in 0..run_count {
-    expect heap.allocate(0, 38) fails OutOfRoom { words: 40 }
-    expect heap.allocate(0, 30) succeeds
-  }
-}
-
-// Returns the nodes of the list that the first root leads to, in order.
-fn nodes_of(workload: Workload) -> List<Address> {
-  var nodes: List<Address> = [workload.roots[0]]
-  while workload.heap.field(nodes[nodes.size - 1], 0) is some(next) { nodes.push(next) }
-  nodes
-}
-
-// Collects a heap that has one list, and returns how many of its nodes the trail led marking to
-// prefetch. To find that out, it follows the list with a copy of the tracker that marking sets out
-// with.
-fn count_foreseen(edit workload: Workload) -> Int {
-  nodes = nodes_of(workload)
-  var is_asked_for = List.filled(workload.heap.words.size, false), foreseen = 0
-  _ = collect(edit workload.heap, workload.roots, workers: 4, (take start, job) => {
-    var shared = start
-    first = shared.check_out() else panic("the head is waiting")
-    :narrow(pursuit) = first.kind else panic("one thread follows a list")
-    var tracker = copy pursuit.tracker
-    for node in nodes {
-      foreseen += Int(is_asked_for[node])
-      if tracker.visit(node) is some(later) { is_asked_for[later] = true }
-    }
-
-    shared.check_in(job.run_turn(first))
-    on_threads(shared, job)
-  })
-
-  foreseen
-}
-
-test "a scattered list has a trail once it's been collected, or if it grew from front to back" {
-  set_time_limit(120s)
-  linking = each(Linking.all)
-  var workload = shapes.build_lists(node_count: 4_000_000, list_count: 1, linking)
-  for collection in 1..=3 {
-    foreseen = count_foreseen(edit workload)
-    if collection > 1 or linking is :front_to_back { expect foreseen > 3_990_000 }
-  }
-}
-
-test "a scattered list keeps its trail when it's compacted" {
-  set_time_limit(120s)
-  var workload = shapes.build_list_among_garbage(node_count: 4_000_000)
-  done = compact(edit workload.heap, edit workload.roots, workers: 4, on_threads)
-  expect done.moved.objects == 4_000_000
-  expect count_foreseen(edit workload) > 3_990_000
-  expect workload.heap.in_use().objects == 4_000_000
-}
-
-test "pins in a scattered list don't cost it its trail, whether or not anything moves" {
-  set_time_limit(120s)
-  (pin_count, need) = each((1, none), (1, some(10)), (10, none))
-  var workload = shapes.build_list_among_garbage(node_count: 4_000_000)
-  nodes = nodes_of(workload)
-  pins = List.filled_by(pin_count, i => nodes[(i + 1) * nodes.size / (pin_count + 1)])
-  done =
-    compact(edit workload.heap, edit workload.roots, workers: 4, on_threads, pins: pins, need: need)
-  expect (done.moved.objects == 0) == (need is not none)
-  expect count_foreseen(edit workload) > 3_990_000
-  expect workload.heap.in_use().objects == 4_000_000
-}
-
-// There may be hundreds of pins, in the list or among dead objects that lead into it or to each
-// other. The second count is of a collection that follows a plain one.
-test "wherever the pins are, compacting leaves as good a trail as a plain collection" (seed: u64) {
-  var rng = random.new(seed), workload = shapes.build_list_among_garbage(1 + rng.below(5000))
-  objects = workload.heap.objects()
-  for object in objects {
-    if object % 8 == 0 and rng.chance(0.7) {
-      workload.heap.set_field(object, 0, rng.choice(objects))
-    }
-  }
-
-  pins = List.filled_by(rng.below(2 << rng.below(10)), _ => objects[rng.below(objects.size)])
-  need: Int? = if rng.chance(0.5) { 0 } else { none }
-  workers = 1 + rng.below(2 << rng.below(8))
-  _ = compact(edit workload.heap, edit workload.roots, workers, on_threads, pins: pins, need: need)
-  after_compacting = count_foreseen(edit workload)
-  expect after_compacting >= count_foreseen(edit workload)
 }

@@ -1,5 +1,7 @@
 import random { Rng }
+import ./bench/linking { Linking }
 import ./bench/shapes { Workload }
+import ./demo/scheduler { on_threads }
 import ./extents { Extents }
 import ./marker
 import ./turns
@@ -127,4 +129,98 @@ test "any lists that are nearly in order of address lay little trail" (seed: u64
   var workload = shapes.build_lists_of(List.filled(count, 100_000 / count), stretch_size)
   trail = collect_at_random(edit workload, workers: 1 + rng.below(2 << rng.below(6)), edit rng)
   expect trail.objects.size < 30_000
+}
+
+// Returns the nodes of the list that the first root leads to, in order.
+fn nodes_of(workload: Workload) -> List<Address> {
+  var nodes: List<Address> = [workload.roots[0]]
+  while workload.heap.field(nodes[nodes.size - 1], 0) is some(next) { nodes.push(next) }
+  nodes
+}
+
+// Collects a heap that has one list, and returns how many of its nodes the trail led marking to
+// prefetch. To find that out, it follows the list with a copy of the tracker that marking sets out
+// with.
+fn count_foreseen(edit workload: Workload) -> Int {
+  nodes = nodes_of(workload)
+  var is_asked_for = List.filled(workload.heap.words.size, false), foreseen = 0
+  _ = marker.collect(edit workload.heap, workload.roots, workers: 4, (take start, job) => {
+    var shared = start
+    first = shared.check_out() else panic("the head is waiting")
+    :narrow(pursuit) = first.kind else panic("one thread follows a list")
+    var tracker = copy pursuit.tracker
+    for node in nodes {
+      foreseen += Int(is_asked_for[node])
+      if tracker.visit(node) is some(later) { is_asked_for[later] = true }
+    }
+
+    shared.check_in(job.run_turn(first))
+    on_threads(shared, job)
+  })
+
+  foreseen
+}
+
+test "a scattered list has a trail once it's been collected, or if it grew from front to back" {
+  set_time_limit(120s)
+  linking = each(Linking.all)
+  var workload = shapes.build_lists(node_count: 4_000_000, list_count: 1, linking)
+  for collection in 1..=3 {
+    foreseen = count_foreseen(edit workload)
+    if collection > 1 or linking is :front_to_back { expect foreseen > 3_990_000 }
+  }
+}
+
+test "a scattered list keeps its trail when it's compacted" {
+  set_time_limit(120s)
+  var workload = shapes.build_list_among_garbage(node_count: 4_000_000)
+  done = marker.compact(edit workload.heap, edit workload.roots, workers: 4, on_threads)
+  expect done.moved.objects == 4_000_000
+  expect count_foreseen(edit workload) > 3_990_000
+  expect workload.heap.in_use().objects == 4_000_000
+}
+
+test "pins in a scattered list don't cost it its trail, whether or not anything moves" {
+  set_time_limit(120s)
+  (pin_count, need) = each((1, none), (1, some(10)), (10, none))
+  var workload = shapes.build_list_among_garbage(node_count: 4_000_000)
+  nodes = nodes_of(workload)
+  pins = List.filled_by(pin_count, i => nodes[(i + 1) * nodes.size / (pin_count + 1)])
+  done = marker.compact(
+    edit workload.heap,
+    edit workload.roots,
+    workers: 4,
+    on_threads,
+    pins: pins,
+    need: need,
+  )
+  expect (done.moved.objects == 0) == (need is not none)
+  expect count_foreseen(edit workload) > 3_990_000
+  expect workload.heap.in_use().objects == 4_000_000
+}
+
+// There may be hundreds of pins, in the list or among dead objects that lead into it or to each
+// other. The second count is of a collection that follows a plain one.
+test "wherever the pins are, compacting leaves as good a trail as a plain collection" (seed: u64) {
+  var rng = random.new(seed), workload = shapes.build_list_among_garbage(1 + rng.below(5000))
+  objects = workload.heap.objects()
+  for object in objects {
+    if object % 8 == 0 and rng.chance(0.7) {
+      workload.heap.set_field(object, 0, rng.choice(objects))
+    }
+  }
+
+  pins = List.filled_by(rng.below(2 << rng.below(10)), _ => objects[rng.below(objects.size)])
+  need: Int? = if rng.chance(0.5) { 0 } else { none }
+  workers = 1 + rng.below(2 << rng.below(8))
+  _ = marker.compact(
+    edit workload.heap,
+    edit workload.roots,
+    workers,
+    on_threads,
+    pins: pins,
+    need: need,
+  )
+  after_compacting = count_foreseen(edit workload)
+  expect after_compacting >= count_foreseen(edit workload)
 }
