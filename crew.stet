@@ -9,7 +9,7 @@ part groups, proofs/crew
 
 import ./fingerprint { Fingerprint }
 import ./free_lists { Address }
-import ./ledger { is_sound, keep_balance, stay_confined, total_balance }
+import ./ledger { is_sound, keeps_total_balance, stay_confined, total_balance }
 import ./pace { Limits, Turn }
 import ./picking
 import ./references { Reference, address_of, is_leaf, null }
@@ -48,7 +48,7 @@ internal fn Crew.run_turn(edit self, words: [u32], stripes: Stripes, turn_size: 
   // These are the claims of one worker's turn, for the crew as a whole.
   claim @workers.size == old @workers.size
   claim if (old self).is_sound(stripes) { @is_sound(stripes) }
-  claim keep_balance(old @workers, @workers, words)
+  claim keeps_total_balance(old @workers, @workers, words)
   claim if (old self).is_sound(stripes) { stay_confined(old @workers, @workers, words) }
 
   match edit @kind {
@@ -87,14 +87,14 @@ fn follow_lists(
   spec was_sound = are_sound(old workers, stripes, [])
 
   claim if was_sound { are_sound(workers, stripes, []) }
-  claim keep_balance(old workers, workers, words)
+  claim keeps_total_balance(old workers, workers, words)
   claim if was_sound { stay_confined(old workers, workers, words) }
 
   var waiting = pool_queues(edit workers, stripes)
   var work = 0, short_links = 0, links = 0
   while work < limits.work and 0 < waiting.size <= limits.max_waiting {
     invariant if was_sound { are_sound(workers, stripes, waiting.items()) }
-    invariant keep_balance(old workers, workers, words)
+    invariant keeps_total_balance(old workers, workers, words)
     invariant if was_sound { stay_confined(old workers, workers, words) }
 
     if waiting.size > limits.max_singly {
@@ -147,7 +147,7 @@ fn pool_queues(edit workers: [Worker], stripes: Stripes) -> Deque<Address> {
 
   claim if was_sound { are_sound(workers, stripes, result.items()) }
   claim scan_nothing(old workers, workers)
-  claim every words: List<u32> { keep_balance(old workers, workers, words) }
+  claim every words: List<u32> { keeps_total_balance(old workers, workers, words) }
 
   var waiting = Deque<Address>()
   for edit member in workers {
@@ -204,11 +204,11 @@ fn return_queues(edit workers: [Worker], waiting: Deque<Address>, stripes: Strip
 
   claim if was_sound { are_sound(workers, stripes, []) }
   claim scan_nothing(old workers, workers)
-  claim every words: List<u32> { keep_balance(old workers, workers, words) }
+  claim every words: List<u32> { keeps_total_balance(old workers, workers, words) }
 
   for i in 0..waiting.size {
     invariant if was_sound { are_sound(workers, stripes, waiting.items()[i..]) }
-    invariant every words: List<u32> { keep_balance(old workers, workers, words) }
+    invariant every words: List<u32> { keeps_total_balance(old workers, workers, words) }
 
     workers[stripes.owner_of(waiting[i])].unscanned.push(waiting[i])
   }

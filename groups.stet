@@ -18,7 +18,7 @@ fn scan_groups(
   spec was_sound = are_sound(old workers, stripes, (old waiting).items())
 
   claim if was_sound { are_sound(workers, stripes, waiting.items()) }
-  claim keep_balance(old workers, workers, words)
+  claim keeps_total_balance(old workers, workers, words)
   claim if was_sound { stay_confined(old workers, workers, words) }
 
   var stack = replace(edit waiting, Deque()).into_list(), work = 0
@@ -44,7 +44,7 @@ simd fn scan_group(
   spec was_sound = are_sound(old workers, stripes, old waiting)
 
   claim if was_sound { are_sound(workers, stripes, waiting) }
-  claim keep_balance(old workers, workers, words)
+  claim keeps_total_balance(old workers, workers, words)
   claim if was_sound { stay_confined(old workers, workers, words) }
 
   group = waiting.split_off(max(waiting.size - worker.group_size, 0))

@@ -133,7 +133,7 @@ pub spec fn total_balance(target: Reference, workers: [Worker], words: [u32]) ->
   workers.sum(holder => balance(target, holder, words))
 }
 
-pub spec fn keep_balance(before: [Worker], after: [Worker], words: [u32]) -> Bool {
+pub spec fn keeps_total_balance(before: [Worker], after: [Worker], words: [u32]) -> Bool {
   every target: Reference {
     target == null or total_balance(target, after, words) == total_balance(target, before, words)
   }

@@ -93,14 +93,14 @@ fn free_garbage(
   for pin in pins { heap.check_object(pin) }
 
   before = heap.in_use()
-  layout = Stripes.new(heap_size: u32(heap.words.size), bits: tuning.stripe_bits, workers)
-  marked = marking.mark(edit heap, roots, layout, tuning.turn_size, schedule, pins)
-  shares = sweep.sweep(edit heap, layout, marked)
+  stripes = Stripes.new(heap_size: u32(heap.words.size), bits: tuning.stripe_bits, workers)
+  marked = marking.mark(edit heap, roots, stripes, tuning.turn_size, schedule, pins)
+  shares = sweep.sweep(edit heap, stripes, marked)
 
   efforts = List.filled_by(workers, number => {
     effort = marked[number].effort
     if effort.objects_scanned != shares[number].objects { panic("each survivor is scanned once") }
-    Effort { ..effort, words_swept: layout.words_owned(number), words_kept: shares[number].words }
+    Effort { ..effort, words_swept: stripes.words_owned(number), words_kept: shares[number].words }
   })
 
   survivors = heap.in_use()

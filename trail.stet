@@ -23,7 +23,7 @@ const landmark_bits = 6
 
 // A list that hasn't grown in this many stores is given up. It's a prime, so that a caller's loop
 // can't keep offering the same kind of store next.
-const patience = 509
+const max_idle_stores = 509
 
 pub type Trail {
   objects: List<Address> = [],
@@ -64,7 +64,7 @@ pub inline fn Trail.note_store(
 fn Trail.follow_store(edit self, object: Address, index: Int, target: Address, max_size: Int) {
   is_link = object == @tip and index == @tip_index
   if not is_link and @stores_left > 0 { return }
-  (@tip, @tip_index, @stores_left) = (target, index, patience)
+  (@tip, @tip_index, @stores_left) = (target, index, max_idle_stores)
   if is_link and @objects.size < max_size { _ = @add(target) }
 }
 

@@ -64,7 +64,7 @@ proof fn is_live(
   require are_sound(after, stripes, waiting),
     waiting.has(object),
     stripes.owner_of(object) < after.size
-  require keep_balance(before, after, words), stay_confined(before, after, words)
+  require keeps_total_balance(before, after, words), stay_confined(before, after, words)
   claim every live: List<Reference> {
     if ledger.are_confined(live, before, words) { live.has(object) }
   } by {

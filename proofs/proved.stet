@@ -74,7 +74,7 @@ proof fn runs_crew(
 ) {
   require problem.is_valid(), 0 <= at < out.size, problem.is_on_course(shared, out, stripes)
   require after.workers.size == out[at].workers.size
-  require ledger.keep_balance(out[at].workers, after.workers, problem.heap.words)
+  require ledger.keeps_total_balance(out[at].workers, after.workers, problem.heap.words)
   require not out[at].is_sound(stripes)
     or (after.is_sound(stripes)
       and ledger.stay_confined(out[at].workers, after.workers, problem.heap.words))
