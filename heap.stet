@@ -9,7 +9,7 @@ import ./extents { Extents, goes_on, is_start, is_used, start_of }
 import ./fingerprint { Fingerprint }
 import ./free_lists { Address, FreeLists, Run }
 import ./gaps
-import ./layout { Layout }
+import ./layout { Layout, keeps_order, moves_whole }
 import ./redirecting
 import ./references { NewObjects, Reference, null }
 import ./sliding
@@ -322,31 +322,31 @@ pub inline fn Heap.set_data_word(edit self, object: Address, index: Int, value: 
 }
 
 // What rearranging relies on.
-pub spec fn is_layout_of(plan: Layout, words: [u32]) -> Bool {
-  plan.pins_only_objects()
-    and words.size < 64 * plan.survivors.blocks.size
-    and agrees_with_headers(plan.survivors.blocks, words)
+pub spec fn is_layout_of(layout: Layout, words: [u32]) -> Bool {
+  layout.pins_only_objects()
+    and words.size < 64 * layout.survivors.blocks.size
+    and agrees_with_headers(layout.survivors.blocks, words)
 }
 
 // Whether each object is whole at its place, and there are no others.
-pub spec fn is_rearranged(plan: Layout, before: [u32], after: [u32], blocks: [u64]) -> Bool {
+pub spec fn is_rearranged(layout: Layout, before: [u32], after: [u32], blocks: [u64]) -> Bool {
   after.size == before.size
     and agrees_with_headers(blocks, after)
     and (every object in 0..before.size {
-      if is_start(plan.survivors.blocks, object) {
-        is_start(blocks, plan.place(object)) and is_copied(object, plan, before, after)
+      if is_start(layout.survivors.blocks, object) {
+        is_start(blocks, layout.place(object)) and is_copied(object, layout, before, after)
       }
     })
     and every address in 0..64 * blocks.size {
       not is_start(blocks, address) or any object in 0..before.size {
-        is_start(plan.survivors.blocks, object) and plan.place(object) == address
+        is_start(layout.survivors.blocks, object) and layout.place(object) == address
       }
     }
 }
 
 // Whether an object's header and data are the same at its place, and its fields are redirected.
-pub spec fn is_copied(object: Int, plan: Layout, before: [u32], after: [u32]) -> Bool {
-  (place, size) = (plan.place(object), end_of(before, object) - object)
+pub spec fn is_copied(object: Int, layout: Layout, before: [u32], after: [u32]) -> Bool {
+  (place, size) = (layout.place(object), end_of(before, object) - object)
   0 <= object <= before.size - size
     and before.size <= null
     and size >= header_size
@@ -355,44 +355,44 @@ pub spec fn is_copied(object: Int, plan: Layout, before: [u32], after: [u32]) ->
       word = before[object + offset]
       after[place + offset]
         == if header_size <= offset < header_size + before[object] {
-          redirecting.redirected(word, plan, before.size)
+          redirecting.redirected(word, layout, before.size)
         } else {
           word
         }
     }
 }
 
-pub spec fn has_extents_of(plan: Layout, blocks: [u64], heap_size: Int) -> Bool {
+pub spec fn has_extents_of(layout: Layout, blocks: [u64], heap_size: Int) -> Bool {
   blocks.size == heap_size / 64 + 1 and every word in 0..64 * blocks.size {
-    goes_on(blocks, word) == sliding.is_filled(word, plan, 64 * plan.survivors.blocks.size)
+    goes_on(blocks, word) == sliding.is_filled(word, layout, 64 * layout.survivors.blocks.size)
   }
 }
 
 // Moves the objects of a heap that has just been collected to their places in a layout of them.
 // Returns those whose address changed.
-internal fn Heap.rearrange(edit self, plan: Layout) -> Population {
-  spec is_valid = is_layout_of(plan, old @words)
+internal fn Heap.rearrange(edit self, layout: Layout) -> Population {
+  spec is_valid = is_layout_of(layout, old @words)
 
   claim @words.size == old @words.size and @words.size <= null
-  claim if is_valid { is_rearranged(plan, old @words, @words, @extents.blocks) }
+  claim if is_valid { is_rearranged(layout, old @words, @words, @extents.blocks) }
 
   // The extents and the free lists come from the layout alone.
-  claim if is_valid { has_extents_of(plan, @extents.blocks, @words.size) }
+  claim if is_valid { has_extents_of(layout, @extents.blocks, @words.size) }
   claim identical(some(@free), gaps.rebuilt(old @free, @extents, u32(@words.size)))
 
   // No object is taken for a leaf because one used to be at its address.
   claim every address: Address { not @would_flag(address) }
 
-  redirecting.redirect_fields(edit @words, plan)
+  redirecting.redirect_fields(edit @words, layout)
   spec redirected = @words
-  slid = sliding.slide(edit @words, plan, edit @history)
+  slid = sliding.slide(edit @words, layout, edit @history)
   proof if is_valid {
-    rearranges(plan, old @words, redirected, @words, slid.extents.blocks)
+    rearranges(layout, old @words, redirected, @words, slid.extents.blocks)
   }
 
   @extents = take slid.extents
   gaps.rebuild(edit @free, @extents, u32(@words.size))
-  @trail.follow_moves(plan)
+  @trail.follow_moves(layout)
 
   // An object with fields may now be where a leaf was.
   @new_objects = NewObjects.new()

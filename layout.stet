@@ -105,24 +105,24 @@ pub spec fn Layout.pins_only_objects(self) -> Bool {
 }
 
 // Words keep their order, so no two land in the same place.
-pub proof fn keeps_order(plan: Layout, low: Int, high: Int) {
+pub proof fn keeps_order(layout: Layout, low: Int, high: Int) {
   require 0 <= low < high
   decreases high
-  claim plan.place(low) + Int(is_used(plan.survivors.blocks, low))
-    <= packed_end(plan.survivors.blocks, plan.pinned, high)
-    <= plan.place(high)
+  claim layout.place(low) + Int(is_used(layout.survivors.blocks, low))
+    <= packed_end(layout.survivors.blocks, layout.pinned, high)
+    <= layout.place(high)
 
-  if low + 1 < high { keeps_order(plan, low, high - 1) }
+  if low + 1 < high { keeps_order(layout, low, high - 1) }
 }
 
 // An object moves in one piece.
-pub proof fn moves_whole(plan: Layout, word: Int) {
-  require plan.pins_only_objects(), word >= 0
+pub proof fn moves_whole(layout: Layout, word: Int) {
+  require layout.pins_only_objects(), word >= 0
   decreases word
 
-  spec object = start_of(plan.survivors.blocks, word)
+  spec object = start_of(layout.survivors.blocks, word)
 
-  claim plan.place(word) - word == plan.place(object) - object
+  claim layout.place(word) - word == layout.place(object) - object
 
-  if object < word { moves_whole(plan, word - 1) }
+  if object < word { moves_whole(layout, word - 1) }
 }

@@ -12,12 +12,12 @@ internal type Survivors = stayed(Extents) | moved(Layout)
 internal spec fn Lookup.old_extents(self) -> Extents {
   match @survivors {
     :stayed(objects) => objects
-    :moved(plan) => plan.survivors
+    :moved(layout) => layout.survivors
   }
 }
 
 internal spec fn Lookup.place(self, object: Int) -> Int {
-  if @survivors is :moved(plan) { plan.place(object) } else { object }
+  if @survivors is :moved(layout) { layout.place(object) } else { object }
 }
 
 // Decides where a swept heap's objects go. They stay if moving them wouldn't help with the need.
@@ -31,18 +31,18 @@ internal fn plan_moves(
   claim result.old_extents() == objects
   claim match result.survivors {
     :stayed(_) => need is not none
-    :moved(plan) => every word in 0..64 * plan.pinned.size {
-      is_pinned(plan.pinned, word) == pins.any(pin => pin == word)
+    :moved(layout) => every word in 0..64 * layout.pinned.size {
+      is_pinned(layout.pinned, word) == pins.any(pin => pin == word)
     }
   }
 
   if need is some(size) and free.has_run_of(size) { return Lookup { survivors: :stayed(objects) } }
-  plan = Layout.new(objects, pins)
-  if need is some(size) and plan.longest_gap(pins, heap_size) < max(size, 1) {
+  layout = Layout.new(objects, pins)
+  if need is some(size) and layout.longest_gap(pins, heap_size) < max(size, 1) {
     return Lookup { survivors: :stayed(objects) }
   }
 
-  Lookup { survivors: :moved(plan) }
+  Lookup { survivors: :moved(layout) }
 }
 
 // Returns the new address of the survivor that was at this one, or none if no survivor was.
@@ -52,7 +52,7 @@ pub inline fn Lookup.new_address(self, old_address: Address) -> Address? {
 
   match @survivors {
     :stayed(objects) if objects.has(old_address) => old_address
-    :moved(plan) if plan.survivors.has(old_address) => plan.destination(old_address)
+    :moved(layout) if layout.survivors.has(old_address) => layout.destination(old_address)
     else => none
   }
 }

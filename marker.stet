@@ -145,19 +145,19 @@ fn move_survivors(edit heap: Heap, edit roots: [Address], moves: Lookup) -> Popu
   claim every i, root in roots { root == moves.place((old roots)[i]) }
   claim match moves.survivors {
     :stayed(_) => identical(heap, old heap)
-    :moved(plan) => heap.words.size <= u32.max_value()
+    :moved(layout) => heap.words.size <= u32.max_value()
       and heap.words.size == (old heap).words.size
       and identical(
         some(heap.free),
         gaps.rebuilt((old heap).free, heap.extents, u32(heap.words.size)),
       )
-      and if heaps.is_layout_of(plan, (old heap).words) {
-        heaps.is_rearranged(plan, (old heap).words, heap.words, heap.extents.blocks)
-          and heaps.has_extents_of(plan, heap.extents.blocks, heap.words.size)
+      and if heaps.is_layout_of(layout, (old heap).words) {
+        heaps.is_rearranged(layout, (old heap).words, heap.words, heap.extents.blocks)
+          and heaps.has_extents_of(layout, heap.extents.blocks, heap.words.size)
       }
   }
 
-  :moved(plan) = moves.survivors else return Population {}
-  redirecting.redirect_addresses(edit roots, plan)
-  heap.rearrange(plan)
+  :moved(layout) = moves.survivors else return Population {}
+  redirecting.redirect_addresses(edit roots, layout)
+  heap.rearrange(layout)
 }

@@ -12,7 +12,7 @@ import ./extents { Extents, goes_on, is_start, is_used, start_of }
 import ./free_lists { Address }
 import ./gaps
 import ./heap { Heap, end_of }
-import ./layout { Layout, is_pinned }
+import ./layout { Layout, is_pinned, keeps_order, moves_whole, packed_end }
 import ./ledger { fields_at, total_balance }
 import ./lookup { Lookup }
 import ./marker { Tuning, WorkerCount }

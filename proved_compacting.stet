@@ -58,7 +58,7 @@ pub fn Problem.compact(self, request: Request, plan: Plan) -> Outcome fails heap
     sweeping_leaves_survivors(self, done.lookup.old_extents().blocks)
     prove @has_survivors(done.lookup.old_extents().blocks)
     survivors_are_sound(self, done.lookup.old_extents().blocks)
-    prove if done.lookup.survivors is :moved(moves) { heap.is_layout_of(moves, @heap.words) }
+    prove if done.lookup.survivors is :moved(layout) { heap.is_layout_of(layout, @heap.words) }
     prove @is_moved_by(done.lookup, request.pins, compacted)
     moving_keeps_objects(self, done.lookup, request.pins, compacted)
     moving_keeps_form(self, done.lookup, compacted)
@@ -141,8 +141,8 @@ spec fn Problem.comes_from_survivors(self, outcome: Outcome, request: Request) -
       outcome.lookup,
       lookup.plan_moves(survivors, free, u32(size), request.pins, request.need),
     )
-    and if outcome.lookup.survivors is :moved(plan) {
-      heap.has_extents_of(plan, after.extents.blocks, size)
+    and if outcome.lookup.survivors is :moved(layout) {
+      heap.has_extents_of(layout, after.extents.blocks, size)
         and identical(some(after.free), gaps.rebuilt(free, after.extents, u32(size)))
     } else {
       after.extents == survivors and identical(after.free, free)

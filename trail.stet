@@ -89,8 +89,8 @@ fn Trail.add_landmark(edit self, object: Address, position: Size) {
 
 // Makes a trail that was just laid into the one that its objects would have left at their new
 // addresses. Those have other landmarks, and shorter steps. It works in place, to save memory.
-pub fn Trail.follow_moves(edit self, plan: Layout) {
-  redirecting.redirect_addresses(edit @objects, plan)
+pub fn Trail.follow_moves(edit self, layout: Layout) {
+  redirecting.redirect_addresses(edit @objects, layout)
   @landmarks.clear()
   (@last, @short_steps) = (0, 0)
   var kept = 0

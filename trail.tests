@@ -65,11 +65,11 @@ test "a trail that follows its objects' moves is the one that they'd have laid t
   objects = scattered(1500) + List.filled_by(1500, i => Address(100 * (i + 1501)))
   var survivors = Extents.new(400_000)
   for object in objects { survivors.add(object, Int(object) + 4) }
-  plan = Layout.new(survivors, pins: [70_000, 200_000])
+  layout = Layout.new(survivors, pins: [70_000, 200_000])
 
   var trail = follow(Trail.new(), objects).0
-  trail.follow_moves(plan)
-  expect trail == follow(Trail.new(), objects.map(object => plan.destination(object))).0
+  trail.follow_moves(layout)
+  expect trail == follow(Trail.new(), objects.map(object => layout.destination(object))).0
   expect trail.objects.size < 1600
 }
 

@@ -20,19 +20,19 @@ pub proof fn lies_in_object(blocks: [u64], words: [u32], word: Int) {
 
 // Whether `before` was redirected to make `between`, and that slid to make `after`.
 spec fn has_moved(
-  plan: Layout,
+  layout: Layout,
   before: [u32],
   between: [u32],
   after: [u32],
   blocks: [u64],
 ) -> Bool {
-  is_layout_of(plan, before)
-    and redirecting.is_redirected(plan, before, between)
-    and sliding.has_slid(64 * plan.survivors.blocks.size, plan, between, after, blocks)
+  is_layout_of(layout, before)
+    and redirecting.is_redirected(layout, before, between)
+    and sliding.has_slid(64 * layout.survivors.blocks.size, layout, between, after, blocks)
 }
 
 proof fn moves_word(
-  plan: Layout,
+  layout: Layout,
   before: [u32],
   between: [u32],
   after: [u32],
@@ -40,80 +40,82 @@ proof fn moves_word(
   object: Int,
   offset: Int,
 ) {
-  require has_moved(plan, before, between, after, blocks), is_start(plan.survivors.blocks, object)
+  require has_moved(layout, before, between, after, blocks),
+    is_start(layout.survivors.blocks, object)
   require 0 <= offset < end_of(before, object) - object
 
-  spec (word, place) = (object + offset, plan.place(object) + offset)
+  spec (word, place) = (object + offset, layout.place(object) + offset)
 
-  claim word < before.size and 0 <= place <= word and plan.place(word) == place
+  claim word < before.size and 0 <= place <= word and layout.place(word) == place
   claim after[place]
     == if header_size <= offset < header_size + before[object] {
-      redirecting.redirected(before[word], plan, before.size)
+      redirecting.redirected(before[word], layout, before.size)
     } else {
       before[word]
     }
 
-  spans_object(plan.survivors.blocks, before, object, word)
-  layout.moves_whole(plan, word)
+  spans_object(layout.survivors.blocks, before, object, word)
+  moves_whole(layout, word)
 }
 
 proof fn moves_object(
-  plan: Layout,
+  layout: Layout,
   before: [u32],
   between: [u32],
   after: [u32],
   blocks: [u64],
   object: Int,
 ) {
-  require has_moved(plan, before, between, after, blocks), is_start(plan.survivors.blocks, object)
-  claim is_start(blocks, plan.place(object)) and is_copied(object, plan, before, after)
+  require has_moved(layout, before, between, after, blocks),
+    is_start(layout.survivors.blocks, object)
+  claim is_start(blocks, layout.place(object)) and is_copied(object, layout, before, after)
 
   size = end_of(before, object) - object
-  moves_word(plan, before, between, after, blocks, object, size - 1)
+  moves_word(layout, before, between, after, blocks, object, size - 1)
   prove every offset in 0..size {
-    after[plan.place(object) + offset]
+    after[layout.place(object) + offset]
       == if header_size <= offset < header_size + before[object] {
-        redirecting.redirected(before[object + offset], plan, before.size)
+        redirecting.redirected(before[object + offset], layout, before.size)
       } else {
         before[object + offset]
       }
   } by {
-    moves_word(plan, before, between, after, blocks, object, offset)
+    moves_word(layout, before, between, after, blocks, object, offset)
   }
 
   // Only the word before it could go on into it.
-  prove every word in 0..64 * plan.survivors.blocks.size {
-    not goes_on(plan.survivors.blocks, word) or plan.place(word) != plan.place(object) - 1
+  prove every word in 0..64 * layout.survivors.blocks.size {
+    not goes_on(layout.survivors.blocks, word) or layout.place(word) != layout.place(object) - 1
   } by {
-    if word + 1 < object { layout.keeps_order(plan, word + 1, object) }
-    if word > object { layout.keeps_order(plan, object, word) }
+    if word + 1 < object { keeps_order(layout, word + 1, object) }
+    if word > object { keeps_order(layout, object, word) }
   }
 }
 
-proof fn rearranges(plan: Layout, before: [u32], between: [u32], after: [u32], blocks: [u64]) {
-  require has_moved(plan, before, between, after, blocks), blocks.size == before.size / 64 + 1
-  claim is_rearranged(plan, before, after, blocks) and has_extents_of(plan, blocks, before.size)
+proof fn rearranges(layout: Layout, before: [u32], between: [u32], after: [u32], blocks: [u64]) {
+  require has_moved(layout, before, between, after, blocks), blocks.size == before.size / 64 + 1
+  claim is_rearranged(layout, before, after, blocks) and has_extents_of(layout, blocks, before.size)
 
-  old_blocks = plan.survivors.blocks
+  old_blocks = layout.survivors.blocks
   prove every object in 0..before.size {
     if is_start(old_blocks, object) {
-      is_start(blocks, plan.place(object)) and is_copied(object, plan, before, after)
+      is_start(blocks, layout.place(object)) and is_copied(object, layout, before, after)
     }
   } by {
-    moves_object(plan, before, between, after, blocks, object)
+    moves_object(layout, before, between, after, blocks, object)
   }
 
   prove every word in 0..64 * old_blocks.size {
     if goes_on(old_blocks, word) {
-      (place, object) = (plan.place(word), start_of(old_blocks, word))
+      (place, object) = (layout.place(word), start_of(old_blocks, word))
       is_start(old_blocks, object)
         and 0 <= object < before.size
-        and start_of(blocks, place) == plan.place(object)
+        and start_of(blocks, place) == layout.place(object)
         and place + 1 < after.size
-        and goes_on(blocks, place + 1) == (place + 2 < end_of(after, plan.place(object)))
+        and goes_on(blocks, place + 1) == (place + 2 < end_of(after, layout.place(object)))
     }
   } by {
     object = start_of(old_blocks, word)
-    moves_word(plan, before, between, after, blocks, object, word + 1 - object)
+    moves_word(layout, before, between, after, blocks, object, word + 1 - object)
   }
 }

@@ -55,9 +55,9 @@ proof fn survivors_are_sound(problem: Problem, blocks: [u64]) {
 spec fn Problem.is_moved_by(self, moves: Lookup, pins: [Address], compacted: Heap) -> Bool {
   @are_sound(moves.old_extents().blocks) and match moves.survivors {
     :stayed(objects) => compacted.words == @heap.words and compacted.extents == objects
-    :moved(plan) => plan.pins_only_objects()
-      and (every object in @live { is_pinned(plan.pinned, object) == pins.has(object) })
-      and heap.is_rearranged(plan, @heap.words, compacted.words, compacted.extents.blocks)
+    :moved(layout) => layout.pins_only_objects()
+      and (every object in @live { is_pinned(layout.pinned, object) == pins.has(object) })
+      and heap.is_rearranged(layout, @heap.words, compacted.words, compacted.extents.blocks)
   }
 }
 
@@ -66,11 +66,11 @@ proof fn moving_keeps_objects(problem: Problem, moves: Lookup, pins: [Address], 
   claim problem.is_known_to(moves)
   claim problem.is_kept_in(compacted, moves)
 
-  if moves.survivors is :moved(plan) {
+  if moves.survivors is :moved(layout) {
     // Saying which object is at each address keeps the search short.
     prove every word in 0..problem.heap.words.size {
-      if is_start(plan.survivors.blocks, word) {
-        problem.live.any(object => moves.place(object) == plan.place(word))
+      if is_start(layout.survivors.blocks, word) {
+        problem.live.any(object => moves.place(object) == layout.place(word))
       }
     } by {
       prove problem.live.has(Address(word))
@@ -166,47 +166,46 @@ proof fn ends_before(blocks: [u64], words: [u32], low: Int, high: Int) {
   if high < end_of(words, low) { heap.spans_object(blocks, words, low, high) }
 }
 
-proof fn ends_packed(plan: Layout, words: [u32], object: Int) {
-  require heap.is_layout_of(plan, words), is_start(plan.survivors.blocks, object)
-  claim layout.packed_end(plan.survivors.blocks, plan.pinned, end_of(words, object))
-    == plan.place(object) + end_of(words, object) - object
+proof fn ends_packed(layout: Layout, words: [u32], object: Int) {
+  require heap.is_layout_of(layout, words), is_start(layout.survivors.blocks, object)
+  claim packed_end(layout.survivors.blocks, layout.pinned, end_of(words, object))
+    == layout.place(object) + end_of(words, object) - object
 
-  heap.spans_object(plan.survivors.blocks, words, object, end_of(words, object) - 1)
-  layout.moves_whole(plan, end_of(words, object) - 1)
+  heap.spans_object(layout.survivors.blocks, words, object, end_of(words, object) - 1)
+  moves_whole(layout, end_of(words, object) - 1)
 }
 
 // Only free words lie between `start` and an object, if no live object ends after `start` first.
-proof fn follows_gap(problem: Problem, plan: Layout, start: Int, object: Address) {
-  spec blocks = plan.survivors.blocks
+proof fn follows_gap(problem: Problem, layout: Layout, start: Int, object: Address) {
+  spec blocks = layout.survivors.blocks
 
-  require problem.are_sound(blocks), plan.pins_only_objects(), 0 <= start <= object
+  require problem.are_sound(blocks), layout.pins_only_objects(), 0 <= start <= object
   require every other in problem.live {
     other >= object or end_of(problem.heap.words, other) <= start
   }
 
-  claim layout.packed_end(blocks, plan.pinned, object)
-    == layout.packed_end(blocks, plan.pinned, start)
+  claim packed_end(blocks, layout.pinned, object) == packed_end(blocks, layout.pinned, start)
 
   prove every word in start..Int(object) { not is_used(blocks, word) } by {
     if is_used(blocks, word) { heap.lies_in_object(blocks, problem.heap.words, word) }
   }
 }
 
-proof fn follows_previous(problem: Problem, plan: Layout, previous: Address, object: Address) {
-  spec (blocks, words) = (plan.survivors.blocks, problem.heap.words)
+proof fn follows_previous(problem: Problem, layout: Layout, previous: Address, object: Address) {
+  spec (blocks, words) = (layout.survivors.blocks, problem.heap.words)
 
-  require problem.are_sound(blocks), plan.pins_only_objects()
+  require problem.are_sound(blocks), layout.pins_only_objects()
   require problem.live.has(previous), problem.live.has(object), previous < object
 
-  claim plan.place(previous) + end_of(words, previous) - previous <= plan.place(object)
+  claim layout.place(previous) + end_of(words, previous) - previous <= layout.place(object)
   claim if not problem.live.any(other => previous < other < object) {
-    plan.place(previous) + end_of(words, previous) - previous
-      == layout.packed_end(blocks, plan.pinned, object)
+    layout.place(previous) + end_of(words, previous) - previous
+      == packed_end(blocks, layout.pinned, object)
   }
 
   ends_before(blocks, words, previous, object)
-  ends_packed(plan, words, previous)
-  layout.keeps_order(plan, end_of(words, previous) - 1, object)
+  ends_packed(layout, words, previous)
+  keeps_order(layout, end_of(words, previous) - 1, object)
   if not problem.live.any(other => previous < other < object) {
     prove every other in problem.live {
       other >= object or end_of(words, other) <= end_of(words, previous)
@@ -214,7 +213,7 @@ proof fn follows_previous(problem: Problem, plan: Layout, previous: Address, obj
       if other < previous { ends_before(blocks, words, other, previous) }
     }
 
-    follows_gap(problem, plan, end_of(words, previous), object)
+    follows_gap(problem, layout, end_of(words, previous), object)
   }
 }
 
@@ -230,17 +229,17 @@ proof fn moving_packs(problem: Problem, moves: Lookup, pins: [Address], compacte
   } by {
     if low < high {
       ends_before(moves.old_extents().blocks, problem.heap.words, low, high)
-      if moves.survivors is :moved(plan) { follows_previous(problem, plan, low, high) }
+      if moves.survivors is :moved(layout) { follows_previous(problem, layout, low, high) }
     }
   }
 
-  if moves.survivors is :moved(plan) {
+  if moves.survivors is :moved(layout) {
     prove every object in problem.live {
       if not pins.has(object) and problem.live.all(other => other >= object) {
         moves.place(object) == 0
       }
     } by {
-      follows_gap(problem, plan, 0, object)
+      follows_gap(problem, layout, 0, object)
     }
 
     prove every object in problem.live {
@@ -252,7 +251,7 @@ proof fn moving_packs(problem: Problem, moves: Lookup, pins: [Address], compacte
         }
       }
     } by {
-      follows_previous(problem, plan, previous, object)
+      follows_previous(problem, layout, previous, object)
     }
   }
 }

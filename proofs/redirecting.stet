@@ -4,30 +4,30 @@ part of redirecting
 spec fn has_word(span: Span, word: Int) -> Bool { span.start <= word < span.end }
 
 // Whether a word is a field of an object that starts from `start` up to `end`.
-spec fn is_due(word: Int, start: Int, end: Int, plan: Layout, original: [u32]) -> Bool {
-  is_field(word, plan.survivors.blocks, original)
-    and start <= start_of(plan.survivors.blocks, word) < end
+spec fn is_due(word: Int, start: Int, end: Int, layout: Layout, original: [u32]) -> Bool {
+  is_field(word, layout.survivors.blocks, original)
+    and start <= start_of(layout.survivors.blocks, word) < end
 }
 
-spec fn holds(value: u32, word: Int, is_done: Bool, plan: Layout, original: [u32]) -> Bool {
+spec fn holds(value: u32, word: Int, is_done: Bool, layout: Layout, original: [u32]) -> Bool {
   0 <= word < original.size <= null
     and value
-      == if is_done { redirected(original[word], plan, original.size) } else { original[word] }
+      == if is_done { redirected(original[word], layout, original.size) } else { original[word] }
 }
 
-spec fn is_piece_of(original: [u32], base: Int, piece: [u32], plan: Layout) -> Bool {
-  agrees_with_headers(plan.survivors.blocks, original)
+spec fn is_piece_of(original: [u32], base: Int, piece: [u32], layout: Layout) -> Bool {
+  agrees_with_headers(layout.survivors.blocks, original)
     and 0 <= base <= base + piece.size <= original.size <= null
     and piece == original[base..base + piece.size]
 }
 
 // Whether the piece's objects that start below `end` lie inside it, and just theirs are redirected.
-spec fn is_done_below(end: Int, base: Int, plan: Layout, original: [u32], piece: [u32]) -> Bool {
+spec fn is_done_below(end: Int, base: Int, layout: Layout, original: [u32], piece: [u32]) -> Bool {
   (every word in base..base + piece.size {
-    holds(piece[word - base], word, is_due(word, base, end, plan, original), plan, original)
+    holds(piece[word - base], word, is_due(word, base, end, layout, original), layout, original)
   })
     and every word in base + piece.size..original.size {
-      not is_due(word, base, end, plan, original)
+      not is_due(word, base, end, layout, original)
     }
 }
 
@@ -35,21 +35,21 @@ spec fn is_done_below(end: Int, base: Int, plan: Layout, original: [u32], piece:
 spec fn is_piece_done(
   base: Int,
   overhang: Span,
-  plan: Layout,
+  layout: Layout,
   original: [u32],
   piece: [u32],
 ) -> Bool {
   end = base + piece.size
   (every word in 0..original.size {
-    if is_due(word, base, end, plan, original) {
+    if is_due(word, base, end, layout, original) {
       word < end or has_word(overhang, word)
     } else {
       not has_word(overhang, word)
     }
   })
     and every word in base..end {
-      is_done = is_due(word, base, end, plan, original) and not has_word(overhang, word)
-      holds(piece[word - base], word, is_done, plan, original)
+      is_done = is_due(word, base, end, layout, original) and not has_word(overhang, word)
+      holds(piece[word - base], word, is_done, layout, original)
     }
 }
 
@@ -57,15 +57,15 @@ spec fn is_piece_done(
 spec fn is_done_but_for(
   overhangs: [Span],
   end: Int,
-  plan: Layout,
+  layout: Layout,
   original: [u32],
   words: [u32],
 ) -> Bool {
   words.size == original.size and every word in 0..words.size {
     waits = overhangs.count(overhang => has_word(overhang, word))
-    due = is_due(word, 0, end, plan, original)
+    due = is_due(word, 0, end, layout, original)
     waits <= Int(due)
-      and holds(words[word], word, due and waits == 0, plan, original)
+      and holds(words[word], word, due and waits == 0, layout, original)
       and (word < end or waits == Int(due))
   }
 }
@@ -87,10 +87,10 @@ pub proof fn finds_start(starts: u64, blocks: [u64], first: Int, done: Int) {
   claim are_left(starts & (starts - 1), blocks, first, offset + 1)
 }
 
-proof fn skips_to(start: Int, end: Int, base: Int, plan: Layout, original: [u32], piece: [u32]) {
-  require start <= end, is_done_below(start, base, plan, original, piece)
-  require every word in start..end { not is_start(plan.survivors.blocks, word) }
-  claim is_done_below(end, base, plan, original, piece)
+proof fn skips_to(start: Int, end: Int, base: Int, layout: Layout, original: [u32], piece: [u32]) {
+  require start <= end, is_done_below(start, base, layout, original, piece)
+  require every word in start..end { not is_start(layout.survivors.blocks, word) }
+  claim is_done_below(end, base, layout, original, piece)
 }
 
 // An object's fields are the words that its header says, and no other object starts among them.
@@ -106,17 +106,17 @@ proof fn leaves_overhang(
   object: Int,
   overhang: Span,
   base: Int,
-  plan: Layout,
+  layout: Layout,
   original: [u32],
   piece: [u32],
 ) {
-  require agrees_with_headers(plan.survivors.blocks, original),
-    is_start(plan.survivors.blocks, object)
+  require agrees_with_headers(layout.survivors.blocks, original),
+    is_start(layout.survivors.blocks, object)
   require 0 <= base <= object < base + piece.size <= original.size
-  require is_done_below(object, base, plan, original, piece)
+  require is_done_below(object, base, layout, original, piece)
   require overhang.start == object + header_size, overhang.end == overhang.start + original[object]
   require overhang.end > base + piece.size
-  claim is_piece_done(base, overhang, plan, original, piece)
+  claim is_piece_done(base, overhang, layout, original, piece)
 
-  owns_fields(object, plan.survivors.blocks, original)
+  owns_fields(object, layout.survivors.blocks, original)
 }

@@ -2,11 +2,11 @@
 part of sliding
 
 // Whether the words below `end` have slid, and the rest haven't been touched.
-spec fn is_underway(end: Int, plan: Layout, before: [u32], after: [u32], blocks: [u64]) -> Bool {
-  has_slid(end, plan, before, after, blocks)
+spec fn is_underway(end: Int, layout: Layout, before: [u32], after: [u32], blocks: [u64]) -> Bool {
+  has_slid(end, layout, before, after, blocks)
     and (every word in max(end, 0)..before.size { after[word] == before[word] })
     and every place in 0..64 * blocks.size {
-      not goes_on(blocks, place) or place < packed_end(plan.survivors.blocks, plan.pinned, end)
+      not goes_on(blocks, place) or place < packed_end(layout.survivors.blocks, layout.pinned, end)
     }
 }
 
@@ -18,10 +18,10 @@ spec fn is_left(remaining: u64, blocks: [u64], block: Int, done: Int) -> Bool {
 }
 
 // Whether these words are all in use, and none but the first is pinned.
-spec fn is_stretch(from: Int, size: Int, plan: Layout) -> Bool {
+spec fn is_stretch(from: Int, size: Int, layout: Layout) -> Bool {
   size > 0
-    and (every word in from..from + size { is_used(plan.survivors.blocks, word) })
-    and every word in from + 1..from + size { not is_pinned(plan.pinned, word) }
+    and (every word in from..from + size { is_used(layout.survivors.blocks, word) })
+    and every word in from + 1..from + size { not is_pinned(layout.pinned, word) }
 }
 
 // The bits from `start` up to `end`.
@@ -50,7 +50,7 @@ proof fn stretch_is_a_run(used: u64, pinned: u64, offset: Int, end: Int) {
 }
 
 proof fn finds_stretch(
-  plan: Layout,
+  layout: Layout,
   block: Int,
   done: Int,
   remaining: u64,
@@ -58,14 +58,14 @@ proof fn finds_stretch(
   offset: Int,
   size: Int,
 ) {
-  require 0 <= block < plan.pinned.size, 0 <= done <= 64, remaining != 0
-  require is_left(remaining, plan.survivors.blocks, block, done)
-  require stretch == first_stretch(remaining, plan.pinned[block])
+  require 0 <= block < layout.pinned.size, 0 <= done <= 64, remaining != 0
+  require is_left(remaining, layout.survivors.blocks, block, done)
+  require stretch == first_stretch(remaining, layout.pinned[block])
   require offset == stretch.trailing_zeros(), size == stretch.count_ones()
 
-  spec (blocks, from) = (plan.survivors.blocks, 64 * block + offset)
+  spec (blocks, from) = (layout.survivors.blocks, 64 * block + offset)
 
-  claim done <= offset < offset + size <= 64 and is_stretch(from, size, plan)
+  claim done <= offset < offset + size <= 64 and is_stretch(from, size, layout)
   claim every word in 64 * block + done..from { not is_used(blocks, word) }
   claim is_left(remaining ^ stretch, blocks, block, offset + size)
   claim every k in 0..64 {
@@ -73,12 +73,12 @@ proof fn finds_stretch(
   }
 
   end = stretch.bit_width()
-  stretch_is_a_run(remaining, plan.pinned[block], offset, end)
+  stretch_is_a_run(remaining, layout.pinned[block], offset, end)
   counts_ones(offset, end)
   counts_ones(0, end)
   prove every k in 0..64 { k >= end or has_bit(remaining, k) == (k >= offset) }
   prove every k in 0..64 {
-    k <= offset or k >= end or not has_bit(plan.pinned[block], k)
+    k <= offset or k >= end or not has_bit(layout.pinned[block], k)
   }
 
   prove has_bit(remaining, offset)
@@ -87,27 +87,34 @@ proof fn finds_stretch(
   }
 }
 
-proof fn skips_gap(start: Int, end: Int, plan: Layout, before: [u32], after: [u32], blocks: [u64]) {
-  require 0 <= start <= end, is_underway(start, plan, before, after, blocks)
-  require every word in start..end { not is_used(plan.survivors.blocks, word) }
-  claim is_underway(end, plan, before, after, blocks)
+proof fn skips_gap(
+  start: Int,
+  end: Int,
+  layout: Layout,
+  before: [u32],
+  after: [u32],
+  blocks: [u64],
+) {
+  require 0 <= start <= end, is_underway(start, layout, before, after, blocks)
+  require every word in start..end { not is_used(layout.survivors.blocks, word) }
+  claim is_underway(end, layout, before, after, blocks)
 }
 
 proof fn slides_stretch(
   from: Int,
   size: Int,
-  plan: Layout,
+  layout: Layout,
   first: [u32],
   before: [u32],
   after: [u32],
   blocks_before: [u64],
   blocks_after: [u64],
 ) {
-  spec (to, blocks) = (plan.place(from), plan.survivors.blocks)
+  spec (to, blocks) = (layout.place(from), layout.survivors.blocks)
 
   require from >= 0,
-    is_stretch(from, size, plan),
-    is_underway(from, plan, first, before, blocks_before)
+    is_stretch(from, size, layout),
+    is_underway(from, layout, first, before, blocks_before)
   require after.size == before.size, to == from or from + size <= before.size
   require every place, word in after {
     word == before[if to <= place < to + size { place - to + from } else { place }]
@@ -120,11 +127,11 @@ proof fn slides_stretch(
         or (to <= place < to + size and goes_on(blocks, place - to + from)))
   }
 
-  claim is_underway(from + size, plan, first, after, blocks_after)
+  claim is_underway(from + size, layout, first, after, blocks_after)
 
-  prove every word in 0..from { not is_used(blocks, word) or plan.place(word) < to } by {
-    layout.keeps_order(plan, word, from)
+  prove every word in 0..from { not is_used(blocks, word) or layout.place(word) < to } by {
+    keeps_order(layout, word, from)
   }
 
-  prove every word in from..from + size { plan.place(word) == to + word - from }
+  prove every word in from..from + size { layout.place(word) == to + word - from }
 }
