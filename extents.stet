@@ -123,6 +123,24 @@ pub inline fn Extents.starts_in(self, block: Size) -> u64 {
   @blocks[block] & ~(@blocks[block] <<% 1 | @carry_into(block))
 }
 
+// Whether `starts` has the objects that start in the block at `first`, from bit `done` on.
+pub spec fn are_left(starts: u64, blocks: [u64], first: Int, done: Int) -> Bool {
+  every k in 0..64 {
+    has_bit(starts, k) == (k >= done and is_start(blocks, first + k))
+  }
+}
+
+// The lowest bit that's left is the next object.
+pub proof fn finds_start(starts: u64, blocks: [u64], first: Int, done: Int) {
+  spec offset = starts.trailing_zeros()
+
+  require starts != 0, done >= 0, are_left(starts, blocks, first, done)
+
+  claim done <= offset < 64 and is_start(blocks, first + offset)
+  claim every word in first + done..first + offset { not is_start(blocks, word) }
+  claim are_left(starts & (starts - 1), blocks, first, offset + 1)
+}
+
 // Returns a bit for each word of a block, which is set if the word is in an object.
 pub inline fn Extents.used(self, block: Size) -> u64 {
   claim every k in 0..64 { has_bit(result, k) == is_used(@blocks, 64 * block + k) }

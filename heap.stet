@@ -114,6 +114,14 @@ pub spec fn end_of(words: [u32], object: Int) -> Int {
   }
 }
 
+// Whether a word is one of an object's fields, and not a header, data or free.
+pub spec fn is_field(word: Int, blocks: [u64], words: [u32]) -> Bool {
+  object = start_of(blocks, word)
+  is_start(blocks, object)
+    and object < words.size
+    and object + header_size <= word < object + header_size + words[object]
+}
+
 // Whether a reference to this address would be flagged as it's stored.
 spec fn Heap.would_flag(self, address: Address) -> Bool {
   @new_objects.has_leaf(address, @words.size)

@@ -11,7 +11,7 @@ import ./exchange { Exchange }
 import ./extents { Extents, goes_on, is_start, is_used, start_of }
 import ./free_lists { Address }
 import ./gaps
-import ./heap { Heap, end_of }
+import ./heap { Heap, end_of, is_field }
 import ./layout { Layout, is_pinned, keeps_order, moves_whole, packed_end }
 import ./ledger { fields_at, total_balance }
 import ./lookup { Lookup }
@@ -19,7 +19,6 @@ import ./marker { Tuning, WorkerCount }
 import ./marking { Marking }
 import ./references { Reference, address_of, is_leaf, null }
 import ./routing { is_for }
-import ./redirecting { is_field }
 import ./stripes { Stripes, no_bit_is_shared, no_objects_share_a_bit }
 import ./sweep { is_marked }
 import ./worker { Worker }

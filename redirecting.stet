@@ -3,18 +3,11 @@
 part proofs/redirecting
 
 import parallel
-import ./extents { is_start, start_of }
+import ./extents { are_left, finds_start, is_start, start_of }
 import ./free_lists { Address }
-import ./heap { Span, agrees_with_headers, header_size }
+import ./heap { Span, agrees_with_headers, header_size, is_field, owns_fields }
 import ./layout { Layout }
 import ./references { Reference, address_of, null }
-
-pub spec fn is_field(word: Int, blocks: [u64], words: [u32]) -> Bool {
-  object = start_of(blocks, word)
-  is_start(blocks, object)
-    and object < words.size
-    and object + header_size <= word < object + header_size + words[object]
-}
 
 // A null stays null, and any other reference keeps its flag.
 pub spec fn redirected(field: Reference, layout: Layout, heap_size: Size) -> Int {

@@ -1,8 +1,7 @@
 // Takes the leaf flags off a heap's fields, so that it can grow past 2^31 words. There a flag would
 // be read as part of an address.
-import ./extents { Extents, start_of }
-import ./heap { agrees_with_headers, fields_of }
-import ./redirecting { are_left, is_field }
+import ./extents { Extents, are_left, finds_start, start_of }
+import ./heap { agrees_with_headers, fields_of, is_field, owns_fields }
 import ./references { Reference, address_of, null }
 
 // Whether the fields of the objects below `end` are plain addresses, and no other word has changed.
@@ -38,8 +37,8 @@ pub fn drop_flags(edit words: [u32], objects: Extents) {
       }
 
       object = u32(64 * block + starts.trailing_zeros())
-      proof redirecting.finds_start(starts, objects.blocks, 64 * block, done)
-      proof if is_valid { redirecting.owns_fields(object, objects.blocks, old words) }
+      proof finds_start(starts, objects.blocks, 64 * block, done)
+      proof if is_valid { owns_fields(object, objects.blocks, old words) }
       spec done = starts.trailing_zeros() + 1
       starts &= starts - 1
       fields = fields_of(words, object)

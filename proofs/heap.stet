@@ -18,6 +18,15 @@ pub proof fn lies_in_object(blocks: [u64], words: [u32], word: Int) {
   claim is_start(blocks, start_of(blocks, word)) and word < end_of(words, start_of(blocks, word))
 }
 
+// An object's fields are the words that its header says, and no other object starts among them.
+pub proof fn owns_fields(object: Int, blocks: [u64], words: [u32]) {
+  require agrees_with_headers(blocks, words), is_start(blocks, object)
+  claim object + 1 < words.size and not is_field(object, blocks, words)
+  claim every word in object..object + header_size + words[object] {
+    start_of(blocks, word) == object
+  }
+}
+
 // Whether `before` was redirected to make `between`, and that slid to make `after`.
 spec fn has_moved(
   layout: Layout,

@@ -70,36 +70,10 @@ spec fn is_done_but_for(
   }
 }
 
-// Whether `starts` has the objects that start in the block at `first`, from bit `done` on.
-pub spec fn are_left(starts: u64, blocks: [u64], first: Int, done: Int) -> Bool {
-  every k in 0..64 {
-    has_bit(starts, k) == (k >= done and is_start(blocks, first + k))
-  }
-}
-
-pub proof fn finds_start(starts: u64, blocks: [u64], first: Int, done: Int) {
-  spec offset = starts.trailing_zeros()
-
-  require starts != 0, done >= 0, are_left(starts, blocks, first, done)
-
-  claim done <= offset < 64 and is_start(blocks, first + offset)
-  claim every word in first + done..first + offset { not is_start(blocks, word) }
-  claim are_left(starts & (starts - 1), blocks, first, offset + 1)
-}
-
 proof fn skips_to(start: Int, end: Int, base: Int, layout: Layout, original: [u32], piece: [u32]) {
   require start <= end, is_done_below(start, base, layout, original, piece)
   require every word in start..end { not is_start(layout.survivors.blocks, word) }
   claim is_done_below(end, base, layout, original, piece)
-}
-
-// An object's fields are the words that its header says, and no other object starts among them.
-pub proof fn owns_fields(object: Int, blocks: [u64], original: [u32]) {
-  require agrees_with_headers(blocks, original), is_start(blocks, object)
-  claim object + 1 < original.size and not is_field(object, blocks, original)
-  claim every word in object..object + header_size + original[object] {
-    start_of(blocks, word) == object
-  }
 }
 
 proof fn leaves_overhang(
