@@ -139,6 +139,7 @@ spec fn is_noted(object: Address, fields: u32, before: Heap, after: Heap) -> Boo
 
 // Returns an empty heap of that many 32-bit words.
 pub fn Heap.new(words: u32) -> Heap {
+  claim result.words.size < 64 * result.extents.blocks.size  // The extents cover every word.
   claim every address: Address { not result.would_flag(address) }
 
   var free = FreeLists.new()
@@ -217,6 +218,7 @@ pub inline fn Heap.allocate(edit self, fields: u32, data_words: u32 = 0) -> Addr
     fails OutOfRoom {
   claim if succeeds { is_noted(result, fields, old self, self) }
   claim if fails { identical(@new_objects, old @new_objects) }
+  claim @words.size == old @words.size and @extents.blocks.size == old @extents.blocks.size
 
   size = header_size + Int(fields) + Int(data_words)
   if size > small_size { return @allocate_large(fields, data_words) }

@@ -33,10 +33,12 @@ pub data Problem { heap: Heap, roots: List<Address>, live: List<Address> }
 // formed.
 pub spec fn Problem.is_valid(self) -> Bool { is_well_formed(@heap) and @lists_what_roots_lead_to() }
 
-// Each field is null or leads to an object, which has no fields if it's flagged.
+// The extents cover every word, and agree with the headers. Each field is null or leads to an
+// object, which has no fields if it's flagged.
 spec fn is_well_formed(subject: Heap) -> Bool {
   size = subject.words.size
   size <= null
+    and size < 64 * subject.extents.blocks.size
     and heap.agrees_with_headers(subject.extents.blocks, subject.words)
     and every object in 0..size {
       not subject.has(Address(object))

@@ -7,7 +7,7 @@ import ./samples
 // It may have grown after each.
 fn random_problem(seed: u64) -> Problem {
   // This tests what the proofs suppose.
-  tested claim succeeds and result.is_valid() and has_room_for_extents(result.heap)
+  tested claim succeeds and result.is_valid()
   tested claim succeeds and has_each_word_once(result.heap)
 
   var rng = random.new(seed), subject = Heap.new(400)

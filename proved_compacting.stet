@@ -6,11 +6,7 @@ pub data Outcome { heap: Heap, roots: List<Address>, lookup: Lookup }
 
 // The claims below suppose this. The problem's roots are the request's, and then its pins.
 pub spec fn Problem.is_valid_for(self, request: Request) -> Bool {
-  @is_valid() and has_room_for_extents(@heap) and @roots == request.roots + request.pins
-}
-
-spec fn has_room_for_extents(subject: Heap) -> Bool {
-  subject.words.size < 64 * subject.extents.blocks.size
+  @is_valid() and @roots == request.roots + request.pins
 }
 
 // Compacting changes nothing but addresses.
@@ -36,9 +32,7 @@ pub fn Problem.compact(self, request: Request, plan: Plan) -> Outcome fails heap
   }
 
   // So all of these claims hold for the next collection too.
-  claim if is_valid and succeeds {
-    is_well_formed(result.heap) and has_room_for_extents(result.heap)
-  }
+  claim if is_valid and succeeds { is_well_formed(result.heap) }
 
   claim if is_valid and succeeds { @comes_from_survivors(result, request) }
 

@@ -3,7 +3,7 @@ part of proved
 
 // Growing loses nothing, even if the heap passes 2^31 words and so gives up its leaf flags.
 pub fn grow(before: Heap, words: Size) -> Heap fails heap.TooLarge {
-  spec is_valid = is_well_formed(before) and has_room_for_extents(before)
+  spec is_valid = is_well_formed(before)
 
   claim succeeds == (before.words.size + words < 1 << 32)
 
@@ -17,7 +17,7 @@ pub fn grow(before: Heap, words: Size) -> Heap fails heap.TooLarge {
   claim if is_valid and succeeds and has_each_word_once(before) { has_each_word_once(result) }
 
   // So all that's proved of collecting and compacting holds for the grown heap too.
-  claim if is_valid and succeeds { is_well_formed(result) and has_room_for_extents(result) }
+  claim if is_valid and succeeds { is_well_formed(result) }
 
   var grown = copy before
   grown.grow(words)

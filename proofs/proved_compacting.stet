@@ -38,7 +38,7 @@ spec fn Problem.are_sound(self, blocks: [u64]) -> Bool {
 }
 
 proof fn survivors_are_sound(problem: Problem, blocks: [u64]) {
-  require problem.is_valid(), has_room_for_extents(problem.heap), problem.has_survivors(blocks)
+  require problem.is_valid(), problem.has_survivors(blocks)
   claim problem.are_sound(blocks)
 
   are_objects(problem)
@@ -130,6 +130,7 @@ proof fn field_stays_good(
 proof fn moving_keeps_form(problem: Problem, moves: Lookup, compacted: Heap) {
   require problem.is_valid(), problem.is_kept_in(compacted, moves)
   require heap.agrees_with_headers(compacted.extents.blocks, compacted.words)
+  require compacted.words.size < 64 * compacted.extents.blocks.size
   claim is_well_formed(compacted)
 
   size = compacted.words.size

@@ -28,6 +28,7 @@ proof fn growing_keeps_object(before: Heap, after: Heap, object: Address) {
 proof fn growing_keeps_form(before: Heap, after: Heap) {
   require is_well_formed(before), heap.agrees_with_headers(after.extents.blocks, after.words)
   require before.words.size <= after.words.size <= null
+  require after.words.size < 64 * after.extents.blocks.size
   require every object: Address {
     after.has(object) == before.has(object)
       and (not before.has(object) or is_unchanged(object, before.words, after.words))
