@@ -92,12 +92,13 @@ fn follow_lists(
 
   var waiting = pool_queues(edit workers, stripes)
   var work = 0, short_links = 0, links = 0
-  while work < limits.work and 0 < waiting.size <= limits.max_waiting {
+  while work < limits.work and not waiting.is_empty() {
     invariant if was_sound { are_sound(workers, stripes, waiting.items()) }
     invariant keeps_total_balance(old workers, workers, words)
     invariant if was_sound { stay_confined(old workers, workers, words) }
 
     if waiting.size > limits.max_singly {
+      if waiting.size > limits.max_waiting { break }
       budget = limits.work - work
       work += scan_groups(edit workers, edit waiting, words, stripes, turn_size, limits, budget)
       continue

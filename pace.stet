@@ -36,7 +36,7 @@ pub data Limits {
   max_waiting: Int,  // With more objects waiting, it gives the workers back to be shared.
   max_singly: Int,   // With more, it scans them in groups, and not along the trail.
   max_fields: Int,   // An object with more is shared out as a long array.
-}
+} where max_singly <= max_waiting
 
 pub fn Pace.new(workers: WorkerCount, turn_size: Size) -> Pace {
   claim not result.turns_are_short()
