@@ -2,9 +2,9 @@
 //
 // But at the end of marking there may be nothing left but a linked list, which changes owner at
 // nearly every step and would need a turn for each. So when there's very little to do, one thread
-// takes all the workers, and has each mark and scan its own objects as the list reaches them. It
-// does the same with more lists, once sharing them has proved too slow. pace.stet calls that a
-// takeover.
+// takes all the workers, and has each mark and scan its own objects as the list reaches them.
+// That's a narrow turn. A takeover does the same with more lists, once sharing them has proved too
+// slow.
 part groups, proofs/crew
 
 import ./fingerprint { Fingerprint }

@@ -150,54 +150,6 @@ fn Exchange.take_tracker(edit self) -> Tracker {
   @tracker.take() else panic("the tracker comes back with the workers")
 }
 
-// Takes workers back after their turn, and posts their batches and the long arrays that they found.
-pub fn Exchange.check_in(edit self, take returning: Crew) {
-  spec members = (old returning).workers
-
-  // Every worker is back in its place, and the other places are left as they were.
-  claim every member in members { is_back(member, old self, self) }
-  claim keeps_other_places(members, old self, self)
-
-  // Each batch and each long array is posted once, and nothing else is.
-  claim are_all_posted(members, old self, self)
-  claim is_split(self, old self, members)
-
-  // Only a crew with the ticket that it was given here gets in.
-  claim every member in members {
-    (old @tickets).issued[member.number] == (old returning).ticket
-  }
-
-  match take returning.kind {
-    :single(turn) => @pace.note_turn(turn)
-    :narrow(pursuit) => {
-      @pace.note_narrow_turn(pursuit.work)
-      @tracker = take pursuit.tracker
-    }
-    :takeover(pursuit) => {
-      @pace.note_takeover(pursuit.work)
-      @tracker = take pursuit.tracker
-    }
-  }
-
-  for _done, member in take returning.workers {
-    // Only the workers so far have come back. The proof is steadier for saying so.
-    invariant keeps_other_places(members[.._done], old self, self)
-    invariant is_split(self, old self, members[.._done])
-
-    // Two collections that are in step give out the same tickets, so the worker's twin may be back.
-    if not @tickets.admits(member.number, returning.ticket) or @resting[member.number] is not none {
-      panic("a worker was checked in to another collection")
-    }
-
-    if not member.inbox.is_empty() or member.slice is not none {
-      panic("a worker was checked in without having had a turn")
-    }
-
-    @tickets.note_return(member.number, member.effort.turns)
-    @take_back(member)
-  }
-}
-
 fn Exchange.send_out_all(edit self) -> List<Worker> {
   require @long_arrays.is_empty(), @is_everyone_back()
   claim result.size == @resting.size
@@ -247,6 +199,54 @@ fn Exchange.send_out(edit self, number: Size) -> Worker {
   // However long a turn is, it can't send more references than a heap has words.
   @carried[number] = mail_count + min(@turn_size, 1 << 32)
   ready
+}
+
+// Takes workers back after their turn, and posts their batches and the long arrays that they found.
+pub fn Exchange.check_in(edit self, take returning: Crew) {
+  spec members = (old returning).workers
+
+  // Every worker is back in its place, and the other places are left as they were.
+  claim every member in members { is_back(member, old self, self) }
+  claim keeps_other_places(members, old self, self)
+
+  // Each batch and each long array is posted once, and nothing else is.
+  claim are_all_posted(members, old self, self)
+  claim is_split(self, old self, members)
+
+  // Only a crew with the ticket that it was given here gets in.
+  claim every member in members {
+    (old @tickets).issued[member.number] == (old returning).ticket
+  }
+
+  match take returning.kind {
+    :single(turn) => @pace.note_turn(turn)
+    :narrow(pursuit) => {
+      @pace.note_narrow_turn(pursuit.work)
+      @tracker = take pursuit.tracker
+    }
+    :takeover(pursuit) => {
+      @pace.note_takeover(pursuit.work)
+      @tracker = take pursuit.tracker
+    }
+  }
+
+  for _done, member in take returning.workers {
+    // Only the workers so far have come back. The proof is steadier for saying so.
+    invariant keeps_other_places(members[.._done], old self, self)
+    invariant is_split(self, old self, members[.._done])
+
+    // Two collections that are in step give out the same tickets, so the worker's twin may be back.
+    if not @tickets.admits(member.number, returning.ticket) or @resting[member.number] is not none {
+      panic("a worker was checked in to another collection")
+    }
+
+    if not member.inbox.is_empty() or member.slice is not none {
+      panic("a worker was checked in without having had a turn")
+    }
+
+    @tickets.note_return(member.number, member.effort.turns)
+    @take_back(member)
+  }
 }
 
 fn Exchange.take_back(edit self, take returning: Worker) {
