@@ -306,7 +306,7 @@ fn random_crowd(edit rng: Rng) -> Sample {
   Sample { heap: made, roots: holders }
 }
 
-// This is README.md's bound. It has to be reached without a stall, and without ending too soon.
+// This is NOTES.md's bound. It has to be reached without a stall, and without ending too soon.
 test "batches never hold more than 1,280 turns' worth, however slow some workers are" (seed: u64) {
   set_time_limit(120s)
   var rng = random.new(seed), sample = random_crowd(edit rng)
