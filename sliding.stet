@@ -46,8 +46,10 @@ pub simd fn slide(edit words: [u32], layout: Layout, edit history: Fingerprint) 
     var remaining = layout.survivors.used(block)
     spec var done = 0
     while remaining != 0 {
-      // The same goes for this block's first `done` words.
+      // `remaining` has the block's used words from `done` on.
       invariant 0 <= done <= 64 and is_left(remaining, layout.survivors.blocks, block, done)
+
+      // The same goes for this block's first `done` words.
       invariant is_underway(64 * block + done, layout, old words, words, extents.blocks)
 
       stretch = first_stretch(remaining, layout.pinned[block])

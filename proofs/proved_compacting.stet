@@ -23,8 +23,6 @@ proof fn sweeping_leaves_survivors(problem: Problem, blocks: [u64]) {
       }
     }
   }
-
-  are_objects(problem)
 }
 
 spec fn Problem.are_sound(self, blocks: [u64]) -> Bool {

@@ -80,11 +80,6 @@ proof fn finds_stretch(
   prove every k in 0..64 {
     k <= offset or k >= end or not has_bit(layout.pinned[block], k)
   }
-
-  prove has_bit(remaining, offset)
-  prove every word in 64 * block..64 * block + 64 {
-    has_bit(remaining, word - 64 * block) == (word >= 64 * block + done and is_used(blocks, word))
-  }
 }
 
 proof fn skips_gap(
